@@ -1,0 +1,48 @@
+# Notes
+
+## Open questions
+The brief leaves these open. Each says what the app does until the owner decides otherwise.
+
+- **Is an empty silo a reading of exactly zero?** No. Declaring a silo empty starts a new *fill*, with no readings and a book figure of zero. If it were a reading, the stated range would always be the book figure itself, and could never expose it.
+- **Do the weights moved have an error of their own?** No. They're taken as exact, so carrying a range forward moves it and never widens it. Shrinkage, or a weighbridge that's off, shows up as a conflict or as a book figure that can't be right.
+- **Does a new weight per meter or measuring error apply to depths that were already accepted?** Yes, to every depth of the present fill, since it's the same wheat and the same tape. Earlier fills keep the settings that they ended with.
+- **May a sheet be accepted while an earlier one is still open?** Yes, so that one absent hand can't hold up a silo. The open sheet's weights aren't counted, and the screens say so.
+- **May the head miller accept a sheet of their own?** Yes, since a small mill may have nobody else on shift.
+
+## Rules that must always hold
+### Who may see and do what
+- A **visitor** sees only the sign-in form. Nobody joins without an invitation from a head miller.
+- A **mill hand** sees every silo and the figures on every sheet. They hand in sheets, and correct or withdraw their own until those are accepted.
+- The **head miller** may do all that a hand may. Only the head miller adds a silo, sets its weight per meter and measuring error, accepts or returns a sheet, sets a reading aside or counts it again, declares a silo empty, corrects the book, and sees or changes people's accounts.
+- A sheet's history, with the reasons why it was returned, is seen only by the hand who wrote it and the head miller.
+
+### The ranges
+- A depth's range holds every weight that the depth could mean, given the measuring error.
+- The stated range is exactly the overlap of all accepted ranges, carried forward through the weights moved, since the silo was last empty. Readings that were set aside are left out.
+- Conflicting readings are never averaged. When the ranges don't all overlap, no range is stated, and two readings that really conflict are named.
+- If every depth is within its error and every weight moved is right, the true weight is in the stated range.
+- A further reading never widens the stated range.
+- The book figure is called wrong exactly when it's outside the stated range.
+
+### The sheets
+- Nobody hands in a sheet in someone else's name, or changes someone else's figures. That includes the head miller.
+- An accepted sheet's figures don't change. To mend them, the head miller has to return the sheet first.
+- The head miller never accepts figures that they haven't seen.
+- Nothing is measured or emptied in the future.
+- No sheet or silo is ever deleted, and no line of a sheet's history or a silo's logbook is ever changed.
+
+## Other rules that a user would notice
+- Depths are in meters, to the centimeter, and weights are in tonnes, to 10 kg. A depth's range is rounded outward to 10 kg, and is cut off at an empty silo and a full one.
+- A depth can't be more than the silo's height.
+- The weights on a sheet are those that were moved since the silo's previous sheet, and before this depth was measured.
+- Sheets count in the order that they were measured, whenever they were handed in or accepted. Two from the same moment count in the order of their numbers.
+- If another sheet for the silo arrives while a hand is filling one in, they're asked to check their weights first, so that no load is counted twice.
+- Setting a reading aside leaves out its depth. The weights on its sheet still count.
+- Returning a sheet, setting a reading aside and correcting the book each need a reason.
+- The head miller can withdraw a sheet that has been returned, in case its hand is away.
+- Two ranges that only touch still overlap.
+- When several pairs of readings conflict, the pair that's furthest apart is named.
+- The book figure is the opening figure, plus the accepted weights in, less the accepted weights out, plus the head miller's corrections. A correction never moves a range.
+- A silo can be declared empty as of an earlier time, but not before it was last empty. A sheet that was measured at or before that time belongs to the earlier fill, even if it's handed in later.
+- The head miller can take back the latest emptying, unless the book has been corrected since.
+- A silo that's out of use takes no new sheets, and is left out of the mill's total.
