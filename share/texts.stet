@@ -1,0 +1,6 @@
+// The texts that people type. A form shows the message that follows each `where`.
+
+pub type SiloName = Text
+  where not it.is_blank() and it.char_count() <= 40, "Enter a name of up to 40 characters."
+
+pub type Wheat = Text where it.char_count() <= 60, "Name the wheat in up to 60 characters."

@@ -1,0 +1,15 @@
+// Lengths and weights are exact decimals, so every figure on a screen can be checked by hand. A
+// form shows the message that follows each `where`.
+
+pub type Meters = Decimal(2)
+pub type Tonnes = Decimal(2)
+
+pub type Height = Meters where 1 <= it <= 100, "Enter a height from 1 to 100 meters."
+
+pub type MeasuringError = Meters where 0.01 <= it <= 5, "Enter an error from 0.01 to 5 meters."
+
+pub type WeightPerMeter = Tonnes
+  where 0.01 <= it <= 10_000, "Enter a weight from 0.01 to 10,000 tonnes."
+
+// A weight that someone types. None is more than the largest silo above could hold.
+pub type Weight = Tonnes where 0 <= it <= 1_000_000, "Enter a weight from 0 to 1,000,000 tonnes."

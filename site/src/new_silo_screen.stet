@@ -1,0 +1,65 @@
+// Where the head miller adds a silo.
+import editing { Draft }
+import router
+import ../../src/silos { Settings }
+import ./layout { Field, Shell }
+
+view NewSiloScreen() at "/silos/new" in Shell {
+  var draft = Draft<Settings>.blank()
+
+  <title>"Add a silo"</title>
+  <main class="flow narrow">
+    <h1>"Add a silo"</h1>
+    <form
+      edits={edit @draft}
+      key={1}
+      on.submit={
+        _ = await Server.silos.add(form)
+        form.reset()
+        router.push("/")
+      }
+    >
+      <SettingsFields settings={edit @draft}/>
+      <Field
+        label="Opening book figure (t)"
+        hint="What the books say that it holds, before its first sheet."
+        name="opening_book"
+        inputmode="decimal"
+        value="0"
+        required
+      />
+      <footer>
+        <button class="primary">"Add silo"</button>
+        <button type="button" on.click={router.push("/")}>"Cancel"</button>
+      </footer>
+    </form>
+  </main>
+}
+
+view SettingsFields(edit settings: Draft<Settings>) {
+  <div class="pair">
+    <Field label="Name" value={edit @settings.name} required/>
+    <Field label="Wheat" placeholder="Optional" value={edit @settings.wheat}/>
+  </div>
+  <Field
+    label="Height (m)"
+    hint="From the floor up to where the tape is read."
+    inputmode="decimal"
+    value={edit @settings.gauge.height}
+    required
+  />
+  <Field
+    label="Weight per meter (t)"
+    hint="What one meter of this wheat weighs in this silo."
+    inputmode="decimal"
+    value={edit @settings.gauge.weight_per_meter}
+    required
+  />
+  <Field
+    label="Measuring error (± m)"
+    hint="The most that a depth can be off, either way. Allow for the heap, and not just the tape."
+    inputmode="decimal"
+    value={edit @settings.gauge.measuring_error}
+    required
+  />
+}
