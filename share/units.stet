@@ -6,6 +6,8 @@ pub type Tonnes = Decimal(2)
 
 pub type Height = Meters where 1 <= it <= 100, "Enter a height from 1 to 100 meters."
 
+pub type Depth = Meters where 0 <= it <= 100, "Enter a depth from 0 to 100 meters."
+
 pub type MeasuringError = Meters where 0.01 <= it <= 5, "Enter an error from 0.01 to 5 meters."
 
 pub type WeightPerMeter = Tonnes

@@ -1,0 +1,20 @@
+const gauge = Gauge { height: 20, weight_per_meter: 40, measuring_error: 0.25 }
+
+expect gauge.range_at(10) == Range { low: 390, high: 410 }
+expect gauge.capacity() == 800
+
+test "a range stops at an empty silo and at a full one" {
+  expect gauge.range_at(20) == Range { low: 0, high: 10 }
+  expect gauge.range_at(19.9) == Range { low: 0, high: 14 }
+  expect gauge.range_at(0.1) == Range { low: 786, high: 800 }
+}
+
+test "a range is rounded outward" {
+  // 6.52 m weighs 48.1828 t, and 6.82 m weighs 50.3998 t.
+  small = Gauge { height: 12, weight_per_meter: 7.39, measuring_error: 0.15 }
+  expect small.range_at(5.33) == Range { low: 48.18, high: 50.40 }
+
+  // 6.51 m weighs 48.1089 t, and 6.59 m weighs 48.7001 t. The nearest figures would cut both off.
+  precise = Gauge { ..small, measuring_error: 0.04 }
+  expect precise.range_at(5.45) == Range { low: 48.10, high: 48.71 }
+}
