@@ -4,3 +4,5 @@ pub type SiloName = Text
   where not it.is_blank() and it.char_count() <= 40, "Enter a name of up to 40 characters."
 
 pub type Wheat = Text where it.char_count() <= 60, "Name the wheat in up to 60 characters."
+
+pub type Note = Text where it.char_count() <= 500, "Keep the note to 500 characters."

@@ -31,8 +31,11 @@ test "only the head miller can tell what a hand's email address is" with scenari
 // What a hand may use follows `except`, so that a route that's added later has to be refused.
 const only_for_the_head_miller = """
   /_calls/* except /_calls/account/* /_calls/reset/* /_calls/session /_calls/sign_out
-  /_calls/stock/board
+  /_calls/stock/board /_calls/sheets/*
   """
+
+const mill_routes =
+  "/_calls/* except /_calls/account/* /_calls/reset/* /_calls/session /_calls/sign_out"
 
 // This is called for each of two hands, on one server.
 fn set_up_users(name: Str) -> Customer {
@@ -40,15 +43,12 @@ fn set_up_users(name: Str) -> Customer {
   expect signed_out.post("/_calls/sign_out", "").status() == 204
   (leaver, leaver_id) = invited("left-{name}")
   miller.send(Server.people.set_disabled(leaver_id, true))
-  _ = mill.add_silo(miller, name)
+  silo_id = mill.add_silo(miller, name)
+  _ = mill.hand_in_sheet(hand, silo_id, 10)
   Customer {
     people: [copy hand],
     staff: [miller],
     staff_only: ["/_calls/people/*", "/_calls/silos/*"],
-    refused: [
-      (hand, only_for_the_head_miller),
-      (signed_out, "/_calls/stock/*"),
-      (leaver, "/_calls/stock/*"),
-    ],
+    refused: [(hand, only_for_the_head_miller), (signed_out, mill_routes), (leaver, mill_routes)],
   }
 }

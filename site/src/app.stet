@@ -5,6 +5,7 @@ import site
 import ./layout { Layout }
 import ./account_screen
 import ./board_screen
+import ./hand_in_screen
 import ./new_silo_screen
 import ./people_screen
 import ./reset_screens

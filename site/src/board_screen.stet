@@ -37,5 +37,9 @@ view SiloCard(silo: SiloSummary) {
     <h2>{silo.name}</h2>
     <p class="muted">{silo.wheat}</p>
     <p class="book">"Book {words.tonnes(silo.book)}"</p>
+    <a class="button" href="/silos/{silo.id}/hand-in" aria-label="Hand in a sheet for {silo.name}">
+      <Icon name={icons.ruler}/>
+      "Hand in a sheet"
+    </a>
   </li>
 }

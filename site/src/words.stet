@@ -1,6 +1,22 @@
 // How figures are written, so that they read the same on every screen.
 import locale
+import ../../share/figures { Figures }
+import ../../share/range { Range }
 import ../../share/units { Meters, Tonnes }
 
 pub fn tonnes(weight: Tonnes) -> Text { "{locale.number(weight, decimals: 2)} t" }
 pub fn meters(length: Meters) -> Text { "{locale.number(length, decimals: 2)} m" }
+pub fn when(moment: Moment) -> Text { locale.date_time(moment) }
+
+pub fn range(weights: Range) -> Text {
+  "{locale.number(weights.low, decimals: 2)} – {tonnes(weights.high)}"
+}
+
+pub fn movement(figures: Figures) -> Text {
+  match (figures.moved_in > 0, figures.moved_out > 0) {
+    (true, true) => "{tonnes(figures.moved_in)} in and {tonnes(figures.moved_out)} out"
+    (true, false) => "{tonnes(figures.moved_in)} in"
+    (false, true) => "{tonnes(figures.moved_out)} out"
+    (false, false) => "nothing moved"
+  }
+}

@@ -1,0 +1,52 @@
+// A sheet's fields, which are the same for handing one in and for correcting it.
+import editing { Draft }
+import ../../share/gauge { Gauge }
+import ../../src/sheets { Entry }
+import ./layout { Field }
+import ./words
+
+// `children` says where to count the weights from.
+pub view EntryFields(edit entry: Draft<Entry>, gauge: Gauge, children: view()) {
+  <div class="card depth-entry">
+    <div class="stack">
+      <Field
+        label="Empty depth (m)"
+        hint="From the top, down to the wheat."
+        inputmode="decimal"
+        autocomplete="off"
+        value={edit @entry.depth}
+        required
+        autofocus
+      />
+      <output>
+        match @entry.depth.value() {
+          some(depth) if depth <= gauge.height => "That means {words.range(gauge.range_at(depth))}."
+          some(_) => "That's below the floor."
+          none => "The floor is {words.meters(gauge.height)} down."
+        }
+      </output>
+    </div>
+  </div>
+  <div class="card stack">
+    <div class="pair">
+      <Field label="Moved in (t)" inputmode="decimal" placeholder="0" value={edit @entry.moved_in}/>
+      <Field
+        label="Moved out (t)"
+        inputmode="decimal"
+        placeholder="0"
+        value={edit @entry.moved_out}
+      />
+    </div>
+    children()
+  </div>
+  <Field
+    label="Measured at"
+    hint="Leave this blank if you've just measured it."
+    type="datetime-local"
+    value={edit @entry.measured_at}
+  />
+  <label>
+    "Note"
+    <textarea placeholder="Ticket numbers, or anything odd" value={edit @entry.note}></textarea>
+  </label>
+}

@@ -1,0 +1,57 @@
+// Where a hand fills in a sheet. It's laid out for a phone, on top of a silo.
+import calls
+import editing { Draft }
+import router
+import widgets/toasts
+import ../../src/sheet_list { ShownSheet }
+import ../../src/sheets { Entry }
+import ./entry_fields { EntryFields }
+import ./layout { Shell }
+import ./words
+
+view HandInScreen(id: Text) at "/silos/{id}/hand-in" in Shell {
+  live blank = await Server.sheets.blank(id)
+  live decision = calls.deciding_on(@blank.starting)
+  var draft = Draft<Entry>.blank()
+
+  <title>"A sheet for {@blank.silo}"</title>
+  <main class="flow narrow">
+    <h1>"A sheet for {@blank.silo}"</h1>
+    <form
+      edits={edit @draft}
+      key={id}
+      on.submit={
+        number = await Server.sheets.hand_in(@decision.seen, form)
+        form.reset()
+        toasts.show("Sheet {number} is with the head miller.", kind: :success)
+        router.push("/")
+      }
+    >
+      <EntryFields entry={edit @draft} gauge={@blank.gauge}>
+        <PreviousSheet previous={@blank.previous}/>
+      </EntryFields>
+      <footer>
+        <button class="primary">"Hand in"</button>
+        <button
+          type="button"
+          on.click={
+            form.reset()
+            router.push("/")
+          }
+        >
+          "Cancel"
+        </button>
+      </footer>
+    </form>
+  </main>
+}
+
+view PreviousSheet(previous: ShownSheet?) {
+  <p class="previous muted">
+    if previous is some(sheet) {
+      "Count from sheet {sheet.number}, which {sheet.author} measured on {words.when(sheet.figures.measured_at)}. It had {words.movement(sheet.figures)}."
+    } else {
+      "This is the silo's first sheet, so count from when it was set up."
+    }
+  </p>
+}

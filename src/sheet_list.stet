@@ -1,0 +1,26 @@
+// Sheets as the screens show them.
+import server/backend { User }
+import ../share/figures { Figures, Status }
+import ./access
+import ./account
+import ./state { Sheet, State }
+
+pub data ShownSheet {
+  key number: Int,
+  silo_id: Text,
+  silo: Text,
+  author: Text,
+  figures: Figures,
+  status: Status,
+}
+
+pub fn shown(db: State, user: User, number: Int, sheet: Sheet) -> ShownSheet {
+  ShownSheet {
+    number,
+    silo_id: sheet.silo_id,
+    silo: access.silo(db, user, sheet.silo_id).name,
+    author: account.name_of(db, sheet.author_id),
+    figures: sheet.figures,
+    status: sheet.status,
+  }
+}

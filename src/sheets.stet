@@ -1,0 +1,89 @@
+// What a hand does with a sheet.
+import calls { Seen }
+import server/backend { Tx, User }
+import ../share/figures { Figures }
+import ../share/gauge { Gauge }
+import ../share/texts { Note }
+import ../share/units { Depth, Weight }
+import ./access
+import ./sheet_list { ShownSheet }
+import ./state { Sheet, Silo, State }
+
+// A sheet as it's typed. With no time, it was measured just now.
+pub data Entry {
+  depth: Depth,
+  moved_in: Weight? = none,
+  moved_out: Weight? = none,
+  measured_at: Moment? = none,
+  note: Note = "",
+}
+
+// Which sheet a hand is counting their weights from.
+pub data Starting { silo_id: Text, after_sheet: Int? }
+
+// What's printed on a sheet before it's filled in.
+pub data Blank { silo: Text, gauge: Gauge, starting: Starting, previous: ShownSheet? }
+
+const oldest_allowed = 24h * 366
+
+export query blank(user: User, db: State, silo_id: Text) -> Blank {
+  silo = access.silo(db, user, silo_id)
+  previous = previous_sheet(db, user, silo_id)
+  Blank {
+    silo: silo.name,
+    gauge: silo.fill.gauge,
+    starting: Starting { silo_id, after_sheet: previous?.number },
+    previous,
+  }
+}
+
+// Returns the new sheet's number.
+export mutation hand_in(
+  user: User,
+  edit db: State,
+  edit tx: Tx,
+  seen: Seen<Starting>,
+  entry: Entry,
+) -> Int {
+  silo_id = seen.value.silo_id
+  silo = access.silo(db, user, silo_id)
+  seen.check_unchanged(
+    Starting { silo_id, after_sheet: previous_sheet(db, user, silo_id)?.number },
+    message: "This silo's last sheet has changed. Check that no load is counted twice or missed, and hand yours in again.",
+  )
+
+  figures = checked_figures(entry, silo, tx.now)
+  number = db.sheets.size() + 1
+  db.sheets.insert(number, Sheet { silo_id, author_id: tx.user_id, figures, status: :waiting })
+  number
+}
+
+// The silo's most recently measured sheet, whether or not it has been accepted yet.
+fn previous_sheet(db: State, user: User, silo_id: Str) -> ShownSheet? {
+  (number, sheet) = try access.last_sheet_of(db, user, silo_id)
+  sheet_list.shown(db, user, number, sheet)
+}
+
+fn checked_figures(entry: Entry, silo: Silo, now: Moment) -> Figures {
+  height = silo.fill.gauge.height
+  if entry.depth > height {
+    fail calls.invalid("That's below the floor. {silo.name} is {height} m high.", field: "depth")
+  }
+
+  measured_at = entry.measured_at else now
+  if measured_at > now {
+    fail calls.invalid("That time hasn't come yet.", field: "measured_at")
+  }
+
+  if now - measured_at > oldest_allowed {
+    fail calls.invalid("That's over a year ago. Check the date.", field: "measured_at")
+  }
+
+  Figures {
+    measured_at,
+    depth: entry.depth,
+    moved_in: entry.moved_in else 0,
+    moved_out: entry.moved_out else 0,
+    note: entry.note,
+  }
+}

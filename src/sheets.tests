@@ -1,0 +1,95 @@
+import tasks
+import test_tabs { css }
+import server/scenarios { TestClient, kill, start, wait }
+import ./account { joined, signed_in }
+import ./main { play }
+import ./mill { add_silo, hand_in_sheet }
+
+fn last_sheet(hand: TestClient, silo_id: Str) -> ShownSheet {
+  hand.send(Server.sheets.blank(silo_id)).previous else panic("there's no sheet")
+}
+
+test "a hand sees what a depth means as they type, and hands the sheet in"
+    with scenarios, test_tabs {
+  play(() => {
+    (ann, north) = (joined("ann"), add_silo(signed_in("admin"), "North"))
+    tab = ann.open_tab("/")
+    tab.click("Hand in a sheet for North")
+    tab.type("Empty depth (m)", "20.01")
+    tab.click("Hand in")
+    expect tab.is_visible("That's below the floor. North is 20.00 m high.")
+
+    tab.type("Empty depth (m)", "7.5")
+    expect tab.is_visible("That means 490.00 – 510.00 t.")
+    tab.type("Moved in (t)", "125.5")
+    tab.type("Moved out (t)", "20")
+    tab.type("Measured at", "2027-03-01T06:30")
+    tab.click("Hand in")
+    expect tab.is_visible("Sheet 1 is with the head miller.")
+    expect last_sheet(ann, north).status is :waiting and last_sheet(ann, north).figures.depth == 7.5
+
+    tab.click("Hand in a sheet for North")
+    expect tab.texts(css(".previous")) == [
+      "Count from sheet 1, which ann measured on Mar 1, 2027, 6:30 AM. It had 125.50 t in and 20.00 t out.",
+    ]
+  })
+}
+
+test "a sheet can't be from the future, from long ago, or for a silo that isn't there"
+    with scenarios {
+  play(() => {
+    (ann, north) = (joined("ann"), add_silo(signed_in("admin"), "North"))
+    expect hand_in_sheet(ann, north, 10, ago: -1m) fails e
+      and e.message == "That time hasn't come yet."
+    expect hand_in_sheet(ann, north, 10, ago: 24h * 367) fails e
+      and e.message.contains("over a year ago")
+    nowhere = Seen.of(Starting { silo_id: "nowhere", after_sheet: none })
+    expect ann.send(Server.sheets.hand_in(nowhere, Entry { depth: 10 })) fails e
+      and e.kind is :not_found
+  })
+}
+
+test "of three hands who hand in the same load at once, two are asked to check" with scenarios {
+  play(() => {
+    simulate(only: [], () => {
+      north = add_silo(signed_in("admin"), "North")
+      hands = ["ann", "bo", "cy"].map(name => joined(name))
+      starting = Seen.of(Starting { silo_id: north, after_sheet: none })
+      call = Server.sheets.hand_in(starting, Entry { depth: 10, moved_in: 25 })
+      replies = tasks.map_index(hands.size, i => hands[i].post_call(call))
+      expect replies.count(reply => reply.status() == 200) == 1
+      expect replies.count(reply => reply.contains("no load is counted twice")) == 2
+    })
+  })
+}
+
+test "a hand is stopped once if a sheet arrives while they type" with scenarios, test_tabs {
+  play(() => {
+    (ann, bo, north) = (joined("ann"), joined("bo"), add_silo(signed_in("admin"), "North"))
+    tab = ann.open_tab("/silos/{north}/hand-in")
+    tab.type("Empty depth (m)", "9")
+    _ = hand_in_sheet(bo, north, 10, moved_in: 25)
+    wait(15s)
+    tab.click("Hand in")
+    expect tab.has_text(css(".previous"), "It had 25.00 t in.")
+    expect last_sheet(ann, north).author == "bo"
+    tab.click("Hand in")
+    expect last_sheet(ann, north).author == "ann"
+  })
+}
+
+test "a sheet is saved once whatever the network does, and outlasts a crash"
+    with scenarios, test_tabs {
+  play(() => {
+    (ann, north) = (joined("ann"), add_silo(signed_in("admin"), "North"))
+    tab = ann.open_tab("/silos/{north}/hand-in")
+    tab.type("Empty depth (m)", "9")
+    tab.set_network(each(:lost_request(1), :lost_reply(1), :repeat(5s)))
+    tab.click("Hand in")
+    wait(45s)
+    expect tab.address() == "/"
+    kill()
+    start([])
+    expect last_sheet(ann, north).number == 1
+  })
+}
