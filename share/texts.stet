@@ -6,3 +6,6 @@ pub type SiloName = Text
 pub type Wheat = Text where it.char_count() <= 60, "Name the wheat in up to 60 characters."
 
 pub type Note = Text where it.char_count() <= 500, "Keep the note to 500 characters."
+
+pub type Reason = Text
+  where not it.is_blank() and it.char_count() <= 500, "Give a reason, in up to 500 characters."

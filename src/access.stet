@@ -1,9 +1,12 @@
 // Who may see and do what. Queries and mutations get their rows from these functions, and don't
 // test the user themselves.
-import calls
+import calls { Seen }
 import server/backend { Tx, User }
+import server/private_rows { Private }
+import ../share/figures { Status }
 import ./roles
-import ./state { Sheet, Silo, State }
+import ./sheet_list { Version }
+import ./state { Event, Sheet, Silo, State }
 
 // What only the head miller may do.
 pub table Duty | words: Str {
@@ -32,4 +35,81 @@ pub fn silo(db: State, _user: User, id: Str) -> Silo {
 
 pub fn last_sheet_of(db: State, _user: User, silo_id: Str) -> (Int, Sheet)? {
   db.sheets.all_by(it => it.measured).under(silo_id).reversed().limit(1).to_list().first()
+}
+
+pub fn sheet(db: State, _user: User, number: Int) -> Sheet { find_sheet(db, number) }
+
+fn find_sheet(db: State, number: Int) -> Sheet {
+  db.sheets.get(number) else fail calls.not_found("There's no such sheet.")
+}
+
+pub type SheetAction = correct | withdraw | accept | send_back
+
+// The page offers these, so it offers just what the server would allow.
+pub fn actions_on(sheet: Sheet, user: User) -> List<SheetAction> {
+  SheetAction.all.filter(action => sheet_refusal(sheet, action, user.id, user.role) is none)
+}
+
+// Returns the sheet if the caller may do `action` to it. Otherwise the page shows why they may not.
+pub fn sheet_to_change(db: State, tx: Tx, number: Int, action: SheetAction) -> Sheet {
+  saved = find_sheet(db, number)
+  if sheet_refusal(saved, action, tx.user_id, tx.role) is some(reason) {
+    fail calls.forbidden(reason)
+  }
+
+  saved
+}
+
+// The same, for a decision, which only stands for the version that was on the screen.
+pub fn sheet_as_seen(db: State, tx: Tx, seen: Seen<Version>, action: SheetAction) -> Sheet {
+  claim if succeeds { result.revision == seen.value.revision }
+
+  number = seen.value.number
+  saved = sheet_to_change(db, tx, number, action)
+  seen.check_unchanged(
+    Version { number, revision: saved.revision },
+    message: "This sheet has changed since you saw it. Look it over again.",
+  )
+
+  saved
+}
+
+fn sheet_refusal(sheet: Sheet, action: SheetAction, user_id: Str, rank: Int) -> Str? {
+  who_may(action, roles.is_head_miller(rank), sheet.author_id == user_id, sheet.status)
+    else when_may(action, sheet.status)
+}
+
+// In these tables, the first row that matches wins.
+table who_may(action: SheetAction, is_head_miller: Bool, is_author: Bool, status: Status) -> Str? {
+  :correct or :withdraw | _    | true | _         => none
+  :correct              | _    | _    | _         => "Only the hand who wrote a sheet can correct it."
+  :withdraw             | true | _    | :returned => none
+  :withdraw             | _    | _    | _         => "Only the hand who wrote this sheet can withdraw it."
+  _                     | true | _    | _         => none
+  :accept or :send_back | _    | _    | _         => "Only the head miller can accept or return a sheet."
+}
+
+table when_may(action: SheetAction, status: Status) -> Str? {
+  _                     | :withdrawn            => "This sheet has been withdrawn."
+  :correct or :withdraw | :waiting or :returned => none
+  :correct or :withdraw | _                     => "This sheet has been accepted. Ask the head miller to return it."
+  :accept or :send_back | :returned             => "This sheet has been returned, and is with its hand."
+  :accept               | :waiting              => none
+  :accept               | _                     => "This sheet has already been accepted."
+  :send_back            | _                     => none
+}
+
+// ## A sheet's history
+// What the head miller says about a hand's work is between the two of them.
+
+// Oldest first. It's empty for anyone else.
+pub fn history_of(db: State, user: User, number: Int) -> List<Event> {
+  db.history.all().under(number).values().filter_map(stored => read_event(user, stored))
+}
+
+pub fn read_event(user: User, stored: Private<Event>) -> Event? {
+  claim if result is not none { stored.owner == user.id or roles.is_head_miller(user.role) }
+
+  reader = if roles.is_head_miller(user.role) { copy stored.owner } else { copy user.id }
+  stored.read(private_rows.read_as(reader))
 }

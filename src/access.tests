@@ -5,6 +5,7 @@ import ./account { joined, signed_in }
 import ./main { play }
 import ./mill
 import ./people { invited }
+import ./review
 
 // This finds each export by itself, and fails if a hand can use one that isn't listed as theirs.
 // Everyone works on the same silos, so the routes are shared.
@@ -28,6 +29,20 @@ test "only the head miller can tell what a hand's email address is" with scenari
   })
 }
 
+test "only its author and the head miller can tell why a sheet was returned" with scenarios {
+  set_time_limit(5m)
+  two_worlds.run(play, worlds => {
+    (miller, ann, bo) = (signed_in("admin"), joined("ann"), joined("bo"))
+    seen = mill.as_seen(miller, mill.hand_in_sheet(ann, mill.add_silo(miller, "North"), 10))
+    _ = worlds.secretly_either(
+      owner: miller,
+      outsiders: [bo, anonymous()],
+      () => miller.post_call(Server.review.send_back(seen, "You guessed this one.")),
+      () => miller.post_call(Server.review.send_back(seen, "The tape was twisted.")),
+    )
+  })
+}
+
 // What a hand may use follows `except`, so that a route that's added later has to be refused.
 const only_for_the_head_miller = """
   /_calls/* except /_calls/account/* /_calls/reset/* /_calls/session /_calls/sign_out
@@ -44,11 +59,13 @@ fn set_up_users(name: Str) -> Customer {
   (leaver, leaver_id) = invited("left-{name}")
   miller.send(Server.people.set_disabled(leaver_id, true))
   silo_id = mill.add_silo(miller, name)
-  _ = mill.hand_in_sheet(hand, silo_id, 10)
+  mill.accept_sheet(miller, mill.hand_in_sheet(hand, silo_id, 10))
+  mill.return_sheet(miller, mill.hand_in_sheet(hand, silo_id, 10))
+  mill.correct_depth(hand, mill.hand_in_sheet(hand, silo_id, 10), 11)
   Customer {
     people: [copy hand],
     staff: [miller],
-    staff_only: ["/_calls/people/*", "/_calls/silos/*"],
+    staff_only: ["/_calls/people/*", "/_calls/review/*", "/_calls/silos/*"],
     refused: [(hand, only_for_the_head_miller), (signed_out, mill_routes), (leaver, mill_routes)],
   }
 }

@@ -1,8 +1,10 @@
 // What the scenes share.
-import calls { Seen }
+import calls { Edit, Seen }
 import server/scenarios { TestClient }
 import ../share/gauge { Gauge }
 import ../share/units { Depth, Weight }
+import ./review
+import ./sheet_list { ShownSheet, Version }
 import ./sheets { Entry }
 import ./silos { Settings }
 
@@ -30,4 +32,26 @@ pub fn hand_in_sheet(
   starting = hand.send(Server.sheets.blank(silo_id)).starting
   entry = Entry { depth, moved_in, moved_out, measured_at: ago.map(it => Clock.now() - it) }
   hand.send(Server.sheets.hand_in(Seen.of(starting), entry))
+}
+
+pub fn shown_sheet(viewer: TestClient, number: Int) -> ShownSheet {
+  viewer.send(Server.sheets.details(number)).sheet
+}
+
+// The sheet's version as it is now, as a screen that's up to date would send it.
+pub fn as_seen(viewer: TestClient, number: Int) -> Seen<Version> {
+  Seen.of(shown_sheet(viewer, number).version)
+}
+
+pub fn accept_sheet(miller: TestClient, number: Int) {
+  miller.send(Server.review.accept(as_seen(miller, number)))
+}
+
+pub fn return_sheet(miller: TestClient, number: Int, reason: Str = "Measure it again.") {
+  miller.send(Server.review.send_back(as_seen(miller, number), reason))
+}
+
+pub fn correct_depth(hand: TestClient, number: Int, depth: Depth) {
+  entry = hand.send(Server.sheets.details(number)).entry
+  _ = hand.send(Server.sheets.correct(number, Edit.of(entry, Entry { ..entry, depth })))
 }

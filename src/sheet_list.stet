@@ -1,9 +1,12 @@
 // Sheets as the screens show them.
 import server/backend { User }
 import ../share/figures { Figures, Status }
-import ./access
+import ./access { SheetAction }
 import ./account
 import ./state { Sheet, State }
+
+// What a decision on a sheet is about. Any change to the sheet makes a new version.
+pub data Version { number: Int, revision: Int }
 
 pub data ShownSheet {
   key number: Int,
@@ -12,6 +15,8 @@ pub data ShownSheet {
   author: Text,
   figures: Figures,
   status: Status,
+  version: Version,
+  actions: List<SheetAction>,
 }
 
 pub fn shown(db: State, user: User, number: Int, sheet: Sheet) -> ShownSheet {
@@ -22,5 +27,7 @@ pub fn shown(db: State, user: User, number: Int, sheet: Sheet) -> ShownSheet {
     author: account.name_of(db, sheet.author_id),
     figures: sheet.figures,
     status: sheet.status,
+    version: Version { number, revision: sheet.revision },
+    actions: access.actions_on(sheet, user),
   }
 }

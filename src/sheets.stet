@@ -1,13 +1,15 @@
 // What a hand does with a sheet.
-import calls { Seen }
+import calls { Edit, Seen }
 import server/backend { Tx, User }
 import ../share/figures { Figures }
 import ../share/gauge { Gauge }
 import ../share/texts { Note }
 import ../share/units { Depth, Weight }
 import ./access
-import ./sheet_list { ShownSheet }
-import ./state { Sheet, Silo, State }
+import ./account
+import ./history
+import ./sheet_list { ShownSheet, Version }
+import ./state { Sheet, Silo, State, Step }
 
 // A sheet as it's typed. With no time, it was measured just now.
 pub data Entry {
@@ -16,6 +18,11 @@ pub data Entry {
   moved_out: Weight? = none,
   measured_at: Moment? = none,
   note: Note = "",
+}
+
+fn Entry.new(figures: Figures) -> Entry {
+  Figures { depth, moved_in, moved_out, measured_at, note } = figures
+  Entry { depth, moved_in, moved_out, measured_at, note }
 }
 
 // Which sheet a hand is counting their weights from.
@@ -54,8 +61,50 @@ export mutation hand_in(
 
   figures = checked_figures(entry, silo, tx.now)
   number = db.sheets.size() + 1
-  db.sheets.insert(number, Sheet { silo_id, author_id: tx.user_id, figures, status: :waiting })
+  if db.sheets.has(number) { panic("sheets are numbered from 1, and never deleted") }
+  sheet = Sheet { silo_id, author_id: tx.user_id, figures, status: :waiting }
+  history.save(edit db, tx, number, sheet, :handed_in(figures))
   number
+}
+
+// A returned sheet goes back to the head miller, even if the hand stands by its figures.
+export mutation correct(
+  user: User,
+  edit db: State,
+  edit tx: Tx,
+  number: Int,
+  change: Edit<Entry>,
+) -> Entry {
+  sheet = access.sheet_to_change(db, tx, number, :correct)
+  silo = access.silo(db, user, sheet.silo_id)
+  figures = checked_figures(change.over(Entry(sheet.figures)), silo, tx.now)
+  corrected = Sheet { ..sheet, figures, status: :waiting }
+  if corrected != sheet {
+    history.save(edit db, tx, number, corrected, :corrected(figures))
+  }
+
+  Entry(figures)
+}
+
+export mutation withdraw(edit db: State, edit tx: Tx, seen: Seen<Version>) {
+  sheet = access.sheet_as_seen(db, tx, seen, :withdraw)
+  history.save(edit db, tx, seen.value.number, Sheet { ..sheet, status: :withdrawn }, :withdrawn)
+}
+
+pub data Line { at: Moment, by: Text, step: Step }
+
+// `history` is empty for all but the sheet's author and the head miller.
+pub data SheetDetails { sheet: ShownSheet, entry: Entry, gauge: Gauge, history: List<Line> }
+
+export query details(user: User, db: State, number: Int) -> SheetDetails {
+  sheet = access.sheet(db, user, number)
+  events = access.history_of(db, user, number)
+  SheetDetails {
+    sheet: sheet_list.shown(db, user, number, sheet),
+    entry: Entry(sheet.figures),
+    gauge: access.silo(db, user, sheet.silo_id).fill.gauge,
+    history: events.map(it => Line { at: it.at, by: account.name_of(db, it.by_id), step: it.step }),
+  }
 }
 
 // The silo's most recently measured sheet, whether or not it has been accepted yet.

@@ -1,11 +1,12 @@
 // What the server saves, and the rules that every change has to follow. Rows are held in memory,
 // and each change is synced to a log on disk before the reply is sent.
 import server/members
+import server/private_rows { Private }
 import server/saved_state
 import server/store
 import ../share/figures { Figures, Status }
 import ../share/gauge { Gauge }
-import ../share/texts { SiloName, Wheat }
+import ../share/texts { Reason, SiloName, Wheat }
 import ../share/units { Weight }
 import ./roles { Role }
 
@@ -18,7 +19,14 @@ pub data Fill { wheat: Wheat, gauge: Gauge, opening_book: Weight }
 
 pub data Silo { name: SiloName, fill: Fill }
 
-pub data Sheet { silo_id: Text, author_id: Text, figures: Figures, status: Status }
+// `revision` counts the lines of its history.
+pub data Sheet {
+  silo_id: Text,
+  author_id: Text,
+  figures: Figures,
+  status: Status,
+  revision: Int = 0,
+}
 
 // `measured` has each silo's sheets in the order that they count, and leaves out withdrawn ones.
 pub data SheetIndexes { measured: store.Index<(Text, Moment, Int)> }
@@ -30,11 +38,19 @@ pub SheetIndexes is store.Indexes<Int, Sheet> {
   }
 }
 
+pub type Step = handed_in(Figures) | corrected(Figures) | withdrawn | accepted | returned(Reason)
+
+// A line of a sheet's history.
+pub data Event { at: Moment, by_id: Text, step: Step }
+
 pub type State {
   // By user id. Show these to others, and not email addresses.
   pub names: store.Table<Text, UserName> = store.Table(),
   pub silos: store.Table<Text, Silo> = store.Table(),                                 // by id
   pub sheets: store.Table<Int, Sheet, store.InMemory, SheetIndexes> = store.Table(),  // by number
+
+  // By the sheet's number and revision. Each row's owner is the sheet's author.
+  pub history: store.Table<(Int, Int), Private<Event>> = store.Table(),
 }
 
 pub State is store.Tables
@@ -58,7 +74,7 @@ pub State is saved_state.Stored {
   // This runs after every change, whichever mutation, job or sign-up made it. If a rule is broken,
   // nothing is saved. Each `proved require` shows that no mutation can break its rule.
   fn rules(before: State, after: State, edit tx: saved_state.Tx) {
-    State { names, silos, sheets } = after
+    State { names, silos, sheets, history } = after
     is_head_miller = roles.is_head_miller(tx.role)
 
     only_own_name = names.all_changes(before.names, (member_id, _, _) => member_id == tx.user_id)
@@ -76,6 +92,31 @@ pub State is saved_state.Stored {
     )
     proved require kept_authors
 
+    kept_decisions = tx.keeps_rule(
+      "only the head miller accepts or returns a sheet, or sets a reading aside",
+      sheets.all_changes(before.sheets, (_, was, now) => {
+        is_head_miller or is_a_hands_change(was, now, tx.user_id)
+      }),
+    )
+    proved require kept_decisions
+
+    kept_figures = tx.keeps_rule(
+      "new figures wait for the head miller, and accepted ones don't change",
+      sheets.all_changes(before.sheets, (_, was, now) => new_figures_wait(was, now)),
+    )
+    proved require kept_figures
+
+    is_recorded = sheets.all_changes(before.sheets, (number, _, now) => {
+      key = (number, now?.revision else 0)
+      history.has(key) and not before.history.has(key)
+    })
+
+    kept_history = tx.keeps_rule(
+      "every change to a sheet is in its history, which never changes",
+      is_recorded and history.all_old_rows(before.history, _ => false),
+    )
+    proved require kept_history
+
     kept_times = tx.keeps_rule(
       "nothing is measured in the future",
       sheets.all_new_values(before.sheets, sheet => sheet.figures.measured_at, at => at <= tx.now),
@@ -91,4 +132,17 @@ fn keeps_authorship(was: Sheet?, now: Sheet?, user_id: Str) -> Bool {
   sheet.author_id == earlier.author_id
     and sheet.silo_id == earlier.silo_id
     and (sheet.figures == earlier.figures or sheet.author_id == user_id)
+}
+
+// A hand may only hand in, correct or withdraw a sheet of their own that hasn't been accepted.
+fn is_a_hands_change(was: Sheet?, now: Sheet?, user_id: Str) -> Bool {
+  sheet = now else return false
+  if was is some(earlier) and not earlier.status.is_open() { return false }
+  sheet.author_id == user_id and sheet.status is :waiting | :withdrawn
+}
+
+fn new_figures_wait(was: Sheet?, now: Sheet?) -> Bool {
+  sheet = now else return true
+  earlier = was else return sheet.status is :waiting
+  sheet.figures == earlier.figures or (earlier.status.is_open() and sheet.status is :waiting)
 }

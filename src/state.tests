@@ -16,17 +16,26 @@ fn anns_sheet(status: Status) -> Sheet {
   Sheet { silo_id: "north", author_id: "ann", figures: written, status }
 }
 
+const event = Private("ann", Event { at: Moment.epoch(), by_id: "ann", step: :withdrawn })
+
 // Returns whether the rules let `user_id` make this edit. Marta is the head miller, and sheet 1 is
 // Ann's, with the given status.
 fn is_allowed(user_id: Str, status: Status = :waiting, make_edit: fn(edit State)) -> Bool {
   var before = State {}
   before.silos.insert("north", north)
-  before.sheets.insert(1, anns_sheet(status))
+  save(edit before, 1, anns_sheet(status))
   role: Role = if user_id == "marta" { :head_miller } else { :hand }
   var after = copy before, tx = saved_state.fake_tx(user_id, Moment.epoch(), role.rank())
   make_edit(edit after)
   saved_state.run_rules(before, after, edit tx)
   tx.broken_rule is none
+}
+
+// Saves a sheet with a new line of history, so that only the rule that's being tested can object.
+fn save(edit current: State, number: Int, sheet: Sheet) {
+  revision = current.history.size() + 1
+  current.sheets.put(number, Sheet { ..sheet, revision })
+  current.history.put((number, revision), event)
 }
 
 test "only the head miller sets someone else's name" {
@@ -44,16 +53,48 @@ test "only the head miller changes a silo, and nobody deletes one" {
 test "only its author writes a sheet's figures, and nobody deletes or moves a sheet" {
   (number, sheet) = (each(1, 2), anns_sheet(:waiting))
   deeper = Sheet { ..sheet, figures: Figures { ..written, depth: 11 } }
-  expect is_allowed("ann", current => current.sheets.put(number, deeper))
-  expect not is_allowed(each("bo", "marta"), current => current.sheets.put(number, deeper))
+  expect is_allowed("ann", current => save(edit current, number, deeper))
+  expect not is_allowed(each("bo", "marta"), current => save(edit current, number, deeper))
 
-  expect not is_allowed("bo", current => current.sheets.put(1, Sheet { ..sheet, author_id: "bo" }))
-  expect not is_allowed("ann", current => current.sheets.put(1, Sheet { ..sheet, silo_id: "east" }))
+  expect not is_allowed("bo", current => save(edit current, 1, Sheet { ..sheet, author_id: "bo" }))
+  expect not is_allowed("ann", current => save(edit current, 1, Sheet { ..sheet, silo_id: "east" }))
   expect not is_allowed(each("ann", "marta"), current => current.sheets.remove(1))
 }
 
 test "nothing is measured in the future" {
   early = Figures { ..written, measured_at: Moment.epoch() + 1ms }
   sheet = Sheet { ..anns_sheet(:waiting), figures: early }
-  expect not is_allowed("ann", current => current.sheets.put(each(1, 2), sheet))
+  expect not is_allowed("ann", current => save(edit current, each(1, 2), sheet))
+}
+
+test "only the head miller accepts or returns a sheet, or sets a reading aside" {
+  decided = anns_sheet(each(:accepted, :returned, :set_aside))
+  expect is_allowed("marta", current => save(edit current, 1, decided))
+  expect not is_allowed(each("ann", "bo"), current => save(edit current, 1, decided))
+
+  withdrawn = anns_sheet(:withdrawn)
+  expect is_allowed("ann", current => save(edit current, 1, withdrawn))
+  expect not is_allowed("bo", current => save(edit current, 1, withdrawn))
+  expect not is_allowed("ann", :accepted, current => save(edit current, 1, withdrawn))
+}
+
+test "new figures wait for the head miller, and accepted ones don't change" {
+  own = Sheet { ..anns_sheet(:waiting), author_id: "marta" }
+  expect is_allowed("marta", current => save(edit current, 2, own))
+  expect not is_allowed("marta", current => save(edit current, 2, Sheet {
+    ..own,
+    status: :accepted,
+  }))
+
+  // Only this rule stops the head miller from changing a sheet of their own.
+  deeper = Sheet { ..own, figures: Figures { ..written, depth: 11 } }
+  expect new_figures_wait(Sheet { ..own, status: :returned }, deeper)
+  expect not new_figures_wait(Sheet { ..own, status: each(:accepted, :set_aside) }, deeper)
+  expect not new_figures_wait(own, Sheet { ..deeper, status: :accepted })
+}
+
+test "every change to a sheet is in its history, which never changes" {
+  unrecorded = Sheet { ..anns_sheet(:accepted), revision: each(1, 2) }
+  expect not is_allowed("marta", current => current.sheets.put(1, unrecorded))
+  expect not is_allowed("marta", current => current.history.remove((1, 1)))
 }
