@@ -1,5 +1,6 @@
 import tasks
-import server/scenarios { TestClient }
+import test_tabs { css }
+import server/scenarios { TestClient, wait }
 import ./access { SheetAction }
 import ./account { joined, signed_in }
 import ./main { play }
@@ -91,5 +92,78 @@ test "each person is offered what they may do to a sheet, and refused the rest" 
         }
       }
     }
+  })
+}
+
+// ## Through the page
+
+test "a sheet is returned, corrected and accepted, and its history tells the story"
+    with scenarios, test_tabs {
+  play(() => {
+    (miller, ann) = (signed_in("admin"), joined("ann"))
+    _ = hand_in_sheet(ann, add_silo(miller, "North"), 10, moved_in: 250, moved_out: 3, ago: 1h)
+    office = miller.open_tab("/sheets/1")
+    expect office.texts(css(".stats dd"))
+      == ["10.00 m", "Means 390.00 – 410.00 t", "250.00 t", "3.00 t"]
+    office.click("Return sheet 1")
+    office.type("Reason", "That was 25, surely.")
+    office.click("Return it")
+    expect office.is_visible("Returned") and not office.is_visible("Return it")
+
+    phone = ann.open_tab("/sheets/1")
+    expect not phone.is_visible("Accept sheet 1")
+    phone.click("Correct sheet 1")
+    expect phone.is_visible("Head miller returned it: That was 25, surely.")
+    phone.type("Moved in (t)", "25")
+    phone.click("Hand in again")
+
+    office.reload()
+    office.click("Accept sheet 1")
+    expect office.texts(css(".history p")) == [
+      "Handed in with a depth of 10.00 m on Mar 1, 2027, 8:00 AM, and 250.00 t in and 3.00 t out",
+      "Returned: That was 25, surely.",
+      "Handed in again with a depth of 10.00 m on Mar 1, 2027, 8:00 AM, and 25.00 t in and 3.00 t out",
+      "Accepted",
+    ]
+    expect joined("bo").open_tab("/sheets/1").count(css(".history")) == 0
+  })
+}
+
+test "a correction that leaves the time alone keeps it exactly" with scenarios, test_tabs {
+  play(() => {
+    miller = signed_in("admin")
+    north = add_silo(miller, "North")
+    wait(31_234ms)
+    measured_at = shown_sheet(miller, hand_in_sheet(miller, north, 10)).figures.measured_at
+    tab = miller.open_tab("/sheets/1/correct")
+    tab.type("Empty depth (m)", "11")
+    tab.click("Hand in again")
+    expect tab.address() == "/sheets/1"
+    expect shown_sheet(miller, 1).figures.measured_at == measured_at
+  })
+}
+
+test "Accept is stopped once if the figures changed on the screen" with scenarios, test_tabs {
+  play(() => {
+    (miller, ann) = (signed_in("admin"), joined("ann"))
+    _ = hand_in_sheet(ann, add_silo(miller, "North"), 10)
+    office = miller.open_tab("/sheets/1")
+    correct_depth(ann, 1, 2)
+    wait(15s)
+    office.click("Accept sheet 1")
+    expect shown_sheet(ann, 1).status is :waiting and office.is_visible("2.00 m")
+    office.click("Accept sheet 1")
+    expect shown_sheet(ann, 1).status is :accepted
+  })
+}
+
+test "a hand withdraws a sheet, and the next one doesn't count from it" with scenarios, test_tabs {
+  play(() => {
+    (ann, north) = (joined("ann"), add_silo(signed_in("admin"), "North"))
+    phone = ann.open_tab("/sheets/{hand_in_sheet(ann, north, 10)}")
+    phone.click("Withdraw sheet 1")
+    phone.click(css("dialog button", text: "Withdraw"))
+    expect phone.texts(css("h1")) == ["Sheet 1 Withdrawn"]
+    expect ann.send(Server.sheets.blank(north)).previous is none
   })
 }

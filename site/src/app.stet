@@ -9,6 +9,7 @@ import ./hand_in_screen
 import ./new_silo_screen
 import ./people_screen
 import ./reset_screens
+import ./sheet_screens
 import ./sign_in { Welcome }
 
 // The page's settings, which an ordinary app leaves as they are.

@@ -1,6 +1,6 @@
 // How figures are written, so that they read the same on every screen.
 import locale
-import ../../share/figures { Figures }
+import ../../share/figures { Figures, Status }
 import ../../share/range { Range }
 import ../../share/units { Meters, Tonnes }
 
@@ -19,4 +19,12 @@ pub fn movement(figures: Figures) -> Text {
     (false, true) => "{tonnes(figures.moved_out)} out"
     (false, false) => "nothing moved"
   }
+}
+
+pub table status(of: Status) -> Str {
+  :waiting   => "Waiting"
+  :returned  => "Returned"
+  :withdrawn => "Withdrawn"
+  :accepted  => "Accepted"
+  :set_aside => "Set aside"
 }

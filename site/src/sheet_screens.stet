@@ -1,0 +1,97 @@
+// One sheet with its history, and the screen where its hand corrects it.
+import editing { Draft }
+import router
+import ../../share/figures { Figures }
+import ../../src/sheets { Line, SheetDetails }
+import ./entry_fields { EntryFields }
+import ./layout { Shell }
+import ./sheet_parts { SheetButtons, StatusBadge }
+import ./words
+
+view SheetScreen(number: Int) at "/sheets/{number}" in Shell {
+  live details = await Server.sheets.details(number)
+  live sheet = @details.sheet
+  live written = @sheet.figures
+
+  <title>"Sheet {number}"</title>
+  <main class="flow">
+    <header>
+      <hgroup>
+        <h1>"Sheet {number} " <StatusBadge status={@sheet.status}/></h1>
+        <p>
+          <a href="/silos/{@sheet.silo_id}">{@sheet.silo}</a>
+          ", measured by {@sheet.author} on {words.when(@written.measured_at)}"
+        </p>
+      </hgroup>
+      <SheetButtons sheet={@sheet}/>
+    </header>
+    <dl class="stats">
+      <div>
+        <dt>"Empty depth"</dt>
+        <dd>{words.meters(@written.depth)}</dd>
+        <dd>"Means {words.range(@details.gauge.range_at(@written.depth))}"</dd>
+      </div>
+      <div><dt>"Moved in"</dt><dd>{words.tonnes(@written.moved_in)}</dd></div>
+      <div><dt>"Moved out"</dt><dd>{words.tonnes(@written.moved_out)}</dd></div>
+    </dl>
+    if not @written.note.is_blank() { <blockquote>{@written.note}</blockquote> }
+    if not @details.history.is_empty() {
+      <section>
+        <h2>"History"</h2>
+        <ol class="list history">
+          for i, line in @details.history key i { <HistoryLine line={line}/> }
+        </ol>
+      </section>
+    }
+  </main>
+}
+
+view HistoryLine(line: Line) {
+  <li>
+    <div>
+      <p>
+        match line.step {
+          :handed_in(written) => "Handed in with {summary(written)}"
+          :corrected(written) => "Handed in again with {summary(written)}"
+          :withdrawn => "Withdrawn"
+          :accepted => "Accepted"
+          :returned(reason) => "Returned: {reason}"
+        }
+      </p>
+      <small>"{line.by} · {words.when(line.at)}"</small>
+    </div>
+  </li>
+}
+
+fn summary(written: Figures) -> Text {
+  "a depth of {words.meters(written.depth)} on {words.when(written.measured_at)}, and {words.movement(written)}"
+}
+
+view CorrectionScreen(number: Int) at "/sheets/{number}/correct" in Shell {
+  live details = await Server.sheets.details(number)
+  var draft = Draft.of(@details.entry)
+
+  <title>"Correct sheet {number}"</title>
+  <main class="flow narrow">
+    <h1>"Correct sheet {number} for {@details.sheet.silo}"</h1>
+    if @details.history.last() is some(line) and line.step is :returned(reason) {
+      <p class="alert warning">"{line.by} returned it: {reason}"</p>
+    }
+    <form
+      edits={edit @draft}
+      key={number}
+      on.submit={
+        await Server.sheets.correct(number, form)
+        router.push("/sheets/{number}")
+      }
+    >
+      <EntryFields entry={edit @draft} gauge={@details.gauge}>
+        <p class="muted">"Count what moved between the silo's previous sheet and this depth."</p>
+      </EntryFields>
+      <footer>
+        <button class="primary">"Hand in again"</button>
+        <button type="button" on.click={router.push("/sheets/{number}")}>"Cancel"</button>
+      </footer>
+    </form>
+  </main>
+}
