@@ -33,6 +33,8 @@ pub fn silo(db: State, _user: User, id: Str) -> Silo {
 // ## Sheets
 // Everyone may see the figures on every sheet, since a hand has to know which loads are on one.
 
+pub fn sheets(db: State, _user: User) -> List<(Int, Sheet)> { db.sheets.all().to_list() }
+
 pub fn last_sheet_of(db: State, _user: User, silo_id: Str) -> (Int, Sheet)? {
   db.sheets.all_by(it => it.measured).under(silo_id).reversed().limit(1).to_list().first()
 }

@@ -6,6 +6,7 @@ import ./account_mail
 import ./people
 import ./reset
 import ./review
+import ./sheet_list
 import ./sheets
 import ./silos
 import ./state { database }
@@ -24,6 +25,7 @@ pub fn add(edit router: backend.Router) {
   people.add_routes(edit router)
   reset.add_routes(edit router)
   review.add_routes(edit router)
+  sheet_list.add_routes(edit router)
   sheets.add_routes(edit router)
   silos.add_routes(edit router)
   stock.add_routes(edit router)

@@ -4,6 +4,7 @@ import calls { CallError }
 import site
 import ./layout { Layout }
 import ./account_screen
+import ./all_sheets_screen
 import ./board_screen
 import ./hand_in_screen
 import ./new_silo_screen

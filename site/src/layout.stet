@@ -37,6 +37,9 @@ pub view Shell(children: view()) in Layout {
         <a href="/" aria-current={current_in(["", "silos"])}>
           <Icon name={icons.cylinder}/>"Silos"
         </a>
+        <a href="/sheets" aria-current={current_in(["sheets"])}>
+          <Icon name={icons.files}/>"Sheets"
+        </a>
         if @me.is_head_miller {
           <a href="/people" aria-current={current_in(["people"])}>
             <Icon name={icons.users}/>

@@ -5,6 +5,11 @@ import ../../share/range { Range }
 import ../../share/units { Meters, Tonnes }
 
 pub fn tonnes(weight: Tonnes) -> Text { "{locale.number(weight, decimals: 2)} t" }
+
+pub fn tonnes_or_dash(weight: Tonnes) -> Text {
+  if weight == 0 { "–" } else { tonnes(weight) }
+}
+
 pub fn meters(length: Meters) -> Text { "{locale.number(length, decimals: 2)} m" }
 pub fn when(moment: Moment) -> Text { locale.date_time(moment) }
 
