@@ -5,6 +5,10 @@
 
 :root {
   --font-heading: "Iowan Old Style", "Palatino Linotype", Charter, Georgia, serif;
+  --wheat: light-dark(#e3ac3f, #c8922c);
+  --wheat-pale: light-dark(#f8e5b4, #5e4a1e);
+  --wheat-dark: light-dark(#96600c, #f0c468);
+  --book: light-dark(#27599b, #8db8f2);
   font-variant-numeric: tabular-nums;
 }
 

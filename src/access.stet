@@ -4,6 +4,7 @@ import calls { Seen }
 import server/backend { Tx, User }
 import server/private_rows { Private }
 import ../share/figures { Status }
+import ./ledger { Ledger }
 import ./roles
 import ./sheet_list { Version }
 import ./state { Event, Sheet, Silo, State }
@@ -34,6 +35,11 @@ pub fn silo(db: State, _user: User, id: Str) -> Silo {
 // Everyone may see the figures on every sheet, since a hand has to know which loads are on one.
 
 pub fn sheets(db: State, _user: User) -> List<(Int, Sheet)> { db.sheets.all().to_list() }
+
+pub fn ledger(db: State, user: User, silo_id: Str) -> Ledger {
+  measured = db.sheets.all_by(it => it.measured).under(silo_id)
+  Ledger { fill: silo(db, user, silo_id).fill, sheets: measured.to_list() }
+}
 
 pub fn last_sheet_of(db: State, _user: User, silo_id: Str) -> (Int, Sheet)? {
   db.sheets.all_by(it => it.measured).under(silo_id).reversed().limit(1).to_list().first()

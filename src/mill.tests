@@ -55,3 +55,17 @@ pub fn correct_depth(hand: TestClient, number: Int, depth: Depth) {
   entry = hand.send(Server.sheets.details(number)).entry
   _ = hand.send(Server.sheets.correct(number, Edit.of(entry, Entry { ..entry, depth })))
 }
+
+// Has the head miller hand in a sheet and accept it. Returns its number.
+pub fn measure(
+  miller: TestClient,
+  silo_id: Str,
+  depth: Depth,
+  moved_in: Weight = 0,
+  moved_out: Weight = 0,
+  ago: Duration? = none,
+) -> Int {
+  number = hand_in_sheet(miller, silo_id, depth, moved_in, moved_out, ago)
+  accept_sheet(miller, number)
+  number
+}

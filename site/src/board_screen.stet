@@ -1,8 +1,12 @@
 // The first screen, which has every silo at a glance.
 import icons { Icon }
+import locale
+import widgets/relative_time { RelativeTime }
+import ../../share/standing { Standing }
 import ../../src/account
 import ../../src/stock { SiloSummary }
 import ./layout { Shell }
+import ./silo_drawing { SiloDrawing }
 import ./words
 
 view BoardScreen() at "/" in Shell {
@@ -17,14 +21,14 @@ view BoardScreen() at "/" in Shell {
         <a class="button" href="/silos/new"><Icon name={icons.plus}/>"Add a silo"</a>
       }
     </header>
-    if @silos.is_empty() {
+    if not @silos.is_empty() {
+      <Totals silos={@silos}/>
+    } else if @me.is_head_miller {
       <p class="empty">
-        if @me.is_head_miller {
-          "There are no silos yet. Add one, and then invite the hands who'll measure it."
-        } else {
-          "The head miller hasn't added a silo yet."
-        }
+        "There are no silos yet. Add one, and then invite the hands who'll measure it."
       </p>
+    } else {
+      <p class="empty">"The head miller hasn't added a silo yet."</p>
     }
     <ul class="board">
       for silo in @silos { <SiloCard silo={silo}/> }
@@ -32,14 +36,71 @@ view BoardScreen() at "/" in Shell {
   </main>
 }
 
+view Totals(silos: [SiloSummary]) {
+  ranges = silos.filter_map(silo => silo.standing.stated_range())
+  left_out = silos.filter(silo => silo.standing.stated_range() is none).map(silo => copy silo.name)
+  troubled = silos.filter(silo => silo.standing.needs_a_look()).map(silo => copy silo.name)
+
+  <dl class="stats">
+    <div class="total">
+      <dt>"Wheat in the mill"</dt>
+      <dd>
+        if ranges.is_empty() { "Not known" } else { "{words.range(standing.total(ranges))}" }
+      </dd>
+      <dd>
+        if left_out.is_empty() { "In every silo" } else { "Not counting {locale.list(left_out)}" }
+      </dd>
+    </div>
+    <div>
+      <dt>"Silos that need a look"</dt>
+      <dd>{troubled.size}</dd>
+      <dd class.danger={not troubled.is_empty()}>{locale.list(troubled)}</dd>
+    </div>
+    <div><dt>"Sheets not yet accepted"</dt><dd>{silos.sum(silo => silo.open_sheets)}</dd></div>
+  </dl>
+}
+
 view SiloCard(silo: SiloSummary) {
-  <li class="card">
-    <h2>{silo.name}</h2>
-    <p class="muted">{silo.wheat}</p>
-    <p class="book">"Book {words.tonnes(silo.book)}"</p>
-    <a class="button" href="/silos/{silo.id}/hand-in" aria-label="Hand in a sheet for {silo.name}">
-      <Icon name={icons.ruler}/>
-      "Hand in a sheet"
-    </a>
+  <li class="card silo-card" class.troubled={silo.standing.needs_a_look()}>
+    <SiloDrawing capacity={silo.gauge.capacity()} standing={silo.standing}/>
+    <div>
+      <hgroup>
+        <h2><a href="/silos/{silo.id}">{silo.name}</a></h2>
+        <p>{silo.wheat}</p>
+      </hgroup>
+      <p class="stated">{words.verdict(silo.standing.verdict)}</p>
+      <p class="book">"Book {words.tonnes(silo.standing.book)}"</p>
+      <Finding standing={silo.standing}/>
+    </div>
+    <footer>
+      <small class="muted">
+        if silo.as_of is some(moment) { "Measured " <RelativeTime at={moment} is_past={true}/> }
+        if silo.open_sheets > 0 {
+          <span class="warning">
+            "{silo.open_sheets.with_noun("sheet", "sheets")} not counted yet"
+          </span>
+        }
+      </small>
+      <a
+        class="button"
+        href="/silos/{silo.id}/hand-in"
+        aria-label="Hand in a sheet for {silo.name}"
+      >
+        <Icon name={icons.ruler}/>
+        "Hand in"
+      </a>
+    </footer>
   </li>
+}
+
+view Finding(standing: Standing) {
+  if standing.verdict is :conflict(conflict) {
+    <p class="status danger">"{words.pair(conflict)} can't both be right"</p>
+  }
+  match standing.check_book() {
+    :unchecked => {}
+    :possible => <p class="status success">"The book can be right"</p>
+    :too_high(by) => <p class="status danger">"Too high by at least {words.tonnes(by)}"</p>
+    :too_low(by) => <p class="status danger">"Too low by at least {words.tonnes(by)}"</p>
+  }
 }

@@ -1,6 +1,7 @@
 // How figures are written, so that they read the same on every screen.
 import locale
 import ../../share/figures { Figures, Status }
+import ../../share/overlap { Conflict, Verdict }
 import ../../share/range { Range }
 import ../../share/units { Meters, Tonnes }
 
@@ -15,6 +16,19 @@ pub fn when(moment: Moment) -> Text { locale.date_time(moment) }
 
 pub fn range(weights: Range) -> Text {
   "{locale.number(weights.low, decimals: 2)} – {tonnes(weights.high)}"
+}
+
+pub fn verdict(of: Verdict) -> Text {
+  match of {
+    :agreed(weights) => range(weights)
+    :conflict(_) => "Readings conflict"
+    :unmeasured => "No reading yet"
+  }
+}
+
+pub fn pair(conflict: Conflict) -> Text {
+  (one, other) = (conflict.higher.sheet, conflict.lower.sheet)
+  "Sheets {min(one, other)} and {max(one, other)}"
 }
 
 pub fn movement(figures: Figures) -> Text {

@@ -1,0 +1,43 @@
+// Where a silo stands: what its readings say, and whether the book can be right.
+import ./overlap { Verdict }
+import ./range { Range }
+import ./units { Tonnes }
+
+pub data Standing { verdict: Verdict, book: Tonnes }
+
+// A wrong figure comes with the least that it's wrong by.
+pub type BookCheck = unchecked | possible | too_high(Tonnes) | too_low(Tonnes)
+
+pub fn Standing.stated_range(self) -> Range? {
+  if @verdict is :agreed(range) { range } else { none }
+}
+
+pub fn Standing.check_book(self) -> BookCheck {
+  claim if @verdict is :agreed(range) {
+    (result is :possible) == range.has(@book) and result is not :unchecked
+  } else {
+    result is :unchecked
+  }
+
+  claim if result is :too_high(by) and @verdict is :agreed(range) {
+    by > 0 and @book - by == range.high
+  }
+
+  claim if result is :too_low(by) and @verdict is :agreed(range) {
+    by > 0 and @book + by == range.low
+  }
+
+  range = @stated_range() else return :unchecked
+  if @book > range.high { return :too_high(@book - range.high) }
+  if @book < range.low { return :too_low(range.low - @book) }
+  :possible
+}
+
+pub fn Standing.needs_a_look(self) -> Bool {
+  @verdict is :conflict(_) or @check_book() is :too_high(_) | :too_low(_)
+}
+
+// What several silos hold between them.
+pub fn total(ranges: [Range]) -> Range {
+  Range { low: ranges.sum(range => range.low), high: ranges.sum(range => range.high) }
+}

@@ -1,0 +1,46 @@
+// One fill of a silo with its sheets, from which the stated range and the book figure follow.
+// Neither is ever saved, so neither can fall behind the sheets.
+import ../share/overlap { Reading }
+import ../share/standing { Standing }
+import ../share/units { Tonnes }
+import ./state { Fill, Sheet }
+
+// `sheets` have their numbers, and are in the order that they were measured.
+pub data Ledger { fill: Fill, sheets: List<(Int, Sheet)> }
+
+pub fn Ledger.standing(self) -> Standing {
+  claim result.verdict == overlap.judge(@readings())
+
+  Standing {
+    verdict: overlap.judge(@readings()),
+    book: @fill.opening_book + @moved_in() - @moved_out(),
+  }
+}
+
+// The sheets whose weights count.
+pub fn Ledger.accepted(self) -> List<(Int, Sheet)> {
+  claim result == @sheets.filter(((_, sheet)) => sheet.status is :accepted | :set_aside)
+
+  @sheets.filter(((_, sheet)) => not sheet.status.is_open() and sheet.status is not :withdrawn)
+}
+
+pub fn Ledger.open(self) -> List<(Int, Sheet)> {
+  @sheets.filter(((_, sheet)) => sheet.status.is_open())
+}
+
+pub fn Ledger.readings(self) -> List<Reading> {
+  @accepted().map(((number, sheet)) => Reading {
+    sheet: number,
+    moved: sheet.figures.moved_in - sheet.figures.moved_out,
+    range: @fill.gauge.range_at(sheet.figures.depth),
+    is_set_aside: sheet.status is :set_aside,
+  })
+}
+
+pub fn Ledger.moved_in(self) -> Tonnes {
+  @accepted().sum(((_, sheet)) => Tonnes(sheet.figures.moved_in))
+}
+
+pub fn Ledger.moved_out(self) -> Tonnes {
+  @accepted().sum(((_, sheet)) => Tonnes(sheet.figures.moved_out))
+}
