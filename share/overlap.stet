@@ -77,7 +77,7 @@ pub fn carry_forward(readings: [Reading]) -> List<Carried> {
 }
 
 // Ranges all overlap unless the one that starts highest is clear of the one that ends lowest.
-fn overlap(carried: [Carried]) -> Verdict {
+pub fn overlap(carried: [Carried]) -> Verdict {
   counted = carried.filter(reading => not reading.is_set_aside)
   higher = counted.max_by(reading => reading.range.low) else return :unmeasured
   lower = counted.min_by(reading => reading.range.high) else return :unmeasured

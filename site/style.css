@@ -12,6 +12,9 @@
   font-variant-numeric: tabular-nums;
 }
 
+.book { color: var(--book) }
+.stats .double { grid-column: span 2 }
+
 .me { display: flex; align-items: center; gap: 0.5rem; color: inherit; text-decoration: none }
 
 .field { display: grid; gap: 0.25rem; align-content: start }

@@ -46,7 +46,7 @@ test "only its author and the head miller can tell why a sheet was returned" wit
 // What a hand may use follows `except`, so that a route that's added later has to be refused.
 const only_for_the_head_miller = """
   /_calls/* except /_calls/account/* /_calls/reset/* /_calls/session /_calls/sign_out
-  /_calls/stock/board /_calls/sheets/* /_calls/sheet_list/*
+  /_calls/stock/* /_calls/sheets/* /_calls/sheet_list/*
   """
 
 const mill_routes =

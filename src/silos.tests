@@ -20,7 +20,8 @@ test "the head miller adds a silo, once its settings make sense" with scenarios,
 
     tab.type("Measuring error (± m)", "0.25")
     tab.click("Add silo")
-    expect tab.texts(css(".board h2")) == ["North"] and tab.is_visible("Book 1,250.50 t")
+    expect tab.texts(css("hgroup > *")) == ["North", "20.00 m high · 40.00 t per meter · ± 0.25 m"]
+    expect tab.texts(css(".book")) == ["1,250.50 t"]
   })
 }
 

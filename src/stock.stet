@@ -1,9 +1,14 @@
 // What the screens show about the wheat in each silo.
+import fields
 import server/backend { User }
 import ../share/gauge { Gauge }
+import ../share/overlap { Carried }
+import ../share/range { Range }
 import ../share/standing { Standing }
+import ../share/units { Tonnes }
 import ./access
 import ./ledger { Ledger }
+import ./sheet_list { ShownSheet }
 import ./state { Silo, State }
 
 // `as_of` is when the last accepted sheet was measured.
@@ -31,4 +36,41 @@ fn summary(id: Str, silo: Silo, ledger: Ledger) -> SiloSummary {
     as_of: ledger.accepted().last().map(((_, sheet)) => sheet.figures.measured_at),
     open_sheets: ledger.open().size,
   }
+}
+
+// `range` is what the depth meant when it was measured.
+pub data AcceptedSheet { sheet: ShownSheet, range: Range, carried: Carried }
+
+pub AcceptedSheet is fields.Fields
+
+// Both lists are in the order that their sheets were measured.
+pub data Report {
+  silo: SiloSummary,
+  readings: List<AcceptedSheet>,
+  open: List<ShownSheet>,
+  opening_book: Tonnes,
+  moved_in: Tonnes,
+  moved_out: Tonnes,
+}
+
+export query report(user: User, db: State, id: Text) -> Report {
+  ledger = access.ledger(db, user, id)
+  Report {
+    silo: summary(id, access.silo(db, user, id), ledger),
+    readings: accepted_sheets(db, user, ledger),
+    open: ledger.open().map(((number, sheet)) => sheet_list.shown(db, user, number, sheet)),
+    opening_book: ledger.fill.opening_book,
+    moved_in: ledger.moved_in(),
+    moved_out: ledger.moved_out(),
+  }
+}
+
+fn accepted_sheets(db: State, user: User, ledger: Ledger) -> List<AcceptedSheet> {
+  (accepted, readings) = (ledger.accepted(), ledger.readings())
+  carried = overlap.carry_forward(readings)
+  List.filled_by(accepted.size, at => AcceptedSheet {
+    sheet: sheet_list.shown(db, user, accepted[at].0, accepted[at].1),
+    range: readings[at].range,
+    carried: carried[at],
+  })
 }

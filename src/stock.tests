@@ -78,3 +78,68 @@ test "sheets count in the order that they were measured, not handed in" with sce
     expect card(tab, 1)[0] == "298.00 – 310.00 t" and tab.is_visible("1 hour ago")
   })
 }
+
+// ## A silo's own screen
+
+test "a silo's screen shows the working behind its range and its book" with scenarios, test_tabs {
+  play(() => {
+    miller = signed_in("admin")
+    north = add_silo(miller, "North", opening_book: 420)
+    _ = measure(miller, north, 10, moved_in: 5, ago: 3h)
+    _ = measure(miller, north, 12.3, moved_in: 20, moved_out: 120, ago: 2h)
+    _ = hand_in_sheet(miller, north, 13, moved_out: 30)
+    tab = joined("ann").open_tab("/")
+    tab.click("North")
+    expect tab.texts(css(".stats dd")) == [
+      "298.00 – 310.00 t",
+      "12.00 t wide, from 2 readings",
+      "325.00 t",
+      "420.00 t at the start, 25.00 t in, 120.00 t out",
+    ]
+    expect tab.texts(css(".finding"))
+      == ["The book can't be right. It's at least 15.00 t more than the silo can be holding."]
+    expect tab.texts(css(".open-sheets p")) == ["Sheet 3 is waiting, with 30.00 t out."]
+    expect tab.texts(css("tbody tr:first-child td"))[2..5] == ["20.00 t", "120.00 t", "12.30 m"]
+    expect tab.texts(css("tbody td:nth-child(6)")) == ["298.00 – 318.00 t", "390.00 – 410.00 t"]
+    expect tab.texts(css("tbody td:nth-child(7)")) == ["298.00 – 318.00 t", "290.00 – 310.00 t"]
+  })
+}
+
+// The percentages in an element's style, which say how far it is from the chart's bottom and top.
+fn placed(tab: BrowserTab, selector: Str) -> List<F64> {
+  style = tab.attribute(css(selector), "style") else ""
+  style.split(';')
+    .list()
+    .filter_map(rule => (try rule.cut(':').1).replace("%", "").trim().to_float())
+}
+
+test "the chart draws each range, the overlap so far and the book" with scenarios, test_tabs {
+  play(() => {
+    miller = signed_in("admin")
+    north = add_silo(miller, "North", opening_book: 402)
+    _ = (measure(miller, north, 10), measure(miller, north, 12.3, moved_out: 100))
+    tab = miller.open_tab("/silos/{north}")
+    expect tab.texts(css(".tick")) == ["280 t", "290 t", "300 t", "310 t", "320 t"]
+    (first, second) = (".slot:has([href='/sheets/1'])", ".slot:has([href='/sheets/2'])")
+    expect placed(tab, "{first} .bar") == [25.0, 25.0]
+      and placed(tab, "{first} .so-far") == [25.0, 25.0]
+    expect placed(tab, "{second} .bar") == [45.0, 5.0]
+      and placed(tab, "{second} .so-far") == [45.0, 25.0]
+    expect placed(tab, ".book-line") == [55.0]
+  })
+}
+
+test "a conflict names its two readings, and no range is stated" with scenarios, test_tabs {
+  play(() => {
+    miller = signed_in("admin")
+    north = add_silo(miller, "North")
+    _ = (measure(miller, north, 10), measure(miller, north, 9.9))  // 390 to 410, and 394 to 414
+    _ = measure(miller, north, 13.5, moved_out: 100)               // 250 to 270
+    tab = miller.open_tab("/silos/{north}")
+    expect tab.texts(css(".stats dd"))[0] == "Readings conflict"
+    expect tab.texts(css(".conflict h2")) == ["Sheets 2 and 3 can't both be right"]
+    expect tab.has_text(css(".conflict"), "their ranges are 24.00 t apart")
+    expect tab.texts(css(".suspect strong")) == ["294.00 – 314.00 t", "250.00 – 270.00 t"]
+    expect tab.texts(css(".named")) == ["2", "3"] and tab.count(css(".so-far")) == 2
+  })
+}

@@ -12,6 +12,7 @@ import ./people_screen
 import ./reset_screens
 import ./sheet_screens
 import ./sign_in { Welcome }
+import ./silo_screen
 
 // The page's settings, which an ordinary app leaves as they are.
 const config = site.Config {}

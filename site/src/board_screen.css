@@ -6,8 +6,6 @@
   list-style: none;
 }
 
-.total { grid-column: span 2 }
-
 .silo-card {
   position: relative;
   display: grid;
@@ -28,4 +26,3 @@ footer { grid-column: 1 / -1; display: flex; align-items: center; justify-conten
 footer span { display: block }
 
 .stated { margin-block-start: 0.75rem; font-size: 1.25rem; font-weight: 600 }
-.book { color: var(--book) }

@@ -42,7 +42,7 @@ view Totals(silos: [SiloSummary]) {
   troubled = silos.filter(silo => silo.standing.needs_a_look()).map(silo => copy silo.name)
 
   <dl class="stats">
-    <div class="total">
+    <div class="double">
       <dt>"Wheat in the mill"</dt>
       <dd>
         if ranges.is_empty() { "Not known" } else { "{words.range(standing.total(ranges))}" }

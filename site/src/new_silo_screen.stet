@@ -14,9 +14,9 @@ view NewSiloScreen() at "/silos/new" in Shell {
       edits={edit @draft}
       key={1}
       on.submit={
-        _ = await Server.silos.add(form)
+        id = await Server.silos.add(form)
         form.reset()
-        router.push("/")
+        router.push("/silos/{id}")
       }
     >
       <SettingsFields settings={edit @draft}/>

@@ -1,6 +1,7 @@
 // How figures are written, so that they read the same on every screen.
 import locale
 import ../../share/figures { Figures, Status }
+import ../../share/gauge { Gauge }
 import ../../share/overlap { Conflict, Verdict }
 import ../../share/range { Range }
 import ../../share/units { Meters, Tonnes }
@@ -16,6 +17,10 @@ pub fn when(moment: Moment) -> Text { locale.date_time(moment) }
 
 pub fn range(weights: Range) -> Text {
   "{locale.number(weights.low, decimals: 2)} – {tonnes(weights.high)}"
+}
+
+pub fn gauge(of: Gauge) -> Text {
+  "{meters(of.height)} high · {tonnes(of.weight_per_meter)} per meter · ± {meters(of.measuring_error)}"
 }
 
 pub fn verdict(of: Verdict) -> Text {

@@ -1,0 +1,55 @@
+// What's wrong with a silo, in sentences.
+import ../../share/overlap { Carried, Conflict }
+import ../../src/stock { AcceptedSheet, Report }
+import ./words
+
+pub view Findings(report: Report) {
+  standing = report.silo.standing
+
+  if standing.verdict is :conflict(conflict) {
+    <ConflictPanel conflict={conflict} readings={report.readings}/>
+  }
+  match standing.check_book() {
+    :too_high(by) => <WrongBook>
+      "It's at least {words.tonnes(by)} more than the silo can be holding."
+    </WrongBook>
+    :too_low(by) => <WrongBook>
+      "It's at least {words.tonnes(by)} less than the silo must be holding."
+    </WrongBook>
+    :possible | :unchecked => {}
+  }
+}
+
+view WrongBook(children: view()) {
+  <p class="alert danger finding">
+    <span><strong>"The book can't be right. "</strong>children()</span>
+  </p>
+}
+
+view ConflictPanel(conflict: Conflict, readings: [AcceptedSheet]) {
+  <div class="card stack conflict">
+    <h2>"{words.pair(conflict)} can't both be right"</h2>
+    <p>
+      "Carried forward, their ranges are {words.tonnes(conflict.gap())} apart. Either a depth is wrong, or a weight between them is wrong or missing. No range is stated until the head miller settles it."
+    </p>
+    <div class="columns">
+      for reading in readings
+          if reading.carried == conflict.higher or reading.carried == conflict.lower
+          key reading.sheet.number {
+        <Suspect reading={reading}/>
+      }
+    </div>
+  </div>
+}
+
+view Suspect(reading: AcceptedSheet) {
+  sheet = reading.sheet
+
+  <div class="suspect">
+    <h3><a href="/sheets/{sheet.number}">"Sheet {sheet.number}"</a></h3>
+    <small class="muted">
+      "{sheet.author} measured {words.meters(sheet.figures.depth)} on {words.when(sheet.figures.measured_at)}"
+    </small>
+    <p><strong>{words.range(reading.carried.range)}</strong></p>
+  </div>
+}

@@ -1,0 +1,88 @@
+// One silo: its stated range, and all that the range rests on.
+import icons { Icon }
+import ../../src/sheet_list { ShownSheet }
+import ../../src/stock { Report }
+import ./findings { Findings }
+import ./layout { Shell }
+import ./overlap_chart { OverlapChart }
+import ./readings_table { ReadingsTable }
+import ./words
+
+view SiloScreen(id: Text) at "/silos/{id}" in Shell {
+  live report = await Server.stock.report(id)
+  live silo = @report.silo
+
+  <title>{@silo.name}</title>
+  <main class="flow">
+    <header>
+      <hgroup>
+        <h1>{@silo.name}</h1>
+        <p>
+          if not @silo.wheat.is_blank() { "{@silo.wheat} · " }
+          {words.gauge(@silo.gauge)}
+        </p>
+      </hgroup>
+      <div class="row">
+        <a class="button primary" href="/silos/{id}/hand-in">
+          <Icon name={icons.ruler}/>"Hand in a sheet"
+        </a>
+      </div>
+    </header>
+    <Stats report={@report}/>
+    <Findings report={@report}/>
+    if not @report.open.is_empty() { <OpenSheets sheets={@report.open}/> }
+    if @report.readings.is_empty() {
+      <p class="empty">"There's no range until the head miller accepts a sheet."</p>
+    } else {
+      <section>
+        <h2>"Where the readings overlap"</h2>
+        <OverlapChart readings={@report.readings} standing={@silo.standing}/>
+      </section>
+      <section>
+        <h2>"Accepted sheets"</h2>
+        <ReadingsTable readings={@report.readings}/>
+      </section>
+    }
+  </main>
+}
+
+view Stats(report: Report) {
+  standing = report.silo.standing
+  counted = report.readings.count(reading => not reading.carried.is_set_aside)
+
+  <dl class="stats">
+    <div class="double">
+      <dt>"Stated range"</dt>
+      <dd>{words.verdict(standing.verdict)}</dd>
+      if standing.stated_range() is some(range) {
+        <dd>
+          "{words.tonnes(range.width())} wide, from {counted.with_noun("reading", "readings")}"
+        </dd>
+      }
+    </div>
+    <div class="double">
+      <dt>"Book figure"</dt>
+      <dd class="book">{words.tonnes(standing.book)}</dd>
+      <dd>{book_sum(report)}</dd>
+    </div>
+  </dl>
+}
+
+fn book_sum(report: Report) -> Text {
+  "{words.tonnes(report.opening_book)} at the start, {words.tonnes(report.moved_in)} in, {words.tonnes(report.moved_out)} out"
+}
+
+// A load that's missing from the sum can make good readings conflict, so the reader is told of it.
+view OpenSheets(sheets: [ShownSheet]) {
+  <div class="alert warning open-sheets">
+    <div>
+      <strong>"Not counted yet"</strong>
+      for sheet in sheets {
+        <p>
+          <a href="/sheets/{sheet.number}">"Sheet {sheet.number}"</a>
+          " is {words.status(sheet.status).lower_ascii()}, with {words.movement(sheet.figures)}."
+        </p>
+      }
+    </div>
+  </div>
+}
