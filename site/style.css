@@ -13,6 +13,8 @@
 }
 
 .book { color: var(--book) }
+.stats { margin-block-end: 1.75rem }
+h1 .badge { font-family: var(--font-sans); letter-spacing: 0; vertical-align: middle }
 .stats .double { grid-column: span 2 }
 
 .me { display: flex; align-items: center; gap: 0.5rem; color: inherit; text-decoration: none }

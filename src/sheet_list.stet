@@ -50,7 +50,7 @@ export query find(user: User, db: State, query: Query) -> Found {
   keep_chosen(edit sheets, query.filter_values("author"), sheet => sheet.author_id)
   keep_chosen(edit sheets, query.filter_values("status"), sheet => sheet.status.name)
 
-  order = query.order("-number")
+  order = query.order("-sheet")
   if order.field == "figures.measured_at" {
     sheets.sort_by(((_, sheet)) => sheet.figures.measured_at)
   }

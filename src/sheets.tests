@@ -20,7 +20,7 @@ test "a hand sees what a depth means as they type, and hands the sheet in"
     expect tab.is_visible("That's below the floor. North is 20.00 m high.")
 
     tab.type("Empty depth (m)", "7.5")
-    expect tab.is_visible("That means 490.00 – 510.00 t.")
+    expect tab.texts(css("output strong")) == ["490.00 – 510.00 t"]
     tab.type("Moved in (t)", "125.5")
     tab.type("Moved out (t)", "20")
     tab.type("Measured at", "2027-03-01T06:30")

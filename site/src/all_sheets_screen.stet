@@ -25,7 +25,7 @@ view AllSheetsScreen(
     sheet => "{sheet.number}",
     columns(@found.silos, @found.authors),
     @query,
-    default_sort: "-number",
+    default_sort: "-sheet",
     server_total: @found.page.total,
     is_loading: @found.page.query != @query,
     on.query: (@filter, @sort, @page, @page_size) =
@@ -52,7 +52,7 @@ view AllSheetsScreen(
 fn columns(silos: [FilterOption], authors: [FilterOption]) -> List<Column> {
   statuses = Status.all.map(it => FilterOption { value: it.name, label: words.status(it) })
   [
-    data_table.column("number", "Sheet"),
+    data_table.column("sheet", "Sheet"),
     data_table.column("silo", "Silo", sortable: false, options: silos),
     data_table.column("figures.measured_at", "Measured"),
     data_table.column("author", "Hand", sortable: false, options: authors),
@@ -71,7 +71,7 @@ fn columns(silos: [FilterOption], authors: [FilterOption]) -> List<Column> {
 
 view Cell(sheet: ShownSheet, field: Str) {
   match field {
-    "number" => <a class="row-link" href="/sheets/{sheet.number}">"Sheet {sheet.number}"</a>
+    "sheet" => <a class="row-link" href="/sheets/{sheet.number}">"Sheet {sheet.number}"</a>
     "silo" => "{sheet.silo}"
     "figures.measured_at" => "{words.when(sheet.figures.measured_at)}"
     "author" => "{sheet.author}"

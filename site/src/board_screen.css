@@ -25,4 +25,6 @@ footer .button { position: relative }
 footer { grid-column: 1 / -1; display: flex; align-items: center; justify-content: space-between; gap: 1rem }
 footer span { display: block }
 
-.stated { margin-block-start: 0.75rem; font-size: 1.25rem; font-weight: 600 }
+p { margin: 0 }
+.status { white-space: normal; align-items: baseline }
+.stated { margin-block: 0.75rem 0.25rem; font-size: 1.25rem; font-weight: 600 }

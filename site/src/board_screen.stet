@@ -62,7 +62,11 @@ view Totals(silos: [SiloSummary]) {
 
 view SiloCard(silo: SiloSummary) {
   <li class="card silo-card" class.troubled={silo.standing.needs_a_look()}>
-    <SiloDrawing capacity={silo.gauge.capacity()} standing={silo.standing}/>
+    <SiloDrawing
+      capacity={silo.gauge.capacity()}
+      verdict={silo.standing.verdict}
+      book={silo.standing.book}
+    />
     <div>
       <hgroup>
         <h2><a href="/silos/{silo.id}">{silo.name}</a></h2>

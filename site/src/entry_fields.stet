@@ -1,12 +1,19 @@
 // A sheet's fields, which are the same for handing one in and for correcting it.
 import editing { Draft }
 import ../../share/gauge { Gauge }
+import ../../share/range { Range }
 import ../../src/sheets { Entry }
 import ./layout { Field }
+import ./silo_drawing { SiloDrawing }
 import ./words
 
 // `children` says where to count the weights from.
 pub view EntryFields(edit entry: Draft<Entry>, gauge: Gauge, children: view()) {
+  live range: Range? = match @entry.depth.value() {
+    some(depth) if depth <= gauge.height => gauge.range_at(depth)
+    else => none
+  }
+
   <div class="card depth-entry">
     <div class="stack">
       <Field
@@ -19,13 +26,17 @@ pub view EntryFields(edit entry: Draft<Entry>, gauge: Gauge, children: view()) {
         autofocus
       />
       <output>
-        match @entry.depth.value() {
-          some(depth) if depth <= gauge.height => "That means {words.range(gauge.range_at(depth))}."
-          some(_) => "That's below the floor."
-          none => "The floor is {words.meters(gauge.height)} down."
+        if @range is some(weights) {
+          "That means " <strong>{words.range(weights)}</strong>
+        } else {
+          "The floor is {words.meters(gauge.height)} down."
         }
       </output>
     </div>
+    <SiloDrawing
+      capacity={gauge.capacity()}
+      verdict={if @range is some(weights) { :agreed(weights) } else { :unmeasured }}
+    />
   </div>
   <div class="card stack">
     <div class="pair">

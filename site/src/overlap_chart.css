@@ -5,18 +5,7 @@
 .tick { border-top: 1px solid var(--border) }
 .tick span { position: absolute; right: calc(100% + 0.5rem); translate: 0 -50%; white-space: nowrap }
 
-.book-line { border-top: 2px dashed var(--book); translate: 0 1px }
-.book-line.off-scale { border-color: transparent }
-.book-line span {
-  position: absolute;
-  bottom: 0.3rem;
-  left: 0;
-  padding-inline: 0.375rem;
-  border-radius: 0.25rem;
-  background: var(--book);
-  color: var(--background);
-  font-weight: 600;
-}
+.book-line { z-index: 1; border-top: 2px dashed var(--book); translate: 0 1px }
 
 .slot { position: relative; flex: 1; min-width: 0 }
 .slot a { position: absolute; inset: 0; color: inherit }
@@ -41,9 +30,10 @@
 figcaption { display: flex; flex-wrap: wrap; gap: 0.25rem 1.25rem }
 .key::before { content: ""; display: inline-block; height: 0.875rem; margin-inline-end: 0.4rem; vertical-align: -0.15rem }
 .key.reading::before { width: 0.375rem; border-radius: 2px; background: var(--wheat-dark) }
+.key.book::before { width: 1.25rem; height: 0.45rem; border-top: 2px dashed }
 .key.overlap::before { width: 1.25rem; background: var(--wheat); opacity: 0.55 }
 
 /* On a phone there's only room to number some of the bars. */
 @media (max-width: 48rem) {
-  .crowded .slot:not(:nth-last-child(4n + 2)) a:not(.named) small { display: none }
+  .crowded .slot:not(:nth-last-child(4n + 1)) a:not(.named) small { display: none }
 }

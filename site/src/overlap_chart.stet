@@ -27,6 +27,9 @@ pub view OverlapChart(readings: [AcceptedSheet], standing: Standing) {
           <span>"{locale.number(tick)} t"</span>
         </div>
       }
+      if axis.has(standing.book) {
+        <div class="book-line" style.bottom="{axis.percent(standing.book)}%"></div>
+      }
       for at in first..readings.size {
         <div class="slot">
           if overlap.overlap(carried[..at + 1]) is :agreed(so_far) {
@@ -35,19 +38,14 @@ pub view OverlapChart(readings: [AcceptedSheet], standing: Standing) {
           <Bar reading={readings[at]} axis={axis} is_named={is_named(standing, readings[at])}/>
         </div>
       }
-      <div
-        class="book-line"
-        class.off-scale={not axis.has(standing.book)}
-        style.bottom="{axis.percent(standing.book)}%"
-      >
-        <span>
-          "Book {words.tonnes(standing.book)}" if not axis.has(standing.book) { ", off the chart" }
-        </span>
-      </div>
     </div>
     <figcaption>
       <span class="key reading">"A sheet's range, carried forward"</span>
       <span class="key overlap">"The overlap so far"</span>
+      <span class="key book">
+        "The book, {words.tonnes(standing.book)}"
+        if not axis.has(standing.book) { ", which is off the chart" }
+      </span>
       if first > 0 {
         <span>
           "These are the last {most_bars} sheets. The overlap counts all {readings.size}."

@@ -6,7 +6,7 @@ import ./words
 
 fn columns() -> List<Column> {
   [
-    data_table.column("sheet.number", "Sheet"),
+    data_table.column("link", "Sheet", has_data: false),
     data_table.column("sheet.figures.measured_at", "Measured"),
     data_table.column("sheet.figures.moved_in", "In"),
     data_table.column("sheet.figures.moved_out", "Out"),
@@ -29,7 +29,7 @@ view Cell(reading: AcceptedSheet, field: Str) {
   (number, written) = (reading.sheet.number, reading.sheet.figures)
 
   match field {
-    "sheet.number" => <a class="row-link" href="/sheets/{number}">"Sheet {number}"</a>
+    "link" => <a class="row-link" href="/sheets/{number}">"Sheet {number}"</a>
     "sheet.figures.measured_at" => "{words.when(written.measured_at)}"
     "sheet.figures.moved_in" => "{words.tonnes_or_dash(written.moved_in)}"
     "sheet.figures.moved_out" => "{words.tonnes_or_dash(written.moved_out)}"

@@ -1,14 +1,14 @@
 // A silo in cross-section. Wheat that's certainly there is solid, and the rest of the range is
 // pale.
+import ../../share/overlap { Verdict }
 import ../../share/range { Range }
-import ../../share/standing { Standing }
 import ../../share/units { Tonnes }
 
 // The inside of the silo is 100 high, so a height is a percentage of its capacity.
-pub view SiloDrawing(capacity: Tonnes, standing: Standing) {
+pub view SiloDrawing(capacity: Tonnes, verdict: Verdict, book: Tonnes? = none) {
   <svg class="silo" viewBox="-3 -19 62 123" aria-hidden="true">
     <path class="wall" d="M0 0 L20 -14 h8 L48 0 V100 H0 Z"/>
-    match standing.verdict {
+    match verdict {
       :agreed(range) => {
         <Layer
           class="certain"
@@ -28,7 +28,9 @@ pub view SiloDrawing(capacity: Tonnes, standing: Standing) {
       class="outline"
       d="M0 0 L20 -14 h8 L48 0 V100 H0 Z M0 0 h48 M20 -14 v-3 h8 v3 M-3 100 h54"
     />
-    <path class="book-mark" d="M50 {from_top(capacity, standing.book)} l7 -3.5 v7 Z"/>
+    if book is some(figure) {
+      <path class="book-mark" d="M50 {from_top(capacity, figure)} l7 -3.5 v7 Z"/>
+    }
   </svg>
 }
 
