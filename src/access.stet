@@ -7,7 +7,7 @@ import ../share/figures { Status }
 import ./ledger { Ledger }
 import ./roles
 import ./sheet_list { Version }
-import ./state { Event, Sheet, Silo, State }
+import ./state { Event, LogEntry, Sheet, Silo, State }
 
 // What only the head miller may do.
 pub table Duty | words: Str {
@@ -31,6 +31,11 @@ pub fn silo(db: State, _user: User, id: Str) -> Silo {
   db.silos.get(id) else fail calls.not_found("There's no such silo.")
 }
 
+// Newest first.
+pub fn logbook(db: State, _user: User, silo_id: Str) -> List<LogEntry> {
+  db.logbook.all().under(silo_id).reversed().values()
+}
+
 // ## Sheets
 // Everyone may see the figures on every sheet, since a hand has to know which loads are on one.
 
@@ -51,7 +56,7 @@ fn find_sheet(db: State, number: Int) -> Sheet {
   db.sheets.get(number) else fail calls.not_found("There's no such sheet.")
 }
 
-pub type SheetAction = correct | withdraw | accept | send_back
+pub type SheetAction = correct | withdraw | accept | send_back | set_aside | count_again
 
 // The page offers these, so it offers just what the server would allow.
 pub fn actions_on(sheet: Sheet, user: User) -> List<SheetAction> {
@@ -95,16 +100,23 @@ table who_may(action: SheetAction, is_head_miller: Bool, is_author: Bool, status
   :withdraw             | _    | _    | _         => "Only the hand who wrote this sheet can withdraw it."
   _                     | true | _    | _         => none
   :accept or :send_back | _    | _    | _         => "Only the head miller can accept or return a sheet."
+  :set_aside            | _    | _    | _         => "Only the head miller can set a reading aside."
+  :count_again          | _    | _    | _         => "Only the head miller can count a reading again."
 }
 
 table when_may(action: SheetAction, status: Status) -> Str? {
   _                     | :withdrawn            => "This sheet has been withdrawn."
   :correct or :withdraw | :waiting or :returned => none
   :correct or :withdraw | _                     => "This sheet has been accepted. Ask the head miller to return it."
-  :accept or :send_back | :returned             => "This sheet has been returned, and is with its hand."
+  _                     | :returned             => "This sheet has been returned, and is with its hand."
   :accept               | :waiting              => none
   :accept               | _                     => "This sheet has already been accepted."
   :send_back            | _                     => none
+  _                     | :waiting              => "This sheet hasn't been accepted."
+  :set_aside            | :accepted             => none
+  :set_aside            | _                     => "This reading has already been set aside."
+  :count_again          | :set_aside            => none
+  :count_again          | _                     => "This reading already counts."
 }
 
 // ## A sheet's history

@@ -46,7 +46,7 @@ test "only its author and the head miller can tell why a sheet was returned" wit
 // What a hand may use follows `except`, so that a route that's added later has to be refused.
 const only_for_the_head_miller = """
   /_calls/* except /_calls/account/* /_calls/reset/* /_calls/session /_calls/sign_out
-  /_calls/stock/* /_calls/sheets/* /_calls/sheet_list/*
+  /_calls/logbook/lines /_calls/stock/* /_calls/sheets/* /_calls/sheet_list/*
   """
 
 const mill_routes =
@@ -60,6 +60,9 @@ fn set_up_users(name: Str) -> Customer {
   miller.send(Server.people.set_disabled(leaver_id, true))
   silo_id = mill.add_silo(miller, name)
   mill.accept_sheet(miller, mill.hand_in_sheet(hand, silo_id, 10))
+  doubted = mill.measure(miller, silo_id, 10)
+  mill.set_reading_aside(miller, doubted)
+  miller.send(Server.review.count_again(mill.as_seen(miller, doubted)))
   mill.return_sheet(miller, mill.hand_in_sheet(hand, silo_id, 10))
   mill.correct_depth(hand, mill.hand_in_sheet(hand, silo_id, 10), 11)
   Customer {

@@ -69,3 +69,7 @@ pub fn measure(
   accept_sheet(miller, number)
   number
 }
+
+pub fn set_reading_aside(miller: TestClient, number: Int) {
+  miller.send(Server.review.set_aside(as_seen(miller, number), "The tape snagged."))
+}

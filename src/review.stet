@@ -4,6 +4,7 @@ import server/backend { Tx }
 import ../share/texts { Reason }
 import ./access
 import ./history
+import ./logbook
 import ./sheet_list { Version }
 import ./state { Sheet, State }
 
@@ -17,4 +18,17 @@ export mutation send_back(edit db: State, edit tx: Tx, seen: Seen<Version>, reas
   sheet = access.sheet_as_seen(db, tx, seen, :send_back)
   returned = Sheet { ..sheet, status: :returned }
   history.save(edit db, tx, seen.value.number, returned, :returned(reason))
+}
+
+// This changes the range that everyone sees, so the reason goes in the silo's logbook too.
+export mutation set_aside(edit db: State, edit tx: Tx, seen: Seen<Version>, reason: Reason) {
+  (number, sheet) = (seen.value.number, access.sheet_as_seen(db, tx, seen, :set_aside))
+  history.save(edit db, tx, number, Sheet { ..sheet, status: :set_aside }, :set_aside(reason))
+  logbook.write(edit db, edit tx, sheet.silo_id, :set_aside(number, reason))
+}
+
+export mutation count_again(edit db: State, edit tx: Tx, seen: Seen<Version>) {
+  (number, sheet) = (seen.value.number, access.sheet_as_seen(db, tx, seen, :count_again))
+  history.save(edit db, tx, number, Sheet { ..sheet, status: :accepted }, :counted_again)
+  logbook.write(edit db, edit tx, sheet.silo_id, :counted_again(number))
 }

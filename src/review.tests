@@ -5,7 +5,8 @@ import ./access { SheetAction }
 import ./account { joined, signed_in }
 import ./main { play }
 import ./mill {
-  accept_sheet, add_silo, as_seen, correct_depth, hand_in_sheet, return_sheet, shown_sheet,
+  accept_sheet, add_silo, as_seen, correct_depth, hand_in_sheet, measure, return_sheet,
+  set_reading_aside, shown_sheet,
 }
 import ./sheets
 
@@ -64,16 +65,19 @@ fn act(person: TestClient, action: SheetAction, number: Int) {
     :withdraw => person.send(Server.sheets.withdraw(as_seen(person, number)))
     :accept => accept_sheet(person, number)
     :send_back => return_sheet(person, number)
+    :set_aside => set_reading_aside(person, number)
+    :count_again => person.send(Server.review.count_again(as_seen(person, number)))
   }
 }
 
 // What may be done to Ann's sheet, after the head miller or Ann has done `last` to it.
 table expected_actions(person: Str, last: SheetAction) -> List<SheetAction> {
-  "ann"    | :correct or :send_back => [:correct, :withdraw]
-  "miller" | :correct               => [:accept, :send_back]
-  "miller" | :send_back             => [:withdraw]
-  "miller" | :accept                => [:send_back]
-  _        | _                      => []
+  "ann"    | :correct or :send_back  => [:correct, :withdraw]
+  "miller" | :correct                => [:accept, :send_back]
+  "miller" | :send_back              => [:withdraw]
+  "miller" | :accept or :count_again => [:send_back, :set_aside]
+  "miller" | :set_aside              => [:send_back, :count_again]
+  _        | _                       => []
 }
 
 test "each person is offered what they may do to a sheet, and refused the rest" with scenarios {
@@ -84,6 +88,8 @@ test "each person is offered what they may do to a sheet, and refused the rest" 
     for (name, person) in [("miller", copy miller), ("ann", copy ann), ("bo", bo)] {
       for last in SheetAction.all {
         number = hand_in_sheet(ann, north, 10)
+        if last is :set_aside | :count_again { accept_sheet(miller, number) }
+        if last is :count_again { set_reading_aside(miller, number) }
         act(if last is :correct | :withdraw { ann } else { miller }, last, number)
         expected = expected_actions(name, last)
         expect shown_sheet(person, number).actions == expected
@@ -165,5 +171,40 @@ test "a hand withdraws a sheet, and the next one doesn't count from it" with sce
     phone.click(css("dialog button", text: "Withdraw"))
     expect phone.texts(css("h1")) == ["Sheet 1 Withdrawn"]
     expect ann.send(Server.sheets.blank(north)).previous is none
+  })
+}
+
+test "the head miller settles a conflict by setting a reading aside, and can count it again"
+    with scenarios, test_tabs {
+  play(() => {
+    (miller, ann) = (signed_in("admin"), joined("ann"))
+    north = add_silo(miller, "North")
+    _ = (measure(miller, north, 10), measure(miller, north, 9.9))  // 390 to 410, and 394 to 414
+    _ = measure(miller, north, 13.5, moved_out: 100)               // 250 to 270
+    (office, phone) = (miller.open_tab("/silos/{north}"), ann.open_tab("/silos/{north}"))
+    expect phone.texts(css(".without")) == [
+      "Without this depth, the rest still conflict.",
+      "Without this depth, the rest agree on 294.00 – 310.00 t.",
+    ]
+    expect phone.count(css(".suspect button")) == 0
+
+    office.click("Set aside sheet 3")
+    office.type("Reason", "The tape snagged.")
+    office.click("Set it aside")
+    expect office.texts(css(".stats dd"))[..3]
+      == ["294.00 – 310.00 t", "16.00 t wide, from 2 readings", "300.00 t"]
+    expect office.texts(css("tbody td:last-child"))[0] == "Set aside"
+    expect office.count(css(".bar.aside")) == 1 and office.count(css("dialog")) == 0
+    expect office.count(css("#notices")) == 0
+
+    office.visit("/sheets/3")
+    office.click("Count sheet 3 again")
+    phone.reload()
+    expect phone.is_visible("Readings conflict")
+    expect phone.texts(css(".logbook p")) == [
+      "Counted the reading on sheet 3 again",
+      "Set aside the reading on sheet 3: The tape snagged.",
+      "Set up as 20.00 m high · 40.00 t per meter · ± 0.25 m",
+    ]
   })
 }

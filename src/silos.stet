@@ -6,6 +6,7 @@ import ../share/gauge { Gauge }
 import ../share/texts { SiloName, Wheat }
 import ../share/units { Weight }
 import ./access
+import ./logbook
 import ./state { Fill, Silo, State }
 
 pub data Settings { name: SiloName, wheat: Wheat, gauge: Gauge }
@@ -17,6 +18,7 @@ export mutation add(edit db: State, edit tx: Tx, settings: Settings, opening_boo
   check_name_is_free(db, id, settings.name)
   fill = Fill { wheat: settings.wheat, gauge: settings.gauge, opening_book }
   db.silos.insert(id, Silo { name: settings.name, fill })
+  logbook.write(edit db, edit tx, id, :set_up(settings.gauge))
   id
 }
 

@@ -38,10 +38,24 @@ pub SheetIndexes is store.Indexes<Int, Sheet> {
   }
 }
 
-pub type Step = handed_in(Figures) | corrected(Figures) | withdrawn | accepted | returned(Reason)
+pub type Step =
+  | handed_in(Figures)
+  | corrected(Figures)
+  | withdrawn
+  | accepted
+  | returned(Reason)
+  | set_aside(Reason)
+  | counted_again
 
 // A line of a sheet's history.
 pub data Event { at: Moment, by_id: Text, step: Step }
+
+pub type Decision =
+  | set_up(Gauge)
+  | set_aside(sheet: Int, reason: Reason)
+  | counted_again(sheet: Int)
+
+pub data LogEntry { at: Moment, by_id: Text, decision: Decision }
 
 pub type State {
   // By user id. Show these to others, and not email addresses.
@@ -51,6 +65,9 @@ pub type State {
 
   // By the sheet's number and revision. Each row's owner is the sheet's author.
   pub history: store.Table<(Int, Int), Private<Event>> = store.Table(),
+
+  // By the silo's id, and then in the order that they were written.
+  pub logbook: store.Table<(Text, Text), LogEntry> = store.Table(),
 }
 
 pub State is store.Tables
@@ -74,7 +91,7 @@ pub State is saved_state.Stored {
   // This runs after every change, whichever mutation, job or sign-up made it. If a rule is broken,
   // nothing is saved. Each `proved require` shows that no mutation can break its rule.
   fn rules(before: State, after: State, edit tx: saved_state.Tx) {
-    State { names, silos, sheets, history } = after
+    State { names, silos, sheets, history, logbook } = after
     is_head_miller = roles.is_head_miller(tx.role)
 
     only_own_name = names.all_changes(before.names, (member_id, _, _) => member_id == tx.user_id)
@@ -85,6 +102,12 @@ pub State is saved_state.Stored {
       silos.all_changes(before.silos, (_, _, silo) => is_head_miller and silo is not none),
     )
     proved require kept_silos
+
+    kept_logbook = tx.keeps_rule(
+      "only the head miller writes in a logbook, and nobody changes what's there",
+      logbook.all_changes(before.logbook, (_, was, _) => is_head_miller and was is none),
+    )
+    proved require kept_logbook
 
     kept_authors = tx.keeps_rule(
       "only its author writes a sheet's figures, and nobody deletes or moves a sheet",

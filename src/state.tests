@@ -18,11 +18,14 @@ fn anns_sheet(status: Status) -> Sheet {
 
 const event = Private("ann", Event { at: Moment.epoch(), by_id: "ann", step: :withdrawn })
 
+const log_entry = LogEntry { at: Moment.epoch(), by_id: "marta", decision: :counted_again(1) }
+
 // Returns whether the rules let `user_id` make this edit. Marta is the head miller, and sheet 1 is
 // Ann's, with the given status.
 fn is_allowed(user_id: Str, status: Status = :waiting, make_edit: fn(edit State)) -> Bool {
   var before = State {}
   before.silos.insert("north", north)
+  before.logbook.insert(("north", "1"), log_entry)
   save(edit before, 1, anns_sheet(status))
   role: Role = if user_id == "marta" { :head_miller } else { :hand }
   var after = copy before, tx = saved_state.fake_tx(user_id, Moment.epoch(), role.rank())
@@ -97,4 +100,10 @@ test "every change to a sheet is in its history, which never changes" {
   unrecorded = Sheet { ..anns_sheet(:accepted), revision: each(1, 2) }
   expect not is_allowed("marta", current => current.sheets.put(1, unrecorded))
   expect not is_allowed("marta", current => current.history.remove((1, 1)))
+}
+
+test "only the head miller writes in a logbook, and nobody changes what's there" {
+  expect is_allowed("marta", current => current.logbook.put(("north", "2"), log_entry))
+  expect not is_allowed("ann", current => current.logbook.put(("north", "2"), log_entry))
+  expect not is_allowed("marta", current => current.logbook.remove(("north", "1")))
 }

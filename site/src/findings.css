@@ -8,6 +8,8 @@
   justify-items: start;
   padding: 1rem;
   border-radius: var(--radius);
-  background: var(--muted);
+  background: var(--background);
+  border: 1px solid var(--border);
 }
+.suspect p { margin: 0 }
 .suspect strong { font-size: 1.25rem }

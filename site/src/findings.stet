@@ -1,6 +1,7 @@
 // What's wrong with a silo, in sentences.
 import ../../share/overlap { Carried, Conflict }
 import ../../src/stock { AcceptedSheet, Report }
+import ./sheet_parts { SheetButtons }
 import ./words
 
 pub view Findings(report: Report) {
@@ -36,14 +37,15 @@ view ConflictPanel(conflict: Conflict, readings: [AcceptedSheet]) {
       for reading in readings
           if reading.carried == conflict.higher or reading.carried == conflict.lower
           key reading.sheet.number {
-        <Suspect reading={reading}/>
+        <Suspect reading={reading} readings={readings}/>
       }
     </div>
   </div>
 }
 
-view Suspect(reading: AcceptedSheet) {
+view Suspect(reading: AcceptedSheet, readings: [AcceptedSheet]) {
   sheet = reading.sheet
+  others = readings.map(other => other.carried).filter(other => other != reading.carried)
 
   <div class="suspect">
     <h3><a href="/sheets/{sheet.number}">"Sheet {sheet.number}"</a></h3>
@@ -51,5 +53,12 @@ view Suspect(reading: AcceptedSheet) {
       "{sheet.author} measured {words.meters(sheet.figures.depth)} on {words.when(sheet.figures.measured_at)}"
     </small>
     <p><strong>{words.range(reading.carried.range)}</strong></p>
+    <p class="without">
+      match overlap.overlap(others) {
+        :agreed(range) => "Without this depth, the rest agree on {words.range(range)}."
+        else => "Without this depth, the rest still conflict."
+      }
+    </p>
+    <SheetButtons sheet={sheet}/>
   </div>
 }

@@ -26,6 +26,7 @@ pub view SheetButtons(sheet: ShownSheet) {
   live decision = calls.deciding_on(sheet.version)
   live number = sheet.number
   var is_returning = false
+  var is_setting_aside = false
 
   fn accept() {
     accepted = @number
@@ -52,6 +53,19 @@ pub view SheetButtons(sheet: ShownSheet) {
         "Accept"
       </button>
     }
+    if sheet.actions.has(:set_aside) {
+      <button aria-label="Set aside sheet {@number}" on.click={@is_setting_aside = true}>
+        "Set aside"
+      </button>
+    }
+    if sheet.actions.has(:count_again) {
+      <button
+        aria-label="Count sheet {@number} again"
+        on.click={await Server.review.count_again(@decision.seen)}
+      >
+        "Count it again"
+      </button>
+    }
     if sheet.actions.has(:send_back) {
       <button aria-label="Return sheet {@number}" on.click={@is_returning = true}>"Return"</button>
     }
@@ -66,6 +80,16 @@ pub view SheetButtons(sheet: ShownSheet) {
       </button>
     }
   </div>
+  if @is_setting_aside {
+    <ReasonDialog
+      title="Set aside the reading on sheet {@number}"
+      button="Set it aside"
+      on.give={await Server.review.set_aside(@decision.seen, value)}
+      on.close={@is_setting_aside = false}
+    >
+      "Its depth will be left out of the stated range, and its weights will still count. The reason goes in the silo's logbook, which everyone can read."
+    </ReasonDialog>
+  }
   if @is_returning {
     <ReasonDialog
       title="Return sheet {@number} to {sheet.author}"

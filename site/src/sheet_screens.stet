@@ -56,6 +56,8 @@ view HistoryLine(line: Line) {
           :withdrawn => "Withdrawn"
           :accepted => "Accepted"
           :returned(reason) => "Returned: {reason}"
+          :set_aside(reason) => "Reading set aside: {reason}"
+          :counted_again => "Reading counted again"
         }
       </p>
       <small>"{line.by} · {words.when(line.at)}"</small>

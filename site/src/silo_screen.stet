@@ -4,12 +4,15 @@ import ../../src/sheet_list { ShownSheet }
 import ../../src/stock { Report }
 import ./findings { Findings }
 import ./layout { Shell }
+import ./logbook_section { LogbookSection }
 import ./overlap_chart { OverlapChart }
 import ./readings_table { ReadingsTable }
 import ./words
+import ../../src/logbook
 
 view SiloScreen(id: Text) at "/silos/{id}" in Shell {
   live report = await Server.stock.report(id)
+  live logbook = await Server.logbook.lines(id)
   live silo = @report.silo
 
   <title>{@silo.name}</title>
@@ -43,6 +46,7 @@ view SiloScreen(id: Text) at "/silos/{id}" in Shell {
         <ReadingsTable readings={@report.readings}/>
       </section>
     }
+    <LogbookSection lines={@logbook}/>
   </main>
 }
 

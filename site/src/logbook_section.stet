@@ -1,0 +1,35 @@
+// What the head miller has decided about a silo, newest first.
+import ../../src/logbook { LogLine }
+import ./words
+
+const shown_at_first = 8
+
+pub view LogbookSection(lines: [LogLine]) {
+  var shows_all = false
+  live shown = if @shows_all { lines.size } else { min(lines.size, shown_at_first) }
+
+  <section>
+    <h2>"Logbook"</h2>
+    <ol class="list logbook">
+      for i, line in lines[..@shown] key i {
+        <li>
+          <div>
+            <p>{describe(line)}</p>
+            <small>"{line.by} · {words.when(line.at)}"</small>
+          </div>
+        </li>
+      }
+    </ol>
+    if @shown < lines.size {
+      <button on.click={@shows_all = true}>"Show all {lines.size} entries"</button>
+    }
+  </section>
+}
+
+fn describe(line: LogLine) -> Text {
+  match line.decision {
+    :set_up(gauge) => "Set up as {words.gauge(gauge)}"
+    :set_aside(sheet, reason) => "Set aside the reading on sheet {sheet}: {reason}"
+    :counted_again(sheet) => "Counted the reading on sheet {sheet} again"
+  }
+}
