@@ -10,8 +10,10 @@ import ./sheet_list { Version }
 import ./state { Event, LogEntry, Sheet, Silo, State }
 
 // What only the head miller may do.
-pub table Duty | words: Str {
-  set_up_silo  | "set up a silo"
+pub table Duty       | words: Str {
+  set_up_silo        | "set up a silo"
+  declare_empty      | "declare a silo empty"
+  take_back_emptying | "take back an emptying"
 }
 
 pub fn permit(tx: Tx, duty: Duty) {
@@ -41,13 +43,19 @@ pub fn logbook(db: State, _user: User, silo_id: Str) -> List<LogEntry> {
 
 pub fn sheets(db: State, _user: User) -> List<(Int, Sheet)> { db.sheets.all().to_list() }
 
-pub fn ledger(db: State, user: User, silo_id: Str) -> Ledger {
-  measured = db.sheets.all_by(it => it.measured).under(silo_id)
-  Ledger { fill: silo(db, user, silo_id).fill, sheets: measured.to_list() }
+// The sheets that were measured after the fill began, up to and including the moment that it ended.
+pub fn ledger(db: State, user: User, silo_id: Str, fill_number: Int) -> Ledger {
+  fills = silo(db, user, silo_id).fills()
+  if not (1 <= fill_number <= fills.size) { fail calls.not_found("There's no such fill.") }
+  fill = fills[fill_number - 1]
+  var measured = db.sheets.all_by(it => it.measured).under(silo_id)
+  if fill.began is some(began) { measured = measured.after((silo_id, began)) }
+  if fills.get(fill_number)?.began is some(ended) { measured = measured.through((silo_id, ended)) }
+  Ledger { fill_number, fill, sheets: measured.to_list() }
 }
 
-pub fn last_sheet_of(db: State, _user: User, silo_id: Str) -> (Int, Sheet)? {
-  db.sheets.all_by(it => it.measured).under(silo_id).reversed().limit(1).to_list().first()
+pub fn present_ledger(db: State, user: User, silo_id: Str) -> Ledger {
+  ledger(db, user, silo_id, silo(db, user, silo_id).fills().size)
 }
 
 pub fn sheet(db: State, _user: User, number: Int) -> Sheet { find_sheet(db, number) }

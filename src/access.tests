@@ -6,6 +6,7 @@ import ./main { play }
 import ./mill
 import ./people { invited }
 import ./review
+import ./fills
 
 // This finds each export by itself, and fails if a hand can use one that isn't listed as theirs.
 // Everyone works on the same silos, so the routes are shared.
@@ -65,10 +66,12 @@ fn set_up_users(name: Str) -> Customer {
   miller.send(Server.review.count_again(mill.as_seen(miller, doubted)))
   mill.return_sheet(miller, mill.hand_in_sheet(hand, silo_id, 10))
   mill.correct_depth(hand, mill.hand_in_sheet(hand, silo_id, 10), 11)
+  mill.empty_silo(miller, silo_id, at: Clock.now() - 1h)
+  miller.send(Server.fills.take_back_emptying(mill.silo_as_seen(miller, silo_id)))
   Customer {
     people: [copy hand],
     staff: [miller],
-    staff_only: ["/_calls/people/*", "/_calls/review/*", "/_calls/silos/*"],
+    staff_only: ["/_calls/fills/*", "/_calls/people/*", "/_calls/review/*", "/_calls/silos/*"],
     refused: [(hand, only_for_the_head_miller), (signed_out, mill_routes), (leaver, mill_routes)],
   }
 }

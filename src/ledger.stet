@@ -6,7 +6,7 @@ import ../share/units { Tonnes }
 import ./state { Fill, Sheet }
 
 // `sheets` have their numbers, and are in the order that they were measured.
-pub data Ledger { fill: Fill, sheets: List<(Int, Sheet)> }
+pub data Ledger { fill_number: Int, fill: Fill, sheets: List<(Int, Sheet)> }
 
 pub fn Ledger.standing(self) -> Standing {
   claim result.verdict == overlap.judge(@readings())

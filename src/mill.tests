@@ -3,10 +3,12 @@ import calls { Edit, Seen }
 import server/scenarios { TestClient }
 import ../share/gauge { Gauge }
 import ../share/units { Depth, Weight }
+import ./fills
 import ./review
 import ./sheet_list { ShownSheet, Version }
 import ./sheets { Entry }
 import ./silos { Settings }
+import ./stock { Snapshot }
 
 // With these round numbers, a depth of 10 m means 400 t, give or take 10.
 pub const usual_gauge = Gauge { height: 20, weight_per_meter: 40, measuring_error: 0.25 }
@@ -72,4 +74,13 @@ pub fn measure(
 
 pub fn set_reading_aside(miller: TestClient, number: Int) {
   miller.send(Server.review.set_aside(as_seen(miller, number), "The tape snagged."))
+}
+
+// The silo's present fill, as a screen that's up to date would send it.
+pub fn silo_as_seen(viewer: TestClient, silo_id: Str) -> Seen<Snapshot> {
+  Seen.of(viewer.send(Server.stock.report(silo_id, none)).snapshot)
+}
+
+pub fn empty_silo(miller: TestClient, silo_id: Str, at: Moment? = none) {
+  miller.send(Server.fills.declare_empty(silo_as_seen(miller, silo_id), at))
 }

@@ -8,6 +8,7 @@ import ../share/units { Depth, Weight }
 import ./access
 import ./account
 import ./history
+import ./past
 import ./sheet_list { ShownSheet, Version }
 import ./state { Sheet, Silo, State, Step }
 
@@ -25,21 +26,22 @@ fn Entry.new(figures: Figures) -> Entry {
   Entry { depth, moved_in, moved_out, measured_at, note }
 }
 
-// Which sheet a hand is counting their weights from.
-pub data Starting { silo_id: Text, after_sheet: Int? }
+// What a hand counts their weights from: the fill's last sheet, or else the start of the fill.
+pub data Starting { silo_id: Text, emptied_at: Moment?, after_sheet: Int? }
 
-// What's printed on a sheet before it's filled in.
+// What's printed on a sheet before it's filled in. `previous` may not have been accepted yet.
 pub data Blank { silo: Text, gauge: Gauge, starting: Starting, previous: ShownSheet? }
 
-const oldest_allowed = 24h * 366
+export query blank(user: User, db: State, silo_id: Text) -> Blank { blank_for(db, user, silo_id) }
 
-export query blank(user: User, db: State, silo_id: Text) -> Blank {
-  silo = access.silo(db, user, silo_id)
-  previous = previous_sheet(db, user, silo_id)
+fn blank_for(db: State, user: User, silo_id: Str) -> Blank {
+  ledger = access.present_ledger(db, user, silo_id)
+  previous =
+    ledger.sheets.last().map(((number, sheet)) => sheet_list.shown(db, user, number, sheet))
   Blank {
-    silo: silo.name,
-    gauge: silo.fill.gauge,
-    starting: Starting { silo_id, after_sheet: previous?.number },
+    silo: access.silo(db, user, silo_id).name,
+    gauge: ledger.fill.gauge,
+    starting: Starting { silo_id, emptied_at: ledger.fill.began, after_sheet: previous?.number },
     previous,
   }
 }
@@ -55,8 +57,8 @@ export mutation hand_in(
   silo_id = seen.value.silo_id
   silo = access.silo(db, user, silo_id)
   seen.check_unchanged(
-    Starting { silo_id, after_sheet: previous_sheet(db, user, silo_id)?.number },
-    message: "This silo's last sheet has changed. Check that no load is counted twice or missed, and hand yours in again.",
+    blank_for(db, user, silo_id).starting,
+    message: "This silo has been measured or emptied meanwhile. Check that no load is counted twice or missed, and hand yours in again.",
   )
 
   figures = checked_figures(entry, silo, tx.now)
@@ -102,30 +104,16 @@ export query details(user: User, db: State, number: Int) -> SheetDetails {
   SheetDetails {
     sheet: sheet_list.shown(db, user, number, sheet),
     entry: Entry(sheet.figures),
-    gauge: access.silo(db, user, sheet.silo_id).fill.gauge,
+    gauge: access.silo(db, user, sheet.silo_id).gauge_at(sheet.figures.measured_at),
     history: events.map(it => Line { at: it.at, by: account.name_of(db, it.by_id), step: it.step }),
   }
 }
 
-// The silo's most recently measured sheet, whether or not it has been accepted yet.
-fn previous_sheet(db: State, user: User, silo_id: Str) -> ShownSheet? {
-  (number, sheet) = try access.last_sheet_of(db, user, silo_id)
-  sheet_list.shown(db, user, number, sheet)
-}
-
 fn checked_figures(entry: Entry, silo: Silo, now: Moment) -> Figures {
-  height = silo.fill.gauge.height
+  measured_at = past.checked(entry.measured_at, now, field: "measured_at")
+  height = silo.gauge_at(measured_at).height
   if entry.depth > height {
     fail calls.invalid("That's below the floor. {silo.name} is {height} m high.", field: "depth")
-  }
-
-  measured_at = entry.measured_at else now
-  if measured_at > now {
-    fail calls.invalid("That time hasn't come yet.", field: "measured_at")
-  }
-
-  if now - measured_at > oldest_allowed {
-    fail calls.invalid("That's over a year ago. Check the date.", field: "measured_at")
   }
 
   Figures {

@@ -43,7 +43,7 @@ test "a sheet can't be from the future, from long ago, or for a silo that isn't 
       and e.message == "That time hasn't come yet."
     expect hand_in_sheet(ann, north, 10, ago: 24h * 367) fails e
       and e.message.contains("over a year ago")
-    nowhere = Seen.of(Starting { silo_id: "nowhere", after_sheet: none })
+    nowhere = Seen.of(Starting { silo_id: "nowhere", emptied_at: none, after_sheet: none })
     expect ann.send(Server.sheets.hand_in(nowhere, Entry { depth: 10 })) fails e
       and e.kind is :not_found
   })
@@ -54,7 +54,7 @@ test "of three hands who hand in the same load at once, two are asked to check" 
     simulate(only: [], () => {
       north = add_silo(signed_in("admin"), "North")
       hands = ["ann", "bo", "cy"].map(name => joined(name))
-      starting = Seen.of(Starting { silo_id: north, after_sheet: none })
+      starting = Seen.of(Starting { silo_id: north, emptied_at: none, after_sheet: none })
       call = Server.sheets.hand_in(starting, Entry { depth: 10, moved_in: 25 })
       replies = tasks.map_index(hands.size, i => hands[i].post_call(call))
       expect replies.count(reply => reply.status() == 200) == 1

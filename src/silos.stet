@@ -16,7 +16,7 @@ export mutation add(edit db: State, edit tx: Tx, settings: Settings, opening_boo
   access.permit(tx, :set_up_silo)
   id = tx.new_id()
   check_name_is_free(db, id, settings.name)
-  fill = Fill { wheat: settings.wheat, gauge: settings.gauge, opening_book }
+  fill = Fill { began: none, wheat: settings.wheat, gauge: settings.gauge, opening_book }
   db.silos.insert(id, Silo { name: settings.name, fill })
   logbook.write(edit db, edit tx, id, :set_up(settings.gauge))
   id

@@ -14,10 +14,25 @@ import ./roles { Role }
 pub type UserName = Text
   where not it.is_blank() and it.char_count() <= 100, "Enter a name of up to 100 characters."
 
-// The wheat that a silo holds, from one emptying to the next.
-pub data Fill { wheat: Wheat, gauge: Gauge, opening_book: Weight }
+// The wheat that a silo holds, from one emptying to the next. `began` is when the silo was empty,
+// which the first fill doesn't have.
+pub data Fill { began: Moment?, wheat: Wheat, gauge: Gauge, opening_book: Weight }
 
-pub data Silo { name: SiloName, fill: Fill }
+// `earlier_fills` has the oldest first.
+pub data Silo { name: SiloName, fill: Fill, earlier_fills: List<Fill> = [] }
+
+// A fill's number is one more than its position in this list.
+pub fn Silo.fills(self) -> List<Fill> { @earlier_fills + [@fill] }
+
+// The number of the fill that a sheet belongs to. One from the very moment of an emptying shows the
+// last of the old wheat going out.
+pub fn Silo.fill_number_at(self, measured_at: Moment) -> Int {
+  1 + @fills().count(fill => fill.began is some(began) and began < measured_at)
+}
+
+pub fn Silo.gauge_at(self, measured_at: Moment) -> Gauge {
+  @fills()[@fill_number_at(measured_at) - 1].gauge
+}
 
 // `revision` counts the lines of its history.
 pub data Sheet {
@@ -54,6 +69,8 @@ pub type Decision =
   | set_up(Gauge)
   | set_aside(sheet: Int, reason: Reason)
   | counted_again(sheet: Int)
+  | declared_empty(Moment)
+  | took_back_emptying(Moment)
 
 pub data LogEntry { at: Moment, by_id: Text, decision: Decision }
 
@@ -103,6 +120,12 @@ pub State is saved_state.Stored {
     )
     proved require kept_silos
 
+    kept_emptyings = tx.keeps_rule(
+      "no silo is emptied in the future, or before it was last empty",
+      silos.all_changes(before.silos, (_, was, now) => empties_in_order(was, now, tx.now)),
+    )
+    proved require kept_emptyings
+
     kept_logbook = tx.keeps_rule(
       "only the head miller writes in a logbook, and nobody changes what's there",
       logbook.all_changes(before.logbook, (_, was, _) => is_head_miller and was is none),
@@ -140,12 +163,18 @@ pub State is saved_state.Stored {
     )
     proved require kept_history
 
-    kept_times = tx.keeps_rule(
-      "nothing is measured in the future",
-      sheets.all_new_values(before.sheets, sheet => sheet.figures.measured_at, at => at <= tx.now),
-    )
+    is_measured_in_time =
+      sheets.all_new_values(before.sheets, sheet => sheet.figures.measured_at, at => at <= tx.now)
+    kept_times = tx.keeps_rule("nothing is measured in the future", is_measured_in_time)
     proved require kept_times
   }
+}
+
+fn empties_in_order(was: Silo?, now: Silo?, time: Moment) -> Bool {
+  (some(earlier), some(silo)) = (was, now) else return true
+  if silo.earlier_fills.size <= earlier.earlier_fills.size { return true }
+  emptied_at = silo.fill.began else return false
+  emptied_at <= time and not (earlier.fill.began is some(last) and emptied_at <= last)
 }
 
 // `was` is none for a sheet that's being added, and `now` for one that's being deleted.

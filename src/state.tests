@@ -2,7 +2,10 @@
 // would notice if a rule were weakened or removed.
 import ./mill { usual_gauge }
 
-const north = Silo { name: "North", fill: Fill { wheat: "", gauge: usual_gauge, opening_book: 0 } }
+const north = Silo {
+  name: "North",
+  fill: Fill { began: none, wheat: "", gauge: usual_gauge, opening_book: 0 },
+}
 
 const written = Figures {
   measured_at: Moment.epoch(),
@@ -106,4 +109,18 @@ test "only the head miller writes in a logbook, and nobody changes what's there"
   expect is_allowed("marta", current => current.logbook.put(("north", "2"), log_entry))
   expect not is_allowed("ann", current => current.logbook.put(("north", "2"), log_entry))
   expect not is_allowed("marta", current => current.logbook.remove(("north", "1")))
+}
+
+fn emptied(silo: Silo, at: Moment) -> Silo {
+  Silo { ..silo, fill: Fill { ..silo.fill, began: at }, earlier_fills: silo.fills() }
+}
+
+test "no silo is emptied in the future, or before it was last empty" {
+  now = Moment.epoch()
+  expect is_allowed("marta", current => current.silos.put("north", emptied(north, now)))
+  expect not is_allowed("ann", current => current.silos.put("north", emptied(north, now)))
+  expect not is_allowed("marta", current => current.silos.put("north", emptied(north, now + 1ms)))
+
+  once = emptied(north, now - 1h)
+  expect not empties_in_order(once, emptied(once, now - each(1h, 2h)), now)
 }

@@ -23,7 +23,7 @@ pub data SiloSummary {
 }
 
 export query board(user: User, db: State) -> List<SiloSummary> {
-  access.silos(db, user).map(((id, silo)) => summary(id, silo, access.ledger(db, user, id)))
+  access.silos(db, user).map(((id, silo)) => summary(id, silo, access.present_ledger(db, user, id)))
 }
 
 fn summary(id: Str, silo: Silo, ledger: Ledger) -> SiloSummary {
@@ -43,9 +43,19 @@ pub data AcceptedSheet { sheet: ShownSheet, range: Range, carried: Carried }
 
 pub AcceptedSheet is fields.Fields
 
-// Both lists are in the order that their sheets were measured.
+// What a decision on a silo rests on. `fill` is the fill's number.
+pub data Snapshot { silo_id: Text, fill: Int, standing: Standing }
+
+pub fn snapshot(silo_id: Str, ledger: Ledger) -> Snapshot {
+  Snapshot { silo_id, fill: ledger.fill_number, standing: ledger.standing() }
+}
+
+// One fill of a silo, whose sheets are in the order that they were measured. `fills` says when each
+// of the silo's fills began.
 pub data Report {
   silo: SiloSummary,
+  snapshot: Snapshot,
+  fills: List<Moment?>,
   readings: List<AcceptedSheet>,
   open: List<ShownSheet>,
   opening_book: Tonnes,
@@ -53,10 +63,14 @@ pub data Report {
   moved_out: Tonnes,
 }
 
-export query report(user: User, db: State, id: Text) -> Report {
-  ledger = access.ledger(db, user, id)
+// With no `fill`, this is about the present one.
+export query report(user: User, db: State, id: Text, fill: Int?) -> Report {
+  silo = access.silo(db, user, id)
+  ledger = access.ledger(db, user, id, fill else silo.fills().size)
   Report {
-    silo: summary(id, access.silo(db, user, id), ledger),
+    silo: summary(id, silo, ledger),
+    snapshot: snapshot(id, ledger),
+    fills: silo.fills().map(it => it.began),
     readings: accepted_sheets(db, user, ledger),
     open: ledger.open().map(((number, sheet)) => sheet_list.shown(db, user, number, sheet)),
     opening_book: ledger.fill.opening_book,

@@ -3,8 +3,7 @@ import calls
 import editing { Draft }
 import router
 import widgets/toasts
-import ../../src/sheet_list { ShownSheet }
-import ../../src/sheets { Entry }
+import ../../src/sheets { Blank, Entry }
 import ./entry_fields { EntryFields }
 import ./layout { Shell }
 import ./words
@@ -28,7 +27,7 @@ view HandInScreen(id: Text) at "/silos/{id}/hand-in" in Shell {
       }
     >
       <EntryFields entry={edit @draft} gauge={@blank.gauge}>
-        <PreviousSheet previous={@blank.previous}/>
+        <PreviousSheet blank={@blank}/>
       </EntryFields>
       <footer>
         <button class="primary">"Hand in"</button>
@@ -46,10 +45,12 @@ view HandInScreen(id: Text) at "/silos/{id}/hand-in" in Shell {
   </main>
 }
 
-view PreviousSheet(previous: ShownSheet?) {
+view PreviousSheet(blank: Blank) {
   <p class="previous muted">
-    if previous is some(sheet) {
+    if blank.previous is some(sheet) {
       "Count from sheet {sheet.number}, which {sheet.author} measured on {words.when(sheet.figures.measured_at)}. It had {words.movement(sheet.figures)}."
+    } else if blank.starting.emptied_at is some(moment) {
+      "The silo was empty on {words.when(moment)}. Count only what has moved since then."
     } else {
       "This is the silo's first sheet, so count from when it was set up."
     }

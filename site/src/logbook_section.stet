@@ -31,5 +31,7 @@ fn describe(line: LogLine) -> Text {
     :set_up(gauge) => "Set up as {words.gauge(gauge)}"
     :set_aside(sheet, reason) => "Set aside the reading on sheet {sheet}: {reason}"
     :counted_again(sheet) => "Counted the reading on sheet {sheet} again"
+    :declared_empty(moment) => "Declared it empty as of {words.when(moment)}"
+    :took_back_emptying(moment) => "Took back the emptying of {words.when(moment)}"
   }
 }

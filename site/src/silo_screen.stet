@@ -1,19 +1,24 @@
 // One silo: its stated range, and all that the range rests on.
 import icons { Icon }
+import ../../src/account
+import ../../src/logbook
 import ../../src/sheet_list { ShownSheet }
 import ../../src/stock { Report }
+import ./fill_menu { FillMenu }
 import ./findings { Findings }
 import ./layout { Shell }
 import ./logbook_section { LogbookSection }
 import ./overlap_chart { OverlapChart }
 import ./readings_table { ReadingsTable }
+import ./silo_menu { SiloMenu }
 import ./words
-import ../../src/logbook
 
-view SiloScreen(id: Text) at "/silos/{id}" in Shell {
-  live report = await Server.stock.report(id)
+view SiloScreen(id: Text, fill: Int? = none) at "/silos/{id}" in Shell {
+  live me = await Server.account.me()
+  live report = await Server.stock.report(id, fill)
   live logbook = await Server.logbook.lines(id)
   live silo = @report.silo
+  live ended: Moment? = @report.fills.get(@report.snapshot.fill) else none
 
   <title>{@silo.name}</title>
   <main class="flow">
@@ -26,11 +31,23 @@ view SiloScreen(id: Text) at "/silos/{id}" in Shell {
         </p>
       </hgroup>
       <div class="row">
-        <a class="button primary" href="/silos/{id}/hand-in">
-          <Icon name={icons.ruler}/>"Hand in a sheet"
-        </a>
+        if @report.fills.size > 1 { <FillMenu report={@report}/> }
+        if @ended is none {
+          if @me.is_head_miller { <SiloMenu report={@report}/> }
+          <a class="button primary" href="/silos/{id}/hand-in">
+            <Icon name={icons.ruler}/>"Hand in a sheet"
+          </a>
+        }
       </div>
     </header>
+    if @ended is some(moment) {
+      <p class="alert ended">
+        <span>
+          "This is how an earlier fill stood when the silo was emptied, on {words.when(moment)}. "
+          <a href="/silos/{id}">"Go to the present fill"</a>
+        </span>
+      </p>
+    }
     <Stats report={@report}/>
     <Findings report={@report}/>
     if not @report.open.is_empty() { <OpenSheets sheets={@report.open}/> }

@@ -1,0 +1,22 @@
+// Links to each of a silo's fills, newest first.
+import icons { Icon }
+import locale
+import widgets/menus { Menu, MenuLink }
+import ../../src/stock { Report }
+
+pub view FillMenu(report: Report) {
+  <Menu aria-label="Fills" class="ghost">
+    view label() {
+      <Icon name={icons.history}/> "Fill {report.snapshot.fill} of {report.fills.size}"
+    }
+    for i, began in reverse report.fills key i {
+      <MenuLink href="/silos/{report.silo.id}?fill={i + 1}">
+        if began is some(moment) {
+          "Fill {i + 1}, from {locale.moment_date(moment)}"
+        } else {
+          "Fill 1"
+        }
+      </MenuLink>
+    }
+  </Menu>
+}

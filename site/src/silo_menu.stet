@@ -1,0 +1,63 @@
+// What the head miller can do to a silo.
+import calls
+import icons { Icon }
+import widgets/dialog
+import widgets/menus { Menu, MenuItem }
+import ../../src/fills
+import ../../src/stock { Report }
+import ./layout { Field }
+import ./words
+
+pub view SiloMenu(report: Report) {
+  live decision = calls.deciding_on(report.snapshot)
+  var is_emptying = false
+
+  action take_back_emptying() {
+    skip if running
+
+    detail = "The earlier fill goes on, with its own readings, book figure and settings, and the sheets since then join it."
+    if await dialog.confirm("Wasn't {report.silo.name} empty?", detail, accept: "Take it back") {
+      await Server.fills.take_back_emptying(@decision.seen)
+    }
+  }
+
+  <Menu aria-label="Manage">
+    view label() { <Icon name={icons.settings_2}/> "Manage" }
+    <MenuItem on.click={@is_emptying = true}>"Declare it empty…"</MenuItem>
+    if report.fills.size > 1 {
+      <MenuItem on.click={take_back_emptying()}>"Take back the last emptying…"</MenuItem>
+    }
+  </Menu>
+  if @is_emptying {
+    <dialog.Dialog aria-label="Declare it empty" on.close={@is_emptying = false}>
+      <form
+        on.submit={
+          await Server.fills.declare_empty(@decision.seen, form)
+          @is_emptying = false
+        }
+      >
+        <EmptyingFields report={report}/>
+        <footer>
+          <button class="primary">"Declare empty"</button>
+          <button type="button" on.click={@is_emptying = false}>"Cancel"</button>
+        </footer>
+      </form>
+    </dialog.Dialog>
+  }
+}
+
+view EmptyingFields(report: Report) {
+  <h2>"Declare {report.silo.name} empty"</h2>
+  <p class="muted">
+    "This starts a new fill, with no readings and a book figure of zero. The present one is kept, for looking back."
+  </p>
+  if report.silo.standing.stated_range() is some(range) and range.low > 0 {
+    <p class="alert warning">"At its last accepted sheet, it still held {words.range(range)}."</p>
+  }
+  <Field
+    label="Empty at"
+    hint="Leave this blank if it's empty now. Sheets that were measured later go in the new fill."
+    name="emptied_at"
+    type="datetime-local"
+  />
+}

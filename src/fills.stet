@@ -1,0 +1,51 @@
+// The head miller's decisions on a silo's present fill.
+import calls { Seen }
+import server/backend { Tx, User }
+import ./access
+import ./logbook
+import ./past
+import ./state { Fill, Silo, State }
+import ./stock { Snapshot }
+
+// Ends the present fill and starts the next. With no time, the silo is empty just now.
+export mutation declare_empty(
+  user: User,
+  edit db: State,
+  edit tx: Tx,
+  seen: Seen<Snapshot>,
+  emptied_at: Moment?,
+) {
+  access.permit(tx, :declare_empty)
+  var silo = silo_as_seen(db, user, seen)
+  moment = past.checked(emptied_at, tx.now, field: "emptied_at")
+  if silo.fill.began is some(began) and moment <= began {
+    fail calls.invalid("That isn't after the last time that it was empty.", field: "emptied_at")
+  }
+
+  next = Fill { began: moment, wheat: silo.fill.wheat, gauge: silo.fill.gauge, opening_book: 0 }
+  silo.earlier_fills.push(replace(edit silo.fill, next))
+  db.silos.put(seen.value.silo_id, silo)
+  logbook.write(edit db, edit tx, seen.value.silo_id, :declared_empty(moment))
+}
+
+// For a silo that was declared empty by mistake. The sheets since then join the earlier fill.
+export mutation take_back_emptying(user: User, edit db: State, edit tx: Tx, seen: Seen<Snapshot>) {
+  access.permit(tx, :take_back_emptying)
+  var silo = silo_as_seen(db, user, seen)
+  (some(began), some(earlier)) = (copy silo.fill.began, silo.earlier_fills.pop())
+    else fail calls.invalid("This silo has never been declared empty.")
+
+  silo.fill = earlier
+  db.silos.put(seen.value.silo_id, silo)
+  logbook.write(edit db, edit tx, seen.value.silo_id, :took_back_emptying(began))
+}
+
+fn silo_as_seen(db: State, user: User, seen: Seen<Snapshot>) -> Silo {
+  id = seen.value.silo_id
+  seen.check_unchanged(
+    stock.snapshot(id, access.present_ledger(db, user, id)),
+    message: "This silo's figures have changed since you saw them. Look them over again.",
+  )
+
+  access.silo(db, user, id)
+}

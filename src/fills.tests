@@ -1,0 +1,118 @@
+import tasks
+import test_tabs { css }
+import server/scenarios { TestClient, wait }
+import ./account { joined, signed_in }
+import ./main { play }
+import ./mill { add_silo, empty_silo, hand_in_sheet, measure, shown_sheet }
+import ./sheets { Entry }
+
+// The numbers of the sheets that a fill's range rests on.
+fn counted(viewer: TestClient, silo_id: Str, fill: Int) -> List<Int> {
+  viewer.send(Server.stock.report(silo_id, fill)).readings.map(reading => reading.sheet.number)
+}
+
+test "an emptying starts the range and the book afresh, and keeps the earlier fill"
+    with scenarios, test_tabs {
+  play(() => {
+    miller = signed_in("admin")
+    north = add_silo(miller, "North")
+    _ = measure(miller, north, 10, ago: 5h)
+    tab = miller.open_tab("/silos/{north}")
+    tab.click("Manage")
+    tab.click("Declare it empty…")
+    expect tab.is_visible("At its last accepted sheet, it still held 390.00 – 410.00 t.")
+    tab.type("Empty at", "2027-03-01T07:00")
+    tab.click("Declare empty")
+    expect tab.texts(css(".stats dd"))[..2] == ["No reading yet", "0.00 t"]
+    expect tab.texts(css(".logbook p"))[0] == "Declared it empty as of Mar 1, 2027, 7:00 AM"
+
+    tab.click("Hand in a sheet")
+    expect tab.has_text(css(".previous"), "The silo was empty on Mar 1, 2027, 7:00 AM.")
+    _ = measure(miller, north, 17, moved_in: 125)
+    tab.visit("/")
+    expect tab.texts(css(".stated, .book")) == ["110.00 – 130.00 t", "Book 125.00 t"]
+
+    tab.click("North")
+    tab.click("Fills")
+    tab.click("Fill 1")
+    expect tab.texts(css(".stats dd"))[0] == "390.00 – 410.00 t"
+    expect tab.has_text(css(".ended"), "Mar 1, 2027, 7:00 AM") and not tab.is_visible("Manage")
+  })
+}
+
+test "a sheet belongs to the fill that it was measured in, whenever it's handed in" with scenarios {
+  play(() => {
+    miller = signed_in("admin")
+    (north, south) = (add_silo(miller, "North"), add_silo(miller, "South"))
+    at_the_floor = measure(miller, north, 20, moved_out: 400, ago: 3h)
+    refilled = measure(miller, north, 17, moved_in: 125, ago: 1h)
+    elsewhere = measure(miller, south, 10, ago: 4h)
+    empty_silo(miller, north, at: shown_sheet(miller, at_the_floor).figures.measured_at)
+    late = measure(miller, north, 10, ago: 4h)
+    expect counted(miller, north, 1) == [late, at_the_floor]
+    expect counted(miller, north, 2) == [refilled] and counted(miller, south, 1) == [elsewhere]
+
+    empty_silo(miller, north)
+    expect counted(miller, north, 2) == [refilled] and counted(miller, north, 3).is_empty()
+    expect counted(miller, north, each(-1, 0, 4)) fails e and e.kind is :not_found
+  })
+}
+
+test "a silo isn't emptied by a hand, in the future, or before it was last empty"
+    with scenarios, test_tabs {
+  play(() => {
+    (miller, ann) = (signed_in("admin"), joined("ann"))
+    north = add_silo(miller, "North")
+    expect not ann.open_tab("/silos/{north}").is_visible("Manage")
+    expect empty_silo(ann, north) fails e
+      and e.message == "Only the head miller can declare a silo empty."
+    expect empty_silo(miller, north, at: Clock.now() + 1m) fails e
+      and e.message == "That time hasn't come yet."
+    empty_silo(miller, north, at: Clock.now() - 1h)
+    expect empty_silo(miller, north, at: Clock.now() - 2h) fails e
+      and e.message == "That isn't after the last time that it was empty."
+  })
+}
+
+test "two screens that declare a silo empty at once start just one fill" with scenarios {
+  play(() => {
+    simulate(only: [], () => {
+      screens = [signed_in("admin"), signed_in("admin")]
+      north = add_silo(screens[0], "North", opening_book: 0)
+      call = Server.fills.declare_empty(mill.silo_as_seen(screens[0], north), none)
+      replies = tasks.map_index(2, i => screens[i].post_call(call))
+      expect replies.count(reply => reply.contains("changed since you saw them")) == 1
+      expect screens[0].send(Server.stock.report(north, none)).fills.size == 2
+    })
+  })
+}
+
+test "a hand who was filling in a sheet is told of an emptying" with scenarios {
+  play(() => {
+    (miller, ann) = (signed_in("admin"), joined("ann"))
+    north = add_silo(miller, "North")
+    starting = Seen.of(ann.send(Server.sheets.blank(north)).starting)
+    empty_silo(miller, north)
+    expect ann.send(Server.sheets.hand_in(starting, Entry { depth: 20, moved_out: 400 })) fails e
+      and e.code == "changed_elsewhere"
+  })
+}
+
+test "a mistaken emptying is taken back, and the sheets on both sides of it count"
+    with scenarios, test_tabs {
+  play(() => {
+    miller = signed_in("admin")
+    north = add_silo(miller, "North")
+    _ = measure(miller, north, 10)
+    empty_silo(miller, north)
+    _ = measure(miller, north, 12.3, moved_out: 100)
+    tab = miller.open_tab("/silos/{north}")
+    tab.click("Manage")
+    tab.click("Take back the last emptying…")
+    tab.click("Take it back")
+    expect tab.texts(css(".stats dd"))[..3]
+      == ["298.00 – 310.00 t", "12.00 t wide, from 2 readings", "300.00 t"]
+    expect miller.send(Server.fills.take_back_emptying(mill.silo_as_seen(miller, north))) fails e
+      and e.message == "This silo has never been declared empty."
+  })
+}
