@@ -16,10 +16,10 @@ pub table Duty       | words: Str {
   take_back_emptying | "take back an emptying"
 }
 
-pub fn permit(tx: Tx, duty: Duty) {
-  claim succeeds == roles.is_head_miller(tx.role)
+pub fn permit(rank: Int, duty: Duty) {
+  claim succeeds == roles.is_head_miller(rank)
 
-  if not roles.is_head_miller(tx.role) {
+  if not roles.is_head_miller(rank) {
     fail calls.forbidden("Only the head miller can {duty.words}.")
   }
 }

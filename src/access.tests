@@ -1,9 +1,11 @@
+import calls { Edit }
 import server/access_test { Customer }
-import server/scenarios { anonymous }
+import server/scenarios { TestClient, anonymous }
 import server/two_worlds
 import ./account { joined, signed_in }
 import ./main { play }
 import ./mill
+import ./silos
 import ./people { invited }
 import ./review
 import ./fills
@@ -27,6 +29,8 @@ test "only the head miller can tell what a hand's email address is" with scenari
       () => admin.post_call(Server.people.invite("Ann", "ann@example.com", :hand)),
       () => admin.post_call(Server.people.invite("Ann", "amy@example.com", :hand)),
     )
+
+    try_changing_a_silo([bo, anonymous()], mill.add_silo(admin, "North"))
   })
 }
 
@@ -34,14 +38,25 @@ test "only its author and the head miller can tell why a sheet was returned" wit
   set_time_limit(5m)
   two_worlds.run(play, worlds => {
     (miller, ann, bo) = (signed_in("admin"), joined("ann"), joined("bo"))
-    seen = mill.as_seen(miller, mill.hand_in_sheet(ann, mill.add_silo(miller, "North"), 10))
+    north = mill.add_silo(miller, "North")
+    seen = mill.as_seen(miller, mill.hand_in_sheet(ann, north, 10))
     _ = worlds.secretly_either(
       owner: miller,
       outsiders: [bo, anonymous()],
       () => miller.post_call(Server.review.send_back(seen, "You guessed this one.")),
       () => miller.post_call(Server.review.send_back(seen, "The tape was twisted.")),
     )
+
+    try_changing_a_silo([bo, anonymous()], north)
   })
+}
+
+// two_worlds makes every other call by itself, but can't find arguments for this one.
+fn try_changing_a_silo(outsiders: [TestClient], silo_id: Str) {
+  renaming = Edit.of(mill.usual_settings("North"), mill.usual_settings("South"))
+  for outsider in outsiders {
+    _ = outsider.post_call(Server.silos.change(silo_id, renaming))
+  }
 }
 
 // What a hand may use follows `except`, so that a route that's added later has to be refused.

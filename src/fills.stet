@@ -15,7 +15,7 @@ export mutation declare_empty(
   seen: Seen<Snapshot>,
   emptied_at: Moment?,
 ) {
-  access.permit(tx, :declare_empty)
+  access.permit(tx.role, :declare_empty)
   var silo = silo_as_seen(db, user, seen)
   moment = past.checked(emptied_at, tx.now, field: "emptied_at")
   if silo.fill.began is some(began) and moment <= began {
@@ -30,7 +30,7 @@ export mutation declare_empty(
 
 // For a silo that was declared empty by mistake. The sheets since then join the earlier fill.
 export mutation take_back_emptying(user: User, edit db: State, edit tx: Tx, seen: Seen<Snapshot>) {
-  access.permit(tx, :take_back_emptying)
+  access.permit(tx.role, :take_back_emptying)
   var silo = silo_as_seen(db, user, seen)
   (some(began), some(earlier)) = (copy silo.fill.began, silo.earlier_fills.pop())
     else fail calls.invalid("This silo has never been declared empty.")

@@ -56,6 +56,10 @@ export mutation hand_in(
 ) -> Int {
   silo_id = seen.value.silo_id
   silo = access.silo(db, user, silo_id)
+  if not silo.is_in_use {
+    fail calls.forbidden("{silo.name} is out of use, so it takes no sheets.")
+  }
+
   seen.check_unchanged(
     blank_for(db, user, silo_id).starting,
     message: "This silo has been measured or emptied meanwhile. Check that no load is counted twice or missed, and hand yours in again.",

@@ -1,25 +1,74 @@
 // How the head miller sets up a silo.
-import calls
+import calls { Edit }
 import unicode
-import server/backend { Tx }
+import server/backend { Tx, User }
 import ../share/gauge { Gauge }
 import ../share/texts { SiloName, Wheat }
 import ../share/units { Weight }
 import ./access
+import ./ledger { Ledger }
 import ./logbook
 import ./state { Fill, Silo, State }
 
-pub data Settings { name: SiloName, wheat: Wheat, gauge: Gauge }
+pub data Settings { name: SiloName, wheat: Wheat, gauge: Gauge, is_in_use: Bool = true }
+
+fn Settings.new(silo: Silo) -> Settings {
+  Settings {
+    name: silo.name,
+    wheat: silo.fill.wheat,
+    gauge: silo.fill.gauge,
+    is_in_use: silo.is_in_use,
+  }
+}
 
 // Returns the new silo's id.
 export mutation add(edit db: State, edit tx: Tx, settings: Settings, opening_book: Weight) -> Text {
-  access.permit(tx, :set_up_silo)
+  access.permit(tx.role, :set_up_silo)
   id = tx.new_id()
   check_name_is_free(db, id, settings.name)
   fill = Fill { began: none, wheat: settings.wheat, gauge: settings.gauge, opening_book }
-  db.silos.insert(id, Silo { name: settings.name, fill })
+  db.silos.insert(id, Silo { name: settings.name, fill, is_in_use: settings.is_in_use })
   logbook.write(edit db, edit tx, id, :set_up(settings.gauge))
   id
+}
+
+export query settings_of(user: User, db: State, id: Text) -> Settings {
+  access.permit(user.role, :set_up_silo)
+  Settings(access.silo(db, user, id))
+}
+
+export mutation change(
+  user: User,
+  edit db: State,
+  edit tx: Tx,
+  id: Text,
+  edited: Edit<Settings>,
+) -> Settings {
+  access.permit(tx.role, :set_up_silo)
+  saved = access.silo(db, user, id)
+  Settings { name, wheat, gauge, is_in_use } = edited.over(Settings(saved))
+  check_name_is_free(db, id, name)
+  if gauge != saved.fill.gauge {
+    check_depths_fit(access.present_ledger(db, user, id), gauge)
+    logbook.write(edit db, edit tx, id, :changed_gauge(gauge))
+  }
+
+  if is_in_use != saved.is_in_use { logbook.write(edit db, edit tx, id, :put_in_use(is_in_use)) }
+  changed = Silo { ..saved, name, is_in_use, fill: Fill { ..saved.fill, wheat, gauge } }
+  db.silos.put(id, changed)
+  Settings(changed)
+}
+
+fn check_depths_fit(ledger: Ledger, gauge: Gauge) {
+  for (number, sheet) in ledger.sheets {
+    if sheet.figures.depth > gauge.height {
+      depth = sheet.figures.depth
+      fail calls.invalid(
+        "Sheet {number} has a depth of {depth} m, which would be below the floor.",
+        field: "gauge.height",
+      )
+    }
+  }
 }
 
 // A hand picks a silo by its name, so two mustn't look alike.

@@ -19,7 +19,7 @@ pub type UserName = Text
 pub data Fill { began: Moment?, wheat: Wheat, gauge: Gauge, opening_book: Weight }
 
 // `earlier_fills` has the oldest first.
-pub data Silo { name: SiloName, fill: Fill, earlier_fills: List<Fill> = [] }
+pub data Silo { name: SiloName, fill: Fill, earlier_fills: List<Fill> = [], is_in_use: Bool = true }
 
 // A fill's number is one more than its position in this list.
 pub fn Silo.fills(self) -> List<Fill> { @earlier_fills + [@fill] }
@@ -67,6 +67,8 @@ pub data Event { at: Moment, by_id: Text, step: Step }
 
 pub type Decision =
   | set_up(Gauge)
+  | changed_gauge(Gauge)
+  | put_in_use(Bool)
   | set_aside(sheet: Int, reason: Reason)
   | counted_again(sheet: Int)
   | declared_empty(Moment)

@@ -16,6 +16,7 @@ pub data SiloSummary {
   key id: Text,
   name: Text,
   wheat: Text,
+  is_in_use: Bool,
   gauge: Gauge,
   standing: Standing,
   as_of: Moment?,
@@ -31,6 +32,7 @@ fn summary(id: Str, silo: Silo, ledger: Ledger) -> SiloSummary {
     id,
     name: silo.name,
     wheat: ledger.fill.wheat,
+    is_in_use: silo.is_in_use,
     gauge: ledger.fill.gauge,
     standing: ledger.standing(),
     as_of: ledger.accepted().last().map(((_, sheet)) => sheet.figures.measured_at),

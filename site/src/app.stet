@@ -7,9 +7,9 @@ import ./account_screen
 import ./all_sheets_screen
 import ./board_screen
 import ./hand_in_screen
-import ./new_silo_screen
 import ./people_screen
 import ./reset_screens
+import ./settings_screens
 import ./sheet_screens
 import ./sign_in { Welcome }
 import ./silo_screen

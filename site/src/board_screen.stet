@@ -11,7 +11,9 @@ import ./words
 
 view BoardScreen() at "/" in Shell {
   live me = await Server.account.me()
-  live silos = await Server.stock.board()
+  live all_silos = await Server.stock.board()
+  live silos = @all_silos.filter(silo => silo.is_in_use)
+  live unused = @all_silos.filter(silo => not silo.is_in_use)
 
   <title>"Silos"</title>
   <main class="flow">
@@ -25,14 +27,20 @@ view BoardScreen() at "/" in Shell {
       <Totals silos={@silos}/>
     } else if @me.is_head_miller {
       <p class="empty">
-        "There are no silos yet. Add one, and then invite the hands who'll measure it."
+        "No silo is in use yet. Add one, and then invite the hands who'll measure it."
       </p>
     } else {
-      <p class="empty">"The head miller hasn't added a silo yet."</p>
+      <p class="empty">"No silo is in use yet. The head miller sets them up."</p>
     }
     <ul class="board">
       for silo in @silos { <SiloCard silo={silo}/> }
     </ul>
+    if not @unused.is_empty() {
+      <p class="row muted unused">
+        "Out of use:"
+        for silo in @unused { <a href="/silos/{silo.id}">{silo.name}</a> }
+      </p>
+    }
   </main>
 }
 
@@ -48,7 +56,11 @@ view Totals(silos: [SiloSummary]) {
         if ranges.is_empty() { "Not known" } else { "{words.range(standing.total(ranges))}" }
       </dd>
       <dd>
-        if left_out.is_empty() { "In every silo" } else { "Not counting {locale.list(left_out)}" }
+        if left_out.is_empty() {
+          "In every silo that's in use"
+        } else {
+          "Not counting {locale.list(left_out)}"
+        }
       </dd>
     </div>
     <div>

@@ -29,6 +29,9 @@ pub view LogbookSection(lines: [LogLine]) {
 fn describe(line: LogLine) -> Text {
   match line.decision {
     :set_up(gauge) => "Set up as {words.gauge(gauge)}"
+    :changed_gauge(gauge) => "Changed its settings to {words.gauge(gauge)}"
+    :put_in_use(true) => "Put it back in use"
+    :put_in_use(false) => "Took it out of use"
     :set_aside(sheet, reason) => "Set aside the reading on sheet {sheet}: {reason}"
     :counted_again(sheet) => "Counted the reading on sheet {sheet} again"
     :declared_empty(moment) => "Declared it empty as of {words.when(moment)}"

@@ -2,7 +2,7 @@
 import calls
 import icons { Icon }
 import widgets/dialog
-import widgets/menus { Menu, MenuItem }
+import widgets/menus { Menu, MenuItem, MenuLink }
 import ../../src/fills
 import ../../src/stock { Report }
 import ./layout { Field }
@@ -27,6 +27,7 @@ pub view SiloMenu(report: Report) {
     if report.fills.size > 1 {
       <MenuItem on.click={take_back_emptying()}>"Take back the last emptying…"</MenuItem>
     }
+    <MenuLink href="/silos/{report.silo.id}/settings">"Settings"</MenuLink>
   </Menu>
   if @is_emptying {
     <dialog.Dialog aria-label="Declare it empty" on.close={@is_emptying = false}>

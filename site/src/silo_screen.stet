@@ -24,7 +24,9 @@ view SiloScreen(id: Text, fill: Int? = none) at "/silos/{id}" in Shell {
   <main class="flow">
     <header>
       <hgroup>
-        <h1>{@silo.name}</h1>
+        <h1>
+          {@silo.name} if not @silo.is_in_use { " " <span class="badge">"Out of use"</span> }
+        </h1>
         <p>
           if not @silo.wheat.is_blank() { "{@silo.wheat} · " }
           {words.gauge(@silo.gauge)}
@@ -34,9 +36,11 @@ view SiloScreen(id: Text, fill: Int? = none) at "/silos/{id}" in Shell {
         if @report.fills.size > 1 { <FillMenu report={@report}/> }
         if @ended is none {
           if @me.is_head_miller { <SiloMenu report={@report}/> }
-          <a class="button primary" href="/silos/{id}/hand-in">
-            <Icon name={icons.ruler}/>"Hand in a sheet"
-          </a>
+          if @silo.is_in_use {
+            <a class="button primary" href="/silos/{id}/hand-in">
+              <Icon name={icons.ruler}/>"Hand in a sheet"
+            </a>
+          }
         }
       </div>
     </header>

@@ -1,4 +1,4 @@
-// Where the head miller adds a silo.
+// Where the head miller adds a silo, and changes its settings.
 import editing { Draft }
 import router
 import ../../src/silos { Settings }
@@ -31,6 +31,34 @@ view NewSiloScreen() at "/silos/new" in Shell {
       <footer>
         <button class="primary">"Add silo"</button>
         <button type="button" on.click={router.push("/")}>"Cancel"</button>
+      </footer>
+    </form>
+  </main>
+}
+
+view SettingsScreen(id: Text) at "/silos/{id}/settings" in Shell {
+  live saved = await Server.silos.settings_of(id)
+  var draft = Draft.of(@saved)
+
+  <title>"Settings for {@saved.name}"</title>
+  <main class="flow narrow">
+    <hgroup>
+      <h1>"Settings for {@saved.name}"</h1>
+      <p>"Every depth of the present fill is worked out again. Earlier fills stay as they are."</p>
+    </hgroup>
+    <form
+      edits={edit @draft}
+      key={id}
+      on.submit={
+        await Server.silos.change(id, form)
+        router.push("/silos/{id}")
+      }
+    >
+      <SettingsFields settings={edit @draft}/>
+      <label><input type="checkbox" role="switch" checked={edit @draft.is_in_use}/> "In use"</label>
+      <footer>
+        <button class="primary">"Save"</button>
+        <button type="button" on.click={router.push("/silos/{id}")}>"Cancel"</button>
       </footer>
     </form>
   </main>
