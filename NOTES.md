@@ -33,10 +33,10 @@ The brief leaves these open. Each says what the app does until the owner decides
 
 ## Other rules that a user would notice
 - Depths are in meters, to the centimeter, and weights are in tonnes, to 10 kg. A depth's range is rounded outward to 10 kg, and is cut off at an empty silo and a full one.
-- A depth can't be more than the silo's height.
-- The weights on a sheet are those that were moved since the silo's previous sheet, and before this depth was measured.
+- A depth can't be more than the silo's height, and a time can't be more than a year ago.
+- The weights on a sheet are those that were moved since the silo's previous sheet, or since it was empty if that's later, and before this depth was measured.
 - Sheets count in the order that they were measured, whenever they were handed in or accepted. Two from the same moment count in the order of their numbers.
-- If another sheet for the silo arrives while a hand is filling one in, they're asked to check their weights first, so that no load is counted twice.
+- If a silo gets another sheet, or is declared empty, while a hand is filling one in, they're asked to check their weights first, so that no load is counted twice.
 - Setting a reading aside leaves out its depth. The weights on its sheet still count.
 - Returning a sheet, setting a reading aside and correcting the book each need a reason.
 - The head miller can withdraw a sheet that has been returned, in case its hand is away.
@@ -44,5 +44,5 @@ The brief leaves these open. Each says what the app does until the owner decides
 - When several pairs of readings conflict, the pair that's furthest apart is named.
 - The book figure is the opening figure, plus the accepted weights in, less the accepted weights out, plus the head miller's corrections. A correction never moves a range.
 - A silo can be declared empty as of an earlier time, but not before it was last empty. A sheet that was measured at or before that time belongs to the earlier fill, even if it's handed in later.
-- The head miller can take back the latest emptying, unless the book has been corrected since.
+- The head miller can take back the latest emptying. The earlier fill then goes on with its own settings and book, and later changes to those are dropped.
 - A silo that's out of use takes no new sheets, and is left out of the mill's total.

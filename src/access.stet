@@ -14,6 +14,7 @@ pub table Duty       | words: Str {
   set_up_silo        | "set up a silo"
   declare_empty      | "declare a silo empty"
   take_back_emptying | "take back an emptying"
+  correct_book       | "correct the book"
 }
 
 pub fn permit(rank: Int, duty: Duty) {

@@ -81,6 +81,7 @@ fn set_up_users(name: Str) -> Customer {
   miller.send(Server.review.count_again(mill.as_seen(miller, doubted)))
   mill.return_sheet(miller, mill.hand_in_sheet(hand, silo_id, 10))
   mill.correct_depth(hand, mill.hand_in_sheet(hand, silo_id, 10), 11)
+  miller.send(Server.fills.correct_book(mill.silo_as_seen(miller, silo_id), 395, "Shrinkage"))
   mill.empty_silo(miller, silo_id, at: Clock.now() - 1h)
   miller.send(Server.fills.take_back_emptying(mill.silo_as_seen(miller, silo_id)))
   Customer {

@@ -1,6 +1,8 @@
 // The head miller's decisions on a silo's present fill.
 import calls { Seen }
 import server/backend { Tx, User }
+import ../share/texts { Reason }
+import ../share/units { Weight }
 import ./access
 import ./logbook
 import ./past
@@ -38,6 +40,27 @@ export mutation take_back_emptying(user: User, edit db: State, edit tx: Tx, seen
   silo.fill = earlier
   db.silos.put(seen.value.silo_id, silo)
   logbook.write(edit db, edit tx, seen.value.silo_id, :took_back_emptying(began))
+}
+
+// The difference is what's saved, so sheets that are accepted later still move the book.
+export mutation correct_book(
+  user: User,
+  edit db: State,
+  edit tx: Tx,
+  seen: Seen<Snapshot>,
+  figure: Weight,
+  reason: Reason,
+) {
+  access.permit(tx.role, :correct_book)
+  var silo = silo_as_seen(db, user, seen)
+  book = seen.value.standing.book  // That has just been checked against the ledger.
+  if figure == book {
+    fail calls.invalid("The book already says that.", field: "figure")
+  }
+
+  silo.fill.corrections += figure - book
+  db.silos.put(seen.value.silo_id, silo)
+  logbook.write(edit db, edit tx, seen.value.silo_id, :corrected_book(book, figure, reason))
 }
 
 fn silo_as_seen(db: State, user: User, seen: Seen<Snapshot>) -> Silo {

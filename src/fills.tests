@@ -116,3 +116,46 @@ test "a mistaken emptying is taken back, and the sheets on both sides of it coun
       and e.message == "This silo has never been declared empty."
   })
 }
+
+test "the head miller corrects a book that can't be right, and the range stays where it is"
+    with scenarios, test_tabs {
+  play(() => {
+    miller = signed_in("admin")
+    north = add_silo(miller, "North", opening_book: 430)
+    _ = measure(miller, north, 10)
+    tab = miller.open_tab("/silos/{north}")
+    expect tab.count(css(".finding")) == 1
+    tab.click("Manage")
+    tab.click("Correct the book…")
+    tab.type("New book figure (t)", "405")
+    tab.type("Reason", "Dried out over the summer.")
+    tab.click("Correct it")
+    expect tab.count(css(".finding")) == 0
+    expect tab.texts(css(".logbook p"))[0]
+      == "Corrected the book from 430.00 t to 405.00 t: Dried out over the summer."
+
+    miller.send(Server.fills.correct_book(mill.silo_as_seen(miller, north), 408, "Too much."))
+    _ = measure(miller, north, 12.5, moved_out: 100)
+    tab.reload()
+    expect tab.texts(css(".stats dd")) == [
+      "290.00 – 310.00 t",
+      "20.00 t wide, from 2 readings",
+      "308.00 t",
+      "430.00 t at the start, 0.00 t in, 100.00 t out, 22.00 t written off",
+    ]
+    empty_silo(miller, north)
+    expect mill.silo_as_seen(miller, north).value.standing.book == 0
+  })
+}
+
+test "the book isn't corrected by a hand, or from a figure that has since moved" with scenarios {
+  play(() => {
+    miller = signed_in("admin")
+    north = add_silo(miller, "North")
+    correction = Server.fills.correct_book(mill.silo_as_seen(miller, north), 380, "Shrinkage")
+    expect joined("ann").send(correction) fails e
+      and e.message == "Only the head miller can correct the book."
+    _ = measure(miller, north, 12.5, moved_out: 100)
+    expect miller.send(correction) fails e and e.code == "changed_elsewhere"
+  })
+}

@@ -13,7 +13,7 @@ pub fn Ledger.standing(self) -> Standing {
 
   Standing {
     verdict: overlap.judge(@readings()),
-    book: @fill.opening_book + @moved_in() - @moved_out(),
+    book: @fill.opening_book + @moved_in() - @moved_out() + @fill.corrections,
   }
 }
 

@@ -7,7 +7,7 @@ import server/store
 import ../share/figures { Figures, Status }
 import ../share/gauge { Gauge }
 import ../share/texts { Reason, SiloName, Wheat }
-import ../share/units { Weight }
+import ../share/units { Tonnes, Weight }
 import ./roles { Role }
 
 // A form shows the message that follows each `where`.
@@ -15,8 +15,15 @@ pub type UserName = Text
   where not it.is_blank() and it.char_count() <= 100, "Enter a name of up to 100 characters."
 
 // The wheat that a silo holds, from one emptying to the next. `began` is when the silo was empty,
-// which the first fill doesn't have.
-pub data Fill { began: Moment?, wheat: Wheat, gauge: Gauge, opening_book: Weight }
+// which the first fill doesn't have. `corrections` is the sum of the head miller's changes to its
+// book figure.
+pub data Fill {
+  began: Moment?,
+  wheat: Wheat,
+  gauge: Gauge,
+  opening_book: Weight,
+  corrections: Tonnes = 0,
+}
 
 // `earlier_fills` has the oldest first.
 pub data Silo { name: SiloName, fill: Fill, earlier_fills: List<Fill> = [], is_in_use: Bool = true }
@@ -73,6 +80,7 @@ pub type Decision =
   | counted_again(sheet: Int)
   | declared_empty(Moment)
   | took_back_emptying(Moment)
+  | corrected_book(was: Tonnes, now: Tonnes, reason: Reason)
 
 pub data LogEntry { at: Moment, by_id: Text, decision: Decision }
 

@@ -63,6 +63,7 @@ pub data Report {
   opening_book: Tonnes,
   moved_in: Tonnes,
   moved_out: Tonnes,
+  corrections: Tonnes,
 }
 
 // With no `fill`, this is about the present one.
@@ -78,6 +79,7 @@ export query report(user: User, db: State, id: Text, fill: Int?) -> Report {
     opening_book: ledger.fill.opening_book,
     moved_in: ledger.moved_in(),
     moved_out: ledger.moved_out(),
+    corrections: ledger.fill.corrections,
   }
 }
 

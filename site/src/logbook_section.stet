@@ -34,6 +34,8 @@ fn describe(line: LogLine) -> Text {
     :put_in_use(false) => "Took it out of use"
     :set_aside(sheet, reason) => "Set aside the reading on sheet {sheet}: {reason}"
     :counted_again(sheet) => "Counted the reading on sheet {sheet} again"
+    :corrected_book(was, now, reason) =>
+      "Corrected the book from {words.tonnes(was)} to {words.tonnes(now)}: {reason}"
     :declared_empty(moment) => "Declared it empty as of {words.when(moment)}"
     :took_back_emptying(moment) => "Took back the emptying of {words.when(moment)}"
   }

@@ -3,6 +3,7 @@ import calls
 import icons { Icon }
 import widgets/dialog
 import widgets/menus { Menu, MenuItem, MenuLink }
+import ../../share/standing { Standing }
 import ../../src/fills
 import ../../src/stock { Report }
 import ./layout { Field }
@@ -11,11 +12,12 @@ import ./words
 pub view SiloMenu(report: Report) {
   live decision = calls.deciding_on(report.snapshot)
   var is_emptying = false
+  var is_correcting = false
 
   action take_back_emptying() {
     skip if running
 
-    detail = "The earlier fill goes on, with its own readings, book figure and settings, and the sheets since then join it."
+    detail = "The earlier fill goes on, with its own readings, book figure and settings, and the sheets since then join it. Any later change to the book or the settings is dropped."
     if await dialog.confirm("Wasn't {report.silo.name} empty?", detail, accept: "Take it back") {
       await Server.fills.take_back_emptying(@decision.seen)
     }
@@ -23,12 +25,29 @@ pub view SiloMenu(report: Report) {
 
   <Menu aria-label="Manage">
     view label() { <Icon name={icons.settings_2}/> "Manage" }
+    <MenuItem on.click={@is_correcting = true}>"Correct the book…"</MenuItem>
     <MenuItem on.click={@is_emptying = true}>"Declare it empty…"</MenuItem>
     if report.fills.size > 1 {
       <MenuItem on.click={take_back_emptying()}>"Take back the last emptying…"</MenuItem>
     }
     <MenuLink href="/silos/{report.silo.id}/settings">"Settings"</MenuLink>
   </Menu>
+  if @is_correcting {
+    <dialog.Dialog aria-label="Correct the book" on.close={@is_correcting = false}>
+      <form
+        on.submit={
+          await Server.fills.correct_book(@decision.seen, form)
+          @is_correcting = false
+        }
+      >
+        <CorrectionFields standing={report.silo.standing}/>
+        <footer>
+          <button class="primary">"Correct it"</button>
+          <button type="button" on.click={@is_correcting = false}>"Cancel"</button>
+        </footer>
+      </form>
+    </dialog.Dialog>
+  }
   if @is_emptying {
     <dialog.Dialog aria-label="Declare it empty" on.close={@is_emptying = false}>
       <form
@@ -45,6 +64,17 @@ pub view SiloMenu(report: Report) {
       </form>
     </dialog.Dialog>
   }
+}
+
+view CorrectionFields(standing: Standing) {
+  <h2>"Correct the book"</h2>
+  <p class="muted">
+    "It says {words.tonnes(standing.book)}. "
+    if standing.stated_range() is some(range) { "The readings allow {words.range(range)}. " }
+    "A correction never moves the range, so if a weight on a sheet is wrong, return that sheet instead."
+  </p>
+  <Field label="New book figure (t)" name="figure" inputmode="decimal" required autofocus/>
+  <div><label>"Reason" <textarea name="reason" required></textarea></label></div>
 }
 
 view EmptyingFields(report: Report) {

@@ -94,7 +94,18 @@ view Stats(report: Report) {
 }
 
 fn book_sum(report: Report) -> Text {
-  "{words.tonnes(report.opening_book)} at the start, {words.tonnes(report.moved_in)} in, {words.tonnes(report.moved_out)} out"
+  var parts: List<Text> = [
+    "{words.tonnes(report.opening_book)} at the start",
+    "{words.tonnes(report.moved_in)} in",
+    "{words.tonnes(report.moved_out)} out",
+  ]
+
+  if report.corrections > 0 { parts.push("{words.tonnes(report.corrections)} written on") }
+  if report.corrections < 0 {
+    parts.push("{words.tonnes(-report.corrections)} written off")
+  }
+
+  parts.join(", ")
 }
 
 // A load that's missing from the sum can make good readings conflict, so the reader is told of it.
