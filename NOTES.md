@@ -21,7 +21,7 @@ The brief leaves these open. Each says what the app does until the owner decides
 - The stated range is exactly the overlap of all accepted ranges, carried forward through the weights moved, since the silo was last empty. Readings that were set aside are left out.
 - Conflicting readings are never averaged. When the ranges don't all overlap, no range is stated, and two readings that really conflict are named.
 - If every depth is within its error and every weight moved is right, the true weight is in the stated range.
-- A further reading never widens the stated range.
+- A newer reading never widens the stated range.
 - The book figure is called wrong exactly when it's outside the stated range.
 
 ### The sheets
@@ -37,6 +37,7 @@ The brief leaves these open. Each says what the app does until the owner decides
 - The weights on a sheet are those that were moved since the silo's previous sheet, or since it was empty if that's later, and before this depth was measured.
 - Sheets count in the order that they were measured, whenever they were handed in or accepted. Two from the same moment count in the order of their numbers.
 - If a silo gets another sheet, or is declared empty, while a hand is filling one in, they're asked to check their weights first, so that no load is counted twice.
+- The head miller is told what a sheet would do to the range before accepting it. A hand isn't, so that they aren't nudged to make a depth fit.
 - Setting a reading aside leaves out its depth. The weights on its sheet still count.
 - Returning a sheet, setting a reading aside and correcting the book each need a reason.
 - The head miller can withdraw a sheet that has been returned, in case its hand is away.

@@ -59,6 +59,20 @@ pub fn present_ledger(db: State, user: User, silo_id: Str) -> Ledger {
   ledger(db, user, silo_id, silo(db, user, silo_id).fills().size)
 }
 
+// The open sheets that concern the user. For a hand, those are their own.
+pub fn open_sheets(db: State, user: User) -> List<(Int, Sheet)> {
+  open = db.sheets.all_by(it => it.open).to_list()
+  open.filter(((_, sheet)) => sheet.author_id == user.id or roles.is_head_miller(user.role))
+}
+
+pub fn has_next_move(user: User, sheet: Sheet) -> Bool {
+  match sheet.status {
+    :waiting => roles.is_head_miller(user.role)
+    :returned => sheet.author_id == user.id
+    else => false
+  }
+}
+
 pub fn sheet(db: State, _user: User, number: Int) -> Sheet { find_sheet(db, number) }
 
 fn find_sheet(db: State, number: Int) -> Sheet {

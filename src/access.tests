@@ -62,7 +62,7 @@ fn try_changing_a_silo(outsiders: [TestClient], silo_id: Str) {
 // What a hand may use follows `except`, so that a route that's added later has to be refused.
 const only_for_the_head_miller = """
   /_calls/* except /_calls/account/* /_calls/reset/* /_calls/session /_calls/sign_out
-  /_calls/logbook/lines /_calls/stock/* /_calls/sheets/* /_calls/sheet_list/*
+  /_calls/inbox/* /_calls/logbook/lines /_calls/stock/* /_calls/sheets/* /_calls/sheet_list/*
   """
 
 const mill_routes =

@@ -77,7 +77,8 @@ test "no screen is wider than a phone" with scenarios, test_tabs {
     tab = busy.miller.open_tab("/")
     tab.resize(360, 740)
     silo_screens = busy.silo_ids.flat_map(id => ["/silos/{id}", "/silos/{id}/hand-in"])
-    for address in silo_screens + ["/", "/sheets", "/sheets/32", "/silos/new", "/people"] {
+    for address in silo_screens
+        + ["/", "/inbox", "/sheets", "/sheets/32", "/silos/new", "/people"] {
       tab.visit(address)
       expect not tab.overflows_horizontally(css("main"))
     }

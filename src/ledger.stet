@@ -44,3 +44,12 @@ pub fn Ledger.moved_in(self) -> Tonnes {
 pub fn Ledger.moved_out(self) -> Tonnes {
   @accepted().sum(((_, sheet)) => Tonnes(sheet.figures.moved_out))
 }
+
+// The ledger as it would be with one more sheet accepted.
+pub fn Ledger.accepting(take self, number: Int) -> Ledger {
+  for edit numbered in @sheets {
+    if numbered.0 == number { numbered.1.status = :accepted }
+  }
+
+  self
+}

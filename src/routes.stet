@@ -4,6 +4,7 @@ import server/http
 import ./account
 import ./account_mail
 import ./fills
+import ./inbox
 import ./logbook
 import ./people
 import ./reset
@@ -25,6 +26,7 @@ pub fn config() -> http.Config {
 pub fn add(edit router: backend.Router) {
   account.add_routes(edit router)
   fills.add_routes(edit router)
+  inbox.add_routes(edit router)
   logbook.add_routes(edit router)
   people.add_routes(edit router)
   reset.add_routes(edit router)

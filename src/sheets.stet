@@ -8,6 +8,7 @@ import ../share/units { Depth, Weight }
 import ./access
 import ./account
 import ./history
+import ./inbox { Outlook }
 import ./past
 import ./sheet_list { ShownSheet, Version }
 import ./state { Sheet, Silo, State, Step }
@@ -100,7 +101,13 @@ export mutation withdraw(edit db: State, edit tx: Tx, seen: Seen<Version>) {
 pub data Line { at: Moment, by: Text, step: Step }
 
 // `history` is empty for all but the sheet's author and the head miller.
-pub data SheetDetails { sheet: ShownSheet, entry: Entry, gauge: Gauge, history: List<Line> }
+pub data SheetDetails {
+  sheet: ShownSheet,
+  entry: Entry,
+  gauge: Gauge,
+  outlook: Outlook?,
+  history: List<Line>,
+}
 
 export query details(user: User, db: State, number: Int) -> SheetDetails {
   sheet = access.sheet(db, user, number)
@@ -109,6 +116,7 @@ export query details(user: User, db: State, number: Int) -> SheetDetails {
     sheet: sheet_list.shown(db, user, number, sheet),
     entry: Entry(sheet.figures),
     gauge: access.silo(db, user, sheet.silo_id).gauge_at(sheet.figures.measured_at),
+    outlook: inbox.outlook(db, user, number, sheet),
     history: events.map(it => Line { at: it.at, by: account.name_of(db, it.by_id), step: it.step }),
   }
 }

@@ -51,12 +51,14 @@ pub data Sheet {
 }
 
 // `measured` has each silo's sheets in the order that they count, and leaves out withdrawn ones.
-pub data SheetIndexes { measured: store.Index<(Text, Moment, Int)> }
+// `open` has the mill's open sheets, by when they were measured.
+pub data SheetIndexes { measured: store.Index<(Text, Moment, Int)>, open: store.Index<Moment> }
 
 pub SheetIndexes is store.Indexes<Int, Sheet> {
   fn add_keys(edit self, number: Int, sheet: Sheet) {
     if sheet.status is :withdrawn { return }
     @measured.add((sheet.silo_id, sheet.figures.measured_at, number))
+    if sheet.status.is_open() { @open.add(sheet.figures.measured_at) }
   }
 }
 

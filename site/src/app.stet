@@ -7,6 +7,7 @@ import ./account_screen
 import ./all_sheets_screen
 import ./board_screen
 import ./hand_in_screen
+import ./inbox_screen
 import ./people_screen
 import ./reset_screens
 import ./settings_screens

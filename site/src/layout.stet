@@ -6,6 +6,7 @@ import router
 import widgets/dialog
 import widgets/toasts
 import ../../src/account
+import ../../src/inbox
 import ./sign_in { SignInAgain }
 
 // Goes around every screen.
@@ -26,6 +27,7 @@ pub view Bare(children: view()) in Layout { <main class="flow narrow">children()
 // Goes around the screens that need an account.
 pub view Shell(children: view()) in Layout {
   live me = await Server.account.me()
+  live to_do = await Server.inbox.count()
 
   // Shows what the rest of the mill has done meanwhile.
   task live { await Server.follow_changes() }
@@ -36,6 +38,10 @@ pub view Shell(children: view()) in Layout {
       <nav>
         <a href="/" aria-current={current_in(["", "silos"])}>
           <Icon name={icons.cylinder}/>"Silos"
+        </a>
+        <a href="/inbox" aria-current={current_in(["inbox"])}>
+          <Icon name={icons.inbox}/>"Inbox"
+          if @to_do > 0 { <span class="badge primary">{@to_do}</span> }
         </a>
         <a href="/sheets" aria-current={current_in(["sheets"])}>
           <Icon name={icons.files}/>"Sheets"

@@ -5,6 +5,7 @@ import ../../share/figures { Figures }
 import ../../src/sheets { Line, SheetDetails }
 import ./entry_fields { EntryFields }
 import ./layout { Shell }
+import ./outlook_note { OutlookNote }
 import ./sheet_parts { SheetButtons, StatusBadge }
 import ./words
 
@@ -35,6 +36,7 @@ view SheetScreen(number: Int) at "/sheets/{number}" in Shell {
       <div><dt>"Moved out"</dt><dd>{words.tonnes(@written.moved_out)}</dd></div>
     </dl>
     if not @written.note.is_blank() { <blockquote>{@written.note}</blockquote> }
+    if @details.outlook is some(outlook) { <OutlookNote outlook={outlook}/> }
     if not @details.history.is_empty() {
       <section>
         <h2>"History"</h2>

@@ -1,0 +1,60 @@
+// The sheets that someone has yet to deal with, and what accepting each of them would do.
+import server/backend { User }
+import ../share/standing { Standing }
+import ./access
+import ./sheet_list { ShownSheet }
+import ./state { Sheet, State }
+
+// Where a sheet's fill stands now, and where it would with the sheet accepted. `skipped` has the
+// open sheets that were measured before it, whose weights would be missing from that.
+pub data Outlook { now: Standing, then: Standing, skipped: List<Int>, is_earlier_fill: Bool }
+
+// `reason` is why the sheet was returned.
+pub data InboxItem { sheet: ShownSheet, outlook: Outlook?, reason: Text? }
+
+// Both lists are in the order that their sheets were measured, which is the best one to go in.
+pub data Inbox { yours: List<InboxItem>, with_others: List<InboxItem> }
+
+export query list(user: User, db: State) -> Inbox {
+  var inbox = Inbox { yours: [], with_others: [] }
+  for (number, sheet) in access.open_sheets(db, user) {
+    item = InboxItem {
+      sheet: sheet_list.shown(db, user, number, sheet),
+      outlook: outlook(db, user, number, sheet),
+      reason: reason_for_return(db, user, number),
+    }
+
+    if access.has_next_move(user, sheet) {
+      inbox.yours.push(item)
+    } else {
+      inbox.with_others.push(item)
+    }
+  }
+
+  inbox
+}
+
+export query count(user: User, db: State) -> Int {
+  access.open_sheets(db, user).count(((_, sheet)) => access.has_next_move(user, sheet))
+}
+
+// Only someone who may accept the sheet gets this, so that a hand isn't nudged to make a depth fit.
+pub fn outlook(db: State, user: User, number: Int, sheet: Sheet) -> Outlook? {
+  if not access.actions_on(sheet, user).has(:accept) { return none }
+  silo = access.silo(db, user, sheet.silo_id)
+  fill_number = silo.fill_number_at(sheet.figures.measured_at)
+  ledger = access.ledger(db, user, sheet.silo_id, fill_number)
+  open_numbers = ledger.open().map(((other, _)) => other)
+  position = open_numbers.find(number) else panic("a waiting sheet is open in its own fill")
+  Outlook {
+    now: ledger.standing(),
+    then: ledger.accepting(number).standing(),
+    skipped: open_numbers[..position],
+    is_earlier_fill: fill_number < silo.fills().size,
+  }
+}
+
+fn reason_for_return(db: State, user: User, number: Int) -> Text? {
+  history = access.history_of(db, user, number)
+  if history.last()?.step is some(:returned(reason)) { reason } else { none }
+}
