@@ -17,6 +17,10 @@
 h1 .badge { font-family: var(--font-sans); letter-spacing: 0; vertical-align: middle }
 .stats .double { grid-column: span 2 }
 
+.alert { max-width: none }
+main.narrow { max-width: 34rem; margin-inline: auto }
+nav .badge { background: var(--primary); color: var(--primary-foreground) }
+
 .me { display: flex; align-items: center; gap: 0.5rem; color: inherit; text-decoration: none }
 
 .field { display: grid; gap: 0.25rem; align-content: start }
@@ -35,6 +39,7 @@ h1 .badge { font-family: var(--font-sans); letter-spacing: 0; vertical-align: mi
   margin-inline: auto;
   padding: 1.5rem;
 }
+.welcome .row { margin-block-end: 1.5rem }
 .welcome h1 { font-size: 2.5rem; line-height: 1.1; margin-block-end: 0.75rem }
 .welcome hgroup p { font-size: 1.125rem }
 

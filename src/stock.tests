@@ -96,6 +96,7 @@ test "a silo's screen shows the working behind its range and its book" with scen
       "325.00 t",
       "420.00 t at the start, 25.00 t in, 120.00 t out",
     ]
+    expect tab.texts(css(".stats dt"))[0] == "Stated range, as of Mar 1, 2027, 7:00 AM"
     expect tab.texts(css(".finding"))
       == ["The book can't be right. It's at least 15.00 t more than the silo can be holding."]
     expect tab.texts(css(".open-sheets p")) == ["Sheet 3 is waiting, with 30.00 t out."]

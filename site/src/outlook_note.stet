@@ -51,8 +51,7 @@ fn about_the_range(outlook: Outlook) -> Text {
       "It would settle the conflict, with a range of {words.range(range)}."
     (:agreed(was), :agreed(range)) =>
       "It fits. The range would be {words.range(range)}, {narrowing(was, range)}."
-    (_, verdict) =>
-      "No other reading counts yet. The range would be {words.verdict(verdict)}."
+    (_, verdict) => "No other reading counts yet. The range would be {words.verdict(verdict)}."
   }
 }
 

@@ -19,7 +19,7 @@ fn columns() -> List<Column> {
 pub view ReadingsTable(readings: List<AcceptedSheet>) {
   live table = data_table.table(readings.reversed(), reading => "{reading.sheet.number}", columns())
 
-  <data_table.Table table={@table} label="Accepted sheets">
+  <data_table.Table table={@table} label="Accepted sheets" class="pin-first" cards={false}>
     view cell(reading, field) { <Cell reading={reading} field={field}/> }
   </data_table.Table>
   if @table.page_count > 1 { <data_table.Footer table={@table}/> }

@@ -90,7 +90,9 @@ view CorrectionScreen(number: Int) at "/sheets/{number}/correct" in Shell {
       }
     >
       <EntryFields entry={edit @draft} gauge={@details.gauge}>
-        <p class="muted">"Count what moved between the silo's previous sheet and this depth."</p>
+        <p class="muted">
+          "Count what moved between the silo's previous sheet and this depth. If you've measured it again, change the time too."
+        </p>
       </EntryFields>
       <footer>
         <button class="primary">"Hand in again"</button>

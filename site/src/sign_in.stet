@@ -1,17 +1,30 @@
 // Signing in and joining. Either one loads the page afresh, at the same address.
 import calls
 import ../../share/joining { anyone_may_join }
+import ../../share/range { Range }
+import ../../share/units { Tonnes }
 import ../../src/account
 import ./layout { Field }
+import ./silo_drawing { SiloDrawing }
 
 pub view Welcome() {
   <main class="welcome">
-    <hgroup>
-      <h1>"How Full Is the Silo"</h1>
-      <p>
-        "A tape can't weigh wheat, but it can rule weights out. Every depth gives a range, and the truth is where they overlap."
-      </p>
-    </hgroup>
+    <div>
+      <div class="row">
+        for low in [68, 34, 81] {
+          <SiloDrawing
+            capacity={100}
+            verdict={:agreed(Range { low: Tonnes(low), high: Tonnes(low + 9) })}
+          />
+        }
+      </div>
+      <hgroup>
+        <h1>"How Full Is the Silo"</h1>
+        <p>
+          "A tape can't weigh wheat, but it can rule weights out. Every depth gives a range, and the truth is where they overlap."
+        </p>
+      </hgroup>
+    </div>
     <SignInForm/>
   </main>
 }

@@ -77,7 +77,9 @@ view Stats(report: Report) {
 
   <dl class="stats">
     <div class="double">
-      <dt>"Stated range"</dt>
+      <dt>
+        "Stated range" if report.silo.as_of is some(moment) { ", as of {words.when(moment)}" }
+      </dt>
       <dd>{words.verdict(standing.verdict)}</dd>
       if standing.stated_range() is some(range) {
         <dd>
@@ -116,7 +118,7 @@ view OpenSheets(sheets: [ShownSheet]) {
       for sheet in sheets {
         <p>
           <a href="/sheets/{sheet.number}">"Sheet {sheet.number}"</a>
-          " is {words.status(sheet.status).lower_ascii()}, with {words.movement(sheet.figures)}."
+          " {if sheet.status is :waiting { "is waiting" } else { "was returned" }}, with {words.movement(sheet.figures)}."
         </p>
       }
     </div>
