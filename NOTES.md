@@ -22,7 +22,7 @@ The brief leaves these open. Each says what the app does until the owner decides
 - Conflicting readings are never averaged. When the ranges don't all overlap, no range is stated, and two readings that really conflict are named.
 - If every depth is within its error and every weight moved is right, the true weight is in the stated range.
 - A newer reading never widens the stated range.
-- The book figure is called wrong exactly when it's outside the stated range.
+- While a range is stated, the book figure is called wrong exactly when it's outside that range or below zero.
 
 ### The sheets
 - Nobody hands in a sheet in someone else's name, or changes someone else's figures. That includes the head miller.
@@ -41,6 +41,7 @@ The brief leaves these open. Each says what the app does until the owner decides
 - Setting a reading aside leaves out its depth. The weights on its sheet still count.
 - Returning a sheet, setting a reading aside and correcting the book each need a reason.
 - The head miller can withdraw a sheet that has been returned, in case its hand is away.
+- If the newest readings are set aside, the weights out can carry a range below zero. It's stated as it is, with a warning once all of it is below zero.
 - Two ranges that only touch still overlap.
 - When several pairs of readings conflict, the pair that's furthest apart is named.
 - The book figure is the opening figure, plus the accepted weights in, less the accepted weights out, plus the head miller's corrections. A correction never moves a range.

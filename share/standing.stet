@@ -14,7 +14,7 @@ pub fn Standing.stated_range(self) -> Range? {
 
 pub fn Standing.check_book(self) -> BookCheck {
   claim if @verdict is :agreed(range) {
-    (result is :possible) == range.has(@book) and result is not :unchecked
+    (result is :possible) == (range.has(@book) and @book >= 0) and result is not :unchecked
   } else {
     result is :unchecked
   }
@@ -24,14 +24,19 @@ pub fn Standing.check_book(self) -> BookCheck {
   }
 
   claim if result is :too_low(by) and @verdict is :agreed(range) {
-    by > 0 and @book + by == range.low
+    by > 0 and @book + by == max(range.low, 0)
   }
 
   range = @stated_range() else return :unchecked
+  least = max(range.low, 0)
+  if @book < least { return :too_low(least - @book) }
   if @book > range.high { return :too_high(@book - range.high) }
-  if @book < range.low { return :too_low(range.low - @book) }
   :possible
 }
+
+// Whether more has gone out than the readings allow that there was. A depth never means less than
+// nothing, so this takes a newest reading that's set aside.
+pub fn Standing.is_overdrawn(self) -> Bool { @verdict is :agreed(range) and range.high < 0 }
 
 pub fn Standing.needs_a_look(self) -> Bool {
   @verdict is :conflict(_) or @check_book() is :too_high(_) | :too_low(_)

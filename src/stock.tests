@@ -2,7 +2,7 @@ import test_tabs { BrowserTab, css }
 import server/scenarios { wait }
 import ./account { joined, signed_in }
 import ./main { play }
-import ./mill { accept_sheet, add_silo, hand_in_sheet, measure, return_sheet }
+import ./mill { accept_sheet, add_silo, hand_in_sheet, measure, return_sheet, set_reading_aside }
 
 fn card(tab: BrowserTab, position: Int) -> List<Text> {
   tab.texts(css(".silo-card:nth-child({position}) :is(.stated, .book, .status)"))
@@ -142,5 +142,21 @@ test "a conflict names its two readings, and no range is stated" with scenarios,
     expect tab.has_text(css(".conflict"), "their ranges are 24.00 t apart")
     expect tab.texts(css(".suspect strong")) == ["294.00 – 314.00 t", "250.00 – 270.00 t"]
     expect tab.texts(css(".named")) == ["2", "3"] and tab.count(css(".so-far")) == 2
+  })
+}
+
+test "a book figure below zero is never called right, even inside the range"
+    with scenarios, test_tabs {
+  play(() => {
+    miller = signed_in("admin")
+    north = add_silo(miller, "North")
+    _ = measure(miller, north, 10)
+    set_reading_aside(miller, measure(miller, north, 20, moved_out: 403))
+    tab = miller.open_tab("/")
+    expect card(tab, 1) == ["-13.00 – 7.00 t", "Book -3.00 t", "Too low by at least 3.00 t"]
+
+    set_reading_aside(miller, measure(miller, north, 20, moved_out: 8))
+    tab.click("North")
+    expect tab.texts(css(".finding"))[0].starts_with("More has gone out than the readings say")
   })
 }

@@ -10,6 +10,11 @@ pub view Findings(report: Report) {
   if standing.verdict is :conflict(conflict) {
     <ConflictPanel conflict={conflict} readings={report.readings}/>
   }
+  if standing.is_overdrawn() {
+    <p class="alert danger finding">
+      "More has gone out than the readings say was there. Check the weights on the sheets whose readings are set aside."
+    </p>
+  }
   match standing.check_book() {
     :too_high(by) => <WrongBook>
       "It's at least {words.tonnes(by)} more than the silo can be holding."
