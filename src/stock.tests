@@ -160,3 +160,20 @@ test "a book figure below zero is never called right, even inside the range"
     expect tab.texts(css(".finding"))[0].starts_with("More has gone out than the readings say")
   })
 }
+
+test "a fill's working is downloaded as a spreadsheet" with scenarios, test_tabs {
+  play(() => {
+    miller = signed_in("admin")
+    north = add_silo(miller, "North")
+    _ = measure(miller, north, 10, ago: 2h)
+    set_reading_aside(miller, measure(miller, north, 12.3, moved_in: 20, moved_out: 120, ago: 1h))
+    tab = miller.open_tab("/silos/{north}")
+    tab.click("Download")
+    file = tab.downloads()[0]
+    expect file.name == "North fill 1.csv"
+    expect file.text().lines()[1..] == [
+      `1,"Mar 1, 2027, 7:00 AM",Head miller,0.00,0.00,10.00,390.00,410.00,290.00,310.00,no,`,
+      `2,"Mar 1, 2027, 8:00 AM",Head miller,20.00,120.00,12.30,298.00,318.00,298.00,318.00,yes,`,
+    ]
+  })
+}

@@ -11,6 +11,7 @@ import ./logbook_section { LogbookSection }
 import ./overlap_chart { OverlapChart }
 import ./readings_table { ReadingsTable }
 import ./silo_menu { SiloMenu }
+import ./spreadsheet
 import ./words
 
 view SiloScreen(id: Text, fill: Int? = none) at "/silos/{id}" in Shell {
@@ -63,7 +64,12 @@ view SiloScreen(id: Text, fill: Int? = none) at "/silos/{id}" in Shell {
         <OverlapChart readings={@report.readings} standing={@silo.standing}/>
       </section>
       <section>
-        <h2>"Accepted sheets"</h2>
+        <header>
+          <h2>"Accepted sheets"</h2>
+          <button class="ghost" on.click={spreadsheet.download(@report)}>
+            <Icon name={icons.download}/>"Download"
+          </button>
+        </header>
         <ReadingsTable readings={@report.readings}/>
       </section>
     }
