@@ -3,12 +3,12 @@ import server/access_test { Customer }
 import server/scenarios { TestClient, anonymous }
 import server/two_worlds
 import ./account { joined, signed_in }
+import ./fills
 import ./main { play }
 import ./mill
-import ./silos
 import ./people { invited }
 import ./review
-import ./fills
+import ./silos
 
 // This finds each export by itself, and fails if a hand can use one that isn't listed as theirs.
 // Everyone works on the same silos, so the routes are shared.

@@ -8,9 +8,9 @@ import ../share/figures { Status }
 import ./account { signed_in }
 import ./main { play }
 import ./mill
+import ./review
 import ./sheets { Entry }
 import ./stock
-import ./review
 
 // Times are in hours, and there are few enough for many ties. Weights are in whole tonnes, and
 // `middle` is that of the depth's range.

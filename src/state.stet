@@ -1,5 +1,7 @@
-// What the server saves, and the rules that every change has to follow. Rows are held in memory,
-// and each change is synced to a log on disk before the reply is sent.
+// The tables that the server saves, and the rules that every change has to follow. Rows are held in
+// memory, and each change is synced to a log on disk before the reply is sent.
+part records
+
 import server/members
 import server/private_rows { Private }
 import server/saved_state
@@ -9,82 +11,6 @@ import ../share/gauge { Gauge }
 import ../share/texts { Reason, SiloName, Wheat }
 import ../share/units { Tonnes, Weight }
 import ./roles { Role }
-
-// A form shows the message that follows each `where`.
-pub type UserName = Text
-  where not it.is_blank() and it.char_count() <= 100, "Enter a name of up to 100 characters."
-
-// The wheat that a silo holds, from one emptying to the next. `began` is when the silo was empty,
-// which the first fill doesn't have. `corrections` is the sum of the head miller's changes to its
-// book figure.
-pub data Fill {
-  began: Moment?,
-  wheat: Wheat,
-  gauge: Gauge,
-  opening_book: Weight,
-  corrections: Tonnes = 0,
-}
-
-// `earlier_fills` has the oldest first.
-pub data Silo { name: SiloName, fill: Fill, earlier_fills: List<Fill> = [], is_in_use: Bool = true }
-
-// A fill's number is one more than its position in this list.
-pub fn Silo.fills(self) -> List<Fill> { @earlier_fills + [@fill] }
-
-// The number of the fill that a sheet belongs to. One from the very moment of an emptying shows the
-// last of the old wheat going out.
-pub fn Silo.fill_number_at(self, measured_at: Moment) -> Int {
-  1 + @fills().count(fill => fill.began is some(began) and began < measured_at)
-}
-
-pub fn Silo.gauge_at(self, measured_at: Moment) -> Gauge {
-  @fills()[@fill_number_at(measured_at) - 1].gauge
-}
-
-// `revision` counts the lines of its history.
-pub data Sheet {
-  silo_id: Text,
-  author_id: Text,
-  figures: Figures,
-  status: Status,
-  revision: Int = 0,
-}
-
-// `measured` has each silo's sheets in the order that they count, and leaves out withdrawn ones.
-// `open` has the mill's open sheets, by when they were measured.
-pub data SheetIndexes { measured: store.Index<(Text, Moment, Int)>, open: store.Index<Moment> }
-
-pub SheetIndexes is store.Indexes<Int, Sheet> {
-  fn add_keys(edit self, number: Int, sheet: Sheet) {
-    if sheet.status is :withdrawn { return }
-    @measured.add((sheet.silo_id, sheet.figures.measured_at, number))
-    if sheet.status.is_open() { @open.add(sheet.figures.measured_at) }
-  }
-}
-
-pub type Step =
-  | handed_in(Figures)
-  | corrected(Figures)
-  | withdrawn
-  | accepted
-  | returned(Reason)
-  | set_aside(Reason)
-  | counted_again
-
-// A line of a sheet's history.
-pub data Event { at: Moment, by_id: Text, step: Step }
-
-pub type Decision =
-  | set_up(Gauge)
-  | changed_gauge(Gauge)
-  | put_in_use(Bool)
-  | set_aside(sheet: Int, reason: Reason)
-  | counted_again(sheet: Int)
-  | declared_empty(Moment)
-  | took_back_emptying(Moment)
-  | corrected_book(was: Tonnes, now: Tonnes, reason: Reason)
-
-pub data LogEntry { at: Moment, by_id: Text, decision: Decision }
 
 pub type State {
   // By user id. Show these to others, and not email addresses.
@@ -134,7 +60,7 @@ pub State is saved_state.Stored {
 
     kept_emptyings = tx.keeps_rule(
       "no silo is emptied in the future, or before it was last empty",
-      silos.all_changes(before.silos, (_, was, now) => empties_in_order(was, now, tx.now)),
+      silos.all_changes(before.silos, (_, was, saved) => empties_in_order(was, saved, tx.now)),
     )
     proved require kept_emptyings
 
@@ -146,26 +72,29 @@ pub State is saved_state.Stored {
 
     kept_authors = tx.keeps_rule(
       "only its author writes a sheet's figures, and nobody deletes or moves a sheet",
-      sheets.all_changes(before.sheets, (_, was, now) => keeps_authorship(was, now, tx.user_id)),
+      sheets.all_changes(
+        before.sheets,
+        (_, was, saved) => keeps_authorship(was, saved, tx.user_id),
+      ),
     )
     proved require kept_authors
 
     kept_decisions = tx.keeps_rule(
       "only the head miller accepts or returns a sheet, or sets a reading aside",
-      sheets.all_changes(before.sheets, (_, was, now) => {
-        is_head_miller or is_a_hands_change(was, now, tx.user_id)
+      sheets.all_changes(before.sheets, (_, was, saved) => {
+        is_head_miller or is_a_hands_change(was, saved, tx.user_id)
       }),
     )
     proved require kept_decisions
 
     kept_figures = tx.keeps_rule(
       "new figures wait for the head miller, and accepted ones don't change",
-      sheets.all_changes(before.sheets, (_, was, now) => new_figures_wait(was, now)),
+      sheets.all_changes(before.sheets, (_, was, saved) => new_figures_wait(was, saved)),
     )
     proved require kept_figures
 
-    is_recorded = sheets.all_changes(before.sheets, (number, _, now) => {
-      key = (number, now?.revision else 0)
+    is_recorded = sheets.all_changes(before.sheets, (number, _, saved) => {
+      key = (number, saved?.revision else 0)
       history.has(key) and not before.history.has(key)
     })
 
@@ -182,16 +111,18 @@ pub State is saved_state.Stored {
   }
 }
 
-fn empties_in_order(was: Silo?, now: Silo?, time: Moment) -> Bool {
-  (some(earlier), some(silo)) = (was, now) else return true
+// In these tests of a change, `was` is none for a row that's being added, and `saved` for one
+// that's being deleted.
+
+fn empties_in_order(was: Silo?, saved: Silo?, now: Moment) -> Bool {
+  (some(earlier), some(silo)) = (was, saved) else return true
   if silo.earlier_fills.size <= earlier.earlier_fills.size { return true }
   emptied_at = silo.fill.began else return false
-  emptied_at <= time and not (earlier.fill.began is some(last) and emptied_at <= last)
+  emptied_at <= now and not (earlier.fill.began is some(last) and emptied_at <= last)
 }
 
-// `was` is none for a sheet that's being added, and `now` for one that's being deleted.
-fn keeps_authorship(was: Sheet?, now: Sheet?, user_id: Str) -> Bool {
-  sheet = now else return false
+fn keeps_authorship(was: Sheet?, saved: Sheet?, user_id: Str) -> Bool {
+  sheet = saved else return false
   earlier = was else return sheet.author_id == user_id
   sheet.author_id == earlier.author_id
     and sheet.silo_id == earlier.silo_id
@@ -199,14 +130,14 @@ fn keeps_authorship(was: Sheet?, now: Sheet?, user_id: Str) -> Bool {
 }
 
 // A hand may only hand in, correct or withdraw a sheet of their own that hasn't been accepted.
-fn is_a_hands_change(was: Sheet?, now: Sheet?, user_id: Str) -> Bool {
-  sheet = now else return false
+fn is_a_hands_change(was: Sheet?, saved: Sheet?, user_id: Str) -> Bool {
+  sheet = saved else return false
   if was is some(earlier) and not earlier.status.is_open() { return false }
   sheet.author_id == user_id and sheet.status is :waiting | :withdrawn
 }
 
-fn new_figures_wait(was: Sheet?, now: Sheet?) -> Bool {
-  sheet = now else return true
+fn new_figures_wait(was: Sheet?, saved: Sheet?) -> Bool {
+  sheet = saved else return true
   earlier = was else return sheet.status is :waiting
   sheet.figures == earlier.figures or (earlier.status.is_open() and sheet.status is :waiting)
 }

@@ -2,12 +2,12 @@
 // import that file here.
 import calls { CallError }
 import site
-import ./layout { Layout }
 import ./account_screen
 import ./all_sheets_screen
 import ./board_screen
 import ./hand_in_screen
 import ./inbox_screen
+import ./layout { Layout }
 import ./people_screen
 import ./reset_screens
 import ./settings_screens
