@@ -102,3 +102,15 @@ test "a silo that's out of use takes no sheets, and isn't in the total" with sce
     expect tab.texts(css(".board h2")) == ["South"] and tab.texts(css(".unused a")) == ["North"]
   })
 }
+
+test "a late sheet's depth is checked against the height that its own fill had" with scenarios {
+  play(() => {
+    (miller, was) = (signed_in("admin"), usual_settings("North"))
+    north = add_silo(miller, "North")
+    empty_silo(miller, north)
+    shorter = Settings { ..was, gauge: Gauge { ..usual_gauge, height: 15 } }
+    _ = miller.send(Server.silos.change(north, Edit.of(was, shorter)))
+    expect hand_in_sheet(miller, north, 18) fails e and e.message.contains("below the floor")
+    expect hand_in_sheet(miller, north, 18, ago: 1h) == 1
+  })
+}

@@ -177,3 +177,20 @@ test "a fill's working is downloaded as a spreadsheet" with scenarios, test_tabs
     ]
   })
 }
+
+test "a long fill's chart has the last 30 sheets, and an overlap that counts them all"
+    with scenarios, test_tabs {
+  set_time_limit(2m)
+  play(() => {
+    miller = signed_in("admin")
+    north = add_silo(miller, "North", opening_book: 0)
+    _ = measure(miller, north, 10.25)                  // 380 to 400
+    for _ in 0..30 { _ = measure(miller, north, 10) }  // 390 to 410
+    tab = miller.open_tab("/silos/{north}")
+    expect tab.count(css(".bar")) == 30 and tab.count(css(".slot [href='/sheets/1']")) == 0
+    expect tab.texts(css(".tick"))
+      == ["385 t", "390 t", "395 t", "400 t", "405 t", "410 t", "415 t"]
+    expect placed(tab, ".slot:last-child .so-far")[1] == 50.0
+    expect tab.count(css(".book-line")) == 0 and tab.has_text(css(".key.book"), "off the chart")
+  })
+}
