@@ -44,7 +44,7 @@ The brief leaves these open. Each says what the app does until the owner decides
 - If the newest readings are set aside, the weights out can carry a range below zero. It's stated as it is, with a warning once all of it is below zero.
 - Two ranges that only touch still overlap.
 - When several pairs of readings conflict, the pair that's furthest apart is named.
-- The book figure is the opening figure, plus the accepted weights in, less the accepted weights out, plus the head miller's corrections. A correction never moves a range.
+- The book figure is the opening figure, plus the accepted weights in, less the accepted weights out, plus the head miller's corrections. A correction never moves a range, and stays with the fill in which it was made. An emptying starts the book again at zero.
 - A silo can be declared empty as of an earlier time, but not before it was last empty. A sheet that was measured at or before that time belongs to the earlier fill, even if it's handed in later.
 - The head miller can take back the latest emptying. The earlier fill then goes on with its own settings and book, and later changes to those are dropped.
 - A silo that's out of use takes no new sheets, and is left out of the mill's total.
