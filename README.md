@@ -19,7 +19,7 @@ Open http://127.0.0.1:8081 and sign in with those, as the head miller. Add a sil
 
 - **A depth's range** holds the weight of every level that's within the measuring error, and is rounded outward by less than 10 kg (share/gauge.stet).
 - **The stated range is exactly the overlap** of a list of readings, carried forward, without those that are set aside. If they have no overlap, there's no range, and the two that are named really conflict (share/overlap.stet).
-- **Honest readings never conflict,** and their range holds the true weight. A newer reading never widens the range.
+- **Honest readings never conflict.** If each one's range held the true weight and the weights moved are right, the stated range holds the true weight now. A newer reading never widens the range.
 - **A book figure** is called possible exactly when it's in the stated range and isn't below zero. The amount that it's said to be off by is the least that it can be (share/standing.stet).
 - **No mutation breaks these rules,** which are also checked on every save (src/state.stet):
   - Only the head miller changes a silo, which includes its settings, its emptyings and corrections to its book. Only they accept or return a sheet, or set a reading aside.

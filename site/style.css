@@ -17,6 +17,7 @@
 h1 .badge { font-family: var(--font-sans); letter-spacing: 0; vertical-align: middle }
 .stats .double { grid-column: span 2 }
 
+.alert + .stats { margin-block-start: 1.75rem }
 .alert { max-width: none }
 main.narrow { max-width: 34rem; margin-inline: auto }
 nav .badge { background: var(--primary); color: var(--primary-foreground) }

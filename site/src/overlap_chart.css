@@ -24,12 +24,14 @@
   background: var(--wheat-dark);
 }
 .bar.aside { background: none; outline: 1px dashed var(--muted-foreground) }
+.bar.aside + small { text-decoration: line-through }
 .named .bar { background: var(--destructive) }
 .slot .named { color: var(--destructive); font-weight: 700 }
 
 figcaption { display: flex; flex-wrap: wrap; gap: 0.25rem 1.25rem }
 .key::before { content: ""; display: inline-block; height: 0.875rem; margin-inline-end: 0.4rem; vertical-align: -0.15rem }
 .key.reading::before { width: 0.375rem; border-radius: 2px; background: var(--wheat-dark) }
+.key.left-out::before { width: 0.375rem; outline: 1px dashed }
 .key.book::before { width: 1.25rem; height: 0.45rem; border-top: 2px dashed }
 .key.overlap::before { width: 1.25rem; background: var(--wheat); opacity: 0.55 }
 

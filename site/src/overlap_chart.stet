@@ -42,6 +42,9 @@ pub view OverlapChart(readings: [AcceptedSheet], standing: Standing) {
     <figcaption>
       <span class="key reading">"A sheet's range, carried forward"</span>
       <span class="key overlap">"The overlap so far"</span>
+      if counted.size < readings.size - first {
+        <span class="key left-out">"Set aside, and at the edge if it's off the chart"</span>
+      }
       <span class="key book">
         "The book, {words.tonnes(standing.book)}"
         if not axis.has(standing.book) { ", which is off the chart" }

@@ -8,10 +8,10 @@ fn columns() -> List<Column> {
   [
     data_table.column("link", "Sheet", has_data: false),
     data_table.column("sheet.figures.measured_at", "Measured"),
-    data_table.column("sheet.figures.moved_in", "In"),
-    data_table.column("sheet.figures.moved_out", "Out"),
+    data_table.column("sheet.figures.moved_in", "In", cell_class: "wide-only"),
+    data_table.column("sheet.figures.moved_out", "Out", cell_class: "wide-only"),
     data_table.column("sheet.figures.depth", "Depth"),
-    data_table.column("range.low", "Range then"),
+    data_table.column("range.low", "Range then", cell_class: "wide-only"),
     data_table.column("carried.range.low", "Carried forward"),
   ]
 }
@@ -19,7 +19,7 @@ fn columns() -> List<Column> {
 pub view ReadingsTable(readings: List<AcceptedSheet>) {
   live table = data_table.table(readings.reversed(), reading => "{reading.sheet.number}", columns())
 
-  <data_table.Table table={@table} label="Accepted sheets" class="pin-first" cards={false}>
+  <data_table.Table table={@table} label="Accepted sheets">
     view cell(reading, field) { <Cell reading={reading} field={field}/> }
   </data_table.Table>
   if @table.page_count > 1 { <data_table.Footer table={@table}/> }
