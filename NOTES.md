@@ -46,5 +46,5 @@ The brief leaves these open. Each says what the app does until the owner decides
 - When several pairs of readings conflict, the pair that's furthest apart is named.
 - The book figure is the opening figure, plus the accepted weights in, less the accepted weights out, plus the head miller's corrections. A correction never moves a range, and stays with the fill in which it was made. An emptying starts the book again at zero.
 - A silo can be declared empty as of an earlier time, but not before it was last empty. A sheet that was measured at or before that time belongs to the earlier fill, even if it's handed in later.
-- The head miller can take back the latest emptying. The earlier fill then goes on with its own settings and book, and later changes to those are dropped.
+- The head miller can take back the latest emptying. The earlier fill then goes on with its own settings and book, and later changes to those are dropped. That's refused while a sheet since then has a depth that's more than the earlier fill's height.
 - A silo that's out of use takes no new sheets, and is left out of the mill's total.

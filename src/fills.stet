@@ -37,6 +37,13 @@ export mutation take_back_emptying(user: User, edit db: State, edit tx: Tx, seen
   (some(began), some(earlier)) = (copy silo.fill.began, silo.earlier_fills.pop())
     else fail calls.invalid("This silo has never been declared empty.")
 
+  ledger = access.present_ledger(db, user, seen.value.silo_id)
+  if ledger.too_deep_for(earlier.gauge) is some((number, sheet)) {
+    fail calls.invalid(
+      "Sheet {number} has a depth of {sheet.figures.depth} m, and the earlier fill's height is {earlier.gauge.height} m. Have that sheet corrected or withdrawn first."
+    )
+  }
+
   silo.fill = earlier
   db.silos.put(seen.value.silo_id, silo)
   logbook.write(edit db, edit tx, seen.value.silo_id, :took_back_emptying(began))

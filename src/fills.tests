@@ -1,10 +1,13 @@
+import calls { Edit }
 import tasks
 import test_tabs { css }
 import server/scenarios { TestClient, wait }
+import ../share/gauge { Gauge }
 import ./account { joined, signed_in }
 import ./main { play }
 import ./mill { add_silo, empty_silo, hand_in_sheet, measure, shown_sheet }
 import ./sheets { Entry }
+import ./silos { Settings }
 
 // The numbers of the sheets that a fill's range rests on.
 fn counted(viewer: TestClient, silo_id: Str, fill: Int) -> List<Int> {
@@ -114,6 +117,26 @@ test "a mistaken emptying is taken back, and the sheets on both sides of it coun
       == ["298.00 – 310.00 t", "12.00 t wide, from 2 readings", "300.00 t"]
     expect miller.send(Server.fills.take_back_emptying(mill.silo_as_seen(miller, north))) fails e
       and e.message == "This silo has never been declared empty."
+  })
+}
+
+test "an emptying isn't taken back while a later depth would be below the earlier fill's floor"
+    with scenarios {
+  play(() => {
+    (miller, was) = (signed_in("admin"), mill.usual_settings("North"))
+    north = add_silo(miller, "North")
+    empty_silo(miller, north)
+    taller = Settings { ..was, gauge: Gauge { ..was.gauge, height: 30 } }
+    _ = miller.send(Server.silos.change(north, Edit.of(was, taller)))
+    _ = measure(miller, north, 20)
+    too_deep = measure(miller, north, 20.01)
+    expect miller.send(Server.fills.take_back_emptying(mill.silo_as_seen(miller, north))) fails e
+      and e.message.starts_with("Sheet 2 has a depth of 20.01 m, and the earlier fill's height")
+
+    mill.return_sheet(miller, too_deep)
+    miller.send(Server.sheets.withdraw(mill.as_seen(miller, too_deep)))
+    miller.send(Server.fills.take_back_emptying(mill.silo_as_seen(miller, north)))
+    expect counted(miller, north, 1) == [1]
   })
 }
 

@@ -1,5 +1,6 @@
 // One fill of a silo with its sheets, from which the stated range and the book figure follow.
 // Neither is ever saved, so neither can fall behind the sheets.
+import ../share/gauge { Gauge }
 import ../share/overlap { Reading }
 import ../share/standing { Standing }
 import ../share/units { Tonnes }
@@ -26,6 +27,11 @@ pub fn Ledger.accepted(self) -> List<(Int, Sheet)> {
 
 pub fn Ledger.open(self) -> List<(Int, Sheet)> {
   @sheets.filter(((_, sheet)) => sheet.status.is_open())
+}
+
+// A sheet that would be below the floor if the fill had this gauge.
+pub fn Ledger.too_deep_for(self, gauge: Gauge) -> (Int, Sheet)? {
+  @sheets.first_where(((_, sheet)) => sheet.figures.depth > gauge.height)
 }
 
 pub fn Ledger.readings(self) -> List<Reading> {

@@ -60,14 +60,11 @@ export mutation change(
 }
 
 fn check_depths_fit(ledger: Ledger, gauge: Gauge) {
-  for (number, sheet) in ledger.sheets {
-    if sheet.figures.depth > gauge.height {
-      depth = sheet.figures.depth
-      fail calls.invalid(
-        "Sheet {number} has a depth of {depth} m, which would be below the floor.",
-        field: "gauge.height",
-      )
-    }
+  if ledger.too_deep_for(gauge) is some((number, sheet)) {
+    fail calls.invalid(
+      "Sheet {number} has a depth of {sheet.figures.depth} m, which would be below the floor.",
+      field: "gauge.height",
+    )
   }
 }
 
