@@ -1,105 +1,226 @@
-// The proofs start from a list of readings. This tests what comes before that, by comparing the
-// whole server with a plain model of which sheets count, and in what order.
-import calls { Seen }
+// Three people make random moves at two silos, some of which they may not. After each move, the
+// whole server has to agree with src/plain_mill.tests on whether it was allowed, and on every fill.
+import calls { Edit, Seen }
 import random
 import time
-import server/scenarios { TestClient }
+import server/scenarios { TestClient, kill, start }
 import ../share/figures { Status }
-import ./account { signed_in }
+import ../share/gauge { Gauge }
+import ../share/units { Meters, Tonnes }
+import ./account { joined, signed_in }
+import ./fills
 import ./main { play }
 import ./mill
+import ./plain_mill {
+  Move, Person, PlainFigures, PlainFill, PlainGauge, PlainMill, PlainReading, PlainSilo, PlainView,
+}
 import ./review
 import ./sheets { Entry }
-import ./stock
+import ./silos { Settings }
+import ./stock { Report }
 
-// Times are in hours, and there are few enough for many ties. Weights are in whole tonnes, and
-// `middle` is that of the depth's range.
-data ModelSheet { number: Int, hour: Int, moved: Int, middle: Int, status: Status }
-data Model { sheets: List<ModelSheet> = [], emptied: Int? = none }
+// ## Choosing a move
 
-// Returns the stated range's ends, which cross if there's a conflict, and the book figure.
-fn Model.expected(self) -> ((Int, Int)?, Int) {
-  counted =
-    @sheets.filter(it => it.status is :accepted | :set_aside and it.hour > (@emptied else -1))
-  var middles = List<Int>()
-  for sheet in counted {
-    later = counted.filter(other => (other.hour, other.number) > (sheet.hour, sheet.number))
-    if sheet.status is :accepted { middles.push(sheet.middle + later.sum(other => other.moved)) }
+// The depths are near enough to agree often, and the lowest height is among them.
+fn any_figures(edit dice: random.Rng) -> PlainFigures {
+  PlainFigures {
+    hour: dice.below(8),  // few enough for many ties
+    depth: 1_000 + dice.below(60),
+    moved_in: dice.below(700),
+    moved_out: dice.below(700),
   }
-
-  book = (if @emptied is none { 400 } else { 0 }) + counted.sum(sheet => sheet.moved)
-  (some(highest), some(lowest)) = (middles.max(), middles.min()) else return (none, book)
-  ((highest - 10, lowest + 10), book)
 }
 
-fn stated(miller: TestClient) -> ((Int, Int)?, Int) {
-  Standing { verdict, book } = miller.send(Server.stock.board())[0].standing
-  ends: (Tonnes, Tonnes)? = match verdict {
+fn any_gauge(edit dice: random.Rng) -> PlainGauge {
+  PlainGauge {
+    height: [1_035, 1_500, 2_000][dice.below(3)],
+    per_meter: 3_500 + dice.below(1_000),
+    error: 15 + dice.below(20),
+  }
+}
+
+// Returns a sheet's number, and usually that of one with this status.
+fn any_sheet(model: PlainMill, likely: Status, edit dice: random.Rng) -> Int {
+  fitting = model.sheets.filter(sheet => sheet.status == likely)
+  if fitting.is_empty() or dice.below(4) == 0 { return 1 + dice.below(model.sheets.size) }
+  fitting[dice.below(fitting.size)].number
+}
+
+// A move is usually made by someone who could.
+fn any_move(model: PlainMill, edit dice: random.Rng) -> (Person, Move) {
+  (silo, anyone) = (dice.below(2), Person.all[dice.below(3)])
+  if model.sheets.is_empty() or dice.below(5) == 0 {
+    return (anyone, :hand_in(silo, any_figures(edit dice)))
+  }
+
+  open = [Status.waiting, :returned][dice.below(2)]
+  move: Move = match dice.below(20) {
+    0..=1 => :correct(any_sheet(model, open, edit dice), any_figures(edit dice))
+    2 => :withdraw(any_sheet(model, open, edit dice))
+    3..=8 => :accept(any_sheet(model, :waiting, edit dice))
+    9 => :send_back(any_sheet(model, :accepted, edit dice))
+    10..=11 => :set_aside(any_sheet(model, :accepted, edit dice))
+    12..=13 => :count_again(any_sheet(model, :set_aside, edit dice))
+    14..=15 => :change_settings(silo, any_gauge(edit dice), dice.below(5) > 0)
+    16 => :correct_book(silo, dice.below(50_000))
+    17..=18 => :declare_empty(silo, dice.below(7))
+    else => :take_back_emptying(silo)
+  }
+
+  usual = match move {
+    :correct(number, _) | :withdraw(number) => model.sheets[number - 1].author
+    else => Person.marta
+  }
+
+  (if dice.below(6) == 0 { anyone } else { usual }, move)
+}
+
+// ## Making it on the server
+
+const silo_names: List<Text> = ["North", "South"]
+
+// `people` are in the order of `Person`, and `midnight` is hour 0.
+data RealMill { people: List<TestClient>, silo_ids: List<Text>, midnight: Moment }
+
+fn real_gauge(plain: PlainGauge) -> Gauge {
+  Gauge {
+    height: Meters.units(plain.height),
+    weight_per_meter: Tonnes.units(plain.per_meter),
+    measuring_error: Meters.units(plain.error),
+  }
+}
+
+fn RealMill.entry(self, plain: PlainFigures) -> Entry {
+  Entry {
+    depth: Meters.units(plain.depth),
+    moved_in: Tonnes.units(plain.moved_in),
+    moved_out: Tonnes.units(plain.moved_out),
+    measured_at: @midnight + 1h * plain.hour,
+  }
+}
+
+fn RealMill.make(self, person: Person, move: Move) {
+  client = @people[Int(person)]
+  match move {
+    :hand_in(silo, figures) => {
+      starting = client.send(Server.sheets.blank(@silo_ids[silo])).starting
+      _ = client.send(Server.sheets.hand_in(Seen.of(starting), @entry(figures)))
+    }
+    :correct(number, figures) => {
+      was = client.send(Server.sheets.details(number)).entry
+      _ = client.send(Server.sheets.correct(number, Edit.of(was, @entry(figures))))
+    }
+    :withdraw(number) => client.send(Server.sheets.withdraw(mill.as_seen(client, number)))
+    :accept(number) => mill.accept_sheet(client, number)
+    :send_back(number) => mill.return_sheet(client, number)
+    :set_aside(number) => mill.set_reading_aside(client, number)
+    :count_again(number) => client.send(Server.review.count_again(mill.as_seen(client, number)))
+    :change_settings(silo, gauge, is_in_use) => {
+      was = @people[0].send(Server.silos.settings_of(@silo_ids[silo]))
+      changed = Settings { ..was, gauge: real_gauge(gauge), is_in_use }
+      _ = client.send(Server.silos.change(@silo_ids[silo], Edit.of(was, changed)))
+    }
+    :correct_book(silo, figure) => {
+      seen = mill.silo_as_seen(client, @silo_ids[silo])
+      client.send(Server.fills.correct_book(seen, Tonnes.units(figure), "Why not"))
+    }
+    :declare_empty(silo, hour) => mill.empty_silo(client, @silo_ids[silo], @midnight + 1h * hour)
+    :take_back_emptying(silo) =>
+      client.send(Server.fills.take_back_emptying(mill.silo_as_seen(client, @silo_ids[silo])))
+  }
+}
+
+// A mutation has to refuse with its own reason. One that's only stopped by a saved rule gets 500.
+fn RealMill.allows(self, person: Person, move: Move) -> Bool {
+  @make(person, move) catch refusal {
+    expect refusal.kind is :forbidden | :invalid
+    return false
+  }
+
+  true
+}
+
+// ## Comparing the two
+
+fn ends_of(standing: Standing) -> (Int, Int)? {
+  match standing.verdict {
     :unmeasured => none
-    :agreed(range) => (range.low, range.high)
-    :conflict(conflict) => (conflict.higher.range.low, conflict.lower.range.high)
+    :agreed(range) => (range.low.units, range.high.units)
+    :conflict(conflict) => (conflict.higher.range.low.units, conflict.lower.range.high.units)
   }
-
-  (ends.map(((low, high)) => (low.units / 100, high.units / 100)), book.units / 100)
 }
 
-fn Model.hand_in(
-  edit self,
-  miller: TestClient,
-  silo_id: Str,
-  start: Moment,
-  edit dice: random.Rng,
-) {
-  (hour, moved_in, moved_out, tenths) = (dice.below(8), dice.below(7), dice.below(7), dice.below(5))
-  entry = Entry {
-    depth: units.Meters.units(1_000 + tenths * 10),
-    moved_in: Tonnes(moved_in),
-    moved_out: Tonnes(moved_out),
-    measured_at: start + 1h * hour,
+fn view_of(report: Report) -> PlainView {
+  PlainView {
+    ends: ends_of(report.silo.standing),
+    book: report.silo.standing.book.units,
+    carried: report.readings.map(it => PlainReading {
+      number: it.sheet.number,
+      low: it.carried.range.low.units,
+      high: it.carried.range.high.units,
+      is_set_aside: it.carried.is_set_aside,
+    }),
+    open: report.open.map(sheet => sheet.number),
   }
-
-  starting = Seen.of(miller.send(Server.sheets.blank(silo_id)).starting)
-  number = miller.send(Server.sheets.hand_in(starting, entry))
-  middle = 400 - tenths * 4
-  @sheets.push(ModelSheet { number, hour, moved: moved_in - moved_out, middle, status: :waiting })
 }
 
-// Takes a sheet one step further, in one of the ways that its status allows.
-fn ModelSheet.move_on(edit self, miller: TestClient, is_lucky: Bool) {
-  seen = mill.as_seen(miller, @number)
-  (call, next) = match (@status, is_lucky) {
-    (:waiting, _) => (Server.review.accept(seen), Status.accepted)
-    (:accepted, true) => (Server.review.set_aside(seen, "Why not"), Status.set_aside)
-    (:set_aside, true) => (Server.review.count_again(seen), Status.accepted)
-    (:accepted | :set_aside, false) => (Server.review.send_back(seen, "Why not"), Status.returned)
-    (:returned, _) => (Server.sheets.withdraw(seen), Status.withdrawn)
-    (:withdrawn, _) => return
+fn RealMill.expect_silos_like(self, model: PlainMill, viewer: Person) {
+  client = @people[Int(viewer)]
+  board = client.send(Server.stock.board())
+  for silo, id in @silo_ids {
+    present = client.send(Server.stock.report(id, none))
+    expect present.silo == board[silo] and present.fills.size == model.silos[silo].fills.size
+    expect view_of(present) == model.view(silo, model.present(silo))
+    for fill in 0..model.present(silo) {
+      expect view_of(client.send(Server.stock.report(id, fill + 1))) == model.view(silo, fill)
+    }
   }
-
-  miller.send(call)
-  @status = next
 }
 
-test "the board agrees with a plain model after every step of a random day" with scenarios {
-  set_time_limit(3m)
-  seed = each(0..8)
+// A sheet's own screen has its fill's settings, and what the fill would be with it accepted.
+fn RealMill.expect_sheet_like(self, model: PlainMill, number: Int) {
+  (plain, details) = (model.sheets[number - 1], @people[0].send(Server.sheets.details(number)))
+  fill = model.fill_of(plain)
+  expect details.sheet.status == plain.status and details.entry == @entry(plain.figures)
+  expect details.gauge == real_gauge(model.silos[plain.silo].fills[fill].gauge)
+  expected = model.after(:marta, :accept(number)).map(it => it.view(plain.silo, fill))
+  expect details.outlook.map(it => (ends_of(it.then), it.then.book.units))
+    == expected.map(it => (it.ends, it.book))
+}
+
+test "the server agrees with a plain model after every move of a random day" with scenarios {
+  set_time_limit(5m)
+  seed = each(0..16)
   play(() => {
-    (miller, start) = (signed_in("admin"), time.date(Clock.now() - 24h).start_of_day())
-    north = mill.add_silo(miller, "North", opening_book: 400)
-    var model = Model {}, dice = random.new(u64(seed))
-    for step in 1..=48 {
-      if step % 20 == 0 {
-        hour = (model.emptied else 0) + 1 + dice.below(2)
-        mill.empty_silo(miller, north, at: start + 1h * hour)
-        model.emptied = hour
-      } else if step % 3 == 1 {
-        model.hand_in(miller, north, start, edit dice)
-      } else {
-        at = if step % 3 == 2 { model.sheets.size - 1 } else { dice.below(model.sheets.size) }
-        model.sheets[at].move_on(miller, is_lucky: dice.below(3) > 0)
+    var dice = random.new(u64(seed)), model = PlainMill { silos: [] }
+    var real = RealMill {
+      people: [signed_in("admin"), joined("ann"), joined("bo")],
+      silo_ids: [],
+      midnight: time.date(Clock.now() - 24h).start_of_day(),
+    }
+
+    for name in silo_names {
+      first = PlainFill { began: -1, gauge: any_gauge(edit dice), opening: dice.below(50_000) }
+      settings = Settings { name, wheat: "", gauge: real_gauge(first.gauge) }
+      id = real.people[0].send(Server.silos.add(settings, Tonnes.units(first.opening)))
+      real.silo_ids.push(id)
+      model.silos.push(PlainSilo { fills: [first] })
+    }
+
+    for step in 1..=150 {
+      (person, move) = any_move(model, edit dice)
+      expected = model.after(person, move)
+      expect (move, real.allows(person, move)) == (move, expected is not none)
+      if expected is some(changed) { model = changed }
+      if step == 100 {
+        kill()
+        start([])
       }
 
-      expect stated(miller) == model.expected()
+      real.expect_silos_like(model, viewer: person)
+      if not model.sheets.is_empty() {
+        real.expect_sheet_like(model, 1 + dice.below(model.sheets.size))
+      }
     }
   })
 }

@@ -1,0 +1,141 @@
+// A slow, plain model of the mill, written from NOTES.md. It calls none of the server's code.
+// Times are in hours, lengths in centimeters and weights in tens of kilograms.
+import ../share/figures { Status }
+
+pub type Person = marta | ann | bo  // Marta is the head miller.
+
+pub data PlainGauge { height: Int, per_meter: Int, error: Int }
+
+// The first fill began at hour -1, which is before any sheet.
+pub data PlainFill { began: Int, gauge: PlainGauge, opening: Int = 0, corrections: Int = 0 }
+pub data PlainSilo { fills: List<PlainFill>, is_in_use: Bool = true }
+pub data PlainFigures { hour: Int, depth: Int, moved_in: Int, moved_out: Int }
+
+pub data PlainSheet {
+  number: Int,
+  silo: Int,
+  author: Person,
+  figures: PlainFigures,
+  status: Status = :waiting,
+}
+
+pub data PlainMill { silos: List<PlainSilo>, sheets: List<PlainSheet> = [] }
+
+pub type Move =
+  | hand_in(silo: Int, figures: PlainFigures)
+  | correct(number: Int, figures: PlainFigures)
+  | withdraw(number: Int)
+  | accept(number: Int)
+  | send_back(number: Int)
+  | set_aside(number: Int)
+  | count_again(number: Int)
+  | change_settings(silo: Int, gauge: PlainGauge, is_in_use: Bool)
+  | correct_book(silo: Int, figure: Int)
+  | declare_empty(silo: Int, hour: Int)
+  | take_back_emptying(silo: Int)
+
+// Returns the mill after the move, or none if it has to be refused.
+pub fn PlainMill.after(take self, person: Person, move: Move) -> PlainMill? {
+  is_allowed = @make(person, move)
+  if is_allowed and @sheets.all(sheet => @is_above_the_floor(sheet)) { self } else { none }
+}
+
+fn PlainMill.is_above_the_floor(self, sheet: PlainSheet) -> Bool {
+  height = @silos[sheet.silo].fills[@fill_of(sheet)].gauge.height
+  sheet.status is :withdrawn or sheet.figures.depth <= height
+}
+
+// Makes the move whatever happens, and returns whether it was allowed.
+fn PlainMill.make(edit self, person: Person, move: Move) -> Bool {
+  is_marta = person is :marta
+  match move {
+    :hand_in(silo, figures) => {
+      @sheets.push(PlainSheet { number: @sheets.size + 1, silo, author: person, figures })
+      @silos[silo].is_in_use
+    }
+    :correct(number, figures) => {
+      @sheets[number - 1].figures = figures
+      @mark(number, :waiting) is :waiting | :returned and @sheets[number - 1].author == person
+    }
+    :withdraw(number) => match @mark(number, :withdrawn) {
+      :waiting => @sheets[number - 1].author == person
+      :returned => @sheets[number - 1].author == person or is_marta
+      else => false
+    }
+    :accept(number) => @mark(number, :accepted) is :waiting and is_marta
+    :send_back(number) => @mark(number, :returned) is not :returned | :withdrawn and is_marta
+    :set_aside(number) => @mark(number, :set_aside) is :accepted and is_marta
+    :count_again(number) => @mark(number, :accepted) is :set_aside and is_marta
+    :change_settings(silo, gauge, is_in_use) => {
+      @silos[silo].fills[@present(silo)].gauge = gauge
+      @silos[silo].is_in_use = is_in_use
+      is_marta
+    }
+    :correct_book(silo, figure) => {
+      fill = @present(silo)
+      difference = figure - @view(silo, fill).book
+      @silos[silo].fills[fill].corrections += difference
+      is_marta and difference != 0
+    }
+    :declare_empty(silo, hour) => {
+      last = copy @silos[silo].fills[@present(silo)]
+      @silos[silo].fills.push(PlainFill { began: hour, gauge: last.gauge })
+      is_marta and hour > last.began
+    }
+    :take_back_emptying(silo) => {
+      _ = @silos[silo].fills.pop()
+      is_marta and not @silos[silo].fills.is_empty()
+    }
+  }
+}
+
+// Returns the status that the sheet had.
+fn PlainMill.mark(edit self, number: Int, status: Status) -> Status {
+  replace(edit @sheets[number - 1].status, status)
+}
+
+// Fills are counted from 0 here.
+pub fn PlainMill.present(self, silo: Int) -> Int { @silos[silo].fills.size - 1 }
+
+pub fn PlainMill.fill_of(self, sheet: PlainSheet) -> Int {
+  @silos[sheet.silo].fills.find_last_where(fill => fill.began < sheet.figures.hour)
+    else panic("the first fill began before any sheet")
+}
+
+pub data PlainReading { number: Int, low: Int, high: Int, is_set_aside: Bool }
+
+// What a silo's screen has to say about one fill. `ends` are the stated range's, and cross if
+// there's a conflict. `carried` and `open` are in the order that their sheets were measured.
+pub data PlainView { ends: (Int, Int)?, book: Int, carried: List<PlainReading>, open: List<Int> }
+
+pub fn PlainMill.view(self, silo: Int, fill: Int) -> PlainView {
+  PlainFill { gauge, opening, corrections, .. } = @silos[silo].fills[fill]
+  sheets = @sheets.filter(it => it.silo == silo and @fill_of(it) == fill)
+    .sorted_by(it => (it.figures.hour, it.number))
+  var book = opening + corrections, carried = List<PlainReading>()
+  for sheet in sheets.filter(it => it.status is :accepted | :set_aside) {
+    moved = sheet.figures.moved_in - sheet.figures.moved_out
+    book += moved
+    for edit earlier in carried {
+      earlier.low += moved
+      earlier.high += moved
+    }
+
+    level = gauge.height - sheet.figures.depth
+    carried.push(PlainReading {
+      number: sheet.number,
+      low: max(level - gauge.error, 0) * gauge.per_meter / 100,
+      high: (min(level + gauge.error, gauge.height) * gauge.per_meter + 99) / 100,
+      is_set_aside: sheet.status is :set_aside,
+    })
+  }
+
+  var ends: (Int, Int)? = none
+  for reading in carried.filter(it => not it.is_set_aside) {
+    (low, high) = ends else (reading.low, reading.high)
+    ends = (max(low, reading.low), min(high, reading.high))
+  }
+
+  open = sheets.filter(it => it.status is :waiting | :returned).map(it => it.number)
+  PlainView { ends, book, carried, open }
+}
