@@ -4,6 +4,7 @@ import calls { Seen }
 import server/backend { Tx, User }
 import server/private_rows { Private }
 import ../share/figures { Status }
+import ./fill_sheets
 import ./ledger { Ledger }
 import ./roles
 import ./sheet_list { Version }
@@ -44,19 +45,21 @@ pub fn logbook(db: State, _user: User, silo_id: Str) -> List<LogEntry> {
 
 pub fn sheets(db: State, _user: User) -> List<(Int, Sheet)> { db.sheets.all().to_list() }
 
-// The sheets that were measured after the fill began, up to and including the moment that it ended.
 pub fn ledger(db: State, user: User, silo_id: Str, fill_number: Int) -> Ledger {
-  fills = silo(db, user, silo_id).fills()
-  if not (1 <= fill_number <= fills.size) { fail calls.not_found("There's no such fill.") }
-  fill = fills[fill_number - 1]
-  var measured = db.sheets.all_by(it => it.measured).under(silo_id)
-  if fill.began is some(began) { measured = measured.after((silo_id, began)) }
-  if fills.get(fill_number)?.began is some(ended) { measured = measured.through((silo_id, ended)) }
-  Ledger { fill_number, fill, sheets: measured.to_list() }
+  claim succeeds
+    == (db.silos.row(silo_id) is some(saved) and 1 <= fill_number <= saved.fill_count())
+  claim if succeeds {
+    result.fill_number == fill_number and result.is_from(db, silo_id)
+  }
+
+  found = silo(db, user, silo_id)
+  if not (1 <= fill_number <= found.fill_count()) { fail calls.not_found("There's no such fill.") }
+  sheets = fill_sheets.find(db, silo_id, found, fill_number)
+  Ledger { fill_number, fill: found.numbered_fill(fill_number), sheets }
 }
 
 pub fn present_ledger(db: State, user: User, silo_id: Str) -> Ledger {
-  ledger(db, user, silo_id, silo(db, user, silo_id).fills().size)
+  ledger(db, user, silo_id, silo(db, user, silo_id).fill_count())
 }
 
 // The open sheets that concern the user. For a hand, those are their own.

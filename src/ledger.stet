@@ -4,10 +4,20 @@ import ../share/gauge { Gauge }
 import ../share/overlap { Reading }
 import ../share/standing { Standing }
 import ../share/units { Tonnes }
-import ./state { Fill, Sheet }
+import ./fill_sheets
+import ./state { Fill, Sheet, State }
 
 // `sheets` have their numbers, and are in the order that they were measured.
 pub data Ledger { fill_number: Int, fill: Fill, sheets: List<(Int, Sheet)> }
+
+// Whether this has the saved fill, and each of its saved sheets once, in order.
+pub spec fn Ledger.is_from(self, db: State, silo_id: Str) -> Bool {
+  db.silos.row(silo_id) is some(silo)
+    and 1 <= @fill_number <= silo.fill_count()
+    and identical(@fill, silo.numbered_fill(@fill_number))
+    and is_permutation(@sheets, fill_sheets.saved(db, silo_id, silo, @fill_number))
+    and fill_sheets.are_in_order(@sheets)
+}
 
 pub fn Ledger.standing(self) -> Standing {
   claim result.verdict == overlap.judge(@readings())

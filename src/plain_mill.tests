@@ -110,7 +110,8 @@ pub data PlainView { ends: (Int, Int)?, book: Int, carried: List<PlainReading>, 
 
 pub fn PlainMill.view(self, silo: Int, fill: Int) -> PlainView {
   PlainFill { gauge, opening, corrections, .. } = @silos[silo].fills[fill]
-  sheets = @sheets.filter(it => it.silo == silo and @fill_of(it) == fill)
+  sheets = @sheets
+    .filter(it => it.silo == silo and @fill_of(it) == fill)
     .sorted_by(it => (it.figures.hour, it.number))
   var book = opening + corrections, carried = List<PlainReading>()
   for sheet in sheets.filter(it => it.status is :accepted | :set_aside) {

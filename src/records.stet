@@ -22,14 +22,64 @@ pub data Silo { name: SiloName, fill: Fill, earlier_fills: List<Fill> = [], is_i
 // A fill's number is one more than its position in this list.
 pub fn Silo.fills(self) -> List<Fill> { @earlier_fills + [@fill] }
 
-// The number of the fill that a sheet belongs to. One from the very moment of an emptying shows the
-// last of the old wheat going out.
+pub fn Silo.fill_count(self) -> Int { @earlier_fills.size + 1 }
+
+pub fn Silo.numbered_fill(self, fill_number: Int) -> read Fill {
+  require 1 <= fill_number <= @fill_count()
+
+  @earlier_fills.get(fill_number - 1) else @fill
+}
+
+// Every fill but the first began with an emptying, which was later than the one before.
+pub fn Silo.has_fills_in_order(self) -> Bool {
+  @numbered_fill(1).began is none and every number in 1..@fill_count() {
+    @numbered_fill(number + 1).began is some(ended) and @numbered_fill(number).began_before(ended)
+  }
+}
+
+fn Fill.began_before(self, moment: Moment) -> Bool {
+  not (@began is some(began) and moment <= began)
+}
+
+// A fill runs from just after one emptying up to and including the next, since a sheet from the
+// very moment of an emptying shows the last of the old wheat going out.
+pub spec fn Silo.is_during(self, fill_number: Int, moment: Moment) -> Bool {
+  if not (1 <= fill_number <= @fill_count()) { return false }
+  if @numbered_fill(fill_number).began is some(began) and moment <= began { return false }
+  if fill_number == @fill_count() { return true }
+  not (@numbered_fill(fill_number + 1).began is some(ended) and ended < moment)
+}
+
+// The number of the fill that a sheet belongs to.
 pub fn Silo.fill_number_at(self, measured_at: Moment) -> Int {
-  1 + @fills().count(fill => fill.began is some(began) and began < measured_at)
+  claim 1 <= result <= @fill_count()
+
+  // Every moment is in exactly one fill, so no sheet is lost, or counted in two.
+  claim if @has_fills_in_order() {
+    every number in 1..=@fill_count() { @is_during(number, measured_at) == (number == result) }
+  }
+
+  proof later_fills_begin_later(self)
+  for number in reverse 2..=@fill_count() {
+    if @numbered_fill(number).began_before(measured_at) { return number }
+  }
+
+  1
+}
+
+proof fn later_fills_begin_later(silo: Silo) {
+  claim if silo.has_fills_in_order() {
+    every later in 2..=silo.fill_count() {
+      every earlier in 1..later {
+        silo.numbered_fill(later).began is some(began)
+          and silo.numbered_fill(earlier).began_before(began)
+      }
+    }
+  }
 }
 
 pub fn Silo.gauge_at(self, measured_at: Moment) -> Gauge {
-  @fills()[@fill_number_at(measured_at) - 1].gauge
+  @numbered_fill(@fill_number_at(measured_at)).gauge
 }
 
 // `revision` counts the lines of its history.
@@ -43,12 +93,12 @@ pub data Sheet {
 
 // `measured` has each silo's sheets in the order that they count, and leaves out withdrawn ones.
 // `open` has the mill's open sheets, by when they were measured.
-pub data SheetIndexes { measured: store.Index<(Text, Moment, Int)>, open: store.Index<Moment> }
+pub data SheetIndexes { measured: store.Index<(Text, Moment)>, open: store.Index<Moment> }
 
 pub SheetIndexes is store.Indexes<Int, Sheet> {
-  fn add_keys(edit self, number: Int, sheet: Sheet) {
+  fn add_keys(edit self, _number: Int, sheet: Sheet) {
     if sheet.status is :withdrawn { return }
-    @measured.add((sheet.silo_id, sheet.figures.measured_at, number))
+    @measured.add((sheet.silo_id, sheet.figures.measured_at))
     if sheet.status.is_open() { @open.add(sheet.figures.measured_at) }
   }
 }

@@ -109,7 +109,27 @@ pub State is saved_state.Stored {
     kept_times = tx.keeps_rule("nothing is measured in the future", is_measured_in_time)
     proved require kept_times
   }
+
+  // These are proved of every change too, and a new release tests them on all the saved rows.
+  fn invariants(before: State, after: State, edit checks: saved_state.Checks) {
+    in_order = after.silos.all_changes(before.silos, (_, was, saved) => {
+      saved?.has_fills_in_order() != false or was?.has_fills_in_order() == false
+    })
+
+    kept_order = checks.keeps_rule("a silo's emptyings are in order", in_order)
+    proved require kept_order
+    proved require if before.is_valid() and checks.have_passed() { after.is_valid() }
+  }
 }
+
+// What's true of all the saved rows, which other proofs rest on.
+pub spec fn State.is_valid(self) -> Bool {
+  every id: Text {
+    if @silos.row(id) is some(silo) { silo.has_fills_in_order() }
+  }
+}
+
+pub proof fn new_state_is_valid() { claim State {}.is_valid() }
 
 // In these tests of a change, `was` is none for a row that's being added, and `saved` for one
 // that's being deleted.

@@ -124,3 +124,12 @@ test "no silo is emptied in the future, or before it was last empty" {
   once = emptied(north, now - 1h)
   expect not empties_in_order(once, emptied(once, now - each(1h, 2h)), now)
 }
+
+test "a silo's emptyings are in order" {
+  now = Moment.epoch()
+  twice = emptied(emptied(north, now - 2h), now - 1h)
+  expect north.has_fills_in_order() and twice.has_fills_in_order()
+  expect not emptied(twice, now - each(1h, 2h)).has_fills_in_order()
+  expect not Silo { ..twice, fill: north.fill }.has_fills_in_order()
+  expect not Silo { ..twice, earlier_fills: twice.earlier_fills[1..] }.has_fills_in_order()
+}
