@@ -18,20 +18,20 @@ pub fn Conflict.gap(self) -> Tonnes { @higher.range.low - @lower.range.high }
 pub type Verdict = unmeasured | agreed(Range) | conflict(Conflict)
 
 // Whether the reading at `at` leaves it possible that the silo holds `weight` now.
-spec fn allows(readings: [Reading], at: Int, weight: Int) -> Bool {
+pub spec fn allows(readings: [Reading], at: Int, weight: Int) -> Bool {
   weight_then = weight - moved_after(readings, at)
   readings[at].range.low.units <= weight_then <= readings[at].range.high.units
 }
 
-spec fn moved_after(readings: [Reading], at: Int) -> Int {
+pub spec fn moved_after(readings: [Reading], at: Int) -> Int {
   readings[at + 1..].sum(reading => reading.moved.units)
 }
 
-spec fn all_allow(readings: [Reading], weight: Int) -> Bool {
+pub spec fn all_allow(readings: [Reading], weight: Int) -> Bool {
   every at in 0..readings.size { readings[at].is_set_aside or allows(readings, at, weight) }
 }
 
-spec fn is_carried_from(carried: Carried, readings: [Reading], at: Int) -> Bool {
+pub spec fn is_carried_from(carried: Carried, readings: [Reading], at: Int) -> Bool {
   carried.sheet == readings[at].sheet
     and carried.is_set_aside == readings[at].is_set_aside
     and carried.range.low.units == readings[at].range.low.units + moved_after(readings, at)

@@ -1,23 +1,9 @@
 // Finds the sheets that belong to one fill of a silo. The code uses an index, and is proved to find
 // just what a search of every saved sheet would.
+import ./meaning { counts_before }
 import ./state { Sheet, Silo, State }
 
 const end_of_time = Moment.checked_from_micros(1 << 59) else panic("that's the last Moment")
-
-// In the order of their numbers.
-pub spec fn saved(db: State, silo_id: Str, silo: Silo, fill_number: Int) -> [(Int, Sheet)] {
-  db.sheets.entries().filter(((_, sheet)) => {
-    sheet.silo_id == silo_id
-      and sheet.status is not :withdrawn
-      and silo.is_during(fill_number, sheet.figures.measured_at)
-  })
-}
-
-// Sheets count in the order that they were measured, and then in that of their numbers.
-pub spec fn counts_before(one: (Int, Sheet), other: (Int, Sheet)) -> Bool {
-  (time, other_time) = (one.1.figures.measured_at, other.1.figures.measured_at)
-  time < other_time or (time == other_time and one.0 < other.0)
-}
 
 pub spec fn are_in_order(sheets: [(Int, Sheet)]) -> Bool {
   every later in 0..sheets.size {
@@ -27,7 +13,7 @@ pub spec fn are_in_order(sheets: [(Int, Sheet)]) -> Bool {
 
 pub fn find(db: State, silo_id: Str, silo: Silo, fill_number: Int) -> List<(Int, Sheet)> {
   require 1 <= fill_number <= silo.fill_count()
-  claim is_permutation(result, saved(db, silo_id, silo, fill_number))
+  claim is_permutation(result, meaning.sheets_of(db, silo_id, silo, fill_number))
   claim are_in_order(result)
 
   next = if fill_number < silo.fill_count() {
@@ -47,7 +33,7 @@ pub fn find(db: State, silo_id: Str, silo: Silo, fill_number: Int) -> List<(Int,
     panic("an index gives each row once, and ties by their keys")
   }
 
-  spec wanted = saved(db, silo_id, silo, fill_number)
+  spec wanted = meaning.sheets_of(db, silo_id, silo, fill_number)
   prove every one in sheets {
     any other in wanted { identical(one, other) }
   }

@@ -2,6 +2,8 @@
 import server/backend { User }
 import ../share/standing { Standing }
 import ./access
+import ./meaning
+import ./roles
 import ./sheet_list { ShownSheet }
 import ./state { Sheet, State }
 
@@ -40,6 +42,23 @@ export query count(user: User, db: State) -> Int {
 
 // Only someone who may accept the sheet gets this, so that a hand isn't nudged to make a depth fit.
 pub fn outlook(db: State, user: User, number: Int, sheet: Sheet) -> Outlook? {
+  claim if succeeds {
+    (result is not none) == (roles.is_head_miller(user.role) and sheet.status is :waiting)
+  }
+
+  // It's about the fill whose screen will count the sheet.
+  claim if succeeds
+      and result is some(told)
+      and db.is_valid()
+      and db.silos.row(sheet.silo_id) is some(saved) {
+    every fill in 1..=saved.fill_count() {
+      if saved.is_during(fill, sheet.figures.measured_at) {
+        meaning.is_standing_of(told.now, db, sheet.silo_id, fill)
+          and told.is_earlier_fill == (fill < saved.fill_count())
+      }
+    }
+  }
+
   if not access.actions_on(sheet, user).has(:accept) { return none }
   silo = access.silo(db, user, sheet.silo_id)
   fill_number = silo.fill_number_at(sheet.figures.measured_at)
@@ -50,7 +69,7 @@ pub fn outlook(db: State, user: User, number: Int, sheet: Sheet) -> Outlook? {
     now: ledger.standing(),
     then: ledger.accepting(number).standing(),
     skipped: open_numbers[..position],
-    is_earlier_fill: fill_number < silo.fills().size,
+    is_earlier_fill: fill_number < silo.fill_count(),
   }
 }
 

@@ -1,10 +1,13 @@
 // One fill of a silo with its sheets, from which the stated range and the book figure follow.
 // Neither is ever saved, so neither can fall behind the sheets.
+part proofs/ledger
+
 import ../share/gauge { Gauge }
-import ../share/overlap { Reading }
+import ../share/overlap { Reading, Verdict }
 import ../share/standing { Standing }
 import ../share/units { Tonnes }
 import ./fill_sheets
+import ./meaning
 import ./state { Fill, Sheet, State }
 
 // `sheets` have their numbers, and are in the order that they were measured.
@@ -15,22 +18,30 @@ pub spec fn Ledger.is_from(self, db: State, silo_id: Str) -> Bool {
   db.silos.row(silo_id) is some(silo)
     and 1 <= @fill_number <= silo.fill_count()
     and identical(@fill, silo.numbered_fill(@fill_number))
-    and is_permutation(@sheets, fill_sheets.saved(db, silo_id, silo, @fill_number))
+    and is_permutation(@sheets, meaning.sheets_of(db, silo_id, silo, @fill_number))
     and fill_sheets.are_in_order(@sheets)
 }
 
 pub fn Ledger.standing(self) -> Standing {
   claim result.verdict == overlap.judge(@readings())
-
-  Standing {
-    verdict: overlap.judge(@readings()),
-    book: @fill.opening_book + @moved_in() - @moved_out() + @fill.corrections,
+  claim result.book.units == meaning.book(@fill, @sheets)
+  claim if fill_sheets.are_in_order(@sheets) {
+    meaning.is_verdict_of(result.verdict, @fill.gauge, @sheets)
   }
+
+  readings = @readings()
+  verdict = overlap.judge(readings)
+  proof if fill_sheets.are_in_order(@sheets) { readings_mean_the_same(self, readings) }
+  Standing { verdict, book: @fill.opening_book + @moved_in() - @moved_out() + @fill.corrections }
 }
 
 // The sheets whose weights count.
+spec fn counted(sheets: [(Int, Sheet)]) -> [(Int, Sheet)] {
+  sheets.filter(((_, sheet)) => sheet.status is :accepted | :set_aside)
+}
+
 pub fn Ledger.accepted(self) -> List<(Int, Sheet)> {
-  claim result == @sheets.filter(((_, sheet)) => sheet.status is :accepted | :set_aside)
+  claim identical(result, counted(@sheets))
 
   @sheets.filter(((_, sheet)) => not sheet.status.is_open() and sheet.status is not :withdrawn)
 }
@@ -44,7 +55,18 @@ pub fn Ledger.too_deep_for(self, gauge: Gauge) -> (Int, Sheet)? {
   @sheets.first_where(((_, sheet)) => sheet.figures.depth > gauge.height)
 }
 
+spec fn are_readings_of(readings: [Reading], gauge: Gauge, sheets: [(Int, Sheet)]) -> Bool {
+  readings.size == sheets.size and every at, (number, sheet) in sheets {
+    readings[at].sheet == number
+      and readings[at].moved.units == meaning.moved(sheet)
+      and readings[at].range == gauge.range_at(sheet.figures.depth)
+      and readings[at].is_set_aside == (sheet.status is :set_aside)
+  }
+}
+
 pub fn Ledger.readings(self) -> List<Reading> {
+  claim are_readings_of(result, @fill.gauge, counted(@sheets))
+
   @accepted().map(((number, sheet)) => Reading {
     sheet: number,
     moved: sheet.figures.moved_in - sheet.figures.moved_out,

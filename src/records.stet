@@ -79,6 +79,12 @@ proof fn later_fills_begin_later(silo: Silo) {
 }
 
 pub fn Silo.gauge_at(self, measured_at: Moment) -> Gauge {
+  claim if @has_fills_in_order() {
+    every number in 1..=@fill_count() {
+      if @is_during(number, measured_at) { result == @numbered_fill(number).gauge }
+    }
+  }
+
   @numbered_fill(@fill_number_at(measured_at)).gauge
 }
 

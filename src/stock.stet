@@ -8,6 +8,7 @@ import ../share/standing { Standing }
 import ../share/units { Tonnes }
 import ./access
 import ./ledger { Ledger }
+import ./meaning
 import ./sheet_list { ShownSheet }
 import ./state { Silo, State }
 
@@ -23,7 +24,22 @@ pub data SiloSummary {
   open_sheets: Int,
 }
 
+// Whether `shown` has what the saved rows say about this fill of the silo.
+spec fn is_summary_of(shown: SiloSummary, db: State, id: Str, fill_number: Int) -> Bool {
+  db.silos.row(id) is some(silo)
+    and shown.id == id
+    and shown.name == silo.name
+    and shown.is_in_use == silo.is_in_use
+    and meaning.is_standing_of(shown.standing, db, id, fill_number)
+}
+
 export query board(user: User, db: State) -> List<SiloSummary> {
+  // Every silo is there, with the range and the book figure of its present fill.
+  claim succeeds and result.size == db.silos.entries().size
+  claim succeeds and every at, (id, silo) in db.silos.entries() {
+    is_summary_of(result[at], db, id, silo.fill_count())
+  }
+
   access.silos(db, user).map(((id, silo)) => summary(id, silo, access.present_ledger(db, user, id)))
 }
 
@@ -68,8 +84,27 @@ pub data Report {
 
 // With no `fill`, this is about the present one.
 export query report(user: User, db: State, id: Text, fill: Int?) -> Report {
+  claim if db.silos.row(id) is some(saved) {
+    number = fill else saved.fill_count()
+    succeeds == (1 <= number <= saved.fill_count())
+      and if succeeds {
+        result.snapshot.fill == number and is_summary_of(result.silo, db, id, number)
+      }
+  } else {
+    fails
+  }
+
+  // The sum that's shown under the book figure comes to it.
+  claim if succeeds {
+    result.silo.standing.book.units
+      == result.opening_book.units
+        + result.moved_in.units
+        - result.moved_out.units
+        + result.corrections.units
+  }
+
   silo = access.silo(db, user, id)
-  ledger = access.ledger(db, user, id, fill else silo.fills().size)
+  ledger = access.ledger(db, user, id, fill else silo.fill_count())
   Report {
     silo: summary(id, silo, ledger),
     snapshot: snapshot(id, ledger),
