@@ -42,7 +42,29 @@ pub fn Standing.needs_a_look(self) -> Bool {
   @verdict is :conflict(_) or @check_book() is :too_high(_) | :too_low(_)
 }
 
-// What several silos hold between them.
-pub fn total(ranges: [Range]) -> Range {
+// What several silos hold between them, leaving out those that have no stated range.
+pub fn total(silos: [Standing]) -> Range? {
+  claim (result is none) == every silo in silos { silo.verdict is not :agreed(_) }
+  claim if result is some(sum) {
+    sum.low.units
+        == silos.sum(silo => if silo.verdict is :agreed(range) { range.low.units } else { 0 })
+      and sum.high.units
+        == silos.sum(silo => if silo.verdict is :agreed(range) { range.high.units } else { 0 })
+  }
+
+  ranges = silos.filter_map(silo => silo.stated_range())
+  if ranges.is_empty() { return none }
   Range { low: ranges.sum(range => range.low), high: ranges.sum(range => range.high) }
+}
+
+// Whatever each silo really holds within its range, the total never rules out their sum.
+pub proof fn total_holds_the_truth(silos: [Standing], weights: [Tonnes]) {
+  require weights.size == silos.size
+  require every at, silo in silos {
+    if silo.verdict is :agreed(range) { range.has(weights[at]) } else { weights[at] == 0 }
+  }
+
+  claim if total(silos) is some(sum) {
+    sum.low.units <= weights.sum(weight => weight.units) <= sum.high.units
+  }
 }

@@ -1,10 +1,12 @@
 // The head miller's decisions on a silo's present fill.
 import calls { Seen }
 import server/backend { Tx, User }
+import ../share/standing { Standing }
 import ../share/texts { Reason }
 import ../share/units { Weight }
 import ./access
 import ./logbook
+import ./meaning { is_standing_of }
 import ./past
 import ./state { Fill, Silo, State }
 import ./stock { Snapshot }
@@ -58,6 +60,19 @@ export mutation correct_book(
   figure: Weight,
   reason: Reason,
 ) {
+  // The book then says what was typed. No range moves, and nor does any other fill's book.
+  claim if succeeds {
+    every id: Text {
+      every fill: Int {
+        every was: Standing {
+          is_corrected = id == seen.value.silo_id and fill == seen.value.fill
+          now = if is_corrected { Standing { ..was, book: figure } } else { was }
+          if is_standing_of(was, old db, id, fill) { is_standing_of(now, db, id, fill) }
+        }
+      }
+    }
+  }
+
   access.permit(tx.role, :correct_book)
   var silo = silo_as_seen(db, user, seen)
   book = seen.value.standing.book  // That has just been checked against the ledger.
@@ -71,6 +86,15 @@ export mutation correct_book(
 }
 
 fn silo_as_seen(db: State, user: User, seen: Seen<Snapshot>) -> Silo {
+  claim if succeeds {
+    identical(db.silos.row(seen.value.silo_id), some(result))
+      and seen.value.fill == result.fill_count()
+      and seen.value.standing.book.units == meaning.book(
+        result.fill,
+        meaning.sheets_of(db, seen.value.silo_id, result, result.fill_count()),
+      )
+  }
+
   id = seen.value.silo_id
   seen.check_unchanged(
     stock.snapshot(id, access.present_ledger(db, user, id)),

@@ -33,6 +33,14 @@ test "the board states each silo's range, judges its book, and adds up those tha
   })
 }
 
+test "the mill's total isn't known while no silo has a range" with scenarios, test_tabs {
+  play(() => {
+    miller = signed_in("admin")
+    _ = add_silo(miller, "North")
+    expect miller.open_tab("/").texts(css(".stats dd"))[..2] == ["Not known", "Not counting North"]
+  })
+}
+
 test "a silo is drawn with its wheat, its range and its book at the right heights"
     with scenarios, test_tabs {
   play(() => {

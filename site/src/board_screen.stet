@@ -45,7 +45,7 @@ view BoardScreen() at "/" in Shell {
 }
 
 view Totals(silos: [SiloSummary]) {
-  ranges = silos.filter_map(silo => silo.standing.stated_range())
+  total = standing.total(silos.map(silo => silo.standing))
   left_out = silos.filter(silo => silo.standing.stated_range() is none).map(silo => copy silo.name)
   troubled = silos.filter(silo => silo.standing.needs_a_look()).map(silo => copy silo.name)
 
@@ -53,7 +53,7 @@ view Totals(silos: [SiloSummary]) {
     <div class="double">
       <dt>"Wheat in the mill"</dt>
       <dd>
-        if ranges.is_empty() { "Not known" } else { "{words.range(standing.total(ranges))}" }
+        if total is some(range) { "{words.range(range)}" } else { "Not known" }
       </dd>
       <dd>
         if left_out.is_empty() {
