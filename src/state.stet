@@ -1,5 +1,6 @@
 // The tables that the server saves, and the rules that every change has to follow. Rows are held in
 // memory, and each change is synced to a log on disk before the reply is sent.
+part changes
 part records
 
 import server/members
@@ -64,6 +65,12 @@ pub State is saved_state.Stored {
     )
     proved require kept_emptyings
 
+    kept_fills = tx.keeps_rule(
+      "an earlier fill never changes, and nor does how a fill began",
+      silos.all_changes(before.silos, (_, was, saved) => keeps_the_past(was, saved)),
+    )
+    proved require kept_fills
+
     kept_logbook = tx.keeps_rule(
       "only the head miller writes in a logbook, and nobody changes what's there",
       logbook.all_changes(before.logbook, (_, was, _) => is_head_miller and was is none),
@@ -86,6 +93,12 @@ pub State is saved_state.Stored {
       }),
     )
     proved require kept_decisions
+
+    kept_steps = tx.keeps_rule(
+      "a sheet's status moves one step at a time",
+      sheets.all_changes(before.sheets, (_, was, saved) => takes_one_step(was, saved, tx.user_id)),
+    )
+    proved require kept_steps
 
     kept_figures = tx.keeps_rule(
       "new figures wait for the head miller, and accepted ones don't change",
@@ -130,34 +143,3 @@ pub spec fn State.is_valid(self) -> Bool {
 }
 
 pub proof fn new_state_is_valid() { claim State {}.is_valid() }
-
-// In these tests of a change, `was` is none for a row that's being added, and `saved` for one
-// that's being deleted.
-
-fn empties_in_order(was: Silo?, saved: Silo?, now: Moment) -> Bool {
-  (some(earlier), some(silo)) = (was, saved) else return true
-  if silo.earlier_fills.size <= earlier.earlier_fills.size { return true }
-  emptied_at = silo.fill.began else return false
-  emptied_at <= now and not (earlier.fill.began is some(last) and emptied_at <= last)
-}
-
-fn keeps_authorship(was: Sheet?, saved: Sheet?, user_id: Str) -> Bool {
-  sheet = saved else return false
-  earlier = was else return sheet.author_id == user_id
-  sheet.author_id == earlier.author_id
-    and sheet.silo_id == earlier.silo_id
-    and (sheet.figures == earlier.figures or sheet.author_id == user_id)
-}
-
-// A hand may only hand in, correct or withdraw a sheet of their own that hasn't been accepted.
-fn is_a_hands_change(was: Sheet?, saved: Sheet?, user_id: Str) -> Bool {
-  sheet = saved else return false
-  if was is some(earlier) and not earlier.status.is_open() { return false }
-  sheet.author_id == user_id and sheet.status is :waiting | :withdrawn
-}
-
-fn new_figures_wait(was: Sheet?, saved: Sheet?) -> Bool {
-  sheet = saved else return true
-  earlier = was else return sheet.status is :waiting
-  sheet.figures == earlier.figures or (earlier.status.is_open() and sheet.status is :waiting)
-}

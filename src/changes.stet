@@ -1,0 +1,65 @@
+// The tests of a change to one row, which `State.rules` makes. In each, `was` is none for a row
+// that's being added, and `saved` for one that's being deleted.
+part of state
+
+fn empties_in_order(was: Silo?, saved: Silo?, now: Moment) -> Bool {
+  (some(earlier), some(silo)) = (was, saved) else return true
+  if silo.earlier_fills.size <= earlier.earlier_fills.size { return true }
+  emptied_at = silo.fill.began else return false
+  emptied_at <= now and not (earlier.fill.began is some(last) and emptied_at <= last)
+}
+
+// A change may edit the present fill, end it, or take back the emptying that began it.
+fn keeps_the_past(was: Silo?, saved: Silo?) -> Bool {
+  silo = saved else return true
+  earlier = was
+    else return silo.fill_count() == 1 and silo.fill.began is none and silo.fill.corrections == 0
+  if silo.fill_count() < earlier.fill_count() { return silo.fills() == earlier.earlier_fills }
+  if silo.fill_count() > earlier.fill_count() {
+    return silo.earlier_fills == earlier.fills()
+      and silo.fill.opening_book == 0
+      and silo.fill.corrections == 0
+  }
+
+  silo.earlier_fills == earlier.earlier_fills
+    and silo.fill.began == earlier.fill.began
+    and silo.fill.opening_book == earlier.fill.opening_book
+}
+
+fn keeps_authorship(was: Sheet?, saved: Sheet?, user_id: Str) -> Bool {
+  sheet = saved else return false
+  earlier = was else return sheet.author_id == user_id
+  sheet.author_id == earlier.author_id
+    and sheet.silo_id == earlier.silo_id
+    and (sheet.figures == earlier.figures or sheet.author_id == user_id)
+}
+
+// A hand may only hand in, correct or withdraw a sheet of their own that hasn't been accepted.
+fn is_a_hands_change(was: Sheet?, saved: Sheet?, user_id: Str) -> Bool {
+  sheet = saved else return false
+  if was is some(earlier) and not earlier.status.is_open() { return false }
+  sheet.author_id == user_id and sheet.status is :waiting | :withdrawn
+}
+
+fn takes_one_step(was: Sheet?, saved: Sheet?, user_id: Str) -> Bool {
+  (some(earlier), some(sheet)) = (was, saved) else return true
+  sheet.status == earlier.status
+    or may_move(earlier.status, sheet.status, sheet.author_id == user_id)
+}
+
+// This shares nothing with the tables in access.stet, so that a slip in those can't pass.
+table may_move(was: Status, now: Status, is_author: Bool) -> Bool {
+  :waiting   | :accepted or :returned  | _    => true
+  :waiting   | :withdrawn              | true => true
+  :returned  | :waiting                | true => true
+  :returned  | :withdrawn              | _    => true
+  :accepted  | :set_aside or :returned | _    => true
+  :set_aside | :accepted or :returned  | _    => true
+  _          | _                       | _    => false
+}
+
+fn new_figures_wait(was: Sheet?, saved: Sheet?) -> Bool {
+  sheet = saved else return true
+  earlier = was else return sheet.status is :waiting
+  sheet.figures == earlier.figures or (earlier.status.is_open() and sheet.status is :waiting)
+}
