@@ -63,3 +63,49 @@ fn new_figures_wait(was: Sheet?, saved: Sheet?) -> Bool {
   earlier = was else return sheet.status is :waiting
   sheet.figures == earlier.figures or (earlier.status.is_open() and sheet.status is :waiting)
 }
+
+// ## What has to be written down
+
+// Whether the change adds a line to the silo's logbook that passes the test.
+fn logs(before: State, after: State, silo_id: Str, is_wanted: fn(Decision) -> Bool) -> Bool {
+  not after.logbook.all_changes(before.logbook, (key, _, entry) => {
+    not (key.0 == silo_id and entry is some(line) and is_wanted(line.decision))
+  })
+}
+
+fn logs_silo(before: State, after: State, id: Str, was: Silo?, saved: Silo?) -> Bool {
+  silo = saved else return true
+  earlier = was else return logs(before, after, id, it => it == :set_up(silo.fill.gauge))
+  if silo.is_in_use != earlier.is_in_use
+      and not logs(before, after, id, it => it == :put_in_use(silo.is_in_use)) {
+    return false
+  }
+
+  if silo.fill_count() < earlier.fill_count() {
+    return logs(before, after, id, it => it is :took_back_emptying(at) and at == earlier.fill.began)
+  }
+
+  if silo.fill.gauge != earlier.fill.gauge
+      and not logs(before, after, id, it => it == :changed_gauge(silo.fill.gauge)) {
+    return false
+  }
+
+  if silo.fill_count() > earlier.fill_count() {
+    return logs(before, after, id, it => it is :declared_empty(at) and at == silo.fill.began)
+  }
+
+  correction = silo.fill.corrections - earlier.fill.corrections
+  correction == 0
+    or logs(before, after, id, it => it is :corrected_book(from, to, _) and to - from == correction)
+}
+
+fn logs_reading(before: State, after: State, number: Int, was: Sheet?, saved: Sheet?) -> Bool {
+  (some(earlier), some(sheet)) = (was, saved) else return true
+  match (earlier.status, sheet.status) {
+    (:accepted, :set_aside) =>
+      logs(before, after, sheet.silo_id, it => it is :set_aside(which, _) and which == number)
+    (:set_aside, :accepted) =>
+      logs(before, after, sheet.silo_id, it => it == :counted_again(number))
+    else => true
+  }
+}

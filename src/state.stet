@@ -121,6 +121,28 @@ pub State is saved_state.Stored {
       sheets.all_new_values(before.sheets, sheet => sheet.figures.measured_at, at => at <= tx.now)
     kept_times = tx.keeps_rule("nothing is measured in the future", is_measured_in_time)
     proved require kept_times
+
+    is_signed = logbook.all_changes(before.logbook, (_, _, entry) => {
+      entry is some(line) and line.by_id == tx.user_id and line.at == tx.now
+    })
+
+    kept_signatures = tx.keeps_rule("a logbook's line says who wrote it, and when", is_signed)
+    proved require kept_signatures
+
+    kept_silo_lines = tx.keeps_rule(
+      "each decision on a silo is in its logbook",
+      silos.all_changes(before.silos, (id, was, saved) => logs_silo(before, after, id, was, saved)),
+    )
+    proved require kept_silo_lines
+
+    kept_reading_lines = tx.keeps_rule(
+      "a reading that's set aside or counted again is in its silo's logbook",
+      sheets.all_changes(
+        before.sheets,
+        (number, was, saved) => logs_reading(before, after, number, was, saved),
+      ),
+    )
+    proved require kept_reading_lines
   }
 
   // These are proved of every change too, and a new release tests them on all the saved rows.

@@ -52,135 +52,73 @@ fn is_allowed(user_id: Str, status: Status = :waiting, make_edit: fn(edit State)
   broken_rule(user_id, status, make_edit) == ""
 }
 
-// Saves a sheet with a new line of history, so that only the rule that's being tested can object.
+// `words` are from the rule's name, so that another rule can't hide that this one let a change by.
+fn breaks(words: Str, user_id: Str, status: Status = :waiting, make_edit: fn(edit State)) -> Bool {
+  broken_rule(user_id, status, make_edit).contains(words)
+}
+
+// Saves a sheet with a new line of history.
 fn save(edit current: State, number: Int, sheet: Sheet) {
   revision = current.history.size() + 1
   current.sheets.put(number, Sheet { ..sheet, revision })
   current.history.put((number, revision), event)
 }
 
+fn log(edit current: State, silo_id: Str, decision: Decision) {
+  current.logbook.put((silo_id, "new"), LogEntry { ..log_entry, decision })
+}
+
+// Saves a silo with a new line in its logbook.
+fn save_silo(edit current: State, id: Str, silo: Silo, decision: Decision) {
+  current.silos.put(id, silo)
+  log(edit current, id, decision)
+}
+
+// Gives Ann's sheet a status, with any line that the logbook needs.
+fn mark(edit current: State, status: Status) {
+  was = current.sheets.get(1)?.status
+  save(edit current, 1, anns_sheet(status))
+  if status is :set_aside { log(edit current, "north", :set_aside(1, "Why not")) }
+  if was == :set_aside and status is :accepted { log(edit current, "north", :counted_again(1)) }
+}
+
 test "only the head miller sets someone else's name" {
   expect is_allowed(each("ann", "marta"), current => current.names.put("ann", "Ann"))
-  expect not is_allowed("bo", current => current.names.put("ann", "Ann"))
+  expect breaks("else's name", "bo", current => current.names.put("ann", "Ann"))
 }
 
-test "only the head miller changes a silo, and nobody deletes one" {
-  (id, renamed) = (each("north", "new"), Silo { ..north, name: "South" })
-  expect is_allowed("marta", current => current.silos.put(id, renamed))
-  expect not is_allowed("ann", current => current.silos.put(id, renamed))
-  expect not is_allowed("marta", current => current.silos.remove("north"))
-}
+// ## Sheets
 
 test "only its author writes a sheet's figures, and nobody deletes or moves a sheet" {
-  (number, sheet) = (each(1, 2), anns_sheet(:waiting))
+  (rule, number, sheet) = ("only its author", each(1, 2), anns_sheet(:waiting))
   deeper = Sheet { ..sheet, figures: Figures { ..written, depth: 11 } }
   expect is_allowed("ann", current => save(edit current, number, deeper))
-  expect not is_allowed(each("bo", "marta"), current => save(edit current, number, deeper))
+  expect breaks(rule, each("bo", "marta"), current => save(edit current, number, deeper))
 
-  expect not is_allowed("bo", current => save(edit current, 1, Sheet { ..sheet, author_id: "bo" }))
-  expect not is_allowed("ann", current => save(edit current, 1, Sheet { ..sheet, silo_id: "east" }))
-  expect not is_allowed(each("ann", "marta"), current => current.sheets.remove(1))
+  expect breaks(rule, "bo", current => save(edit current, 1, Sheet { ..sheet, author_id: "bo" }))
+  expect breaks(rule, "ann", current => save(edit current, 1, Sheet { ..sheet, silo_id: "east" }))
+  expect breaks(rule, each("ann", "marta"), current => current.sheets.remove(1))
 }
 
 test "nothing is measured in the future" {
-  early = Figures { ..written, measured_at: Moment.epoch() + 1ms }
-  sheet = Sheet { ..anns_sheet(:waiting), figures: early }
-  expect not is_allowed("ann", current => save(edit current, each(1, 2), sheet))
+  early = Sheet { ..anns_sheet(:waiting), figures: Figures { ..written, measured_at: now + 1ms } }
+  expect breaks("in the future", "ann", current => save(edit current, each(1, 2), early))
 }
 
 test "only the head miller accepts or returns a sheet, or sets a reading aside" {
-  decided = anns_sheet(each(:accepted, :returned, :set_aside))
-  was: Status = if decided.status is :set_aside { :accepted } else { :waiting }
-  expect is_allowed("marta", was, current => save(edit current, 1, decided))
-  expect not is_allowed(each("ann", "bo"), was, current => save(edit current, 1, decided))
-  expect not is_allowed(each("ann", "bo"), current => save(edit current, 1, decided))
-
-  withdrawn = anns_sheet(:withdrawn)
-  expect is_allowed("ann", current => save(edit current, 1, withdrawn))
-  expect not is_allowed("bo", current => save(edit current, 1, withdrawn))
-  expect not is_allowed("ann", :accepted, current => save(edit current, 1, withdrawn))
-}
-
-test "new figures wait for the head miller, and accepted ones don't change" {
-  own = Sheet { ..anns_sheet(:waiting), author_id: "marta" }
-  expect is_allowed("marta", current => save(edit current, 2, own))
-  expect not is_allowed("marta", current => save(edit current, 2, Sheet {
-    ..own,
-    status: :accepted,
-  }))
-
-  // Only this rule stops the head miller from changing a sheet of their own.
-  deeper = Sheet { ..own, figures: Figures { ..written, depth: 11 } }
-  expect new_figures_wait(Sheet { ..own, status: :returned }, deeper)
-  expect not new_figures_wait(Sheet { ..own, status: each(:accepted, :set_aside) }, deeper)
-  expect not new_figures_wait(own, Sheet { ..deeper, status: :accepted })
-}
-
-test "every change to a sheet is in its history, which never changes" {
-  unrecorded = Sheet { ..anns_sheet(:accepted), revision: each(1, 2) }
-  expect not is_allowed("marta", current => current.sheets.put(1, unrecorded))
-  expect not is_allowed("marta", current => current.history.remove((1, 1)))
-}
-
-test "only the head miller writes in a logbook, and nobody changes what's there" {
-  expect is_allowed("marta", current => current.logbook.put(("north", "2"), log_entry))
-  expect not is_allowed("ann", current => current.logbook.put(("north", "2"), log_entry))
-  expect not is_allowed("marta", current => current.logbook.remove(("north", "1")))
-}
-
-test "no silo is emptied in the future, or before it was last empty" {
-  expect is_allowed("marta", current => current.silos.put("north", emptied(north, now)))
-  expect not is_allowed("ann", current => current.silos.put("north", emptied(north, now)))
-  expect not is_allowed("marta", current => current.silos.put("north", emptied(north, now + 1ms)))
-
-  once = emptied(north, now - 1h)
-  expect not empties_in_order(once, emptied(once, now - each(1h, 2h)), now)
-}
-
-test "a silo's emptyings are in order" {
-  twice = emptied(emptied(north, now - 2h), now - 1h)
-  expect north.has_fills_in_order() and twice.has_fills_in_order()
-  expect not emptied(twice, now - each(1h, 2h)).has_fills_in_order()
-  expect not Silo { ..twice, fill: north.fill }.has_fills_in_order()
-  expect not Silo { ..twice, earlier_fills: twice.earlier_fills[1..] }.has_fills_in_order()
-}
-
-test "an earlier fill never changes, and nor does how a fill began" {
-  corrected = Silo { ..east, fill: Fill { ..east.fill, wheat: "Durum" } }
-  taken_back = emptied(north, now - 4h)
-  expect is_allowed("marta", current => current.silos.put("east", each(corrected, taken_back)))
-
-  var regauged = copy east, recorrected = copy east
-  regauged.earlier_fills[0].gauge.weight_per_meter = 41
-  recorrected.earlier_fills[1].corrections = 5
-  next = emptied(east, now)
-  rewritten = each(
-    Silo { ..east, fill: Fill { ..east.fill, began: now + 1h } },
-    Silo { ..east, fill: Fill { ..east.fill, began: now - 1h } },
-    Silo { ..east, fill: Fill { ..east.fill, opening_book: 5 } },
-    regauged,
-    recorrected,
-    emptied(regauged, now),
-    emptied(emptied(east, now - 1h), now),
-    Silo { ..next, fill: Fill { ..next.fill, opening_book: 5 } },
-    Silo { ..next, fill: Fill { ..next.fill, corrections: 5 } },
-    Silo { ..taken_back, fill: Fill { ..taken_back.fill, corrections: 5 } },
-    north,
+  (rule, decided) = ("only the head miller accepts", each(Status.accepted, :returned, :set_aside))
+  was: Status = if decided is :set_aside { :accepted } else { :waiting }
+  expect is_allowed("marta", was, current => mark(edit current, decided))
+  expect breaks(
+    rule,
+    each("ann", "bo"),
+    each(was, :waiting),
+    current => save(edit current, 1, anns_sheet(decided)),
   )
 
-  expect broken_rule("marta", current => current.silos.put("east", rewritten))
-    .contains("earlier fill")
-}
-
-test "a new silo has no past" {
-  with_a_past = each(
-    east,
-    Silo { ..north, fill: Fill { ..north.fill, began: now + 1h } },
-    Silo { ..north, fill: Fill { ..north.fill, corrections: 5 } },
-  )
-
-  expect broken_rule("marta", current => current.silos.put("new", with_a_past))
-    .contains("earlier fill")
+  expect is_allowed("ann", current => mark(edit current, :withdrawn))
+  expect breaks(rule, "bo", current => mark(edit current, :withdrawn))
+  expect breaks(rule, "ann", :accepted, current => mark(edit current, :withdrawn))
 }
 
 // What Ann or the head miller may make of Ann's sheet.
@@ -195,13 +133,157 @@ table next_statuses(user_id: Str, status: Status) -> List<Status> {
 }
 
 test "a sheet's status moves one step at a time" {
-  for user_id in ["ann", "bo", "marta"] {
-    for was in Status.all {
-      allowed = Status.all.filter(next => {
-        next != was and is_allowed(user_id, was, current => save(edit current, 1, anns_sheet(next)))
-      })
+  (user_id, was, next) = (each("ann", "bo", "marta"), each(Status.all), each(Status.all))
+  if next == was { return }
+  broken = broken_rule(user_id, was, current => mark(edit current, next))
+  expect (broken == "") == next_statuses(user_id, was).has(next)
+  expect broken == "" or user_id != "marta" or broken.contains("one step at a time")
+}
 
-      expect allowed == next_statuses(user_id, was)
-    }
-  }
+test "new figures wait for the head miller, and accepted ones don't change" {
+  own = Sheet { ..anns_sheet(:waiting), author_id: "marta" }
+  expect is_allowed("marta", current => save(edit current, 2, own))
+  accepted = Sheet { ..own, status: :accepted }
+  expect breaks("new figures wait", "marta", current => save(edit current, 2, accepted))
+
+  // Only this rule stops the head miller from changing a sheet of their own.
+  deeper = Sheet { ..own, figures: Figures { ..written, depth: 11 } }
+  expect new_figures_wait(Sheet { ..own, status: :returned }, deeper)
+  expect not new_figures_wait(Sheet { ..own, status: each(:accepted, :set_aside) }, deeper)
+  expect not new_figures_wait(own, Sheet { ..deeper, status: :accepted })
+}
+
+test "every change to a sheet is in its history, which never changes" {
+  unrecorded = Sheet { ..anns_sheet(:accepted), revision: each(1, 2) }
+  expect breaks("in its history", "marta", current => current.sheets.put(1, unrecorded))
+  expect breaks("in its history", "marta", current => current.history.remove((1, 1)))
+}
+
+// ## Silos
+
+test "only the head miller changes a silo, and nobody deletes one" {
+  (id, renamed) = (each("north", "new"), Silo { ..north, name: "South" })
+  expect is_allowed("marta", current => save_silo(edit current, id, renamed, :set_up(usual_gauge)))
+  expect breaks("changes a silo", "ann", current => current.silos.put(id, renamed))
+  expect breaks("changes a silo", "marta", current => current.silos.remove("north"))
+}
+
+test "no silo is emptied in the future, or before it was last empty" {
+  (rule, at) = ("last empty", each(now + 1ms, now - 2h, now - 3h))
+  expect breaks(rule, "marta", current => current.silos.put("east", emptied(east, at)))
+  expect breaks(rule, "marta", current => current.silos.put("north", emptied(north, now + 1ms)))
+  expect breaks("changes a silo", "ann", current => current.silos.put("north", emptied(north, now)))
+  expect is_allowed(
+    "marta",
+    current => save_silo(edit current, "north", emptied(north, now), :declared_empty(now)),
+  )
+}
+
+test "a silo's emptyings are in order" {
+  expect north.has_fills_in_order() and east.has_fills_in_order()
+  expect not emptied(east, now - each(2h, 3h)).has_fills_in_order()
+  expect not Silo { ..east, fill: north.fill }.has_fills_in_order()
+  expect not Silo { ..east, earlier_fills: east.earlier_fills[1..] }.has_fills_in_order()
+}
+
+fn with_fill(silo: Silo, change: fn(edit Fill)) -> Silo {
+  var changed = copy silo
+  change(edit changed.fill)
+  changed
+}
+
+test "an earlier fill never changes, and nor does how a fill began" {
+  var regauged = copy east, recorrected = copy east
+  regauged.earlier_fills[0].gauge.weight_per_meter = 41
+  recorrected.earlier_fills[1].corrections = 5
+  rewritten = each(
+    with_fill(east, fill => { fill.began = now + 1h }),
+    with_fill(east, fill => { fill.began = now - 1h }),
+    with_fill(east, fill => { fill.opening_book = 5 }),
+    regauged,
+    recorrected,
+    emptied(regauged, now),
+    emptied(emptied(east, now - 1h), now),
+    with_fill(emptied(east, now), fill => { fill.opening_book = 5 }),
+    with_fill(emptied(east, now), fill => { fill.corrections = 5 }),
+    with_fill(emptied(north, now - 4h), fill => { fill.corrections = 5 }),
+    north,
+  )
+
+  expect breaks("earlier fill", "marta", current => current.silos.put("east", rewritten))
+  expect is_allowed("marta", current => current.silos.put("east", with_fill(east, fill => {
+    fill.wheat = "Durum"
+  })))
+}
+
+test "a new silo has no past" {
+  with_a_past = each(
+    east,
+    with_fill(north, fill => { fill.began = now + 1h }),
+    with_fill(north, fill => { fill.corrections = 5 }),
+  )
+
+  expect breaks("earlier fill", "marta", current => current.silos.put("new", with_a_past))
+}
+
+// ## The logbook
+
+test "only the head miller writes in a logbook, and nobody changes what's there" {
+  rule = "writes in a logbook"
+  expect is_allowed("marta", current => current.logbook.put(("north", "2"), log_entry))
+  expect breaks(rule, "ann", current => current.logbook.put(("north", "2"), log_entry))
+  expect breaks(rule, "marta", current => current.logbook.remove(("north", "1")))
+}
+
+test "a logbook's line says who wrote it, and when" {
+  forged = each(LogEntry { ..log_entry, by_id: "ann" }, LogEntry { ..log_entry, at: now - 1h })
+  expect breaks("who wrote it", "marta", current => current.logbook.put(("north", "2"), forged))
+}
+
+const looser = Gauge { ..usual_gauge, measuring_error: 1 }
+
+// A silo's id, what's made of it, the line that says so, and one that's nearly right.
+const decisions: List<(Text, Silo, Decision, Decision)> = [
+  ("new", north, :set_up(usual_gauge), :set_up(looser)),
+  ("east", Silo { ..east, is_in_use: false }, :put_in_use(false), :put_in_use(true)),
+  ("east", emptied(east, now), :declared_empty(now), :declared_empty(now - 1h)),
+  ("east", emptied(north, now - 4h), :took_back_emptying(now - 2h), :took_back_emptying(now - 4h)),
+  (
+    "east",
+    with_fill(east, fill => { fill.gauge = looser }),
+    :changed_gauge(looser),
+    :changed_gauge(usual_gauge),
+  ),
+  (
+    "east",
+    with_fill(east, fill => { fill.corrections = 5 }),
+    :corrected_book(0, 5, "Why not"),
+    :corrected_book(5, 0, "Why not"),
+  ),
+]
+
+test "each decision on a silo is in its logbook" {
+  (rule, (id, silo, line, wrong_line)) = ("decision on a silo", each(decisions))
+  expect is_allowed("marta", current => save_silo(edit current, id, silo, line))
+  expect breaks(rule, "marta", current => current.silos.put(id, silo))
+  expect breaks(rule, "marta", current => save_silo(edit current, id, silo, wrong_line))
+  expect breaks(rule, "marta", current => {
+    current.silos.put(id, silo)
+    log(edit current, "north", line)
+  })
+}
+
+test "a reading that's set aside or counted again is in its silo's logbook" {
+  (was, next) = each((Status.accepted, Status.set_aside), (Status.set_aside, Status.accepted))
+  expect breaks("counted again", "marta", was, current => save(edit current, 1, anns_sheet(next)))
+
+  (silo_id, number) = each(("east", 1), ("north", 2))
+  expect breaks("counted again", "marta", was, current => {
+    save(edit current, 1, anns_sheet(next))
+    log(
+      edit current,
+      silo_id,
+      if next is :set_aside { :set_aside(number, "Why not") } else { :counted_again(number) },
+    )
+  })
 }
