@@ -150,6 +150,10 @@ table when_may(action: SheetAction, status: Status) -> Str? {
 
 // Oldest first. It's empty for anyone else.
 pub fn history_of(db: State, user: User, number: Int) -> List<Event> {
+  claim if db.is_valid() and not result.is_empty() {
+    db.sheets.row(number)?.author_id == user.id or roles.is_head_miller(user.role)
+  }
+
   db.history.all().under(number).values().filter_map(stored => read_event(user, stored))
 }
 

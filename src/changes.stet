@@ -66,6 +66,21 @@ fn new_figures_wait(was: Sheet?, saved: Sheet?) -> Bool {
 
 // ## What has to be written down
 
+// Whether a line of history, which was added with this revision, is true of the change.
+fn tells(step: Step, revision: Int, was: Sheet?, saved: Sheet?) -> Bool {
+  sheet = saved else return false
+  if sheet.revision != revision or revision - 1 != (was?.revision else 0) { return false }
+  match step {
+    :handed_in(figures) => was is none and sheet.figures == figures
+    :corrected(figures) => was is not none and sheet.status is :waiting and sheet.figures == figures
+    :withdrawn => sheet.status is :withdrawn
+    :accepted => was?.status == :waiting and sheet.status is :accepted
+    :returned(_) => sheet.status is :returned
+    :set_aside(_) => sheet.status is :set_aside
+    :counted_again => was?.status == :set_aside and sheet.status is :accepted
+  }
+}
+
 // Whether the change adds a line to the silo's logbook that passes the test.
 fn logs(before: State, after: State, silo_id: Str, is_wanted: fn(Decision) -> Bool) -> Bool {
   not after.logbook.all_changes(before.logbook, (key, _, entry) => {

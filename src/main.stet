@@ -17,8 +17,9 @@ import ./people
 import ./routes
 import ./state { database }
 
-// Only access.read_event can look inside a sheet's history.
-claim never uses private_rows.read_as except [access.read_event]
+// Only access.read_event can look inside a sheet's history, apart from the rules, which send
+// nothing.
+claim never uses private_rows.read_as except [access.read_event, state.State.rules]
 
 fn main() {
   system.private_file_modes()  // so that this machine's other users can't read what it saves

@@ -5,10 +5,23 @@ import ../share/texts { Reason }
 import ./access
 import ./history
 import ./logbook
+import ./roles
 import ./sheet_list { Version }
 import ./state { Sheet, State }
 
 export mutation accept(edit db: State, edit tx: Tx, seen: Seen<Version>) {
+  // The head miller can always accept a waiting sheet, but only in the version that they saw.
+  spec saved = (old db).sheets.row(seen.value.number)
+  claim succeeds
+    == (roles.is_head_miller(tx.role)
+      and saved?.status == :waiting
+      and saved?.revision == seen.value.revision)
+  claim if succeeds {
+    db.sheets.row(seen.value.number) is some(now)
+      and now.status is :accepted
+      and now.figures == saved?.figures
+  }
+
   sheet = access.sheet_as_seen(db, tx, seen, :accept)
   history.save(edit db, tx, seen.value.number, Sheet { ..sheet, status: :accepted }, :accepted)
 }

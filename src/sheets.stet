@@ -10,6 +10,7 @@ import ./account
 import ./history
 import ./inbox { Outlook }
 import ./past
+import ./roles
 import ./sheet_list { ShownSheet, Version }
 import ./state { Sheet, Silo, State, Step }
 
@@ -110,6 +111,11 @@ pub data SheetDetails {
 }
 
 export query details(user: User, db: State, number: Int) -> SheetDetails {
+  claim if succeeds and db.is_valid() and not roles.is_head_miller(user.role) {
+    result.outlook is none
+      and (result.history.is_empty() or db.sheets.row(number)?.author_id == user.id)
+  }
+
   sheet = access.sheet(db, user, number)
   events = access.history_of(db, user, number)
   SheetDetails {

@@ -117,6 +117,17 @@ pub State is saved_state.Stored {
     )
     proved require kept_history
 
+    is_truthful = history.all_changes(before.history, (key, _, saved) => {
+      stored = saved else return false
+      event = stored.read(private_rows.read_as(stored.owner)) else return false
+      event.by_id == tx.user_id
+        and event.at == tx.now
+        and tells(event.step, key.1, before.sheets.get(key.0), sheets.get(key.0))
+    })
+
+    kept_truth = tx.keeps_rule("a history's line says what was done, by whom and when", is_truthful)
+    proved require kept_truth
+
     is_measured_in_time =
       sheets.all_new_values(before.sheets, sheet => sheet.figures.measured_at, at => at <= tx.now)
     kept_times = tx.keeps_rule("nothing is measured in the future", is_measured_in_time)
@@ -153,15 +164,32 @@ pub State is saved_state.Stored {
 
     kept_order = checks.keeps_rule("a silo's emptyings are in order", in_order)
     proved require kept_order
+
+    is_the_authors = after.history.all_changes(before.history, (key, _, saved) => {
+      not (saved is some(line) and after.sheets.get(key.0)?.author_id != line.owner)
+    })
+
+    keep_their_authors = after.sheets.all_changes(before.sheets, (_, was, saved) => {
+      was is none or saved?.author_id == was?.author_id
+    })
+
+    kept_owners = checks.keeps_rule(
+      "a sheet's history belongs to its author",
+      is_the_authors and keep_their_authors,
+    )
+    proved require kept_owners
     proved require if before.is_valid() and checks.have_passed() { after.is_valid() }
   }
 }
 
 // What's true of all the saved rows, which other proofs rest on.
 pub spec fn State.is_valid(self) -> Bool {
-  every id: Text {
+  (every id: Text {
     if @silos.row(id) is some(silo) { silo.has_fills_in_order() }
-  }
+  })
+    and every key: (Int, Int) {
+      if @history.row(key) is some(line) { @sheets.row(key.0)?.author_id == line.owner }
+    }
 }
 
 pub proof fn new_state_is_valid() { claim State {}.is_valid() }

@@ -19,8 +19,6 @@ fn anns_sheet(status: Status) -> Sheet {
   Sheet { silo_id: "north", author_id: "ann", figures: written, status }
 }
 
-const event = Private("ann", Event { at: Moment.epoch(), by_id: "ann", step: :withdrawn })
-
 const log_entry = LogEntry { at: Moment.epoch(), by_id: "marta", decision: :counted_again(1) }
 
 fn emptied(silo: Silo, at: Moment) -> Silo {
@@ -57,11 +55,17 @@ fn breaks(words: Str, user_id: Str, status: Status = :waiting, make_edit: fn(edi
   broken_rule(user_id, status, make_edit).contains(words)
 }
 
-// Saves a sheet with a new line of history.
+// Saves a sheet as its author, with a line of history that has its figures.
 fn save(edit current: State, number: Int, sheet: Sheet) {
-  revision = current.history.size() + 1
+  is_new = not current.sheets.has(number)
+  step: Step = if is_new { :handed_in(sheet.figures) } else { :corrected(sheet.figures) }
+  save_with(edit current, number, sheet, Event { at: now, by_id: sheet.author_id, step })
+}
+
+fn save_with(edit current: State, number: Int, sheet: Sheet, event: Event) {
+  revision = (current.sheets.get(number)?.revision else 0) + 1
   current.sheets.put(number, Sheet { ..sheet, revision })
-  current.history.put((number, revision), event)
+  current.history.put((number, revision), Private(sheet.author_id, event))
 }
 
 fn log(edit current: State, silo_id: Str, decision: Decision) {
@@ -74,10 +78,24 @@ fn save_silo(edit current: State, id: Str, silo: Silo, decision: Decision) {
   log(edit current, id, decision)
 }
 
-// Gives Ann's sheet a status, with any line that the logbook needs.
-fn mark(edit current: State, status: Status) {
+// Gives Ann's sheet a status, with a true line in its history.
+fn mark_unlogged(edit current: State, by_id: Str, status: Status) {
+  step: Step = match status {
+    :waiting => :corrected(written)
+    :returned => :returned("Why not")
+    :withdrawn => :withdrawn
+    :accepted if current.sheets.get(1)?.status == :set_aside => :counted_again
+    :accepted => :accepted
+    :set_aside => :set_aside("Why not")
+  }
+
+  save_with(edit current, 1, anns_sheet(status), Event { at: now, by_id, step })
+}
+
+// The same, with any line that the logbook needs.
+fn mark(edit current: State, by_id: Str, status: Status) {
   was = current.sheets.get(1)?.status
-  save(edit current, 1, anns_sheet(status))
+  mark_unlogged(edit current, by_id, status)
   if status is :set_aside { log(edit current, "north", :set_aside(1, "Why not")) }
   if was == :set_aside and status is :accepted { log(edit current, "north", :counted_again(1)) }
 }
@@ -108,7 +126,7 @@ test "nothing is measured in the future" {
 test "only the head miller accepts or returns a sheet, or sets a reading aside" {
   (rule, decided) = ("only the head miller accepts", each(Status.accepted, :returned, :set_aside))
   was: Status = if decided is :set_aside { :accepted } else { :waiting }
-  expect is_allowed("marta", was, current => mark(edit current, decided))
+  expect is_allowed("marta", was, current => mark(edit current, "marta", decided))
   expect breaks(
     rule,
     each("ann", "bo"),
@@ -116,9 +134,9 @@ test "only the head miller accepts or returns a sheet, or sets a reading aside" 
     current => save(edit current, 1, anns_sheet(decided)),
   )
 
-  expect is_allowed("ann", current => mark(edit current, :withdrawn))
-  expect breaks(rule, "bo", current => mark(edit current, :withdrawn))
-  expect breaks(rule, "ann", :accepted, current => mark(edit current, :withdrawn))
+  expect is_allowed("ann", current => mark(edit current, "ann", :withdrawn))
+  expect breaks(rule, "bo", current => mark(edit current, "bo", :withdrawn))
+  expect breaks(rule, "ann", :accepted, current => mark(edit current, "ann", :withdrawn))
 }
 
 // What Ann or the head miller may make of Ann's sheet.
@@ -135,7 +153,7 @@ table next_statuses(user_id: Str, status: Status) -> List<Status> {
 test "a sheet's status moves one step at a time" {
   (user_id, was, next) = (each("ann", "bo", "marta"), each(Status.all), each(Status.all))
   if next == was { return }
-  broken = broken_rule(user_id, was, current => mark(edit current, next))
+  broken = broken_rule(user_id, was, current => mark(edit current, user_id, next))
   expect (broken == "") == next_statuses(user_id, was).has(next)
   expect broken == "" or user_id != "marta" or broken.contains("one step at a time")
 }
@@ -157,6 +175,46 @@ test "every change to a sheet is in its history, which never changes" {
   unrecorded = Sheet { ..anns_sheet(:accepted), revision: each(1, 2) }
   expect breaks("in its history", "marta", current => current.sheets.put(1, unrecorded))
   expect breaks("in its history", "marta", current => current.history.remove((1, 1)))
+}
+
+test "a history's line says what was done, by whom and when" {
+  (rule, accepted) = ("what was done", anns_sheet(:accepted))
+  true_line = Event { at: now, by_id: "marta", step: :accepted }
+  expect is_allowed("marta", current => save_with(edit current, 1, accepted, true_line))
+  false_line = each(
+    Event { ..true_line, by_id: "ann" },
+    Event { ..true_line, at: now - 1h },
+    Event {
+      ..true_line,
+      step: each(:withdrawn, :counted_again, :returned("No"), :set_aside("No")),
+    },
+    Event { ..true_line, step: each(:handed_in(written), :corrected(written)) },
+  )
+
+  expect breaks(rule, "marta", current => save_with(edit current, 1, accepted, false_line))
+}
+
+test "a history has the figures that were saved, and a line for each revision and no more" {
+  rule = "what was done"
+  other = Figures { ..written, depth: 11 }
+  (number, step): (Int, Step) = each((1, :corrected(other)), (2, :handed_in(other)))
+  line = Event { at: now, by_id: "ann", step }
+  expect breaks(rule, "ann", current => save_with(edit current, number, anns_sheet(:waiting), line))
+
+  withdrawal = Private("ann", Event { ..line, step: :withdrawn })
+  expect breaks(rule, "ann", current => current.history.put((1, 2), withdrawal))
+  expect breaks(rule, "ann", current => {
+    current.sheets.put(1, Sheet { ..anns_sheet(:withdrawn), revision: 3 })
+    current.history.put((1, 3), withdrawal)
+  })
+}
+
+test "a sheet's history belongs to its author" {
+  line = Event { at: now, by_id: "marta", step: :returned("Why not") }
+  expect breaks("belongs to its author", "marta", current => {
+    current.sheets.put(1, Sheet { ..anns_sheet(:returned), revision: 2 })
+    current.history.put((1, 2), Private("bo", line))
+  })
 }
 
 // ## Silos
@@ -275,11 +333,16 @@ test "each decision on a silo is in its logbook" {
 
 test "a reading that's set aside or counted again is in its silo's logbook" {
   (was, next) = each((Status.accepted, Status.set_aside), (Status.set_aside, Status.accepted))
-  expect breaks("counted again", "marta", was, current => save(edit current, 1, anns_sheet(next)))
+  expect breaks(
+    "counted again",
+    "marta",
+    was,
+    current => mark_unlogged(edit current, "marta", next),
+  )
 
   (silo_id, number) = each(("east", 1), ("north", 2))
   expect breaks("counted again", "marta", was, current => {
-    save(edit current, 1, anns_sheet(next))
+    mark_unlogged(edit current, "marta", next)
     log(
       edit current,
       silo_id,
