@@ -64,6 +64,23 @@ fn new_figures_wait(was: Sheet?, saved: Sheet?) -> Bool {
   sheet.figures == earlier.figures or (earlier.status.is_open() and sheet.status is :waiting)
 }
 
+fn new_depth_fits(after: State, was: Sheet?, saved: Sheet?) -> Bool {
+  sheet = saved else return true
+  if was?.figures == sheet.figures { return true }
+  silo = after.silos.get(sheet.silo_id) else return false
+  sheet.figures.depth <= silo.gauge_at(sheet.figures.measured_at).height
+}
+
+// New settings can lower the height that the present fill's sheets have, and so can taking back an
+// emptying.
+fn new_height_fits(after: State, id: Str, was: Silo?, saved: Silo?) -> Bool {
+  (some(earlier), some(silo)) = (was, saved) else return true
+  height = silo.fill.gauge.height
+  if height >= earlier.fill.gauge.height { return true }
+  present = fill_sheets.find(after, id, earlier, earlier.fill_count())
+  present.all(((_, sheet)) => sheet.figures.depth <= height)
+}
+
 // ## What has to be written down
 
 // Whether a line of history, which was added with this revision, is true of the change.

@@ -56,6 +56,13 @@ export mutation hand_in(
   seen: Seen<Starting>,
   entry: Entry,
 ) -> Int {
+  claim if succeeds {
+    (old db).sheets.row(result) is none
+      and db.sheets.row(result) is some(saved)
+      and saved.silo_id == seen.value.silo_id
+      and are_as_typed(saved.figures, entry, tx.now)
+  }
+
   silo_id = seen.value.silo_id
   silo = access.silo(db, user, silo_id)
   if not silo.is_in_use {
@@ -83,6 +90,14 @@ export mutation correct(
   number: Int,
   change: Edit<Entry>,
 ) -> Entry {
+  claim if succeeds
+      and (old db).sheets.row(number) is some(was)
+      and change.over(Entry(was.figures)) returns typed {
+    db.sheets.row(number) is some(saved)
+      and saved.status is :waiting
+      and are_as_typed(saved.figures, typed, tx.now)
+  }
+
   sheet = access.sheet_to_change(db, tx, number, :correct)
   silo = access.silo(db, user, sheet.silo_id)
   figures = checked_figures(change.over(Entry(sheet.figures)), silo, tx.now)
@@ -127,7 +142,16 @@ export query details(user: User, db: State, number: Int) -> SheetDetails {
   }
 }
 
+spec fn are_as_typed(figures: Figures, entry: Entry, now: Moment) -> Bool {
+  figures.depth == entry.depth
+    and figures.moved_in == (entry.moved_in else 0)
+    and figures.moved_out == (entry.moved_out else 0)
+    and figures.measured_at == (entry.measured_at else now)
+}
+
 fn checked_figures(entry: Entry, silo: Silo, now: Moment) -> Figures {
+  claim if succeeds { are_as_typed(result, entry, now) }
+
   measured_at = past.checked(entry.measured_at, now, field: "measured_at")
   height = silo.gauge_at(measured_at).height
   if entry.depth > height {

@@ -11,6 +11,7 @@ import ../share/figures { Figures, Status }
 import ../share/gauge { Gauge }
 import ../share/texts { Reason, SiloName, Wheat }
 import ../share/units { Tonnes, Weight }
+import ./fill_sheets
 import ./roles { Role }
 
 pub type State {
@@ -132,6 +133,27 @@ pub State is saved_state.Stored {
       sheets.all_new_values(before.sheets, sheet => sheet.figures.measured_at, at => at <= tx.now)
     kept_times = tx.keeps_rule("nothing is measured in the future", is_measured_in_time)
     proved require kept_times
+
+    kept_in_use = tx.keeps_rule(
+      "a new sheet is for a silo that's in use",
+      sheets.all_new_values(
+        before.sheets,
+        sheet => sheet.silo_id,
+        id => silos.get(id)?.is_in_use == true,
+      ),
+    )
+    proved require kept_in_use
+
+    depths_fit = sheets.all_changes(
+      before.sheets,
+      (_, was, saved) => new_depth_fits(after, was, saved),
+    )
+      and silos.all_changes(
+        before.silos,
+        (id, was, saved) => new_height_fits(after, id, was, saved),
+      )
+    kept_depths = tx.keeps_rule("no depth is put below a silo's floor", depths_fit)
+    proved require kept_depths
 
     is_signed = logbook.all_changes(before.logbook, (_, _, entry) => {
       entry is some(line) and line.by_id == tx.user_id and line.at == tx.now

@@ -37,6 +37,7 @@ fn broken_rule(user_id: Str, status: Status = :waiting, make_edit: fn(edit State
   var before = State {}
   before.silos.insert("north", north)
   before.silos.insert("east", east)
+  before.silos.insert("unused", Silo { ..north, is_in_use: false })
   before.logbook.insert(("north", "1"), log_entry)
   save(edit before, 1, anns_sheet(status))
   role: Role = if user_id == "marta" { :head_miller } else { :hand }
@@ -121,6 +122,28 @@ test "only its author writes a sheet's figures, and nobody deletes or moves a sh
 test "nothing is measured in the future" {
   early = Sheet { ..anns_sheet(:waiting), figures: Figures { ..written, measured_at: now + 1ms } }
   expect breaks("in the future", "ann", current => save(edit current, each(1, 2), early))
+}
+
+test "a new sheet is for a silo that's in use" {
+  sheet = Sheet { ..anns_sheet(:waiting), silo_id: each("unused", "nowhere") }
+  expect breaks("in use", "ann", current => save(edit current, 2, sheet))
+}
+
+test "no depth is put below a silo's floor" {
+  (rule, number) = ("floor", each(1, 2))
+  at_the_floor = Sheet { ..anns_sheet(:waiting), figures: Figures { ..written, depth: 20 } }
+  below = Sheet { ..at_the_floor, figures: Figures { ..written, depth: 20.01 } }
+  expect is_allowed("ann", current => save(edit current, number, at_the_floor))
+  expect breaks(rule, "ann", current => save(edit current, number, below))
+
+  // Ann's sheet has a depth of 10 m.
+  fitting = with_fill(north, fill => { fill.gauge.height = 10 })
+  too_low = with_fill(north, fill => { fill.gauge.height = 9.99 })
+  expect is_allowed(
+    "marta",
+    current => save_silo(edit current, "north", fitting, :changed_gauge(fitting.fill.gauge)),
+  )
+  expect breaks(rule, "marta", current => current.silos.put("north", too_low))
 }
 
 test "only the head miller accepts or returns a sheet, or sets a reading aside" {
