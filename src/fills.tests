@@ -8,6 +8,7 @@ import ./main { play }
 import ./mill { add_silo, empty_silo, hand_in_sheet, measure, shown_sheet }
 import ./sheets { Entry }
 import ./silos { Settings }
+import ./review
 
 // The numbers of the sheets that a fill's range rests on.
 fn counted(viewer: TestClient, silo_id: Str, fill: Int) -> List<Int> {
@@ -79,14 +80,27 @@ test "a silo isn't emptied by a hand, in the future, or before it was last empty
 
 test "two screens that declare a silo empty at once start just one fill" with scenarios {
   play(() => {
-    simulate(only: [], () => {
-      screens = [signed_in("admin"), signed_in("admin")]
-      north = add_silo(screens[0], "North", opening_book: 0)
-      call = Server.fills.declare_empty(mill.silo_as_seen(screens[0], north), none)
-      replies = tasks.map_index(2, i => screens[i].post_call(call))
-      expect replies.count(reply => reply.contains("changed since you saw them")) == 1
-      expect screens[0].send(Server.stock.report(north, none)).fills.size == 2
-    })
+    screens = [signed_in("admin"), signed_in("admin")]
+    north = add_silo(screens[0], "North", opening_book: 0)
+    call = Server.fills.declare_empty(mill.silo_as_seen(screens[0], north), none)
+    replies = simulate(only: [], () => tasks.map_index(2, i => screens[i].post_call(call)))
+    expect replies.count(reply => reply.contains("changed since you saw them")) == 1
+    expect screens[0].send(Server.stock.report(north, none)).fills.size == 2
+  })
+}
+
+test "a load that's accepted while the book is corrected is never lost from it" with scenarios {
+  play(() => {
+    screens = [signed_in("admin"), signed_in("admin")]
+    north = add_silo(screens[0], "North", opening_book: 400)
+    sheet = mill.as_seen(screens[0], hand_in_sheet(screens[0], north, 12.5, moved_out: 100))
+    seen = mill.silo_as_seen(screens[0], north)
+    moves = [Server.review.accept(sheet), Server.fills.correct_book(seen, 380, "Shrinkage")]
+    replies = simulate(only: [], () => tasks.map_index(2, i => screens[i].post_call(moves[i])))
+    is_refused = replies[1].contains("changed since you saw them")
+    expect replies[0].status() == 200 and (is_refused or replies[1].status() == 200)
+    book = mill.silo_as_seen(screens[0], north).value.standing.book
+    expect book == if is_refused { 300 } else { 280 }
   })
 }
 

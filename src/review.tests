@@ -37,14 +37,15 @@ test "an accepted sheet has to be returned before it's corrected" with scenarios
 
 test "if a sheet is accepted and withdrawn at once, just one of those happens" with scenarios {
   play(() => {
-    simulate(only: [], () => {
-      (miller, ann) = (signed_in("admin"), joined("ann"))
-      seen = as_seen(miller, hand_in_sheet(ann, add_silo(miller, "North"), 10))
-      moves = [(miller, Server.review.accept(seen)), (copy ann, Server.sheets.withdraw(seen))]
-      worked = tasks.map_index(2, i => moves[i].0.post_call(moves[i].1).status() < 300)
-      expect worked[0] != worked[1]
-      expect shown_sheet(ann, 1).status == if worked[0] { :accepted } else { :withdrawn }
+    (miller, ann) = (signed_in("admin"), joined("ann"))
+    seen = as_seen(miller, hand_in_sheet(ann, add_silo(miller, "North"), 10))
+    moves = [(miller, Server.review.accept(seen)), (copy ann, Server.sheets.withdraw(seen))]
+    worked = simulate(only: [], () => {
+      tasks.map_index(2, i => moves[i].0.post_call(moves[i].1).status() < 300)
     })
+
+    expect worked[0] != worked[1]
+    expect shown_sheet(ann, 1).status == if worked[0] { :accepted } else { :withdrawn }
   })
 }
 

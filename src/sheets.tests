@@ -51,15 +51,13 @@ test "a sheet can't be from the future, from long ago, or for a silo that isn't 
 
 test "of three hands who hand in the same load at once, two are asked to check" with scenarios {
   play(() => {
-    simulate(only: [], () => {
-      north = add_silo(signed_in("admin"), "North")
-      hands = ["ann", "bo", "cy"].map(name => joined(name))
-      starting = Seen.of(Starting { silo_id: north, emptied_at: none, after_sheet: none })
-      call = Server.sheets.hand_in(starting, Entry { depth: 10, moved_in: 25 })
-      replies = tasks.map_index(hands.size, i => hands[i].post_call(call))
-      expect replies.count(reply => reply.status() == 200) == 1
-      expect replies.count(reply => reply.contains("no load is counted twice")) == 2
-    })
+    north = add_silo(signed_in("admin"), "North")
+    hands = ["ann", "bo", "cy"].map(name => joined(name))
+    starting = Seen.of(Starting { silo_id: north, emptied_at: none, after_sheet: none })
+    call = Server.sheets.hand_in(starting, Entry { depth: 10, moved_in: 25 })
+    replies = simulate(only: [], () => tasks.map_index(hands.size, i => hands[i].post_call(call)))
+    expect replies.count(reply => reply.status() == 200) == 1
+    expect replies.count(reply => reply.contains("no load is counted twice")) == 2
   })
 }
 
