@@ -33,20 +33,7 @@ pub fn find(db: State, silo_id: Str, silo: Silo, fill_number: Int) -> List<(Int,
     panic("an index gives each row once, and ties by their keys")
   }
 
-  spec wanted = meaning.sheets_of(db, silo_id, silo, fill_number)
-  prove every one in sheets {
-    any other in wanted { identical(one, other) }
-  }
-
-  prove every one in wanted {
-    any other in sheets { identical(one, other) }
-  }
-
-  prove every j in 0..wanted.size {
-    every i in 0..j { wanted[i].0 < wanted[j].0 }
-  }
-
-  proof same_sheets(sheets, wanted)
+  proof same_sheets(sheets, meaning.sheets_of(db, silo_id, silo, fill_number))
   sheets
 }
 
@@ -54,8 +41,6 @@ fn are_ascending(sheets: [(Int, Sheet)]) -> Bool {
   claim result == are_in_order(sheets)
 
   for at in 1..sheets.size {
-    invariant are_in_order(sheets[..min(at, sheets.size)])
-
     (earlier, later) = (sheets[at - 1], sheets[at])
     if (earlier.1.figures.measured_at, earlier.0) >= (later.1.figures.measured_at, later.0) {
       return false
@@ -99,6 +84,7 @@ fn measured_until(db: State, silo_id: Str, ended: Moment) -> List<(Int, Sheet)> 
 fn measured_between(db: State, silo_id: Str, began: Moment, ended: Moment) -> List<(Int, Sheet)> {
   claim has_just(result, db, silo_id, began, ended)
 
+  // Adding `under(silo_id)` would change nothing, and a proof can't follow a third narrowing.
   measured = db.sheets.all_by(it => it.measured)
   found = measured.after((silo_id, began)).through((silo_id, ended)).to_list()
   prove every (_, sheet) in found { sheet.status is not :withdrawn }

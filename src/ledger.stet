@@ -35,11 +35,11 @@ pub fn Ledger.standing(self) -> Standing {
   Standing { verdict, book: @fill.opening_book + @moved_in() - @moved_out() + @fill.corrections }
 }
 
-// The sheets whose weights count.
 spec fn counted(sheets: [(Int, Sheet)]) -> [(Int, Sheet)] {
   sheets.filter(((_, sheet)) => sheet.status is :accepted | :set_aside)
 }
 
+// The sheets whose weights count.
 pub fn Ledger.accepted(self) -> List<(Int, Sheet)> {
   claim identical(result, counted(@sheets))
 

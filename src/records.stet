@@ -27,6 +27,10 @@ pub fn Silo.fill_count(self) -> Int { @earlier_fills.size + 1 }
 pub fn Silo.numbered_fill(self, fill_number: Int) -> read Fill {
   require 1 <= fill_number <= @fill_count()
 
+  // The code and src/meaning.stet both call this, so only this claim would notice a mistake in it.
+  claim @fill_count() == @fills().size and identical(result, @fills()[fill_number - 1])
+  claim if fill_number == @fill_count() { identical(result, @fill) }
+
   @earlier_fills.get(fill_number - 1) else @fill
 }
 

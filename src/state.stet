@@ -180,6 +180,8 @@ pub State is saved_state.Stored {
 
   // These are proved of every change too, and a new release tests them on all the saved rows.
   fn invariants(before: State, after: State, edit checks: saved_state.Checks) {
+    // A proof starts from any rows at all, so this excuses a silo that was out of order already. A
+    // start has no `was`, and so excuses none.
     in_order = after.silos.all_changes(before.silos, (_, was, saved) => {
       saved?.has_fills_in_order() != false or was?.has_fills_in_order() == false
     })

@@ -36,23 +36,17 @@ proof fn readings_mean_the_same(ledger: Ledger, readings: [Reading]) {
   }
 
   sheets = counted(ledger.sheets)
-  prove fill_sheets.are_in_order(sheets)
   prove every at, one in sheets {
     overlap.moved_after(readings, at) == meaning.moved_after(one, ledger.sheets)
   } by {
     later_ones_follow(sheets, at)
     prove meaning.moved_after(one, ledger.sheets) == meaning.moved_after(one, sheets)
-    prove overlap.moved_after(readings, at) == sheets[at + 1..].sum(other => meaning.moved(other.1))
   }
 }
 
 proof fn later_ones_follow(sheets: [(Int, Sheet)], at: Int) {
   require fill_sheets.are_in_order(sheets), 0 <= at < sheets.size
   claim meaning.moved_after(sheets[at], sheets)
-    == sheets[at + 1..].sum(other => meaning.moved(other.1))
-
-  prove meaning.moved_after(sheets[at], sheets[..at + 1]) == 0
-  prove meaning.moved_after(sheets[at], sheets[at + 1..])
     == sheets[at + 1..].sum(other => meaning.moved(other.1))
 }
 
@@ -68,9 +62,5 @@ proof fn order_makes_no_difference(
   permutation_has_same_items(sheets, reordered)
   prove every one in sheets {
     meaning.moved_after(one, sheets) == meaning.moved_after(one, reordered)
-  }
-
-  prove every weight: Int {
-    meaning.all_allow(gauge, sheets, weight) == meaning.all_allow(gauge, reordered, weight)
   }
 }
