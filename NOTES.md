@@ -8,6 +8,7 @@ The brief leaves these open. Each says what the app does until the owner decides
 - **Does a new weight per meter or measuring error apply to depths that were already accepted?** Yes, to every depth of the present fill, since it's the same wheat and the same tape. Earlier fills keep the settings that they ended with.
 - **May a sheet be accepted while an earlier one is still open?** Yes, so that one absent hand can't hold up a silo. The open sheet's weights aren't counted, and the screens say so.
 - **May the head miller accept a sheet of their own?** Yes, since a small mill may have nobody else on shift.
+- **What if taking back an emptying would put a later depth below the earlier fill's floor?** It's refused until that sheet is corrected or withdrawn, since the depth would be read as an empty silo. The other choice is to keep the newer height.
 
 ## Rules that must always hold
 ### Who may see and do what
@@ -22,18 +23,23 @@ The brief leaves these open. Each says what the app does until the owner decides
 - Conflicting readings are never averaged. When the ranges don't all overlap, no range is stated, and two readings that really conflict are named.
 - If every depth is within its error and every weight moved is right, the true weight is in the stated range.
 - A newer reading never widens the stated range.
+- Every sheet belongs to exactly one fill. An earlier fill's settings, opening figure and corrections never change, unless the emptying that ended it is taken back.
+- A correction to the book never moves a range.
 - While a range is stated, the book figure is called wrong exactly when it's outside that range or below zero.
 
 ### The sheets
 - Nobody hands in a sheet in someone else's name, or changes someone else's figures. That includes the head miller.
 - An accepted sheet's figures don't change. To mend them, the head miller has to return the sheet first.
+- A waiting sheet can be accepted, returned or withdrawn, and a returned one handed in again or withdrawn. An accepted one can be set aside and counted again, and returned either way. A withdrawn one stays withdrawn.
 - The head miller never accepts figures that they haven't seen.
 - Nothing is measured or emptied in the future.
+- A depth is never more than the height that its fill has.
+- Every change to a sheet is in its history. Every decision on a silo, apart from its name and its wheat's, is in its logbook, and so is setting a reading aside or counting it again.
 - No sheet or silo is ever deleted, and no line of a sheet's history or a silo's logbook is ever changed.
 
 ## Other rules that a user would notice
 - Depths are in meters, to the centimeter, and weights are in tonnes, to 10 kg. A depth's range is rounded outward to 10 kg, and is cut off at an empty silo and a full one.
-- A depth can't be more than the silo's height, and a time can't be more than a year ago.
+- A time can't be more than a year ago.
 - The weights on a sheet are those that were moved since the silo's previous sheet, or since it was empty if that's later, and before this depth was measured.
 - Sheets count in the order that they were measured, whenever they were handed in or accepted. Two from the same moment count in the order of their numbers.
 - If a silo gets another sheet, or is declared empty, while a hand is filling one in, they're asked to check their weights first, so that no load is counted twice.
@@ -44,7 +50,7 @@ The brief leaves these open. Each says what the app does until the owner decides
 - If the newest readings are set aside, the weights out can carry a range below zero. It's stated as it is, with a warning once all of it is below zero.
 - Two ranges that only touch still overlap.
 - When several pairs of readings conflict, the pair that's furthest apart is named.
-- The book figure is the opening figure, plus the accepted weights in, less the accepted weights out, plus the head miller's corrections. A correction never moves a range, and stays with the fill in which it was made. An emptying starts the book again at zero.
+- The book figure is the opening figure, plus the accepted weights in, less the accepted weights out, plus the head miller's corrections. A correction stays with the fill in which it was made. An emptying starts the book again at zero.
 - A silo can be declared empty as of an earlier time, but not before it was last empty. A sheet that was measured at or before that time belongs to the earlier fill, even if it's handed in later.
-- The head miller can take back the latest emptying. The earlier fill then goes on with its own settings and book, and later changes to those are dropped. That's refused while a sheet since then has a depth that's more than the earlier fill's height.
+- The head miller can take back the latest emptying. The earlier fill then goes on with its own settings and book, and later changes to those are dropped.
 - A silo that's out of use takes no new sheets, and is left out of the mill's total.

@@ -15,31 +15,50 @@ Open http://127.0.0.1:8081 and sign in with those, as the head miller. Add a sil
     stet test src/busy_mill.tests --browser     # checks that the main screens fit a phone
 
 ## What's proved
-`stet prove` shows these for every input. They say nothing about a sum that's too large for 64 bits, which stops the request.
+`stet prove` shows these for every input. They take the store's word for how its tables and indexes work, and sign-in's for who is calling. They say nothing about a sum that's too large for 64 bits, which stops the request.
 
+### The ranges and the book
+These end at what a query returns. Sending that to the page, and drawing it, are only tested.
 - **A depth's range** holds the weight of every level that's within the measuring error, and is rounded outward by less than 10 kg (share/gauge.stet).
-- **The stated range is exactly the overlap** of a list of readings, carried forward, without those that are set aside. If they have no overlap, there's no range, and the two that are named really conflict (share/overlap.stet).
-- **Honest readings never conflict.** If each one's range held the true weight and the weights moved are right, the stated range holds the true weight now. A newer reading never widens the range.
-- **A book figure** is called possible exactly when it's in the stated range and isn't below zero. The amount that it's said to be off by is the least that it can be (share/standing.stet).
-- **No mutation breaks these rules,** which are also checked on every save (src/state.stet):
-  - Only the head miller changes a silo, which includes its settings, its emptyings and corrections to its book. Only they accept or return a sheet, or set a reading aside.
-  - Only its author writes a sheet's figures. New figures always wait for the head miller, and an accepted sheet's don't change.
-  - Nothing is measured or emptied in the future.
-  - No silo or sheet is deleted, every change to a sheet adds a line to its history, and no line of a history or a logbook is changed.
-- **A sheet's history** is only opened for the head miller, or for the person that it was saved for.
+- **The stated range is exactly the overlap** of all the accepted readings since the silo was last empty, carried forward, without those that are set aside. If they have no overlap, there's no range, and the two that are named really conflict. This runs from the saved sheets to the board, which has every silo, and to a silo's screen, for any of its fills. src/meaning.stet says just what's meant. One step is checked on every call instead: that the store's index gives each sheet once, and in order.
+- **The book figure** that's sent with it is the opening figure, plus the accepted weights in, less those out, plus the corrections.
+- **A correction** makes the book say what was typed. It moves no range, and no other fill's book.
+- **Every moment is in exactly one of a silo's fills.** What the head miller is told about a waiting sheet starts from the same fill that will count it.
+- **Honest readings never conflict.** If each one's range held the true weight and the weights moved are right, the stated range holds the true weight now. A reading that's later than all the rest never widens the range (share/overlap.stet).
+- **A book figure** is called possible exactly when it's in the stated range and isn't below zero. One that's called too high or too low is said to be off by its distance from the range's top, or from its bottom or zero, whichever is higher (share/standing.stet).
+- **The mill's total** adds up the ends of the stated ranges, and so holds the true sum if each range holds its silo's weight. The page picks the silos that are in use, and that's only tested.
+
+### What's saved
+No mutation breaks these rules, which are also checked on every save (src/state.stet and src/changes.stet). They're about changes, so they say nothing of rows that were saved before a rule was added.
+- Only the head miller changes a silo, which includes its settings, its emptyings and corrections to its book. Only they accept or return a sheet, or set a reading aside.
+- Only its author writes a sheet's figures. New figures always wait for the head miller, and an accepted sheet's don't change.
+- A sheet's status moves one step at a time, as NOTES.md lists. So a withdrawn sheet stays withdrawn, and a returned one isn't accepted until its author hands it in again.
+- Nothing is measured or emptied in the future. The time and the book figure that a fill began with never change, and nor does an earlier fill, unless the emptying that ended it is taken back.
+- A new sheet is for a silo that's in use. No new depth is below its fill's floor, and neither new settings nor taking back an emptying puts one there.
+- No silo or sheet is deleted, and no line of a history or a logbook is changed. Every change to a sheet adds a line to its history, which says what was done, by whom and when.
+- A logbook gets a line, with its true writer and time, whenever a silo is added, emptied or put in or out of use, its height, weight per meter or error changes, its book is corrected, an emptying is taken back, or a reading is set aside or counted again. No rule forbids an extra line.
+
+Two more are also tested on all the saved rows when a new release starts: a silo's emptyings are in order, and a sheet's history belongs to its author.
+
+### Sheets and their histories
+- **A sheet that's handed in or corrected** is saved with the depth, weights and time that were typed.
+- **Accepting a sheet** works exactly when the caller is the head miller, the sheet is waiting, and it hasn't changed since they saw it.
+- **A sheet's history** is only opened for the head miller or the sheet's author, and by the rules above, which send nothing. How many lines it has isn't secret. A hand isn't told what accepting a sheet would do.
 
 ## What's only tested
-- Making that list of readings: finding a silo's sheets since it was last empty, putting them in order, and taking each one's figures. src/ledger.tests compares the whole server with a plain model of this.
-- Adding up the book figure, and the mill's total.
-- That each person can do what they should be able to, that a history is saved for its sheet's author, and that no reply gives a hand another's email address or the reason for another's returned sheet.
-- Screens that are out of date, people who act at once, lost replies and crashes.
+- That the other valid requests are accepted, and that the rest are refused with a reason. src/ledger.tests has three people make every kind of move at two silos, and compares each answer, the board and every fill with the plain model in src/plain_mill.tests.
+- A fill's lists of readings and open sheets, which the chart and the spreadsheet are drawn from, and the range and book that accepting a sheet would give. That model checks these too.
+- That the furthest pair of conflicting readings is the one named, that no time is over a year old, and that two silos don't have names that look alike.
+- That a visitor sees nothing, that only the head miller manages accounts, and that no reply gives a hand another's email address or depends on why another's sheet was returned. That only the head miller sets someone else's name is checked on every save.
+- Screens that are out of date, people who act at once, lost replies and crashes. The gate tries each race in only 10 to 15 orders, and `stet test FILE --for 30s` tries many more.
 - All that the page shows. Its tests read back the figures, the drawings and the chart.
 
 The app can't know whether the weight per meter, the measuring error or a weight moved is true. A range is as honest as those are.
 
 ## Finding your way
 - share/ has the arithmetic, which the server and the page both use. Start at share/overlap.stet.
-- src/ is the server. src/records.stet and src/state.stet have what's saved and its rules, src/access.stet says who may do what, and src/ledger.stet turns a fill's sheets into readings.
+- src/ is the server. src/records.stet has what's saved, and src/state.stet and src/changes.stet have its rules. src/access.stet says who may do what. src/fill_sheets.stet finds a fill's sheets, src/ledger.stet turns them into readings, and both are proved against src/meaning.stet.
+- proofs/found/ has the proofs that took a long search. `stet prove` writes it.
 - site/src/ is the page, with a file for each screen.
 
 The page uses Stet's look, data table, dialogs, menus, toasts, tooltips, avatars and icons. Stet has no part for charts, so the chart and the silos are drawn by hand. It leaves out extra/zoomable, since the chart has at most 30 bars and fits a phone, and tabs and the combobox, since a silo's screen reads from top to bottom and a hand picks a silo from the board.
