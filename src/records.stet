@@ -27,11 +27,14 @@ pub fn Silo.fill_count(self) -> Int { @earlier_fills.size + 1 }
 pub fn Silo.numbered_fill(self, fill_number: Int) -> read Fill {
   require 1 <= fill_number <= @fill_count()
 
-  // The code and src/meaning.stet both call this, so only this claim would notice a mistake in it.
-  claim @fill_count() == @fills().size and identical(result, @fills()[fill_number - 1])
-  claim if fill_number == @fill_count() { identical(result, @fill) }
-
   @earlier_fills.get(fill_number - 1) else @fill
+}
+
+// The code and src/meaning.stet both call those two, so only this would notice a mistake in them.
+pub proof fn fills_are_numbered_from_the_oldest(silo: Silo) {
+  claim silo.fill_count() == silo.earlier_fills.size + 1
+  claim identical(silo.numbered_fill(silo.fill_count()), silo.fill)
+  claim every at, earlier in silo.earlier_fills { identical(silo.numbered_fill(at + 1), earlier) }
 }
 
 // Every fill but the first began with an emptying, which was later than the one before.
