@@ -209,3 +209,26 @@ test "the head miller settles a conflict by setting a reading aside, and can cou
     ]
   })
 }
+
+test "a reading that was set aside and then returned doesn't count again without a word"
+    with scenarios, test_tabs {
+  play(() => {
+    miller = signed_in("admin")
+    north = add_silo(miller, "North")
+    _ = measure(miller, north, 10)                               // 390 to 410
+    set_reading_aside(miller, measure(miller, north, 10.4, 50))  // 374 to 394
+    return_sheet(miller, 2, reason: "Nothing came in.")
+    tab = miller.open_tab("/sheets/2/correct")
+    tab.type("Moved in (t)", "0")
+    tab.click("Hand in again")
+    expect tab.texts(css(".outlook.warning p")) == [
+      "It fits. The range would be 390.00 – 394.00 t, 16.00 t narrower.",
+      "The book would be too high by at least 6.00 t.",
+      "Accepting it counts its reading again, which was set aside: The tape snagged.",
+    ]
+
+    tab.click("Accept sheet 2")
+    tab.visit("/silos/{north}")
+    expect tab.texts(css(".logbook p"))[0] == "Counted the reading on sheet 2 again"
+  })
+}
