@@ -133,11 +133,13 @@ fn logs_silo(before: State, after: State, id: Str, was: Silo?, saved: Silo?) -> 
 
 fn logs_reading(before: State, after: State, number: Int, was: Sheet?, saved: Sheet?) -> Bool {
   (some(earlier), some(sheet)) = (was, saved) else return true
-  match (earlier.status, sheet.status) {
-    (:accepted, :set_aside) =>
+  if sheet.status == earlier.status { return true }
+  match sheet.status {
+    :set_aside =>
       logs(before, after, sheet.silo_id, it => it is :set_aside(which, _) and which == number)
-    (:set_aside, :accepted) =>
-      logs(before, after, sheet.silo_id, it => it == :counted_again(number))
+    :accepted
+      if earlier.status is :set_aside or before.why_set_aside(sheet.silo_id, number) is not none =>
+        logs(before, after, sheet.silo_id, it => it == :counted_again(number))
     else => true
   }
 }

@@ -9,6 +9,7 @@ import ../share/gauge { Gauge }
 import ../share/units { Meters, Tonnes }
 import ./account { joined, signed_in }
 import ./fills
+import ./logbook
 import ./main { play }
 import ./mill
 import ./plain_mill {
@@ -188,6 +189,26 @@ fn RealMill.expect_sheet_like(self, model: PlainMill, number: Int) {
     == expected.map(it => (it.ends, it.book))
 }
 
+// The logbook never says that a reading which counts is set aside, or the other way round.
+fn RealMill.expect_logbooks_like(self, model: PlainMill) {
+  for silo, id in @silo_ids {
+    var is_set_aside = Map<Int, Bool>()
+    for line in @people[0].send(Server.logbook.lines(id)).reversed() {
+      if line.decision is :set_aside(number, _) { is_set_aside[number] = true }
+      if line.decision is :counted_again(number) {
+        expect is_set_aside.get(number) == true
+        is_set_aside[number] = false
+      }
+    }
+
+    for sheet in model.sheets.filter(
+      it => it.silo == silo and it.status is :accepted | :set_aside
+    ) {
+      expect (is_set_aside.get(sheet.number) else false) == (sheet.status is :set_aside)
+    }
+  }
+}
+
 test "the server agrees with a plain model after every move of a random day" with scenarios {
   set_time_limit(5m)
   seed = each(0..16)
@@ -218,6 +239,7 @@ test "the server agrees with a plain model after every move of a random day" wit
       }
 
       real.expect_silos_like(model, viewer: person)
+      if move is :accept(_) | :set_aside(_) | :count_again(_) { real.expect_logbooks_like(model) }
       if not model.sheets.is_empty() {
         real.expect_sheet_like(model, 1 + dice.below(model.sheets.size))
       }

@@ -29,6 +29,20 @@ pub type State {
 
 pub State is store.Tables
 
+// The reason, if the logbook's last word on this sheet's reading is that it was set aside. The
+// sheet's status can't say, since it may have been returned since then.
+pub fn State.why_set_aside(self, silo_id: Str, number: Int) -> Reason? {
+  for row in @logbook.all().under(silo_id).reversed() {
+    match row.value().decision {
+      :set_aside(sheet, reason) if sheet == number => return reason
+      :counted_again(sheet) if sheet == number => return none
+      else => {}
+    }
+  }
+
+  none
+}
+
 pub const database = saved_state.Database<State>.new()
 
 // Users sign in with an email address that they've shown is theirs. Their session is in a cookie.

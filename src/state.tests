@@ -373,3 +373,20 @@ test "a reading that's set aside or counted again is in its silo's logbook" {
     )
   })
 }
+
+test "a reading that's counted again after a return is in its silo's logbook too" {
+  var before = State {}, tx = saved_state.fake_tx("marta", now, Role.head_miller.rank())
+  before.silos.insert("north", north)
+  save(edit before, 1, anns_sheet(:waiting))
+  before.logbook.insert(("north", "1"), LogEntry {
+    ..log_entry,
+    decision: :set_aside(1, "Why not"),
+  })
+
+  var after = copy before
+  mark_unlogged(edit after, "marta", :accepted)
+  is_logged = each(false, true)
+  if is_logged { log(edit after, "north", :counted_again(1)) }
+  saved_state.run_rules(before, after, edit tx)
+  expect (tx.broken_rule is none) == is_logged
+}
