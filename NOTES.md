@@ -9,6 +9,7 @@ The brief leaves these open. Each says what the app does until the owner decides
 - **May a sheet be accepted while an earlier one is still open?** Yes, so that one absent hand can't hold up a silo. The open sheet's weights aren't counted, and the screens say so.
 - **May the head miller accept a sheet of their own?** Yes, since a small mill may have nobody else on shift.
 - **What if taking back an emptying would put a later depth below the earlier fill's floor?** It's refused until that sheet is corrected or withdrawn, since the depth would be read as an empty silo. The other choice is to keep the newer height.
+- **Does a reading stay set aside if its sheet is returned and accepted again?** No, since the hand may have measured it again. The head miller is told so before accepting, with the reason that they gave, and the logbook says that it counts again. The other choice is to keep it set aside unless its depth or its time has changed.
 
 ## Rules that must always hold
 ### Who may see and do what

@@ -1,6 +1,7 @@
 // The sheets that someone has yet to deal with, and what accepting each of them would do.
 import server/backend { User }
 import ../share/standing { Standing }
+import ../share/texts { Reason }
 import ./access
 import ./meaning
 import ./roles
@@ -9,7 +10,14 @@ import ./state { Sheet, State }
 
 // Where a sheet's fill stands now, and where it would with the sheet accepted. `skipped` has the
 // open sheets that were measured before it, whose weights would be missing from that.
-pub data Outlook { now: Standing, then: Standing, skipped: List<Int>, is_earlier_fill: Bool }
+// `why_set_aside` is for a sheet whose reading was set aside before it was returned.
+pub data Outlook {
+  now: Standing,
+  then: Standing,
+  skipped: List<Int>,
+  is_earlier_fill: Bool,
+  why_set_aside: Reason?,
+}
 
 // `reason` is why the sheet was returned.
 pub data InboxItem { sheet: ShownSheet, outlook: Outlook?, reason: Text? }
@@ -70,6 +78,7 @@ pub fn outlook(db: State, user: User, number: Int, sheet: Sheet) -> Outlook? {
     then: ledger.accepting(number).standing(),
     skipped: open_numbers[..position],
     is_earlier_fill: fill_number < silo.fill_count(),
+    why_set_aside: db.why_set_aside(sheet.silo_id, number),
   }
 }
 

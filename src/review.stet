@@ -22,8 +22,12 @@ export mutation accept(edit db: State, edit tx: Tx, seen: Seen<Version>) {
       and now.figures == saved?.figures
   }
 
-  sheet = access.sheet_as_seen(db, tx, seen, :accept)
-  history.save(edit db, tx, seen.value.number, Sheet { ..sheet, status: :accepted }, :accepted)
+  (number, sheet) = (seen.value.number, access.sheet_as_seen(db, tx, seen, :accept))
+  if db.why_set_aside(sheet.silo_id, number) is not none {
+    logbook.write(edit db, edit tx, sheet.silo_id, :counted_again(number))
+  }
+
+  history.save(edit db, tx, number, Sheet { ..sheet, status: :accepted }, :accepted)
 }
 
 // An accepted sheet can be returned too, since that's the only way to mend a wrong weight.

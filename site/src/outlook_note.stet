@@ -14,7 +14,10 @@ pub view OutlookNote(outlook: Outlook) {
 
 fn tone(outlook: Outlook) -> Literal {
   if outlook.then.verdict is :conflict(_) { return "danger" }
-  if outlook.then.needs_a_look() or outlook.is_earlier_fill or not outlook.skipped.is_empty() {
+  if outlook.then.needs_a_look()
+      or outlook.is_earlier_fill
+      or not outlook.skipped.is_empty()
+      or outlook.why_set_aside is not none {
     return "warning"
   }
 
@@ -36,6 +39,10 @@ fn sentences(outlook: Outlook) -> List<Text> {
 
   if outlook.is_earlier_fill {
     said.push("It was measured before the silo was last empty, so it only changes an earlier fill.")
+  }
+
+  if outlook.why_set_aside is some(reason) {
+    said.push("Accepting it counts its reading again, which was set aside: {reason}")
   }
 
   said
