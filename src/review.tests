@@ -232,3 +232,22 @@ test "a reading that was set aside and then returned doesn't count again without
     expect tab.texts(css(".logbook p"))[0] == "Counted the reading on sheet 2 again"
   })
 }
+
+test "a returned sheet is handed in again with its true time, though that's now over a year ago"
+    with scenarios, test_tabs {
+  play(() => {
+    miller = signed_in("admin")
+    _ = measure(miller, add_silo(miller, "North"), 10, moved_in: 250, ago: 24h * 365)
+    wait(48h)
+    return_sheet(miller, 1, reason: "That was 25, surely.")
+    tab = miller.open_tab("/sheets/1/correct")
+    tab.type("Moved in (t)", "25")
+    tab.click("Hand in again")
+    expect tab.texts(css("h1")) == ["Sheet 1 Waiting"]
+
+    tab.click("Correct sheet 1")
+    tab.type("Measured at", "2026-02-01T09:00")
+    tab.click("Hand in again")
+    expect tab.is_visible("That's over a year ago. Check the date.")
+  })
+}
