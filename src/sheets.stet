@@ -98,6 +98,17 @@ export mutation correct(
       and are_as_typed(saved.figures, typed, tx.now)
   }
 
+  // However old an open sheet is, its author can mend its weights and hand it in again.
+  claim if (old db).sheets.row(number) is some(was)
+      and was.author_id == tx.user_id
+      and was.status.is_open()
+      and (old db).silos.row(was.silo_id) is some(its_silo)
+      and change.over(Entry(was.figures)) returns typed
+      and typed.measured_at == was.figures.measured_at
+      and typed.depth <= its_silo.gauge_at(was.figures.measured_at).height {
+    succeeds
+  }
+
   sheet = access.sheet_to_change(db, tx, number, :correct)
   silo = access.silo(db, user, sheet.silo_id)
   figures = checked_figures(change.over(Entry(sheet.figures)), silo, tx.now)
