@@ -74,7 +74,8 @@ export mutation hand_in(
     message: "This silo has been measured or emptied meanwhile. Check that no load is counted twice or missed, and hand yours in again.",
   )
 
-  figures = checked_figures(entry, silo, tx.now)
+  measured_at = past.checked(entry.measured_at, tx.now, field: "measured_at")
+  figures = checked_figures(entry, silo, measured_at)
   number = db.sheets.size() + 1
   if db.sheets.has(number) { panic("sheets are numbered from 1, and never deleted") }
   sheet = Sheet { silo_id, author_id: tx.user_id, figures, status: :waiting }
@@ -111,7 +112,16 @@ export mutation correct(
 
   sheet = access.sheet_to_change(db, tx, number, :correct)
   silo = access.silo(db, user, sheet.silo_id)
-  figures = checked_figures(change.over(Entry(sheet.figures)), silo, tx.now)
+  entry = change.over(Entry(sheet.figures))
+
+  // A time that's left alone was checked when it was typed, and may since have grown old.
+  measured_at = if entry.measured_at == sheet.figures.measured_at {
+    sheet.figures.measured_at
+  } else {
+    past.checked(entry.measured_at, tx.now, field: "measured_at")
+  }
+
+  figures = checked_figures(entry, silo, measured_at)
   corrected = Sheet { ..sheet, figures, status: :waiting }
   if corrected != sheet {
     history.save(edit db, tx, number, corrected, :corrected(figures))
@@ -160,10 +170,7 @@ spec fn are_as_typed(figures: Figures, entry: Entry, now: Moment) -> Bool {
     and figures.measured_at == (entry.measured_at else now)
 }
 
-fn checked_figures(entry: Entry, silo: Silo, now: Moment) -> Figures {
-  claim if succeeds { are_as_typed(result, entry, now) }
-
-  measured_at = past.checked(entry.measured_at, now, field: "measured_at")
+fn checked_figures(entry: Entry, silo: Silo, measured_at: Moment) -> Figures {
   height = silo.gauge_at(measured_at).height
   if entry.depth > height {
     fail calls.invalid("That's below the floor. {silo.name} is {height} m high.", field: "depth")
