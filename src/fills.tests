@@ -196,3 +196,22 @@ test "the book isn't corrected by a hand, or from a figure that has since moved"
     expect miller.send(correction) fails e and e.code == "changed_elsewhere"
   })
 }
+
+test "a silo that's declared empty as of the time on its last sheet keeps that sheet in the old fill"
+    with scenarios, test_tabs {
+  play(() => {
+    miller = signed_in("admin")
+    north = add_silo(miller, "North")
+    wait(30s)
+    _ = measure(miller, north, 20, moved_out: 400)
+    wait(1h)
+    tab = miller.open_tab("/silos/{north}")
+    expect tab.texts(css("tbody td"))[1] == "Mar 1, 2027, 9:00 AM"
+    tab.click("Manage")
+    tab.click("Declare it empty…")
+    tab.type("Empty at", "2027-03-01T09:00")
+    tab.click("Declare empty")
+    expect tab.texts(css(".stats dd"))[..2] == ["No reading yet", "0.00 t"]
+    expect counted(miller, north, 1) == [1]
+  })
+}
