@@ -215,3 +215,38 @@ test "a silo that's declared empty as of the time on its last sheet keeps that s
     expect counted(miller, north, 1) == [1]
   })
 }
+
+// Screens show whole minutes, and a field takes no more, but a blank time is saved with its
+// seconds.
+test "within a minute, it makes no difference whether a time is typed or left blank"
+    with scenarios {
+  set_time_limit(2m)
+  play(() => {
+    miller = signed_in("admin")
+    for choices in 0..16 {
+      silo_id = add_silo(miller, "Silo {choices}")
+      minute = Clock.now().round_up(1m)
+      wait(minute - Clock.now())
+      times: List<Moment?> =
+        List.filled_by(4, step => if (choices >> step) % 2 == 1 { some(minute) } else { none })
+      var expected = List<Int>()
+      for typed in times[..3] { expected.push(measure_soon(miller, silo_id, typed)) }
+      wait(5s)
+      empty_silo(miller, silo_id, at: times[3])
+
+      // Once it's empty, a blank time means after that, and the typed minute still means up to it.
+      refilled = measure_soon(miller, silo_id, none)
+      expected.push(measure_soon(miller, silo_id, minute))
+      expect (choices, counted(miller, silo_id, 1), counted(miller, silo_id, 2))
+        == (choices, expected, [refilled])
+    }
+  })
+}
+
+fn measure_soon(miller: TestClient, silo_id: Str, measured_at: Moment?) -> Int {
+  wait(5s)
+  starting = Seen.of(miller.send(Server.sheets.blank(silo_id)).starting)
+  number = miller.send(Server.sheets.hand_in(starting, Entry { depth: 10, measured_at }))
+  mill.accept_sheet(miller, number)
+  number
+}
