@@ -41,7 +41,7 @@ No mutation breaks these rules, which are also checked on every save (src/state.
 Two more are also tested on all the saved rows when a new release starts: a silo's emptyings are in order, and a sheet's history belongs to its author.
 
 ### Sheets and their histories
-- **A sheet that's handed in or corrected** is saved with the depth, weights and time that were typed.
+- **A sheet that's handed in or corrected** is saved with the depth and weights that were typed, and with that time to the minute.
 - **Accepting a sheet** works exactly when the caller is the head miller, the sheet is waiting, and it hasn't changed since they saw it.
 - **A sheet's history** is only opened for the head miller or the sheet's author, and by the rules above, which send nothing. How many lines it has isn't secret. A hand isn't told what accepting a sheet would do.
 

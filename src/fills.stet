@@ -21,7 +21,7 @@ export mutation declare_empty(
 ) {
   access.permit(tx.role, :declare_empty)
   var silo = silo_as_seen(db, user, seen)
-  moment = past.checked(emptied_at, tx.now, field: "emptied_at")
+  moment = past.checked(db, user, seen.value.silo_id, emptied_at, tx.now, field: "emptied_at")
   if silo.fill.began is some(began) and moment <= began {
     fail calls.invalid("That isn't after the last time that it was empty.", field: "emptied_at")
   }

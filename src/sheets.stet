@@ -74,7 +74,7 @@ export mutation hand_in(
     message: "This silo has been measured or emptied meanwhile. Check that no load is counted twice or missed, and hand yours in again.",
   )
 
-  measured_at = past.checked(entry.measured_at, tx.now, field: "measured_at")
+  measured_at = past.checked(db, user, silo_id, entry.measured_at, tx.now, field: "measured_at")
   figures = checked_figures(entry, silo, measured_at)
   number = db.sheets.size() + 1
   if db.sheets.has(number) { panic("sheets are numbered from 1, and never deleted") }
@@ -118,7 +118,7 @@ export mutation correct(
   measured_at = if entry.measured_at == sheet.figures.measured_at {
     sheet.figures.measured_at
   } else {
-    past.checked(entry.measured_at, tx.now, field: "measured_at")
+    past.checked(db, user, sheet.silo_id, entry.measured_at, tx.now, field: "measured_at")
   }
 
   figures = checked_figures(entry, silo, measured_at)
@@ -167,7 +167,7 @@ spec fn are_as_typed(figures: Figures, entry: Entry, now: Moment) -> Bool {
   figures.depth == entry.depth
     and figures.moved_in == (entry.moved_in else 0)
     and figures.moved_out == (entry.moved_out else 0)
-    and figures.measured_at == (entry.measured_at else now)
+    and past.is_as_typed(figures.measured_at, entry.measured_at, now)
 }
 
 fn checked_figures(entry: Entry, silo: Silo, measured_at: Moment) -> Figures {
