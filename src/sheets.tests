@@ -4,6 +4,7 @@ import server/scenarios { TestClient, kill, start, wait }
 import ./account { joined, signed_in }
 import ./main { play }
 import ./mill { add_silo, hand_in_sheet }
+import ./stock
 
 fn last_sheet(hand: TestClient, silo_id: Str) -> ShownSheet {
   hand.send(Server.sheets.blank(silo_id)).previous else panic("there's no sheet")
@@ -89,5 +90,35 @@ test "a sheet is saved once whatever the network does, and outlasts a crash"
     kill()
     start([])
     expect last_sheet(ann, north).number == 1
+  })
+}
+
+test "a hand is stopped if a late sheet arrives while they type" with scenarios, test_tabs {
+  play(() => {
+    (ann, bo, north) = (joined("ann"), joined("bo"), add_silo(signed_in("admin"), "North"))
+    _ = hand_in_sheet(bo, north, 10, ago: 1h)
+    tab = ann.open_tab("/silos/{north}/hand-in")
+    tab.type("Empty depth (m)", "10")
+    tab.type("Moved in (t)", "25")
+    tab.type("Measured at", "2027-03-01T06:00")
+    _ = hand_in_sheet(bo, north, 10, moved_in: 25, ago: 3h)
+    wait(15s)
+    tab.click("Hand in")
+    expect ann.send(Server.stock.board())[0].open_sheets == 2
+  })
+}
+
+test "weights that were typed before another sheet arrived aren't put back by a reload"
+    with scenarios, test_tabs {
+  play(() => {
+    (ann, bo, north) = (joined("ann"), joined("bo"), add_silo(signed_in("admin"), "North"))
+    tab = ann.open_tab("/silos/{north}/hand-in")
+    tab.type("Empty depth (m)", "9")
+    tab.type("Moved in (t)", "25")
+    _ = hand_in_sheet(bo, north, 9, moved_in: 25)
+    tab.reload()
+    tab.click("Hand in")
+    expect last_sheet(ann, north).author == "bo"
+    expect tab.has_text(css("#notices"), "You had typed: “9 25”")
   })
 }
