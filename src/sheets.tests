@@ -2,6 +2,8 @@ import tasks
 import test_tabs { css }
 import server/scenarios { TestClient, kill, start, wait }
 import ./account { joined, signed_in }
+import ./fills
+import ./inbox
 import ./main { play }
 import ./mill { add_silo, hand_in_sheet }
 import ./stock
@@ -120,5 +122,74 @@ test "weights that were typed before another sheet arrived aren't put back by a 
     tab.click("Hand in")
     expect last_sheet(ann, north).author == "bo"
     expect tab.has_text(css("#notices"), "You had typed: “9 25”")
+  })
+}
+
+// ## Whatever happens while a sheet is half typed
+
+type Meanwhile =
+  | new_sheet
+  | late_sheet
+  | sheet_in_an_earlier_fill
+  | weight_corrected
+  | time_corrected
+  | withdrawn
+  | emptied
+  | emptying_taken_back
+  | depth_corrected
+  | accepted
+
+// The silo has been emptied, and has sheets 1 and 2 since then.
+fn bring_about(miller: TestClient, silo_id: Str, event: Meanwhile) {
+  match event {
+    :new_sheet => _ = hand_in_sheet(miller, silo_id, 10)
+    :late_sheet => _ = hand_in_sheet(miller, silo_id, 10, ago: 3h)
+    :sheet_in_an_earlier_fill => _ = hand_in_sheet(miller, silo_id, 10, ago: 6h)
+    :weight_corrected => amend(miller, 1, entry => Entry { ..entry, moved_out: 5 })
+    :time_corrected => amend(miller, 2, entry => Entry { ..entry, measured_at: none })
+    :withdrawn => miller.send(Server.sheets.withdraw(mill.as_seen(miller, 1)))
+    :emptied => mill.empty_silo(miller, silo_id, at: Clock.now() - 3h)
+    :emptying_taken_back =>
+      miller.send(Server.fills.take_back_emptying(mill.silo_as_seen(miller, silo_id)))
+    :depth_corrected => mill.correct_depth(miller, 2, 11)
+    :accepted => mill.accept_sheet(miller, 2)
+  }
+}
+
+fn amend(hand: TestClient, number: Int, change: fn(Entry) -> Entry) {
+  entry = hand.send(Server.sheets.details(number)).entry
+  _ = hand.send(Server.sheets.correct(number, Edit.of(entry, change(entry))))
+}
+
+type Absence = stays | reloads | goes_back | follows_links | reopens
+
+test "a half-typed sheet goes through exactly if nothing has changed which loads are written down"
+    with scenarios, test_tabs {
+  set_time_limit(5m)
+  (event, absence) = (each(Meanwhile.all), each(Absence.all))
+  play(() => {
+    (miller, ann) = (signed_in("admin"), joined("ann"))
+    north = add_silo(miller, "North")
+    mill.empty_silo(miller, north, at: Clock.now() - 5h)
+    for ago in [4h, 2h] { _ = hand_in_sheet(miller, north, 10, moved_in: 10, ago: ago) }
+    var tab = ann.open_tab("/silos/{north}/hand-in")
+    tab.type("Empty depth (m)", "9")
+    tab.type("Moved in (t)", "25")
+    if absence is :goes_back | :follows_links { tab.click("Silos") }
+    if absence is :reopens { tab.close() }
+    bring_about(miller, north, event)
+    wait(15s)
+    match absence {
+      :stays => {}
+      :reloads => tab.reload()
+      :goes_back => tab.back()
+      :follows_links => tab.click("Hand in a sheet for North")
+      :reopens => tab = ann.open_tab("/silos/{north}/hand-in")
+    }
+
+    wait(2s)
+    tab.click("Hand in")
+    is_saved = not ann.send(Server.inbox.list()).with_others.is_empty()
+    expect is_saved == (event is :depth_corrected | :accepted)
   })
 }
