@@ -44,7 +44,7 @@ The brief leaves these open. Each says what the app does until the owner decides
 - The weights on a sheet are those that were moved since the silo's previous sheet, or since it was empty if that's later, and before this depth was measured.
 - Sheets count in the order that they were measured, whenever they were handed in or accepted. Two from the same moment count in the order of their numbers.
 - A time that's typed, for a sheet or an emptying, means the same moment as the last sheet from that minute, since no screen shows seconds.
-- If a silo gets another sheet, or is declared empty, while a hand is filling one in, they're asked to check their weights first, so that no load is counted twice.
+- If a silo gets another sheet, has the weights on one changed or withdrawn, or is declared empty while a hand is filling one in, they're asked to check their weights first, so that no load is counted twice. If they left the form or reloaded it meanwhile, what they had typed is shown, and they enter it again.
 - The head miller is told what a sheet would do to the range before accepting it. A hand isn't, so that they aren't nudged to make a depth fit.
 - Setting a reading aside leaves out its depth. The weights on its sheet still count.
 - Returning a sheet, setting a reading aside and correcting the book each need a reason.

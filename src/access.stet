@@ -45,6 +45,11 @@ pub fn logbook(db: State, _user: User, silo_id: Str) -> List<LogEntry> {
 
 pub fn sheets(db: State, _user: User) -> List<(Int, Sheet)> { db.sheets.all().to_list() }
 
+// In the order that they were measured, without those that were withdrawn.
+pub fn sheets_for(db: State, _user: User, silo_id: Str) -> List<(Int, Sheet)> {
+  db.sheets.all_by(it => it.measured).under(silo_id).to_list()
+}
+
 pub fn ledger(db: State, user: User, silo_id: Str, fill_number: Int) -> Ledger {
   claim succeeds
     == (db.silos.row(silo_id) is some(saved) and 1 <= fill_number <= saved.fill_count())

@@ -4,7 +4,7 @@ import server/backend { Tx, User }
 import ../share/figures { Figures }
 import ../share/gauge { Gauge }
 import ../share/texts { Note }
-import ../share/units { Depth, Weight }
+import ../share/units { Depth, Tonnes, Weight }
 import ./access
 import ./account
 import ./history
@@ -28,22 +28,40 @@ fn Entry.new(figures: Figures) -> Entry {
   Entry { depth, moved_in, moved_out, measured_at, note }
 }
 
-// What a hand counts their weights from: the fill's last sheet, or else the start of the fill.
-pub data Starting { silo_id: Text, emptied_at: Moment?, after_sheet: Int? }
+// What a hand's weights rest on, which is the loads that are already on the silo's sheets. That's
+// in any fill, since a sheet may be handed in late. It doesn't change when a sheet is accepted.
+pub data Starting {
+  silo_id: Text,
+  emptied_at: Moment? = none,
+  newest_sheet: Int? = none,
+  last_measured: Moment? = none,
+  moved_in: Tonnes = 0,
+  moved_out: Tonnes = 0,
+}
+
+fn starting_for(db: State, user: User, silo_id: Str) -> Starting {
+  written = access.sheets_for(db, user, silo_id)
+  Starting {
+    silo_id,
+    emptied_at: access.silo(db, user, silo_id).fill.began,
+    newest_sheet: written.map(((number, _)) => number).max(),
+    last_measured: written.last().map(((_, sheet)) => sheet.figures.measured_at),
+    moved_in: written.sum(((_, sheet)) => Tonnes(sheet.figures.moved_in)),
+    moved_out: written.sum(((_, sheet)) => Tonnes(sheet.figures.moved_out)),
+  }
+}
 
 // What's printed on a sheet before it's filled in. `previous` may not have been accepted yet.
 pub data Blank { silo: Text, gauge: Gauge, starting: Starting, previous: ShownSheet? }
 
-export query blank(user: User, db: State, silo_id: Text) -> Blank { blank_for(db, user, silo_id) }
-
-fn blank_for(db: State, user: User, silo_id: Str) -> Blank {
+export query blank(user: User, db: State, silo_id: Text) -> Blank {
   ledger = access.present_ledger(db, user, silo_id)
   previous =
     ledger.sheets.last().map(((number, sheet)) => sheet_list.shown(db, user, number, sheet))
   Blank {
     silo: access.silo(db, user, silo_id).name,
     gauge: ledger.fill.gauge,
-    starting: Starting { silo_id, emptied_at: ledger.fill.began, after_sheet: previous?.number },
+    starting: starting_for(db, user, silo_id),
     previous,
   }
 }
@@ -70,8 +88,8 @@ export mutation hand_in(
   }
 
   seen.check_unchanged(
-    blank_for(db, user, silo_id).starting,
-    message: "This silo has been measured or emptied meanwhile. Check that no load is counted twice or missed, and hand yours in again.",
+    starting_for(db, user, silo_id),
+    message: "This silo's sheets have changed meanwhile, or it has been emptied. Check that no load is counted twice or missed, and hand yours in again.",
   )
 
   measured_at = past.checked(db, user, silo_id, entry.measured_at, tx.now, field: "measured_at")

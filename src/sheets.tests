@@ -46,7 +46,7 @@ test "a sheet can't be from the future, from long ago, or for a silo that isn't 
       and e.message == "That time hasn't come yet."
     expect hand_in_sheet(ann, north, 10, ago: 24h * 367) fails e
       and e.message.contains("over a year ago")
-    nowhere = Seen.of(Starting { silo_id: "nowhere", emptied_at: none, after_sheet: none })
+    nowhere = Seen.of(Starting { silo_id: "nowhere" })
     expect ann.send(Server.sheets.hand_in(nowhere, Entry { depth: 10 })) fails e
       and e.kind is :not_found
   })
@@ -56,7 +56,7 @@ test "of three hands who hand in the same load at once, two are asked to check" 
   play(() => {
     north = add_silo(signed_in("admin"), "North")
     hands = ["ann", "bo", "cy"].map(name => joined(name))
-    starting = Seen.of(Starting { silo_id: north, emptied_at: none, after_sheet: none })
+    starting = Seen.of(Starting { silo_id: north })
     call = Server.sheets.hand_in(starting, Entry { depth: 10, moved_in: 25 })
     replies = simulate(only: [], () => tasks.map_index(hands.size, i => hands[i].post_call(call)))
     expect replies.count(reply => reply.status() == 200) == 1
@@ -121,7 +121,7 @@ test "weights that were typed before another sheet arrived aren't put back by a 
     tab.reload()
     tab.click("Hand in")
     expect last_sheet(ann, north).author == "bo"
-    expect tab.has_text(css("#notices"), "You had typed: “9 25”")
+    expect tab.screen().contains("You had typed: “9 25”")
   })
 }
 

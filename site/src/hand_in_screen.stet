@@ -13,12 +13,17 @@ view HandInScreen(id: Text) at "/silos/{id}/hand-in" in Shell {
   live decision = calls.deciding_on(@blank.starting)
   var draft = Draft<Entry>.blank()
 
+  // `decision` starts afresh after a reload, so it couldn't stop weights that were typed before.
+  // With this as the form's key, they're quoted instead of put back if the silo's sheets have
+  // changed.
+  var opened_on = @blank.starting
+
   <title>"A sheet for {@blank.silo}"</title>
   <main class="flow narrow">
     <h1>"A sheet for {@blank.silo}"</h1>
     <form
       edits={edit @draft}
-      key={id}
+      key={@opened_on}
       on.submit={
         number = await Server.sheets.hand_in(@decision.seen, form)
         form.reset()
