@@ -125,6 +125,22 @@ test "weights that were typed before another sheet arrived aren't put back by a 
   })
 }
 
+test "a hand whose sheet is late is told to count from the one before it, and of the one after"
+    with scenarios, test_tabs {
+  play(() => {
+    (ann, bo, north) = (joined("ann"), joined("bo"), add_silo(signed_in("admin"), "North"))
+    _ = hand_in_sheet(bo, north, 10, ago: 5h)
+    _ = hand_in_sheet(bo, north, 9.8, moved_in: 8, ago: 1h)
+    tab = ann.open_tab("/silos/{north}/hand-in")
+    tab.type("Measured at", "2027-03-01T06:00")
+    expect tab.texts(css(".previous"))
+      == ["Count from sheet 1, which bo measured on Mar 1, 2027, 4:00 AM. It had nothing moved."]
+    expect tab.texts(css(".next")) == [
+      "Sheet 2 was measured after this, on Mar 1, 2027, 8:00 AM, and has 8.00 t in. If that counts any of your loads too, say so in your note, so that the head miller can return it.",
+    ]
+  })
+}
+
 // ## Whatever happens while a sheet is half typed
 
 type Meanwhile =
