@@ -6,6 +6,7 @@ import ./fills
 import ./inbox
 import ./main { play }
 import ./mill { add_silo, hand_in_sheet }
+import ./silos { Settings }
 import ./stock
 
 fn last_sheet(hand: TestClient, silo_id: Str) -> ShownSheet {
@@ -207,5 +208,53 @@ test "a half-typed sheet goes through exactly if nothing has changed which loads
     tab.click("Hand in")
     is_saved = not ann.send(Server.inbox.list()).with_others.is_empty()
     expect is_saved == (event is :depth_corrected | :accepted)
+  })
+}
+
+// ## Whenever a sheet was measured
+
+test "the form tells of the sheets and the settings that its sheet then really has"
+    with scenarios, test_tabs {
+  set_time_limit(5m)
+  hour = each(0..=8)
+  play(() => {
+    (miller, midnight) = (signed_in("admin"), Clock.now().round_down(24h))
+    north = add_silo(miller, "North")
+    for at in [1, 3, 6, 7] {
+      _ = hand_in_sheet(miller, north, 10, ago: Clock.now() - (midnight + 1h * at + 30s))
+    }
+
+    mill.empty_silo(miller, north, at: midnight + 4h)
+    was = mill.usual_settings("North")
+    lighter = Settings { ..was, gauge: Gauge { ..was.gauge, weight_per_meter: 30 } }
+    _ = miller.send(Server.silos.change(north, Edit.of(was, lighter)))
+
+    tab = miller.open_tab("/silos/{north}/hand-in")
+    tab.type("Empty depth (m)", "10")
+    tab.type("Measured at", "2027-03-01T0{hour}:00")
+    (told, meant) = (tab.texts(css(".previous, .next")), tab.texts(css("output strong"))[0])
+    tab.click("Hand in")
+
+    fill = if hour <= 4 { 1 } else { 2 }
+    order = miller.send(Server.stock.report(north, fill)).open.map(sheet => sheet.number)
+    at = order.find(5) else panic("it's in that fill")
+    expect told[0].starts_with(
+      if at > 0 {
+        "Count from sheet {order[at - 1]},"
+      } else if fill == 1 {
+        "This is the silo's first sheet"
+      } else {
+        "The silo was empty"
+      }
+    )
+    expect told.get(1).map(it => Text(it.cut_text(" was").0))
+      == order.get(at + 1).map(number => "Sheet {number}")
+    tab.visit("/sheets/5")
+    expect tab.is_visible("Means {meant}")
+
+    // The same goes for a correction, which here moves a sheet to that time.
+    tab.visit("/sheets/4/correct")
+    tab.type("Measured at", "2027-03-01T0{hour}:00")
+    expect tab.texts(css("output strong")) == [meant]
   })
 }
