@@ -67,6 +67,10 @@ pub fn present_ledger(db: State, user: User, silo_id: Str) -> Ledger {
   ledger(db, user, silo_id, silo(db, user, silo_id).fill_count())
 }
 
+pub fn ledger_at(db: State, user: User, silo_id: Str, moment: Moment) -> Ledger {
+  ledger(db, user, silo_id, silo(db, user, silo_id).fill_number_at(moment))
+}
+
 // The open sheets that concern the user. For a hand, those are their own.
 pub fn open_sheets(db: State, user: User) -> List<(Int, Sheet)> {
   open = db.sheets.all_by(it => it.open).to_list()

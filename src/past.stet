@@ -2,6 +2,7 @@
 import calls
 import server/backend { User }
 import ./access
+import ./ledger { Ledger }
 import ./state { State }
 
 const oldest_allowed = 24h * 366
@@ -28,10 +29,12 @@ pub fn checked(
     fail calls.invalid("That's over a year ago. Check the date.", field)
   }
 
-  // A blank time is saved with its seconds, which no screen shows and no field takes. So a typed
-  // minute ties with the last sheet in it, and doesn't go before that.
-  fill_number = access.silo(db, user, silo_id).fill_number_at(moment)
-  times = access.ledger(db, user, silo_id, fill_number).sheets
-    .map(((_, sheet)) => sheet.figures.measured_at)
-  times.last_where(time => time.round_down(1m) == moment and time <= now) else moment
+  meant_by(moment, access.ledger_at(db, user, silo_id, moment), now)
+}
+
+// A blank time is saved with its seconds, which no screen shows and no field takes. So a typed
+// minute ties with the last sheet in it, and doesn't go before that.
+pub fn meant_by(typed: Moment, ledger: Ledger, now: Moment) -> Moment {
+  times = ledger.sheets.map(((_, sheet)) => sheet.figures.measured_at)
+  times.last_where(time => time.round_down(1m) == typed and time <= now) else typed
 }

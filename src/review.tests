@@ -171,7 +171,7 @@ test "a hand withdraws a sheet, and the next one doesn't count from it" with sce
     phone.click("Withdraw sheet 1")
     phone.click(css("dialog button", text: "Withdraw"))
     expect phone.texts(css("h1")) == ["Sheet 1 Withdrawn"]
-    expect ann.send(Server.sheets.blank(north)).previous is none
+    expect ann.send(Server.sheets.blank(north)).place.previous is none
   })
 }
 

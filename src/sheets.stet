@@ -1,6 +1,6 @@
 // What a hand does with a sheet.
 import calls { Edit, Seen }
-import server/backend { Tx, User }
+import server/backend { Now, Tx, User }
 import ../share/figures { Figures }
 import ../share/gauge { Gauge }
 import ../share/texts { Note }
@@ -51,18 +51,36 @@ fn starting_for(db: State, user: User, silo_id: Str) -> Starting {
   }
 }
 
-// What's printed on a sheet before it's filled in. `previous` may not have been accepted yet.
-pub data Blank { silo: Text, gauge: Gauge, starting: Starting, previous: ShownSheet? }
+// Where a sheet from some time would go: in a fill that has this gauge and began at `emptied_at`,
+// and between these sheets, which may not have been accepted yet.
+pub data Place { gauge: Gauge, emptied_at: Moment?, previous: ShownSheet?, next: ShownSheet? }
 
-export query blank(user: User, db: State, silo_id: Text) -> Blank {
-  ledger = access.present_ledger(db, user, silo_id)
-  previous =
-    ledger.sheets.last().map(((number, sheet)) => sheet_list.shown(db, user, number, sheet))
+// With no time, it's measured just now.
+export query place(user: User, db: State, now: Now, silo_id: Text, measured_at: Moment?) -> Place {
+  place_at(db, user, silo_id, measured_at else now, now)
+}
+
+fn place_at(db: State, user: User, silo_id: Str, typed: Moment, now: Moment) -> Place {
+  ledger = access.ledger_at(db, user, silo_id, typed)
+  moment = past.meant_by(typed, ledger, now)
+  previous = ledger.sheets.last_where(((_, sheet)) => sheet.figures.measured_at <= moment)
+  next = ledger.sheets.first_where(((_, sheet)) => sheet.figures.measured_at > moment)
+  Place {
+    gauge: ledger.fill.gauge,
+    emptied_at: ledger.fill.began,
+    previous: previous.map(((number, sheet)) => sheet_list.shown(db, user, number, sheet)),
+    next: next.map(((number, sheet)) => sheet_list.shown(db, user, number, sheet)),
+  }
+}
+
+// What's printed on a sheet before it's filled in. `place` is for one that's measured just now.
+pub data Blank { silo: Text, starting: Starting, place: Place }
+
+export query blank(user: User, db: State, now: Now, silo_id: Text) -> Blank {
   Blank {
     silo: access.silo(db, user, silo_id).name,
-    gauge: ledger.fill.gauge,
     starting: starting_for(db, user, silo_id),
-    previous,
+    place: place_at(db, user, silo_id, now, now),
   }
 }
 

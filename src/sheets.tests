@@ -10,7 +10,7 @@ import ./silos { Settings }
 import ./stock
 
 fn last_sheet(hand: TestClient, silo_id: Str) -> ShownSheet {
-  hand.send(Server.sheets.blank(silo_id)).previous else panic("there's no sheet")
+  hand.send(Server.sheets.blank(silo_id)).place.previous else panic("there's no sheet")
 }
 
 test "a hand sees what a depth means as they type, and hands the sheet in"

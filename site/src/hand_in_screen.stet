@@ -3,7 +3,7 @@ import calls
 import editing { Draft }
 import router
 import widgets/toasts
-import ../../src/sheets { Blank, Entry }
+import ../../src/sheets { Entry, Place }
 import ./entry_fields { EntryFields }
 import ./layout { Shell }
 import ./words
@@ -12,6 +12,10 @@ view HandInScreen(id: Text) at "/silos/{id}/hand-in" in Shell {
   live blank = await Server.sheets.blank(id)
   live decision = calls.deciding_on(@blank.starting)
   var draft = Draft<Entry>.blank()
+
+  // A sheet that's handed in late has other neighbors, and may be in an earlier fill.
+  live typed_place = Server.sheets.place(id, @draft.measured_at.value())
+  live place: Place? = if @draft.measured_at.value() is none { @blank.place } else { @typed_place }
 
   // `decision` starts afresh after a reload, so it couldn't stop weights that were typed before.
   // With this as the form's key, they're quoted instead of put back if the silo's sheets have
@@ -31,8 +35,8 @@ view HandInScreen(id: Text) at "/silos/{id}/hand-in" in Shell {
         router.push("/")
       }
     >
-      <EntryFields entry={edit @draft} gauge={@blank.gauge}>
-        <PreviousSheet blank={@blank}/>
+      <EntryFields entry={edit @draft} gauge={@place?.gauge else @blank.place.gauge}>
+        if @place is some(place) { <Neighbors place={place}/> }
       </EntryFields>
       <footer>
         <button class="primary">"Hand in"</button>
@@ -50,14 +54,19 @@ view HandInScreen(id: Text) at "/silos/{id}/hand-in" in Shell {
   </main>
 }
 
-view PreviousSheet(blank: Blank) {
+view Neighbors(place: Place) {
   <p class="previous muted">
-    if blank.previous is some(sheet) {
+    if place.previous is some(sheet) {
       "Count from sheet {sheet.number}, which {sheet.author} measured on {words.when(sheet.figures.measured_at)}. It had {words.movement(sheet.figures)}."
-    } else if blank.starting.emptied_at is some(moment) {
+    } else if place.emptied_at is some(moment) {
       "The silo was empty on {words.when(moment)}. Count only what has moved since then."
     } else {
       "This is the silo's first sheet, so count from when it was set up."
     }
   </p>
+  if place.next is some(sheet) {
+    <p class="next alert warning">
+      "Sheet {sheet.number} was measured after this, on {words.when(sheet.figures.measured_at)}, and has {words.movement(sheet.figures)}. If that counts any of your loads too, say so in your note, so that the head miller can return it."
+    </p>
+  }
 }

@@ -74,6 +74,7 @@ fn summary(written: Figures) -> Text {
 view CorrectionScreen(number: Int) at "/sheets/{number}/correct" in Shell {
   live details = await Server.sheets.details(number)
   var draft = Draft.of(@details.entry)
+  live place = Server.sheets.place(@details.sheet.silo_id, @draft.measured_at.value())
 
   <title>"Correct sheet {number}"</title>
   <main class="flow narrow">
@@ -89,7 +90,7 @@ view CorrectionScreen(number: Int) at "/sheets/{number}/correct" in Shell {
         router.push("/sheets/{number}")
       }
     >
-      <EntryFields entry={edit @draft} gauge={@details.gauge}>
+      <EntryFields entry={edit @draft} gauge={@place?.gauge else @details.gauge}>
         <p class="muted">
           "Count what moved between the silo's previous sheet and this depth. If you've measured it again, change the time too."
         </p>
