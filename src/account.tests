@@ -4,6 +4,7 @@ import server/scenarios {
   Checkpoint, Reply, TestClient, anonymous, as_user, becomes_true, checkpoint, last_as_reply,
 }
 import ./main { play }
+import ./mill
 import ./people { invited }
 
 // `Server.FILE.NAME(…)` makes the call that the page would. A client's `send` sends it and returns
@@ -87,5 +88,17 @@ test "someone changes the name that they go by" with scenarios, test_tabs {
     tab.type("Your name", "Marta Lind")
     tab.click("Change name")
     expect signed_in("admin").send(Server.account.me()).name == "Marta Lind"
+  })
+}
+
+test "a hand can't hand in a sheet under someone else's name" with scenarios, test_tabs {
+  play(() => {
+    (miller, _, bo) = (signed_in("admin"), joined("ann"), joined("bo"))
+    tab = bo.open_tab("/account")
+    tab.type("Your name", "ann")
+    tab.click("Change name")
+    number = mill.hand_in_sheet(bo, mill.add_silo(miller, "North"), 10)
+    expect mill.shown_sheet(miller, number).author == "bo"
+    expect tab.is_visible("Someone else has that name.")
   })
 }

@@ -30,6 +30,10 @@ test "two silos can't have names that look alike" with scenarios {
     miller = signed_in("admin")
     _ = add_silo(miller, "North")
     expect add_silo(miller, " north") fails e and e.message == "Another silo has that name."
+
+    // A page shows two spaces as one.
+    _ = add_silo(miller, "Silo 1")
+    expect add_silo(miller, "Silo  1") fails e and e.message == "Another silo has that name."
   })
 }
 
