@@ -1,5 +1,5 @@
 import test_tabs { open_tab }
-import server/scenarios { TestClient, anonymous, checkpoint }
+import server/scenarios { TestClient, anonymous, checkpoint, start }
 import ./account { mailed_code, signed_in }
 import ./main { play }
 import ./people
@@ -58,5 +58,27 @@ test "a head miller can disable another, even the first, but not themselves" wit
     ann.send(Server.people.set_disabled(id_of(ann, "admin"), true))
     expect first.send(Server.people.list()) fails e and e.kind is :signed_out
     expect ann.send(Server.people.set_disabled(ann_id, true)) fails e and e.kind is :forbidden
+  })
+}
+
+test "nobody is invited under a name that's taken, though an invitation can be sent again"
+    with scenarios {
+  play(() => {
+    miller = signed_in("admin")
+    for _ in 0..2 {
+      miller.send(Server.people.invite("Ann", "ann@example.com", :hand))
+    }
+
+    expect miller.send(Server.people.invite("ann", "other@example.com", :hand)) fails e
+      and e.message == "Someone else has that name."
+    expect miller.send(Server.people.list()).size == 2
+  })
+}
+
+test "each head miller whom the server's settings add gets a name of their own" with scenarios {
+  play(() => {
+    for name in ["second", "third"] { start(["ADMIN_EMAIL={name}@example.com"]) }
+    expect signed_in("third").send(Server.people.list()).map(person => copy person.name)
+      == ["Head miller", "Head miller 2", "Head miller 3"]
   })
 }

@@ -12,6 +12,7 @@ import ../share/gauge { Gauge }
 import ../share/texts { Reason, SiloName, Wheat }
 import ../share/units { Tonnes, Weight }
 import ./fill_sheets
+import ./naming
 import ./roles { Role }
 
 pub type State {
@@ -67,6 +68,20 @@ pub State is saved_state.Stored {
 
     only_own_name = names.all_changes(before.names, (member_id, _, _) => member_id == tx.user_id)
     tx.guard_rule("only the head miller sets someone else's name", only_own_name or is_head_miller)
+
+    names_differ = names.all_new_values(
+      before.names,
+      name => name,
+      name => names.all().values().count(other => naming.look_alike(name, other)) == 1,
+    )
+    tx.guard_rule("nobody takes a name that looks like someone else's", names_differ)
+
+    silo_names_differ = silos.all_new_values(
+      before.silos,
+      silo => silo.name,
+      name => silos.all().values().count(other => naming.look_alike(name, other.name)) == 1,
+    )
+    tx.guard_rule("no silo takes a name that looks like another's", silo_names_differ)
 
     kept_silos = tx.keeps_rule(
       "only the head miller changes a silo, and nobody deletes one",

@@ -106,6 +106,13 @@ test "only the head miller sets someone else's name" {
   expect breaks("else's name", "bo", current => current.names.put("ann", "Ann"))
 }
 
+test "nobody takes a name that looks like someone else's" {
+  expect breaks("nobody takes a name", "marta", current => {
+    current.names.put("ann", "Ann")
+    current.names.put("bo", "ann ")
+  })
+}
+
 // ## Sheets
 
 test "only its author writes a sheet's figures, and nobody deletes or moves a sheet" {
@@ -297,6 +304,11 @@ test "an earlier fill never changes, and nor does how a fill began" {
   })))
 }
 
+test "no silo takes a name that looks like another's" {
+  (id, renamed) = (each("north", "new"), Silo { ..north, name: "NORTH" })
+  expect breaks("no silo takes a name", "marta", current => current.silos.put(id, renamed))
+}
+
 test "a new silo has no past" {
   with_a_past = each(
     east,
@@ -304,7 +316,10 @@ test "a new silo has no past" {
     with_fill(north, fill => { fill.corrections = 5 }),
   )
 
-  expect breaks("earlier fill", "marta", current => current.silos.put("new", with_a_past))
+  expect breaks("earlier fill", "marta", current => current.silos.put("new", Silo {
+    ..with_a_past,
+    name: "South",
+  }))
 }
 
 // ## The logbook
@@ -325,7 +340,7 @@ const looser = Gauge { ..usual_gauge, measuring_error: 1 }
 
 // A silo's id, what's made of it, the line that says so, and one that's nearly right.
 const decisions: List<(Text, Silo, Decision, Decision)> = [
-  ("new", north, :set_up(usual_gauge), :set_up(looser)),
+  ("new", Silo { ..north, name: "South" }, :set_up(usual_gauge), :set_up(looser)),
   ("east", Silo { ..east, is_in_use: false }, :put_in_use(false), :put_in_use(true)),
   ("east", emptied(east, now), :declared_empty(now), :declared_empty(now - 1h)),
   ("east", emptied(north, now - 4h), :took_back_emptying(now - 2h), :took_back_emptying(now - 4h)),
