@@ -30,6 +30,7 @@ The brief leaves these open. Each says what the app does until the owner decides
 
 ### The sheets
 - Nobody hands in a sheet in someone else's name, or changes someone else's figures. That includes the head miller.
+- Nobody takes a name that looks like someone else's, even if that person has left, and no silo takes one like another's. Capitals, spacing and characters that don't show make no difference.
 - An accepted sheet's figures don't change. To mend them, the head miller has to return the sheet first.
 - A waiting sheet can be accepted, returned or withdrawn, and a returned one handed in again or withdrawn. An accepted one can be set aside and counted again, and returned either way. A withdrawn one stays withdrawn.
 - The head miller never accepts figures that they haven't seen.

@@ -3,12 +3,26 @@ import calls { Edit }
 import server/backend { Password, Session, User }
 import ../share/joining { anyone_may_join }
 import ./account_mail
+import ./naming
 import ./roles
 import ./state { database, State }
 
 pub type UserName = state.UserName
 
 pub fn name_of(db: State, user_id: Str) -> Text { db.names.get(user_id) else "" }
+
+pub fn is_name_taken(db: State, user_id: Str, name: Str) -> Bool {
+  db.names.all().to_list().any(((id, other)) => id != user_id and naming.look_alike(name, other))
+}
+
+// A sheet shows its author's name, so a hand who took another's could pass their sheets off.
+pub fn set_name(edit db: State, user_id: Str, name: UserName) {
+  if db.names.get(user_id) != name and is_name_taken(db, user_id, name) {
+    fail calls.invalid("Someone else has that name.", field: "name")
+  }
+
+  db.names.put(user_id, name)
+}
 
 pub data Me { name: Text, is_head_miller: Bool }
 
@@ -20,7 +34,7 @@ export query me(user: User, db: State) -> Me {
 // own.
 export mutation rename(user: User, edit db: State, name: Edit<UserName>) -> UserName {
   new_name = name.over(db.names.get(user.id) else fail calls.not_found())
-  db.names.put(user.id, new_name)
+  set_name(edit db, user.id, new_name)
   new_name
 }
 

@@ -21,8 +21,20 @@ pub fn add_first_admin() {
     "ADMIN_PASSWORD",
     database,
     Role.head_miller.rank(),
-    (draft, admin) => { draft.state.names.insert(admin.id, "Head miller") },
+    (draft, admin) => {
+      draft.state.names.insert(admin.id, free_name(draft.state, admin.id))
+    },
   )
+}
+
+fn free_name(db: State, admin_id: Str) -> UserName {
+  var name: UserName = "Head miller", count = 1
+  while account.is_name_taken(db, admin_id, name) {
+    count += 1
+    name = "Head miller {count}"
+  }
+
+  name
 }
 
 pub data Person {
@@ -61,7 +73,7 @@ Invitation is backend.Change {
   fn save(self, staff: Staff, edit db: State, edit tx: Tx) {
     member = password_reset.invite(edit tx, @email, members.as_staff(staff), database)
     members.set_role(edit tx, member.id, @role.rank(), members.as_staff(staff), database)
-    db.names.put(member.id, @name)
+    account.set_name(edit db, member.id, @name)
   }
 }
 

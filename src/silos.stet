@@ -1,6 +1,5 @@
 // How the head miller sets up a silo.
 import calls { Edit }
-import unicode
 import server/backend { Tx, User }
 import ../share/gauge { Gauge }
 import ../share/texts { SiloName, Wheat }
@@ -8,6 +7,7 @@ import ../share/units { Weight }
 import ./access
 import ./ledger { Ledger }
 import ./logbook
+import ./naming
 import ./state { Fill, Silo, State }
 
 pub data Settings { name: SiloName, wheat: Wheat, gauge: Gauge, is_in_use: Bool = true }
@@ -47,7 +47,7 @@ export mutation change(
   access.permit(tx.role, :set_up_silo)
   saved = access.silo(db, user, id)
   Settings { name, wheat, gauge, is_in_use } = edited.over(Settings(saved))
-  check_name_is_free(db, id, name)
+  if name != saved.name { check_name_is_free(db, id, name) }
   if gauge != saved.fill.gauge {
     check_depths_fit(access.present_ledger(db, user, id), gauge)
     logbook.write(edit db, edit tx, id, :changed_gauge(gauge))
@@ -71,7 +71,7 @@ fn check_depths_fit(ledger: Ledger, gauge: Gauge) {
 // A hand picks a silo by its name, so two mustn't look alike.
 fn check_name_is_free(db: State, id: Str, name: Str) {
   for row in db.silos.all() {
-    if row.key() != id and unicode.name_key(row.value().name) == unicode.name_key(name) {
+    if row.key() != id and naming.look_alike(row.value().name, name) {
       fail calls.invalid("Another silo has that name.", field: "name")
     }
   }
