@@ -154,6 +154,19 @@ test "an emptying isn't taken back while a later depth would be below the earlie
   })
 }
 
+test "a screen that's out of date doesn't take back an emptying that it never showed"
+    with scenarios {
+  play(() => {
+    miller = signed_in("admin")
+    north = add_silo(miller, "North")
+    empty_silo(miller, north, at: Clock.now() - 5h)
+    taking_back = Server.fills.take_back_emptying(mill.silo_as_seen(miller, north))
+    miller.send(taking_back)
+    empty_silo(miller, north, at: Clock.now() - 1h)
+    expect miller.send(taking_back) fails e and e.code == "changed_elsewhere"
+  })
+}
+
 test "the head miller corrects a book that can't be right, and the range stays where it is"
     with scenarios, test_tabs {
   play(() => {
