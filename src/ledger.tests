@@ -18,7 +18,7 @@ import ./plain_mill {
 import ./review
 import ./sheets { Entry }
 import ./silos { Settings }
-import ./stock { Report }
+import ./stock { Report, Snapshot }
 
 // ## Choosing a move
 
@@ -209,6 +209,25 @@ fn RealMill.expect_logbooks_like(self, model: PlainMill) {
   }
 }
 
+// An earlier screen's snapshot passes for the present one only if it showed the same emptying and
+// the same settings. `shown` has each one so far, with the fill that it was of.
+fn RealMill.expect_a_telling_snapshot(
+  self,
+  model: PlainMill,
+  silo: Int,
+  edit shown: List<(Snapshot, PlainFill)>,
+) {
+  snapshot = mill.silo_as_seen(@people[0], @silo_ids[silo]).value
+  fill = model.silos[silo].fills[model.present(silo)]
+  for (earlier, its_fill) in shown {
+    if earlier == snapshot {
+      expect (its_fill.began, its_fill.gauge) == (fill.began, fill.gauge)
+    }
+  }
+
+  shown.push((snapshot, fill))
+}
+
 test "the server agrees with a plain model after every move of a random day" with scenarios {
   set_time_limit(5m)
   seed = each(0..16)
@@ -228,6 +247,7 @@ test "the server agrees with a plain model after every move of a random day" wit
       model.silos.push(PlainSilo { fills: [first] })
     }
 
+    var shown = List<(Snapshot, PlainFill)>()
     for step in 1..=150 {
       (person, move) = any_move(model, edit dice)
       expected = model.after(person, move)
@@ -240,6 +260,12 @@ test "the server agrees with a plain model after every move of a random day" wit
 
       real.expect_silos_like(model, viewer: person)
       if move is :accept(_) | :set_aside(_) | :count_again(_) { real.expect_logbooks_like(model) }
+      if move is :change_settings(silo, _, _)
+          | :declare_empty(silo, _)
+          | :take_back_emptying(silo) {
+        real.expect_a_telling_snapshot(model, silo, edit shown)
+      }
+
       if not model.sheets.is_empty() {
         real.expect_sheet_like(model, 1 + dice.below(model.sheets.size))
       }
