@@ -61,11 +61,18 @@ pub data AcceptedSheet { sheet: ShownSheet, range: Range, carried: Carried }
 
 pub AcceptedSheet is fields.Fields
 
-// What a decision on a silo rests on. `fill` is the fill's number.
-pub data Snapshot { silo_id: Text, fill: Int, standing: Standing }
+// What a decision on a silo rests on. `fill` is the fill's number, which another fill gets if its
+// emptying is taken back.
+pub data Snapshot { silo_id: Text, fill: Int, began: Moment?, gauge: Gauge, standing: Standing }
 
 pub fn snapshot(silo_id: Str, ledger: Ledger) -> Snapshot {
-  Snapshot { silo_id, fill: ledger.fill_number, standing: ledger.standing() }
+  Snapshot {
+    silo_id,
+    fill: ledger.fill_number,
+    began: ledger.fill.began,
+    gauge: ledger.fill.gauge,
+    standing: ledger.standing(),
+  }
 }
 
 // One fill of a silo, whose sheets are in the order that they were measured. `fills` says when each
