@@ -251,3 +251,18 @@ test "a returned sheet is handed in again with its true time, though that's now 
     expect tab.is_visible("That's over a year ago. Check the date.")
   })
 }
+
+test "a note that was corrected can still be read in the sheet's history"
+    with scenarios, test_tabs {
+  play(() => {
+    miller = signed_in("admin")
+    tab = miller.open_tab("/silos/{add_silo(miller, "North")}/hand-in")
+    tab.type("Empty depth (m)", "10")
+    tab.type("Note", "Ticket 441")
+    tab.click("Hand in")
+    tab.visit("/sheets/1/correct")
+    tab.type("Note", "Ticket 999")
+    tab.click("Hand in again")
+    expect tab.texts(css(".history blockquote")) == ["Ticket 441", "Ticket 999"]
+  })
+}
