@@ -266,3 +266,32 @@ test "a note that was corrected can still be read in the sheet's history"
     expect tab.texts(css(".history blockquote")) == ["Ticket 441", "Ticket 999"]
   })
 }
+
+test "whichever field is corrected, the history shows a difference" with scenarios, test_tabs {
+  play(() => {
+    miller = signed_in("admin")
+    _ = hand_in_sheet(miller, add_silo(miller, "North"), 10)
+    tab = miller.open_tab("/sheets/1/correct")
+    changes = [
+      ("Empty depth (m)", "11"),
+      ("Moved in (t)", "1"),
+      ("Moved out (t)", "1"),
+      ("Measured at", "2027-03-01T08:00"),
+      ("Note", "Ticket 441"),
+    ]
+
+    expect tab.count(css("form input, form textarea")) == changes.size  // so that none is missed
+    tab.type("Empty depth (m)", "10.5")
+    tab.click("Hand in again")
+    for (field, text) in changes {
+      tab.click("Correct sheet 1")
+      tab.type(field, text)
+      tab.click("Hand in again")
+      lines = tab.texts(css(".history li > div > :not(small)"))
+        .join(" ")
+        .split_text("Handed in again")
+        .list()
+      expect (field, lines[lines.size - 1].trim()) != (field, lines[lines.size - 2].trim())
+    }
+  })
+}
