@@ -62,6 +62,9 @@ view HistoryLine(line: Line) {
           :counted_again => "Reading counted again"
         }
       </p>
+      if line.step is :handed_in(written) | :corrected(written) and not written.note.is_blank() {
+        <blockquote>{written.note}</blockquote>
+      }
       <small>"{line.by} · {words.when(line.at)}"</small>
     </div>
   </li>
