@@ -154,6 +154,22 @@ test "an emptying isn't taken back while a later depth would be below the earlie
   })
 }
 
+test "an emptying is taken back from the present fill as it's chosen in the menu"
+    with scenarios, test_tabs {
+  play(() => {
+    miller = signed_in("admin")
+    north = add_silo(miller, "North")
+    empty_silo(miller, north)
+    tab = miller.open_tab("/silos/{north}?fill=1")
+    tab.click("Fills")
+    tab.click("Fill 2, from Mar 1, 2027")
+    tab.click("Manage")
+    tab.click("Take back the last emptying…")
+    tab.click("Take it back")
+    expect tab.texts(css("h1")) == ["North"]
+  })
+}
+
 test "a screen that's out of date doesn't take back an emptying that it never showed"
     with scenarios {
   play(() => {
