@@ -170,6 +170,28 @@ test "an emptying is taken back from the present fill as it's chosen in the menu
   })
 }
 
+test "however the present fill was reached, its screen stays on the present one"
+    with scenarios, test_tabs {
+  play(() => {
+    miller = signed_in("admin")
+    north = add_silo(miller, "North")
+    for ago in [2h, 1h] { empty_silo(miller, north, at: Clock.now() - ago) }
+    tab = miller.open_tab("/silos/{north}?fill=1")
+    way = each(
+      ["Go to the present fill"].list(),
+      ["Silos", "North"].list(),
+      ["Fills", "Fill 3, from Mar 1, 2027"].list(),
+    )
+    (item, button, fills) = each(
+      ("Declare it empty…", "Declare empty", "Fill 4 of 4"),
+      ("Take back the last emptying…", "Take it back", "Fill 2 of 2"),
+    )
+
+    for target in way + ["Manage", item, button] { tab.click(target) }
+    expect tab.screen().contains(fills)
+  })
+}
+
 test "a screen that's out of date doesn't take back an emptying that it never showed"
     with scenarios {
   play(() => {
