@@ -10,7 +10,17 @@ pub view FillMenu(report: Report) {
       <Icon name={icons.history}/> "Fill {report.snapshot.fill} of {report.fills.size}"
     }
     for i, began in reverse report.fills key i {
-      <MenuLink href="/silos/{report.silo.id}?fill={i + 1}">
+      // The present fill has no number in its address, since an emptying or a take-back changes
+      // that.
+      <MenuLink
+        href={
+          if i + 1 == report.fills.size {
+            "/silos/{report.silo.id}"
+          } else {
+            "/silos/{report.silo.id}?fill={i + 1}"
+          }
+        }
+      >
         if began is some(moment) {
           "Fill {i + 1}, from {locale.moment_date(moment)}"
         } else {
