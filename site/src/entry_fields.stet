@@ -7,7 +7,7 @@ import ./layout { Field }
 import ./silo_drawing { SiloDrawing }
 import ./words
 
-// `children` says where to count the weights from.
+// `children` says where to count the weights from. That depends on the time, so it's asked first.
 pub view EntryFields(edit entry: Draft<Entry>, gauge: Gauge, children: view()) {
   live range: Range? = match @entry.depth.value() {
     some(depth) if depth <= gauge.height => gauge.range_at(depth)
@@ -38,6 +38,12 @@ pub view EntryFields(edit entry: Draft<Entry>, gauge: Gauge, children: view()) {
       verdict={if @range is some(weights) { :agreed(weights) } else { :unmeasured }}
     />
   </div>
+  <Field
+    label="Measured at"
+    hint="Leave this blank if you've just measured it."
+    type="datetime-local"
+    value={edit @entry.measured_at}
+  />
   <div class="card stack">
     <div class="pair">
       <Field label="Moved in (t)" inputmode="decimal" placeholder="0" value={edit @entry.moved_in}/>
@@ -50,12 +56,6 @@ pub view EntryFields(edit entry: Draft<Entry>, gauge: Gauge, children: view()) {
     </div>
     children()
   </div>
-  <Field
-    label="Measured at"
-    hint="Leave this blank if you've just measured it."
-    type="datetime-local"
-    value={edit @entry.measured_at}
-  />
   <label>
     "Note"
     <textarea placeholder="Ticket numbers, or anything odd" value={edit @entry.note}></textarea>
