@@ -10,6 +10,12 @@ The brief leaves these open. Each says what the app does until the owner decides
 - **May the head miller accept a sheet of their own?** Yes, since a small mill may have nobody else on shift.
 - **What if taking back an emptying would put a later depth below the earlier fill's floor?** It's refused until that sheet is corrected or withdrawn, since the depth would be read as an empty silo. The other choice is to keep the newer height.
 - **Does a reading stay set aside if its sheet is returned and accepted again?** No, since the hand may have measured it again. The head miller is told so before accepting, with the reason that they gave, and the logbook says that it counts again. The other choice is to keep it set aside unless its depth or its time has changed.
+- **If a silo is declared empty as of an earlier time, where do the changes since then belong?** New settings and corrections to the book stay with the earlier fill. So if the new wheat's weight per meter was set first, the old wheat's readings are worked out with it and may conflict, and the new book lacks its correction. A sheet that spans the emptying goes whole into the new fill, with the old wheat's last loads. Nothing warns of either. The other choice is to refuse such an emptying, or to move those changes to the new fill.
+- **Should a silo show that a sheet with loads was withdrawn?** It doesn't, even if the sheet was once accepted, and its logbook has no line for that. If the loads really moved, the earlier readings are carried forward without them, so the range can miss the truth and call a right book wrong. Only the question before withdrawing says so. The other choice is a lasting warning.
+- **Who sees to it that a late sheet's loads aren't also on the next one?** The hand, whose form shows that sheet. The head miller isn't warned, and a load that's counted twice may be too small to cause a conflict.
+- **Does a range that's below zero count in the mill's total?** Yes, so 390 to 410 t and -210 to -190 t make 180 to 220 t, which is less than the first silo holds. The other choice is to leave it out, like a conflict.
+- **May hands change their own names?** Yes, and their old sheets then show the new name. One that's nearly another's, or uses letters from another alphabet, isn't refused. The other choice is that only the head miller sets names.
+- **Is there a limit on waiting sheets?** No. The head miller's inbox took 0.2 seconds with 100 of them at one silo, and 5 seconds with 2,000, so a hand with a script could make it unusable.
 
 ## Rules that must always hold
 ### Who may see and do what
@@ -36,7 +42,7 @@ The brief leaves these open. Each says what the app does until the owner decides
 - The head miller never accepts figures that they haven't seen.
 - Nothing is measured or emptied in the future.
 - A depth is never more than the height that its fill has.
-- Every change to a sheet is in its history. Every decision on a silo, apart from its name and its wheat's, is in its logbook, and so is setting a reading aside or counting it again.
+- Every change to a sheet is in its history. Every decision on a silo, apart from its name and its wheat's, is in its logbook, and so is setting a reading aside or counting it again, even by accepting its sheet after a return.
 - No sheet or silo is ever deleted, and no line of a sheet's history or a silo's logbook is ever changed.
 
 ## Other rules that a user would notice

@@ -24,7 +24,7 @@ These end at what a query returns. Sending that to the page, and drawing it, are
 - **The book figure** that's sent with it is the opening figure, plus the accepted weights in, less those out, plus the corrections.
 - **A correction** makes the book say what was typed. It moves no range, and no other fill's book.
 - **Every moment is in exactly one of a silo's fills.** What the head miller is told about a waiting sheet starts from the same fill that will count it.
-- **Honest readings never conflict.** If each one's range held the true weight and the weights moved are right, the stated range holds the true weight now. A reading that's later than all the rest never widens the range (share/overlap.stet).
+- **Honest readings never conflict.** If each one's range held the true weight, and every load is on just one accepted sheet with the right weight, the stated range holds the true weight at the last of them. A load on a sheet that's open or withdrawn isn't counted, so then the range can be wrong. A reading that's later than all the rest never widens the range (share/overlap.stet).
 - **A book figure** is called possible exactly when it's in the stated range and isn't below zero. One that's called too high or too low is said to be off by its distance from the range's top, or from its bottom or zero, whichever is higher (share/standing.stet).
 - **The mill's total** adds up the ends of the stated ranges, and so holds the true sum if each range holds its silo's weight. The page picks the silos that are in use, and that's only tested.
 
@@ -33,23 +33,25 @@ No mutation breaks these rules, which are also checked on every save (src/state.
 - Only the head miller changes a silo, which includes its settings, its emptyings and corrections to its book. Only they accept or return a sheet, or set a reading aside.
 - Only its author writes a sheet's figures. New figures always wait for the head miller, and an accepted sheet's don't change.
 - A sheet's status moves one step at a time, as NOTES.md lists. So a withdrawn sheet stays withdrawn, and a returned one isn't accepted until its author hands it in again.
-- Nothing is measured or emptied in the future. The time and the book figure that a fill began with never change, and nor does an earlier fill, unless the emptying that ended it is taken back.
+- Nothing is measured or emptied in the future. The time and the book figure that a fill began with never change. Nor do an earlier fill's settings and corrections, unless the emptying that ended it is taken back. Its sheets can still be accepted, returned or set aside, which moves its range and its book.
 - A new sheet is for a silo that's in use. No new depth is below its fill's floor, and neither new settings nor taking back an emptying puts one there.
 - No silo or sheet is deleted, and no line of a history or a logbook is changed. Every change to a sheet adds a line to its history, which says what was done, by whom and when.
-- A logbook gets a line, with its true writer and time, whenever a silo is added, emptied or put in or out of use, its height, weight per meter or error changes, its book is corrected, an emptying is taken back, or a reading is set aside or counted again. No rule forbids an extra line.
+- A logbook gets a line, with its true writer and time, whenever a silo is added, emptied or put in or out of use, its height, weight per meter or error changes, its book is corrected, an emptying is taken back, or a reading is set aside or counted again. For a reading that counts again after a return, finding its earlier line is only tested. No rule forbids an extra line.
 
 Two more are also tested on all the saved rows when a new release starts: a silo's emptyings are in order, and a sheet's history belongs to its author.
 
 ### Sheets and their histories
 - **A sheet that's handed in or corrected** is saved with the depth and weights that were typed, and with that time to the minute.
+- **An open sheet can always be mended** by its author, however old it is, if they leave its time alone, its depth is above the floor and it hasn't changed meanwhile.
 - **Accepting a sheet** works exactly when the caller is the head miller, the sheet is waiting, and it hasn't changed since they saw it.
 - **A sheet's history** is only opened for the head miller or the sheet's author, and by the rules above, which send nothing. How many lines it has isn't secret. A hand isn't told what accepting a sheet would do.
 
 ## What's only tested
 - That the other valid requests are accepted, and that the rest are refused with a reason. src/ledger.tests has three people make every kind of move at two silos, and compares each answer, the board and every fill with the plain model in src/plain_mill.tests.
 - A fill's lists of readings and open sheets, which the chart and the spreadsheet are drawn from, and the range and book that accepting a sheet would give. That model checks these too.
-- That the furthest pair of conflicting readings is the one named, that no time is over a year old, and that two silos don't have names that look alike.
-- That a visitor sees nothing, that only the head miller manages accounts, and that no reply gives a hand another's email address or depends on why another's sheet was returned. That only the head miller sets someone else's name is checked on every save.
+- That the furthest pair of conflicting readings is the one named, that no typed time is over a year old, and that an emptying has the time that was typed.
+- Which sheet a hand is told to count from, that they're stopped if the silo's loads change while they type, and the order of sheets within one minute.
+- That a visitor sees nothing, that only the head miller manages accounts, and that no reply gives a hand another's email address or depends on why another's sheet was returned. Two rules about names are checked on every save: only the head miller sets someone else's, and no person or silo takes one that looks like another's (src/naming.stet).
 - Screens that are out of date, people who act at once, lost replies and crashes. The gate tries each race in only 10 to 15 orders, and `stet test FILE --for 30s` tries many more.
 - All that the page shows. Its tests read back the figures, the drawings and the chart.
 
