@@ -3,19 +3,10 @@
 ## Open questions
 The brief leaves these open. Each says what the app does until the owner decides otherwise.
 
-- **Is an empty silo a reading of exactly zero?** No. Declaring a silo empty starts a new *fill*, with no readings and a book figure of zero. If it were a reading, the stated range would always be the book figure itself, and could never expose it.
-- **Do the weights moved have an error of their own?** No. They're taken as exact, so carrying a range forward moves it and never widens it. Shrinkage, or a weighbridge that's off, shows up as a conflict or as a book figure that can't be right.
-- **Does a new weight per meter or measuring error apply to depths that were already accepted?** Yes, to every depth of the present fill, since it's the same wheat and the same tape. Earlier fills keep the settings that they ended with.
-- **May a sheet be accepted while an earlier one is still open?** Yes, so that one absent hand can't hold up a silo. The open sheet's weights aren't counted, and the screens say so.
-- **May the head miller accept a sheet of their own?** Yes, since a small mill may have nobody else on shift.
-- **What if taking back an emptying would put a later depth below the earlier fill's floor?** It's refused until that sheet is corrected or withdrawn, since the depth would be read as an empty silo. The other choice is to keep the newer height.
-- **Does a reading stay set aside if its sheet is returned and accepted again?** No, since the hand may have measured it again. The head miller is told so before accepting, with the reason that they gave, and the logbook says that it counts again. The other choice is to keep it set aside unless its depth or its time has changed.
 - **If a silo is declared empty as of an earlier time, where do the changes since then belong?** New settings and corrections to the book stay with the earlier fill. So if the new wheat's weight per meter was set first, the old wheat's readings are worked out with it and may conflict, and the new book lacks its correction. A sheet that spans the emptying goes whole into the new fill, with the old wheat's last loads. Nothing warns of either. The other choice is to refuse such an emptying, or to move those changes to the new fill.
 - **Should a silo show that a sheet with loads was withdrawn?** It doesn't, even if the sheet was once accepted, and its logbook has no line for that. If the loads really moved, the earlier readings are carried forward without them, so the range can miss the truth and call a right book wrong. Only the question before withdrawing says so. The other choice is a lasting warning.
 - **Who sees to it that a late sheet's loads aren't also on the next one?** The hand, whose form shows that sheet. The head miller isn't warned, and a load that's counted twice may be too small to cause a conflict.
 - **Does a range that's below zero count in the mill's total?** Yes, so 390 to 410 t and -210 to -190 t make 180 to 220 t, which is less than the first silo holds. The other choice is to leave it out, like a conflict.
-- **May hands change their own names?** Yes, and their old sheets then show the new name. One that's nearly another's, or uses letters from another alphabet, isn't refused. The other choice is that only the head miller sets names.
-- **Is there a limit on waiting sheets?** No. The head miller's inbox took 0.2 seconds with 100 of them at one silo, and 5 seconds with 2,000, so a hand with a script could make it unusable.
 
 ## Rules that must always hold
 ### Who may see and do what
@@ -47,19 +38,28 @@ The brief leaves these open. Each says what the app does until the owner decides
 
 ## Other rules that a user would notice
 - Depths are in meters, to the centimeter, and weights are in tonnes, to 10 kg. A depth's range is rounded outward to 10 kg, and is cut off at an empty silo and a full one.
+- The weights moved are taken as exact, so carrying a range forward moves it and never widens it. Shrinkage, or a weighbridge that's off, shows up as a conflict or as a book figure that can't be right.
+- New settings apply to every depth of the present fill, even those that were already accepted. Earlier fills keep the settings that they ended with.
 - A time that's typed can't be more than a year ago. A corrected sheet may keep its time, however old.
 - The weights on a sheet are those that were moved since the silo's previous sheet, or since it was empty if that's later, and before this depth was measured. The form names that sheet for the time that's typed, and warns of a later one that may already have the same loads.
 - Sheets count in the order that they were measured, whenever they were handed in or accepted. Two from the same moment count in the order of their numbers.
 - A time that's typed, for a sheet or an emptying, means the same moment as the last sheet from that minute, since no screen shows seconds.
 - If a silo gets another sheet, has the weights on one changed or withdrawn, or is declared empty while a hand is filling one in, they're asked to check their weights first, so that no load is counted twice. If they left the form or reloaded it meanwhile, what they had typed is shown, and they enter it again.
 - The head miller is told what a sheet would do to the range before accepting it. A hand isn't, so that they aren't nudged to make a depth fit.
+- A sheet may be accepted while an earlier one is still open. The open sheet's weights aren't counted, and the screens say so.
+- The head miller may accept a sheet of their own.
+- Any number of sheets may be waiting.
 - Setting a reading aside leaves out its depth. The weights on its sheet still count.
+- A reading that was set aside counts again if its sheet is returned and accepted again. The head miller is told so before accepting, with the reason that they gave.
 - Returning a sheet, setting a reading aside and correcting the book each need a reason.
 - The head miller can withdraw a sheet that has been returned, in case its hand is away.
 - If the newest readings are set aside, the weights out can carry a range below zero. It's stated as it is, with a warning once all of it is below zero.
 - Two ranges that only touch still overlap.
 - When several pairs of readings conflict, the pair that's furthest apart is named.
+- Declaring a silo empty starts a new *fill*, with no readings. It isn't a reading of zero.
 - The book figure is the opening figure, plus the accepted weights in, less the accepted weights out, plus the head miller's corrections. A correction stays with the fill in which it was made. An emptying starts the book again at zero.
 - A silo can be declared empty as of an earlier time, but not before it was last empty. A sheet that was measured at or before that time belongs to the earlier fill, even if it's handed in later.
 - The head miller can take back the latest emptying. The earlier fill then goes on with its own settings and book, and later changes to those are dropped.
+- Taking back an emptying is refused if a later depth would be below the earlier fill's floor, until that sheet is corrected or withdrawn.
 - A silo that's out of use takes no new sheets, and is left out of the mill's total.
+- Hands may change their own names, and their old sheets then show the new one. A name that's nearly another's, or uses letters from another alphabet, isn't refused.
