@@ -84,3 +84,8 @@ pub fn silo_as_seen(viewer: TestClient, silo_id: Str) -> Seen<Snapshot> {
 pub fn empty_silo(miller: TestClient, silo_id: Str, at: Moment? = none) {
   miller.send(Server.fills.declare_empty(silo_as_seen(miller, silo_id), at))
 }
+
+pub fn set_gauge(miller: TestClient, silo_id: Str, gauge: Gauge) {
+  was = miller.send(Server.silos.settings_of(silo_id))
+  _ = miller.send(Server.silos.change(silo_id, Edit.of(was, Settings { ..was, gauge })))
+}

@@ -1,0 +1,153 @@
+import test_tabs { BrowserTab, css }
+import time
+import server/scenarios { TestClient, wait }
+import ../share/gauge { Gauge }
+import ./account { signed_in }
+import ./fills
+import ./main { play }
+import ./mill { add_silo, hand_in_sheet, measure, set_gauge, usual_gauge }
+
+const monday = time.parse("2027-03-08T00:00:00Z") else panic("that's a time")
+const tuesday = monday + 24h
+const monday_evening = "2027-03-08T18:00"
+
+fn wait_until(moment: Moment) { wait(moment - Clock.now()) }
+
+// Returns the head miller and the silo's id.
+fn add_north_on_monday() -> (TestClient, Text) {
+  wait_until(monday + 7h)
+  miller = signed_in("admin")
+  north = add_silo(miller, "North")
+  (miller, north)
+}
+
+// The old wheat runs out on Monday, and the new has come by Tuesday morning. That's when the head
+// miller sets its weight per meter and corrects the book.
+fn new_wheat_comes_overnight() -> (TestClient, Text) {
+  (miller, north) = add_north_on_monday()
+  wait_until(monday + 8h)
+  _ = measure(miller, north, 10)
+  wait_until(monday + 16h)
+  _ = measure(miller, north, 20, moved_out: 400)
+  wait_until(tuesday + 6h)
+  _ = measure(miller, north, 15, moved_in: 180)
+  wait_until(tuesday + 9h)
+  set_gauge(miller, north, Gauge { ..usual_gauge, weight_per_meter: 36 })
+  miller.send(Server.fills.correct_book(mill.silo_as_seen(miller, north), 185, "A missed load."))
+  (miller, north)
+}
+
+fn begin_emptying(miller: TestClient, silo_id: Str, typed: Str) -> BrowserTab {
+  tab = miller.open_tab("/silos/{silo_id}")
+  tab.click("Manage")
+  tab.click("Declare it empty…")
+  tab.type("Empty at", typed)
+  tab
+}
+
+fn empty_for(tab: BrowserTab, wheat: Str) {
+  tab.click(wheat)
+  tab.click("Declare empty")
+}
+
+// A fill's weight per meter, its stated range and its book, as its screen has them.
+fn shown_fill(tab: BrowserTab, silo_id: Str, fill: Int) -> List<Text> {
+  tab.visit("/silos/{silo_id}?fill={fill}")
+  per_meter = tab.texts(css("hgroup p"))[0].split_text(" · ").list()[2]
+  [per_meter, tab.texts(css(".stats dd"))[0], tab.texts(css(".stats .book"))[0]]
+}
+
+fn fill_count(miller: TestClient, silo_id: Str) -> Int {
+  mill.silo_as_seen(miller, silo_id).value.fill
+}
+
+test "a backdated emptying shows the later changes, and saves nothing without a choice"
+    with scenarios, test_tabs {
+  play(() => {
+    (miller, north) = new_wheat_comes_overnight()
+    tab = begin_emptying(miller, north, monday_evening)
+    shown = tab.texts(css("dialog li p"))
+    tab.click("Declare empty")
+    expect fill_count(miller, north) == 1
+    expect shown == [
+      "Changed its settings to 20.00 m high · 36.00 t per meter · ± 0.25 m",
+      "Corrected the book from 180.00 t to 185.00 t: A missed load.",
+    ]
+    expect tab.count(css(".spanning")) == 0
+  })
+}
+
+test "changes that were for the new wheat move to the new fill" with scenarios, test_tabs {
+  play(() => {
+    (miller, north) = new_wheat_comes_overnight()
+    tab = begin_emptying(miller, north, monday_evening)
+    empty_for(tab, "The new wheat")
+    expect tab.texts(css(".logbook p"))[0]
+      == "Declared it empty as of Mar 8, 2027, 6:00 PM. The changes since then were for the new wheat."
+    expect shown_fill(tab, north, 1) == ["40.00 t per meter", "0.00 – 10.00 t", "0.00 t"]
+    expect shown_fill(tab, north, 2) == ["36.00 t per meter", "171.00 – 189.00 t", "185.00 t"]
+  })
+}
+
+test "changes that were for the old wheat stay with the fill that ends" with scenarios, test_tabs {
+  play(() => {
+    (miller, north) = new_wheat_comes_overnight()
+    tab = begin_emptying(miller, north, monday_evening)
+    empty_for(tab, "The old wheat")
+    expect tab.texts(css(".logbook p"))[0]
+      == "Declared it empty as of Mar 8, 2027, 6:00 PM. The changes since then were for the old wheat."
+    expect shown_fill(tab, north, 1) == ["36.00 t per meter", "Readings conflict", "5.00 t"]
+    expect tab.texts(css(".conflict h2")) == ["Sheets 1 and 2 can't both be right"]
+    expect shown_fill(tab, north, 2) == ["36.00 t per meter", "171.00 – 189.00 t", "180.00 t"]
+  })
+}
+
+test "no choice is asked for if the time is blank, or is after the changes"
+    with scenarios, test_tabs {
+  play(() => {
+    (miller, north) = new_wheat_comes_overnight()
+    wait(1h)
+    tab = begin_emptying(miller, north, monday_evening)
+    tab.type("Empty at", each("", "2027-03-09T09:01"))
+    expect not tab.is_visible("The new wheat")
+    tab.click("Declare empty")
+    expect shown_fill(tab, north, 1) == ["36.00 t per meter", "Readings conflict", "185.00 t"]
+    expect shown_fill(tab, north, 2) == ["36.00 t per meter", "No reading yet", "0.00 t"]
+  })
+}
+
+test "changes that a take-back dropped are never shown or moved again" with scenarios, test_tabs {
+  play(() => {
+    (miller, north) = new_wheat_comes_overnight()
+    tab = begin_emptying(miller, north, monday_evening)
+    empty_for(tab, "The new wheat")
+    for target in ["Manage", "Take back the last emptying…", "Take it back"] { tab.click(target) }
+    expect shown_fill(tab, north, 1) == ["40.00 t per meter", "190.00 – 190.00 t", "180.00 t"]
+
+    again = begin_emptying(miller, north, monday_evening)
+    expect again.count(css("dialog li")) == 0 and not again.is_visible("The new wheat")
+    again.click("Declare empty")
+    expect shown_fill(again, north, 2) == ["40.00 t per meter", "190.00 – 210.00 t", "180.00 t"]
+  })
+}
+
+test "a sheet that may span the emptying is named, and no depth is put below the old fill's floor"
+    with scenarios, test_tabs {
+  play(() => {
+    (miller, north) = add_north_on_monday()
+    wait_until(tuesday + 9h)
+    set_gauge(miller, north, Gauge { ..usual_gauge, height: 24 })
+    _ = hand_in_sheet(miller, north, 22, ago: 21h)
+    _ = hand_in_sheet(miller, north, 20, moved_in: 180, moved_out: 20, ago: 3h)
+    tab = begin_emptying(miller, north, monday_evening)
+    expect tab.texts(css(".spanning")) == [
+      "Sheet 2 would be the new fill's first, and has 20.00 t out, which may be old wheat. The whole sheet goes in the new fill.",
+    ]
+
+    empty_for(tab, "The new wheat")
+    expect tab.has_text(css("dialog"), "Sheet 1 has a depth of 22.00 m")
+    expect fill_count(miller, north) == 1
+    empty_for(tab, "The old wheat")
+    expect fill_count(miller, north) == 2
+  })
+}
