@@ -3,7 +3,7 @@
 import calls { Edit, Seen }
 import random
 import time
-import server/scenarios { TestClient, kill, start }
+import server/scenarios { TestClient, kill, start, wait }
 import ../share/figures { Status }
 import ../share/gauge { Gauge }
 import ../share/units { Meters, Tonnes }
@@ -13,7 +13,8 @@ import ./logbook
 import ./main { play }
 import ./mill
 import ./plain_mill {
-  Move, Person, PlainFigures, PlainFill, PlainGauge, PlainMill, PlainReading, PlainSilo, PlainView,
+  Move, Person, PlainChoice, PlainFigures, PlainFill, PlainGauge, PlainMill, PlainReading,
+  PlainSilo, PlainView,
 }
 import ./review
 import ./sheets { Entry }
@@ -40,6 +41,10 @@ fn any_gauge(edit dice: random.Rng) -> PlainGauge {
   }
 }
 
+fn any_choice(edit dice: random.Rng) -> PlainChoice {
+  [PlainChoice.no_choice, :old_wheat, :old_wheat, :new_wheat, :new_wheat][dice.below(5)]
+}
+
 // Returns a sheet's number, and usually that of one with this status.
 fn any_sheet(model: PlainMill, likely: Status, edit dice: random.Rng) -> Int {
   fitting = model.sheets.filter(sheet => sheet.status == likely)
@@ -64,7 +69,7 @@ fn any_move(model: PlainMill, edit dice: random.Rng) -> (Person, Move) {
     12..=13 => :count_again(any_sheet(model, :set_aside, edit dice))
     14..=15 => :change_settings(silo, any_gauge(edit dice), dice.below(5) > 0)
     16 => :correct_book(silo, dice.below(50_000))
-    17..=18 => :declare_empty(silo, dice.below(7))
+    17..=18 => :declare_empty(silo, dice.below(7), any_choice(edit dice))
     else => :take_back_emptying(silo)
   }
 
@@ -74,6 +79,19 @@ fn any_move(model: PlainMill, edit dice: random.Rng) -> (Person, Move) {
   }
 
   (if dice.below(6) == 0 { anyone } else { usual }, move)
+}
+
+// One of the head miller's moves at the first silo, with a time from the last few hours.
+fn any_recent_move(model: PlainMill, edit dice: random.Rng) -> Move {
+  hour = max(model.hour - dice.below(8), 0)
+  match dice.below(12) {
+    0..=1 => :hand_in(0, PlainFigures { ..any_figures(edit dice), hour })
+    2 if not model.sheets.is_empty() => :accept(any_sheet(model, :waiting, edit dice))
+    2..=4 => :change_settings(0, any_gauge(edit dice), true)
+    5..=6 => :correct_book(0, dice.below(50_000))
+    7..=9 => :declare_empty(0, hour, any_choice(edit dice))
+    else => :take_back_emptying(0)
+  }
 }
 
 // ## Making it on the server
@@ -89,6 +107,14 @@ fn real_gauge(plain: PlainGauge) -> Gauge {
     weight_per_meter: Tonnes.units(plain.per_meter),
     measuring_error: Meters.units(plain.error),
   }
+}
+
+// Adds a silo to the model too.
+fn RealMill.add_silo(edit self, name: Str, edit model: PlainMill, edit dice: random.Rng) {
+  first = PlainFill { began: -1, gauge: any_gauge(edit dice), opening: dice.below(50_000) }
+  settings = Settings { name, wheat: "", gauge: real_gauge(first.gauge) }
+  @silo_ids.push(@people[0].send(Server.silos.add(settings, Tonnes.units(first.opening))))
+  model.silos.push(PlainSilo { fills: [first] })
 }
 
 fn RealMill.entry(self, plain: PlainFigures) -> Entry {
@@ -125,7 +151,7 @@ fn RealMill.make(self, person: Person, move: Move) {
       seen = mill.silo_as_seen(client, @silo_ids[silo])
       client.send(Server.fills.correct_book(seen, Tonnes.units(figure), "Why not"))
     }
-    :declare_empty(silo, hour) => mill.empty_silo(client, @silo_ids[silo], @midnight + 1h * hour)
+    :declare_empty(silo, hour, _) => mill.empty_silo(client, @silo_ids[silo], @midnight + 1h * hour)
     :take_back_emptying(silo) =>
       client.send(Server.fills.take_back_emptying(mill.silo_as_seen(client, @silo_ids[silo])))
   }
@@ -232,21 +258,14 @@ test "the server agrees with a plain model after every move of a random day" wit
   set_time_limit(5m)
   seed = each(0..16)
   play(() => {
-    var dice = random.new(u64(seed)), model = PlainMill { silos: [] }
+    var dice = random.new(u64(seed)), model = PlainMill { hour: 33, silos: [] }
     var real = RealMill {
       people: [signed_in("admin"), joined("ann"), joined("bo")],
       silo_ids: [],
       midnight: time.date(Clock.now() - 24h).start_of_day(),
     }
 
-    for name in silo_names {
-      first = PlainFill { began: -1, gauge: any_gauge(edit dice), opening: dice.below(50_000) }
-      settings = Settings { name, wheat: "", gauge: real_gauge(first.gauge) }
-      id = real.people[0].send(Server.silos.add(settings, Tonnes.units(first.opening)))
-      real.silo_ids.push(id)
-      model.silos.push(PlainSilo { fills: [first] })
-    }
-
+    for name in silo_names { real.add_silo(name, edit model, edit dice) }
     var shown = List<(Snapshot, PlainFill)>()
     for step in 1..=150 {
       (person, move) = any_move(model, edit dice)
@@ -261,13 +280,43 @@ test "the server agrees with a plain model after every move of a random day" wit
       real.expect_silos_like(model, viewer: person)
       if move is :accept(_) | :set_aside(_) | :count_again(_) { real.expect_logbooks_like(model) }
       if move is :change_settings(silo, _, _)
-          | :declare_empty(silo, _)
+          | :declare_empty(silo, _, _)
           | :take_back_emptying(silo) {
         real.expect_a_telling_snapshot(model, silo, edit shown)
       }
 
       if not model.sheets.is_empty() {
         real.expect_sheet_like(model, 1 + dice.below(model.sheets.size))
+      }
+    }
+  })
+}
+
+// In the day above, every change is later than any emptying. Here they fall on both sides, and may
+// have been moved, left or dropped by the emptyings before.
+test "the server agrees with the model on which fill has each change, as the hours go by"
+    with scenarios {
+  set_time_limit(5m)
+  seed = each(0..12)
+  play(() => {
+    var dice = random.new(u64(seed)), model = PlainMill { hour: 9, silos: [] }
+    var real = RealMill {
+      people: [signed_in("admin")],
+      silo_ids: [],
+      midnight: time.date(Clock.now()).start_of_day(),
+    }
+
+    real.add_silo("North", edit model, edit dice)
+    wait(30m)
+    for _ in 0..80 {
+      move = any_recent_move(model, edit dice)
+      expected = model.after(:marta, move)
+      expect (move, real.allows(:marta, move)) == (move, expected is not none)
+      if expected is some(changed) { model = changed }
+      real.expect_silos_like(model, viewer: :marta)
+      if dice.below(2) == 0 {
+        wait(1h)
+        model.hour += 1
       }
     }
   })

@@ -6,8 +6,19 @@ pub type Person = marta | ann | bo  // Marta is the head miller.
 
 pub data PlainGauge { height: Int, per_meter: Int, error: Int }
 
+// New settings or a correction, with what it would take to undo it. It was made some time after
+// `hour` struck.
+pub data PlainChange { hour: Int, gauge_before: PlainGauge, correction: Int = 0 }
+
 // The first fill began at hour -1, which is before any sheet.
-pub data PlainFill { began: Int, gauge: PlainGauge, opening: Int = 0, corrections: Int = 0 }
+pub data PlainFill {
+  began: Int,
+  gauge: PlainGauge,
+  opening: Int = 0,
+  corrections: Int = 0,
+  changes: List<PlainChange> = [],
+}
+
 pub data PlainSilo { fills: List<PlainFill>, is_in_use: Bool = true }
 pub data PlainFigures { hour: Int, depth: Int, moved_in: Int, moved_out: Int }
 
@@ -19,7 +30,10 @@ pub data PlainSheet {
   status: Status = :waiting,
 }
 
-pub data PlainMill { silos: List<PlainSilo>, sheets: List<PlainSheet> = [] }
+// `hour` is the last that has struck.
+pub data PlainMill { hour: Int, silos: List<PlainSilo>, sheets: List<PlainSheet> = [] }
+
+pub type PlainChoice = no_choice | old_wheat | new_wheat
 
 pub type Move =
   | hand_in(silo: Int, figures: PlainFigures)
@@ -31,7 +45,7 @@ pub type Move =
   | count_again(number: Int)
   | change_settings(silo: Int, gauge: PlainGauge, is_in_use: Bool)
   | correct_book(silo: Int, figure: Int)
-  | declare_empty(silo: Int, hour: Int)
+  | declare_empty(silo: Int, hour: Int, choice: PlainChoice)
   | take_back_emptying(silo: Int)
 
 // Returns the mill after the move, or none if it has to be refused.
@@ -67,6 +81,7 @@ fn PlainMill.make(edit self, person: Person, move: Move) -> Bool {
     :set_aside(number) => @mark(number, :set_aside) is :accepted and is_marta
     :count_again(number) => @mark(number, :accepted) is :set_aside and is_marta
     :change_settings(silo, gauge, is_in_use) => {
+      if gauge != @silos[silo].fills[@present(silo)].gauge { @note_change(silo) }
       @silos[silo].fills[@present(silo)].gauge = gauge
       @silos[silo].is_in_use = is_in_use
       is_marta
@@ -74,19 +89,44 @@ fn PlainMill.make(edit self, person: Person, move: Move) -> Bool {
     :correct_book(silo, figure) => {
       fill = @present(silo)
       difference = figure - @view(silo, fill).book
+      @note_change(silo, correction: difference)
       @silos[silo].fills[fill].corrections += difference
       is_marta and difference != 0
     }
-    :declare_empty(silo, hour) => {
-      last = copy @silos[silo].fills[@present(silo)]
-      @silos[silo].fills.push(PlainFill { began: hour, gauge: last.gauge })
-      is_marta and hour > last.began
+    :declare_empty(silo, hour, choice) => {
+      (fill, later) = (@present(silo), @changes_after(silo, hour))
+      edit last = @silos[silo].fills[fill]
+      is_allowed = is_marta and hour > last.began and (later.is_empty() or choice is not :no_choice)
+      var next = PlainFill { began: hour, gauge: last.gauge }
+      if choice is :new_wheat {
+        for change in reverse later {
+          _ = last.changes.pop()
+          last.gauge = change.gauge_before
+          last.corrections -= change.correction
+          next.corrections += change.correction
+        }
+
+        next.changes = later
+      }
+
+      @silos[silo].fills.push(next)
+      is_allowed
     }
     :take_back_emptying(silo) => {
       _ = @silos[silo].fills.pop()
       is_marta and not @silos[silo].fills.is_empty()
     }
   }
+}
+
+fn PlainMill.note_change(edit self, silo: Int, correction: Int = 0) {
+  (hour, present) = (copy @hour, @present(silo))
+  edit fill = @silos[silo].fills[present]
+  fill.changes.push(PlainChange { hour, gauge_before: fill.gauge, correction })
+}
+
+pub fn PlainMill.changes_after(self, silo: Int, hour: Int) -> List<PlainChange> {
+  @silos[silo].fills[@present(silo)].changes.filter(change => change.hour >= hour)
 }
 
 // Returns the status that the sheet had.
