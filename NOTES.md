@@ -3,7 +3,7 @@
 ## Open questions
 The brief leaves these open. Each says what the app does until the owner decides otherwise.
 
-- **If a silo is declared empty as of an earlier time, where do the changes since then belong?** New settings and corrections to the book stay with the earlier fill. So if the new wheat's weight per meter was set first, the old wheat's readings are worked out with it and may conflict, and the new book lacks its correction. A sheet that spans the emptying goes whole into the new fill, with the old wheat's last loads. Nothing warns of either. The other choice is to refuse such an emptying, or to move those changes to the new fill.
+- **When the changes were for the new wheat, does the fill that ends get back its wheat's name too?** No, both fills have the present name, and changing only the name asks for no choice. The logbook doesn't record that name, so the earlier one isn't known.
 - **Should a silo show that a sheet with loads was withdrawn?** It doesn't, even if the sheet was once accepted, and its logbook has no line for that. If the loads really moved, the earlier readings are carried forward without them, so the range can miss the truth and call a right book wrong. Only the question before withdrawing says so. The other choice is a lasting warning.
 - **Who sees to it that a late sheet's loads aren't also on the next one?** The hand, whose form shows that sheet. The head miller isn't warned, and a load that's counted twice may be too small to cause a conflict.
 - **Does a range that's below zero count in the mill's total?** Yes, so 390 to 410 t and -210 to -190 t make 180 to 220 t, which is less than the first silo holds. The other choice is to leave it out, like a conflict.
@@ -22,6 +22,7 @@ The brief leaves these open. Each says what the app does until the owner decides
 - If every depth is within its error and every weight moved is right, the true weight is in the stated range.
 - A newer reading never widens the stated range.
 - Every sheet belongs to exactly one fill. An earlier fill's settings, opening figure and corrections never change, unless the emptying that ended it is taken back.
+- An emptying never loses or doubles a correction or a load: the two fills' books add up to what the book said before it.
 - A correction to the book never moves a range.
 - While a range is stated, the book figure is called wrong exactly when it's outside that range or below zero.
 
@@ -39,7 +40,7 @@ The brief leaves these open. Each says what the app does until the owner decides
 ## Other rules that a user would notice
 - Depths are in meters, to the centimeter, and weights are in tonnes, to 10 kg. A depth's range is rounded outward to 10 kg, and is cut off at an empty silo and a full one.
 - The weights moved are taken as exact, so carrying a range forward moves it and never widens it. Shrinkage, or a weighbridge that's off, shows up as a conflict or as a book figure that can't be right.
-- New settings apply to every depth of the present fill, even those that were already accepted. Earlier fills keep the settings that they ended with.
+- New settings apply to every depth of the present fill, even those that were already accepted. They never apply to an earlier fill.
 - A time that's typed can't be more than a year ago. A corrected sheet may keep its time, however old.
 - The weights on a sheet are those that were moved since the silo's previous sheet, or since it was empty if that's later, and before this depth was measured. The form names that sheet for the time that's typed, and warns of a later one that may already have the same loads.
 - Sheets count in the order that they were measured, whenever they were handed in or accepted. Two from the same moment count in the order of their numbers.
@@ -57,9 +58,13 @@ The brief leaves these open. Each says what the app does until the owner decides
 - Two ranges that only touch still overlap.
 - When several pairs of readings conflict, the pair that's furthest apart is named.
 - Declaring a silo empty starts a new *fill*, with no readings. It isn't a reading of zero.
-- The book figure is the opening figure, plus the accepted weights in, less the accepted weights out, plus the head miller's corrections. A correction stays with the fill in which it was made. An emptying starts the book again at zero.
+- The book figure is the opening figure, plus the accepted weights in, less the accepted weights out, plus the head miller's corrections. An emptying starts the book again at zero, apart from any corrections that it moves.
 - A silo can be declared empty as of an earlier time, but not before it was last empty. A sheet that was measured at or before that time belongs to the earlier fill, even if it's handed in later.
-- The head miller can take back the latest emptying. The earlier fill then goes on with its own settings and book, and later changes to those are dropped.
+- If the fill's height, weight per meter, error or book was changed after that time, those changes are shown, and the silo isn't emptied until the head miller has chosen one wheat for all of them. The logbook says which.
+  - *The old wheat:* they stay with the fill that ends. The new fill has the present settings.
+  - *The new wheat:* the fill that ends gets back the settings that it had at that time, or its first if it had none yet. The new fill has the present settings, and the amounts of the corrections move to its book. That's refused, naming the sheet, if a depth would then be below its fill's floor. The changes are then the new fill's own, so another emptying from before they were made asks about them again.
+- If the new fill's first sheet that isn't withdrawn has a weight out, it's named before the emptying, with a warning that this may be old wheat.
+- The head miller can take back the latest emptying. The earlier fill then goes on with its own settings and book, and later changes to those are dropped, along with any that the emptying moved. Dropped changes are never shown or moved by another emptying.
 - Taking back an emptying is refused if a later depth would be below the earlier fill's floor, until that sheet is corrected or withdrawn.
 - A silo that's out of use takes no new sheets, and is left out of the mill's total.
 - Hands may change their own names, and their old sheets then show the new one. A name that's nearly another's, or uses letters from another alphabet, isn't refused.

@@ -23,6 +23,7 @@ These end at what a query returns. Sending that to the page, and drawing it, are
 - **The stated range is exactly the overlap** of all the accepted readings since the silo was last empty, carried forward, without those that are set aside. If they have no overlap, there's no range, and the two that are named really conflict. This runs from the saved sheets to the board, which has every silo, and to a silo's screen, for any of its fills. src/meaning.stet says just what's meant. One step is checked on every call instead: that the store's index gives each sheet once, and in order.
 - **The book figure** that's sent with it is the opening figure, plus the accepted weights in, less those out, plus the corrections.
 - **A correction** makes the book say what was typed. It moves no range, and no other fill's book.
+- **An emptying** loses and doubles no load or correction: the two fills' books add up to what the book said before it. Which fill gets each correction is only tested.
 - **Every moment is in exactly one of a silo's fills.** What the head miller is told about a waiting sheet starts from the same fill that will count it.
 - **Honest readings never conflict.** If each one's range held the true weight, and every load is on just one accepted sheet with the right weight, the stated range holds the true weight at the last of them. A load on a sheet that's open or withdrawn isn't counted, so then the range can be wrong. A reading that's later than all the rest never widens the range (share/overlap.stet).
 - **A book figure** is called possible exactly when it's in the stated range and isn't below zero. One that's called too high or too low is said to be off by its distance from the range's top, or from its bottom or zero, whichever is higher (share/standing.stet).
@@ -34,7 +35,8 @@ No mutation breaks these rules, which are also checked on every save (src/state.
 - Only its author writes a sheet's figures. New figures always wait for the head miller, and an accepted sheet's don't change.
 - A sheet's status moves one step at a time, as NOTES.md lists. So a withdrawn sheet stays withdrawn, and a returned one isn't accepted until its author hands it in again.
 - Nothing is measured or emptied in the future. The time and the book figure that a fill began with never change. Nor do an earlier fill's settings and corrections, unless the emptying that ended it is taken back. Its sheets can still be accepted, returned or set aside, which moves its range and its book.
-- A new sheet is for a silo that's in use. No new depth is below its fill's floor, and neither new settings nor taking back an emptying puts one there.
+- An emptying leaves the settings and corrections of the fill that ends as they were, unless the logbook says that the changes were for the new wheat.
+- A new sheet is for a silo that's in use. No new depth is below its fill's floor, and new settings, an emptying or taking one back never puts one there.
 - No silo or sheet is deleted, and no line of a history or a logbook is changed. Every change to a sheet adds a line to its history, which says what was done, by whom and when.
 - A logbook gets a line, with its true writer and time, whenever a silo is added, emptied or put in or out of use, its height, weight per meter or error changes, its book is corrected, an emptying is taken back, or a reading is set aside or counted again. For a reading that counts again after a return, finding its earlier line is only tested. No rule forbids an extra line.
 
@@ -49,6 +51,7 @@ Two more are also tested on all the saved rows when a new release starts: a silo
 ## What's only tested
 - That the other valid requests are accepted, and that the rest are refused with a reason. src/ledger.tests has three people make every kind of move at two silos, and compares each answer, the board and every fill with the plain model in src/plain_mill.tests.
 - A fill's lists of readings and open sheets, which the chart and the spreadsheet are drawn from, and the range and book that accepting a sheet would give. That model checks these too.
+- Which changes a backdated emptying shows and moves, which settings the old fill gets back, and which sheet it warns of. That model checks these as the hours go by.
 - That the furthest pair of conflicting readings is the one named, that no typed time is over a year old, and that an emptying has the time that was typed.
 - Which sheet a hand is told to count from, that they're stopped if the silo's loads change while they type, and the order of sheets within one minute.
 - That a visitor sees nothing, that only the head miller manages accounts, and that no reply gives a hand another's email address or depends on why another's sheet was returned. Two rules about names are checked on every save: only the head miller sets someone else's, and no person or silo takes one that looks like another's (src/naming.stet).
@@ -57,9 +60,11 @@ Two more are also tested on all the saved rows when a new release starts: a silo
 
 The app can't know whether the weight per meter, the measuring error or a weight moved is true. A range is as honest as those are.
 
+Nor can it split a sheet that spans an emptying. That goes whole into the new fill, even if its weight out was the last of the old wheat, which leaves the old book too high and the new one too low. The head miller is warned of it beforehand, but not if the sheet is handed in afterwards.
+
 ## Finding your way
 - share/ has the arithmetic, which the server and the page both use. Start at share/overlap.stet.
-- src/ is the server. src/records.stet has what's saved, and src/state.stet and src/changes.stet have its rules. src/access.stet says who may do what. src/fill_sheets.stet finds a fill's sheets, src/ledger.stet turns them into readings, and both are proved against src/meaning.stet.
+- src/ is the server. src/records.stet has what's saved, and src/state.stet and src/changes.stet have its rules. src/access.stet says who may do what. src/fill_sheets.stet finds a fill's sheets, src/ledger.stet turns them into readings, and both are proved against src/meaning.stet. src/backdating.stet finds a fill's changes in the logbook.
 - proofs/found/ has the proofs that took a long search. `stet prove` writes it.
 - site/src/ is the page, with a file for each screen.
 

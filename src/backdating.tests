@@ -1,7 +1,9 @@
+import tasks
 import test_tabs { BrowserTab, css }
 import time
 import server/scenarios { TestClient, wait }
 import ../share/gauge { Gauge }
+import ../share/units { Meters }
 import ./account { signed_in }
 import ./fills
 import ./main { play }
@@ -149,5 +151,37 @@ test "a sheet that may span the emptying is named, and no depth is put below the
     expect fill_count(miller, north) == 1
     empty_for(tab, "The old wheat")
     expect fill_count(miller, north) == 2
+  })
+}
+
+test "a choice doesn't stand for changes that its screen never showed, even if they cancel out"
+    with scenarios {
+  play(() => {
+    (miller, north) = add_north_on_monday()
+    seen = mill.silo_as_seen(miller, north)
+    wait(1h)
+    for height in [24, 20] {
+      set_gauge(miller, north, Gauge { ..usual_gauge, height: Meters(height) })
+    }
+
+    expect miller.send(Server.fills.declare_empty(seen, monday + 7h, :new_wheat)) fails e
+      and e.code == "changed_elsewhere"
+  })
+}
+
+test "a correction that's made while the silo is emptied is never lost or doubled" with scenarios {
+  play(() => {
+    (miller, north) = new_wheat_comes_overnight()
+    (screens, seen) = ([miller, signed_in("admin")], mill.silo_as_seen(miller, north))
+    moves = [
+      Server.fills.declare_empty(seen, monday + 18h, :new_wheat),
+      Server.fills.correct_book(seen, 187, "Another load."),
+    ]
+
+    replies = simulate(only: [], () => tasks.map_index(2, i => screens[i].post_call(moves[i])))
+    expect replies.count(reply => reply.contains("changed since you saw them")) == 1
+    present = mill.silo_as_seen(screens[0], north).value
+    expect (present.fill, present.standing.book)
+      == if replies[0].status() == 200 { (2, 185) } else { (1, 187) }
   })
 }

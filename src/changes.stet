@@ -9,16 +9,19 @@ fn empties_in_order(was: Silo?, saved: Silo?, now: Moment) -> Bool {
   emptied_at <= now and not (earlier.fill.began is some(last) and emptied_at <= last)
 }
 
-// A change may edit the present fill, end it, or take back the emptying that began it.
+// A change may edit the present fill, end it, or take back the emptying that began it. A fill that
+// ends may get back earlier settings, and pass corrections on to the next.
 fn keeps_the_past(was: Silo?, saved: Silo?) -> Bool {
   silo = saved else return true
   earlier = was
     else return silo.fill_count() == 1 and silo.fill.began is none and silo.fill.corrections == 0
   if silo.fill_count() < earlier.fill_count() { return silo.fills() == earlier.earlier_fills }
   if silo.fill_count() > earlier.fill_count() {
-    return silo.earlier_fills == earlier.fills()
+    ended = silo.numbered_fill(earlier.fill_count())
+    unchanged = Fill { ..earlier.fill, gauge: ended.gauge, corrections: ended.corrections }
+    return silo.earlier_fills == earlier.earlier_fills + [unchanged]
       and silo.fill.opening_book == 0
-      and silo.fill.corrections == 0
+      and ended.corrections + silo.fill.corrections == earlier.fill.corrections
   }
 
   silo.earlier_fills == earlier.earlier_fills
@@ -71,14 +74,18 @@ fn new_depth_fits(after: State, was: Sheet?, saved: Sheet?) -> Bool {
   sheet.figures.depth <= silo.gauge_at(sheet.figures.measured_at).height
 }
 
-// New settings can lower the height that the present fill's sheets have, and so can taking back an
-// emptying.
+// New settings can lower the height that the present fill's sheets have, and so can an emptying, or
+// taking one back.
 fn new_height_fits(after: State, id: Str, was: Silo?, saved: Silo?) -> Bool {
   (some(earlier), some(silo)) = (was, saved) else return true
-  height = silo.fill.gauge.height
-  if height >= earlier.fill.gauge.height { return true }
-  present = fill_sheets.find(after, id, earlier, earlier.fill_count())
-  present.all(((_, sheet)) => sheet.figures.depth <= height)
+  is_emptied = silo.fill_count() > earlier.fill_count()
+  ended = if is_emptied { silo.numbered_fill(earlier.fill_count()) } else { silo.fill }
+  was_height = earlier.fill.gauge.height
+  if min(ended.gauge.height, silo.fill.gauge.height) >= was_height { return true }
+  fill_sheets.find(after, id, earlier, earlier.fill_count()).all(((_, sheet)) => {
+    fill = if silo.fill.began_before(sheet.figures.measured_at) { silo.fill } else { ended }
+    fill.gauge.height >= was_height or sheet.figures.depth <= fill.gauge.height
+  })
 }
 
 // ## What has to be written down
@@ -123,7 +130,13 @@ fn logs_silo(before: State, after: State, id: Str, was: Silo?, saved: Silo?) -> 
   }
 
   if silo.fill_count() > earlier.fill_count() {
-    return logs(before, after, id, it => it is :declared_empty(at) and at == silo.fill.began)
+    is_as_it_was = silo.numbered_fill(earlier.fill_count()) == earlier.fill
+    return logs(before, after, id, it => match it {
+      :declared_empty(at) | :emptied_with_changes(at, :old_wheat) =>
+        at == silo.fill.began and is_as_it_was
+      :emptied_with_changes(at, :new_wheat) => at == silo.fill.began
+      else => false
+    })
   }
 
   correction = silo.fill.corrections - earlier.fill.corrections

@@ -1,35 +1,113 @@
 // The head miller's decisions on a silo's present fill.
 import calls { Seen }
-import server/backend { Tx, User }
+import server/backend { Now, Tx, User }
+import ../share/gauge { Gauge }
 import ../share/standing { Standing }
 import ../share/texts { Reason }
-import ../share/units { Weight }
+import ../share/units { Tonnes, Weight }
 import ./access
-import ./logbook
+import ./backdating
+import ./ledger { Ledger }
+import ./logbook { LogLine }
 import ./meaning { is_standing_of }
 import ./past
-import ./state { Fill, Silo, State }
+import ./sheet_list { ShownSheet }
+import ./state { Decision, Fill, Silo, State, WhichWheat }
 import ./stock { Snapshot }
 
+// What the head miller has to know before an emptying: the changes to the fill since its time,
+// oldest first, and the new fill's first sheet if that has a weight out, which may be old wheat.
+pub data Preview { changes: List<LogLine>, spanning: ShownSheet? }
+
+export query preview_emptying(
+  user: User,
+  db: State,
+  now: Now,
+  silo_id: Text,
+  emptied_at: Moment?,
+) -> Preview {
+  access.permit(user.role, :declare_empty)
+  ledger = access.present_ledger(db, user, silo_id)
+  moment = past.meant_by(emptied_at else now, ledger, now)
+  changes = backdating.changes_after(access.logbook(db, user, silo_id), moment)
+  first = ledger.sheets.first_where(((_, sheet)) => sheet.figures.measured_at > moment)
+  Preview {
+    changes: changes.entries.map(entry => logbook.shown(db, entry)),
+    spanning: if first is some((number, sheet)) and sheet.figures.moved_out > 0 {
+      sheet_list.shown(db, user, number, sheet)
+    } else {
+      none
+    },
+  }
+}
+
 // Ends the present fill and starts the next. With no time, the silo is empty just now.
+// `changes_for` is only needed if the fill's settings or book have been changed since that time.
 export mutation declare_empty(
   user: User,
   edit db: State,
   edit tx: Tx,
   seen: Seen<Snapshot>,
   emptied_at: Moment?,
+  changes_for: WhichWheat?,
 ) {
+  // No load or correction is lost or doubled: the two fills' books add up to the one before.
+  claim if succeeds {
+    (id, number) = (seen.value.silo_id, seen.value.fill)
+    db.silos.row(id)?.fill_count() == number + 1
+      and meaning.book_of(db, id, number) + meaning.book_of(db, id, number + 1)
+        == meaning.book_of(old db, id, number)
+  }
+
   access.permit(tx.role, :declare_empty)
-  var silo = silo_as_seen(db, user, seen)
-  moment = past.checked(db, user, seen.value.silo_id, emptied_at, tx.now, field: "emptied_at")
+  silo_id = seen.value.silo_id
+  silo = silo_as_seen(db, user, seen)
+  moment = past.checked(db, user, silo_id, emptied_at, tx.now, field: "emptied_at")
   if silo.fill.began is some(began) and moment <= began {
     fail calls.invalid("That isn't after the last time that it was empty.", field: "emptied_at")
   }
 
-  next = Fill { began: moment, wheat: silo.fill.wheat, gauge: silo.fill.gauge, opening_book: 0 }
-  silo.earlier_fills.push(replace(edit silo.fill, next))
-  db.silos.put(seen.value.silo_id, silo)
-  logbook.write(edit db, edit tx, seen.value.silo_id, :declared_empty(moment))
+  changes = backdating.changes_after(access.logbook(db, user, silo_id), moment)
+  decision: Decision = if changes.entries.is_empty() {
+    :declared_empty(moment)
+  } else {
+    wheat = changes_for
+      else fail calls.invalid("Choose which wheat the changes were for.", field: "changes_for")
+    :emptied_with_changes(moment, wheat)
+  }
+
+  var gauge = silo.fill.gauge, moved: Tonnes = 0
+  if decision is :emptied_with_changes(_, :new_wheat) {
+    (gauge, moved) = (changes.gauge_before, changes.corrections())
+    check_depths_fit(access.present_ledger(db, user, silo_id), gauge, until: moment)
+  }
+
+  db.silos.put(silo_id, emptied(silo, moment, gauge, moved))
+  logbook.write(edit db, edit tx, silo_id, decision)
+}
+
+// The present fill ends with `gauge`, and `moved` goes from its corrections to the next fill's.
+fn emptied(silo: Silo, at: Moment, gauge: Gauge, moved: Tonnes) -> Silo {
+  claim if silo.has_fills_in_order() and silo.fill.began_before(at) { result.has_fills_in_order() }
+
+  ended = Fill { ..silo.fill, gauge, corrections: silo.fill.corrections - moved }
+  next = Fill { ..silo.fill, began: at, opening_book: 0, corrections: moved }
+  Silo { ..silo, fill: next, earlier_fills: silo.earlier_fills + [ended] }
+}
+
+fn check_depths_fit(ledger: Ledger, gauge: Gauge, until: Moment) {
+  claim succeeds == every (_, sheet) in ledger.sheets {
+    sheet.figures.measured_at > until or sheet.figures.depth <= gauge.height
+  }
+
+  for (number, sheet) in ledger.sheets {
+    if sheet.figures.measured_at <= until and sheet.figures.depth > gauge.height {
+      fail calls.invalid(
+        "Sheet {number} has a depth of {sheet.figures.depth} m, and the old wheat's height would be {gauge.height} m. Have that sheet corrected or withdrawn first.",
+        field: "changes_for",
+      )
+    }
+  }
 }
 
 // For a silo that was declared empty by mistake. The sheets since then join the earlier fill.
@@ -97,7 +175,7 @@ fn silo_as_seen(db: State, user: User, seen: Seen<Snapshot>) -> Silo {
 
   id = seen.value.silo_id
   seen.check_unchanged(
-    stock.snapshot(id, access.present_ledger(db, user, id)),
+    stock.snapshot(db, user, id, access.present_ledger(db, user, id)),
     message: "This silo's figures have changed since you saw them. Look them over again.",
   )
 

@@ -82,7 +82,7 @@ test "two screens that declare a silo empty at once start just one fill" with sc
   play(() => {
     screens = [signed_in("admin"), signed_in("admin")]
     north = add_silo(screens[0], "North", opening_book: 0)
-    call = Server.fills.declare_empty(mill.silo_as_seen(screens[0], north), none)
+    call = Server.fills.declare_empty(mill.silo_as_seen(screens[0], north), none, none)
     replies = simulate(only: [], () => tasks.map_index(2, i => screens[i].post_call(call)))
     expect replies.count(reply => reply.contains("changed since you saw them")) == 1
     expect screens[0].send(Server.stock.report(north, none)).fills.size == 2

@@ -19,6 +19,7 @@ import ./plain_mill {
 import ./review
 import ./sheets { Entry }
 import ./silos { Settings }
+import ./state { WhichWheat }
 import ./stock { Report, Snapshot }
 
 // ## Choosing a move
@@ -28,9 +29,13 @@ fn any_figures(edit dice: random.Rng) -> PlainFigures {
   PlainFigures {
     hour: dice.below(8),  // few enough for many ties
     depth: 1_000 + dice.below(60),
-    moved_in: dice.below(700),
-    moved_out: dice.below(700),
+    moved_in: any_weight(edit dice),
+    moved_out: any_weight(edit dice),
   }
+}
+
+fn any_weight(edit dice: random.Rng) -> Int {
+  if dice.below(3) == 0 { 0 } else { dice.below(700) }
 }
 
 fn any_gauge(edit dice: random.Rng) -> PlainGauge {
@@ -109,6 +114,12 @@ fn real_gauge(plain: PlainGauge) -> Gauge {
   }
 }
 
+table real_choice(plain: PlainChoice) -> WhichWheat? {
+  :no_choice => none
+  :old_wheat => some(:old_wheat)
+  :new_wheat => some(:new_wheat)
+}
+
 // Adds a silo to the model too.
 fn RealMill.add_silo(edit self, name: Str, edit model: PlainMill, edit dice: random.Rng) {
   first = PlainFill { began: -1, gauge: any_gauge(edit dice), opening: dice.below(50_000) }
@@ -151,7 +162,8 @@ fn RealMill.make(self, person: Person, move: Move) {
       seen = mill.silo_as_seen(client, @silo_ids[silo])
       client.send(Server.fills.correct_book(seen, Tonnes.units(figure), "Why not"))
     }
-    :declare_empty(silo, hour, _) => mill.empty_silo(client, @silo_ids[silo], @midnight + 1h * hour)
+    :declare_empty(silo, hour, choice) =>
+      mill.empty_silo(client, @silo_ids[silo], @midnight + 1h * hour, real_choice(choice))
     :take_back_emptying(silo) =>
       client.send(Server.fills.take_back_emptying(mill.silo_as_seen(client, @silo_ids[silo])))
   }
@@ -235,8 +247,27 @@ fn RealMill.expect_logbooks_like(self, model: PlainMill) {
   }
 }
 
-// An earlier screen's snapshot passes for the present one only if it showed the same emptying and
-// the same settings. `shown` has each one so far, with the fill that it was of.
+// Before an emptying, the head miller is shown each later change, and any weight out on what would
+// be the new fill's first sheet.
+fn RealMill.expect_preview_like(self, model: PlainMill, silo: Int, hour: Int) {
+  emptied = model.after(:marta, :declare_empty(silo, hour, :old_wheat)) else return
+  at = @midnight + 1h * hour
+  preview = @people[0].send(Server.fills.preview_emptying(@silo_ids[silo], at))
+  expect preview.changes.map(
+    line => (
+      line.at.round_down(1h),
+      if line.decision is :corrected_book(was, now, _) { now.units - was.units } else { 0 },
+    )
+  ) == model.changes_after(silo, hour).map(it => (@midnight + 1h * it.hour, it.correction))
+
+  first =
+    emptied.sheets_of(silo, emptied.present(silo)).first_where(it => it.status is not :withdrawn)
+  expect preview.spanning?.number
+    == if first?.figures.moved_out != 0 { first?.number } else { none }
+}
+
+// An earlier screen's snapshot passes for the present one only if it showed the same emptying,
+// settings and changes. `shown` has each one so far, with the fill that it was of.
 fn RealMill.expect_a_telling_snapshot(
   self,
   model: PlainMill,
@@ -247,7 +278,8 @@ fn RealMill.expect_a_telling_snapshot(
   fill = model.silos[silo].fills[model.present(silo)]
   for (earlier, its_fill) in shown {
     if earlier == snapshot {
-      expect (its_fill.began, its_fill.gauge) == (fill.began, fill.gauge)
+      expect (its_fill.began, its_fill.gauge, its_fill.changes)
+        == (fill.began, fill.gauge, fill.changes)
     }
   }
 
@@ -269,6 +301,7 @@ test "the server agrees with a plain model after every move of a random day" wit
     var shown = List<(Snapshot, PlainFill)>()
     for step in 1..=150 {
       (person, move) = any_move(model, edit dice)
+      if move is :declare_empty(silo, hour, _) { real.expect_preview_like(model, silo, hour) }
       expected = model.after(person, move)
       expect (move, real.allows(person, move)) == (move, expected is not none)
       if expected is some(changed) { model = changed }
@@ -308,12 +341,15 @@ test "the server agrees with the model on which fill has each change, as the hou
 
     real.add_silo("North", edit model, edit dice)
     wait(30m)
+    var shown = List<(Snapshot, PlainFill)>()
     for _ in 0..80 {
       move = any_recent_move(model, edit dice)
+      if move is :declare_empty(silo, hour, _) { real.expect_preview_like(model, silo, hour) }
       expected = model.after(:marta, move)
       expect (move, real.allows(:marta, move)) == (move, expected is not none)
       if expected is some(changed) { model = changed }
       real.expect_silos_like(model, viewer: :marta)
+      real.expect_a_telling_snapshot(model, 0, edit shown)
       if dice.below(2) == 0 {
         wait(1h)
         model.hour += 1

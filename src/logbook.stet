@@ -12,9 +12,9 @@ pub data LogLine { at: Moment, by: Text, decision: Decision }
 
 // Newest first.
 export query lines(user: User, db: State, silo_id: Text) -> List<LogLine> {
-  access.logbook(db, user, silo_id).map(entry => LogLine {
-    at: entry.at,
-    by: account.name_of(db, entry.by_id),
-    decision: entry.decision,
-  })
+  access.logbook(db, user, silo_id).map(entry => shown(db, entry))
+}
+
+pub fn shown(db: State, entry: LogEntry) -> LogLine {
+  LogLine { at: entry.at, by: account.name_of(db, entry.by_id), decision: entry.decision }
 }

@@ -31,6 +31,12 @@ pub spec fn book(fill: Fill, sheets: [(Int, Sheet)]) -> Int {
   fill.opening_book.units + sheets.sum(numbered => moved(numbered.1)) + fill.corrections.units
 }
 
+pub spec fn book_of(db: State, silo_id: Str, fill_number: Int) -> Int {
+  silo = db.silos.row(silo_id) else return 0
+  if not (1 <= fill_number <= silo.fill_count()) { return 0 }
+  book(silo.numbered_fill(fill_number), sheets_of(db, silo_id, silo, fill_number))
+}
+
 // The weights on a sheet count once it's accepted, even if its reading is set aside.
 pub spec fn moved(sheet: Sheet) -> Int {
   if sheet.status is not :accepted | :set_aside { return 0 }

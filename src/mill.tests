@@ -8,6 +8,7 @@ import ./review
 import ./sheet_list { ShownSheet, Version }
 import ./sheets { Entry }
 import ./silos { Settings }
+import ./state { WhichWheat }
 import ./stock { Snapshot }
 
 // With these round numbers, a depth of 10 m means 400 t, give or take 10.
@@ -81,8 +82,13 @@ pub fn silo_as_seen(viewer: TestClient, silo_id: Str) -> Seen<Snapshot> {
   Seen.of(viewer.send(Server.stock.report(silo_id, none)).snapshot)
 }
 
-pub fn empty_silo(miller: TestClient, silo_id: Str, at: Moment? = none) {
-  miller.send(Server.fills.declare_empty(silo_as_seen(miller, silo_id), at))
+pub fn empty_silo(
+  miller: TestClient,
+  silo_id: Str,
+  at: Moment? = none,
+  changes_for: WhichWheat? = none,
+) {
+  miller.send(Server.fills.declare_empty(silo_as_seen(miller, silo_id), at, changes_for))
 }
 
 pub fn set_gauge(miller: TestClient, silo_id: Str, gauge: Gauge) {

@@ -142,6 +142,13 @@ pub fn PlainMill.fill_of(self, sheet: PlainSheet) -> Int {
     else panic("the first fill began before any sheet")
 }
 
+// In the order that they were measured, with those that were withdrawn.
+pub fn PlainMill.sheets_of(self, silo: Int, fill: Int) -> List<PlainSheet> {
+  @sheets
+    .filter(it => it.silo == silo and @fill_of(it) == fill)
+    .sorted_by(it => (it.figures.hour, it.number))
+}
+
 pub data PlainReading { number: Int, low: Int, high: Int, is_set_aside: Bool }
 
 // What a silo's screen has to say about one fill. `ends` are the stated range's, and cross if
@@ -150,9 +157,7 @@ pub data PlainView { ends: (Int, Int)?, book: Int, carried: List<PlainReading>, 
 
 pub fn PlainMill.view(self, silo: Int, fill: Int) -> PlainView {
   PlainFill { gauge, opening, corrections, .. } = @silos[silo].fills[fill]
-  sheets = @sheets
-    .filter(it => it.silo == silo and @fill_of(it) == fill)
-    .sorted_by(it => (it.figures.hour, it.number))
+  sheets = @sheets_of(silo, fill)
   var book = opening + corrections, carried = List<PlainReading>()
   for sheet in sheets.filter(it => it.status is :accepted | :set_aside) {
     moved = sheet.figures.moved_in - sheet.figures.moved_out

@@ -44,7 +44,7 @@ pub fn Silo.has_fills_in_order(self) -> Bool {
   }
 }
 
-fn Fill.began_before(self, moment: Moment) -> Bool {
+pub fn Fill.began_before(self, moment: Moment) -> Bool {
   not (@began is some(began) and moment <= began)
 }
 
@@ -128,6 +128,10 @@ pub type Step =
 // A line of a sheet's history.
 pub data Event { at: Moment, by_id: Text, step: Step }
 
+// Which wheat the changes were for, if a fill's settings or book were changed after the time that
+// it's declared empty.
+pub type WhichWheat = old_wheat | new_wheat
+
 // What a silo's logbook records.
 pub type Decision =
   | set_up(Gauge)
@@ -138,5 +142,6 @@ pub type Decision =
   | declared_empty(Moment)
   | took_back_emptying(Moment)
   | corrected_book(was: Tonnes, now: Tonnes, reason: Reason)
+  | emptied_with_changes(at: Moment, changes_for: WhichWheat)
 
 pub data LogEntry { at: Moment, by_id: Text, decision: Decision }

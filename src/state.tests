@@ -304,6 +304,55 @@ test "an earlier fill never changes, and nor does how a fill began" {
   })))
 }
 
+// The silo emptied just now, with a change to the fill that ends.
+fn emptied_with(silo: Silo, change: fn(edit Fill)) -> Silo {
+  Silo { ..emptied(silo, now), earlier_fills: with_fill(silo, change).fills() }
+}
+
+const for_the_new_wheat: Decision = :emptied_with_changes(now, :new_wheat)
+
+test "an emptying only moves a change if it says so, and never loses or doubles a correction" {
+  written_off = emptied_with(east, fill => { fill.corrections = -5 })
+  moved = each(
+    with_fill(written_off, fill => { fill.corrections = 5 }),
+    emptied_with(east, fill => { fill.gauge = looser }),
+  )
+
+  expect is_allowed("marta", current => save_silo(edit current, "east", moved, for_the_new_wheat))
+  untrue: Decision = each(
+    :declared_empty(now),
+    :emptied_with_changes(now, :old_wheat),
+    :emptied_with_changes(now - 1h, :new_wheat),
+  )
+  expect breaks(
+    "decision on a silo",
+    "marta",
+    current => save_silo(edit current, "east", moved, untrue),
+  )
+
+  spoiled = each(written_off, emptied_with(east, fill => { fill.opening_book = 5 }))
+  expect breaks(
+    "earlier fill",
+    "marta",
+    current => save_silo(edit current, "east", spoiled, for_the_new_wheat),
+  )
+}
+
+test "an emptying puts no depth below the floor of the fill that ends" {
+  // Ann's sheet has a depth of 10 m.
+  fitting = emptied_with(north, fill => { fill.gauge.height = 10 })
+  too_low = emptied_with(north, fill => { fill.gauge.height = 9.99 })
+  expect is_allowed(
+    "marta",
+    current => save_silo(edit current, "north", fitting, for_the_new_wheat),
+  )
+  expect breaks(
+    "floor",
+    "marta",
+    current => save_silo(edit current, "north", too_low, for_the_new_wheat),
+  )
+}
+
 test "no silo takes a name that looks like another's" {
   (id, renamed) = (each("north", "new"), Silo { ..north, name: "NORTH" })
   expect breaks("no silo takes a name", "marta", current => current.silos.put(id, renamed))

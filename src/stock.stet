@@ -62,16 +62,27 @@ pub data AcceptedSheet { sheet: ShownSheet, range: Range, carried: Carried }
 pub AcceptedSheet is fields.Fields
 
 // What a decision on a silo rests on. `fill` is the fill's number, which another fill gets if its
-// emptying is taken back.
-pub data Snapshot { silo_id: Text, fill: Int, began: Moment?, gauge: Gauge, standing: Standing }
+// emptying is taken back. `changes` counts the logbook's lines that can move or change a fill's
+// settings or book, since those can cancel out and still matter to a backdated emptying.
+pub data Snapshot {
+  silo_id: Text,
+  fill: Int,
+  began: Moment?,
+  gauge: Gauge,
+  standing: Standing,
+  changes: Int,
+}
 
-pub fn snapshot(silo_id: Str, ledger: Ledger) -> Snapshot {
+pub fn snapshot(db: State, user: User, silo_id: Str, ledger: Ledger) -> Snapshot {
   Snapshot {
     silo_id,
     fill: ledger.fill_number,
     began: ledger.fill.began,
     gauge: ledger.fill.gauge,
     standing: ledger.standing(),
+    changes: access.logbook(db, user, silo_id).count(entry => {
+      entry.decision is not :put_in_use(_) | :set_aside(_, _) | :counted_again(_)
+    }),
   }
 }
 
@@ -114,7 +125,7 @@ export query report(user: User, db: State, id: Text, fill: Int?) -> Report {
   ledger = access.ledger(db, user, id, fill else silo.fill_count())
   Report {
     silo: summary(id, silo, ledger),
-    snapshot: snapshot(id, ledger),
+    snapshot: snapshot(db, user, id, ledger),
     fills: silo.fills().map(it => it.began),
     readings: accepted_sheets(db, user, ledger),
     open: ledger.open().map(((number, sheet)) => sheet_list.shown(db, user, number, sheet)),

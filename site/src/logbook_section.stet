@@ -11,19 +11,21 @@ pub view LogbookSection(lines: [LogLine]) {
   <section>
     <h2>"Logbook"</h2>
     <ol class="list logbook">
-      for i, line in lines[..@shown] key i {
-        <li>
-          <div>
-            <p>{describe(line)}</p>
-            <small>"{line.by} · {words.when(line.at)}"</small>
-          </div>
-        </li>
-      }
+      for i, line in lines[..@shown] key i { <LogbookLine line={line}/> }
     </ol>
     if @shown < lines.size {
       <button on.click={@shows_all = true}>"Show all {lines.size} entries"</button>
     }
   </section>
+}
+
+pub view LogbookLine(line: LogLine) {
+  <li>
+    <div>
+      <p>{describe(line)}</p>
+      <small>"{line.by} · {words.when(line.at)}"</small>
+    </div>
+  </li>
 }
 
 fn describe(line: LogLine) -> Text {
@@ -37,6 +39,7 @@ fn describe(line: LogLine) -> Text {
     :corrected_book(was, now, reason) =>
       "Corrected the book from {words.tonnes(was)} to {words.tonnes(now)}: {reason}"
     :declared_empty(moment) => "Declared it empty as of {words.when(moment)}"
+    :emptied_with_changes(moment, wheat) => "Declared it empty as of {words.when(moment)}. The changes since then were for the {if wheat is :old_wheat { "old" } else { "new" }} wheat."
     :took_back_emptying(moment) => "Took back the emptying of {words.when(moment)}"
   }
 }

@@ -6,6 +6,7 @@ import widgets/menus { Menu, MenuItem, MenuLink }
 import ../../share/standing { Standing }
 import ../../src/fills
 import ../../src/stock { Report }
+import ./emptying_fields { EmptyingFields }
 import ./layout { Field }
 import ./words
 
@@ -17,7 +18,7 @@ pub view SiloMenu(report: Report) {
   action take_back_emptying() {
     skip if running
 
-    detail = "The earlier fill goes on, with its own readings, book figure and settings, and the sheets since then join it. Any later change to the book or the settings is dropped."
+    detail = "The earlier fill goes on, with its own readings, book figure and settings, and the sheets since then join it. Any later change to the book or the settings is dropped, and so is any that was moved to this fill."
     if await dialog.confirm("Wasn't {report.silo.name} empty?", detail, accept: "Take it back") {
       await Server.fills.take_back_emptying(@decision.seen)
     }
@@ -56,11 +57,7 @@ pub view SiloMenu(report: Report) {
           @is_emptying = false
         }
       >
-        <EmptyingFields report={report}/>
-        <footer>
-          <button class="primary">"Declare empty"</button>
-          <button type="button" on.click={@is_emptying = false}>"Cancel"</button>
-        </footer>
+        <EmptyingFields report={report} on.cancel={@is_emptying = false}/>
       </form>
     </dialog.Dialog>
   }
@@ -75,20 +72,4 @@ view CorrectionFields(standing: Standing) {
   </p>
   <Field label="New book figure (t)" name="figure" inputmode="decimal" required autofocus/>
   <div><label>"Reason" <textarea name="reason" required></textarea></label></div>
-}
-
-view EmptyingFields(report: Report) {
-  <h2>"Declare {report.silo.name} empty"</h2>
-  <p class="muted">
-    "This starts a new fill, with no readings and a book figure of zero. The present one is kept, for looking back."
-  </p>
-  if report.silo.standing.stated_range() is some(range) and range.low > 0 {
-    <p class="alert warning">"At its last accepted sheet, it still held {words.range(range)}."</p>
-  }
-  <Field
-    label="Empty at"
-    hint="Leave this blank if it's empty now. Sheets that were measured later go in the new fill."
-    name="emptied_at"
-    type="datetime-local"
-  />
 }
