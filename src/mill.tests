@@ -95,3 +95,9 @@ pub fn set_gauge(miller: TestClient, silo_id: Str, gauge: Gauge) {
   was = miller.send(Server.silos.settings_of(silo_id))
   _ = miller.send(Server.silos.change(silo_id, Edit.of(was, Settings { ..was, gauge })))
 }
+
+// Has the head miller return a sheet and then withdraw it.
+pub fn discard_sheet(miller: TestClient, number: Int) {
+  return_sheet(miller, number, reason: "That depth was guessed.")
+  miller.send(Server.sheets.withdraw(as_seen(miller, number)))
+}

@@ -202,3 +202,54 @@ test "a long fill's chart has the last 30 sheets, and an overlap that counts the
     expect tab.count(css(".book-line")) == 0 and tab.has_text(css(".key.book"), "off the chart")
   })
 }
+
+// ## Withdrawn sheets
+
+test "a withdrawn sheet's loads are listed for everyone, and a wrong book points to them"
+    with scenarios, test_tabs {
+  play(() => {
+    miller = signed_in("admin")
+    north = add_silo(miller, "North")
+    _ = measure(miller, north, 10)
+    _ = measure(miller, north, 10.3, moved_out: 12)
+    _ = measure(miller, north, 11.3, moved_out: 40)
+    tab = joined("ann").open_tab("/silos/{north}")
+    expect tab.texts(css(".stats dd"))[..3]
+      == ["338.00 – 358.00 t", "20.00 t wide, from 3 readings", "348.00 t"]
+    expect tab.count(css(".withdrawn-sheets")) == 0
+
+    mill.discard_sheet(miller, 2)
+    mill.discard_sheet(miller, hand_in_sheet(miller, north, 11.3))
+    tab.reload()
+    expect tab.texts(css(".stats dd"))[..3]
+      == ["350.00 – 358.00 t", "8.00 t wide, from 2 readings", "360.00 t"]
+    expect tab.texts(css(".withdrawn-sheets :is(strong, p)"))
+      == ["Withdrawn, and not counted", "Sheet 2 had 12.00 t out."]
+    expect tab.texts(css(".finding")) == [
+      "The book can't be right. It's at least 2.00 t more than the silo can be holding. One possible cause is that the weights on withdrawn sheet 2 aren't counted.",
+    ]
+    expect not tab.received_text().contains("guessed")
+  })
+}
+
+test "a conflict points to the withdrawn sheets of its own fill" with scenarios, test_tabs {
+  play(() => {
+    miller = signed_in("admin")
+    north = add_silo(miller, "North")
+    _ = (measure(miller, north, 10, ago: 5h), measure(miller, north, 12.5, ago: 2h))
+    mill.discard_sheet(
+      miller,
+      hand_in_sheet(miller, north, 11, moved_in: 5, moved_out: 45, ago: 4h),
+    )
+    mill.discard_sheet(miller, hand_in_sheet(miller, north, 12, moved_out: 60, ago: 3h))
+    mill.empty_silo(miller, north, at: Clock.now() - 1h)
+    mill.discard_sheet(miller, hand_in_sheet(miller, north, 18, moved_in: 80))
+    tab = joined("ann").open_tab("/silos/{north}?fill=1")
+    expect tab.texts(css(".withdrawn-sheets p"))
+      == ["Sheet 3 had 5.00 t in and 45.00 t out.", "Sheet 4 had 60.00 t out."]
+    expect tab.has_text(css(".conflict"), "the weights on withdrawn sheets 3 and 4 aren't counted.")
+
+    tab.click("Go to the present fill")
+    expect tab.texts(css(".withdrawn-sheets p")) == ["Sheet 5 had 80.00 t in."]
+  })
+}
