@@ -10,7 +10,7 @@ import ./access
 import ./ledger { Ledger }
 import ./meaning
 import ./sheet_list { ShownSheet }
-import ./state { Silo, State }
+import ./state { Sheet, Silo, State }
 
 // `as_of` is when the last accepted sheet was measured.
 pub data SiloSummary {
@@ -100,6 +100,10 @@ pub data Report {
   corrections: Tonnes,
 }
 
+spec fn is_listed(number: Int, sheet: Sheet, list: [ShownSheet]) -> Bool {
+  any shown in list { shown.number == number and shown.figures == sheet.figures }
+}
+
 // With no `fill`, this is about the present one.
 export query report(user: User, db: State, id: Text, fill: Int?) -> Report {
   claim if db.silos.row(id) is some(saved) {
@@ -110,6 +114,18 @@ export query report(user: User, db: State, id: Text, fill: Int?) -> Report {
       }
   } else {
     fails
+  }
+
+  // Every weight on the fill's sheets is either counted, as above, or sent as not counted.
+  claim if succeeds and db.is_valid() and db.silos.row(id) is some(saved) {
+    every number: Int {
+      if db.sheets.row(number) is some(sheet)
+          and sheet.silo_id == id
+          and saved.is_during(result.snapshot.fill, sheet.figures.measured_at)
+          and (sheet.figures.moved_in != 0 or sheet.figures.moved_out != 0) {
+        sheet.status is :accepted | :set_aside or is_listed(number, sheet, result.open)
+      }
+    }
   }
 
   // The sum that's shown under the book figure comes to it.
