@@ -4,7 +4,6 @@
 The brief leaves these open. Each says what the app does until the owner decides otherwise.
 
 - **When the changes were for the new wheat, does the fill that ends get back its wheat's name too?** No, both fills have the present name, and changing only the name asks for no choice. The logbook doesn't record that name, so the earlier one isn't known.
-- **Should a silo show that a sheet with loads was withdrawn?** It doesn't, even if the sheet was once accepted, and its logbook has no line for that. If the loads really moved, the earlier readings are carried forward without them, so the range can miss the truth and call a right book wrong. Only the question before withdrawing says so. The other choice is a lasting warning.
 - **Who sees to it that a late sheet's loads aren't also on the next one?** The hand, whose form shows that sheet. The head miller isn't warned, and a load that's counted twice may be too small to cause a conflict.
 - **Does a range that's below zero count in the mill's total?** Yes, so 390 to 410 t and -210 to -190 t make 180 to 220 t, which is less than the first silo holds. The other choice is to leave it out, like a conflict.
 
@@ -23,6 +22,7 @@ The brief leaves these open. Each says what the app does until the owner decides
 - A newer reading never widens the stated range.
 - Every sheet belongs to exactly one fill. An earlier fill's settings, opening figure and corrections never change, unless the emptying that ended it is taken back.
 - An emptying never loses or doubles a correction or a load: the two fills' books add up to what the book said before it.
+- Every weight on a fill's sheets is either counted, or shown on its screen as not counted.
 - A correction to the book never moves a range.
 - While a range is stated, the book figure is called wrong exactly when it's outside that range or below zero.
 
@@ -54,6 +54,7 @@ The brief leaves these open. Each says what the app does until the owner decides
 - A reading that was set aside counts again if its sheet is returned and accepted again. The head miller is told so before accepting, with the reason that they gave.
 - Returning a sheet, setting a reading aside and correcting the book each need a reason.
 - The head miller can withdraw a sheet that has been returned, in case its hand is away.
+- A withdrawn sheet never counts. If it has a weight in or out, its fill's screen lists it for everyone, with those weights, and points to it as a possible cause of a conflict or a wrong book.
 - If the newest readings are set aside, the weights out can carry a range below zero. It's stated as it is, with a warning once all of it is below zero.
 - Two ranges that only touch still overlap.
 - When several pairs of readings conflict, the pair that's furthest apart is named.

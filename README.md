@@ -22,6 +22,7 @@ These end at what a query returns. Sending that to the page, and drawing it, are
 - **A depth's range** holds the weight of every level that's within the measuring error, and is rounded outward by less than 10 kg (share/gauge.stet).
 - **The stated range is exactly the overlap** of all the accepted readings since the silo was last empty, carried forward, without those that are set aside. If they have no overlap, there's no range, and the two that are named really conflict. This runs from the saved sheets to the board, which has every silo, and to a silo's screen, for any of its fills. src/meaning.stet says just what's meant. One step is checked on every call instead: that the store's index gives each sheet once, and in order.
 - **The book figure** that's sent with it is the opening figure, plus the accepted weights in, less those out, plus the corrections.
+- **Every weight on a fill's sheets** is either counted, or sent to its screen in the list of open sheets or of withdrawn ones.
 - **A correction** makes the book say what was typed. It moves no range, and no other fill's book.
 - **An emptying** loses and doubles no load or correction: the two fills' books add up to what the book said before it. Which fill gets each correction is only tested.
 - **Every moment is in exactly one of a silo's fills.** What the head miller is told about a waiting sheet starts from the same fill that will count it.
@@ -50,7 +51,7 @@ Two more are also tested on all the saved rows when a new release starts: a silo
 
 ## What's only tested
 - That the other valid requests are accepted, and that the rest are refused with a reason. src/ledger.tests has three people make every kind of move at two silos, and compares each answer, the board and every fill with the plain model in src/plain_mill.tests.
-- A fill's lists of readings and open sheets, which the chart and the spreadsheet are drawn from, and the range and book that accepting a sheet would give. That model checks these too.
+- A fill's list of readings, which the chart and the spreadsheet are drawn from, that its lists of open and withdrawn sheets have no others, and the range and book that accepting a sheet would give. That model checks these too.
 - Which changes a backdated emptying shows and moves, which settings the old fill gets back, and which sheet it warns of. That model checks these as the hours go by.
 - That the furthest pair of conflicting readings is the one named, that no typed time is over a year old, and that an emptying has the time that was typed.
 - Which sheet a hand is told to count from, that they're stopped if the silo's loads change while they type, and the order of sheets within one minute.

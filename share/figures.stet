@@ -11,6 +11,8 @@ pub data Figures {
   note: Note,
 }
 
+pub fn Figures.has_weights(self) -> Bool { @moved_in > 0 or @moved_out > 0 }
+
 // A sheet that's `set_aside` is still accepted, but its depth is left out of the stated range.
 pub type Status = waiting | returned | withdrawn | accepted | set_aside
 

@@ -50,6 +50,20 @@ pub fn sheets_for(db: State, _user: User, silo_id: Str) -> List<(Int, Sheet)> {
   db.sheets.all_by(it => it.measured).under(silo_id).to_list()
 }
 
+// In the order that they were measured.
+pub fn withdrawn_sheets(db: State, _user: User, silo_id: Str) -> List<(Int, Sheet)> {
+  claim every (_, sheet) in result { sheet.silo_id == silo_id and sheet.status is :withdrawn }
+  claim every number: Int {
+    if db.sheets.row(number) is some(sheet)
+        and sheet.silo_id == silo_id
+        and sheet.status is :withdrawn {
+      any one in result { one.0 == number and identical(one.1, sheet) }
+    }
+  }
+
+  db.sheets.all_by(it => it.withdrawn).under(silo_id).to_list()
+}
+
 pub fn ledger(db: State, user: User, silo_id: Str, fill_number: Int) -> Ledger {
   claim succeeds
     == (db.silos.row(silo_id) is some(saved) and 1 <= fill_number <= saved.fill_count())

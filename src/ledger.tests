@@ -200,6 +200,7 @@ fn view_of(report: Report) -> PlainView {
       is_set_aside: it.carried.is_set_aside,
     }),
     open: report.open.map(sheet => sheet.number),
+    withdrawn: report.withdrawn.map(sheet => sheet.number),
   }
 }
 

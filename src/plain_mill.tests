@@ -152,8 +152,14 @@ pub fn PlainMill.sheets_of(self, silo: Int, fill: Int) -> List<PlainSheet> {
 pub data PlainReading { number: Int, low: Int, high: Int, is_set_aside: Bool }
 
 // What a silo's screen has to say about one fill. `ends` are the stated range's, and cross if
-// there's a conflict. `carried` and `open` are in the order that their sheets were measured.
-pub data PlainView { ends: (Int, Int)?, book: Int, carried: List<PlainReading>, open: List<Int> }
+// there's a conflict. The lists are in the order that their sheets were measured.
+pub data PlainView {
+  ends: (Int, Int)?,
+  book: Int,
+  carried: List<PlainReading>,
+  open: List<Int>,
+  withdrawn: List<Int>,
+}
 
 pub fn PlainMill.view(self, silo: Int, fill: Int) -> PlainView {
   PlainFill { gauge, opening, corrections, .. } = @silos[silo].fills[fill]
@@ -183,5 +189,8 @@ pub fn PlainMill.view(self, silo: Int, fill: Int) -> PlainView {
   }
 
   open = sheets.filter(it => it.status is :waiting | :returned).map(it => it.number)
-  PlainView { ends, book, carried, open }
+  withdrawn = sheets
+    .filter(it => it.status is :withdrawn and it.figures.moved_in + it.figures.moved_out > 0)
+    .map(it => it.number)
+  PlainView { ends, book, carried, open, withdrawn }
 }

@@ -105,13 +105,18 @@ pub data Sheet {
 }
 
 // `measured` has each silo's sheets in the order that they count, and leaves out withdrawn ones.
-// `open` has the mill's open sheets, by when they were measured.
-pub data SheetIndexes { measured: store.Index<(Text, Moment)>, open: store.Index<Moment> }
+// `withdrawn` has those, in the same order. `open` has the mill's open sheets, by when they were
+// measured.
+pub data SheetIndexes {
+  measured: store.Index<(Text, Moment)>,
+  withdrawn: store.Index<(Text, Moment)>,
+  open: store.Index<Moment>,
+}
 
 pub SheetIndexes is store.Indexes<Int, Sheet> {
   fn add_keys(edit self, _number: Int, sheet: Sheet) {
-    if sheet.status is :withdrawn { return }
-    @measured.add((sheet.silo_id, sheet.figures.measured_at))
+    place = (sheet.silo_id, sheet.figures.measured_at)
+    if sheet.status is :withdrawn { @withdrawn.add(place) } else { @measured.add(place) }
     if sheet.status.is_open() { @open.add(sheet.figures.measured_at) }
   }
 }

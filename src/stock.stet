@@ -87,17 +87,24 @@ pub fn snapshot(db: State, user: User, silo_id: Str, ledger: Ledger) -> Snapshot
 }
 
 // One fill of a silo, whose sheets are in the order that they were measured. `fills` says when each
-// of the silo's fills began.
+// of the silo's fills began. `withdrawn` only has the sheets with a weight in or out.
 pub data Report {
   silo: SiloSummary,
   snapshot: Snapshot,
   fills: List<Moment?>,
   readings: List<AcceptedSheet>,
   open: List<ShownSheet>,
+  withdrawn: List<ShownSheet>,
   opening_book: Tonnes,
   moved_in: Tonnes,
   moved_out: Tonnes,
   corrections: Tonnes,
+}
+
+spec fn has_loads_in(sheet: Sheet, id: Str, silo: Silo, fill_number: Int) -> Bool {
+  sheet.silo_id == id
+    and silo.is_during(fill_number, sheet.figures.measured_at)
+    and (sheet.figures.moved_in != 0 or sheet.figures.moved_out != 0)
 }
 
 spec fn is_listed(number: Int, sheet: Sheet, list: [ShownSheet]) -> Bool {
@@ -120,10 +127,10 @@ export query report(user: User, db: State, id: Text, fill: Int?) -> Report {
   claim if succeeds and db.is_valid() and db.silos.row(id) is some(saved) {
     every number: Int {
       if db.sheets.row(number) is some(sheet)
-          and sheet.silo_id == id
-          and saved.is_during(result.snapshot.fill, sheet.figures.measured_at)
-          and (sheet.figures.moved_in != 0 or sheet.figures.moved_out != 0) {
-        sheet.status is :accepted | :set_aside or is_listed(number, sheet, result.open)
+          and has_loads_in(sheet, id, saved, result.snapshot.fill) {
+        sheet.status is :accepted | :set_aside
+          or is_listed(number, sheet, result.open)
+          or is_listed(number, sheet, result.withdrawn)
       }
     }
   }
@@ -145,6 +152,7 @@ export query report(user: User, db: State, id: Text, fill: Int?) -> Report {
     fills: silo.fills().map(it => it.began),
     readings: accepted_sheets(db, user, ledger),
     open: ledger.open().map(((number, sheet)) => sheet_list.shown(db, user, number, sheet)),
+    withdrawn: withdrawn_loads(db, user, id, silo, ledger.fill_number),
     opening_book: ledger.fill.opening_book,
     moved_in: ledger.moved_in(),
     moved_out: ledger.moved_out(),
@@ -160,4 +168,30 @@ fn accepted_sheets(db: State, user: User, ledger: Ledger) -> List<AcceptedSheet>
     range: readings[at].range,
     carried: carried[at],
   })
+}
+
+fn withdrawn_loads(
+  db: State,
+  user: User,
+  id: Str,
+  silo: Silo,
+  fill_number: Int,
+) -> List<ShownSheet> {
+  claim if db.silos.row(id) is not none { succeeds }
+  claim if succeeds and silo.has_fills_in_order() {
+    every number: Int {
+      if db.sheets.row(number) is some(sheet)
+          and sheet.status is :withdrawn
+          and has_loads_in(sheet, id, silo, fill_number) {
+        is_listed(number, sheet, result)
+      }
+    }
+  }
+
+  access.withdrawn_sheets(db, user, id)
+    .filter(
+      ((_, sheet)) => sheet.figures.has_weights()
+        and silo.fill_number_at(sheet.figures.measured_at) == fill_number
+    )
+    .map(((number, sheet)) => sheet_list.shown(db, user, number, sheet))
 }

@@ -1,5 +1,7 @@
 // What's wrong with a silo, in sentences.
+import locale
 import ../../share/overlap { Carried, Conflict }
+import ../../src/sheet_list { ShownSheet }
 import ../../src/stock { AcceptedSheet, Report }
 import ./sheet_parts { SheetButtons }
 import ./words
@@ -8,7 +10,7 @@ pub view Findings(report: Report) {
   standing = report.silo.standing
 
   if standing.verdict is :conflict(conflict) {
-    <ConflictPanel conflict={conflict} readings={report.readings}/>
+    <ConflictPanel conflict={conflict} readings={report.readings} withdrawn={report.withdrawn}/>
   }
   if standing.is_overdrawn() {
     <p class="alert danger finding">
@@ -16,27 +18,39 @@ pub view Findings(report: Report) {
     </p>
   }
   match standing.check_book() {
-    :too_high(by) => <WrongBook>
+    :too_high(by) => <WrongBook withdrawn={report.withdrawn}>
       "It's at least {words.tonnes(by)} more than the silo can be holding."
     </WrongBook>
-    :too_low(by) => <WrongBook>
+    :too_low(by) => <WrongBook withdrawn={report.withdrawn}>
       "It's at least {words.tonnes(by)} less than the silo must be holding."
     </WrongBook>
     :possible | :unchecked => {}
   }
 }
 
-view WrongBook(children: view()) {
+view WrongBook(withdrawn: [ShownSheet], children: view()) {
   <p class="alert danger finding">
-    <span><strong>"The book can't be right. "</strong>children()</span>
+    <span>
+      <strong>"The book can't be right. "</strong>children() <PossibleCause withdrawn={withdrawn}/>
+    </span>
   </p>
 }
 
-view ConflictPanel(conflict: Conflict, readings: [AcceptedSheet]) {
+// This follows another sentence.
+view PossibleCause(withdrawn: [ShownSheet]) {
+  if not withdrawn.is_empty() {
+    noun = if withdrawn.size == 1 { "sheet" } else { "sheets" }
+    numbers = locale.list(withdrawn.map(sheet => "{sheet.number}"))
+    " One possible cause is that the weights on withdrawn {noun} {numbers} aren't counted."
+  }
+}
+
+view ConflictPanel(conflict: Conflict, readings: [AcceptedSheet], withdrawn: [ShownSheet]) {
   <div class="card stack conflict">
     <h2>"{words.pair(conflict)} can't both be right"</h2>
     <p>
       "Carried forward, their ranges are {words.tonnes(conflict.gap())} apart. Either a depth is wrong, or a weight between them is wrong or missing. No range is stated until the head miller settles it."
+      <PossibleCause withdrawn={withdrawn}/>
     </p>
     <div class="columns">
       for reading in readings

@@ -56,6 +56,7 @@ view SiloScreen(id: Text, fill: Int? = none) at "/silos/{id}" in Shell {
     <Stats report={@report}/>
     <Findings report={@report}/>
     if not @report.open.is_empty() { <OpenSheets sheets={@report.open}/> }
+    if not @report.withdrawn.is_empty() { <WithdrawnSheets sheets={@report.withdrawn}/> }
     if @report.readings.is_empty() {
       <p class="empty">"There's no range until the head miller accepts a sheet."</p>
     } else {
@@ -125,6 +126,21 @@ view OpenSheets(sheets: [ShownSheet]) {
         <p>
           <a href="/sheets/{sheet.number}">"Sheet {sheet.number}"</a>
           " {if sheet.status is :waiting { "is waiting" } else { "was returned" }}, with {words.movement(sheet.figures)}."
+        </p>
+      }
+    </div>
+  </div>
+}
+
+// Their loads may really have moved, and then the range and the book are both off.
+view WithdrawnSheets(sheets: [ShownSheet]) {
+  <div class="alert warning withdrawn-sheets">
+    <div>
+      <strong>"Withdrawn, and not counted"</strong>
+      for sheet in sheets {
+        <p>
+          <a href="/sheets/{sheet.number}">"Sheet {sheet.number}"</a>
+          " had {words.movement(sheet.figures)}."
         </p>
       }
     </div>
