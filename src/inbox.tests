@@ -74,3 +74,33 @@ test "a hand's inbox has their own sheets, and why one was returned" with scenar
       == ["Sheet 2 for North", "Sheet 3 for North"]
   })
 }
+
+test "the head miller is warned that a late sheet's load may be on the next sheet too"
+    with scenarios, test_tabs {
+  play(() => {
+    (miller, ann) = (signed_in("admin"), joined("ann"))
+    north = add_silo(miller, "North")
+    _ = (measure(miller, north, 10, ago: 5h), measure(miller, north, 10.4, moved_out: 16, ago: 1h))
+    _ = hand_in_sheet(ann, north, 10.2, moved_out: 8, ago: 3h)
+    tab = miller.open_tab(each("/inbox", "/sheets/3"))
+    expect tab.texts(css(".outlook.warning p")) == [
+      "It fits. The range would be 374.00 – 386.00 t, 8.00 t narrower.",
+      "It came in after sheet 2, which was measured next and has 16.00 t out. That may hold the same load, which would then be counted twice.",
+    ]
+
+    tab.click("Accept sheet 3")
+    tab.click("Silos")
+    expect tab.texts(css(".stated, .book")) == ["374.00 – 386.00 t", "Book 376.00 t"]
+  })
+}
+
+test "a late sheet with no weights gets no such warning" with scenarios, test_tabs {
+  play(() => {
+    miller = signed_in("admin")
+    north = add_silo(miller, "North")
+    _ = (measure(miller, north, 10, ago: 5h), measure(miller, north, 10.4, moved_out: 16, ago: 1h))
+    _ = hand_in_sheet(miller, north, 10.2, ago: 3h)
+    expect miller.open_tab(each("/inbox", "/sheets/3")).texts(css(".outlook.success p"))
+      == ["It fits. The range would be 374.00 – 386.00 t, 8.00 t narrower."]
+  })
+}
