@@ -1,8 +1,14 @@
+import calls { Seen }
+import random
 import test_tabs { BrowserTab, css }
+import time
 import server/scenarios { wait }
+import ../share/figures { Status }
+import ../share/units { Weight }
 import ./account { joined, signed_in }
 import ./main { play }
 import ./mill { add_silo, empty_silo, hand_in_sheet, measure, return_sheet }
+import ./sheets { Entry }
 
 fn outlook_of(tab: BrowserTab, number: Int) -> List<Text> {
   tab.texts(css("article:has([href='/sheets/{number}']) .outlook p"))
@@ -102,5 +108,55 @@ test "a late sheet with no weights gets no such warning" with scenarios, test_ta
     _ = hand_in_sheet(miller, north, 10.2, ago: 3h)
     expect miller.open_tab(each("/inbox", "/sheets/3")).texts(css(".outlook.success p"))
       == ["It fits. The range would be 374.00 – 386.00 t, 8.00 t narrower."]
+  })
+}
+
+data Drawn { number: Int, hour: Int, has_weights: Bool, status: Status }
+
+// The silo is emptied at hour 2, so a sheet's next one may be in the other fill.
+test "just the waiting sheets with weights that came in after their next one are warned of"
+    with scenarios, test_tabs {
+  set_time_limit(2m)
+  seed = each(0..8)
+  play(() => {
+    var dice = random.new(u64(seed)), drawn = List<Drawn>()
+    (miller, midnight) = (signed_in("admin"), time.date(Clock.now()).start_of_day())
+    north = add_silo(miller, "North")
+    empty_silo(miller, north, at: midnight + 2h)
+    for _ in 0..10 {
+      (hour, moved_in, moved_out) = (dice.below(6), dice.below(2), dice.below(2))
+      entry = Entry {
+        depth: 10,
+        moved_in: Weight(moved_in),
+        moved_out: Weight(moved_out),
+        measured_at: midnight + 1h * hour,
+      }
+
+      starting = Seen.of(miller.send(Server.sheets.blank(north)).starting)
+      number = miller.send(Server.sheets.hand_in(starting, entry))
+      status = [Status.waiting, :waiting, :waiting, :accepted, :returned, :withdrawn][dice.below(6)]
+      if status is :accepted { mill.accept_sheet(miller, number) }
+      if status is :returned { return_sheet(miller, number) }
+      if status is :withdrawn { mill.discard_sheet(miller, number) }
+      drawn.push(Drawn { number, hour, has_weights: moved_in + moved_out > 0, status })
+    }
+
+    tab = miller.open_tab("/inbox")
+    for sheet in drawn.filter(it => it.status is :waiting) {
+      next = drawn
+        .filter(it => it.status is not :withdrawn and (it.hour > 2) == (sheet.hour > 2))
+        .filter(it => (it.hour, it.number) > (sheet.hour, sheet.number))
+        .min_by(it => (it.hour, it.number))?.number
+      warnings = outlook_of(tab, sheet.number).filter(said => said.contains("the same load"))
+      expected: List<Text> = if sheet.has_weights
+          and next is some(number)
+          and number < sheet.number {
+        ["It came in after sheet {number}"]
+      } else {
+        []
+      }
+
+      expect warnings.map(said => Text(said.cut(',').0)) == expected
+    }
   })
 }
