@@ -4,7 +4,6 @@
 The brief leaves these open. Each says what the app does until the owner decides otherwise.
 
 - **When the changes were for the new wheat, does the fill that ends get back its wheat's name too?** No, both fills have the present name, and changing only the name asks for no choice. The logbook doesn't record that name, so the earlier one isn't known.
-- **Who sees to it that a late sheet's loads aren't also on the next one?** The hand, whose form shows that sheet. The head miller isn't warned, and a load that's counted twice may be too small to cause a conflict.
 - **Does a range that's below zero count in the mill's total?** Yes, so 390 to 410 t and -210 to -190 t make 180 to 220 t, which is less than the first silo holds. The other choice is to leave it out, like a conflict.
 
 ## Rules that must always hold
@@ -47,6 +46,7 @@ The brief leaves these open. Each says what the app does until the owner decides
 - A time that's typed, for a sheet or an emptying, means the same moment as the last sheet from that minute, since no screen shows seconds.
 - If a silo gets another sheet, has the weights on one changed or withdrawn, or is declared empty while a hand is filling one in, they're asked to check their weights first, so that no load is counted twice. If they left the form or reloaded it meanwhile, what they had typed is shown, and they enter it again.
 - The head miller is told what a sheet would do to the range before accepting it. A hand isn't, so that they aren't nudged to make a depth fit.
+- If a waiting sheet has a weight in or out, and the next sheet of its fill that isn't withdrawn has a lower number, they're also warned that it may hold the same load, and told its weights, even if it has none. They may still accept the sheet.
 - A sheet may be accepted while an earlier one is still open. The open sheet's weights aren't counted, and the screens say so.
 - The head miller may accept a sheet of their own.
 - Any number of sheets may be waiting.

@@ -54,7 +54,7 @@ Two more are also tested on all the saved rows when a new release starts: a silo
 - A fill's list of readings, which the chart and the spreadsheet are drawn from, that its lists of open and withdrawn sheets have no others, and the range and book that accepting a sheet would give. That model checks these too.
 - Which changes a backdated emptying shows and moves, which settings the old fill gets back, and which sheet it warns of. That model checks these as the hours go by.
 - That the furthest pair of conflicting readings is the one named, that no typed time is over a year old, and that an emptying has the time that was typed.
-- Which sheet a hand is told to count from, that they're stopped if the silo's loads change while they type, and the order of sheets within one minute.
+- Which sheet a hand is told to count from, that they're stopped if the silo's loads change while they type, the head miller's warning that a late sheet's load may be on the next one too, and the order of sheets within one minute.
 - That a visitor sees nothing, that only the head miller manages accounts, and that no reply gives a hand another's email address or depends on why another's sheet was returned. Two rules about names are checked on every save: only the head miller sets someone else's, and no person or silo takes one that looks like another's (src/naming.stet).
 - Screens that are out of date, people who act at once, lost replies and crashes. The gate tries each race in only 10 to 15 orders, and `stet test FILE --for 30s` tries many more.
 - All that the page shows. Its tests read back the figures, the drawings and the chart.

@@ -11,12 +11,14 @@ import ./state { Sheet, State }
 // Where a sheet's fill stands now, and where it would with the sheet accepted. `skipped` has the
 // open sheets that were measured before it, whose weights would be missing from that.
 // `why_set_aside` is for a sheet whose reading was set aside before it was returned.
+// `may_repeat` is the next sheet, if that was handed in first and so may have this one's loads too.
 pub data Outlook {
   now: Standing,
   then: Standing,
   skipped: List<Int>,
   is_earlier_fill: Bool,
   why_set_aside: Reason?,
+  may_repeat: ShownSheet?,
 }
 
 // `reason` is why the sheet was returned.
@@ -73,12 +75,20 @@ pub fn outlook(db: State, user: User, number: Int, sheet: Sheet) -> Outlook? {
   ledger = access.ledger(db, user, sheet.silo_id, fill_number)
   open_numbers = ledger.open().map(((other, _)) => other)
   position = open_numbers.find(number) else panic("a waiting sheet is open in its own fill")
+  next = ledger.next_after(number)
   Outlook {
     now: ledger.standing(),
     then: ledger.accepting(number).standing(),
     skipped: open_numbers[..position],
     is_earlier_fill: fill_number < silo.fill_count(),
     why_set_aside: db.why_set_aside(sheet.silo_id, number),
+    may_repeat: if sheet.figures.has_weights()
+        and next is some((other, its_sheet))
+        and other < number {
+      sheet_list.shown(db, user, other, its_sheet)
+    } else {
+      none
+    },
   }
 }
 

@@ -29,6 +29,7 @@ test "the head miller is told what each sheet would do, and then it does"
     expect outlook_of(tab, 3) == [
       "It fits. The range would be 298.00 – 310.00 t, 8.00 t narrower.",
       "The book would be too low by at least 6.00 t.",
+      "It came in after sheet 2, which was measured next, with 50.00 t out. That may hold the same load, which would then be counted twice.",
     ]
     expect outlook_of(tab, 2) == [
       "Sheets 1 and 2 would conflict, by 70.00 t.",
@@ -53,7 +54,10 @@ test "a late sheet with the missing load settles a conflict, and one from an old
     _ = (measure(miller, north, 10, ago: 5h), measure(miller, north, 12.5, ago: 1h))
     tab = miller.open_tab("/sheets/{hand_in_sheet(miller, north, 12.4, moved_out: 100, ago: 3h)}")
     settled = "It would settle the conflict, with a range of 294.00 – 310.00 t."
-    expect tab.texts(css(".outlook p")) == [settled]
+    expect tab.texts(css(".outlook p")) == [
+      settled,
+      "It came in after sheet 2, which was measured next, with nothing moved. That may hold the same load, which would then be counted twice.",
+    ]
 
     empty_silo(miller, north)
     tab.reload()
@@ -91,7 +95,7 @@ test "the head miller is warned that a late sheet's load may be on the next shee
     tab = miller.open_tab(each("/inbox", "/sheets/3"))
     expect tab.texts(css(".outlook.warning p")) == [
       "It fits. The range would be 374.00 – 386.00 t, 8.00 t narrower.",
-      "It came in after sheet 2, which was measured next and has 16.00 t out. That may hold the same load, which would then be counted twice.",
+      "It came in after sheet 2, which was measured next, with 16.00 t out. That may hold the same load, which would then be counted twice.",
     ]
 
     tab.click("Accept sheet 3")

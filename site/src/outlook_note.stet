@@ -17,7 +17,8 @@ fn tone(outlook: Outlook) -> Literal {
   if outlook.then.needs_a_look()
       or outlook.is_earlier_fill
       or not outlook.skipped.is_empty()
-      or outlook.why_set_aside is not none {
+      or outlook.why_set_aside is not none
+      or outlook.may_repeat is not none {
     return "warning"
   }
 
@@ -30,6 +31,10 @@ fn sentences(outlook: Outlook) -> List<Text> {
     :too_high(by) => said.push("The book would be too high by at least {words.tonnes(by)}.")
     :too_low(by) => said.push("The book would be too low by at least {words.tonnes(by)}.")
     :possible | :unchecked => {}
+  }
+
+  if outlook.may_repeat is some(next) {
+    said.push("It came in after sheet {next.number}, which was measured next, with {words.movement(next.figures)}. That may hold the same load, which would then be counted twice.")
   }
 
   if not outlook.skipped.is_empty() {
