@@ -1,5 +1,6 @@
 import test_tabs { BrowserTab, css }
 import server/scenarios { wait }
+import ../share/units { Weight }
 import ./account { joined, signed_in }
 import ./main { play }
 import ./mill { accept_sheet, add_silo, hand_in_sheet, measure, return_sheet, set_reading_aside }
@@ -251,5 +252,26 @@ test "a conflict points to the withdrawn sheets of its own fill" with scenarios,
 
     tab.click("Go to the present fill")
     expect tab.texts(css(".withdrawn-sheets p")) == ["Sheet 5 had 80.00 t in."]
+  })
+}
+
+// ## The mill's total
+
+test "a range that's below zero takes nothing from the mill's total" with scenarios, test_tabs {
+  play(() => {
+    miller = signed_in("admin")
+    _ = measure(miller, add_silo(miller, "North"), 10)
+    south = add_silo(miller, "South", opening_book: 10)
+    _ = measure(miller, south, 19.75)
+    (moved_out, stated, total, counting): (Weight, Str, Str, Str) = each(
+      (210, "-210.00 – -190.00 t", "390.00 – 410.00 t", "Not counting South"),
+      (20, "-20.00 – 0.00 t", "390.00 – 410.00 t", "In every silo that's in use"),
+      (15, "-15.00 – 5.00 t", "390.00 – 415.00 t", "In every silo that's in use"),
+    )
+
+    set_reading_aside(miller, measure(miller, south, 20, moved_out: moved_out))
+    tab = miller.open_tab("/")
+    expect card(tab, 2)[0] == stated
+    expect tab.texts(css(".stats dd"))[..2] == [total, counting]
   })
 }
