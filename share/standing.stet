@@ -52,6 +52,13 @@ pub fn total(silos: [Standing]) -> Range? {
         == silos.sum(silo => if silo.verdict is :agreed(range) { range.high.units } else { 0 })
   }
 
+  // It's never below zero, and never less than any one silo holds.
+  claim if result is some(sum) {
+    sum.low >= 0 and every silo in silos {
+      if silo.verdict is :agreed(range) { sum.low >= range.low and sum.high >= range.high }
+    }
+  }
+
   ranges = silos.filter_map(silo => silo.stated_range())
   if ranges.is_empty() { return none }
   Range { low: ranges.sum(range => range.low), high: ranges.sum(range => range.high) }
