@@ -4,7 +4,6 @@
 The brief leaves these open. Each says what the app does until the owner decides otherwise.
 
 - **When the changes were for the new wheat, does the fill that ends get back its wheat's name too?** No, both fills have the present name, and changing only the name asks for no choice. The logbook doesn't record that name, so the earlier one isn't known.
-- **Does a range that's below zero count in the mill's total?** Yes, so 390 to 410 t and -210 to -190 t make 180 to 220 t, which is less than the first silo holds. The other choice is to leave it out, like a conflict.
 
 ## Rules that must always hold
 ### Who may see and do what
@@ -24,6 +23,7 @@ The brief leaves these open. Each says what the app does until the owner decides
 - Every weight on a fill's sheets is either counted, or shown on its screen as not counted.
 - A correction to the book never moves a range.
 - While a range is stated, the book figure is called wrong exactly when it's outside that range or below zero.
+- The mill's total is never below zero, and holds the true sum of the silos that it counts, if each one's range holds its weight.
 
 ### The sheets
 - Nobody hands in a sheet in someone else's name, or changes someone else's figures. That includes the head miller.
@@ -56,6 +56,7 @@ The brief leaves these open. Each says what the app does until the owner decides
 - The head miller can withdraw a sheet that has been returned, in case its hand is away.
 - A withdrawn sheet never counts. If it has a weight in or out, its fill's screen lists it for everyone, with those weights, and points to it as a possible cause of a conflict or a wrong book.
 - If the newest readings are set aside, the weights out can carry a range below zero. It's stated as it is, with a warning once all of it is below zero.
+- A range that's wholly below zero is left out of the mill's total, and its silo is named under "Not counting". One that's partly below zero, or ends at zero, counts from zero.
 - Two ranges that only touch still overlap.
 - When several pairs of readings conflict, the pair that's furthest apart is named.
 - Declaring a silo empty starts a new *fill*, with no readings. It isn't a reading of zero.

@@ -28,7 +28,7 @@ These end at what a query returns. Sending that to the page, and drawing it, are
 - **Every moment is in exactly one of a silo's fills.** What the head miller is told about a waiting sheet starts from the same fill that will count it.
 - **Honest readings never conflict.** If each one's range held the true weight, and every load is on just one accepted sheet with the right weight, the stated range holds the true weight at the last of them. A load on a sheet that's open or withdrawn isn't counted, so then the range can be wrong. A reading that's later than all the rest never widens the range (share/overlap.stet).
 - **A book figure** is called possible exactly when it's in the stated range and isn't below zero. One that's called too high or too low is said to be off by its distance from the range's top, or from its bottom or zero, whichever is higher (share/standing.stet).
-- **The mill's total** adds up the ends of the stated ranges, and so holds the true sum if each range holds its silo's weight. The page picks the silos that are in use, and that's only tested.
+- **The mill's total** adds up the ends of the stated ranges, each counted from zero, and leaves out those that are wholly below zero. It's never below zero or below any one silo's range, and it holds the true sum of the silos that it counts if each range holds its silo's weight. The page picks the silos that are in use and names those that are left out, and that's only tested.
 
 ### What's saved
 No mutation breaks these rules, which are also checked on every save (src/state.stet and src/changes.stet). They're about changes, so they say nothing of rows that were saved before a rule was added.

@@ -42,14 +42,25 @@ pub fn Standing.needs_a_look(self) -> Bool {
   @verdict is :conflict(_) or @check_book() is :too_high(_) | :too_low(_)
 }
 
-// What several silos hold between them, leaving out those that have no stated range.
+// What the silo adds to the mill's total, if it's counted. It can't hold less than nothing.
+pub fn Standing.part_of_total(self) -> Range? {
+  claim (result is not none) == is_counted(self)
+
+  if @is_overdrawn() { return none }
+  @stated_range().map(range => Range { low: max(range.low, 0), high: range.high })
+}
+
+spec fn is_counted(silo: Standing) -> Bool { silo.verdict is :agreed(range) and range.high >= 0 }
+
+// What several silos hold between them, leaving out those that have no stated range, or one that's
+// wholly below zero.
 pub fn total(silos: [Standing]) -> Range? {
-  claim (result is none) == every silo in silos { silo.verdict is not :agreed(_) }
+  claim (result is none) == every silo in silos { not is_counted(silo) }
   claim if result is some(sum) {
     sum.low.units
-        == silos.sum(silo => if silo.verdict is :agreed(range) { range.low.units } else { 0 })
+        == silos.sum(silo => if silo.verdict is :agreed(range) { max(range.low.units, 0) } else { 0 })
       and sum.high.units
-        == silos.sum(silo => if silo.verdict is :agreed(range) { range.high.units } else { 0 })
+        == silos.sum(silo => if silo.verdict is :agreed(range) { max(range.high.units, 0) } else { 0 })
   }
 
   // It's never below zero, and never less than any one silo holds.
@@ -59,16 +70,16 @@ pub fn total(silos: [Standing]) -> Range? {
     }
   }
 
-  ranges = silos.filter_map(silo => silo.stated_range())
+  ranges = silos.filter_map(silo => silo.part_of_total())
   if ranges.is_empty() { return none }
   Range { low: ranges.sum(range => range.low), high: ranges.sum(range => range.high) }
 }
 
-// Whatever each silo really holds within its range, the total never rules out their sum.
+// Whatever each silo that's counted really holds within its range, the total never rules out their sum.
 pub proof fn total_holds_the_truth(silos: [Standing], weights: [Tonnes]) {
   require weights.size == silos.size
   require every at, silo in silos {
-    if silo.verdict is :agreed(range) { range.has(weights[at]) } else { weights[at] == 0 }
+    if is_counted(silo) and silo.verdict is :agreed(range) { range.has(weights[at]) and weights[at] >= 0 } else { weights[at] == 0 }
   }
 
   claim if total(silos) is some(sum) {

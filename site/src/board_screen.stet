@@ -46,7 +46,7 @@ view BoardScreen() at "/" in Shell {
 
 view Totals(silos: [SiloSummary]) {
   total = standing.total(silos.map(silo => silo.standing))
-  left_out = silos.filter(silo => silo.standing.stated_range() is none).map(silo => copy silo.name)
+  left_out = silos.filter(silo => silo.standing.part_of_total() is none).map(silo => copy silo.name)
   troubled = silos.filter(silo => silo.standing.needs_a_look()).map(silo => copy silo.name)
 
   <dl class="stats">
