@@ -1,12 +1,11 @@
 // A fortnight at a mill, for screenshots and for testing the layout.
-import calls { Edit }
 import test_tabs { browser_only, css }
 import server/scenarios { TestClient }
 import ../share/gauge { Gauge }
 import ../share/units { Depth, Meters, Tonnes, Weight }
-import ./account { UserName, joined, signed_in }
+import ./account { joined, signed_in }
 import ./main { play }
-import ./mill { accept_sheet, hand_in_sheet, return_sheet }
+import ./mill { accept_sheet, hand_in_sheet, renamed, return_sheet }
 import ./silos { Settings }
 
 // `silo_ids` are those of a sound silo, one with a wrong book, one with a conflict, and a new one.
@@ -41,12 +40,6 @@ pub fn open_mill() -> BusyMill {
   _ = hand_in_sheet(busy.hands[1], busy.silo_ids[0], 9.85, moved_out: 27.4, ago: 2h)
   _ = hand_in_sheet(busy.hands[1], busy.silo_ids[3], 21.4, ago: 1h)
   busy
-}
-
-fn renamed(take person: TestClient, name: UserName) -> TestClient {
-  old_name: UserName = person.send(Server.account.me()).name
-  _ = person.send(Server.account.rename(Edit.of(old_name, name)))
-  person
 }
 
 // `holding` is what the silo really held at the start.

@@ -2,7 +2,9 @@
 import calls { Edit, Seen }
 import server/scenarios { TestClient }
 import ../share/gauge { Gauge }
+import ../share/texts { Note }
 import ../share/units { Depth, Weight }
+import ./account { UserName }
 import ./fills
 import ./review
 import ./sheet_list { ShownSheet, Version }
@@ -31,9 +33,10 @@ pub fn hand_in_sheet(
   moved_in: Weight = 0,
   moved_out: Weight = 0,
   ago: Duration? = none,
+  note: Note = "",
 ) -> Int {
   starting = hand.send(Server.sheets.blank(silo_id)).starting
-  entry = Entry { depth, moved_in, moved_out, measured_at: ago.map(it => Clock.now() - it) }
+  entry = Entry { depth, moved_in, moved_out, measured_at: ago.map(it => Clock.now() - it), note }
   hand.send(Server.sheets.hand_in(Seen.of(starting), entry))
 }
 
@@ -100,4 +103,10 @@ pub fn set_gauge(miller: TestClient, silo_id: Str, gauge: Gauge) {
 pub fn discard_sheet(miller: TestClient, number: Int) {
   return_sheet(miller, number, reason: "That depth was guessed.")
   miller.send(Server.sheets.withdraw(as_seen(miller, number)))
+}
+
+pub fn renamed(take person: TestClient, name: UserName) -> TestClient {
+  old_name: UserName = person.send(Server.account.me()).name
+  _ = person.send(Server.account.rename(Edit.of(old_name, name)))
+  person
 }
