@@ -1,9 +1,14 @@
 // Where the page's lines break. A test that measures the page runs in Chromium.
-import test_tabs { css }
-import server/scenarios
+import calls { Edit }
+import test_tabs { BrowserTab, css }
+import server/scenarios { TestClient, wait }
+import ../share/gauge { Gauge }
 import ./account { joined, signed_in }
+import ./fills
 import ./main { play }
-import ./mill { add_silo }
+import ./mill { add_silo, hand_in_sheet, measure }
+import ./review
+import ./silos { Settings }
 
 const tickets = "WB20417,WB20418,WB20419,WB20420,WB20421,WB20422,WB20423,WB20424"
 
@@ -26,7 +31,7 @@ test "a note of ticket numbers and the longest names can be read on a phone"
   play(() => {
     (miller, hand) = (signed_in("admin"), mill.renamed(joined("ann"), "W".repeat(100)))
     silo_id = add_silo(miller, "M".repeat(40))
-    _ = mill.hand_in_sheet(hand, silo_id, 10, note: tickets)
+    _ = hand_in_sheet(hand, silo_id, 10, note: tickets)
     tab = miller.open_tab("/")
     tab.resize(360, 740)
     for address in ["/", "/silos/{silo_id}", "/sheets", "/people", "/sheets/1", "/inbox"] {
@@ -42,9 +47,125 @@ test "a note of ticket numbers and the longest names can be read on a phone"
 test "a figure in the inbox keeps its unit" with scenarios, test_tabs {
   play(() => {
     miller = signed_in("admin")
-    _ = mill.hand_in_sheet(miller, add_silo(miller, "North"), 10)
+    _ = hand_in_sheet(miller, add_silo(miller, "North"), 10)
     tab = miller.open_tab("/inbox")
     expect tab.texts(css(".outlook p"))[0].ends_with("390.00 – 410.00 t.")
     expect breakable_figure(tab.screen()) is none
   })
+}
+
+// ## Every screen
+
+const longest_text = "W".repeat(500)
+const largest_gauge = Gauge { height: 100, weight_per_meter: 10_000, measuring_error: 5 }
+
+// Every name, note and reason is as long as it may be, with no spaces, and the figures are the
+// largest too. The silo has a conflict, and sheets in every status. Returns the head miller and the
+// silo's id.
+fn open_wordy_mill() -> (TestClient, Text) {
+  miller = mill.renamed(signed_in("admin"), "W".repeat(100))
+  hand = mill.renamed(joined("m".repeat(60)), "M".repeat(100))
+  settings = Settings { name: "W".repeat(40), wheat: "W".repeat(60), gauge: largest_gauge }
+  id = miller.send(Server.silos.add(settings, 1_000_000))
+  _ = miller.send(
+    Server.silos.add(Settings { ..settings, name: "Q".repeat(40), is_in_use: false }, 0)
+  )
+  for hours in [8, 7, 6, 5, 4, 2, 3] {
+    _ = hand_in_sheet(
+      hand,
+      id,
+      0,
+      moved_in: 1_000_000,
+      moved_out: 100_000,
+      ago: 1h * hours,
+      note: longest_text,
+    )
+  }
+
+  for number in [1, 2, 3, 6] { mill.accept_sheet(miller, number) }
+  miller.send(Server.review.set_aside(mill.as_seen(miller, 3), longest_text))
+  mill.return_sheet(miller, 4, reason: longest_text)
+  mill.discard_sheet(miller, 5)
+  miller.send(Server.review.set_aside(mill.as_seen(miller, 6), longest_text))
+  mill.return_sheet(miller, 6, reason: longest_text)
+  mill.correct_depth(hand, 6, 1)
+  miller.send(Server.fills.correct_book(mill.silo_as_seen(miller, id), 5, longest_text))
+  mill.return_sheet(miller, hand_in_sheet(miller, id, 0, note: longest_text), reason: longest_text)
+  _ = measure(miller, add_silo(miller, "M".repeat(40), opening_book: 1_000_000), 10)
+  (miller, id)
+}
+
+// An address, and what's then pressed. A step with a value types that.
+fn ways_in(id: Str) -> List<(Text, List<(Text, Text)>)> {
+  silo: Text = "/silos/{id}"
+  screens: List<Text> = [
+    "/", silo, "{silo}/hand-in", "{silo}/settings", "/inbox", "/sheets", "/sheets/3", "/sheets/6",
+    "/sheets/8/correct", "/people", "/account",
+  ]
+
+  screens.map(address => (copy address, List<(Text, Text)>())) + [
+    (silo, [("Manage", ""), ("Declare it empty…", ""), ("Empty at", "2027-03-01T00:00")]),
+    (silo, [("Manage", ""), ("Correct the book…", "")]),
+    ("{silo}/settings", [("Height (m)", "101"), ("Save", "")]),
+    ("/inbox", [("Return sheet 7", "")]),
+    ("/sheets", [(css("header button", text: "Silo"), "")]),
+    ("/sheets", [(css("header button", text: "Hand"), "")]),
+  ]
+}
+
+// What holds text, and what could cut it off or scroll it.
+const boxes: List<Text> = [
+  "html", "main", "header", "dialog", ":popover-open", "h1", "h2", "h3", "p", "blockquote", "small",
+  "li", "dd", "td", "label", "button", ".card", ".alert", "div:has(> table)",
+]
+
+test "on every screen, all that people type wraps, and every figure keeps its unit"
+    with scenarios, test_tabs {
+  set_time_limit(5m)
+  play(() => {
+    (miller, id) = open_wordy_mill()
+    tab = miller.open_tab("/")
+    var faults = List<Text>()
+    for width in [360, 800, 1280] {
+      tab.resize(width, 740)
+      for at, (address, steps) in ways_in(id) {
+        tab.visit(address)
+        for (target, typed) in steps {
+          if typed.is_empty() { tab.click(target) } else { tab.type(target, typed) }
+        }
+
+        where_it_is = "way {at}, at {width} pixels"
+        for box in boxes {
+          if not tab.texts(css(box)).is_empty() and tab.overflows_horizontally(css(box)) {
+            faults.push("{where_it_is}: {box}")
+          }
+        }
+
+        if breakable_figure(tab.screen()) is some(figure) { faults.push("{where_it_is}: {figure}") }
+      }
+    }
+
+    expect faults == []
+  })
+}
+
+test "a refusal's figures keep their units" with scenarios {
+  play(() => {
+    miller = signed_in("admin")
+    north = add_silo(miller, "North")
+    expect hand_in_sheet(miller, north, 21) fails e and is_kept_whole(e.message)
+
+    mill.empty_silo(miller, north, at: Clock.now() - 3h)
+    mill.set_gauge(miller, north, largest_gauge)
+    _ = hand_in_sheet(miller, north, 21, ago: 2h)
+    expect mill.set_gauge(miller, north, mill.usual_gauge) fails e and is_kept_whole(e.message)
+    expect mill.empty_silo(miller, north, at: Clock.now() - 1h, changes_for: :new_wheat) fails e
+      and is_kept_whole(e.message)
+    expect miller.send(Server.fills.take_back_emptying(mill.silo_as_seen(miller, north))) fails e
+      and is_kept_whole(e.message)
+  })
+}
+
+fn is_kept_whole(message: Str) -> Bool {
+  message.contains(".00\u{a0}m") and breakable_figure(message) is none
 }
