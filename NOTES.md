@@ -38,6 +38,7 @@ The brief leaves these open. Each says what the app does until the owner decides
 
 ## Other rules that a user would notice
 - Depths are in meters, to the centimeter, and weights are in tonnes, to 10 kg. A depth's range is rounded outward to 10 kg, and is cut off at an empty silo and a full one.
+- Any name, note or reason wraps on every screen, even if it has no spaces. A figure is never parted from its unit.
 - The weights moved are taken as exact, so carrying a range forward moves it and never widens it. Shrinkage, or a weighbridge that's off, shows up as a conflict or as a book figure that can't be right.
 - New settings apply to every depth of the present fill, even those that were already accepted. They never apply to an earlier fill.
 - A time that's typed can't be more than a year ago. A corrected sheet may keep its time, however old.

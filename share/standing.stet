@@ -57,10 +57,16 @@ spec fn is_counted(silo: Standing) -> Bool { silo.verdict is :agreed(range) and 
 pub fn total(silos: [Standing]) -> Range? {
   claim (result is none) == every silo in silos { not is_counted(silo) }
   claim if result is some(sum) {
-    sum.low.units
-        == silos.sum(silo => if silo.verdict is :agreed(range) { max(range.low.units, 0) } else { 0 })
-      and sum.high.units
-        == silos.sum(silo => if silo.verdict is :agreed(range) { max(range.high.units, 0) } else { 0 })
+    sum.low.units == silos.sum(silo => if silo.verdict is :agreed(range) {
+      max(range.low.units, 0)
+    } else {
+      0
+    })
+      and sum.high.units == silos.sum(silo => if silo.verdict is :agreed(range) {
+        max(range.high.units, 0)
+      } else {
+        0
+      })
   }
 
   // It's never below zero, and never less than any one silo holds.
@@ -75,11 +81,16 @@ pub fn total(silos: [Standing]) -> Range? {
   Range { low: ranges.sum(range => range.low), high: ranges.sum(range => range.high) }
 }
 
-// Whatever each silo that's counted really holds within its range, the total never rules out their sum.
+// Whatever each silo that's counted really holds within its range, the total never rules out their
+// sum.
 pub proof fn total_holds_the_truth(silos: [Standing], weights: [Tonnes]) {
   require weights.size == silos.size
   require every at, silo in silos {
-    if is_counted(silo) and silo.verdict is :agreed(range) { range.has(weights[at]) and weights[at] >= 0 } else { weights[at] == 0 }
+    if is_counted(silo) and silo.verdict is :agreed(range) {
+      range.has(weights[at]) and weights[at] >= 0
+    } else {
+      weights[at] == 0
+    }
   }
 
   claim if total(silos) is some(sum) {

@@ -4,14 +4,21 @@
 pub type Meters = Decimal(2)
 pub type Tonnes = Decimal(2)
 
-pub type Height = Meters where 1 <= it <= 100, "Enter a height from 1 to 100 meters."
+pub type Height = Meters where 1 <= it <= 100, "Enter a height from 1 to 100\u{a0}meters."
 
-pub type Depth = Meters where 0 <= it <= 100, "Enter a depth from 0 to 100 meters."
+pub type Depth = Meters where 0 <= it <= 100, "Enter a depth from 0 to 100\u{a0}meters."
 
-pub type MeasuringError = Meters where 0.01 <= it <= 5, "Enter an error from 0.01 to 5 meters."
+pub type MeasuringError = Meters where 0.01 <= it <= 5, "Enter an error from 0.01 to 5\u{a0}meters."
 
 pub type WeightPerMeter = Tonnes
-  where 0.01 <= it <= 10_000, "Enter a weight from 0.01 to 10,000 tonnes."
+  where 0.01 <= it <= 10_000, "Enter a weight from 0.01 to 10,000\u{a0}tonnes."
 
 // A weight that someone types. None is more than the largest silo above could hold.
-pub type Weight = Tonnes where 0 <= it <= 1_000_000, "Enter a weight from 0 to 1,000,000 tonnes."
+pub type Weight = Tonnes
+  where 0 <= it <= 1_000_000, "Enter a weight from 0 to 1,000,000\u{a0}tonnes."
+
+// A line can't break at this space, so the figure keeps its unit.
+pub fn with_unit(figure: Str, unit: Str) -> Text { "{figure}\u{a0}{unit}" }
+
+// For the server's messages. The page has its own, which follows the reader's language.
+pub fn in_meters(length: Meters) -> Text { with_unit("{length}", "m") }

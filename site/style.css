@@ -12,6 +12,12 @@
   font-variant-numeric: tabular-nums;
 }
 
+/* A name, a note or a reason may have no spaces to break at. The look would cut some off. */
+body { overflow-wrap: anywhere }
+.list small, td.name { white-space: normal }
+td.name { min-width: 5rem }
+.brand, nav { overflow-wrap: normal }
+
 .book { color: var(--book) }
 .stats { margin-block-end: 1.75rem }
 h1 .badge { font-family: var(--font-sans); letter-spacing: 0; vertical-align: middle }
@@ -23,6 +29,8 @@ main.narrow { max-width: 34rem; margin-inline: auto }
 nav .badge { background: var(--primary); color: var(--primary-foreground) }
 
 .me { display: flex; align-items: center; gap: 0.5rem; color: inherit; text-decoration: none }
+.me .wide-only { max-width: 20vw; white-space: normal }
+.shell > header { height: auto; min-height: 3.25rem }
 
 .field { display: grid; gap: 0.25rem; align-content: start }
 

@@ -147,7 +147,7 @@ test "a sheet that may span the emptying is named, and no depth is put below the
     ]
 
     empty_for(tab, "The new wheat")
-    expect tab.has_text(css("dialog"), "Sheet 1 has a depth of 22.00 m")
+    expect tab.has_text(css("dialog"), "Sheet 1 has a depth of 22.00\u{a0}m")
     expect fill_count(miller, north) == 1
     empty_for(tab, "The old wheat")
     expect fill_count(miller, north) == 2

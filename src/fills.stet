@@ -4,7 +4,7 @@ import server/backend { Now, Tx, User }
 import ../share/gauge { Gauge }
 import ../share/standing { Standing }
 import ../share/texts { Reason }
-import ../share/units { Tonnes, Weight }
+import ../share/units { Tonnes, Weight, in_meters }
 import ./access
 import ./backdating
 import ./ledger { Ledger }
@@ -103,7 +103,7 @@ fn check_depths_fit(ledger: Ledger, gauge: Gauge, until: Moment) {
   for (number, sheet) in ledger.sheets {
     if sheet.figures.measured_at <= until and sheet.figures.depth > gauge.height {
       fail calls.invalid(
-        "Sheet {number} has a depth of {sheet.figures.depth} m, and the old wheat's height would be {gauge.height} m. Have that sheet corrected or withdrawn first.",
+        "Sheet {number} has a depth of {in_meters(sheet.figures.depth)}, and the old wheat's height would be {in_meters(gauge.height)}. Have that sheet corrected or withdrawn first.",
         field: "changes_for",
       )
     }
@@ -120,7 +120,7 @@ export mutation take_back_emptying(user: User, edit db: State, edit tx: Tx, seen
   ledger = access.present_ledger(db, user, seen.value.silo_id)
   if ledger.too_deep_for(earlier.gauge) is some((number, sheet)) {
     fail calls.invalid(
-      "Sheet {number} has a depth of {sheet.figures.depth} m, and the earlier fill's height is {earlier.gauge.height} m. Have that sheet corrected or withdrawn first."
+      "Sheet {number} has a depth of {in_meters(sheet.figures.depth)}, and the earlier fill's height is {in_meters(earlier.gauge.height)}. Have that sheet corrected or withdrawn first."
     )
   }
 

@@ -24,7 +24,7 @@ test "an emptying starts the range and the book afresh, and keeps the earlier fi
     tab = miller.open_tab("/silos/{north}")
     tab.click("Manage")
     tab.click("Declare it empty…")
-    expect tab.is_visible("At its last accepted sheet, it still held 390.00 – 410.00 t.")
+    expect tab.is_visible("At its last accepted sheet, it still held 390.00 – 410.00\u{a0}t.")
     tab.type("Empty at", "2027-03-01T07:00")
     tab.click("Declare empty")
     expect tab.texts(css(".stats dd"))[..2] == ["No reading yet", "0.00 t"]
@@ -145,7 +145,9 @@ test "an emptying isn't taken back while a later depth would be below the earlie
     _ = measure(miller, north, 20)
     too_deep = measure(miller, north, 20.01)
     expect miller.send(Server.fills.take_back_emptying(mill.silo_as_seen(miller, north))) fails e
-      and e.message.starts_with("Sheet 2 has a depth of 20.01 m, and the earlier fill's height")
+      and e.message.starts_with(
+        "Sheet 2 has a depth of 20.01\u{a0}m, and the earlier fill's height"
+      )
 
     mill.return_sheet(miller, too_deep)
     miller.send(Server.sheets.withdraw(mill.as_seen(miller, too_deep)))

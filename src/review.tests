@@ -158,7 +158,7 @@ test "Accept is stopped once if the figures changed on the screen" with scenario
     correct_depth(ann, 1, 2)
     wait(15s)
     office.click("Accept sheet 1")
-    expect shown_sheet(ann, 1).status is :waiting and office.is_visible("2.00 m")
+    expect shown_sheet(ann, 1).status is :waiting and office.is_visible("2.00\u{a0}m")
     office.click("Accept sheet 1")
     expect shown_sheet(ann, 1).status is :accepted
   })

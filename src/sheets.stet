@@ -4,7 +4,7 @@ import server/backend { Now, Tx, User }
 import ../share/figures { Figures }
 import ../share/gauge { Gauge }
 import ../share/texts { Note }
-import ../share/units { Depth, Tonnes, Weight }
+import ../share/units { Depth, Tonnes, Weight, in_meters }
 import ./access
 import ./account
 import ./history
@@ -209,7 +209,10 @@ spec fn are_as_typed(figures: Figures, entry: Entry, now: Moment) -> Bool {
 fn checked_figures(entry: Entry, silo: Silo, measured_at: Moment) -> Figures {
   height = silo.gauge_at(measured_at).height
   if entry.depth > height {
-    fail calls.invalid("That's below the floor. {silo.name} is {height} m high.", field: "depth")
+    fail calls.invalid(
+      "That's below the floor. {silo.name} is {in_meters(height)} high.",
+      field: "depth",
+    )
   }
 
   Figures {

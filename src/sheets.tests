@@ -21,7 +21,7 @@ test "a hand sees what a depth means as they type, and hands the sheet in"
     tab.click("Hand in a sheet for North")
     tab.type("Empty depth (m)", "20.01")
     tab.click("Hand in")
-    expect tab.is_visible("That's below the floor. North is 20.00 m high.")
+    expect tab.is_visible("That's below the floor. North is 20.00\u{a0}m high.")
 
     tab.type("Empty depth (m)", "7.5")
     expect tab.texts(css("output strong")) == ["490.00 – 510.00 t"]
@@ -73,7 +73,7 @@ test "a hand is stopped once if a sheet arrives while they type" with scenarios,
     _ = hand_in_sheet(bo, north, 10, moved_in: 25)
     wait(15s)
     tab.click("Hand in")
-    expect tab.has_text(css(".previous"), "It had 25.00 t in.")
+    expect tab.has_text(css(".previous"), "It had 25.00\u{a0}t in.")
     expect last_sheet(ann, north).author == "bo"
     tab.click("Hand in")
     expect last_sheet(ann, north).author == "ann"
@@ -250,7 +250,7 @@ test "the form tells of the sheets and the settings that its sheet then really h
     expect told.get(1).map(it => Text(it.cut_text(" was").0))
       == order.get(at + 1).map(number => "Sheet {number}")
     tab.visit("/sheets/5")
-    expect tab.is_visible("Means {meant}")
+    expect tab.texts(css(".stats dd")).has("Means {meant}")
 
     // The same goes for a correction, which here moves a sheet to that time.
     tab.visit("/sheets/4/correct")

@@ -3,7 +3,7 @@ import calls { Edit }
 import server/backend { Tx, User }
 import ../share/gauge { Gauge }
 import ../share/texts { SiloName, Wheat }
-import ../share/units { Weight }
+import ../share/units { Weight, in_meters }
 import ./access
 import ./ledger { Ledger }
 import ./logbook
@@ -62,7 +62,7 @@ export mutation change(
 fn check_depths_fit(ledger: Ledger, gauge: Gauge) {
   if ledger.too_deep_for(gauge) is some((number, sheet)) {
     fail calls.invalid(
-      "Sheet {number} has a depth of {sheet.figures.depth} m, which would be below the floor.",
+      "Sheet {number} has a depth of {in_meters(sheet.figures.depth)}, which would be below the floor.",
       field: "gauge.height",
     )
   }

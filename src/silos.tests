@@ -16,7 +16,7 @@ test "the head miller adds a silo, once its settings make sense" with scenarios,
     tab.type("Measuring error (± m)", "0")
     tab.type("Opening book figure (t)", "1250.5")
     tab.click("Add silo")
-    expect tab.is_visible("Enter an error from 0.01 to 5 meters.")
+    expect tab.is_visible("Enter an error from 0.01 to 5\u{a0}meters.")
 
     tab.type("Measuring error (± m)", "0.25")
     tab.click("Add silo")
@@ -74,7 +74,7 @@ test "new settings apply to every depth of the present fill, and to no earlier o
     tab.visit("/silos/{north}?fill=1")
     expect tab.texts(css(".stats dd"))[0] == "390.00 – 410.00 t"
     tab.visit("/sheets/{earlier}")
-    expect tab.is_visible("Means 390.00 – 410.00 t")
+    expect tab.is_visible("Means 390.00 – 410.00\u{a0}t")
   })
 }
 

@@ -148,7 +148,7 @@ test "a conflict names its two readings, and no range is stated" with scenarios,
     tab = miller.open_tab("/silos/{north}")
     expect tab.texts(css(".stats dd"))[0] == "Readings conflict"
     expect tab.texts(css(".conflict h2")) == ["Sheets 2 and 3 can't both be right"]
-    expect tab.has_text(css(".conflict"), "their ranges are 24.00 t apart")
+    expect tab.has_text(css(".conflict"), "their ranges are 24.00\u{a0}t apart")
     expect tab.texts(css(".suspect strong")) == ["294.00 – 314.00 t", "250.00 – 270.00 t"]
     expect tab.texts(css(".named")) == ["2", "3"] and tab.count(css(".so-far")) == 2
   })

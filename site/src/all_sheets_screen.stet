@@ -53,9 +53,9 @@ fn columns(silos: [FilterOption], authors: [FilterOption]) -> List<Column> {
   statuses = Status.all.map(it => FilterOption { value: it.name, label: words.status(it) })
   [
     data_table.column("sheet", "Sheet"),
-    data_table.column("silo", "Silo", sortable: false, options: silos),
+    data_table.column("silo", "Silo", sortable: false, options: silos, cell_class: "name"),
     data_table.column("figures.measured_at", "Measured"),
-    data_table.column("author", "Hand", sortable: false, options: authors),
+    data_table.column("author", "Hand", sortable: false, options: authors, cell_class: "name"),
     data_table.column("figures.depth", "Depth", sortable: false, numeric: true),
     data_table.column("figures.moved_in", "In", sortable: false, numeric: true),
     data_table.column("figures.moved_out", "Out", sortable: false, numeric: true),

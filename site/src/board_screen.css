@@ -18,7 +18,7 @@
 .silo-card > div { display: grid; gap: 0.25rem; align-content: start; min-width: 0 }
 
 /* The name's link covers the card, and the button stays above it. */
-h2 a { color: inherit; text-decoration: none; overflow-wrap: anywhere }
+h2 a { color: inherit; text-decoration: none }
 h2 a::after { content: ""; position: absolute; inset: 0 }
 footer .button { position: relative }
 

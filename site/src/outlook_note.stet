@@ -34,7 +34,9 @@ fn sentences(outlook: Outlook) -> List<Text> {
   }
 
   if outlook.may_repeat is some(next) {
-    said.push("It came in after sheet {next.number}, which was measured next, with {words.movement(next.figures)}. That may hold the same load, which would then be counted twice.")
+    said.push(
+      "It came in after sheet {next.number}, which was measured next, with {words.movement(next.figures)}. That may hold the same load, which would then be counted twice."
+    )
   }
 
   if not outlook.skipped.is_empty() {

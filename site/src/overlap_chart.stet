@@ -5,6 +5,7 @@ import widgets/tooltips
 import ../../share/overlap
 import ../../share/range { Range }
 import ../../share/standing { Standing }
+import ../../share/units { with_unit }
 import ../../src/stock { AcceptedSheet }
 import ./scale { Scale }
 import ./words
@@ -24,7 +25,7 @@ pub view OverlapChart(readings: [AcceptedSheet], standing: Standing) {
     <div class="plot">
       for i, tick in axis.ticks() key i {
         <div class="tick" style.bottom="{axis.percent(tick)}%">
-          <span>"{locale.number(tick)} t"</span>
+          <span>{with_unit(locale.number(tick), "t")}</span>
         </div>
       }
       if axis.has(standing.book) {

@@ -4,15 +4,15 @@ import ../../share/figures { Figures, Status }
 import ../../share/gauge { Gauge }
 import ../../share/overlap { Conflict, Verdict }
 import ../../share/range { Range }
-import ../../share/units { Meters, Tonnes }
+import ../../share/units { Meters, Tonnes, with_unit }
 
-pub fn tonnes(weight: Tonnes) -> Text { "{locale.number(weight, decimals: 2)} t" }
+pub fn tonnes(weight: Tonnes) -> Text { with_unit(locale.number(weight, decimals: 2), "t") }
 
 pub fn tonnes_or_dash(weight: Tonnes) -> Text {
   if weight == 0 { "–" } else { tonnes(weight) }
 }
 
-pub fn meters(length: Meters) -> Text { "{locale.number(length, decimals: 2)} m" }
+pub fn meters(length: Meters) -> Text { with_unit(locale.number(length, decimals: 2), "m") }
 pub fn when(moment: Moment) -> Text { locale.date_time(moment) }
 
 pub fn range(weights: Range) -> Text {
@@ -20,7 +20,7 @@ pub fn range(weights: Range) -> Text {
 }
 
 pub fn gauge(of: Gauge) -> Text {
-  "{meters(of.height)} high · {tonnes(of.weight_per_meter)} per meter · ± {meters(of.measuring_error)}"
+  "{meters(of.height)} high · {tonnes(of.weight_per_meter)} per meter · ±\u{a0}{meters(of.measuring_error)}"
 }
 
 pub fn verdict(of: Verdict) -> Text {
