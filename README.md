@@ -37,7 +37,7 @@ No mutation breaks these rules, which are also checked on every save (src/state.
 - A sheet's status moves one step at a time, as NOTES.md lists. So a withdrawn sheet stays withdrawn, and a returned one isn't accepted until its author hands it in again.
 - Nothing is measured or emptied in the future. The time and the book figure that a fill began with never change. Nor do an earlier fill's settings and corrections, unless the emptying that ended it is taken back. Its sheets can still be accepted, returned or set aside, which moves its range and its book.
 - An emptying leaves the settings and corrections of the fill that ends as they were, unless the logbook says that the changes were for the new wheat.
-- A new sheet is for a silo that's in use. No new depth is below its fill's floor, and new settings, an emptying or taking one back never puts one there.
+- A new sheet is for a silo that's in use. No new depth is below its fill's floor, and none is put there by new settings, by an emptying or by taking one back.
 - No silo or sheet is deleted, and no line of a history or a logbook is changed. Every change to a sheet adds a line to its history, which says what was done, by whom and when.
 - A logbook gets a line, with its true writer and time, whenever a silo is added, emptied or put in or out of use, its height, weight per meter or error changes, its book is corrected, an emptying is taken back, or a reading is set aside or counted again. For a reading that counts again after a return, finding its earlier line is only tested. No rule forbids an extra line.
 
@@ -51,8 +51,8 @@ Two more are also tested on all the saved rows when a new release starts: a silo
 
 ## What's only tested
 - That the other valid requests are accepted, and that the rest are refused with a reason. src/ledger.tests has three people make every kind of move at two silos, and compares each answer, the board and every fill with the plain model in src/plain_mill.tests.
-- A fill's list of readings, which the chart and the spreadsheet are drawn from, that its lists of open and withdrawn sheets have no others, and the range and book that accepting a sheet would give. That model checks these too.
-- Which changes a backdated emptying shows and moves, which settings the old fill gets back, and which sheet it warns of. That model checks these as the hours go by.
+- A fill's list of readings, which the chart and the spreadsheet are drawn from, and the range and book that accepting a sheet would give. That model checks these too, and that the lists of open and withdrawn sheets have no extra ones.
+- Which changes a backdated emptying shows and moves, which settings the old fill gets back, which sheet it warns of, and that it waits for a choice. That model checks these as the hours go by.
 - That the furthest pair of conflicting readings is the one named, that no typed time is over a year old, and that an emptying has the time that was typed.
 - Which sheet a hand is told to count from, that they're stopped if the silo's loads change while they type, the head miller's warning that a late sheet's load may be on the next one too, and the order of sheets within one minute.
 - That a visitor sees nothing, that only the head miller manages accounts, and that no reply gives a hand another's email address or depends on why another's sheet was returned. Two rules about names are checked on every save: only the head miller sets someone else's, and no person or silo takes one that looks like another's (src/naming.stet).
@@ -61,7 +61,7 @@ Two more are also tested on all the saved rows when a new release starts: a silo
 
 The app can't know whether the weight per meter, the measuring error or a weight moved is true. A range is as honest as those are.
 
-Nor can it split a sheet that spans an emptying. That goes whole into the new fill, even if its weight out was the last of the old wheat, which leaves the old book too high and the new one too low. The head miller is warned of it beforehand, but not if the sheet is handed in afterwards.
+Nor can the app split a sheet that spans an emptying. That goes whole into the new fill, even if its weight out was the last of the old wheat, which leaves the old book too high and the new one too low. The head miller is warned of it beforehand, but not if the sheet is handed in afterwards.
 
 ## Finding your way
 - share/ has the arithmetic, which the server and the page both use. Start at share/overlap.stet.
