@@ -56,7 +56,7 @@ Two more are also tested on all the saved rows when a new release starts: a silo
 - That the furthest pair of conflicting readings is the one named, that no typed time is over a year old, and that an emptying has the time that was typed.
 - Which sheet a hand is told to count from, that they're stopped if the silo's loads change while they type, the head miller's warning that a late sheet's load may be on the next one too, and the order of sheets within one minute.
 - That a visitor sees nothing, that only the head miller manages accounts, and that no reply gives a hand another's email address or depends on why another's sheet was returned. Two rules about names are checked on every save: only the head miller sets someone else's, and no person or silo takes one that looks like another's (src/naming.stet).
-- Screens that are out of date, people who act at once, lost replies and crashes. The gate tries each race in only 10 to 15 orders, and `stet test FILE --for 30s` tries many more.
+- Screens that are out of date, people who act at once, lost replies and crashes. The gate tries each race in only 4 to 15 orders, and `stet test FILE --for 30s` tries many more.
 - All that the page shows. Its tests read back the figures, the drawings and the chart. src/wrapping.tests opens the screens in Chromium with the longest texts, and checks that those wrap and that figures keep their units.
 
 The app can't know whether the weight per meter, the measuring error or a weight moved is true. A range is as honest as those are.
