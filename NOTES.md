@@ -3,21 +3,22 @@
 ## Open questions
 The brief leaves these open. Each says what the app does until the owner decides otherwise.
 
-- **When the changes were for the new wheat, does the fill that ends get back its wheat's name too?** No, both fills have the present name, and changing only the name asks for no choice. The logbook doesn't record that name, so the earlier one isn't known.
+- **Should a conflict stay once later allowances have closed its gap?** It doesn't, since the stated range is exactly the overlap of the carried ranges. Two readings that are 0.20 t apart overlap by 1.80 t after a sheet whose allowance is 1 t. That range is then stated, though one of those depths, a weight or a setting is still wrong. Before accepting that sheet, the head miller is told that it would settle the conflict.
 
 ## Rules that must always hold
 ### Who may see and do what
 - A **visitor** sees only the sign-in form. Nobody joins without an invitation from a head miller.
 - A **mill hand** sees every silo and the figures on every sheet. They hand in sheets, and correct or withdraw their own until those are accepted.
-- The **head miller** may do all that a hand may. Only the head miller adds a silo, sets its weight per meter and measuring error, accepts or returns a sheet, sets a reading aside or counts it again, declares a silo empty, corrects the book, and sees or changes people's accounts.
+- The **head miller** may do all that a hand may. Only the head miller adds a silo, sets its weight per meter, measuring error and tolerances, accepts or returns a sheet, sets a reading aside or counts it again, declares a silo empty, corrects the book, and sees or changes people's accounts.
 - A sheet's history, with the reasons why it was returned, is seen only by the hand who wrote it and the head miller.
 
 ### The ranges
-- A depth's range holds every weight that the depth could mean, given the measuring error.
-- The stated range is exactly the overlap of all accepted ranges, carried forward through the weights moved, since the silo was last empty. Readings that were set aside are left out.
+- A depth's range holds every weight that the depth could mean, given the measuring error and the tolerance on the weight per meter.
+- The stated range is exactly the overlap of all accepted ranges, carried forward through the weights moved and their allowances, since the silo was last empty. Readings that were set aside are left out.
 - Conflicting readings are never averaged. When the ranges don't all overlap, no range is stated, and two readings that really conflict are named.
-- If every depth is within its error and every weight moved is right, the true weight is in the stated range.
-- A newer reading never widens the stated range.
+- If every depth is within its error, and the weight per meter and every weight moved are within their tolerances, with each load counted once, the readings never conflict and the stated range holds the true weight.
+- A sheet that's later than all the rest never takes the stated range outside the earlier one, moved and widened by that sheet.
+- Raising a tolerance never rules out a weight that was possible, and never moves the book. With all three at 0, the weight per meter and the weights moved are taken as exact.
 - Every sheet belongs to exactly one fill. An earlier fill's settings, opening figure and corrections never change, unless the emptying that ended it is taken back.
 - An emptying never loses or doubles a correction or a load: the two fills' books add up to what the book said before it.
 - Every weight on a fill's sheets is either counted, or shown on its screen as not counted.
@@ -37,16 +38,20 @@ The brief leaves these open. Each says what the app does until the owner decides
 - No sheet or silo is ever deleted, and no line of a sheet's history or a silo's logbook is ever changed.
 
 ## Other rules that a user would notice
-- Depths are in meters, to the centimeter, and weights are in tonnes, to 10 kg. A depth's range is rounded outward to 10 kg, and is cut off at an empty silo and a full one.
+- Depths are in meters, to the centimeter, and weights are in tonnes, to 10 kg.
+- A fill's settings include three *tolerances*: on its weight per meter, on weights in and on weights out. Each is a percentage of the written figure, either way, from 0 to 10, to two decimals. Blank means 0. The fill's screen and the logbook give those that aren't 0.
+- A depth's range runs from the lowest level at the lightest weight per meter to the highest level at the heaviest. Levels stop at the floor and the top. It's rounded outward to 10 kg, once, at the end.
 - Any name, note or reason wraps on every screen, even if it has no spaces. A figure is never parted from its unit.
-- The weights moved are taken as exact, so carrying a range forward moves it and never widens it. Shrinkage, or a weighbridge that's off, shows up as a conflict or as a book figure that can't be right.
-- New settings apply to every depth of the present fill, even those that were already accepted. They never apply to an earlier fill.
+- A sheet's *allowance* is its weight in times that tolerance, plus its weight out times that one, with the sum rounded up to 10 kg. It counts exactly when the sheet's weights do.
+- Carrying a range through a later sheet moves it by that sheet's weights, and widens each end by its allowance. A reading isn't widened by its own sheet.
+- The list of accepted sheets gives each one's weights, on a phone too, and its allowance where that isn't 0. The download always has the allowance, in its last column.
+- New settings apply to every sheet of the present fill, even those that were already accepted. They never apply to an earlier fill.
 - A time that's typed can't be more than a year ago. A corrected sheet may keep its time, however old.
 - The weights on a sheet are those that were moved since the silo's previous sheet, or since it was empty if that's later, and before this depth was measured. The form names that sheet for the time that's typed, and warns of a later one that may already have the same loads.
 - Sheets count in the order that they were measured, whenever they were handed in or accepted. Two from the same moment count in the order of their numbers.
 - A time that's typed, for a sheet or an emptying, means the same moment as the last sheet from that minute, since no screen shows seconds.
 - If a silo gets another sheet, has the weights on one changed or withdrawn, or is declared empty while a hand is filling one in, they're asked to check their weights first, so that no load is counted twice. If they left the form or reloaded it meanwhile, what they had typed is shown, and they enter it again.
-- The head miller is told what a sheet would do to the range before accepting it. A hand isn't, so that they aren't nudged to make a depth fit.
+- The head miller is told what a sheet would do to the range before accepting it, including how much wider it would make it. A hand isn't, so that they aren't nudged to make a depth fit.
 - If a waiting sheet has a weight in or out, and the next sheet of its fill that isn't withdrawn has a lower number, they're also warned that it may hold the same load, and told its weights, even if it has none. They may still accept the sheet.
 - A sheet may be accepted while an earlier one is still open. The open sheet's weights aren't counted, and the screens say so.
 - The head miller may accept a sheet of their own.
@@ -62,10 +67,14 @@ The brief leaves these open. Each says what the app does until the owner decides
 - When several pairs of readings conflict, the pair that's furthest apart is named.
 - Declaring a silo empty starts a new *fill*, with no readings. It isn't a reading of zero.
 - The book figure is the opening figure, plus the accepted weights in, less the accepted weights out, plus the head miller's corrections. An emptying starts the book again at zero, apart from any corrections that it moves.
+- Where a fill's screen calls the book wrong, it also says whether the weighing could account for that, unless both weighing tolerances are 0. It could if the least that the book is wrong by is no more than the sum that's shown. That adds up the allowances of the fill's counted sheets that were measured after its latest correction was made, or all of them if it has none.
+  - A correction that an emptying moved is the new fill's, and one that was dropped is no fill's. Corrections that cancel out still count.
+  - A sheet from the very moment of the correction isn't after it.
 - A silo can be declared empty as of an earlier time, but not before it was last empty. A sheet that was measured at or before that time belongs to the earlier fill, even if it's handed in later.
-- If the fill's height, weight per meter, error or book was changed after that time, those changes are shown, and the silo isn't emptied until the head miller has chosen one wheat for all of them. The logbook says which.
+- If the fill's height, weight per meter, error, tolerances or book was changed after that time, those changes are shown, and the silo isn't emptied until the head miller has chosen one wheat for all of them. The logbook says which.
   - *The old wheat:* they stay with the fill that ends. The new fill has the present settings.
   - *The new wheat:* the fill that ends gets back the settings that it had at that time, or its first if it had none yet. The new fill has the present settings, and the amounts of the corrections move to its book. That's refused, naming the sheet, if a depth would then be below its fill's floor. The changes are then the new fill's own, so another emptying from before they were made asks about them again.
+  - Either way, both fills have the wheat's present name. Changing only that name asks for no choice.
 - If the new fill's first sheet that isn't withdrawn has a weight out, it's named before the emptying, with a warning that this may be old wheat.
 - The head miller can take back the latest emptying. The earlier fill then goes on with its own settings and book, and later changes to those are dropped, along with any that the emptying moved. Dropped changes are never shown or moved by another emptying.
 - Taking back an emptying is refused if a later depth would be below the earlier fill's floor, until that sheet is corrected or withdrawn.
