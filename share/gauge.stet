@@ -1,26 +1,41 @@
 // What the head miller knows about a silo, which is all that's needed to turn a depth into weights.
 import ./range { Range }
-import ./units { Depth, Height, MeasuringError, Meters, Tonnes, WeightPerMeter }
+import ./units { Depth, Height, MeasuringError, Meters, Tolerance, Tonnes, WeightPerMeter }
+
+// 100%, in a tolerance's units.
+const whole = 10_000
+
+pub data Tolerances { per_meter: Tolerance = 0, moved_in: Tolerance = 0, moved_out: Tolerance = 0 }
 
 // `height` runs from the floor up to the point that depths are measured from. A measured depth may
 // be off by `measuring_error` either way.
-pub data Gauge { height: Height, weight_per_meter: WeightPerMeter, measuring_error: MeasuringError }
+pub data Gauge {
+  height: Height,
+  weight_per_meter: WeightPerMeter,
+  measuring_error: MeasuringError,
+  tolerances: Tolerances = Tolerances {},
+}
 
 // The weights that the silo could hold, if `depth` of it was measured as empty.
 pub fn Gauge.range_at(self, depth: Depth) -> Range {
-  // Each end is the weight at the furthest level that the error allows, rounded outward by less
-  // than 10 kg. A product's units are a hundredth of a weight's.
+  // Each end is the weight at the furthest level that the error allows, and the furthest weight per
+  // meter that its tolerance does, rounded outward by less than 10 kg. The claims are in hundredths
+  // of a gram.
   spec level = @height.units - depth.units
   spec least = min(max(level - @measuring_error.units, 0), @height.units) * @weight_per_meter.units
   spec most = min(max(level + @measuring_error.units, 0), @height.units) * @weight_per_meter.units
-  claim least - 100 < result.low.units * 100 <= least
-  claim most <= result.high.units * 100 < most + 100
+  spec lightest = least * (10_000 - @tolerances.per_meter.units)
+  spec heaviest = most * (10_000 + @tolerances.per_meter.units)
+  claim lightest - 1_000_000 < result.low.units * 1_000_000 <= lightest
+  claim heaviest <= result.high.units * 1_000_000 < heaviest + 1_000_000
 
   lowest_level = (@height - depth - @measuring_error).clamp(0, @height)
   highest_level = (@height - depth + @measuring_error).clamp(0, @height)
+  low = @exact_weight(lowest_level) * (whole - @tolerances.per_meter.units)
+  high = @exact_weight(highest_level) * (whole + @tolerances.per_meter.units)
   Range {
-    low: Tonnes.units(@exact_weight(lowest_level).floor_div(100)),
-    high: Tonnes.units(@exact_weight(highest_level).ceil_div(100)),
+    low: Tonnes.units(low.floor_div(100 * whole)),
+    high: Tonnes.units(high.ceil_div(100 * whole)),
   }
 }
 
@@ -29,12 +44,24 @@ fn Gauge.exact_weight(self, level: Meters) -> Int { level.units * @weight_per_me
 
 pub fn Gauge.capacity(self) -> Tonnes { @range_at(0).high }
 
-// Wherever the wheat really stands, a depth that's within the error never rules out its weight.
-pub proof fn range_holds_the_truth(gauge: Gauge, depth: Depth, true_level: Meters) {
+// Whether a true weight is within the tolerance of the figure that was written for it.
+pub spec fn is_within(grams: Int, written: Tonnes, tolerance: Tolerance) -> Bool {
+  (grams - written.units * 10_000).abs() <= written.units * tolerance.units
+}
+
+// Wherever the wheat really stands, and however it packs within the tolerance, a depth that's
+// within the error never rules out its weight.
+pub proof fn range_holds_the_truth(
+  gauge: Gauge,
+  depth: Depth,
+  true_level: Meters,
+  grams_per_meter: Int,
+) {
   require 0 <= true_level <= gauge.height
   require (gauge.height.units - true_level.units - depth.units).abs() <= gauge.measuring_error.units
+  require is_within(grams_per_meter, gauge.weight_per_meter, gauge.tolerances.per_meter)
 
   spec range = gauge.range_at(depth)
-  spec true_weight = true_level.units * gauge.weight_per_meter.units
-  claim range.low.units * 100 <= true_weight <= range.high.units * 100
+  spec true_weight = true_level.units * grams_per_meter
+  claim range.low.units * 1_000_000 <= true_weight <= range.high.units * 1_000_000
 }

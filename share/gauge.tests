@@ -18,3 +18,17 @@ test "a range is rounded outward" {
   precise = Gauge { ..small, measuring_error: 0.04 }
   expect precise.range_at(5.45) == Range { low: 48.10, high: 48.71 }
 }
+
+test "a range runs from the lightest wheat at the lowest level to the heaviest at the highest" {
+  uneven = Gauge { ..gauge, tolerances: Tolerances { per_meter: 2 } }
+  expect uneven.range_at(10) == Range { low: 382.20, high: 418.20 }
+  expect uneven.range_at(0) == Range { low: 774.20, high: 816 }
+  expect uneven.range_at(20) == Range { low: 0, high: 10.20 }
+}
+
+test "a range with a tolerance is rounded once, at the end" {
+  // The ends are 601.0266675 t and 639.6738075 t.
+  tolerances = Tolerances { per_meter: 1.25 }
+  tall = Gauge { height: 24, weight_per_meter: 38.57, measuring_error: 0.3, tolerances }
+  expect tall.range_at(7.92) == Range { low: 601.02, high: 639.68 }
+}

@@ -3,6 +3,7 @@
 
 pub type Meters = Decimal(2)
 pub type Tonnes = Decimal(2)
+pub type Percent = Decimal(2)
 
 pub type Height = Meters where 1 <= it <= 100, "Enter a height from 1 to 100\u{a0}meters."
 
@@ -13,7 +14,10 @@ pub type MeasuringError = Meters where 0.01 <= it <= 5, "Enter an error from 0.0
 pub type WeightPerMeter = Tonnes
   where 0.01 <= it <= 10_000, "Enter a weight from 0.01 to 10,000\u{a0}tonnes."
 
-// A weight that someone types. None is more than the largest silo above could hold.
+// How far a written figure may be from the truth, either way, as a percentage of that figure.
+pub type Tolerance = Percent where 0 <= it <= 10, "Enter a tolerance from 0 to 10%."
+
+// A weight that someone types. None is more than the largest silo above is said to hold.
 pub type Weight = Tonnes
   where 0 <= it <= 1_000_000, "Enter a weight from 0 to 1,000,000\u{a0}tonnes."
 
