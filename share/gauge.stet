@@ -1,11 +1,24 @@
-// What the head miller knows about a silo, which is all that's needed to turn a depth into weights.
+// What the head miller knows about a silo, which is all that's needed to turn a sheet into weights.
 import ./range { Range }
-import ./units { Depth, Height, MeasuringError, Meters, Tolerance, Tonnes, WeightPerMeter }
+import ./units {
+  Allowance, Depth, Height, MeasuringError, Meters, Tolerance, Tonnes, Weight, WeightPerMeter,
+}
 
 // 100%, in a tolerance's units.
 const whole = 10_000
 
 pub data Tolerances { per_meter: Tolerance = 0, moved_in: Tolerance = 0, moved_out: Tolerance = 0 }
+
+// The most that a sheet's weights can be off by between them.
+pub fn Tolerances.allowance(self, moved_in: Weight, moved_out: Weight) -> Allowance {
+  // Loads in and out don't cancel, and only their sum is rounded up.
+  spec grams = moved_in.units * @moved_in.units + moved_out.units * @moved_out.units
+  claim grams <= result.units * 10_000 < grams + 10_000
+
+  Tonnes.units(
+    (moved_in.units * @moved_in.units + moved_out.units * @moved_out.units).ceil_div(whole)
+  )
+}
 
 // `height` runs from the floor up to the point that depths are measured from. A measured depth may
 // be off by `measuring_error` either way.

@@ -32,3 +32,11 @@ test "a range with a tolerance is rounded once, at the end" {
   tall = Gauge { height: 24, weight_per_meter: 38.57, measuring_error: 0.3, tolerances }
   expect tall.range_at(7.92) == Range { low: 601.02, high: 639.68 }
 }
+
+test "an allowance adds up both loads' shares, and rounds only the sum" {
+  tolerances = Tolerances { per_meter: 2, moved_in: 0.5, moved_out: 1 }
+  expect tolerances.allowance(600, 600) == 9
+  expect tolerances.allowance(100.3, 20.21) == 0.71  // 0.5015 t and 0.2021 t
+  expect tolerances.allowance(0.01, 0) == 0.01
+  expect tolerances.allowance(0, 0) == 0
+}

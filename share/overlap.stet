@@ -1,12 +1,18 @@
 // The heart of the app: what a silo's readings say together about its weight now.
 import ./range { Range }
-import ./units { Tonnes }
+import ./units { Allowance, Tonnes }
 
 // An accepted sheet. `moved` is what went in, less what went out, between the sheet before it and
-// its own depth. That still counts when the reading is set aside.
-pub data Reading { sheet: Int, moved: Tonnes, range: Range, is_set_aside: Bool = false }
+// its own depth, and may be off by `allowance`. Both still count when the reading is set aside.
+pub data Reading {
+  sheet: Int,
+  moved: Tonnes,
+  allowance: Allowance,
+  range: Range,
+  is_set_aside: Bool = false,
+}
 
-// A reading whose range has been carried forward through all that has moved since.
+// A reading whose range has been carried forward through all the later sheets.
 pub data Carried { sheet: Int, range: Range, is_set_aside: Bool }
 
 // All of `higher`'s range is above all of `lower`'s, so they can't both be right.
@@ -20,11 +26,16 @@ pub type Verdict = unmeasured | agreed(Range) | conflict(Conflict)
 // Whether the reading at `at` leaves it possible that the silo holds `weight` now.
 pub spec fn allows(readings: [Reading], at: Int, weight: Int) -> Bool {
   weight_then = weight - moved_after(readings, at)
-  readings[at].range.low.units <= weight_then <= readings[at].range.high.units
+  slack = allowance_after(readings, at)
+  readings[at].range.low.units - slack <= weight_then <= readings[at].range.high.units + slack
 }
 
 pub spec fn moved_after(readings: [Reading], at: Int) -> Int {
   readings[at + 1..].sum(reading => reading.moved.units)
+}
+
+pub spec fn allowance_after(readings: [Reading], at: Int) -> Int {
+  readings[at + 1..].sum(reading => reading.allowance.units)
 }
 
 pub spec fn all_allow(readings: [Reading], weight: Int) -> Bool {
@@ -32,10 +43,11 @@ pub spec fn all_allow(readings: [Reading], weight: Int) -> Bool {
 }
 
 pub spec fn is_carried_from(carried: Carried, readings: [Reading], at: Int) -> Bool {
+  (moved, slack) = (moved_after(readings, at), allowance_after(readings, at))
   carried.sheet == readings[at].sheet
     and carried.is_set_aside == readings[at].is_set_aside
-    and carried.range.low.units == readings[at].range.low.units + moved_after(readings, at)
-    and carried.range.high.units == readings[at].range.high.units + moved_after(readings, at)
+    and carried.range.low.units == readings[at].range.low.units + moved - slack
+    and carried.range.high.units == readings[at].range.high.units + moved + slack
 }
 
 // `readings` are in the order that they were measured.
@@ -67,9 +79,12 @@ pub fn carry_forward(readings: [Reading]) -> List<Carried> {
   claim every at in 0..readings.size { is_carried_from(result[at], readings, at) }
 
   var carried = List<Carried>(), moved_since = readings.sum(reading => reading.moved.units)
+  var allowance_since = readings.sum(reading => reading.allowance.units)
   for reading in readings {
     moved_since -= reading.moved.units
-    range = reading.range.moved_by(Tonnes.units(moved_since))
+    allowance_since -= reading.allowance.units
+    range =
+      reading.range.moved_by(Tonnes.units(moved_since)).widened_by(Tonnes.units(allowance_since))
     carried.push(Carried { sheet: reading.sheet, range, is_set_aside: reading.is_set_aside })
   }
 
@@ -88,26 +103,36 @@ pub fn overlap(carried: [Carried]) -> Verdict {
 // ## The harm that must never happen
 
 // Honest sheets never raise a false alarm, and never lead to a range that misses the truth.
-// `start` is what the silo really held before the first of them.
-pub proof fn truth_is_never_ruled_out(readings: [Reading], start: Int) {
-  require every at in 0..readings.size {
-    true_weight = start + readings[..at + 1].sum(reading => reading.moved.units)
-    readings[at].is_set_aside
-      or readings[at].range.low.units <= true_weight <= readings[at].range.high.units
-  }
+// `held` is what the silo really held at each of them, in hundredths of a gram.
+pub proof fn truth_is_never_ruled_out(readings: [Reading], held: [Int]) {
+  require held.size == readings.size, readings.size > 0
+  require every at, reading in readings { reading.is_set_aside or holds(reading.range, held[at]) }
+  require are_honestly_weighed(readings, held)
 
-  spec true_weight_now = start + readings.sum(reading => reading.moved.units)
   claim judge(readings) is not :conflict(_)
-  claim if judge(readings) is :agreed(range) {
-    range.low.units <= true_weight_now <= range.high.units
+  claim if judge(readings) is :agreed(range) { holds(range, held[held.size - 1]) }
+}
+
+pub spec fn holds(range: Range, true_weight: Int) -> Bool {
+  range.low.units * 1_000_000 <= true_weight <= range.high.units * 1_000_000
+}
+
+// Whether what really moved before each reading is within its allowance of what was written.
+pub spec fn are_honestly_weighed(readings: [Reading], held: [Int]) -> Bool {
+  every at in 1..readings.size {
+    slip = held[at] - held[at - 1] - readings[at].moved.units * 1_000_000
+    slip.abs() <= readings[at].allowance.units * 1_000_000
   }
 }
 
-// One more reading never makes the stated range wider.
-pub proof fn ranges_only_narrow(readings: [Reading]) {
+// One more sheet never takes the stated range outside the earlier one, moved and widened by it.
+pub proof fn ranges_only_widen_by_the_allowance(readings: [Reading]) {
   require readings.size > 0
+
+  spec last = readings[readings.size - 1]
   claim if judge(readings[..readings.size - 1]) is :agreed(earlier)
       and judge(readings) is :agreed(later) {
-    later.high.units - later.low.units <= earlier.high.units - earlier.low.units
+    later.low.units >= earlier.low.units + last.moved.units - last.allowance.units
+      and later.high.units <= earlier.high.units + last.moved.units + last.allowance.units
   }
 }

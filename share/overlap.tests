@@ -1,5 +1,11 @@
-fn reading(sheet: Int, moved: Tonnes, low: Tonnes, high: Tonnes) -> Reading {
-  Reading { sheet, moved, range: Range { low, high } }
+fn reading(
+  sheet: Int,
+  moved: Tonnes,
+  low: Tonnes,
+  high: Tonnes,
+  allowance: Allowance = 0,
+) -> Reading {
+  Reading { sheet, moved, allowance, range: Range { low, high } }
 }
 
 fn named_sheets(verdict: Verdict) -> (Int, Int)? {
@@ -32,27 +38,52 @@ test "a reading that's set aside is left out, but its weights still move the oth
   expect judge([stray]) is :unmeasured
 }
 
-type Small = Int where -6 <= it <= 6
+test "a range is widened by each later allowance, but not by its own sheet's" {
+  readings = [
+    reading(1, 70, 390, 410, allowance: 5),
+    reading(2, -100, 298, 318, allowance: 1),
+    reading(3, 50, 334, 354, allowance: 0.25),
+  ]
 
-// The model starts the silo at each possible weight, and plays the sheets forward.
-test "the verdict matches trying every weight" (sheets: List<(Small, Small, Bool)>) {
+  expect carry_forward(readings).map(it => it.range.low) == [338.75, 347.75, 334]
+  expect carry_forward(readings).map(it => it.range.high) == [361.25, 368.25, 354]
+}
+
+// This is the open question in NOTES.md.
+test "a later allowance can close a conflict's gap" {
+  (first, second) = (reading(1, 0, 381, 419), reading(2, 0, 360.8, 380.8))
+  expect named_sheets(judge([first, second])) == some((1, 2))
+  expect judge([first, second, reading(3, -100, 270, 290, allowance: 1)])
+    == :agreed(Range { low: 280, high: 281.8 })
+}
+
+type Small = Int where -6 <= it <= 6
+type Slack = Int where 0 <= it <= 2
+
+// The model tries each weight that the silo might hold now, and plays the sheets backward to see
+// whether any reading rules it out.
+test "the verdict matches trying every weight" (sheets: List<(Small, Slack, Small, Bool)>) {
   var readings = List<Reading>()
-  for i, (moved, low, is_set_aside) in sheets[..min(sheets.size, 6)] {
+  for i, (moved, allowance, low, is_set_aside) in sheets[..min(sheets.size, 6)] {
     readings.push(Reading {
-      ..reading(i, Tonnes(moved), Tonnes(low), Tonnes(low + 9)),
+      ..reading(i, Tonnes(moved), Tonnes(low), Tonnes(low + 9), allowance: Tonnes(allowance)),
       is_set_aside,
     })
   }
 
   var possible = List<Tonnes>()
-  for start in -60..=60 {
-    var weight = Tonnes(start), fits = true
-    for next in readings {
-      weight += next.moved
-      if not next.is_set_aside and not next.range.has(weight) { fits = false }
+  for now in -60..=60 {
+    var least = Tonnes(now), most = Tonnes(now), fits = true
+    for earlier in reverse readings {
+      if not earlier.is_set_aside and (most < earlier.range.low or least > earlier.range.high) {
+        fits = false
+      }
+
+      least -= earlier.moved + earlier.allowance
+      most -= earlier.moved - earlier.allowance
     }
 
-    if fits { possible.push(weight) }
+    if fits { possible.push(Tonnes(now)) }
   }
 
   match judge(readings) {

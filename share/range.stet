@@ -1,5 +1,5 @@
 // A range of weights, with both of its ends included.
-import ./units { Tonnes }
+import ./units { Allowance, Tonnes }
 
 pub data Range { low: Tonnes, high: Tonnes } where low <= high
 
@@ -13,4 +13,8 @@ pub fn Range.width(self) -> Tonnes { @high - @low }
 
 pub fn Range.moved_by(self, weight: Tonnes) -> Range {
   Range { low: @low + weight, high: @high + weight }
+}
+
+pub fn Range.widened_by(self, allowance: Allowance) -> Range {
+  Range { low: @low - allowance, high: @high + allowance }
 }

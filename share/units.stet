@@ -21,6 +21,9 @@ pub type Tolerance = Percent where 0 <= it <= 10, "Enter a tolerance from 0 to 1
 pub type Weight = Tonnes
   where 0 <= it <= 1_000_000, "Enter a weight from 0 to 1,000,000\u{a0}tonnes."
 
+// How far the weights that were moved may be from the truth, either way.
+pub type Allowance = Tonnes where it >= 0
+
 // A line can't break at this space, so the figure keeps its unit.
 pub fn with_unit(figure: Str, unit: Str) -> Text { "{figure}\u{a0}{unit}" }
 

@@ -8,6 +8,7 @@ import ./account { signed_in }
 import ./fills
 import ./main { play }
 import ./mill { add_silo, hand_in_sheet, measure, set_gauge, usual_gauge }
+import ./stock
 
 const monday = time.parse("2027-03-08T00:00:00Z") else panic("that's a time")
 const tuesday = monday + 24h
@@ -183,5 +184,35 @@ test "a correction that's made while the silo is emptied is never lost or double
     present = mill.silo_as_seen(screens[0], north).value
     expect (present.fill, present.standing.book)
       == if replies[0].status() == 200 { (2, 185) } else { (1, 187) }
+  })
+}
+
+test "tolerances go with the wheat that's chosen, even if the emptying is taken back"
+    with scenarios, test_tabs {
+  play(() => {
+    (miller, north) = add_north_on_monday()
+    wait_until(monday + 8h)
+    _ = measure(miller, north, 10)
+    wait_until(monday + 16h)
+    _ = measure(miller, north, 20, moved_out: 380)
+    wait_until(tuesday + 6h)
+    _ = measure(miller, north, 15, moved_in: 200)
+    wait_until(tuesday + 9h)
+    mill.set_tolerances(miller, north, 2, 0.5, 1)
+    (wheat, old_fill, taken_back): (Str, Str, Str) = each(
+      ("The new wheat", "10.00 – 10.00 t", "210.00 – 210.00 t"),
+      ("The old wheat", "0.00 – 10.20 t", "199.00 – 211.20 t"),
+    )
+
+    tab = begin_emptying(miller, north, monday_evening)
+    empty_for(tab, wheat)
+    expect shown_fill(tab, north, 2)[1] == "186.20 – 214.20 t"
+    expect shown_fill(tab, north, 1)[1] == old_fill
+    expect (miller.send(Server.stock.report(north, 1)).silo.gauge == usual_gauge)
+      == (wheat == "The new wheat")
+
+    miller.send(Server.fills.take_back_emptying(mill.silo_as_seen(miller, north)))
+    tab.reload()
+    expect shown_fill(tab, north, 1)[1] == taken_back
   })
 }

@@ -64,6 +64,7 @@ spec fn are_readings_of(readings: [Reading], gauge: Gauge, sheets: [(Int, Sheet)
   readings.size == sheets.size and every at, (number, sheet) in sheets {
     readings[at].sheet == number
       and readings[at].moved.units == meaning.moved(sheet)
+      and readings[at].allowance.units == meaning.allowance(gauge, sheet)
       and readings[at].range == gauge.range_at(sheet.figures.depth)
       and readings[at].is_set_aside == (sheet.status is :set_aside)
   }
@@ -75,6 +76,7 @@ pub fn Ledger.readings(self) -> List<Reading> {
   @accepted().map(((number, sheet)) => Reading {
     sheet: number,
     moved: sheet.figures.moved_in - sheet.figures.moved_out,
+    allowance: @fill.gauge.tolerances.allowance(sheet.figures.moved_in, sheet.figures.moved_out),
     range: @fill.gauge.range_at(sheet.figures.depth),
     is_set_aside: sheet.status is :set_aside,
   })

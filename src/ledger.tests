@@ -5,8 +5,8 @@ import random
 import time
 import server/scenarios { TestClient, kill, start, wait }
 import ../share/figures { Status }
-import ../share/gauge { Gauge }
-import ../share/units { Meters, Tonnes }
+import ../share/gauge { Gauge, Tolerances }
+import ../share/units { Meters, Percent, Tonnes }
 import ./account { joined, signed_in }
 import ./fills
 import ./logbook
@@ -43,7 +43,14 @@ fn any_gauge(edit dice: random.Rng) -> PlainGauge {
     height: [1_035, 1_500, 2_000][dice.below(3)],
     per_meter: 3_500 + dice.below(1_000),
     error: 15 + dice.below(20),
+    tolerances: (any_tolerance(edit dice), any_tolerance(edit dice), any_tolerance(edit dice)),
   }
+}
+
+// Most are 0 or small, so that readings still conflict.
+fn any_tolerance(edit dice: random.Rng) -> Int {
+  most = [0, 0, 50, 1_000][dice.below(4)]
+  dice.below(most + 1)
 }
 
 fn any_choice(edit dice: random.Rng) -> PlainChoice {
@@ -111,6 +118,11 @@ fn real_gauge(plain: PlainGauge) -> Gauge {
     height: Meters.units(plain.height),
     weight_per_meter: Tonnes.units(plain.per_meter),
     measuring_error: Meters.units(plain.error),
+    tolerances: Tolerances {
+      per_meter: Percent.units(plain.tolerances.0),
+      moved_in: Percent.units(plain.tolerances.1),
+      moved_out: Percent.units(plain.tolerances.2),
+    },
   }
 }
 

@@ -43,6 +43,12 @@ pub spec fn moved(sheet: Sheet) -> Int {
   sheet.figures.moved_in.units - sheet.figures.moved_out.units
 }
 
+// An allowance counts exactly when its sheet's weights do.
+pub spec fn allowance(gauge: Gauge, sheet: Sheet) -> Int {
+  if sheet.status is not :accepted | :set_aside { return 0 }
+  gauge.tolerances.allowance(sheet.figures.moved_in, sheet.figures.moved_out).units
+}
+
 pub spec fn is_verdict_of(verdict: Verdict, gauge: Gauge, sheets: [(Int, Sheet)]) -> Bool {
   match verdict {
     :unmeasured => every (_, sheet) in sheets { sheet.status is not :accepted }
@@ -63,8 +69,9 @@ pub spec fn is_verdict_of(verdict: Verdict, gauge: Gauge, sheets: [(Int, Sheet)]
 pub spec fn all_allow(gauge: Gauge, sheets: [(Int, Sheet)], weight: Int) -> Bool {
   every one in sheets {
     range = gauge.range_at(one.1.figures.depth)
+    slack = allowance_after(one, gauge, sheets)
     one.1.status is not :accepted
-      or range.low.units <= weight - moved_after(one, sheets) <= range.high.units
+      or range.low.units - slack <= weight - moved_after(one, sheets) <= range.high.units + slack
   }
 }
 
@@ -75,12 +82,17 @@ pub spec fn is_carried_from(
   sheets: [(Int, Sheet)],
 ) -> Bool {
   range = gauge.range_at(one.1.figures.depth)
+  slack = allowance_after(one, gauge, sheets)
   one.1.status is :accepted
     and carried.sheet == one.0
-    and carried.range.low.units == range.low.units + moved_after(one, sheets)
-    and carried.range.high.units == range.high.units + moved_after(one, sheets)
+    and carried.range.low.units == range.low.units + moved_after(one, sheets) - slack
+    and carried.range.high.units == range.high.units + moved_after(one, sheets) + slack
 }
 
 pub spec fn moved_after(one: (Int, Sheet), sheets: [(Int, Sheet)]) -> Int {
   sheets.sum(other => if counts_before(one, other) { moved(other.1) } else { 0 })
+}
+
+pub spec fn allowance_after(one: (Int, Sheet), gauge: Gauge, sheets: [(Int, Sheet)]) -> Int {
+  sheets.sum(other => if counts_before(one, other) { allowance(gauge, other.1) } else { 0 })
 }

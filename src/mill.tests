@@ -1,9 +1,9 @@
 // What the scenes share.
 import calls { Edit, Seen }
 import server/scenarios { TestClient }
-import ../share/gauge { Gauge }
+import ../share/gauge { Gauge, Tolerances }
 import ../share/texts { Note }
-import ../share/units { Depth, Weight }
+import ../share/units { Depth, Tolerance, Weight }
 import ./account { UserName }
 import ./fills
 import ./review
@@ -97,6 +97,20 @@ pub fn empty_silo(
 pub fn set_gauge(miller: TestClient, silo_id: Str, gauge: Gauge) {
   was = miller.send(Server.silos.settings_of(silo_id))
   _ = miller.send(Server.silos.change(silo_id, Edit.of(was, Settings { ..was, gauge })))
+}
+
+pub fn set_tolerances(
+  miller: TestClient,
+  silo_id: Str,
+  per_meter: Tolerance,
+  moved_in: Tolerance,
+  moved_out: Tolerance,
+) {
+  was = miller.send(Server.silos.settings_of(silo_id)).gauge
+  set_gauge(miller, silo_id, Gauge {
+    ..was,
+    tolerances: Tolerances { per_meter, moved_in, moved_out },
+  })
 }
 
 // Has the head miller return a sheet and then withdraw it.

@@ -4,7 +4,8 @@ import ../share/figures { Status }
 
 pub type Person = marta | ann | bo  // Marta is the head miller.
 
-pub data PlainGauge { height: Int, per_meter: Int, error: Int }
+// The tolerances are on the weight per meter, weights in and weights out, in parts per 10,000.
+pub data PlainGauge { height: Int, per_meter: Int, error: Int, tolerances: (Int, Int, Int) }
 
 // New settings or a correction, with what it would take to undo it. It was made some time after
 // `hour` struck.
@@ -164,20 +165,26 @@ pub data PlainView {
 pub fn PlainMill.view(self, silo: Int, fill: Int) -> PlainView {
   PlainFill { gauge, opening, corrections, .. } = @silos[silo].fills[fill]
   sheets = @sheets_of(silo, fill)
+  (packing, weighing_in, weighing_out) = gauge.tolerances
   var book = opening + corrections, carried = List<PlainReading>()
   for sheet in sheets.filter(it => it.status is :accepted | :set_aside) {
     moved = sheet.figures.moved_in - sheet.figures.moved_out
+    allowance = (
+      sheet.figures.moved_in * weighing_in + sheet.figures.moved_out * weighing_out + 9_999
+    ) / 10_000
     book += moved
     for edit earlier in carried {
-      earlier.low += moved
-      earlier.high += moved
+      earlier.low += moved - allowance
+      earlier.high += moved + allowance
     }
 
     level = gauge.height - sheet.figures.depth
+    (lightest, heaviest) =
+      (gauge.per_meter * (10_000 - packing), gauge.per_meter * (10_000 + packing))
     carried.push(PlainReading {
       number: sheet.number,
-      low: max(level - gauge.error, 0) * gauge.per_meter / 100,
-      high: (min(level + gauge.error, gauge.height) * gauge.per_meter + 99) / 100,
+      low: max(level - gauge.error, 0) * lightest / 1_000_000,
+      high: (min(level + gauge.error, gauge.height) * heaviest + 999_999) / 1_000_000,
       is_set_aside: sheet.status is :set_aside,
     })
   }

@@ -69,7 +69,8 @@ fn about_the_range(outlook: Outlook) -> Text {
   }
 }
 
-// A range can widen if the sheet is a late one, whose weights move the earlier readings.
+// A sheet can widen the range by its allowance, or if it's a late one, whose weights move the
+// earlier readings.
 fn narrowing(was: Range, range: Range) -> Text {
   gain = was.width() - range.width()
   if gain == 0 { return "as wide as it is now" }
