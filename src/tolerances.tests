@@ -1,10 +1,14 @@
 // What a fill's tolerances do to its ranges, and what the screens say about them.
+import calls { Edit }
 import test_tabs { BrowserTab, css }
 import server/scenarios
 import ../share/gauge { Gauge }
+import ../share/units { Depth }
 import ./account { joined, signed_in }
 import ./main { play }
 import ./mill { add_silo, hand_in_sheet, measure, set_reading_aside, set_tolerances }
+import ./silos
+import ./stock
 
 fn range_and_book(tab: BrowserTab) -> List<Text> { tab.texts(css(".stats dt + dd")) }
 
@@ -69,5 +73,119 @@ test "the largest silo takes the largest tolerances and loads" with scenarios, t
     set_reading_aside(miller, measure(miller, north, 0, moved_in: 1_000_000, moved_out: 1_000_000))
     tab.reload()
     expect range_and_book(tab)[0] == "655,000.00 – 1,300,000.00 t"
+  })
+}
+
+// ## Setting them
+
+const labels: List<Text> = [
+  "Tolerance on weight per meter (± %)",
+  "Tolerance on weights in (± %)",
+  "Tolerance on weights out (± %)",
+]
+
+const usual_words = "20.00 m high · 40.00 t per meter · ± 0.25 m"
+const weighing_words = "± 0.50% on weights in · ± 1.00% on weights out"
+
+fn save_tolerances(tab: BrowserTab, silo_id: Str, typed: [Str]) {
+  tab.visit("/silos/{silo_id}/settings")
+  for at, label in labels { tab.type(label, typed[at]) }
+  tab.click("Save")
+}
+
+test "tolerances settle a conflict just if the allowance covers its gap" with scenarios, test_tabs {
+  play(() => {
+    (depth, gap, stated): (Depth, Str, Str) =
+      each((10.6, "4.00", "381.00 – 386.00 t"), (10.73, "9.20", "Readings conflict"))
+    miller = signed_in("admin")
+    north = add_silo(miller, "North")
+    _ = (measure(miller, north, 10), measure(miller, north, depth, moved_in: 600, moved_out: 600))
+    tab = miller.open_tab("/silos/{north}")
+    expect tab.has_text(css(".conflict"), "their ranges are {gap}\u{a0}t apart")
+    expect tab.has_text(css(".conflict"), "A setting may also be wrong or too tight.")
+
+    save_tolerances(tab, north, ["0", "0.5", "1"])
+    expect tab.texts(css(".logbook p"))[0]
+      == "Changed its settings to {usual_words} · {weighing_words}"
+    expect tab.texts(css("tbody td:last-child"))[1] == "381.00 – 419.00 t"
+    expect range_and_book(tab) == [stated, "400.00 t"]
+    if depth == 10.73 {
+      expect tab.has_text(css(".conflict"), "their ranges are 0.20\u{a0}t apart")
+    }
+  })
+}
+
+test "a blank tolerance is 0, for a new silo and in place of a saved one"
+    with scenarios, test_tabs {
+  play(() => {
+    miller = signed_in("admin")
+    tab = miller.open_tab("/silos/new")
+    tab.type("Name", "North")
+    tab.type("Height (m)", "20")
+    tab.type("Weight per meter (t)", "40")
+    tab.type("Measuring error (± m)", "0.25")
+    tab.type(labels[0], "2")
+    tab.type(labels[1], "")
+    tab.press("tab")
+    expect tab.texts(css(".field-error")) == []
+    tab.click("Add silo")
+    expect tab.texts(css("hgroup p")) == ["{usual_words} · ± 2.00% on weight per meter"]
+
+    north = miller.send(Server.stock.board())[0].id
+    save_tolerances(tab, north, ["", "", ""])
+    expect tab.texts(css("hgroup p")) == [usual_words]
+
+    // Neither of these is a change.
+    save_tolerances(tab, north, ["0", "0.00", ""])
+    save_tolerances(tab, north, ["", " ", "0"])
+    expect tab.texts(css(".logbook p")) == [
+      "Changed its settings to {usual_words}",
+      "Set up as {usual_words} · ± 2.00% on weight per meter",
+    ]
+  })
+}
+
+test "a tolerance that was cleared before a reload is still 0" with scenarios, test_tabs {
+  play(() => {
+    miller = signed_in("admin")
+    north = add_silo(miller, "North")
+    set_tolerances(miller, north, 2, 0.5, 1)
+    tab = miller.open_tab("/silos/{north}/settings")
+    tab.type(labels[0], "")
+    tab.reload()
+    expect tab.value(labels[0]) == ""
+    tab.press_in(labels[0], "enter")
+    expect tab.texts(css("hgroup p")) == ["Hard red · {usual_words} · {weighing_words}"]
+  })
+}
+
+test "a tolerance that's out of range or too fine is refused at its field"
+    with scenarios, test_tabs {
+  play(() => {
+    miller = signed_in("admin")
+    north = add_silo(miller, "North")
+    tab = miller.open_tab("/silos/{north}/settings")
+    label = each(labels)
+    for (typed, refusal) in [
+      ("10.01", "Enter a tolerance from 0 to 10%."),
+      ("-1", "Enter a tolerance from 0 to 10%."),
+      ("0.005", "Enter a plain number such as 1.50, with at most 2 decimal places."),
+    ] {
+      tab.type(label, typed)
+      tab.click("Save")
+      expect tab.texts(css(".field:has(.field-error) :is(label, .field-error)")) == [label, refusal]
+    }
+
+    expect miller.send(Server.stock.board())[0].gauge == mill.usual_gauge
+  })
+}
+
+test "a hand can't change a tolerance" with scenarios {
+  play(() => {
+    (north, was) = (add_silo(signed_in("admin"), "North"), mill.usual_settings("North"))
+    var looser = copy was
+    looser.gauge.tolerances.moved_out = 1
+    expect joined("ann").send(Server.silos.change(north, Edit.of(was, looser))) fails e
+      and e.kind is :forbidden
   })
 }

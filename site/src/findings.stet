@@ -49,7 +49,7 @@ view ConflictPanel(conflict: Conflict, readings: [AcceptedSheet], withdrawn: [Sh
   <div class="card stack conflict">
     <h2>"{words.pair(conflict)} can't both be right"</h2>
     <p>
-      "Carried forward, their ranges are {words.tonnes(conflict.gap())} apart. Either a depth is wrong, or a weight between them is wrong or missing. No range is stated until the head miller settles it."
+      "Carried forward, their ranges are {words.tonnes(conflict.gap())} apart. Either a depth is wrong, or a weight between them is wrong or missing. A setting may also be wrong or too tight. No range is stated until the head miller settles it."
       <PossibleCause withdrawn={withdrawn}/>
     </p>
     <div class="columns">

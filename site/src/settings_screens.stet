@@ -1,6 +1,7 @@
 // Where the head miller adds a silo, and changes its settings.
 import editing { Draft }
 import router
+import ../../share/gauge { Tolerances }
 import ../../src/silos { Settings }
 import ./layout { Field, Shell }
 
@@ -14,6 +15,7 @@ view NewSiloScreen() at "/silos/new" in Shell {
       edits={edit @draft}
       key={1}
       on.submit={
+        zero_blank_tolerances(edit @draft.gauge.tolerances)
         id = await Server.silos.add(form)
         form.reset()
         router.push("/silos/{id}")
@@ -44,12 +46,13 @@ view SettingsScreen(id: Text) at "/silos/{id}/settings" in Shell {
   <main class="flow narrow">
     <hgroup>
       <h1>"Settings for {@saved.name}"</h1>
-      <p>"Every depth of the present fill is worked out again. Earlier fills stay as they are."</p>
+      <p>"Every sheet of the present fill is worked out again. Earlier fills stay as they are."</p>
     </hgroup>
     <form
       edits={edit @draft}
       key={id}
       on.submit={
+        zero_blank_tolerances(edit @draft.gauge.tolerances)
         await Server.silos.change(id, form)
         router.push("/silos/{id}")
       }
@@ -90,4 +93,32 @@ view SettingsFields(edit settings: Draft<Settings>) {
     value={edit @settings.gauge.measuring_error}
     required
   />
+  <Field
+    label="Tolerance on weight per meter (± %)"
+    hint="The most that uneven packing can put that weight off. Blank means 0."
+    inputmode="decimal"
+    placeholder="0"
+    value={edit @settings.gauge.tolerances.per_meter}
+  />
+  <Field
+    label="Tolerance on weights in (± %)"
+    hint="The most that a load in can be off. Allow for what's lost, and not just the scale."
+    inputmode="decimal"
+    placeholder="0"
+    value={edit @settings.gauge.tolerances.moved_in}
+  />
+  <Field
+    label="Tolerance on weights out (± %)"
+    hint="The most that a load out can be off."
+    inputmode="decimal"
+    placeholder="0"
+    value={edit @settings.gauge.tolerances.moved_out}
+  />
+}
+
+// A form refuses a blank number that isn't an optional, so this goes before it's sent.
+fn zero_blank_tolerances(edit tolerances: Draft<Tolerances>) {
+  if tolerances.per_meter.text().is_blank() { tolerances.per_meter.set(0) }
+  if tolerances.moved_in.text().is_blank() { tolerances.moved_in.set(0) }
+  if tolerances.moved_out.text().is_blank() { tolerances.moved_out.set(0) }
 }

@@ -4,7 +4,7 @@ import ../../share/figures { Figures, Status }
 import ../../share/gauge { Gauge }
 import ../../share/overlap { Conflict, Verdict }
 import ../../share/range { Range }
-import ../../share/units { Meters, Tonnes, with_unit }
+import ../../share/units { Meters, Tolerance, Tonnes, with_unit }
 
 pub fn tonnes(weight: Tonnes) -> Text { with_unit(locale.number(weight, decimals: 2), "t") }
 
@@ -21,6 +21,13 @@ pub fn range(weights: Range) -> Text {
 
 pub fn gauge(of: Gauge) -> Text {
   "{meters(of.height)} high · {tonnes(of.weight_per_meter)} per meter · ±\u{a0}{meters(of.measuring_error)}"
+    + tolerance(of.tolerances.per_meter, "weight per meter")
+    + tolerance(of.tolerances.moved_in, "weights in")
+    + tolerance(of.tolerances.moved_out, "weights out")
+}
+
+fn tolerance(percent: Tolerance, figure: Str) -> Text {
+  if percent == 0 { "" } else { " · ±\u{a0}{locale.number(percent, decimals: 2)}% on {figure}" }
 }
 
 pub fn verdict(of: Verdict) -> Text {
