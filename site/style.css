@@ -18,6 +18,10 @@ body { overflow-wrap: anywhere }
 td.name { min-width: 5rem }
 .brand, nav { overflow-wrap: normal }
 
+/* With its allowances, the list of accepted sheets only fits a tablet if it breaks at spaces. */
+.working :is(td, th, th button) { white-space: normal; overflow-wrap: normal }
+.working .row-link { white-space: nowrap }
+
 .book { color: var(--book) }
 .stats { margin-block-end: 1.75rem }
 h1 .badge { font-family: var(--font-sans); letter-spacing: 0; vertical-align: middle }

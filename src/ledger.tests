@@ -207,6 +207,7 @@ fn view_of(report: Report) -> PlainView {
     book: report.silo.standing.book.units,
     carried: report.readings.map(it => PlainReading {
       number: it.sheet.number,
+      allowance: it.allowance.units,
       low: it.carried.range.low.units,
       high: it.carried.range.high.units,
       is_set_aside: it.carried.is_set_aside,

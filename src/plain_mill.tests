@@ -150,7 +150,7 @@ pub fn PlainMill.sheets_of(self, silo: Int, fill: Int) -> List<PlainSheet> {
     .sorted_by(it => (it.figures.hour, it.number))
 }
 
-pub data PlainReading { number: Int, low: Int, high: Int, is_set_aside: Bool }
+pub data PlainReading { number: Int, allowance: Int, low: Int, high: Int, is_set_aside: Bool }
 
 // What a silo's screen has to say about one fill. `ends` are the stated range's, and cross if
 // there's a conflict. The lists are in the order that their sheets were measured.
@@ -183,6 +183,7 @@ pub fn PlainMill.view(self, silo: Int, fill: Int) -> PlainView {
       (gauge.per_meter * (10_000 - packing), gauge.per_meter * (10_000 + packing))
     carried.push(PlainReading {
       number: sheet.number,
+      allowance,
       low: max(level - gauge.error, 0) * lightest / 1_000_000,
       high: (min(level + gauge.error, gauge.height) * heaviest + 999_999) / 1_000_000,
       is_set_aside: sheet.status is :set_aside,

@@ -5,7 +5,7 @@ import ../share/gauge { Gauge }
 import ../share/overlap { Carried }
 import ../share/range { Range }
 import ../share/standing { Standing }
-import ../share/units { Tonnes }
+import ../share/units { Allowance, Tonnes }
 import ./access
 import ./ledger { Ledger }
 import ./meaning
@@ -57,7 +57,7 @@ fn summary(id: Str, silo: Silo, ledger: Ledger) -> SiloSummary {
 }
 
 // `range` is what the depth meant when it was measured.
-pub data AcceptedSheet { sheet: ShownSheet, range: Range, carried: Carried }
+pub data AcceptedSheet { sheet: ShownSheet, allowance: Allowance, range: Range, carried: Carried }
 
 pub AcceptedSheet is fields.Fields
 
@@ -165,6 +165,7 @@ fn accepted_sheets(db: State, user: User, ledger: Ledger) -> List<AcceptedSheet>
   carried = overlap.carry_forward(readings)
   List.filled_by(accepted.size, at => AcceptedSheet {
     sheet: sheet_list.shown(db, user, accepted[at].0, accepted[at].1),
+    allowance: readings[at].allowance,
     range: readings[at].range,
     carried: carried[at],
   })

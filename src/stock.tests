@@ -181,8 +181,8 @@ test "a fill's working is downloaded as a spreadsheet" with scenarios, test_tabs
     file = tab.downloads()[0]
     expect file.name == "North fill 1.csv"
     expect file.text().lines()[1..] == [
-      `1,"Mar 1, 2027, 7:00 AM",Head miller,0.00,0.00,10.00,390.00,410.00,290.00,310.00,no,`,
-      `2,"Mar 1, 2027, 8:00 AM",Head miller,20.00,120.00,12.30,298.00,318.00,298.00,318.00,yes,`,
+      `1,"Mar 1, 2027, 7:00 AM",Head miller,0.00,0.00,10.00,390.00,410.00,290.00,310.00,no,,0.00`,
+      `2,"Mar 1, 2027, 8:00 AM",Head miller,20.00,120.00,12.30,298.00,318.00,298.00,318.00,yes,,0.00`,
     ]
   })
 }

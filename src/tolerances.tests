@@ -1,7 +1,7 @@
 // What a fill's tolerances do to its ranges, and what the screens say about them.
 import calls { Edit }
 import test_tabs { BrowserTab, css }
-import server/scenarios
+import server/scenarios { wait }
 import ../share/gauge { Gauge }
 import ../share/units { Depth }
 import ./account { joined, signed_in }
@@ -187,5 +187,32 @@ test "a hand can't change a tolerance" with scenarios {
     looser.gauge.tolerances.moved_out = 1
     expect joined("ann").send(Server.silos.change(north, Edit.of(was, looser))) fails e
       and e.kind is :forbidden
+  })
+}
+
+// ## The working
+
+test "the list of accepted sheets and the download give each one's allowance"
+    with scenarios, test_tabs {
+  play(() => {
+    miller = signed_in("admin")
+    north = add_silo(miller, "North")
+    _ = measure(miller, north, 10, ago: 2h)
+    set_reading_aside(miller, measure(miller, north, 8, moved_in: 100.3, moved_out: 20.21, ago: 1h))
+    tab = joined("ann").open_tab("/silos/{north}")
+    expect not tab.has_text(css("thead"), "Allowance")
+
+    set_tolerances(miller, north, 0, 0.5, 1)
+    wait(15s)
+    expect tab.texts(css("thead th"))[2..5] == ["In", "Out", "Allowance"]
+    expect tab.texts(css("tbody td:nth-child(5)")) == ["0.71 t", "–"]
+
+    tab.click("Download")
+    lines = tab.downloads()[0].text().lines().map(line => Text(line))
+    expect lines[0].ends_with("Set aside,Note,Allowance (t)")
+    expect lines[1..] == [
+      `1,"Mar 1, 2027, 7:00 AM",Head miller,0.00,0.00,10.00,390.00,410.00,469.38,490.80,no,,0.00`,
+      `2,"Mar 1, 2027, 8:00 AM",Head miller,100.30,20.21,8.00,470.00,490.00,470.00,490.00,yes,,0.71`,
+    ]
   })
 }

@@ -1,7 +1,7 @@
 // Where the page's lines break. A test that measures the page runs in Chromium.
 import test_tabs { css }
 import server/scenarios { TestClient }
-import ../share/gauge { Gauge }
+import ../share/gauge { Gauge, Tolerances }
 import ./account { joined, signed_in }
 import ./fills
 import ./main { play }
@@ -53,10 +53,28 @@ test "a figure in the inbox keeps its unit" with scenarios, test_tabs {
   })
 }
 
+test "the list of accepted sheets fits a tablet, with its allowances" with scenarios, test_tabs {
+  play(() => {
+    miller = signed_in("admin")
+    north = add_silo(miller, "North")
+    mill.set_tolerances(miller, north, 0, 0.5, 1)
+    _ = measure(miller, north, 10, moved_in: 600, moved_out: 600)
+    tab = miller.open_tab("/silos/{north}")
+    tab.resize(800, 740)
+    expect not tab.overflows_horizontally(css("html, .data-table"))
+  })
+}
+
 // ## Every screen
 
 const longest_text = "W".repeat(500)
-const largest_gauge = Gauge { height: 100, weight_per_meter: 10_000, measuring_error: 5 }
+
+const largest_gauge = Gauge {
+  height: 100,
+  weight_per_meter: 10_000,
+  measuring_error: 5,
+  tolerances: Tolerances { per_meter: 10, moved_in: 10, moved_out: 10 },
+}
 
 // Every name, note and reason is as long as it may be, with no spaces, and the figures are the
 // largest too. The silo has a conflict, and sheets in every status. Returns the head miller and the

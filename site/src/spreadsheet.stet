@@ -6,7 +6,7 @@ import ../../src/stock { AcceptedSheet, Report }
 
 const headings: List<Text> = [
   "Sheet", "Measured", "Hand", "In (t)", "Out (t)", "Depth (m)", "Low then (t)", "High then (t)",
-  "Low carried (t)", "High carried (t)", "Set aside", "Note",
+  "Low carried (t)", "High carried (t)", "Set aside", "Note", "Allowance (t)",
 ]
 
 // Without this, Excel garbles accented letters.
@@ -35,5 +35,6 @@ fn cells(reading: AcceptedSheet) -> List<Text> {
     "{carried.range.high}",
     if carried.is_set_aside { "yes" } else { "no" },
     written.note,
+    "{reading.allowance}",
   ]
 }

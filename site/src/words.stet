@@ -27,7 +27,11 @@ pub fn gauge(of: Gauge) -> Text {
 }
 
 fn tolerance(percent: Tolerance, figure: Str) -> Text {
-  if percent == 0 { "" } else { " · ±\u{a0}{locale.number(percent, decimals: 2)}% on {figure}" }
+  if percent == 0 {
+    ""
+  } else {
+    " · ±\u{a0}{locale.number(percent, decimals: 2)}% on {figure}"
+  }
 }
 
 pub fn verdict(of: Verdict) -> Text {
