@@ -1,4 +1,4 @@
-// What has been done to a fill since some time, which an emptying as of that time may have to move.
+// What has been done to each fill and when, which a backdated emptying may have to move.
 // A fill only saves its latest settings and the sum of its corrections, so this reads the logbook.
 import ../share/gauge { Gauge }
 import ../share/units { Tonnes }
@@ -9,6 +9,18 @@ pub data Changes { gauge_before: Gauge, entries: List<LogEntry> = [] }
 
 // The present fill's changes after `moment`. `logbook` has the newest first.
 pub fn changes_after(logbook: [LogEntry], moment: Moment) -> Changes {
+  var fills = changes_by_fill(logbook)
+  present(edit fills).split_off(moment)
+}
+
+// When the latest of this fill's corrections was made.
+pub fn last_corrected(logbook: [LogEntry], fill_number: Int) -> Moment? {
+  fills = changes_by_fill(logbook)
+  fills[fill_number - 1].entries.last_where(entry => entry.decision is :corrected_book(_, _, _))?.at
+}
+
+// The oldest fill is first.
+fn changes_by_fill(logbook: [LogEntry]) -> List<Changes> {
   var fills = List<Changes>()
   for entry in reverse logbook {
     match entry.decision {
@@ -25,7 +37,7 @@ pub fn changes_after(logbook: [LogEntry], moment: Moment) -> Changes {
     }
   }
 
-  present(edit fills).split_off(moment)
+  fills
 }
 
 fn present(edit fills: List<Changes>) -> edit Changes { fills[fills.size - 1] }

@@ -90,6 +90,24 @@ pub fn Ledger.moved_out(self) -> Tonnes {
   @accepted().sum(((_, sheet)) => Tonnes(sheet.figures.moved_out))
 }
 
+// The most that the weighing could have put the book off since it was corrected. It's none if the
+// weights are taken as exact.
+pub fn Ledger.drift(self, corrected_at: Moment?) -> Tonnes? {
+  spec gauge = @fill.gauge
+  claim (result is none) == (gauge.tolerances.moved_in == 0 and gauge.tolerances.moved_out == 0)
+  claim if result is some(most) {
+    most.units == meaning.allowance_since(corrected_at, gauge, @sheets)
+  }
+
+  tolerances = @fill.gauge.tolerances
+  if tolerances.moved_in == 0 and tolerances.moved_out == 0 { return none }
+  @accepted()
+    .filter(((_, sheet)) => not (corrected_at is some(at) and sheet.figures.measured_at <= at))
+    .sum(
+      ((_, sheet)) => Tonnes(tolerances.allowance(sheet.figures.moved_in, sheet.figures.moved_out))
+    )
+}
+
 // The ledger as it would be with one more sheet accepted.
 pub fn Ledger.accepting(take self, number: Int) -> Ledger {
   for edit numbered in @sheets {

@@ -205,6 +205,7 @@ fn view_of(report: Report) -> PlainView {
   PlainView {
     ends: ends_of(report.silo.standing),
     book: report.silo.standing.book.units,
+    drift: report.drift?.units,
     carried: report.readings.map(it => PlainReading {
       number: it.sheet.number,
       allowance: it.allowance.units,

@@ -96,3 +96,11 @@ pub spec fn moved_after(one: (Int, Sheet), sheets: [(Int, Sheet)]) -> Int {
 pub spec fn allowance_after(one: (Int, Sheet), gauge: Gauge, sheets: [(Int, Sheet)]) -> Int {
   sheets.sum(other => if counts_before(one, other) { allowance(gauge, other.1) } else { 0 })
 }
+
+// With no `moment`, every sheet counts.
+pub spec fn allowance_since(moment: Moment?, gauge: Gauge, sheets: [(Int, Sheet)]) -> Int {
+  sheets.sum(((_, sheet)) => match moment {
+    some(since) => if sheet.figures.measured_at > since { allowance(gauge, sheet) } else { 0 }
+    none => allowance(gauge, sheet)
+  })
+}

@@ -157,22 +157,24 @@ pub data PlainReading { number: Int, allowance: Int, low: Int, high: Int, is_set
 pub data PlainView {
   ends: (Int, Int)?,
   book: Int,
+  drift: Int?,
   carried: List<PlainReading>,
   open: List<Int>,
   withdrawn: List<Int>,
 }
 
 pub fn PlainMill.view(self, silo: Int, fill: Int) -> PlainView {
-  PlainFill { gauge, opening, corrections, .. } = @silos[silo].fills[fill]
+  PlainFill { gauge, opening, corrections, changes, .. } = @silos[silo].fills[fill]
   sheets = @sheets_of(silo, fill)
   (packing, weighing_in, weighing_out) = gauge.tolerances
-  var book = opening + corrections, carried = List<PlainReading>()
+  var book = opening + corrections, drift = 0, carried = List<PlainReading>()
   for sheet in sheets.filter(it => it.status is :accepted | :set_aside) {
     moved = sheet.figures.moved_in - sheet.figures.moved_out
     allowance = (
       sheet.figures.moved_in * weighing_in + sheet.figures.moved_out * weighing_out + 9_999
     ) / 10_000
     book += moved
+    if changes.all(it => it.correction == 0 or it.hour < sheet.figures.hour) { drift += allowance }
     for edit earlier in carried {
       earlier.low += moved - allowance
       earlier.high += moved + allowance
@@ -200,5 +202,12 @@ pub fn PlainMill.view(self, silo: Int, fill: Int) -> PlainView {
   withdrawn = sheets
     .filter(it => it.status is :withdrawn and it.figures.moved_in + it.figures.moved_out > 0)
     .map(it => it.number)
-  PlainView { ends, book, carried, open, withdrawn }
+  PlainView {
+    ends,
+    book,
+    drift: if weighing_in + weighing_out > 0 { drift } else { none },
+    carried,
+    open,
+    withdrawn,
+  }
 }

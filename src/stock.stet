@@ -7,6 +7,7 @@ import ../share/range { Range }
 import ../share/standing { Standing }
 import ../share/units { Allowance, Tonnes }
 import ./access
+import ./backdating
 import ./ledger { Ledger }
 import ./meaning
 import ./sheet_list { ShownSheet }
@@ -87,7 +88,8 @@ pub fn snapshot(db: State, user: User, silo_id: Str, ledger: Ledger) -> Snapshot
 }
 
 // One fill of a silo, whose sheets are in the order that they were measured. `fills` says when each
-// of the silo's fills began. `withdrawn` only has the sheets with a weight in or out.
+// of the silo's fills began. `withdrawn` only has the sheets with a weight in or out. `drift` adds
+// up the allowances since the book was last corrected, unless both weighing tolerances are 0.
 pub data Report {
   silo: SiloSummary,
   snapshot: Snapshot,
@@ -99,6 +101,8 @@ pub data Report {
   moved_in: Tonnes,
   moved_out: Tonnes,
   corrections: Tonnes,
+  corrected_at: Moment?,
+  drift: Tonnes?,
 }
 
 spec fn has_loads_in(sheet: Sheet, id: Str, silo: Silo, fill_number: Int) -> Bool {
@@ -146,6 +150,7 @@ export query report(user: User, db: State, id: Text, fill: Int?) -> Report {
 
   silo = access.silo(db, user, id)
   ledger = access.ledger(db, user, id, fill else silo.fill_count())
+  corrected_at = backdating.last_corrected(access.logbook(db, user, id), ledger.fill_number)
   Report {
     silo: summary(id, silo, ledger),
     snapshot: snapshot(db, user, id, ledger),
@@ -157,6 +162,8 @@ export query report(user: User, db: State, id: Text, fill: Int?) -> Report {
     moved_in: ledger.moved_in(),
     moved_out: ledger.moved_out(),
     corrections: ledger.fill.corrections,
+    corrected_at,
+    drift: ledger.drift(corrected_at),
   }
 }
 

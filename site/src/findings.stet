@@ -1,6 +1,7 @@
 // What's wrong with a silo, in sentences.
 import locale
 import ../../share/overlap { Carried, Conflict }
+import ../../share/units { Tonnes }
 import ../../src/sheet_list { ShownSheet }
 import ../../src/stock { AcceptedSheet, Report }
 import ./sheet_parts { SheetButtons }
@@ -18,20 +19,30 @@ pub view Findings(report: Report) {
     </p>
   }
   match standing.check_book() {
-    :too_high(by) => <WrongBook withdrawn={report.withdrawn}>
+    :too_high(by) => <WrongBook report={report} wrong_by={by}>
       "It's at least {words.tonnes(by)} more than the silo can be holding."
     </WrongBook>
-    :too_low(by) => <WrongBook withdrawn={report.withdrawn}>
+    :too_low(by) => <WrongBook report={report} wrong_by={by}>
       "It's at least {words.tonnes(by)} less than the silo must be holding."
     </WrongBook>
     :possible | :unchecked => {}
   }
 }
 
-view WrongBook(withdrawn: [ShownSheet], children: view()) {
+view WrongBook(report: Report, wrong_by: Tonnes, children: view()) {
   <p class="alert danger finding">
     <span>
-      <strong>"The book can't be right. "</strong>children() <PossibleCause withdrawn={withdrawn}/>
+      <strong>"The book can't be right. "</strong>children()
+      if report.drift is some(drift) {
+        could = if wrong_by <= drift { "could" } else { "can't" }
+        since = if report.corrected_at is none {
+          "in this fill"
+        } else {
+          "since the last correction"
+        }
+        " The weighing {could} account for that: the allowances {since} add up to {words.tonnes(drift)}."
+      }
+      <PossibleCause withdrawn={report.withdrawn}/>
     </span>
   </p>
 }
