@@ -78,3 +78,34 @@ pub proof fn range_holds_the_truth(
   spec true_weight = true_level.units * grams_per_meter
   claim range.low.units * 1_000_000 <= true_weight <= range.high.units * 1_000_000
 }
+
+// Whether `looser` is the same gauge, but for tolerances that are no lower.
+pub spec fn is_looser(looser: Gauge, gauge: Gauge) -> Bool {
+  looser == Gauge { ..gauge, tolerances: looser.tolerances }
+    and looser.tolerances.per_meter >= gauge.tolerances.per_meter
+    and looser.tolerances.moved_in >= gauge.tolerances.moved_in
+    and looser.tolerances.moved_out >= gauge.tolerances.moved_out
+}
+
+pub proof fn looser_range_is_no_narrower(looser: Gauge, gauge: Gauge, depth: Depth) {
+  require is_looser(looser, gauge)
+  claim looser.range_at(depth).low <= gauge.range_at(depth).low
+  claim looser.range_at(depth).high >= gauge.range_at(depth).high
+}
+
+// With no tolerances, a range only allows for the measuring error, and nothing widens it.
+pub proof fn no_tolerance_is_exact(
+  gauge: Gauge,
+  depth: Depth,
+  moved_in: Weight,
+  moved_out: Weight,
+) {
+  require gauge.tolerances == Tolerances { per_meter: 0, moved_in: 0, moved_out: 0 }
+
+  spec level = gauge.height.units - depth.units
+  spec lowest = min(max(level - gauge.measuring_error.units, 0), gauge.height.units)
+  spec highest = min(max(level + gauge.measuring_error.units, 0), gauge.height.units)
+  claim gauge.range_at(depth).low.units == lowest * gauge.weight_per_meter.units / 100
+  claim gauge.range_at(depth).high.units == (highest * gauge.weight_per_meter.units + 99) / 100
+  claim gauge.tolerances.allowance(moved_in, moved_out) == 0
+}

@@ -111,6 +111,12 @@ pub proof fn truth_is_never_ruled_out(readings: [Reading], held: [Int]) {
 
   claim judge(readings) is not :conflict(_)
   claim if judge(readings) is :agreed(range) { holds(range, held[held.size - 1]) }
+
+  prove every at in 0..readings.size {
+    readings[at].is_set_aside or holds(carry_forward(readings)[at].range, held[held.size - 1])
+  } by {
+    slips_add_up(readings, held, at)
+  }
 }
 
 pub spec fn holds(range: Range, true_weight: Int) -> Bool {
@@ -125,6 +131,21 @@ pub spec fn are_honestly_weighed(readings: [Reading], held: [Int]) -> Bool {
   }
 }
 
+proof fn slips_add_up(readings: [Reading], held: [Int], at: Int) {
+  require held.size == readings.size, 0 <= at < readings.size
+  require are_honestly_weighed(readings, held)
+
+  spec slip = held[held.size - 1] - held[at] - moved_after(readings, at) * 1_000_000
+  claim slip.abs() <= allowance_after(readings, at) * 1_000_000
+
+  if at + 1 < readings.size {
+    slips_add_up(readings, held, at + 1)
+    prove moved_after(readings, at) == readings[at + 1].moved.units + moved_after(readings, at + 1)
+    prove allowance_after(readings, at)
+      == readings[at + 1].allowance.units + allowance_after(readings, at + 1)
+  }
+}
+
 // One more sheet never takes the stated range outside the earlier one, moved and widened by it.
 pub proof fn ranges_only_widen_by_the_allowance(readings: [Reading]) {
   require readings.size > 0
@@ -134,5 +155,30 @@ pub proof fn ranges_only_widen_by_the_allowance(readings: [Reading]) {
       and judge(readings) is :agreed(later) {
     later.low.units >= earlier.low.units + last.moved.units - last.allowance.units
       and later.high.units <= earlier.high.units + last.moved.units + last.allowance.units
+  }
+}
+
+pub spec fn is_no_tighter(looser: Reading, reading: Reading) -> Bool {
+  looser.moved == reading.moved
+    and looser.is_set_aside == reading.is_set_aside
+    and looser.allowance >= reading.allowance
+    and looser.range.low <= reading.range.low
+    and looser.range.high >= reading.range.high
+}
+
+// Wider ranges and larger allowances never rule out a weight that was possible.
+pub proof fn looser_readings_allow_more(looser: [Reading], readings: [Reading]) {
+  require looser.size == readings.size
+  require every at, reading in readings { is_no_tighter(looser[at], reading) }
+  claim if judge(readings) is :agreed(range) {
+    judge(looser) is :agreed(wider) and wider.low <= range.low and wider.high >= range.high
+  }
+
+  prove every at in 0..readings.size {
+    carry_forward(looser)[at].range.low <= carry_forward(readings)[at].range.low
+      and carry_forward(looser)[at].range.high >= carry_forward(readings)[at].range.high
+  } by {
+    prove moved_after(looser, at) == moved_after(readings, at)
+    prove allowance_after(looser, at) >= allowance_after(readings, at)
   }
 }

@@ -2,10 +2,13 @@
 // Neither is ever saved, so neither can fall behind the sheets.
 part proofs/ledger
 
-import ../share/gauge { Gauge }
+import ../share/figures { Figures }
+import ../share/gauge {
+  Gauge, is_looser, is_within, looser_range_is_no_narrower, range_holds_the_truth,
+}
 import ../share/overlap { Reading, Verdict }
 import ../share/standing { Standing }
-import ../share/units { Tonnes }
+import ../share/units { Meters, Tonnes }
 import ./fill_sheets
 import ./meaning
 import ./state { Fill, Sheet, State }
@@ -115,4 +118,72 @@ pub fn Ledger.accepting(take self, number: Int) -> Ledger {
   }
 
   self
+}
+
+// ## The harm that must never happen
+
+// Where the wheat really stood when a sheet was measured, and what had really moved.
+spec data Truth { level: Meters, grams_in: Int, grams_out: Int }
+
+spec fn is_honest(written: Figures, truth: Truth, settings: Gauge) -> Bool {
+  slip = settings.height.units - truth.level.units - written.depth.units
+  0 <= truth.level <= settings.height
+    and slip.abs() <= settings.measuring_error.units
+    and is_within(truth.grams_in, written.moved_in, settings.tolerances.moved_in)
+    and is_within(truth.grams_out, written.moved_out, settings.tolerances.moved_out)
+}
+
+// Figures that are within the error and the tolerances never conflict, or rule out the true weight.
+pub proof fn honest_sheets_hold_the_truth(ledger: Ledger, truths: [Truth], grams_per_meter: Int) {
+  require truths.size == counted(ledger.sheets).size, truths.size > 0
+  require is_within(
+    grams_per_meter, ledger.fill.gauge.weight_per_meter, ledger.fill.gauge.tolerances.per_meter,
+  )
+  require every at, (_, sheet) in counted(ledger.sheets) {
+    is_honest(sheet.figures, truths[at], ledger.fill.gauge)
+  }
+
+  // Each load is counted once, so nothing else changes what the silo holds.
+  require every at in 1..truths.size {
+    truths[at].level.units * grams_per_meter - truths[at - 1].level.units * grams_per_meter
+      == (truths[at].grams_in - truths[at].grams_out) * 100
+  }
+
+  claim ledger.standing().verdict is not :conflict(_)
+  claim if ledger.standing().verdict is :agreed(range) {
+    overlap.holds(range, truths[truths.size - 1].level.units * grams_per_meter)
+  }
+
+  readings = ledger.readings()
+  held = truths.map(truth => truth.level.units * grams_per_meter)
+  prove every at, (_, sheet) in counted(ledger.sheets) {
+    overlap.holds(readings[at].range, held[at])
+  } by {
+    range_holds_the_truth(ledger.fill.gauge, sheet.figures.depth, truths[at].level, grams_per_meter)
+  }
+
+  overlap.truth_is_never_ruled_out(readings, held)
+}
+
+// Raising a tolerance never rules out a weight that was possible, and never moves the book.
+pub proof fn raising_a_tolerance_rules_nothing_out(ledger: Ledger, looser: Gauge) {
+  require is_looser(looser, ledger.fill.gauge)
+
+  spec raised = Ledger { ..ledger, fill: Fill { ..ledger.fill, gauge: looser } }
+  spec was = ledger.standing()
+  spec now = raised.standing()
+  claim now.book == was.book
+  claim (now.verdict is :unmeasured) == (was.verdict is :unmeasured)
+  claim if was.verdict is :agreed(range) {
+    now.verdict is :agreed(wider) and wider.low <= range.low and wider.high >= range.high
+  }
+
+  (readings, loosened) = (ledger.readings(), raised.readings())
+  prove every at, (_, sheet) in counted(ledger.sheets) {
+    overlap.is_no_tighter(loosened[at], readings[at])
+  } by {
+    looser_range_is_no_narrower(looser, ledger.fill.gauge, sheet.figures.depth)
+  }
+
+  overlap.looser_readings_allow_more(loosened, readings)
 }

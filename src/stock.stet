@@ -148,6 +148,18 @@ export query report(user: User, db: State, id: Text, fill: Int?) -> Report {
         + result.corrections.units
   }
 
+  // The drift has the allowance of each sheet since the correction whose time is sent with it.
+  claim if succeeds and db.silos.row(id) is some(saved) {
+    settings = saved.numbered_fill(result.snapshot.fill).gauge
+    sheets = meaning.sheets_of(db, id, saved, result.snapshot.fill)
+    if settings.tolerances.moved_in == 0 and settings.tolerances.moved_out == 0 {
+      result.drift is none
+    } else {
+      result.drift is some(drift)
+        and drift.units == meaning.allowance_since(result.corrected_at, settings, sheets)
+    }
+  }
+
   silo = access.silo(db, user, id)
   ledger = access.ledger(db, user, id, fill else silo.fill_count())
   corrected_at = backdating.last_corrected(access.logbook(db, user, id), ledger.fill_number)

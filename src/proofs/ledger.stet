@@ -28,6 +28,8 @@ proof fn readings_mean_the_same(ledger: Ledger, readings: [Reading]) {
   require are_readings_of(readings, ledger.fill.gauge, counted(ledger.sheets))
   claim every at, one in counted(ledger.sheets) {
     overlap.moved_after(readings, at) == meaning.moved_after(one, ledger.sheets)
+      and overlap.allowance_after(readings, at)
+        == meaning.allowance_after(one, ledger.fill.gauge, ledger.sheets)
   }
 
   claim every weight: Int {
@@ -42,12 +44,27 @@ proof fn readings_mean_the_same(ledger: Ledger, readings: [Reading]) {
     later_ones_follow(sheets, at)
     prove meaning.moved_after(one, ledger.sheets) == meaning.moved_after(one, sheets)
   }
+
+  settings = ledger.fill.gauge
+  prove every at, one in sheets {
+    overlap.allowance_after(readings, at) == meaning.allowance_after(one, settings, ledger.sheets)
+  } by {
+    later_allowances_follow(settings, sheets, at)
+    prove meaning.allowance_after(one, settings, ledger.sheets)
+      == meaning.allowance_after(one, settings, sheets)
+  }
 }
 
 proof fn later_ones_follow(sheets: [(Int, Sheet)], at: Int) {
   require fill_sheets.are_in_order(sheets), 0 <= at < sheets.size
   claim meaning.moved_after(sheets[at], sheets)
     == sheets[at + 1..].sum(other => meaning.moved(other.1))
+}
+
+proof fn later_allowances_follow(gauge: Gauge, sheets: [(Int, Sheet)], at: Int) {
+  require fill_sheets.are_in_order(sheets), 0 <= at < sheets.size
+  claim meaning.allowance_after(sheets[at], gauge, sheets)
+    == sheets[at + 1..].sum(other => meaning.allowance(gauge, other.1))
 }
 
 proof fn order_makes_no_difference(
@@ -62,5 +79,7 @@ proof fn order_makes_no_difference(
   permutation_has_same_items(sheets, reordered)
   prove every one in sheets {
     meaning.moved_after(one, sheets) == meaning.moved_after(one, reordered)
+      and meaning.allowance_after(one, gauge, sheets)
+        == meaning.allowance_after(one, gauge, reordered)
   }
 }
