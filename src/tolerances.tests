@@ -298,3 +298,42 @@ test "nothing is said of the weighing if both of its tolerances are 0" with scen
     expect said.contains("weighing") == (moved_in > 0 or moved_out > 0)
   })
 }
+
+// ## Older data
+
+// The last build without tolerances wrote these, in a scene. They have a head miller, and a silo
+// with two accepted sheets: a depth of 10.00, and one of 10.60 with 600 t in and 600 t out.
+const old_state_0: [u8] = embed "before_tolerances/state.0"
+const old_state_1: [u8] = embed "before_tolerances/state.1"
+const old_state_end: [u8] = embed "before_tolerances/state.end"
+
+test "a silo from before tolerances opens as it was, and then shows its working on a phone"
+    with scenarios, test_tabs {
+  set_time_limit(2m)
+  files: [(Str, [u8])] = [
+    ("data/state.0", old_state_0),
+    ("data/state.1", old_state_1),
+    ("data/state.end", old_state_end),
+  ]
+  play(files: files, () => {
+    // Every scene's clients send the same idempotency keys, so the saved ones have to expire.
+    wait(24h * 8)
+    miller = signed_in("admin")
+    north = miller.send(Server.stock.board())[0].id
+    tab = miller.open_tab("/silos/{north}")
+    expect range_and_book(tab) == ["Readings conflict", "400.00 t"]
+    expect tab.has_text(css(".conflict"), "their ranges are 4.00\u{a0}t apart")
+    expect tab.texts(css(".logbook p")) == ["Set up as {usual_words}"]
+
+    save_tolerances(tab, north, ["0", "0.5", "1"])
+    phone = joined("ann").open_tab("/silos/{north}")
+    phone.resize(360, 740)
+    expect phone.texts(css("hgroup p")) == ["Hard red · {usual_words} · {weighing_words}"]
+    for (column, figure) in [(3, "600.00 t"), (4, "600.00 t"), (5, "9.00 t")] {
+      cell = css("tbody tr:first-child td:nth-child({column})")
+      expect phone.texts(cell) == [figure] and phone.bounding_box(cell).height > 0.0
+    }
+
+    expect not phone.overflows_horizontally(css("html, main, .data-table"))
+  })
+}

@@ -1,0 +1,2 @@
+
+3869817463 9213 12 2 5250
