@@ -138,12 +138,7 @@ proof fn slips_add_up(readings: [Reading], held: [Int], at: Int) {
   spec slip = held[held.size - 1] - held[at] - moved_after(readings, at) * 1_000_000
   claim slip.abs() <= allowance_after(readings, at) * 1_000_000
 
-  if at + 1 < readings.size {
-    slips_add_up(readings, held, at + 1)
-    prove moved_after(readings, at) == readings[at + 1].moved.units + moved_after(readings, at + 1)
-    prove allowance_after(readings, at)
-      == readings[at + 1].allowance.units + allowance_after(readings, at + 1)
-  }
+  if at + 1 < readings.size { slips_add_up(readings, held, at + 1) }
 }
 
 // One more sheet never takes the stated range outside the earlier one, moved and widened by it.

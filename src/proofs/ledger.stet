@@ -50,8 +50,6 @@ proof fn readings_mean_the_same(ledger: Ledger, readings: [Reading]) {
     overlap.allowance_after(readings, at) == meaning.allowance_after(one, settings, ledger.sheets)
   } by {
     later_allowances_follow(settings, sheets, at)
-    prove meaning.allowance_after(one, settings, ledger.sheets)
-      == meaning.allowance_after(one, settings, sheets)
   }
 }
 
