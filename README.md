@@ -1,6 +1,6 @@
 # How Full Is the Silo
 
-A web app for a flour mill, written in Stet. Mill hands measure the empty depth above the wheat, and hand it in with the weights moved in and out. The head miller accepts or returns each sheet. Every accepted depth becomes a range of weights, earlier ranges are carried forward through the movements, and the app states where they all overlap. That range narrows as readings come in, and shows up a book figure that can't be right. When the ranges don't overlap, it names two readings that conflict, and states no range at all.
+A web app for a flour mill, written in Stet. Mill hands measure the empty depth above the wheat, and hand it in with the weights moved in and out. The head miller accepts or returns each sheet. Every accepted depth becomes a range of weights, earlier ranges are carried forward through the movements, and the app states where they all overlap. Readings narrow that range, and the head miller's tolerances for uneven wheat and inexact scales widen it. It shows up a book figure that can't be right, and the app says whether the weighing could account for that. When the ranges don't overlap, it names two readings that conflict, and states no range at all.
 
 [NOTES.md](NOTES.md) has the rules, and the questions that the brief left open.
 
@@ -19,14 +19,18 @@ Open http://127.0.0.1:8081 and sign in with those, as the head miller. Add a sil
 
 ### The ranges and the book
 These end at what a query returns. Sending that to the page, and drawing it, are only tested.
-- **A depth's range** holds the weight of every level that's within the measuring error, and is rounded outward by less than 10 kg (share/gauge.stet).
-- **The stated range is exactly the overlap** of all the accepted readings since the silo was last empty, carried forward, without those that are set aside. If they have no overlap, there's no range, and the two that are named really conflict. This runs from the saved sheets to the board, which has every silo, and to a silo's screen, for any of its fills. src/meaning.stet says just what's meant. One step is checked on every call instead: that the store's index gives each sheet once, and in order.
+- **A depth's range** holds the weight of every level that's within the measuring error, at every weight per meter that's within its tolerance, and is rounded outward by less than 10 kg (share/gauge.stet).
+- **A sheet's allowance** is its weight in times that tolerance, plus its weight out times that one, rounded up by less than 10 kg.
+- **The stated range is exactly the overlap** of all the accepted readings since the silo was last empty, each moved by the later sheets' weights and widened by their allowances, without those that are set aside. If they have no overlap, there's no range, and the two that are named really conflict. This runs from the saved sheets to the board, which has every silo, and to a silo's screen, for any of its fills. src/meaning.stet says just what's meant. One step is checked on every call instead: that the store's index gives each sheet once, and in order.
 - **The book figure** that's sent with it is the opening figure, plus the accepted weights in, less those out, plus the corrections.
+- **The sum of allowances** that's sent to a fill's screen has those of just the counted sheets that were measured after its latest correction. It's sent unless both weighing tolerances are 0. Finding that correction, and comparing the sum with what the book is wrong by, are only tested.
 - **Every weight on a fill's sheets** is either counted, or sent to its screen in the list of open sheets or of withdrawn ones.
 - **A correction** makes the book say what was typed. It moves no range, and no other fill's book.
 - **An emptying** loses and doubles no load or correction: the two fills' books add up to what the book said before it. Which fill gets each correction is only tested.
 - **Every moment is in exactly one of a silo's fills.** What the head miller is told about a waiting sheet starts from the same fill that will count it.
-- **Honest readings never conflict.** If each one's range held the true weight, and every load is on just one accepted sheet with the right weight, the stated range holds the true weight at the last of them. A load on a sheet that's open or withdrawn isn't counted, so then the range can be wrong. A reading that's later than all the rest never widens the range (share/overlap.stet).
+- **Honest readings never conflict.** If every depth is within its error, the weight per meter and every weight moved are within their tolerances, and every load is on just one accepted sheet, the stated range holds the true weight at the last of them (src/ledger.stet). That takes true levels to the centimeter and true weights to the gram. A load on a sheet that's open or withdrawn isn't counted, so then the range can be wrong.
+- **A sheet that's later than all the rest** never takes the stated range outside the earlier one, moved and widened by that sheet (share/overlap.stet). If the readings conflicted, there was no earlier range, and its allowance can end the conflict. That's the open question in NOTES.md.
+- **Raising a tolerance** keeps every weight that was in the stated range, and never moves the book (src/ledger.stet). That saving the settings changes nothing else is only tested. With all three at 0, a depth's range allows for the measuring error alone, and every allowance is 0.
 - **A book figure** is called possible exactly when it's in the stated range and isn't below zero. One that's called too high or too low is said to be off by its distance from the range's top, or from its bottom or zero, whichever is higher (share/standing.stet).
 - **The mill's total** adds up the ends of the stated ranges, each counted from zero, and leaves out those that are wholly below zero. It's never below zero or below any one silo's range, and it holds the true sum of the silos that it counts if each range holds its silo's weight. The page picks the silos that are in use and names those that are left out, and that's only tested.
 
@@ -39,7 +43,7 @@ No mutation breaks these rules, which are also checked on every save (src/state.
 - An emptying leaves the settings and corrections of the fill that ends as they were, unless the logbook says that the changes were for the new wheat.
 - A new sheet is for a silo that's in use. No new depth is below its fill's floor, and none is put there by new settings, by an emptying or by taking one back.
 - No silo or sheet is deleted, and no line of a history or a logbook is changed. Every change to a sheet adds a line to its history, which says what was done, by whom and when.
-- A logbook gets a line, with its true writer and time, whenever a silo is added, emptied or put in or out of use, its height, weight per meter or error changes, its book is corrected, an emptying is taken back, or a reading is set aside or counted again. For a reading that counts again after a return, finding its earlier line is only tested. No rule forbids an extra line.
+- A logbook gets a line, with its true writer and time, whenever a silo is added, emptied or put in or out of use, its height, weight per meter, error or a tolerance changes, its book is corrected, an emptying is taken back, or a reading is set aside or counted again. For a reading that counts again after a return, finding its earlier line is only tested. No rule forbids an extra line.
 
 Two more are also tested on all the saved rows when a new release starts: a silo's emptyings are in order, and a sheet's history belongs to its author.
 
@@ -53,13 +57,15 @@ Two more are also tested on all the saved rows when a new release starts: a silo
 - That the other valid requests are accepted, and that the rest are refused with a reason. src/ledger.tests has three people make every kind of move at two silos, and compares each answer, the board and every fill with the plain model in src/plain_mill.tests.
 - A fill's list of readings, which the chart and the spreadsheet are drawn from, and the range and book that accepting a sheet would give. That model checks these too, and that the lists of open and withdrawn sheets have no extra ones.
 - Which changes a backdated emptying shows and moves, which settings the old fill gets back, which sheet it warns of, and that it waits for a choice. That model checks these as the hours go by.
+- Which correction is a fill's latest, after any emptyings have moved or dropped some. That model checks this too.
+- That a blank tolerance is 0, and that data from before the tolerances opens as it was. src/before_tolerances/ has such data.
 - That the furthest pair of conflicting readings is the one named, that no typed time is over a year old, and that an emptying has the time that was typed.
 - Which sheet a hand is told to count from, that they're stopped if the silo's loads change while they type, the head miller's warning that a late sheet's load may be on the next one too, and the order of sheets within one minute.
 - That a visitor sees nothing, that only the head miller manages accounts, and that no reply gives a hand another's email address or depends on why another's sheet was returned. Two rules about names are checked on every save: only the head miller sets someone else's, and no person or silo takes one that looks like another's (src/naming.stet).
 - Screens that are out of date, people who act at once, lost replies and crashes. The gate tries each race in only 4 to 15 orders, and `stet test FILE --for 30s` tries many more.
 - All that the page shows. Its tests read back the figures, the drawings and the chart. src/wrapping.tests opens the screens in Chromium with the longest texts, and checks that those wrap and that figures keep their units.
 
-The app can't know whether the weight per meter, the measuring error or a weight moved is true. A range is as honest as those are.
+The app can't know whether the weight per meter, the measuring error, a tolerance or a weight moved is true. A range is as honest as those are.
 
 Nor can the app split a sheet that spans an emptying. That goes whole into the new fill, even if its weight out was the last of the old wheat, which leaves the old book too high and the new one too low. The head miller is warned of it beforehand, but not if the sheet is handed in afterwards.
 
