@@ -6,7 +6,7 @@ import ../share/gauge { Gauge }
 import ../share/units { Depth, Tolerance, Weight }
 import ./account { joined, signed_in }
 import ./fills
-import ./main { play }
+import ./main { play, play_on }
 import ./mill { add_silo, hand_in_sheet, measure, set_reading_aside, set_tolerances }
 import ./silos
 import ./stock
@@ -315,7 +315,7 @@ test "a silo from before tolerances opens as it was, and then shows its working 
     ("data/state.1", old_state_1),
     ("data/state.end", old_state_end),
   ]
-  play(files: files, () => {
+  play_on(files, () => {
     // Every scene's clients send the same idempotency keys, so the saved ones have to expire.
     wait(24h * 8)
     miller = signed_in("admin")
