@@ -3,7 +3,8 @@
 ## Open questions
 The brief leaves these open. Each says what the app does until the owner decides otherwise.
 
-- **Should a conflict stay once later allowances have closed its gap?** It doesn't, since the stated range is exactly the overlap of the carried ranges. Two readings that are 0.20 t apart overlap by 1.80 t after a sheet whose allowance is 1 t. That range is then stated, though one of those depths, a weight or a setting is still wrong. Before accepting that sheet, the head miller is told that it would settle the conflict.
+- **Should a fill whose readings conflict have an estimate?** It has none, and adds nothing to the mill's. The ticket asks for one on every fill with a reading that counts. But halfway between 430 – 450 t and 390 – 410 t is 420 t, which both readings rule out, and the brief says that conflicting readings are never averaged. It could also put the mill's estimate outside its total, which leaves that silo out.
+- **Should the book be correctable to an estimate of over 1,000,000 t?** It isn't, since no weight that's typed may be more. The form offers such an estimate and fills it in, and then refuses it as it would any other. Only a silo near the largest allowed, or a wildly wrong weight in, can have one.
 
 ## Rules that must always hold
 ### Who may see and do what
@@ -15,7 +16,7 @@ The brief leaves these open. Each says what the app does until the owner decides
 ### The ranges
 - A depth's range holds every weight that the depth could mean, given the measuring error and the tolerance on the weight per meter.
 - The stated range is exactly the overlap of all accepted ranges, carried forward through the weights moved and their allowances, since the silo was last empty. Readings that were set aside are left out.
-- Conflicting readings are never averaged. When the ranges don't all overlap, no range is stated, and two readings that really conflict are named.
+- Conflicting readings are never averaged. When the ranges don't all overlap, no range or estimate is stated, and two readings that really conflict are named.
 - If every depth is within its error, and the weight per meter and every weight moved are within their tolerances, with each load counted once, the readings never conflict and the stated range holds the true weight.
 - A sheet that's later than all the rest never takes the stated range outside the earlier one, moved and widened by that sheet.
 - Raising a tolerance never rules out a weight that was possible, and never moves the book. With all three at 0, the weight per meter and the weights moved are taken as exact.
@@ -25,6 +26,9 @@ The brief leaves these open. Each says what the app does until the owner decides
 - A correction to the book never moves a range.
 - While a range is stated, the book figure is called wrong exactly when it's outside that range or below zero.
 - The mill's total is never below zero, and holds the true sum of the silos that it counts, if each one's range holds its weight.
+- An estimate is never below zero.
+- The mill's estimate is exactly the sum of those of its silos in use, and is never outside its total's range.
+- An estimate never moves a range, and never changes the book unless the head miller corrects it.
 
 ### The sheets
 - Nobody hands in a sheet in someone else's name, or changes someone else's figures. That includes the head miller.
@@ -63,7 +67,12 @@ The brief leaves these open. Each says what the app does until the owner decides
 - A withdrawn sheet never counts. If it has a weight in or out, its fill's screen lists it for everyone, with those weights, and points to it as a possible cause of a conflict or a wrong book.
 - If the newest readings are set aside, the weights out can carry a range below zero. It's stated as it is, with a warning once all of it is below zero.
 - A range that's wholly below zero is left out of the mill's total, and its silo is named under "Not counting". One that's partly below zero, or ends at zero, counts from zero.
+- A fill's *estimate* is halfway between the ends of its stated range, rounded down to 10 kg. A low end that's below zero counts as zero. With no stated range, or one that's wholly below zero, there's no estimate.
+- Everyone sees it as "About 383.50 t", after the range and smaller, on the silo's card and on any fill's screen. The download and the notes on a waiting sheet don't have it.
+- The mill's estimate is shown in the same way with its total. If no silo in use has an estimate, nor does the mill.
+- The form for correcting the book offers the estimate, and one press fills it in. The field starts blank, and nothing is saved until the form is sent with a reason.
 - Two ranges that only touch still overlap.
+- A conflict ends once later allowances have closed its gap, and the overlap is then stated. Before accepting such a sheet, the head miller is told that it would settle the conflict.
 - When several pairs of readings conflict, the pair that's furthest apart is named.
 - Declaring a silo empty starts a new *fill*, with no readings. It isn't a reading of zero.
 - The book figure is the opening figure, plus the accepted weights in, less the accepted weights out, plus the head miller's corrections. An emptying starts the book again at zero, apart from any corrections that it moves.

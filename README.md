@@ -29,7 +29,7 @@ These end at what a query returns. Sending that to the page, and drawing it, are
 - **An emptying** loses and doubles no load or correction: the two fills' books add up to what the book said before it. Which fill gets each correction is only tested.
 - **Every moment is in exactly one of a silo's fills.** What the head miller is told about a waiting sheet starts from the same fill that will count it.
 - **Honest readings never conflict.** If every depth is within its error, the weight per meter and every weight moved are within their tolerances, and every load is on just one accepted sheet, the stated range holds the true weight at the last of them (src/ledger.stet). That takes true levels to the centimeter and true weights to the gram. A load on a sheet that's open or withdrawn isn't counted, so then the range can be wrong.
-- **A sheet that's later than all the rest** never takes the stated range outside the earlier one, moved and widened by that sheet (share/overlap.stet). If the readings conflicted, there was no earlier range, and its allowance can end the conflict. That's the open question in NOTES.md.
+- **A sheet that's later than all the rest** never takes the stated range outside the earlier one, moved and widened by that sheet (share/overlap.stet). If the readings conflicted, there was no earlier range, and its allowance can end the conflict.
 - **Raising a tolerance** keeps every weight that was in the stated range, and never moves the book (src/ledger.stet). That saving the settings changes nothing else is only tested. With all three at 0, a depth's range allows for the measuring error alone, and every allowance is 0.
 - **A book figure** is called possible exactly when it's in the stated range and isn't below zero. One that's called too high or too low is said to be off by its distance from the range's top, or from its bottom or zero, whichever is higher (share/standing.stet).
 - **The mill's total** adds up the ends of the stated ranges, each counted from zero, and leaves out those that are wholly below zero. It's never below zero or below any one silo's range, and it holds the true sum of the silos that it counts if each range holds its silo's weight. The page picks the silos that are in use and names those that are left out, and that's only tested.

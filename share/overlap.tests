@@ -49,7 +49,6 @@ test "a range is widened by each later allowance, but not by its own sheet's" {
   expect carry_forward(readings).map(it => it.range.high) == [361.25, 368.25, 354]
 }
 
-// This is the open question in NOTES.md.
 test "a later allowance can close a conflict's gap" {
   (first, second) = (reading(1, 0, 381, 419), reading(2, 0, 360.8, 380.8))
   expect named_sheets(judge([first, second])) == some((1, 2))
