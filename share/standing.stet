@@ -52,6 +52,13 @@ pub fn Standing.part_of_total(self) -> Range? {
 
 spec fn is_counted(silo: Standing) -> Bool { silo.verdict is :agreed(range) and range.high >= 0 }
 
+// One figure for the stocktake. A conflict has none, since it would be an average of two readings
+// that can't both be right.
+pub fn Standing.estimate(self) -> Tonnes? {
+  range = try @part_of_total()
+  range.low + range.width().div(2, :floor)
+}
+
 // What several silos hold between them, leaving out those that have no stated range, or one that's
 // wholly below zero.
 pub fn total(silos: [Standing]) -> Range? {

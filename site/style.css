@@ -23,6 +23,7 @@ td.name { min-width: 5rem }
 .working .row-link { white-space: nowrap }
 
 .book { color: var(--book) }
+.estimate { font-size: 1rem; font-weight: 500; color: var(--foreground) }
 .stats { margin-block-end: 1.75rem }
 h1 .badge { font-family: var(--font-sans); letter-spacing: 0; vertical-align: middle }
 .stats .double { grid-column: span 2 }

@@ -127,8 +127,8 @@ test "a mistaken emptying is taken back, and the sheets on both sides of it coun
     tab.click("Manage")
     tab.click("Take back the last emptying…")
     tab.click("Take it back")
-    expect tab.texts(css(".stats dd"))[..3]
-      == ["298.00 – 310.00 t", "12.00 t wide, from 2 readings", "300.00 t"]
+    expect tab.texts(css(".stats dd"))[..4]
+      == ["298.00 – 310.00 t", "About 304.00 t", "12.00 t wide, from 2 readings", "300.00 t"]
     expect miller.send(Server.fills.take_back_emptying(mill.silo_as_seen(miller, north))) fails e
       and e.message == "This silo has never been declared empty."
   })
@@ -229,6 +229,7 @@ test "the head miller corrects a book that can't be right, and the range stays w
     tab.reload()
     expect tab.texts(css(".stats dd")) == [
       "290.00 – 310.00 t",
+      "About 300.00 t",
       "20.00 t wide, from 2 readings",
       "308.00 t",
       "430.00 t at the start, 0.00 t in, 100.00 t out, 22.00 t written off",

@@ -156,6 +156,7 @@ pub data PlainReading { number: Int, allowance: Int, low: Int, high: Int, is_set
 // there's a conflict. The lists are in the order that their sheets were measured.
 pub data PlainView {
   ends: (Int, Int)?,
+  estimate: Int?,
   book: Int,
   drift: Int?,
   carried: List<PlainReading>,
@@ -198,12 +199,16 @@ pub fn PlainMill.view(self, silo: Int, fill: Int) -> PlainView {
     ends = (max(low, reading.low), min(high, reading.high))
   }
 
+  var estimate: Int? = none
+  if ends is some((low, high)) and low <= high and high >= 0 { estimate = (max(low, 0) + high) / 2 }
+
   open = sheets.filter(it => it.status is :waiting | :returned).map(it => it.number)
   withdrawn = sheets
     .filter(it => it.status is :withdrawn and it.figures.moved_in + it.figures.moved_out > 0)
     .map(it => it.number)
   PlainView {
     ends,
+    estimate,
     book,
     drift: if weighing_in + weighing_out > 0 { drift } else { none },
     carried,

@@ -192,8 +192,8 @@ test "the head miller settles a conflict by setting a reading aside, and can cou
     office.click("Set aside sheet 3")
     office.type("Reason", "The tape snagged.")
     office.click("Set it aside")
-    expect office.texts(css(".stats dd"))[..3]
-      == ["294.00 – 310.00 t", "16.00 t wide, from 2 readings", "300.00 t"]
+    expect office.texts(css(".stats dd"))[..4]
+      == ["294.00 – 310.00 t", "About 302.00 t", "16.00 t wide, from 2 readings", "300.00 t"]
     expect office.texts(css("tbody td:last-child"))[0] == "Set aside"
     expect office.count(css(".bar.aside")) == 1 and office.count(css("dialog")) == 0
     expect office.count(css("#notices")) == 0

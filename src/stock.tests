@@ -101,6 +101,7 @@ test "a silo's screen shows the working behind its range and its book" with scen
     tab.click("North")
     expect tab.texts(css(".stats dd")) == [
       "298.00 – 310.00 t",
+      "About 304.00 t",
       "12.00 t wide, from 2 readings",
       "325.00 t",
       "420.00 t at the start, 25.00 t in, 120.00 t out",
@@ -215,15 +216,15 @@ test "a withdrawn sheet's loads are listed for everyone, and a wrong book points
     _ = measure(miller, north, 10.3, moved_out: 12)
     _ = measure(miller, north, 11.3, moved_out: 40)
     tab = joined("ann").open_tab("/silos/{north}")
-    expect tab.texts(css(".stats dd"))[..3]
-      == ["338.00 – 358.00 t", "20.00 t wide, from 3 readings", "348.00 t"]
+    expect tab.texts(css(".stats dd"))[..4]
+      == ["338.00 – 358.00 t", "About 348.00 t", "20.00 t wide, from 3 readings", "348.00 t"]
     expect tab.count(css(".withdrawn-sheets")) == 0
 
     mill.discard_sheet(miller, 2)
     mill.discard_sheet(miller, hand_in_sheet(miller, north, 11.3))
     tab.reload()
-    expect tab.texts(css(".stats dd"))[..3]
-      == ["350.00 – 358.00 t", "8.00 t wide, from 2 readings", "360.00 t"]
+    expect tab.texts(css(".stats dd"))[..4]
+      == ["350.00 – 358.00 t", "About 354.00 t", "8.00 t wide, from 2 readings", "360.00 t"]
     expect tab.texts(css(".withdrawn-sheets :is(strong, p)"))
       == ["Withdrawn, and not counted", "Sheet 2 had 12.00 t out."]
     expect tab.texts(css(".finding")) == [

@@ -85,6 +85,9 @@ view SiloCard(silo: SiloSummary) {
         <p>{silo.wheat}</p>
       </hgroup>
       <p class="stated">{words.verdict(silo.standing.verdict)}</p>
+      if silo.standing.estimate() is some(weight) {
+        <p class="estimate">{words.estimate(weight)}</p>
+      }
       <p class="book">"Book {words.tonnes(silo.standing.book)}"</p>
       <Finding standing={silo.standing}/>
     </div>

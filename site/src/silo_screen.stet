@@ -88,6 +88,7 @@ view Stats(report: Report) {
         "Stated range" if report.silo.as_of is some(moment) { ", as of {words.when(moment)}" }
       </dt>
       <dd>{words.verdict(standing.verdict)}</dd>
+      if standing.estimate() is some(weight) { <dd class="estimate">{words.estimate(weight)}</dd> }
       if standing.stated_range() is some(range) {
         <dd>
           "{words.tonnes(range.width())} wide, from {counted.with_noun("reading", "readings")}"

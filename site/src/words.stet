@@ -19,6 +19,8 @@ pub fn range(weights: Range) -> Text {
   "{locale.number(weights.low, decimals: 2)} – {tonnes(weights.high)}"
 }
 
+pub fn estimate(weight: Tonnes) -> Text { "About {tonnes(weight)}" }
+
 pub fn gauge(of: Gauge) -> Text {
   "{meters(of.height)} high · {tonnes(of.weight_per_meter)} per meter · ±\u{a0}{meters(of.measuring_error)}"
     + tolerance(of.tolerances.per_meter, "weight per meter")

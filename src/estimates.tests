@@ -1,0 +1,94 @@
+// The one figure that the screens give for a stocktake.
+import test_tabs { BrowserTab, css }
+import server/scenarios { wait }
+import ../share/units { Weight }
+import ./account { joined, signed_in }
+import ./main { play }
+import ./mill { add_silo, hand_in_sheet, measure, set_reading_aside, set_tolerances }
+
+// Each card's range, and then its estimate if it has one.
+fn on_cards(tab: BrowserTab) -> List<Text> { tab.texts(css(".silo-card :is(.stated, .estimate)")) }
+
+// The same for the figure at the top, which is a fill's on its screen and the mill's on the board.
+fn on_top(tab: BrowserTab) -> List<Text> {
+  tab.texts(css(".stats > :first-child :is(dt + dd, .estimate)"))
+}
+
+test "a hand sees the estimate on the board and the silo's screen, from accepted sheets alone"
+    with scenarios, test_tabs {
+  play(() => {
+    (miller, ann) = (signed_in("admin"), joined("ann"))
+    north = add_silo(miller, "North")
+    _ = measure(miller, north, 10)
+    tab = ann.open_tab("/")
+    expect on_cards(tab) == ["390.00 – 410.00 t", "About 400.00 t"]
+
+    number = hand_in_sheet(ann, north, 10.4)
+    tab.reload()
+    expect on_cards(tab) == ["390.00 – 410.00 t", "About 400.00 t"]
+
+    mill.accept_sheet(miller, number)
+    wait(15s)
+    expect tab.texts(css(".silo-card :is(.stated, .estimate, .book, .status)"))
+      == ["390.00 – 394.00 t", "About 392.00 t", "Book 400.00 t", "Too high by at least 6.00 t"]
+    tab.click("North")
+    expect on_top(tab) == ["390.00 – 394.00 t", "About 392.00 t"]
+  })
+}
+
+test "an estimate leaves out the readings that are set aside" with scenarios, test_tabs {
+  play(() => {
+    miller = signed_in("admin")
+    north = add_silo(miller, "North")
+    set_tolerances(miller, north, 0, 0.5, 1)
+    _ = (measure(miller, north, 10), measure(miller, north, 8.2, moved_in: 100.3, moved_out: 20.21))
+    tab = miller.open_tab("/silos/{north}")
+    expect on_top(tab) == ["469.38 – 482.00 t", "About 475.69 t"]
+
+    set_reading_aside(miller, 2)
+    tab.reload()
+    expect on_top(tab) == ["469.38 – 490.80 t", "About 480.09 t"]
+
+    set_reading_aside(miller, 1)
+    tab.reload()
+    expect on_top(tab) == ["No reading yet"]
+  })
+}
+
+test "an estimate counts from zero, and a range that's wholly below zero has none"
+    with scenarios, test_tabs {
+  play(() => {
+    (moved_out, shown): (Weight, List<Text>) = each(
+      (15, ["-15.00 – 5.00 t", "About 2.50 t"]),
+      (20, ["-20.00 – 0.00 t", "About 0.00 t"]),
+      (20.01, ["-20.01 – -0.01 t"]),
+      (50, ["-50.00 – -30.00 t"]),
+    )
+
+    miller = signed_in("admin")
+    north = add_silo(miller, "North")
+    _ = measure(miller, north, 19.75)
+    set_reading_aside(miller, measure(miller, north, 20, moved_out: moved_out))
+    tab = miller.open_tab("/")
+    expect on_cards(tab) == shown
+    tab.click("North")
+    expect on_top(tab) == shown
+  })
+}
+
+// This is the first open question in NOTES.md.
+test "conflicting readings aren't averaged into an estimate" with scenarios, test_tabs {
+  play(() => {
+    miller = signed_in("admin")
+    north = add_silo(miller, "North")
+    _ = (measure(miller, north, 10), measure(miller, north, 9))
+    tab = miller.open_tab("/")
+    expect on_cards(tab) == ["Readings conflict"]
+    tab.click("North")
+    expect on_top(tab) == ["Readings conflict"]
+
+    set_reading_aside(miller, 2)
+    tab.reload()
+    expect on_top(tab) == ["390.00 – 410.00 t", "About 400.00 t"]
+  })
+}
