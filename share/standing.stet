@@ -88,6 +88,13 @@ pub fn total(silos: [Standing]) -> Range? {
   Range { low: ranges.sum(range => range.low), high: ranges.sum(range => range.high) }
 }
 
+// Each silo's estimate is rounded first, so that the figures that are shown add up to this.
+pub fn total_estimate(silos: [Standing]) -> Tonnes? {
+  estimates = silos.filter_map(silo => silo.estimate())
+  if estimates.is_empty() { return none }
+  estimates.sum()
+}
+
 // Whatever each silo that's counted really holds within its range, the total never rules out their
 // sum.
 pub proof fn total_holds_the_truth(silos: [Standing], weights: [Tonnes]) {

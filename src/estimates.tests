@@ -1,10 +1,12 @@
 // The one figure that the screens give for a stocktake.
+import calls { Edit }
 import test_tabs { BrowserTab, css }
 import server/scenarios { wait }
 import ../share/units { Weight }
 import ./account { joined, signed_in }
 import ./main { play }
 import ./mill { add_silo, hand_in_sheet, measure, set_reading_aside, set_tolerances }
+import ./silos { Settings }
 
 // Each card's range, and then its estimate if it has one.
 fn on_cards(tab: BrowserTab) -> List<Text> { tab.texts(css(".silo-card :is(.stated, .estimate)")) }
@@ -58,11 +60,11 @@ test "an estimate leaves out the readings that are set aside" with scenarios, te
 test "an estimate counts from zero, and a range that's wholly below zero has none"
     with scenarios, test_tabs {
   play(() => {
-    (moved_out, shown): (Weight, List<Text>) = each(
-      (15, ["-15.00 – 5.00 t", "About 2.50 t"]),
-      (20, ["-20.00 – 0.00 t", "About 0.00 t"]),
-      (20.01, ["-20.01 – -0.01 t"]),
-      (50, ["-50.00 – -30.00 t"]),
+    (moved_out, shown, total): (Weight, List<Text>, List<Text>) = each(
+      (15, ["-15.00 – 5.00 t", "About 2.50 t"], ["0.00 – 5.00 t", "About 2.50 t"]),
+      (20, ["-20.00 – 0.00 t", "About 0.00 t"], ["0.00 – 0.00 t", "About 0.00 t"]),
+      (20.01, ["-20.01 – -0.01 t"], ["Not known"]),
+      (50, ["-50.00 – -30.00 t"], ["Not known"]),
     )
 
     miller = signed_in("admin")
@@ -70,7 +72,7 @@ test "an estimate counts from zero, and a range that's wholly below zero has non
     _ = measure(miller, north, 19.75)
     set_reading_aside(miller, measure(miller, north, 20, moved_out: moved_out))
     tab = miller.open_tab("/")
-    expect on_cards(tab) == shown
+    expect on_cards(tab) == shown and on_top(tab) == total
     tab.click("North")
     expect on_top(tab) == shown
   })
@@ -83,12 +85,52 @@ test "conflicting readings aren't averaged into an estimate" with scenarios, tes
     north = add_silo(miller, "North")
     _ = (measure(miller, north, 10), measure(miller, north, 9))
     tab = miller.open_tab("/")
-    expect on_cards(tab) == ["Readings conflict"]
+    expect on_cards(tab) == ["Readings conflict"] and on_top(tab) == ["Not known"]
     tab.click("North")
     expect on_top(tab) == ["Readings conflict"]
 
     set_reading_aside(miller, 2)
     tab.reload()
     expect on_top(tab) == ["390.00 – 410.00 t", "About 400.00 t"]
+  })
+}
+
+// ## The mill's estimate
+
+test "the mill's estimate adds up the rounded ones that are shown" with scenarios, test_tabs {
+  play(() => {
+    miller = signed_in("admin")
+    for name in ["North", "South"] {
+      id = add_silo(miller, name)
+      _ = (measure(miller, id, 10), measure(miller, id, 10.4, moved_out: 0.01))
+    }
+
+    tab = joined("ann").open_tab("/")
+    expect on_cards(tab)
+      == ["389.99 – 394.00 t", "About 391.99 t", "389.99 – 394.00 t", "About 391.99 t"]
+    expect on_top(tab) == ["779.98 – 788.00 t", "About 783.98 t"]
+  })
+}
+
+test "a silo that's out of use and an earlier fill keep their estimates, but not in the mill's"
+    with scenarios, test_tabs {
+  play(() => {
+    miller = signed_in("admin")
+    (north, _, river) =
+      (add_silo(miller, "North"), add_silo(miller, "South"), add_silo(miller, "River"))
+    _ = (measure(miller, north, 10), measure(miller, north, 10.4), measure(miller, river, 5))
+    was = miller.send(Server.silos.settings_of(river))
+    _ = miller.send(Server.silos.change(river, Edit.of(was, Settings { ..was, is_in_use: false })))
+    tab = joined("ann").open_tab("/")
+    expect tab.texts(css(".stats dd"))[..3]
+      == ["390.00 – 394.00 t", "About 392.00 t", "Not counting South"]
+    tab.click("River")
+    expect on_top(tab) == ["590.00 – 610.00 t", "About 600.00 t"]
+
+    mill.empty_silo(miller, north)
+    tab.visit("/")
+    expect on_cards(tab) == ["No reading yet", "No reading yet"] and on_top(tab) == ["Not known"]
+    tab.visit("/silos/{north}?fill=1")
+    expect on_top(tab) == ["390.00 – 394.00 t", "About 392.00 t"]
   })
 }

@@ -29,8 +29,14 @@ test "the board states each silo's range, judges its book, and adds up those tha
     expect card(tab, 4)
       == ["Readings conflict", "Book 400.00 t", "Sheets 5 and 6 can't both be right"]
     expect card(tab, 5) == ["No reading yet", "Book 400.00 t"]
-    expect tab.texts(css(".stats dd"))
-      == ["518.00 – 570.00 t", "Not counting West and Yard", "3", "South, East, and West", "1"]
+    expect tab.texts(css(".stats dd")) == [
+      "518.00 – 570.00 t",
+      "About 544.00 t",
+      "Not counting West and Yard",
+      "3",
+      "South, East, and West",
+      "1",
+    ]
   })
 }
 
@@ -264,15 +270,15 @@ test "a range that's below zero takes nothing from the mill's total" with scenar
     _ = measure(miller, add_silo(miller, "North"), 10)
     south = add_silo(miller, "South", opening_book: 10)
     _ = measure(miller, south, 19.75)
-    (moved_out, stated, total, counting): (Weight, Str, Str, Str) = each(
-      (210, "-210.00 – -190.00 t", "390.00 – 410.00 t", "Not counting South"),
-      (20, "-20.00 – 0.00 t", "390.00 – 410.00 t", "In every silo that's in use"),
-      (15, "-15.00 – 5.00 t", "390.00 – 415.00 t", "In every silo that's in use"),
+    (moved_out, stated, total, about, counting): (Weight, Str, Str, Str, Str) = each(
+      (210, "-210.00 – -190.00 t", "390.00 – 410.00 t", "400.00", "Not counting South"),
+      (20, "-20.00 – 0.00 t", "390.00 – 410.00 t", "400.00", "In every silo that's in use"),
+      (15, "-15.00 – 5.00 t", "390.00 – 415.00 t", "402.50", "In every silo that's in use"),
     )
 
     set_reading_aside(miller, measure(miller, south, 20, moved_out: moved_out))
     tab = miller.open_tab("/")
     expect card(tab, 2)[0] == stated
-    expect tab.texts(css(".stats dd"))[..2] == [total, counting]
+    expect tab.texts(css(".stats dd"))[..3] == [total, "About {about} t", counting]
   })
 }

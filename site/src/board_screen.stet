@@ -45,7 +45,8 @@ view BoardScreen() at "/" in Shell {
 }
 
 view Totals(silos: [SiloSummary]) {
-  total = standing.total(silos.map(silo => silo.standing))
+  standings = silos.map(silo => silo.standing)
+  total = standing.total(standings)
   left_out = silos.filter(silo => silo.standing.part_of_total() is none).map(silo => copy silo.name)
   troubled = silos.filter(silo => silo.standing.needs_a_look()).map(silo => copy silo.name)
 
@@ -55,6 +56,9 @@ view Totals(silos: [SiloSummary]) {
       <dd>
         if total is some(range) { "{words.range(range)}" } else { "Not known" }
       </dd>
+      if standing.total_estimate(standings) is some(weight) {
+        <dd class="estimate">{words.estimate(weight)}</dd>
+      }
       <dd>
         if left_out.is_empty() {
           "In every silo that's in use"
