@@ -1,12 +1,13 @@
 // The one figure that the screens give for a stocktake.
 import calls { Edit }
-import test_tabs { BrowserTab, css }
-import server/scenarios { wait }
-import ../share/units { Weight }
+import test_tabs { BrowserTab, css, open_blank_tab }
+import server/scenarios { TestClient, wait }
+import ../share/units { Tonnes, Weight }
 import ./account { joined, signed_in }
 import ./main { play }
 import ./mill { add_silo, hand_in_sheet, measure, set_reading_aside, set_tolerances }
 import ./silos { Settings }
+import ./stock
 
 // Each card's range, and then its estimate if it has one.
 fn on_cards(tab: BrowserTab) -> List<Text> { tab.texts(css(".silo-card :is(.stated, .estimate)")) }
@@ -14,6 +15,11 @@ fn on_cards(tab: BrowserTab) -> List<Text> { tab.texts(css(".silo-card :is(.stat
 // The same for the figure at the top, which is a fill's on its screen and the mill's on the board.
 fn on_top(tab: BrowserTab) -> List<Text> {
   tab.texts(css(".stats > :first-child :is(dt + dd, .estimate)"))
+}
+
+fn open_correction(tab: BrowserTab) {
+  tab.click("Manage")
+  tab.click("Correct the book…")
 }
 
 test "a hand sees the estimate on the board and the silo's screen, from accepted sheets alone"
@@ -54,6 +60,8 @@ test "an estimate leaves out the readings that are set aside" with scenarios, te
     set_reading_aside(miller, 1)
     tab.reload()
     expect on_top(tab) == ["No reading yet"]
+    open_correction(tab)
+    expect tab.texts(css("dialog button")) == ["Correct it", "Cancel"]
   })
 }
 
@@ -88,6 +96,8 @@ test "conflicting readings aren't averaged into an estimate" with scenarios, tes
     expect on_cards(tab) == ["Readings conflict"] and on_top(tab) == ["Not known"]
     tab.click("North")
     expect on_top(tab) == ["Readings conflict"]
+    open_correction(tab)
+    expect tab.texts(css("dialog button")) == ["Correct it", "Cancel"]
 
     set_reading_aside(miller, 2)
     tab.reload()
@@ -132,5 +142,118 @@ test "a silo that's out of use and an earlier fill keep their estimates, but not
     expect on_cards(tab) == ["No reading yet", "No reading yet"] and on_top(tab) == ["Not known"]
     tab.visit("/silos/{north}?fill=1")
     expect on_top(tab) == ["390.00 – 394.00 t", "About 392.00 t"]
+  })
+}
+
+// ## Correcting the book
+
+const figure_field = "New book figure (t)"
+const offer = `dialog button:not(footer *)`
+
+fn saved_book(viewer: TestClient, silo_id: Str) -> Tonnes {
+  mill.silo_as_seen(viewer, silo_id).value.standing.book
+}
+
+test "one press fills in the estimate, and the book only changes when that's sent with a reason"
+    with scenarios, test_tabs {
+  play(() => {
+    miller = signed_in("admin")
+    north = add_silo(miller, "North")
+    set_tolerances(miller, north, 0, 0.5, 1)
+    _ = (measure(miller, north, 10), measure(miller, north, 10.6, moved_in: 600, moved_out: 600))
+    tab = miller.open_tab("/silos/{north}")
+    expect on_top(tab) == ["381.00 – 386.00 t", "About 383.50 t"]
+    open_correction(tab)
+    expect tab.value(figure_field) == ""
+    expect tab.texts(css(offer)) == ["Use the estimate, 383.50 t"]
+    tab.click(css(offer))
+    expect tab.value(figure_field) == "383.50" and saved_book(miller, north) == 400
+    tab.click("Correct it")
+    expect tab.count(css(".field-error")) == 1 and saved_book(miller, north) == 400
+
+    tab.type("Reason", "Stocktake")
+    tab.click("Correct it")
+    expect tab.texts(css(".logbook p"))[0]
+      == "Corrected the book from 400.00 t to 383.50 t: Stocktake"
+    tab.click("Silos")
+    expect tab.texts(css(".silo-card :is(.stated, .estimate, .book, .status)"))
+      == ["381.00 – 386.00 t", "About 383.50 t", "Book 383.50 t", "The book can be right"]
+  })
+}
+
+test "the estimate replaces a typed figure without sending the form, and is gone after Cancel"
+    with scenarios, test_tabs {
+  play(() => {
+    miller = signed_in("admin")
+    north = add_silo(miller, "North")
+    _ = (measure(miller, north, 10), measure(miller, north, 10.4))
+    tab = miller.open_tab("/silos/{north}")
+    open_correction(tab)
+    tab.type(figure_field, "391")
+    tab.type("Reason", "Stocktake")
+    tab.click(css(offer))
+    expect tab.value(figure_field) == "392.00" and tab.value("Reason") == "Stocktake"
+    tab.click("Cancel")
+    open_correction(tab)
+    expect tab.value(figure_field) == "" and saved_book(miller, north) == 400
+  })
+}
+
+test "an estimate that has moved since it was filled in isn't saved unnoticed"
+    with scenarios, test_tabs {
+  play(() => {
+    miller = signed_in("admin")
+    north = add_silo(miller, "North")
+    _ = (measure(miller, north, 10), measure(miller, north, 10.4))
+    tab = miller.open_tab("/silos/{north}")
+    open_correction(tab)
+    tab.click(css(offer))
+    tab.type("Reason", "Stocktake")
+    _ = measure(miller, north, 10.45)
+    wait(each(0s, 15s))
+    tab.click("Correct it")
+    expect tab.count(css(".form-error")) == 1 and saved_book(miller, north) == 400
+    expect tab.texts(css(offer)) == ["Use the estimate, 391.00 t"]
+
+    tab.click(css(offer))
+    tab.click("Correct it")
+    expect saved_book(miller, north) == 391
+  })
+}
+
+test "the estimate that's offered is the one that's saved, however the reader writes numbers"
+    with scenarios, test_tabs {
+  play(() => {
+    miller = signed_in("admin")
+    north = add_silo(miller, "North", opening_book: 0)
+    _ = measure(miller, north, 10)
+    set_reading_aside(miller, measure(miller, north, 0, moved_in: 834.5))
+    _ = miller.open_tab("/", browser: "office")  // This signs the browser in.
+    tab = open_blank_tab("office")
+    tab.set_language(each("en-US", "de-DE", "fr-FR", "ar-EG"))
+    tab.visit("/silos/{north}")
+    open_correction(tab)
+    tab.click(css(offer))
+    tab.type("Reason", "Stocktake")
+    tab.click("Correct it")
+    expect saved_book(miller, north) == 1_234.5
+  })
+}
+
+// This is the second open question in NOTES.md.
+test "an estimate that's more than may be typed is refused like any such figure"
+    with scenarios, test_tabs {
+  play(() => {
+    miller = signed_in("admin")
+    north = add_silo(miller, "North", opening_book: 0)
+    _ = measure(miller, north, 10)
+    set_reading_aside(miller, measure(miller, north, 0, moved_in: 1_000_000))
+    tab = miller.open_tab("/silos/{north}")
+    open_correction(tab)
+    tab.click(css(offer))
+    tab.type("Reason", "Stocktake")
+    tab.click("Correct it")
+    expect tab.value(figure_field) == "1000400.00"
+    expect tab.texts(css(".field-error")) == ["Enter a weight from 0 to 1,000,000 tonnes."]
   })
 }

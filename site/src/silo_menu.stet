@@ -1,5 +1,6 @@
 // What the head miller can do to a silo.
 import calls
+import form_state
 import icons { Icon }
 import widgets/dialog
 import widgets/menus { Menu, MenuItem, MenuLink }
@@ -36,6 +37,7 @@ pub view SiloMenu(report: Report) {
   if @is_correcting {
     <dialog.Dialog aria-label="Correct the book" on.close={@is_correcting = false}>
       <form
+        id="correction"
         on.submit={
           await Server.fills.correct_book(@decision.seen, form)
           @is_correcting = false
@@ -71,5 +73,12 @@ view CorrectionFields(standing: Standing) {
     "A correction never moves the range, so if a weight on a sheet is wrong, return that sheet instead."
   </p>
   <Field label="New book figure (t)" name="figure" inputmode="decimal" required autofocus/>
+  if standing.estimate() is some(weight) {
+    <div>
+      <button type="button" on.click={await form_state.enter("correction", "figure", "{weight}")}>
+        "Use the estimate, {words.tonnes(weight)}"
+      </button>
+    </div>
+  }
   <div><label>"Reason" <textarea name="reason" required></textarea></label></div>
 }
