@@ -2,6 +2,7 @@
 import calls { Edit }
 import test_tabs { BrowserTab, css, open_blank_tab }
 import server/scenarios { TestClient, wait }
+import ../share/gauge { Gauge }
 import ../share/units { Tonnes, Weight }
 import ./account { joined, signed_in }
 import ./main { play }
@@ -256,4 +257,45 @@ test "an estimate that's more than may be typed is refused like any such figure"
     expect tab.value(figure_field) == "1000400.00"
     expect tab.texts(css(".field-error")) == ["Enter a weight from 0 to 1,000,000 tonnes."]
   })
+}
+
+// ## On a phone
+
+test "the largest silo's estimate fits a phone, below its range and smaller"
+    with scenarios, test_tabs {
+  set_time_limit(2m)
+  play(() => {
+    miller = signed_in("admin")
+    north = add_silo(miller, "North")
+    mill.set_gauge(miller, north, Gauge {
+      height: 100,
+      weight_per_meter: 10_000,
+      measuring_error: 5,
+    })
+
+    set_tolerances(miller, north, 10, 10, 10)
+    _ = measure(miller, north, 0)
+    shown: List<Text> = ["855,000.00 – 1,100,000.00 t", "About 977,500.00 t"]
+    tab = miller.open_tab("/")
+    tab.resize(360, 740)
+    expect on_cards(tab) == shown and on_top(tab) == shown
+    expect_smaller_below(tab, ".silo-card .estimate", ".stated")
+    expect_smaller_below(tab, ".stats .estimate", ".stats > :first-child dt + dd")
+    expect not tab.overflows_horizontally(css("html, main, .card, .estimate"))
+
+    tab.click("North")
+    expect on_top(tab) == shown
+    expect_smaller_below(tab, ".stats .estimate", ".stats > :first-child dt + dd")
+    expect not tab.overflows_horizontally(css("html, main, .estimate"))
+
+    open_correction(tab)
+    tab.click("Use the estimate, 977,500.00\u{a0}t")
+    expect tab.value(figure_field) == "977500.00"
+    expect not tab.overflows_horizontally(css("html, dialog, dialog form, dialog button"))
+  })
+}
+
+fn expect_smaller_below(tab: BrowserTab, estimate: Str, range: Str) {
+  (lower, upper) = (tab.bounding_box(css(estimate)), tab.bounding_box(css(range)))
+  expect lower.y >= upper.y + upper.height and 0.0 < lower.height < upper.height
 }
