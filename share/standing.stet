@@ -55,8 +55,18 @@ spec fn is_counted(silo: Standing) -> Bool { silo.verdict is :agreed(range) and 
 // One figure for the stocktake. A conflict has none, since it would be an average of two readings
 // that can't both be right.
 pub fn Standing.estimate(self) -> Tonnes? {
+  claim (result is not none) == is_counted(self)
+  claim if result is some(weight) and @verdict is :agreed(range) {
+    weight.units == (max(range.low.units, 0) + range.high.units) / 2
+  }
+
+  // It's never below zero, and a book that's corrected to it is never called wrong.
+  claim if result is some(weight) {
+    weight >= 0 and Standing { ..self, book: weight }.check_book() is :possible
+  }
+
   range = try @part_of_total()
-  range.low + range.width().div(2, :floor)
+  Tonnes.units((range.low.units + range.high.units) / 2)
 }
 
 // What several silos hold between them, leaving out those that have no stated range, or one that's
@@ -90,9 +100,16 @@ pub fn total(silos: [Standing]) -> Range? {
 
 // Each silo's estimate is rounded first, so that the figures that are shown add up to this.
 pub fn total_estimate(silos: [Standing]) -> Tonnes? {
-  estimates = silos.filter_map(silo => silo.estimate())
-  if estimates.is_empty() { return none }
-  estimates.sum()
+  claim (result is none) == every silo in silos { silo.estimate() is none }
+  claim if result is some(sum) {
+    sum.units == silos.sum(silo => silo.estimate()?.units else 0)
+  }
+
+  // It's never below zero, or outside the total's range.
+  claim if result is some(sum) { sum >= 0 and total(silos) is some(range) and range.has(sum) }
+
+  if silos.all(silo => silo.estimate() is none) { return none }
+  silos.sum(silo => silo.estimate() else 0)
 }
 
 // Whatever each silo that's counted really holds within its range, the total never rules out their

@@ -8,7 +8,6 @@ import ./account { joined, signed_in }
 import ./main { play }
 import ./mill { add_silo, hand_in_sheet, measure, set_reading_aside, set_tolerances }
 import ./silos { Settings }
-import ./stock
 
 // Each card's range, and then its estimate if it has one.
 fn on_cards(tab: BrowserTab) -> List<Text> { tab.texts(css(".silo-card :is(.stated, .estimate)")) }
@@ -231,10 +230,11 @@ test "the estimate that's offered is the one that's saved, however the reader wr
     set_reading_aside(miller, measure(miller, north, 0, moved_in: 834.5))
     _ = miller.open_tab("/", browser: "office")  // This signs the browser in.
     tab = open_blank_tab("office")
-    tab.set_language(each("en-US", "de-DE", "fr-FR", "ar-EG"))
+    (language, written) = each(("en-US", "1,234.50"), ("en-DE", "1.234,50"))
+    tab.set_language(language)
     tab.visit("/silos/{north}")
     open_correction(tab)
-    tab.click(css(offer))
+    tab.click("Use the estimate, {written}\u{a0}t")
     tab.type("Reason", "Stocktake")
     tab.click("Correct it")
     expect saved_book(miller, north) == 1_234.5

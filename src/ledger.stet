@@ -187,3 +187,10 @@ pub proof fn raising_a_tolerance_rules_nothing_out(ledger: Ledger, looser: Gauge
 
   overlap.looser_readings_allow_more(loosened, readings)
 }
+
+// No reading that counts rules out the estimate, so it's never an average of two that conflict.
+pub proof fn every_reading_allows_the_estimate(ledger: Ledger) {
+  claim if ledger.standing().estimate() is some(weight) {
+    overlap.all_allow(ledger.readings(), weight.units)
+  }
+}
