@@ -1,6 +1,6 @@
 # How Full Is the Silo
 
-A web app for a flour mill, written in Stet. Mill hands measure the empty depth above the wheat, and hand it in with the weights moved in and out. The head miller accepts or returns each sheet. Every accepted depth becomes a range of weights, earlier ranges are carried forward through the movements, and the app states where they all overlap. Readings narrow that range, and the head miller's tolerances for uneven wheat and inexact scales widen it. It shows up a book figure that can't be right, and the app says whether the weighing could account for that. When the ranges don't overlap, it names two readings that conflict, and states no range at all.
+A web app for a flour mill, written in Stet. Mill hands measure the empty depth above the wheat, and hand it in with the weights moved in and out. The head miller accepts or returns each sheet. Every accepted depth becomes a range of weights, earlier ranges are carried forward through the movements, and the app states where they all overlap. Readings narrow that range, and the head miller's tolerances for uneven wheat and inexact scales widen it. It shows up a book figure that can't be right, and the app says whether the weighing could account for that. For a stocktake, each range comes with one figure, its estimate, and so does the mill's total. When the ranges don't overlap, it names two readings that conflict, and states no range or estimate at all.
 
 [NOTES.md](NOTES.md) has the rules, and the questions that the brief left open.
 
@@ -33,6 +33,8 @@ These end at what a query returns. Sending that to the page, and drawing it, are
 - **Raising a tolerance** keeps every weight that was in the stated range, and never moves the book (src/ledger.stet). That saving the settings changes nothing else is only tested. With all three at 0, a depth's range allows for the measuring error alone, and every allowance is 0.
 - **A book figure** is called possible exactly when it's in the stated range and isn't below zero. One that's called too high or too low is said to be off by its distance from the range's top, or from its bottom or zero, whichever is higher (share/standing.stet).
 - **The mill's total** adds up the ends of the stated ranges, each counted from zero, and leaves out those that are wholly below zero. It's never below zero or below any one silo's range, and it holds the true sum of the silos that it counts if each range holds its silo's weight. The page picks the silos that are in use and names those that are left out, and that's only tested.
+- **An estimate** is halfway between the stated range's ends, counted from zero and rounded down to 10 kg. There's one exactly when a range is stated that isn't wholly below zero. It's never below zero, every reading that counts allows it, and a book that says the same is called possible (share/standing.stet and src/ledger.stet).
+- **The mill's estimate** is exactly the sum of its silos' estimates, and there's none just if none of them has one. It's never outside the total's range. Picking the silos that are in use is only tested here too. The page works out both estimates from what it's sent, and saves neither, so the claims above on the range and the book don't depend on them.
 
 ### What's saved
 No mutation breaks these rules, which are also checked on every save (src/state.stet and src/changes.stet). They're about changes, so they say nothing of rows that were saved before a rule was added.
@@ -58,6 +60,7 @@ Two more are also tested on all the saved rows when a new release starts: a silo
 - A fill's list of readings, which the chart and the spreadsheet are drawn from, and the range and book that accepting a sheet would give. That model checks these too, and that the lists of open and withdrawn sheets have no extra ones.
 - Which changes a backdated emptying shows and moves, which settings the old fill gets back, which sheet it warns of, and that it waits for a choice. That model checks these as the hours go by.
 - Which correction is a fill's latest, after any emptyings have moved or dropped some. That model checks this too.
+- That the form for correcting the book starts blank, fills in the estimate that it offers, and saves nothing until it's sent (src/estimates.tests).
 - That a blank tolerance is 0, and that data from before the tolerances opens as it was. src/before_tolerances/ has such data.
 - That the furthest pair of conflicting readings is the one named, that no typed time is over a year old, and that an emptying has the time that was typed.
 - Which sheet a hand is told to count from, that they're stopped if the silo's loads change while they type, the head miller's warning that a late sheet's load may be on the next one too, and the order of sheets within one minute.
@@ -65,7 +68,7 @@ Two more are also tested on all the saved rows when a new release starts: a silo
 - Screens that are out of date, people who act at once, lost replies and crashes. The gate tries each race in only 4 to 15 orders, and `stet test FILE --for 30s` tries many more.
 - All that the page shows. Its tests read back the figures, the drawings and the chart. src/wrapping.tests opens the screens in Chromium with the longest texts, and checks that those wrap and that figures keep their units.
 
-The app can't know whether the weight per meter, the measuring error, a tolerance or a weight moved is true. A range is as honest as those are.
+The app can't know whether the weight per meter, the measuring error, a tolerance or a weight moved is true. A range is as honest as those are. The true weight may be anywhere in it, and nothing says that it's near the estimate.
 
 Nor can the app split a sheet that spans an emptying. That goes whole into the new fill, even if its weight out was the last of the old wheat, which leaves the old book too high and the new one too low. The head miller is warned of it beforehand, but not if the sheet is handed in afterwards.
 
