@@ -15,29 +15,34 @@ Open http://127.0.0.1:8081 and sign in with those, as the head miller. Add a sil
     stet test src/busy_mill.tests --browser     # checks that the main screens fit a phone
 
 ## What's proved
-`stet prove` shows these for every input. They take the store's word for how its tables and indexes work, and sign-in's for who is calling. They say nothing about a sum that's too large for 64 bits, which stops the request.
+`stet prove` shows these for every input. They cover the server and the arithmetic, but not the screens: reading what's typed in a form, and showing the answers, are only tested. They trust the store to keep its tables and indexes right, and sign-in to say who is calling. They say nothing about a sum that's too large for 64 bits, which stops the request.
 
 ### The ranges and the book
-These end at what a query returns. Sending that to the page, and drawing it, are only tested.
+A *fill* is the wheat that a silo holds from one emptying to the next. An *open* sheet is one that's waiting or has been returned.
 - **A depth's range** holds the weight of every level that's within the measuring error, at every weight per meter that's within its tolerance, and is rounded outward by less than 10 kg (share/gauge.stet).
 - **A sheet's allowance** is its weight in times that tolerance, plus its weight out times that one, rounded up by less than 10 kg.
-- **The stated range is exactly the overlap** of all the accepted readings since the silo was last empty, each moved by the later sheets' weights and widened by their allowances, without those that are set aside. If they have no overlap, there's no range, and the two that are named really conflict. This runs from the saved sheets to the board, which has every silo, and to a silo's screen, for any of its fills. src/meaning.stet says just what's meant. One step is checked on every call instead: that the store's index gives each sheet once, and in order.
-- **The book figure** that's sent with it is the opening figure, plus the accepted weights in, less those out, plus the corrections.
-- **The sum of allowances** that's sent to a fill's screen has those of just the counted sheets that were measured after its latest correction. It's sent unless both weighing tolerances are 0. Finding that correction, and comparing the sum with what the book is wrong by, are only tested.
-- **Every weight on a fill's sheets** is either counted, or sent to its screen in the list of open sheets or of withdrawn ones.
+- **The stated range is exactly the overlap** of all the accepted readings since the silo was last empty, each moved by the later sheets' weights and widened by their allowances, without those that are set aside. If they have no overlap, there's no range, and the two that are named really conflict. This holds for every silo on the board, and for every fill's screen (src/meaning.stet). One step is checked on every call instead: that the store's index gives each sheet once, and in order.
+- **The book figure** is the opening figure, plus the accepted weights in, less those out, plus the corrections.
+- **How far the weighing could have put the book off** is the sum of the allowances on the fill's accepted sheets that were measured after its latest correction. It's given unless both weighing tolerances are 0. Finding that correction, and comparing the sum with what the book is wrong by, are only tested.
+- **Every weight on a fill's sheets** is either counted, or listed for its screen as open or withdrawn. That means the sheets as they are now, and not a weight that a hand has since corrected away.
 - **A correction** makes the book say what was typed. It moves no range, and no other fill's book.
-- **An emptying** loses and doubles no load or correction: the two fills' books add up to what the book said before it. Which fill gets each correction is only tested.
-- **Every moment is in exactly one of a silo's fills.** What the head miller is told about a waiting sheet starts from the same fill that will count it.
-- **Honest readings never conflict.** If every depth is within its error, the weight per meter and every weight moved are within their tolerances, and every load is on just one accepted sheet, the stated range holds the true weight at the last of them (src/ledger.stet). That takes true levels to the centimeter and true weights to the gram. A load on a sheet that's open or withdrawn isn't counted, so then the range can be wrong.
+- **An emptying** loses and doubles no load or correction: the two fills' books add up to what the book said before it. Which fill gets each correction is only tested. Taking an emptying back is different: it drops the new fill's corrections.
+- **Every sheet belongs to exactly one fill,** by the time that it was measured. The note on what accepting it would do starts from that fill's range and book. The outcome that it foretells is only tested.
+- **Honest readings never conflict.** Their range also holds the true weight at the last accepted sheet (src/ledger.stet). "Honest" means all of these:
+  - Every depth is within its error, and every weight moved is within its tolerance.
+  - The wheat has one true weight per meter throughout the fill, which is within its tolerance.
+  - Each load is on the first accepted sheet that was measured after it moved, and on no other. Nothing proves that it is. So the range can miss the true weight if a load's sheet is open or withdrawn, or is given a new time that takes it past another sheet.
 - **A sheet that's later than all the rest** never takes the stated range outside the earlier one, moved and widened by that sheet (share/overlap.stet). If the readings conflicted, there was no earlier range, and its allowance can end the conflict.
 - **Raising a tolerance** keeps every weight that was in the stated range, and never moves the book (src/ledger.stet). That saving the settings changes nothing else is only tested. With all three at 0, a depth's range allows for the measuring error alone, and every allowance is 0.
-- **A book figure** is called possible exactly when it's in the stated range and isn't below zero. One that's called too high or too low is said to be off by its distance from the range's top, or from its bottom or zero, whichever is higher (share/standing.stet).
-- **The mill's total** adds up the ends of the stated ranges, each counted from zero, and leaves out those that are wholly below zero. It's never below zero or below any one silo's range, and it holds the true sum of the silos that it counts if each range holds its silo's weight. The page picks the silos that are in use and names those that are left out, and that's only tested.
+- **A book figure** is called possible exactly when it's in the stated range and isn't below zero. One that's too high is off by its distance from the range's top. One that's too low is off by its distance from the range's bottom, or from zero if that's higher (share/standing.stet).
+- **The mill's total** adds up the ends of the stated ranges, each counted from zero, and leaves out those that are wholly below zero. It's never below zero or below any one silo's range, and it holds the true sum of the silos that it counts if each range holds its silo's weight.
 - **An estimate** is halfway between the stated range's ends, counted from zero and rounded down to 10 kg. There's one exactly when a range is stated that isn't wholly below zero. It's never below zero, every reading that counts allows it, and a book that says the same is called possible (share/standing.stet and src/ledger.stet).
-- **The mill's estimate** is exactly the sum of its silos' estimates, and there's none just if none of them has one. It's never outside the total's range. Picking the silos that are in use is only tested here too. The page works out both estimates from what it's sent, and saves neither, so the claims above on the range and the book don't depend on them.
+- **The mill's estimate** is exactly the sum of its silos' estimates, and there's none just if none of them has one. It's never outside the total's range.
+
+For the mill's total and its estimate, picking the silos that are in use and naming those that are left out are only tested.
 
 ### What's saved
-No mutation breaks these rules, which are also checked on every save (src/state.stet and src/changes.stet). They're about changes, so they say nothing of rows that were saved before a rule was added.
+No request can break these rules, which are also checked on every save (src/state.stet and src/changes.stet). They're about changes, so they say nothing of rows that were saved before a rule was added.
 - Only the head miller changes a silo, which includes its settings, its emptyings and corrections to its book. Only they accept or return a sheet, or set a reading aside.
 - Only its author writes a sheet's figures. New figures always wait for the head miller, and an accepted sheet's don't change.
 - A sheet's status moves one step at a time, as NOTES.md lists. So a withdrawn sheet stays withdrawn, and a returned one isn't accepted until its author hands it in again.
@@ -47,13 +52,14 @@ No mutation breaks these rules, which are also checked on every save (src/state.
 - No silo or sheet is deleted, and no line of a history or a logbook is changed. Every change to a sheet adds a line to its history, which says what was done, by whom and when.
 - A logbook gets a line, with its true writer and time, whenever a silo is added, emptied or put in or out of use, its height, weight per meter, error or a tolerance changes, its book is corrected, an emptying is taken back, or a reading is set aside or counted again. For a reading that counts again after a return, finding its earlier line is only tested. No rule forbids an extra line.
 
-Two more are also tested on all the saved rows when a new release starts: a silo's emptyings are in order, and a sheet's history belongs to its author.
+Two more are proved in the same way, and checked on all the saved rows when a new release starts: a silo's emptyings are in order, and a sheet's history belongs to its author.
 
 ### Sheets and their histories
 - **A sheet that's handed in or corrected** is saved with the depth and weights that were typed, and with that time to the minute.
 - **An open sheet can always be mended** by its author, however old it is, if they leave its time alone, its depth is above the floor and it hasn't changed meanwhile.
 - **Accepting a sheet** works exactly when the caller is the head miller, the sheet is waiting, and it hasn't changed since they saw it.
-- **A sheet's history** is only opened for the head miller or the sheet's author, and by the rules above, which send nothing. How many lines it has isn't secret. A hand isn't told what accepting a sheet would do.
+- **A sheet's history** is shown only to the head miller and the sheet's author. Anyone who is signed in can tell how many lines it has, and can read in the logbook why a reading was set aside.
+- **A hand isn't told** what accepting a sheet would do.
 
 ## What's only tested
 - That the other valid requests are accepted, and that the rest are refused with a reason. src/ledger.tests has three people make every kind of move at two silos, and compares each answer, the board and every fill with the plain model in src/plain_mill.tests.
@@ -63,8 +69,8 @@ Two more are also tested on all the saved rows when a new release starts: a silo
 - That the form for correcting the book starts blank, fills in the estimate that it offers, and saves nothing until it's sent (src/estimates.tests).
 - That a blank tolerance is 0, and that data from before the tolerances opens as it was. src/before_tolerances/ has such data.
 - That the furthest pair of conflicting readings is the one named, that no typed time is over a year old, and that an emptying has the time that was typed.
-- Which sheet a hand is told to count from, that they're stopped if the silo's loads change while they type, the head miller's warning that a late sheet's load may be on the next one too, and the order of sheets within one minute.
-- That a visitor sees nothing, that only the head miller manages accounts, and that no reply gives a hand another's email address or depends on why another's sheet was returned. Two rules about names are checked on every save: only the head miller sets someone else's, and no person or silo takes one that looks like another's (src/naming.stet).
+- Which sheet a hand is told to count a new one from, that they're stopped if the silo's loads change while they type it, the head miller's warning that a late sheet's load may be on the next one too, and the order of sheets within one minute.
+- That a visitor sees nothing, that only the head miller manages accounts, and that no reply gives a hand another's email address or depends on why another's sheet was returned. Two rules about names are checked on every save: only the head miller sets someone else's, and no person or silo takes one that looks like another's (src/naming.stet). That check misses some characters that don't show ([REVIEWS.md](REVIEWS.md)).
 - Screens that are out of date, people who act at once, lost replies and crashes. The gate tries each race in only 4 to 15 orders, and `stet test FILE --for 30s` tries many more.
 - All that the page shows. Its tests read back the figures, the drawings and the chart. src/wrapping.tests opens the screens in Chromium with the longest texts, and checks that those wrap and that figures keep their units.
 
