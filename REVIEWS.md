@@ -1,5 +1,50 @@
 # Reviews
 
+## 2027-01-09, of b510b79
+This looks where the review below didn't, and uses the same silo. The code hasn't changed, so that review's bugs still stand.
+
+**Tried, with nothing wrong:**
+- The built page in Chromium, with real keys and taps: half-typed and impossible times in all three forms, double clicks on Accept, a second person signing in over a half-typed sheet, and 20 tabs following a fill of 400 readings.
+- Accounts on the built server: links whose invitation was sent again, disabled or deleted, a demoted and a disabled head miller, restarts with their address or a hand's in ADMIN_EMAIL, and mail that isn't set up or is down.
+- In scenes: a sheet that arrives while another hand's tab is hidden or offline, or after a restart. Also Back with a dialog open, a slow preview of an emptying, two edits of the settings, sorting and paging across fills, a full or failing disk, and a clock that's set back.
+
+I couldn't try the Dockerfile or a backup, since `stet deploy` needs a tool that isn't installed here.
+
+### Bugs, worst first
+**1. Taking back an emptying can lose a load, and the range then misses the true weight with no warning.**
+- *Input.* The silo really holds 400 t.
+  1. At 9:00, sheet 1 has a depth of 10.00, and is accepted. Then 12 t goes out, which leaves 388 t, or a true depth of 10.30.
+  2. At 11:00, the head miller declares it empty by mistake.
+  3. At 12:00, Ann's form says "The silo was empty on Mar 1, 2027, 11:00 AM. Count only what has moved since then." Nothing has, so sheet 2 has no weights, and a depth of 10.25. It's accepted.
+  4. The head miller takes the emptying back.
+- *Right answer.* A range that holds 388 t, or else a warning that sheet 2 was counted from the emptying, and may lack earlier loads. Both depths are within the error, and each sheet has just the weights that NOTES.md and the form ask for.
+- *What it did.* The silo states **390 – 400 t, about 395 t**. Its book of 400 t "can be right", and no silo needs a look. The question before the take-back only says that "the sheets since then join it". A third honest depth, of 10.52, is then said to conflict with sheet 1.
+
+**2. After signing in again, nobody is stopped by what changed while they were signed out.** Every session ends after 30 days, or when its password is changed on another device. Each case below is stopped once, as it should be, if the session doesn't end.
+- *Input.* Sheet 1 has a depth of 10.00. Ann has typed a depth of 10.30 and 12 t out when her session ends. Bo then hands in sheet 2, with the same depth and load. Ann signs in at the dialog, finds her figures still there, and presses "Hand in".
+- *Right answer.* She's asked to check her weights first, as NOTES.md says of a silo that "gets another sheet … while a hand is filling one in".
+- *What it did.* The first press saved it. The head miller was told "It fits" of both sheets, with no word of a repeated load. The silo holds 388 t, but states **378 – 386 t**, with a book of 376 t.
+- *The head miller isn't stopped either.*
+  - They fill in an estimate of 392 t to correct the book. While they're signed out, a sheet with a depth of 12.90 and 100 t out is accepted. The first press after signing in changes the book from 300 t to 392 t, against a range of 290 – 294 t.
+  - Ann changes a waiting depth from 10.30 to 10.40 while they're signed out. The first press of Accept takes the new one.
+
+**3. A late sheet isn't warned of the next one if an emptying is between them, so a load is counted twice.**
+- *Input.* Sheet 1, at 9:00, has a depth of 10.00. Sheet 2, at 10:00, has a depth of 15.00, 200 t in and 400 t out. The silo is declared empty as of 9:40. Ann then fills in a sheet for 9:35, with a depth of 20.00 and that same 400 t out.
+- *Right answer.* The form warns her of sheet 2, as it does if there's no emptying. NOTES.md says that it "warns of a later one that may already have the same loads".
+- *What it did.* It only said to count from sheet 1. The head miller was told "It fits", and that it only changes an earlier fill. Once it was accepted, the two books were 0 t and -200 t, where they had added up to the true 200 t.
+
+**4. A hand can take a name that doesn't show at all.**
+- *Input.* Under Your account, a hand takes the name `\u{ad}` (a soft hyphen), and hands in a sheet. `\u{3164}` is saved too.
+- *Right answer.* It's refused as blank, as `\u{200b}` is. NOTES.md says that characters that don't show make no difference to a name.
+- *What it did.* In Chromium, the inbox gives no hand for the sheet, and the dialog is headed "Return sheet 2 to". No screen lets the head miller rename them.
+
+### For the owner to decide
+I saw each of these. They may be deliberate, but could hurt.
+- **An open settings form is saved to whichever fill is then the present one.** The head miller types 36 t per meter for a new fill, and meanwhile the emptying is taken back elsewhere. The first Save puts that on the old wheat, whose 390 – 410 t becomes 351 – 369 t. After an emptying, a change for the old wheat likewise goes to the new fill. A take-back or a correction from such a screen is stopped.
+- **A correction that moves to the new wheat no longer makes the book say what was typed.** The old book has 8 t left over, and 200 t of new wheat comes in. The head miller corrects 208 t to 200 t, backdates the emptying, and chooses the new wheat. The new book is 192 t, and nothing said beforehand that it would be.
+- **A card says "Measured now" of a depth that was set aside.** The only depth that counts was 20 days old, so a stocktake would take the estimate for a fresh one.
+- **An invitation outlasts the head miller who sent it.** One invited a new head miller, and was then demoted and disabled. The link still made a head miller. People lists the invitation, but not who sent it.
+
 ## 2027-01-09, of 19d68e8
 Unless it says otherwise, a silo is 20 m high, with 40 t per meter, an error of 0.25 m, no tolerances and an opening book of 400 t.
 
