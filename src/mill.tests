@@ -1,5 +1,6 @@
 // What the scenes share.
 import calls { Edit, Seen }
+import test_tabs { css }
 import server/scenarios { TestClient }
 import ../share/gauge { Gauge, Tolerances }
 import ../share/texts { Note }
@@ -25,6 +26,9 @@ pub fn add_silo(miller: TestClient, name: Str, opening_book: Weight = 400) -> Te
   miller.send(Server.silos.add(usual_settings(name), opening_book))
 }
 
+// A scene starts just after 9:00, so `today(7h)` is two hours before that.
+pub fn today(time_of_day: Duration) -> Moment { Clock.now().round_down(24h) + time_of_day }
+
 // Returns the sheet's number.
 pub fn hand_in_sheet(
   hand: TestClient,
@@ -34,9 +38,11 @@ pub fn hand_in_sheet(
   moved_out: Weight = 0,
   ago: Duration? = none,
   note: Note = "",
+  at: Moment? = none,
 ) -> Int {
   starting = hand.send(Server.sheets.blank(silo_id)).starting
-  entry = Entry { depth, moved_in, moved_out, measured_at: ago.map(it => Clock.now() - it), note }
+  measured_at = if ago is some(time) { some(Clock.now() - time) } else { at }
+  entry = Entry { depth, moved_in, moved_out, measured_at, note }
   hand.send(Server.sheets.hand_in(Seen.of(starting), entry))
 }
 
@@ -70,8 +76,9 @@ pub fn measure(
   moved_in: Weight = 0,
   moved_out: Weight = 0,
   ago: Duration? = none,
+  at: Moment? = none,
 ) -> Int {
-  number = hand_in_sheet(miller, silo_id, depth, moved_in, moved_out, ago)
+  number = hand_in_sheet(miller, silo_id, depth, moved_in, moved_out, ago, at: at)
   accept_sheet(miller, number)
   number
 }
@@ -123,4 +130,9 @@ pub fn renamed(take person: TestClient, name: UserName) -> TestClient {
   old_name: UserName = person.send(Server.account.me()).name
   _ = person.send(Server.account.rename(Edit.of(old_name, name)))
   person
+}
+
+// What the board says of each silo.
+pub fn on_the_board(viewer: TestClient) -> List<Text> {
+  viewer.open_tab("/").texts(css(".silo-card :is(.stated, .estimate, .book, .status)"))
 }
