@@ -67,6 +67,18 @@ fn new_figures_wait(was: Sheet?, saved: Sheet?) -> Bool {
   sheet.figures == earlier.figures or (earlier.status.is_open() and sheet.status is :waiting)
 }
 
+// The next sheet's weights were counted from this one, so if this went after it, the loads of both
+// would be on the wrong side of a depth.
+fn passes_no_sheet(before: State, number: Int, was: Sheet?, saved: Sheet?) -> Bool {
+  (some(earlier), some(sheet)) = (was, saved) else return true
+  (from, to) = (earlier.figures.measured_at, sheet.figures.measured_at)
+  to <= from or before.sheets.all().to_list().all(((other_number, other)) => {
+    place = (other.figures.measured_at, other_number)
+    is_between = (from, number) < place and place < (to, number)
+    not is_between or other.silo_id != sheet.silo_id or other.status is :withdrawn
+  })
+}
+
 fn new_depth_fits(after: State, was: Sheet?, saved: Sheet?) -> Bool {
   sheet = saved else return true
   if was?.figures == sheet.figures { return true }

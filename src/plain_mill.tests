@@ -69,8 +69,11 @@ fn PlainMill.make(edit self, person: Person, move: Move) -> Bool {
       @silos[silo].is_in_use
     }
     :correct(number, figures) => {
+      were_later = @later_than(number)
       @sheets[number - 1].figures = figures
-      @mark(number, :waiting) is :waiting | :returned and @sheets[number - 1].author == person
+      @mark(number, :waiting) is :waiting | :returned
+        and @sheets[number - 1].author == person
+        and were_later.all(other => @later_than(number).has(other))
     }
     :withdraw(number) => match @mark(number, :withdrawn) {
       :waiting => @sheets[number - 1].author == person
@@ -148,6 +151,16 @@ pub fn PlainMill.sheets_of(self, silo: Int, fill: Int) -> List<PlainSheet> {
   @sheets
     .filter(it => it.silo == silo and @fill_of(it) == fill)
     .sorted_by(it => (it.figures.hour, it.number))
+}
+
+// The numbers of the silo's sheets that count after this one, in order, whichever fill they're in.
+pub fn PlainMill.later_than(self, number: Int) -> List<Int> {
+  sheet = @sheets[number - 1]
+  @sheets
+    .filter(it => it.silo == sheet.silo and it.status is not :withdrawn)
+    .filter(it => (it.figures.hour, it.number) > (sheet.figures.hour, number))
+    .sorted_by(it => (it.figures.hour, it.number))
+    .map(it => it.number)
 }
 
 pub data PlainReading { number: Int, allowance: Int, low: Int, high: Int, is_set_aside: Bool }

@@ -136,6 +136,15 @@ pub State is saved_state.Stored {
     )
     proved require kept_figures
 
+    kept_places = tx.keeps_rule(
+      "no sheet is moved later past another of its silo's",
+      sheets.all_changes(
+        before.sheets,
+        (number, was, saved) => passes_no_sheet(before, number, was, saved),
+      ),
+    )
+    proved require kept_places
+
     is_recorded = sheets.all_changes(before.sheets, (number, _, saved) => {
       key = (number, saved?.revision else 0)
       history.has(key) and not before.history.has(key)

@@ -131,6 +131,36 @@ test "nothing is measured in the future" {
   expect breaks("in the future", "ann", current => save(edit current, each(1, 2), early))
 }
 
+fn measured(sheet: Sheet, ago: Duration) -> Sheet {
+  Sheet { ..sheet, figures: Figures { ..written, measured_at: now - ago } }
+}
+
+// Whether Ann may move her sheet 2 from three hours ago to `ago`, with this other one saved.
+fn may_move_to(ago: Duration, other_number: Int, other: Sheet) -> Bool {
+  var before = State {}, tx = saved_state.fake_tx("ann", now, Role.hand.rank())
+  before.silos.insert("north", north)
+  save(edit before, 2, measured(anns_sheet(:returned), 3h))
+  save(edit before, other_number, other)
+  var after = copy before
+  save(edit after, 2, measured(anns_sheet(:waiting), ago))
+  saved_state.run_rules(before, after, edit tx)
+  broken = tx.broken_rule else return true
+  expect "{broken.text()}".contains("past another")
+  false
+}
+
+test "no sheet is moved later past another of its silo's" {
+  other = measured(anns_sheet(each(:waiting, :returned, :accepted, :set_aside)), 2h)
+  expect not may_move_to(1h, each(1, 3), other)
+  expect may_move_to(150m, 1, other) and may_move_to(5h, 1, measured(other, 4h))
+  expect may_move_to(1h, 1, Sheet { ..other, status: :withdrawn })
+  expect may_move_to(1h, 1, Sheet { ..other, silo_id: "east" })
+
+  // Two from the same moment count in the order of their numbers.
+  expect may_move_to(2h, 3, other) and not may_move_to(2h, 1, other)
+  expect may_move_to(1h, 1, measured(other, 3h)) and not may_move_to(1h, 3, measured(other, 3h))
+}
+
 test "a new sheet is for a silo that's in use" {
   sheet = Sheet { ..anns_sheet(:waiting), silo_id: each("unused", "nowhere") }
   expect breaks("in use", "ann", current => save(edit current, 2, sheet))
