@@ -35,6 +35,7 @@ The brief leaves these open. Each says what the app does until the owner decides
 - Nobody takes a name that looks like someone else's, even if that person has left, and no silo takes one like another's. Capitals, spacing and characters that don't show make no difference.
 - An accepted sheet's figures don't change. To mend them, the head miller has to return the sheet first.
 - A waiting sheet can be accepted, returned or withdrawn, and a returned one handed in again or withdrawn. An accepted one can be set aside and counted again, and returned either way. A withdrawn one stays withdrawn.
+- Correcting a sheet never moves it later past another of its silo's that isn't withdrawn, whichever fill that's in.
 - The head miller never accepts figures that they haven't seen.
 - Nothing is measured or emptied in the future.
 - A depth is never more than the height that its fill has.
@@ -51,7 +52,8 @@ The brief leaves these open. Each says what the app does until the owner decides
 - The list of accepted sheets gives each one's weights, on a phone too, and its allowance where that isn't 0. The download always has the allowance, in its last column.
 - New settings apply to every sheet of the present fill, even those that were already accepted. They never apply to an earlier fill.
 - A time that's typed can't be more than a year ago. A corrected sheet may keep its time, however old.
-- The weights on a sheet are those that were moved since the silo's previous sheet, or since it was empty if that's later, and before this depth was measured. The form names that sheet for the time that's typed, and warns of a later one that may already have the same loads.
+- The weights on a sheet are those that were moved since the silo's previous sheet, or since it was empty if that's later, and before this depth was measured. The form names that sheet for the time that's typed, and warns of a later one that may already have the same loads. So does the form for a correction, which never names the sheet itself.
+- A correction that would move a sheet past a later one is refused, naming the first that it would pass. The hand is told to keep the time, ask for the depth to be set aside, and put the new depth on a new sheet. A sheet may move earlier past any others.
 - Sheets count in the order that they were measured, whenever they were handed in or accepted. Two from the same moment count in the order of their numbers.
 - A time that's typed, for a sheet or an emptying, means the same moment as the last sheet from that minute, since no screen shows seconds.
 - If a silo gets another sheet, has the weights on one changed or withdrawn, or is declared empty while a hand is filling one in, they're asked to check their weights first, so that no load is counted twice. If they left the form or reloaded it meanwhile, what they had typed is shown, and they enter it again.

@@ -47,6 +47,14 @@ pub fn sheets(db: State, _user: User) -> List<(Int, Sheet)> { db.sheets.all().to
 
 // In the order that they were measured, without those that were withdrawn.
 pub fn sheets_for(db: State, _user: User, silo_id: Str) -> List<(Int, Sheet)> {
+  claim every number: Int {
+    if db.sheets.row(number) is some(sheet)
+        and sheet.silo_id == silo_id
+        and sheet.status is not :withdrawn {
+      any one in result { one.0 == number and identical(one.1, sheet) }
+    }
+  }
+
   db.sheets.all_by(it => it.measured).under(silo_id).to_list()
 }
 

@@ -1,9 +1,12 @@
 // Where a correction may put a sheet among its silo's others, and what its form says of them.
+import calls { Edit, Seen }
+import tasks
 import test_tabs { BrowserTab, css }
 import server/scenarios { TestClient }
 import ./account { joined, signed_in }
 import ./main { play }
 import ./mill { accept_sheet, add_silo, hand_in_sheet, measure, return_sheet, shown_sheet, today }
+import ./sheets { Entry }
 import ./stock
 
 // Ann's sheet 2 has a misread depth and has been returned. Bo's sheet 3 counts from it, and is
@@ -104,5 +107,38 @@ test "any later sheet is in the way, unless it has been withdrawn" with scenario
     } else {
       expect sheet.status is :returned and tab.texts(css(".field-error")) == [past_sheet_3]
     }
+  })
+}
+
+test "a time that's left alone keeps its place, even before another sheet from that minute"
+    with scenarios, test_tabs {
+  play(() => {
+    miller = signed_in("admin")
+    north = add_silo(miller, "North")
+    for seconds in [30s, 0s] {
+      _ = hand_in_sheet(miller, north, 10, at: today(7h) + seconds + 1s)
+    }
+
+    tab = miller.open_tab("/sheets/2/correct")
+    expect neighbors(tab)[1].starts_with("Sheet 1 was measured after this")
+    tab.type("Empty depth (m)", "11")
+    tab.click("Hand in again")
+    expect shown_sheet(miller, 2).figures.depth == 11
+  })
+}
+
+test "if a sheet is handed in while an earlier one is moved past its time, they never change places"
+    with scenarios {
+  play(() => {
+    (ann, bo, north) = (joined("ann"), joined("bo"), add_silo(signed_in("admin"), "North"))
+    was = ann.send(Server.sheets.details(hand_in_sheet(ann, north, 12, at: today(7h)))).entry
+    correction = Server.sheets.correct(1, Edit.of(was, Entry { depth: 10 }))
+    starting = Seen.of(bo.send(Server.sheets.blank(north)).starting)
+    handing_in = Server.sheets.hand_in(starting, Entry { depth: 10, measured_at: today(8h) })
+    worked = simulate(only: [], () => tasks.map_index(2, i => {
+      (if i == 0 { ann.post_call(correction) } else { bo.post_call(handing_in) }).status() == 200
+    }))
+
+    expect worked[0] != worked[1]
   })
 }

@@ -14,7 +14,7 @@ import ./main { play }
 import ./mill
 import ./plain_mill {
   Move, Person, PlainChoice, PlainFigures, PlainFill, PlainGauge, PlainMill, PlainReading,
-  PlainSilo, PlainView,
+  PlainSheet, PlainSilo, PlainView,
 }
 import ./review
 import ./sheets { Entry }
@@ -282,6 +282,29 @@ fn RealMill.expect_preview_like(self, model: PlainMill, silo: Int, hour: Int) {
     == if first?.figures.moved_out != 0 { first?.number } else { none }
 }
 
+// Before a sheet is handed in or corrected, its form names the ones that would be on either side.
+fn RealMill.expect_place_like(self, model: PlainMill, move: Move) {
+  var moved = copy model
+  (number, place) = match move {
+    :hand_in(silo, figures) => {
+      moved.sheets.push(PlainSheet { number: model.sheets.size + 1, silo, author: :marta, figures })
+      at = @entry(figures).measured_at
+      (moved.sheets.size, @people[0].send(Server.sheets.place(@silo_ids[silo], at)))
+    }
+    :correct(which, figures) => {
+      moved.sheets[which - 1].figures = figures
+      (which, @people[0].send(Server.sheets.corrected_place(which, @entry(figures).measured_at)))
+    }
+    else => return
+  }
+
+  (sheet, later) = (moved.sheets[number - 1], moved.later_than(number))
+  others = moved.sheets_of(sheet.silo, moved.fill_of(sheet))
+    .filter(it => it.number != number and it.status is not :withdrawn)
+  expect place.previous?.number == others.last_where(it => not later.has(it.number))?.number
+  expect place.next?.number == others.first_where(it => later.has(it.number))?.number
+}
+
 // An earlier screen's snapshot passes for the present one only if it showed the same emptying,
 // settings and changes. `shown` has each one so far, with the fill that it was of.
 fn RealMill.expect_a_telling_snapshot(
@@ -318,6 +341,7 @@ test "the server agrees with a plain model after every move of a random day" wit
     for step in 1..=150 {
       (person, move) = any_move(model, edit dice)
       if move is :declare_empty(silo, hour, _) { real.expect_preview_like(model, silo, hour) }
+      real.expect_place_like(model, move)
       expected = model.after(person, move)
       expect (move, real.allows(person, move)) == (move, expected is not none)
       if expected is some(changed) { model = changed }

@@ -55,21 +55,49 @@ fn starting_for(db: State, user: User, silo_id: Str) -> Starting {
 // and between these sheets, which may not have been accepted yet.
 pub data Place { gauge: Gauge, emptied_at: Moment?, previous: ShownSheet?, next: ShownSheet? }
 
-// With no time, it's measured just now.
+// For a new sheet. With no time, it's measured just now.
 export query place(user: User, db: State, now: Now, silo_id: Text, measured_at: Moment?) -> Place {
-  place_at(db, user, silo_id, measured_at else now, now)
+  place_at(db, user, silo_id, meant(db, user, silo_id, measured_at, now), next_number(db))
 }
 
-fn place_at(db: State, user: User, silo_id: Str, typed: Moment, now: Moment) -> Place {
-  ledger = access.ledger_at(db, user, silo_id, typed)
-  moment = past.meant_by(typed, ledger, now)
-  previous = ledger.sheets.last_where(((_, sheet)) => sheet.figures.measured_at <= moment)
-  next = ledger.sheets.first_where(((_, sheet)) => sheet.figures.measured_at > moment)
+// The same for a sheet that's being corrected, which is never its own neighbor.
+export query corrected_place(
+  user: User,
+  db: State,
+  now: Now,
+  number: Int,
+  measured_at: Moment?,
+) -> Place {
+  sheet = access.sheet(db, user, number)
+  moment = if measured_at == sheet.figures.measured_at {
+    sheet.figures.measured_at
+  } else {
+    meant(db, user, sheet.silo_id, measured_at, now)
+  }
+
+  place_at(db, user, sheet.silo_id, moment, number)
+}
+
+fn meant(db: State, user: User, silo_id: Str, typed: Moment?, now: Moment) -> Moment {
+  moment = typed else return now
+  past.meant_by(moment, access.ledger_at(db, user, silo_id, moment), now)
+}
+
+fn next_number(db: State) -> Int { db.sheets.size() + 1 }
+
+fn place_at(db: State, user: User, silo_id: Str, moment: Moment, number: Int) -> Place {
+  ledger = access.ledger_at(db, user, silo_id, moment)
+  previous = ledger.sheets.last_where(
+    ((other, sheet)) => other != number and (sheet.figures.measured_at, other) < (moment, number)
+  )
+  next = ledger.sheets.first_where(
+    ((other, sheet)) => other != number and (sheet.figures.measured_at, other) > (moment, number)
+  )
   Place {
     gauge: ledger.fill.gauge,
     emptied_at: ledger.fill.began,
-    previous: previous.map(((number, sheet)) => sheet_list.shown(db, user, number, sheet)),
-    next: next.map(((number, sheet)) => sheet_list.shown(db, user, number, sheet)),
+    previous: previous.map(((other, sheet)) => sheet_list.shown(db, user, other, sheet)),
+    next: next.map(((other, sheet)) => sheet_list.shown(db, user, other, sheet)),
   }
 }
 
@@ -80,7 +108,7 @@ export query blank(user: User, db: State, now: Now, silo_id: Text) -> Blank {
   Blank {
     silo: access.silo(db, user, silo_id).name,
     starting: starting_for(db, user, silo_id),
-    place: place_at(db, user, silo_id, now, now),
+    place: place_at(db, user, silo_id, now, next_number(db)),
   }
 }
 
@@ -112,7 +140,7 @@ export mutation hand_in(
 
   measured_at = past.checked(db, user, silo_id, entry.measured_at, tx.now, field: "measured_at")
   figures = checked_figures(entry, silo, measured_at)
-  number = db.sheets.size() + 1
+  number = next_number(db)
   if db.sheets.has(number) { panic("sheets are numbered from 1, and never deleted") }
   sheet = Sheet { silo_id, author_id: tx.user_id, figures, status: :waiting }
   history.save(edit db, tx, number, sheet, :handed_in(figures))
@@ -157,6 +185,7 @@ export mutation correct(
     past.checked(db, user, sheet.silo_id, entry.measured_at, tx.now, field: "measured_at")
   }
 
+  check_passes_no_sheet(db, user, number, sheet, measured_at)
   figures = checked_figures(entry, silo, measured_at)
   corrected = Sheet { ..sheet, figures, status: :waiting }
   if corrected != sheet {
@@ -164,6 +193,19 @@ export mutation correct(
   }
 
   Entry(figures)
+}
+
+fn check_passes_no_sheet(db: State, user: User, number: Int, sheet: Sheet, new_time: Moment) {
+  if new_time <= sheet.figures.measured_at { return }
+  for (other_number, other) in access.sheets_for(db, user, sheet.silo_id) {
+    its_place = (other.figures.measured_at, other_number)
+    if (sheet.figures.measured_at, number) < its_place and its_place < (new_time, number) {
+      fail calls.invalid(
+        "That time would move it past sheet {other_number}. Keep the time as it was, ask the head miller to set your depth aside, and put the new depth on a new sheet.",
+        field: "measured_at",
+      )
+    }
+  }
 }
 
 export mutation withdraw(edit db: State, edit tx: Tx, seen: Seen<Version>) {

@@ -2,7 +2,7 @@
 import editing { Draft }
 import ../../share/gauge { Gauge }
 import ../../share/range { Range }
-import ../../src/sheets { Entry }
+import ../../src/sheets { Entry, Place }
 import ./layout { Field }
 import ./silo_drawing { SiloDrawing }
 import ./words
@@ -60,4 +60,21 @@ pub view EntryFields(edit entry: Draft<Entry>, gauge: Gauge, children: view()) {
     "Note"
     <textarea placeholder="Ticket numbers, or anything odd" value={edit @entry.note}></textarea>
   </label>
+}
+
+pub view Neighbors(place: Place) {
+  <p class="previous muted">
+    if place.previous is some(sheet) {
+      "Count from sheet {sheet.number}, which {sheet.author} measured on {words.when(sheet.figures.measured_at)}. It had {words.movement(sheet.figures)}."
+    } else if place.emptied_at is some(moment) {
+      "The silo was empty on {words.when(moment)}. Count only what has moved since then."
+    } else {
+      "This is the silo's first sheet, so count from when it was set up."
+    }
+  </p>
+  if place.next is some(sheet) {
+    <p class="next alert warning">
+      "Sheet {sheet.number} was measured after this, on {words.when(sheet.figures.measured_at)}, and has {words.movement(sheet.figures)}. If that counts any of your loads too, say so in your note, so that the head miller can return it."
+    </p>
+  }
 }

@@ -4,9 +4,8 @@ import editing { Draft }
 import router
 import widgets/toasts
 import ../../src/sheets { Entry, Place }
-import ./entry_fields { EntryFields }
+import ./entry_fields { EntryFields, Neighbors }
 import ./layout { Shell }
-import ./words
 
 view HandInScreen(id: Text) at "/silos/{id}/hand-in" in Shell {
   live blank = await Server.sheets.blank(id)
@@ -52,21 +51,4 @@ view HandInScreen(id: Text) at "/silos/{id}/hand-in" in Shell {
       </footer>
     </form>
   </main>
-}
-
-view Neighbors(place: Place) {
-  <p class="previous muted">
-    if place.previous is some(sheet) {
-      "Count from sheet {sheet.number}, which {sheet.author} measured on {words.when(sheet.figures.measured_at)}. It had {words.movement(sheet.figures)}."
-    } else if place.emptied_at is some(moment) {
-      "The silo was empty on {words.when(moment)}. Count only what has moved since then."
-    } else {
-      "This is the silo's first sheet, so count from when it was set up."
-    }
-  </p>
-  if place.next is some(sheet) {
-    <p class="next alert warning">
-      "Sheet {sheet.number} was measured after this, on {words.when(sheet.figures.measured_at)}, and has {words.movement(sheet.figures)}. If that counts any of your loads too, say so in your note, so that the head miller can return it."
-    </p>
-  }
 }

@@ -3,7 +3,7 @@ import editing { Draft }
 import router
 import ../../share/figures { Figures }
 import ../../src/sheets { Line, SheetDetails }
-import ./entry_fields { EntryFields }
+import ./entry_fields { EntryFields, Neighbors }
 import ./layout { Shell }
 import ./outlook_note { OutlookNote }
 import ./sheet_parts { SheetButtons, StatusBadge }
@@ -77,7 +77,7 @@ fn summary(written: Figures) -> Text {
 view CorrectionScreen(number: Int) at "/sheets/{number}/correct" in Shell {
   live details = await Server.sheets.details(number)
   var draft = Draft.of(@details.entry)
-  live place = Server.sheets.place(@details.sheet.silo_id, @draft.measured_at.value())
+  live place = Server.sheets.corrected_place(number, @draft.measured_at.value())
 
   <title>"Correct sheet {number}"</title>
   <main class="flow narrow">
@@ -94,8 +94,9 @@ view CorrectionScreen(number: Int) at "/sheets/{number}/correct" in Shell {
       }
     >
       <EntryFields entry={edit @draft} gauge={@place?.gauge else @details.gauge}>
+        if @place is some(place) { <Neighbors place={place}/> }
         <p class="muted">
-          "Count what moved between the silo's previous sheet and this depth. If you've measured it again, change the time too."
+          "If you've measured it again, change the time too. But if the silo has a later sheet, keep the time, ask for this depth to be set aside, and put the new one on a new sheet."
         </p>
       </EntryFields>
       <footer>
