@@ -1,9 +1,13 @@
 // What the head miller is asked before an emptying is taken back.
+import random
 import test_tabs { BrowserTab, css }
-import server/scenarios { TestClient }
+import server/scenarios { TestClient, wait }
+import ../share/figures { Status }
+import ../share/units { Weight }
 import ./account { joined, signed_in }
 import ./main { play }
 import ./mill { add_silo, empty_silo, hand_in_sheet, measure, today }
+import ./sheets
 
 // Returns the head miller and the silo's id.
 fn empty_by_mistake() -> (TestClient, Text) {
@@ -54,5 +58,58 @@ test "there's no warning with no sheet since the emptying, or only a withdrawn o
     }
 
     expect ask_to_take_back(miller.open_tab("/silos/{north}")) is none
+  })
+}
+
+// ## Whichever sheets there are
+
+// Hands in a sheet from either side of the emptying, with any status.
+fn add_any_sheet(miller: TestClient, silo_id: Str, edit dice: random.Rng) {
+  (moved_out, at) = (Weight(dice.below(2)), today(450m + 30m * dice.below(4)))
+  number = hand_in_sheet(miller, silo_id, 10, moved_out: moved_out, at: at)
+  status = Status.all[dice.below(Status.all.size)]
+  if status is :accepted | :set_aside { mill.accept_sheet(miller, number) }
+  if status is :set_aside { mill.set_reading_aside(miller, number) }
+  if status is :returned { mill.return_sheet(miller, number) }
+  if status is :withdrawn { mill.discard_sheet(miller, number) }
+}
+
+// The sheet whose own form says to count from the emptying.
+fn counted_from_the_emptying(miller: TestClient, sheet_count: Int) -> Int? {
+  for number in 1..=sheet_count {
+    sheet = mill.shown_sheet(miller, number)
+    place = miller.send(Server.sheets.corrected_place(number, sheet.figures.measured_at))
+    if sheet.status is not :withdrawn and place.previous is none and place.emptied_at is not none {
+      return number
+    }
+  }
+
+  none
+}
+
+test "no emptying is taken back without a warning of the sheet that was counted from it"
+    with scenarios, test_tabs {
+  set_time_limit(3m)
+  seed = each(0..24)
+  play(() => {
+    var dice = random.new(u64(seed))
+    ((miller, north), earlier) = (empty_by_mistake(), seed % 4)
+    for _ in 0..earlier { add_any_sheet(miller, north, edit dice) }
+    tab = miller.open_tab("/silos/{north}")
+    asked = ask_to_take_back(tab)
+    expect asked == counted_from_the_emptying(miller, 1 + earlier).map(warning_of)
+
+    // Another arrives while the question is open, and the screen may not have heard of it yet.
+    add_any_sheet(miller, north, edit dice)
+    due = counted_from_the_emptying(miller, 2 + earlier).map(warning_of)
+    wait(15s * dice.below(2))
+    tab.click("Take it back")
+    if mill.silo_as_seen(miller, north).value.fill == 1 {
+      expect asked == due
+    } else {
+      expect ask_to_take_back(tab) == due
+      tab.click("Take it back")
+      expect mill.silo_as_seen(miller, north).value.fill == 1
+    }
   })
 }
