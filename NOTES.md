@@ -88,6 +88,7 @@ The brief leaves these open. Each says what the app does until the owner decides
   - Either way, both fills have the wheat's present name. Changing only that name asks for no choice.
 - If the new fill's first sheet that isn't withdrawn has a weight out, it's named before the emptying, with a warning that this may be old wheat.
 - The head miller can take back the latest emptying. The earlier fill then goes on with its own settings and book, and later changes to those are dropped, along with any that the emptying moved. Dropped changes are never shown or moved by another emptying.
+- The question before a take-back names the first sheet since the emptying that isn't withdrawn, and warns that it may lack earlier loads, and should then be returned. The head miller may still go on. If another sheet has become the first since they were asked, they're stopped.
 - Taking back an emptying is refused if a later depth would be below the earlier fill's floor, until that sheet is corrected or withdrawn.
 - A silo that's out of use takes no new sheets, and is left out of the mill's total.
 - Hands may change their own names, and their old sheets then show the new one. A name that's nearly another's, or uses letters from another alphabet, isn't refused.

@@ -83,7 +83,7 @@ fn set_up_users(name: Str) -> Customer {
   mill.correct_depth(hand, mill.hand_in_sheet(hand, silo_id, 10), 11)
   miller.send(Server.fills.correct_book(mill.silo_as_seen(miller, silo_id), 395, "Shrinkage"))
   mill.empty_silo(miller, silo_id, at: Clock.now() - 1h, changes_for: :old_wheat)
-  miller.send(Server.fills.take_back_emptying(mill.silo_as_seen(miller, silo_id)))
+  mill.take_back_emptying(miller, silo_id)
   Customer {
     people: [copy hand],
     staff: [miller],

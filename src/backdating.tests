@@ -211,7 +211,7 @@ test "tolerances go with the wheat that's chosen, even if the emptying is taken 
     expect (miller.send(Server.stock.report(north, 1)).silo.gauge == usual_gauge)
       == (wheat == "The new wheat")
 
-    miller.send(Server.fills.take_back_emptying(mill.silo_as_seen(miller, north)))
+    mill.take_back_emptying(miller, north)
     tab.reload()
     expect shown_fill(tab, north, 1)[1] == taken_back
   })

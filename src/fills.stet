@@ -111,13 +111,25 @@ fn check_depths_fit(ledger: Ledger, gauge: Gauge, until: Moment) {
 }
 
 // For a silo that was declared empty by mistake. The sheets since then join the earlier fill.
-export mutation take_back_emptying(user: User, edit db: State, edit tx: Tx, seen: Seen<Snapshot>) {
+// The first of them was counted from the emptying, so the head miller has to be `warned_of` it.
+export mutation take_back_emptying(
+  user: User,
+  edit db: State,
+  edit tx: Tx,
+  seen: Seen<Snapshot>,
+  warned_of: Int?,
+) {
   access.permit(tx.role, :take_back_emptying)
   var silo = silo_as_seen(db, user, seen)
   (some(began), some(earlier)) = (copy silo.fill.began, silo.earlier_fills.pop())
     else fail calls.invalid("This silo has never been declared empty.")
 
   ledger = access.present_ledger(db, user, seen.value.silo_id)
+  Seen.of(warned_of).check_unchanged(
+    ledger.first_sheet(),
+    message: "The sheets since the emptying have changed meanwhile. Look them over again.",
+  )
+
   if ledger.too_deep_for(earlier.gauge) is some((number, sheet)) {
     fail calls.invalid(
       "Sheet {number} has a depth of {in_meters(sheet.figures.depth)}, and the earlier fill's height is {in_meters(earlier.gauge.height)}. Have that sheet corrected or withdrawn first."

@@ -129,7 +129,7 @@ test "a mistaken emptying is taken back, and the sheets on both sides of it coun
     tab.click("Take it back")
     expect tab.texts(css(".stats dd"))[..4]
       == ["298.00 – 310.00 t", "About 304.00 t", "12.00 t wide, from 2 readings", "300.00 t"]
-    expect miller.send(Server.fills.take_back_emptying(mill.silo_as_seen(miller, north))) fails e
+    expect mill.take_back_emptying(miller, north) fails e
       and e.message == "This silo has never been declared empty."
   })
 }
@@ -144,14 +144,14 @@ test "an emptying isn't taken back while a later depth would be below the earlie
     _ = miller.send(Server.silos.change(north, Edit.of(was, taller)))
     _ = measure(miller, north, 20)
     too_deep = measure(miller, north, 20.01)
-    expect miller.send(Server.fills.take_back_emptying(mill.silo_as_seen(miller, north))) fails e
+    expect mill.take_back_emptying(miller, north) fails e
       and e.message.starts_with(
         "Sheet 2 has a depth of 20.01\u{a0}m, and the earlier fill's height"
       )
 
     mill.return_sheet(miller, too_deep)
     miller.send(Server.sheets.withdraw(mill.as_seen(miller, too_deep)))
-    miller.send(Server.fills.take_back_emptying(mill.silo_as_seen(miller, north)))
+    mill.take_back_emptying(miller, north)
     expect counted(miller, north, 1) == [1]
   })
 }
@@ -200,7 +200,7 @@ test "a screen that's out of date doesn't take back an emptying that it never sh
     miller = signed_in("admin")
     north = add_silo(miller, "North")
     empty_silo(miller, north, at: Clock.now() - 5h)
-    taking_back = Server.fills.take_back_emptying(mill.silo_as_seen(miller, north))
+    taking_back = Server.fills.take_back_emptying(mill.silo_as_seen(miller, north), none)
     miller.send(taking_back)
     empty_silo(miller, north, at: Clock.now() - 1h)
     expect miller.send(taking_back) fails e and e.code == "changed_elsewhere"

@@ -53,6 +53,8 @@ pub fn Ledger.open(self) -> List<(Int, Sheet)> {
   @sheets.filter(((_, sheet)) => sheet.status.is_open())
 }
 
+pub fn Ledger.first_sheet(self) -> Int? { @sheets.first().map(((number, _)) => number) }
+
 pub fn Ledger.next_after(self, number: Int) -> (Int, Sheet)? {
   position = try @sheets.find_where(((other, _)) => other == number)
   @sheets.get(position + 1)

@@ -176,8 +176,7 @@ fn RealMill.make(self, person: Person, move: Move) {
     }
     :declare_empty(silo, hour, choice) =>
       mill.empty_silo(client, @silo_ids[silo], @midnight + 1h * hour, real_choice(choice))
-    :take_back_emptying(silo) =>
-      client.send(Server.fills.take_back_emptying(mill.silo_as_seen(client, @silo_ids[silo])))
+    :take_back_emptying(silo) => mill.take_back_emptying(client, @silo_ids[silo])
   }
 }
 

@@ -101,6 +101,11 @@ pub fn empty_silo(
   miller.send(Server.fills.declare_empty(silo_as_seen(miller, silo_id), at, changes_for))
 }
 
+pub fn take_back_emptying(miller: TestClient, silo_id: Str) {
+  report = miller.send(Server.stock.report(silo_id, none))
+  miller.send(Server.fills.take_back_emptying(Seen.of(report.snapshot), report.first_sheet))
+}
+
 pub fn set_gauge(miller: TestClient, silo_id: Str, gauge: Gauge) {
   was = miller.send(Server.silos.settings_of(silo_id))
   _ = miller.send(Server.silos.change(silo_id, Edit.of(was, Settings { ..was, gauge })))

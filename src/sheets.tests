@@ -167,7 +167,7 @@ fn bring_about(miller: TestClient, silo_id: Str, event: Meanwhile) {
     :withdrawn => miller.send(Server.sheets.withdraw(mill.as_seen(miller, 1)))
     :emptied => mill.empty_silo(miller, silo_id, at: Clock.now() - 3h)
     :emptying_taken_back =>
-      miller.send(Server.fills.take_back_emptying(mill.silo_as_seen(miller, silo_id)))
+      mill.take_back_emptying(miller, silo_id)
     :depth_corrected => mill.correct_depth(miller, 2, 11)
     :accepted => mill.accept_sheet(miller, 2)
   }

@@ -90,10 +90,12 @@ pub fn snapshot(db: State, user: User, silo_id: Str, ledger: Ledger) -> Snapshot
 // One fill of a silo, whose sheets are in the order that they were measured. `fills` says when each
 // of the silo's fills began. `withdrawn` only has the sheets with a weight in or out. `drift` adds
 // up the allowances since the book was last corrected, unless both weighing tolerances are 0.
+// `first_sheet` is the number of the earliest that isn't withdrawn.
 pub data Report {
   silo: SiloSummary,
   snapshot: Snapshot,
   fills: List<Moment?>,
+  first_sheet: Int?,
   readings: List<AcceptedSheet>,
   open: List<ShownSheet>,
   withdrawn: List<ShownSheet>,
@@ -167,6 +169,7 @@ export query report(user: User, db: State, id: Text, fill: Int?) -> Report {
     silo: summary(id, silo, ledger),
     snapshot: snapshot(db, user, id, ledger),
     fills: silo.fills().map(it => it.began),
+    first_sheet: ledger.first_sheet(),
     readings: accepted_sheets(db, user, ledger),
     open: ledger.open().map(((number, sheet)) => sheet_list.shown(db, user, number, sheet)),
     withdrawn: withdrawn_loads(db, user, id, silo, ledger.fill_number),

@@ -282,7 +282,7 @@ test "a correction only restarts the sum of the fill that has it" with scenarios
     expect miller.send(Server.stock.report(north, 1)).drift == some(if is_new { 9 } else { 0 })
     expect miller.send(Server.stock.report(north, 2)).drift == some(if is_new { 0 } else { 1 })
 
-    miller.send(Server.fills.take_back_emptying(mill.silo_as_seen(miller, north)))
+    mill.take_back_emptying(miller, north)
     expect miller.send(Server.stock.report(north, 1)).drift == some(if is_new { 10 } else { 0 })
   })
 }

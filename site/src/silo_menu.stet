@@ -19,9 +19,14 @@ pub view SiloMenu(report: Report) {
   action take_back_emptying() {
     skip if running
 
-    detail = "The earlier fill goes on, with its own readings, book figure and settings, and the sheets since then join it. Any later change to the book or the settings is dropped, and so is any that was moved to this fill."
+    warned_of = report.first_sheet
+    var detail = "The earlier fill goes on, with its own readings, book figure and settings, and the sheets since then join it. Any later change to the book or the settings is dropped, and so is any that was moved to this fill."
+    if warned_of is some(number) {
+      detail += " Sheet {number} is the first since the emptying, so it may lack loads from before that. If it does, return it afterwards, so that they can be added."
+    }
+
     if await dialog.confirm("Wasn't {report.silo.name} empty?", detail, accept: "Take it back") {
-      await Server.fills.take_back_emptying(@decision.seen)
+      await Server.fills.take_back_emptying(@decision.seen, warned_of)
     }
   }
 
