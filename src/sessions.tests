@@ -1,17 +1,17 @@
 // A session ends under an open screen, and its owner signs in again at the dialog.
-import test_tabs { BrowserTab, css }
+import calls { Edit }
+import test_tabs { BrowserTab, css, open_tab }
 import server/scenarios { TestClient, wait }
 import ./account { joined, sign_in_by_form, signed_in }
 import ./main { play }
 import ./mill { add_silo, hand_in_sheet, measure, shown_sheet }
-import ./stock
+import ./sheets { Entry }
+import ./stock { Report }
 
 // Changes their password on another device, to what it was. That ends their other sessions.
-// Returns a client on that device.
-fn end_sessions(name: Str) -> TestClient {
+fn end_sessions(name: Str) {
   signed_in(name).send(Server.account.change_password("a-password", "a-password"))
   wait(15s)
-  signed_in(name)
 }
 
 fn sign_in_again(tab: BrowserTab, name: Str) {
@@ -29,7 +29,7 @@ test "a hand who signs in again is stopped just if a sheet arrived meanwhile"
     tab = ann.open_tab("/silos/{north}/hand-in")
     tab.type("Empty depth (m)", "10.30")
     tab.type("Moved out (t)", "12")
-    _ = end_sessions("ann")
+    end_sessions("ann")
     has_arrived = each(true, false)
     if has_arrived { _ = hand_in_sheet(bo, north, 10.3, moved_out: 12) }
     sign_in_again(tab, "ann")
@@ -49,12 +49,223 @@ test "a head miller who signs in again doesn't accept a depth that changed meanw
     (miller, ann) = (signed_in("admin"), joined("ann"))
     _ = hand_in_sheet(ann, add_silo(miller, "North"), 10.3)
     tab = miller.open_tab("/inbox")
-    _ = end_sessions("admin")
+    end_sessions("admin")
     mill.correct_depth(ann, 1, 10.4)
     sign_in_again(tab, "admin")
     tab.click("Accept sheet 1")
     expect shown_sheet(ann, 1).status is :waiting
     tab.click("Accept sheet 1")
     expect shown_sheet(ann, 1).status is :accepted and shown_sheet(ann, 1).figures.depth == 10.4
+  })
+}
+
+// ## Every press that rests on what a screen shows
+
+type Press =
+  | hand_in
+  | correct
+  | withdraw
+  | ask_and_withdraw
+  | accept
+  | send_back
+  | set_aside
+  | count_again
+  | correct_book
+  | declare_empty
+  | take_back
+  | ask_and_take_back
+  | save_settings
+  | rename
+
+// Its present fill has the head miller's sheets 1, 2 and 3: accepted, set aside and waiting.
+fn add_busy_silo(miller: TestClient) -> Text {
+  north = add_silo(miller, "North")
+  mill.empty_silo(miller, north, at: mill.today(1h))
+  _ = measure(miller, north, 10)
+  mill.set_reading_aside(miller, measure(miller, north, 10))
+  _ = hand_in_sheet(miller, north, 10.3, moved_out: 12)
+  north
+}
+
+// The address, the steps that lead up to the press, and its button. A step with a value types that.
+fn way_to(press: Press, silo: Str) -> (Text, List<(Text, Text)>, Text) {
+  match press {
+    :hand_in => ("{silo}/hand-in", [("Empty depth (m)", "11")], "Hand in")
+    :correct => ("/sheets/3/correct", [("Moved in (t)", "1")], "Hand in again")
+    :withdraw | :ask_and_withdraw =>
+      ("/sheets/3", [("Withdraw sheet 3", "")], css("dialog button", text: "Withdraw"))
+    :accept => ("/inbox", [], "Accept sheet 3")
+    :send_back => ("/sheets/3", [("Return sheet 3", ""), ("Reason", "Why not")], "Return it")
+    :set_aside => ("/sheets/1", [("Set aside sheet 1", ""), ("Reason", "Why not")], "Set it aside")
+    :count_again => ("/sheets/2", [], "Count sheet 2 again")
+    :correct_book => (
+      silo,
+      [("Manage", ""), ("Correct the book…", ""), ("New book figure (t)", "1"), ("Reason", "Why")],
+      "Correct it",
+    )
+    :declare_empty => (silo, [("Manage", ""), ("Declare it empty…", "")], "Declare empty")
+    :take_back | :ask_and_take_back =>
+      (silo, [("Manage", ""), ("Take back the last emptying…", "")], "Take it back")
+    :save_settings => ("{silo}/settings", [("Wheat", "Durum")], "Save")
+    :rename => ("/account", [("Your name", "Marta")], "Change name")
+  }
+}
+
+// On another device, changes what the press rests on.
+fn undermine(press: Press, miller: TestClient, silo_id: Str) {
+  match press {
+    :hand_in => _ = hand_in_sheet(miller, silo_id, 10)
+    :correct | :withdraw | :ask_and_withdraw | :accept | :send_back =>
+      mill.correct_depth(miller, 3, 10.4)
+    :set_aside | :count_again => {
+      number = if press is :set_aside { 1 } else { 2 }
+      mill.return_sheet(miller, number)
+      mill.correct_depth(miller, number, 10.1)
+      mill.accept_sheet(miller, number)
+      if press is :count_again { mill.set_reading_aside(miller, number) }
+    }
+    :correct_book | :declare_empty | :take_back | :ask_and_take_back => mill.accept_sheet(miller, 3)
+    :save_settings => mill.set_tolerances(miller, silo_id, 1, 0, 0)
+    :rename => _ = mill.renamed(copy miller, "Marta Lind")
+  }
+}
+
+// Each of the presses changes this when it's saved.
+fn saved_state(miller: TestClient, silo_id: Str) -> (Report, Text) {
+  (miller.send(Server.stock.report(silo_id, none)), miller.send(Server.account.me()).name)
+}
+
+// Whether the press was saved. A question that isn't open is asked first.
+fn goes_through(tab: BrowserTab, press: Press, silo_id: Str) -> Bool {
+  (miller, (_, steps, button)) = (signed_in("admin"), way_to(press, ""))
+  before = saved_state(miller, silo_id)
+  if not tab.is_visible(button) {
+    for (target, _) in steps { tab.click(target) }
+  }
+
+  if tab.is_visible("Keep mine") { tab.click("Keep mine") }
+  tab.click(button)
+  saved_state(miller, silo_id) != before
+}
+
+type Session =
+  | lasts
+  | ends_before_the_change
+  | ends_after_the_change
+  | ends_twice
+  | ends_unnoticed
+  | is_renewed_in_another_tab
+  | is_renewed_on_a_bad_line
+
+// Opens the screen, and does all but press the button.
+fn lead_up_to(press: Press) -> (BrowserTab, Text) {
+  miller = signed_in("admin")
+  north = add_busy_silo(miller)
+  (address, steps, _) = way_to(press, "/silos/{north}")
+  tab = miller.open_tab(address, browser: "office")
+  if press is :ask_and_withdraw | :ask_and_take_back { return (tab, north) }
+  for (target, typed) in steps {
+    if typed.is_empty() { tab.click(target) } else { tab.type(target, typed) }
+  }
+
+  (tab, north)
+}
+
+fn undermine_while(session: Session, tab: BrowserTab, press: Press, silo_id: Str) {
+  if session is :ends_unnoticed { tab.set_network(:offline) }
+  if session is not :lasts | :ends_after_the_change { end_sessions("admin") }
+  undermine(press, signed_in("admin"), silo_id)
+  wait(15s)
+  match session {
+    :lasts => {}
+    :ends_before_the_change => sign_in_again(tab, "admin")
+    :ends_after_the_change => {
+      end_sessions("admin")
+      sign_in_again(tab, "admin")
+    }
+    :ends_twice => {
+      sign_in_again(tab, "admin")
+      end_sessions("admin")
+      sign_in_again(tab, "admin")
+    }
+    :ends_unnoticed => {
+      tab.set_network(:ok)
+      if not tab.is_visible("Your session has ended.") { tab.click(way_to(press, "").2) }
+      sign_in_again(tab, "admin")
+    }
+    :is_renewed_in_another_tab => {
+      sign_in_by_form(open_tab("/", browser: "office"), "admin", "a-password")
+      wait(15s)
+    }
+    :is_renewed_on_a_bad_line => {
+      tab.set_network(:lost_reply(3))
+      sign_in_by_form(tab, "admin", "a-password")
+      wait(30s)
+    }
+  }
+}
+
+test "whatever becomes of the session, a press is stopped once if what it rests on has changed"
+    with scenarios, test_tabs {
+  set_time_limit(10m)
+  (press, session) = (each(Press.all), each(Session.all))
+  play(() => {
+    (tab, north) = lead_up_to(press)
+    undermine_while(session, tab, press, north)
+    expect not goes_through(tab, press, north)
+    expect goes_through(tab, press, north)
+  })
+}
+
+type Undone = sheet | weight | emptying | acceptance
+
+fn do_and_undo(change: Undone, miller: TestClient, silo_id: Str) {
+  for is_undoing in [false, true] {
+    match change {
+      :sheet if is_undoing => miller.send(Server.sheets.withdraw(mill.as_seen(miller, 4)))
+      :sheet => _ = hand_in_sheet(miller, silo_id, 10, moved_in: 5)
+      :weight => {
+        was = miller.send(Server.sheets.details(3)).entry
+        now = Entry { ..was, moved_in: if is_undoing { 0 } else { 5 } }
+        _ = miller.send(Server.sheets.correct(3, Edit.of(was, now)))
+      }
+      :emptying if is_undoing => mill.take_back_emptying(miller, silo_id)
+      :emptying => mill.empty_silo(miller, silo_id)
+      :acceptance if is_undoing => mill.return_sheet(miller, 3)
+      :acceptance => mill.accept_sheet(miller, 3)
+    }
+
+    wait(15s)
+  }
+}
+
+test "a change that was undone stops a press too, whether or not the session lasted"
+    with scenarios, test_tabs {
+  set_time_limit(3m)
+  (press, change): (Press, Undone) = each(
+    (:hand_in, each(:sheet, :weight, :emptying)),
+    (each(:correct_book, :declare_empty, :ask_and_take_back), each(:acceptance, :emptying)),
+  )
+
+  has_ended = each(false, true)
+  play(() => {
+    (tab, north) = lead_up_to(press)
+    if has_ended { end_sessions("admin") }
+    do_and_undo(change, signed_in("admin"), north)
+    if has_ended { sign_in_again(tab, "admin") }
+    expect not goes_through(tab, press, north)
+    expect goes_through(tab, press, north)
+  })
+}
+
+test "if nothing has changed, the first press after signing in again goes through"
+    with scenarios, test_tabs {
+  set_time_limit(3m)
+  press = each(Press.all)
+  play(() => {
+    (tab, north) = lead_up_to(press)
+    end_sessions("admin")
+    sign_in_again(tab, "admin")
+    expect goes_through(tab, press, north)
   })
 }
