@@ -11,6 +11,7 @@ The brief leaves these open. Each says what the app does until the owner decides
 - A **visitor** sees only the sign-in form. Nobody joins without an invitation from a head miller.
 - A **mill hand** sees every silo and the figures on every sheet. They hand in sheets, and correct or withdraw their own until those are accepted.
 - The **head miller** may do all that a hand may. Only the head miller adds a silo, sets its weight per meter, measuring error and tolerances, accepts or returns a sheet, sets a reading aside or counts it again, declares a silo empty, corrects the book, and sees or changes people's accounts.
+- Signing in again never lets through a press that would otherwise have been stopped.
 - A sheet's history, with the reasons why it was returned, is seen only by the hand who wrote it and the head miller.
 
 ### The ranges
@@ -57,6 +58,7 @@ The brief leaves these open. Each says what the app does until the owner decides
 - Sheets count in the order that they were measured, whenever they were handed in or accepted. Two from the same moment count in the order of their numbers.
 - A time that's typed, for a sheet or an emptying, means the same moment as the last sheet from that minute, since no screen shows seconds.
 - If a silo gets another sheet, has the weights on one changed or withdrawn, or is declared empty while a hand is filling one in, they're asked to check their weights first, so that no load is counted twice. If they left the form or reloaded it meanwhile, what they had typed is shown, and they enter it again.
+- Someone who signs in again at the dialog keeps what they had typed, and their first press is stopped if what it rests on changed meanwhile. A new sheet, a correction to the book, an emptying or a take-back is also stopped once by any two changes to the silo's sheets, since the second may have undone the first.
 - The head miller is told what a sheet would do to the range before accepting it, including how much wider it would make it. A hand isn't, so that they aren't nudged to make a depth fit.
 - If a waiting sheet has a weight in or out, and the next sheet of its fill that isn't withdrawn has a lower number, they're also warned that it may hold the same load, and told its weights, even if it has none. They may still accept the sheet.
 - A sheet may be accepted while an earlier one is still open. The open sheet's weights aren't counted, and the screens say so.

@@ -9,3 +9,6 @@ pub type Note = Text where it.char_count() <= 500, "Keep the note to 500 charact
 
 pub type Reason = Text
   where not it.is_blank() and it.char_count() <= 500, "Give a reason, in up to 500 characters."
+
+// What a hand is told when their sheet is stopped, whether by the server or by the page.
+pub const check_the_weights = "This silo's sheets have changed meanwhile, or it has been emptied. Check that no load is counted twice or missed, and hand yours in again."

@@ -72,6 +72,17 @@ pub fn withdrawn_sheets(db: State, _user: User, silo_id: Str) -> List<(Int, Shee
   db.sheets.all_by(it => it.withdrawn).under(silo_id).to_list()
 }
 
+// Counts the changes to a silo's sheets, its emptyings and their take-backs, and so only goes up.
+pub fn revision(db: State, user: User, silo_id: Str) -> Int {
+  var count = logbook(db, user, silo_id).count(entry => {
+    entry.decision is :declared_empty(_) | :emptied_with_changes(_, _) | :took_back_emptying(_)
+  })
+
+  for row in db.sheets.all_by(it => it.measured).under(silo_id) { count += row.value().revision }
+  for row in db.sheets.all_by(it => it.withdrawn).under(silo_id) { count += row.value().revision }
+  count
+}
+
 pub fn ledger(db: State, user: User, silo_id: Str, fill_number: Int) -> Ledger {
   claim succeeds
     == (db.silos.row(silo_id) is some(saved) and 1 <= fill_number <= saved.fill_count())

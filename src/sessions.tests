@@ -244,7 +244,10 @@ test "a change that was undone stops a press too, whether or not the session las
   set_time_limit(3m)
   (press, change): (Press, Undone) = each(
     (:hand_in, each(:sheet, :weight, :emptying)),
-    (each(:correct_book, :declare_empty, :ask_and_take_back), each(:acceptance, :emptying)),
+    (
+      each(:correct_book, :declare_empty, :take_back, :ask_and_take_back),
+      each(:acceptance, :emptying),
+    ),
   )
 
   has_ended = each(false, true)
@@ -255,6 +258,17 @@ test "a change that was undone stops a press too, whether or not the session las
     if has_ended { sign_in_again(tab, "admin") }
     expect not goes_through(tab, press, north)
     expect goes_through(tab, press, north)
+  })
+}
+
+test "a hand who signs in again isn't stopped by an acceptance, which stops no open screen"
+    with scenarios, test_tabs {
+  play(() => {
+    (tab, north) = lead_up_to(:hand_in)
+    end_sessions("admin")
+    mill.accept_sheet(signed_in("admin"), 3)
+    sign_in_again(tab, "admin")
+    expect goes_through(tab, :hand_in, north)
   })
 }
 

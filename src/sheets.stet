@@ -3,7 +3,7 @@ import calls { Edit, Seen }
 import server/backend { Now, Tx, User }
 import ../share/figures { Figures }
 import ../share/gauge { Gauge }
-import ../share/texts { Note }
+import ../share/texts { Note, check_the_weights }
 import ../share/units { Depth, Tonnes, Weight, in_meters }
 import ./access
 import ./account
@@ -102,12 +102,13 @@ fn place_at(db: State, user: User, silo_id: Str, moment: Moment, number: Int) ->
 }
 
 // What's printed on a sheet before it's filled in. `place` is for one that's measured just now.
-pub data Blank { silo: Text, starting: Starting, place: Place }
+pub data Blank { silo: Text, starting: Starting, revision: Int, place: Place }
 
 export query blank(user: User, db: State, now: Now, silo_id: Text) -> Blank {
   Blank {
     silo: access.silo(db, user, silo_id).name,
     starting: starting_for(db, user, silo_id),
+    revision: access.revision(db, user, silo_id),
     place: place_at(db, user, silo_id, now, next_number(db)),
   }
 }
@@ -133,10 +134,7 @@ export mutation hand_in(
     fail calls.forbidden("{silo.name} is out of use, so it takes no sheets.")
   }
 
-  seen.check_unchanged(
-    starting_for(db, user, silo_id),
-    message: "This silo's sheets have changed meanwhile, or it has been emptied. Check that no load is counted twice or missed, and hand yours in again.",
-  )
+  seen.check_unchanged(starting_for(db, user, silo_id), message: check_the_weights)
 
   measured_at = past.checked(db, user, silo_id, entry.measured_at, tx.now, field: "measured_at")
   figures = checked_figures(entry, silo, measured_at)

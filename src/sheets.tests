@@ -166,8 +166,7 @@ fn bring_about(miller: TestClient, silo_id: Str, event: Meanwhile) {
     :time_corrected => amend(miller, 2, entry => Entry { ..entry, measured_at: none })
     :withdrawn => miller.send(Server.sheets.withdraw(mill.as_seen(miller, 1)))
     :emptied => mill.empty_silo(miller, silo_id, at: Clock.now() - 3h)
-    :emptying_taken_back =>
-      mill.take_back_emptying(miller, silo_id)
+    :emptying_taken_back => mill.take_back_emptying(miller, silo_id)
     :depth_corrected => mill.correct_depth(miller, 2, 11)
     :accepted => mill.accept_sheet(miller, 2)
   }

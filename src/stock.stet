@@ -94,6 +94,7 @@ pub fn snapshot(db: State, user: User, silo_id: Str, ledger: Ledger) -> Snapshot
 pub data Report {
   silo: SiloSummary,
   snapshot: Snapshot,
+  revision: Int,
   fills: List<Moment?>,
   first_sheet: Int?,
   readings: List<AcceptedSheet>,
@@ -168,6 +169,7 @@ export query report(user: User, db: State, id: Text, fill: Int?) -> Report {
   Report {
     silo: summary(id, silo, ledger),
     snapshot: snapshot(db, user, id, ledger),
+    revision: access.revision(db, user, id),
     fills: silo.fills().map(it => it.began),
     first_sheet: ledger.first_sheet(),
     readings: accepted_sheets(db, user, ledger),

@@ -1,15 +1,16 @@
 // Where a hand fills in a sheet. It's laid out for a phone, on top of a silo.
-import calls
 import editing { Draft }
 import router
 import widgets/toasts
+import ../../share/texts { check_the_weights }
 import ../../src/sheets { Entry, Place }
+import ./decisions
 import ./entry_fields { EntryFields, Neighbors }
 import ./layout { Shell }
 
 view HandInScreen(id: Text) at "/silos/{id}/hand-in" in Shell {
   live blank = await Server.sheets.blank(id)
-  live decision = calls.deciding_on(@blank.starting)
+  live decision = decisions.deciding_on(@blank.starting, @blank.revision, message: check_the_weights)
   var draft = Draft<Entry>.blank()
 
   // A sheet that's handed in late has other neighbors, and may be in an earlier fill.
@@ -28,7 +29,7 @@ view HandInScreen(id: Text) at "/silos/{id}/hand-in" in Shell {
       edits={edit @draft}
       key={@opened_on}
       on.submit={
-        number = await Server.sheets.hand_in(@decision.seen, form)
+        number = await Server.sheets.hand_in(@decision.seen(), form)
         form.reset()
         toasts.show("Sheet {number} is with the head miller.", kind: :success)
         router.push("/")

@@ -1,5 +1,4 @@
 // What the head miller can do to a silo.
-import calls
 import form_state
 import icons { Icon }
 import widgets/dialog
@@ -7,12 +6,13 @@ import widgets/menus { Menu, MenuItem, MenuLink }
 import ../../share/standing { Standing }
 import ../../src/fills
 import ../../src/stock { Report }
+import ./decisions
 import ./emptying_fields { EmptyingFields }
 import ./layout { Field }
 import ./words
 
 pub view SiloMenu(report: Report) {
-  live decision = calls.deciding_on(report.snapshot)
+  live decision = decisions.deciding_on(report.snapshot, report.revision)
   var is_emptying = false
   var is_correcting = false
 
@@ -26,7 +26,7 @@ pub view SiloMenu(report: Report) {
     }
 
     if await dialog.confirm("Wasn't {report.silo.name} empty?", detail, accept: "Take it back") {
-      await Server.fills.take_back_emptying(@decision.seen, warned_of)
+      await Server.fills.take_back_emptying(@decision.seen(), warned_of)
     }
   }
 
@@ -44,7 +44,7 @@ pub view SiloMenu(report: Report) {
       <form
         id="correction"
         on.submit={
-          await Server.fills.correct_book(@decision.seen, form)
+          await Server.fills.correct_book(@decision.seen(), form)
           @is_correcting = false
         }
       >
@@ -60,7 +60,7 @@ pub view SiloMenu(report: Report) {
     <dialog.Dialog aria-label="Declare it empty" on.close={@is_emptying = false}>
       <form
         on.submit={
-          await Server.fills.declare_empty(@decision.seen, form)
+          await Server.fills.declare_empty(@decision.seen(), form)
           @is_emptying = false
         }
       >
