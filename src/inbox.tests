@@ -115,6 +115,38 @@ test "a late sheet with no weights gets no such warning" with scenarios, test_ta
   })
 }
 
+test "a late sheet's hand and the head miller are warned of the next one, across an emptying"
+    with scenarios, test_tabs {
+  play(() => {
+    (miller, ann) = (signed_in("admin"), joined("ann"))
+    north = add_silo(miller, "North")
+    _ = measure(miller, north, 10, at: mill.today(6h))
+    _ = measure(miller, north, 15, moved_in: 200, moved_out: 400, at: mill.today(8h))
+    empty_silo(miller, north, at: mill.today(7h + 40m))
+    is_withdrawn = each(false, true)
+    if is_withdrawn { mill.discard_sheet(miller, 2) }
+
+    phone = ann.open_tab("/silos/{north}/hand-in")
+    phone.type("Empty depth (m)", "20")
+    phone.type("Moved out (t)", "400")
+    phone.type("Measured at", "2027-03-01T07:35")
+    expect phone.has_text(css(".previous"), "Count from sheet 1,")
+    to_ann = phone.texts(css(".next"))
+    phone.click("Hand in")
+
+    office = miller.open_tab("/inbox")
+    to_miller = outlook_of(office, 3).filter(said => said.contains("the same load"))
+    expected: List<Text> = [
+      "Sheet 2 was measured after this, on Mar 1, 2027, 8:00 AM, and has 200.00 t in and 400.00 t out. If that counts any of your loads too, say so in your note, so that the head miller can return it.",
+      "It came in after sheet 2, which was measured next, with 200.00 t in and 400.00 t out. That may hold the same load, which would then be counted twice.",
+    ]
+
+    expect to_ann + to_miller == if is_withdrawn { [] } else { expected }
+    office.click("Accept sheet 3")
+    expect mill.shown_sheet(ann, 3).status is :accepted
+  })
+}
+
 data Drawn { number: Int, hour: Int, has_weights: Bool, status: Status }
 
 // The silo is emptied at hour 2, so a sheet's next one may be in the other fill.
