@@ -180,7 +180,7 @@ test "just the waiting sheets with weights that came in after their next one are
     tab = miller.open_tab("/inbox")
     for sheet in drawn.filter(it => it.status is :waiting) {
       next = drawn
-        .filter(it => it.status is not :withdrawn and (it.hour > 2) == (sheet.hour > 2))
+        .filter(it => it.status is not :withdrawn)
         .filter(it => (it.hour, it.number) > (sheet.hour, sheet.number))
         .min_by(it => (it.hour, it.number))?.number
       warnings = outlook_of(tab, sheet.number).filter(said => said.contains("the same load"))

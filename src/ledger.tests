@@ -231,7 +231,8 @@ fn RealMill.expect_silos_like(self, model: PlainMill, viewer: Person) {
   }
 }
 
-// A sheet's own screen has its fill's settings, and what the fill would be with it accepted.
+// A sheet's own screen has its fill's settings, and what the fill would be with it accepted. It
+// warns of a next sheet that was handed in first.
 fn RealMill.expect_sheet_like(self, model: PlainMill, number: Int) {
   (plain, details) = (model.sheets[number - 1], @people[0].send(Server.sheets.details(number)))
   fill = model.fill_of(plain)
@@ -240,6 +241,13 @@ fn RealMill.expect_sheet_like(self, model: PlainMill, number: Int) {
   expected = model.after(:marta, :accept(number)).map(it => it.view(plain.silo, fill))
   expect details.outlook.map(it => (ends_of(it.then), it.then.book.units))
     == expected.map(it => (it.ends, it.book))
+
+  next = model.later_than(number).first()
+  may_repeat = plain.status is :waiting
+    and plain.figures.moved_in + plain.figures.moved_out > 0
+    and next is some(other)
+    and other < number
+  expect details.outlook?.may_repeat?.number == if may_repeat { next } else { none }
 }
 
 // The logbook never says that a reading which counts is set aside, or the other way round.
@@ -281,7 +289,8 @@ fn RealMill.expect_preview_like(self, model: PlainMill, silo: Int, hour: Int) {
     == if first?.figures.moved_out != 0 { first?.number } else { none }
 }
 
-// Before a sheet is handed in or corrected, its form names the ones that would be on either side.
+// Before a sheet is handed in or corrected, its form names the one before it in its fill, and the
+// one after it in any.
 fn RealMill.expect_place_like(self, model: PlainMill, move: Move) {
   var moved = copy model
   (number, place) = match move {
@@ -301,7 +310,7 @@ fn RealMill.expect_place_like(self, model: PlainMill, move: Move) {
   others = moved.sheets_of(sheet.silo, moved.fill_of(sheet))
     .filter(it => it.number != number and it.status is not :withdrawn)
   expect place.previous?.number == others.last_where(it => not later.has(it.number))?.number
-  expect place.next?.number == others.first_where(it => later.has(it.number))?.number
+  expect place.next?.number == later.first()
 }
 
 // An earlier screen's snapshot passes for the present one only if it showed the same emptying,

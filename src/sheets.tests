@@ -246,8 +246,9 @@ test "the form tells of the sheets and the settings that its sheet then really h
         "The silo was empty"
       }
     )
+    later = order[at + 1..].list() + if fill == 1 { [3, 4] } else { [] }
     expect told.get(1).map(it => Text(it.cut_text(" was").0))
-      == order.get(at + 1).map(number => "Sheet {number}")
+      == later.first().map(number => "Sheet {number}")
     tab.visit("/sheets/5")
     expect tab.texts(css(".stats dd")).has("Means {meant}")
 
