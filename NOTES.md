@@ -53,14 +53,14 @@ The brief leaves these open. Each says what the app does until the owner decides
 - The list of accepted sheets gives each one's weights, on a phone too, and its allowance where that isn't 0. The download always has the allowance, in its last column.
 - New settings apply to every sheet of the present fill, even those that were already accepted. They never apply to an earlier fill.
 - A time that's typed can't be more than a year ago. A corrected sheet may keep its time, however old.
-- The weights on a sheet are those that were moved since the silo's previous sheet, or since it was empty if that's later, and before this depth was measured. The form names that sheet for the time that's typed, and warns of a later one that may already have the same loads. So does the form for a correction, which never names the sheet itself.
+- The weights on a sheet are those that were moved since the silo's previous sheet, or since it was empty if that's later, and before this depth was measured. The form names that sheet for the time that's typed, and warns of the silo's next one that isn't withdrawn, whichever fill it's in, since that may already have the same loads. So does the form for a correction, which never names the sheet itself.
 - A correction that would move a sheet past a later one is refused, naming the first that it would pass. The hand is told to keep the time, ask for the depth to be set aside, and put the new depth on a new sheet. A sheet may move earlier past any others.
 - Sheets count in the order that they were measured, whenever they were handed in or accepted. Two from the same moment count in the order of their numbers.
 - A time that's typed, for a sheet or an emptying, means the same moment as the last sheet from that minute, since no screen shows seconds.
 - If a silo gets another sheet, has the weights on one changed or withdrawn, or is declared empty while a hand is filling one in, they're asked to check their weights first, so that no load is counted twice. If they left the form or reloaded it meanwhile, what they had typed is shown, and they enter it again.
 - Someone who signs in again at the dialog keeps what they had typed, and their first press is stopped if what it rests on changed meanwhile. A new sheet, a correction to the book, an emptying or a take-back is also stopped once by any two changes to the silo's sheets, since the second may have undone the first.
 - The head miller is told what a sheet would do to the range before accepting it, including how much wider it would make it. A hand isn't, so that they aren't nudged to make a depth fit.
-- If a waiting sheet has a weight in or out, and the next sheet of its fill that isn't withdrawn has a lower number, they're also warned that it may hold the same load, and told its weights, even if it has none. They may still accept the sheet.
+- If a waiting sheet has a weight in or out, and its silo's next sheet that isn't withdrawn has a lower number, whichever fill that's in, they're also warned that it may hold the same load, and told its weights, even if it has none. They may still accept the sheet.
 - A sheet may be accepted while an earlier one is still open. The open sheet's weights aren't counted, and the screens say so.
 - The head miller may accept a sheet of their own.
 - Any number of sheets may be waiting.

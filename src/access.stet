@@ -58,6 +58,25 @@ pub fn sheets_for(db: State, _user: User, silo_id: Str) -> List<(Int, Sheet)> {
   db.sheets.all_by(it => it.measured).under(silo_id).to_list()
 }
 
+// The silo's next sheet that isn't withdrawn, if sheet `number` were measured at `moment`. It may be
+// in a later fill, since a sheet that spans an emptying has loads from before that.
+pub fn sheet_after(
+  db: State,
+  _user: User,
+  silo_id: Str,
+  moment: Moment,
+  number: Int,
+) -> (Int, Sheet)? {
+  for row in db.sheets.all_by(it => it.measured).under(silo_id).from((silo_id, moment)) {
+    (other, sheet) = (row.key(), row.value())
+    if other != number and (sheet.figures.measured_at, other) > (moment, number) {
+      return (other, sheet)
+    }
+  }
+
+  none
+}
+
 // In the order that they were measured.
 pub fn withdrawn_sheets(db: State, _user: User, silo_id: Str) -> List<(Int, Sheet)> {
   claim every (_, sheet) in result { sheet.silo_id == silo_id and sheet.status is :withdrawn }

@@ -11,7 +11,8 @@ import ./state { Sheet, State }
 // Where a sheet's fill stands now, and where it would with the sheet accepted. `skipped` has the
 // open sheets that were measured before it, whose weights would be missing from that.
 // `why_set_aside` is for a sheet whose reading was set aside before it was returned.
-// `may_repeat` is the next sheet, if that was handed in first and so may have this one's loads too.
+// `may_repeat` is the silo's next sheet, if that came in first and so may have this one's loads
+// too.
 pub data Outlook {
   now: Standing,
   then: Standing,
@@ -75,7 +76,7 @@ pub fn outlook(db: State, user: User, number: Int, sheet: Sheet) -> Outlook? {
   ledger = access.ledger(db, user, sheet.silo_id, fill_number)
   open_numbers = ledger.open().map(((other, _)) => other)
   position = open_numbers.find(number) else panic("a waiting sheet is open in its own fill")
-  next = ledger.next_after(number)
+  next = access.sheet_after(db, user, sheet.silo_id, sheet.figures.measured_at, number)
   Outlook {
     now: ledger.standing(),
     then: ledger.accepting(number).standing(),

@@ -55,11 +55,6 @@ pub fn Ledger.open(self) -> List<(Int, Sheet)> {
 
 pub fn Ledger.first_sheet(self) -> Int? { @sheets.first().map(((number, _)) => number) }
 
-pub fn Ledger.next_after(self, number: Int) -> (Int, Sheet)? {
-  position = try @sheets.find_where(((other, _)) => other == number)
-  @sheets.get(position + 1)
-}
-
 // A sheet that would be below the floor if the fill had this gauge.
 pub fn Ledger.too_deep_for(self, gauge: Gauge) -> (Int, Sheet)? {
   @sheets.first_where(((_, sheet)) => sheet.figures.depth > gauge.height)

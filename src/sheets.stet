@@ -52,7 +52,7 @@ fn starting_for(db: State, user: User, silo_id: Str) -> Starting {
 }
 
 // Where a sheet from some time would go: in a fill that has this gauge and began at `emptied_at`,
-// and between these sheets, which may not have been accepted yet.
+// and between these sheets, which may not have been accepted yet. `next` may be in a later fill.
 pub data Place { gauge: Gauge, emptied_at: Moment?, previous: ShownSheet?, next: ShownSheet? }
 
 // For a new sheet. With no time, it's measured just now.
@@ -90,9 +90,7 @@ fn place_at(db: State, user: User, silo_id: Str, moment: Moment, number: Int) ->
   previous = ledger.sheets.last_where(
     ((other, sheet)) => other != number and (sheet.figures.measured_at, other) < (moment, number)
   )
-  next = ledger.sheets.first_where(
-    ((other, sheet)) => other != number and (sheet.figures.measured_at, other) > (moment, number)
-  )
+  next = access.sheet_after(db, user, silo_id, moment, number)
   Place {
     gauge: ledger.fill.gauge,
     emptied_at: ledger.fill.began,
