@@ -1,9 +1,12 @@
 import calls { Edit }
 import test_tabs { css }
-import server/scenarios
-import ./account { joined, signed_in }
+import server/scenarios { TestClient }
+import ../share/texts { SiloName }
+import ./account { UserName, joined, signed_in }
 import ./main { play }
 import ./mill { add_silo, renamed }
+import ./people
+import ./silos { Settings }
 
 const turned_around = "Leave out the mark that changes the direction of writing."
 
@@ -33,5 +36,65 @@ test "a silo can't take a name that looks exactly like another's" with scenarios
     _ = add_silo(miller, "North")
     expect add_silo(miller, "North\u{2800}") fails e and e.message == "Another silo has that name."
     expect add_silo(miller, "\u{202e}htroN") fails e and e.message == turned_around
+  })
+}
+
+// ## Every such character, wherever a name is given
+
+// The first and last of each run of characters that Unicode gives this property.
+fn having(property: Str) -> List<Char> {
+  ends = unicode.property_ranges(property) else panic("that's a property")
+  ends.map(code => Char.of(code) else panic("that's a character"))
+}
+
+// Names that a page could show as "Old Mill", or as nothing, or that turn around what follows them.
+fn disguises() -> List<Text> {
+  // Unicode has no property for these, so they're from its charts and from measuring in Chromium.
+  blank = having("White_Space") + "\u{2800}\u{13441}\u{13442}\u{1d159}".chars.list()
+  unseen = having("Default_Ignorable_Code_Point") + "\u{fff9}\u{fffa}\u{fffb}".chars.list()
+  up_to_the_font = "\u{1}\u{7f}\u{115f}\u{1160}\u{3164}\u{ffa0}\u{fffc}".chars.list()
+
+  var names = List<Text>()
+  for it in blank + unseen + up_to_the_font { names.extend(["{it}", "{it}Old {it}Mill{it}"]) }
+  for it in blank + up_to_the_font { names.push("Old{it}Mill") }
+  for it in unseen + up_to_the_font { names.push("Ol{it}d Mill") }
+  for it in up_to_the_font { names.push("Ol{it}d{it}Mill") }
+  for it in having("Bidi_Control") { names.extend(["{it}lliM dlO", "New Mill{it}"]) }
+  names
+}
+
+type Way = own_name | invitation | new_silo | renamed_silo
+
+fn give_name(way: Way, miller: TestClient, silo_id: Str, name: Str) {
+  if way is :own_name | :invitation {
+    typed = UserName.of(name) else fail calls.invalid("The form refuses it.")
+    if way is :own_name { _ = renamed(copy miller, typed) }
+    if way is :invitation {
+      miller.send(Server.people.invite(typed, "bo@example.com", :hand))
+    }
+
+    return
+  }
+
+  typed = SiloName.of(name) else fail calls.invalid("The form refuses it.")
+  if way is :new_silo { _ = add_silo(miller, typed) }
+  if way is :renamed_silo {
+    was = miller.send(Server.silos.settings_of(silo_id))
+    _ = miller.send(Server.silos.change(silo_id, Edit.of(was, Settings { ..was, name: typed })))
+  }
+}
+
+test "no name that could pass for another or for none is saved, however it's given" with scenarios {
+  set_time_limit(3m)
+  way = each(Way.all)
+  play(() => {
+    (miller, _) = (signed_in("admin"), renamed(joined("ann"), "Old Mill"))
+    (north, _) = (add_silo(miller, "North"), add_silo(miller, "Old Mill"))
+    for name in disguises() {
+      expect give_name(way, miller, north, name) fails e and e.kind is :invalid
+    }
+
+    // A joiner doesn't show either, but Persian needs it.
+    give_name(way, miller, north, each("OldMill", "Old\u{2800}Mills", "علی\u{200c}رضا"))
   })
 }
