@@ -33,7 +33,7 @@ The brief leaves these open. Each says what the app does until the owner decides
 
 ### The sheets
 - Nobody hands in a sheet in someone else's name, or changes someone else's figures. That includes the head miller.
-- Nobody takes a name that looks like someone else's, even if that person has left, and no silo takes one like another's. Capitals, spacing and characters that don't show make no difference.
+- Nobody takes a name that looks like someone else's, even if that person has left, and no silo takes one like another's. Capitals, spacing and characters that don't show make no difference, and one that shows as a blank counts as a space.
 - An accepted sheet's figures don't change. To mend them, the head miller has to return the sheet first.
 - A waiting sheet can be accepted, returned or withdrawn, and a returned one handed in again or withdrawn. An accepted one can be set aside and counted again, and returned either way. A withdrawn one stays withdrawn.
 - Correcting a sheet never moves it later past another of its silo's that isn't withdrawn, whichever fill that's in.
@@ -93,4 +93,6 @@ The brief leaves these open. Each says what the app does until the owner decides
 - The question before a take-back names the first sheet since the emptying that isn't withdrawn, and warns that it may lack earlier loads, and should then be returned. The head miller may still go on. If another sheet has become the first since they were asked, they're stopped.
 - Taking back an emptying is refused if a later depth would be below the earlier fill's floor, until that sheet is corrected or withdrawn.
 - A silo that's out of use takes no new sheets, and is left out of the mill's total.
+- A person's or a silo's new name is refused if it has a mark that changes the direction of writing, or if none of it shows. A name that's already saved still works.
+- A character that's a blank in some fonts and nothing in others, such as a Hangul filler, counts as either. So a name that has one is compared without its spaces.
 - Hands may change their own names, and their old sheets then show the new one. A name that's nearly another's, or uses letters from another alphabet, isn't refused.

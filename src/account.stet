@@ -17,7 +17,9 @@ pub fn is_name_taken(db: State, user_id: Str, name: Str) -> Bool {
 
 // A sheet shows its author's name, so a hand who took another's could pass their sheets off.
 pub fn set_name(edit db: State, user_id: Str, name: UserName) {
-  if db.names.get(user_id) != name and is_name_taken(db, user_id, name) {
+  if db.names.get(user_id) == name { return }
+  if naming.refusal(name) is some(reason) { fail calls.invalid(reason, field: "name") }
+  if is_name_taken(db, user_id, name) {
     fail calls.invalid("Someone else has that name.", field: "name")
   }
 

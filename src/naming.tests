@@ -26,7 +26,7 @@ test "a hand can't take a name that looks exactly like the head miller's"
     tab.type("Your name", name)
     tab.click("Change name")
     expect ann.send(Server.account.me()).name == if refusal is none { name } else { "ann" }
-    expect tab.texts(css(".field-error")).first() == refusal
+    expect tab.texts(css(".form-error")).first() == refusal
   })
 }
 

@@ -25,7 +25,7 @@ fn Settings.new(silo: Silo) -> Settings {
 export mutation add(edit db: State, edit tx: Tx, settings: Settings, opening_book: Weight) -> Text {
   access.permit(tx.role, :set_up_silo)
   id = tx.new_id()
-  check_name_is_free(db, id, settings.name)
+  check_new_name(db, id, settings.name)
   fill = Fill { began: none, wheat: settings.wheat, gauge: settings.gauge, opening_book }
   db.silos.insert(id, Silo { name: settings.name, fill, is_in_use: settings.is_in_use })
   logbook.write(edit db, edit tx, id, :set_up(settings.gauge))
@@ -47,7 +47,7 @@ export mutation change(
   access.permit(tx.role, :set_up_silo)
   saved = access.silo(db, user, id)
   Settings { name, wheat, gauge, is_in_use } = edited.over(Settings(saved))
-  if name != saved.name { check_name_is_free(db, id, name) }
+  if name != saved.name { check_new_name(db, id, name) }
   if gauge != saved.fill.gauge {
     check_depths_fit(access.present_ledger(db, user, id), gauge)
     logbook.write(edit db, edit tx, id, :changed_gauge(gauge))
@@ -69,7 +69,8 @@ fn check_depths_fit(ledger: Ledger, gauge: Gauge) {
 }
 
 // A hand picks a silo by its name, so two mustn't look alike.
-fn check_name_is_free(db: State, id: Str, name: Str) {
+fn check_new_name(db: State, id: Str, name: Str) {
+  if naming.refusal(name) is some(reason) { fail calls.invalid(reason, field: "name") }
   for row in db.silos.all() {
     if row.key() != id and naming.look_alike(row.value().name, name) {
       fail calls.invalid("Another silo has that name.", field: "name")

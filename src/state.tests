@@ -1,5 +1,6 @@
 // These tests break each rule in `State.rules` on purpose. The mutations never do, so nothing else
 // would notice if a rule were weakened or removed.
+import ./account
 import ./mill { usual_gauge }
 
 const north = Silo {
@@ -111,6 +112,27 @@ test "nobody takes a name that looks like someone else's" {
     current.names.put("ann", "Ann")
     current.names.put("bo", "ann ")
   })
+}
+
+test "no new name is unseen, or changes the direction of writing" {
+  (rule, name) = ("direction of writing", each("\u{2800}", "Ann\u{202e}"))
+  expect breaks(rule, "ann", current => current.names.put("ann", name))
+  expect breaks(rule, "marta", current => current.silos.put("north", Silo { ..north, name }))
+}
+
+test "a name that was saved before it would have been refused still works" {
+  name = each("North\u{2800}", "\u{202e}htroN\u{202c}", "\u{ad}")
+  var before = State {}, tx = saved_state.fake_tx("marta", now, Role.head_miller.rank())
+  before.names.insert("marta", "North")
+  before.names.insert("ann", name)
+  before.silos.insert("north", north)
+  before.silos.insert("other", Silo { ..north, name })
+
+  var after = copy before
+  account.set_name(edit after, "ann", name)
+  save_silo(edit after, "other", emptied(Silo { ..north, name }, now), :declared_empty(now))
+  saved_state.run_rules(before, after, edit tx)
+  expect tx.broken_rule is none
 }
 
 // ## Sheets
