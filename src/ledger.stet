@@ -191,3 +191,11 @@ pub proof fn every_reading_allows_the_estimate(ledger: Ledger) {
     overlap.all_allow(ledger.readings(), weight.units)
   }
 }
+
+// Nothing that the screens vouch for is more than a depth of 0 can mean.
+pub proof fn nothing_above_the_capacity_is_believed(ledger: Ledger) {
+  spec most = ledger.fill.gauge.range_at(0).high
+  claim if ledger.standing().check_book() is :possible { ledger.standing().book <= most }
+  claim if ledger.standing().estimate() is some(weight) { weight <= most }
+  claim if ledger.standing().part_of_total() is some(range) { range.high <= most }
+}
