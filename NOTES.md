@@ -1,10 +1,7 @@
 # Notes
 
 ## Open questions
-The brief leaves these open. Each says what the app does until the owner decides otherwise.
-
-- **Should a fill whose readings conflict have an estimate?** It has none, and adds nothing to the mill's. The ticket asks for one on every fill with a reading that counts. But halfway between 430 – 450 t and 390 – 410 t is 420 t, which both readings rule out, and the brief says that conflicting readings are never averaged. It could also put the mill's estimate outside its total, which leaves that silo out.
-- **Should the book be correctable to an estimate of over 1,000,000 t?** It isn't, since no weight that's typed may be more. The form offers such an estimate and fills it in, and then refuses it as it would any other. Only a silo near the largest allowed, or a wildly wrong weight in, can have one.
+None.
 
 ## Rules that must always hold
 ### Who may see and do what
@@ -25,9 +22,9 @@ The brief leaves these open. Each says what the app does until the owner decides
 - An emptying never loses or doubles a correction or a load: the two fills' books add up to what the book said before it.
 - Every weight on a fill's sheets is either counted, or shown on its screen as not counted.
 - A correction to the book never moves a range.
-- While a range is stated, the book figure is called wrong exactly when it's outside that range or below zero.
+- While a range is stated, the book figure is called wrong exactly when it's outside that range, below zero or above its fill's capacity. So a book above the capacity is never called possible.
 - The mill's total is never below zero, and holds the true sum of the silos that it counts, if each one's range holds its weight.
-- An estimate is never below zero.
+- An estimate is never below zero, or above its fill's capacity.
 - The mill's estimate is exactly the sum of those of its silos in use, and is never outside its total's range.
 - An estimate never moves a range, and never changes the book unless the head miller corrects it.
 
@@ -69,12 +66,14 @@ The brief leaves these open. Each says what the app does until the owner decides
 - Returning a sheet, setting a reading aside and correcting the book each need a reason.
 - The head miller can withdraw a sheet that has been returned, in case its hand is away.
 - A withdrawn sheet never counts. If it has a weight in or out, its fill's screen lists it for everyone, with those weights, and points to it as a possible cause of a conflict or a wrong book.
-- If the newest readings are set aside, the weights out can carry a range below zero. It's stated as it is, with a warning once all of it is below zero.
-- A range that's wholly below zero is left out of the mill's total, and its silo is named under "Not counting". One that's partly below zero, or ends at zero, counts from zero.
-- A fill's *estimate* is halfway between the ends of its stated range, rounded down to 10 kg. A low end that's below zero counts as zero. With no stated range, or one that's wholly below zero, there's no estimate.
+- A fill's *capacity* is the most that a depth of 0.00 can mean, with the tolerance on its weight per meter.
+- If the newest readings are set aside, the weights can carry a range below zero or above the capacity. It's stated as it is, with a warning once all of it is past that limit.
+- A range that's wholly below zero or above the capacity is left out of the mill's total, and its silo is named under "Not counting". Any other counts from zero at the least, and up to the capacity at the most.
+- While a range is stated, a book above the capacity is too high, by at least its distance from the capacity or the range's top, whichever is lower. That's so even if the whole range is higher still.
+- A fill's *estimate* is halfway between the ends of its stated range, rounded down to 10 kg. Its ends count as they do in the mill's total. A fill whose readings conflict has no estimate, and nor does one with no reading, or a range that's wholly below zero or above the capacity.
 - Everyone sees it as "About 383.50 t", after the range and smaller, on the silo's card and on any fill's screen. The download and the notes on a waiting sheet don't have it.
 - The mill's estimate is shown in the same way with its total. If no silo in use has an estimate, nor does the mill.
-- The form for correcting the book offers the estimate, and one press fills it in. The field starts blank, and nothing is saved until the form is sent with a reason.
+- The form for correcting the book offers the estimate, and one press fills it in. The field starts blank, and nothing is saved until the form is sent with a reason. An estimate of over 1,000,000 t is offered too, and then refused like any such figure.
 - Two ranges that only touch still overlap.
 - A conflict ends once later allowances have closed its gap, and the overlap is then stated. Before accepting such a sheet, the head miller is told that it would settle the conflict.
 - When several pairs of readings conflict, the pair that's furthest apart is named.

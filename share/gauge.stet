@@ -1,7 +1,8 @@
 // What the head miller knows about a silo, which is all that's needed to turn a sheet into weights.
 import ./range { Range }
 import ./units {
-  Allowance, Depth, Height, MeasuringError, Meters, Tolerance, Tonnes, Weight, WeightPerMeter,
+  Allowance, Capacity, Depth, Height, MeasuringError, Meters, Tolerance, Tonnes, Weight,
+  WeightPerMeter,
 }
 
 // 100%, in a tolerance's units.
@@ -55,7 +56,13 @@ pub fn Gauge.range_at(self, depth: Depth) -> Range {
 // In ten-thousandths of a tonne.
 fn Gauge.exact_weight(self, level: Meters) -> Int { level.units * @weight_per_meter.units }
 
-pub fn Gauge.capacity(self) -> Tonnes { @range_at(0).high }
+// The most that a depth of 0 can mean.
+pub fn Gauge.capacity(self) -> Capacity {
+  spec heaviest = @height.units * @weight_per_meter.units * (10_000 + @tolerances.per_meter.units)
+  claim heaviest <= result.units * 1_000_000 < heaviest + 1_000_000
+
+  @range_at(0).high
+}
 
 // Whether a true weight is within the tolerance of the figure that was written for it.
 pub spec fn is_within(grams: Int, written: Tonnes, tolerance: Tolerance) -> Bool {

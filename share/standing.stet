@@ -1,9 +1,9 @@
 // Where a silo stands: what its readings say, and whether the book can be right.
 import ./overlap { Verdict }
 import ./range { Range }
-import ./units { Tonnes }
+import ./units { Capacity, Tonnes }
 
-pub data Standing { verdict: Verdict, book: Tonnes }
+pub data Standing { verdict: Verdict, book: Tonnes, capacity: Capacity }
 
 // A wrong figure comes with the least that it's wrong by.
 pub type BookCheck = unchecked | possible | too_high(Tonnes) | too_low(Tonnes)
@@ -14,23 +14,29 @@ pub fn Standing.stated_range(self) -> Range? {
 
 pub fn Standing.check_book(self) -> BookCheck {
   claim if @verdict is :agreed(range) {
-    (result is :possible) == (range.has(@book) and @book >= 0) and result is not :unchecked
+    (result is :possible) == (range.has(@book) and 0 <= @book <= @capacity)
+      and result is not :unchecked
   } else {
     result is :unchecked
   }
 
   claim if result is :too_high(by) and @verdict is :agreed(range) {
-    by > 0 and @book - by == range.high
+    by > 0 and @book - by == min(range.high, @capacity)
   }
 
   claim if result is :too_low(by) and @verdict is :agreed(range) {
     by > 0 and @book + by == max(range.low, 0)
   }
 
+  // A book that's past either limit is wrong that way, even if the whole range is further out.
+  claim if @verdict is :agreed(_) {
+    (if @book > @capacity { result is :too_high(_) }) and (if @book < 0 { result is :too_low(_) })
+  }
+
   range = @stated_range() else return :unchecked
-  least = max(range.low, 0)
-  if @book < least { return :too_low(least - @book) }
-  if @book > range.high { return :too_high(@book - range.high) }
+  (least, most) = (max(range.low, 0), min(range.high, @capacity))
+  if @book < least and @book <= @capacity { return :too_low(least - @book) }
+  if @book > most { return :too_high(@book - most) }
   :possible
 }
 
@@ -38,31 +44,50 @@ pub fn Standing.check_book(self) -> BookCheck {
 // nothing, so this takes a newest reading that's set aside.
 pub fn Standing.is_overdrawn(self) -> Bool { @verdict is :agreed(range) and range.high < 0 }
 
+// The same at the other end: more has gone in than the readings allow that there was room for.
+pub fn Standing.is_overfull(self) -> Bool { @verdict is :agreed(range) and range.low > @capacity }
+
 pub fn Standing.needs_a_look(self) -> Bool {
   @verdict is :conflict(_) or @check_book() is :too_high(_) | :too_low(_)
 }
 
-// What the silo adds to the mill's total, if it's counted. It can't hold less than nothing.
+// What the silo adds to the mill's total, if it's counted. It can't hold less than nothing, or more
+// than its capacity.
 pub fn Standing.part_of_total(self) -> Range? {
   claim (result is not none) == is_counted(self)
 
-  if @is_overdrawn() { return none }
-  @stated_range().map(range => Range { low: max(range.low, 0), high: range.high })
+  if @is_overdrawn() or @is_overfull() { return none }
+  @stated_range().map(range => Range { low: max(range.low, 0), high: min(range.high, @capacity) })
 }
 
-spec fn is_counted(silo: Standing) -> Bool { silo.verdict is :agreed(range) and range.high >= 0 }
+spec fn is_counted(silo: Standing) -> Bool {
+  silo.verdict is :agreed(range) and range.high >= 0 and range.low <= silo.capacity
+}
+
+// The ends that a silo adds to the total.
+spec fn counted_low(silo: Standing) -> Int {
+  if is_counted(silo) and silo.verdict is :agreed(range) { max(range.low.units, 0) } else { 0 }
+}
+
+spec fn counted_high(silo: Standing) -> Int {
+  if is_counted(silo) and silo.verdict is :agreed(range) {
+    min(range.high.units, silo.capacity.units)
+  } else {
+    0
+  }
+}
 
 // One figure for the stocktake. A conflict has none, since it would be an average of two readings
 // that can't both be right.
 pub fn Standing.estimate(self) -> Tonnes? {
   claim (result is not none) == is_counted(self)
   claim if result is some(weight) and @verdict is :agreed(range) {
-    weight.units == (max(range.low.units, 0) + range.high.units) / 2
+    weight.units == (max(range.low.units, 0) + min(range.high.units, @capacity.units)) / 2
   }
 
-  // It's never below zero, and a book that's corrected to it is never called wrong.
+  // The silo could hold it, and a book that's corrected to it is never called wrong.
   claim if result is some(weight) {
-    weight >= 0 and Standing { ..self, book: weight }.check_book() is :possible
+    0 <= weight <= @capacity and Standing { ..self, book: weight }.check_book() is :possible
   }
 
   range = try @part_of_total()
@@ -70,26 +95,19 @@ pub fn Standing.estimate(self) -> Tonnes? {
 }
 
 // What several silos hold between them, leaving out those that have no stated range, or one that's
-// wholly below zero.
+// wholly below zero or above the capacity.
 pub fn total(silos: [Standing]) -> Range? {
   claim (result is none) == every silo in silos { not is_counted(silo) }
   claim if result is some(sum) {
-    sum.low.units == silos.sum(silo => if silo.verdict is :agreed(range) {
-      max(range.low.units, 0)
-    } else {
-      0
-    })
-      and sum.high.units == silos.sum(silo => if silo.verdict is :agreed(range) {
-        max(range.high.units, 0)
-      } else {
-        0
-      })
+    sum.low.units == silos.sum(counted_low) and sum.high.units == silos.sum(counted_high)
   }
 
-  // It's never below zero, and never less than any one silo holds.
+  // It's never below zero, and never less than any one silo that it counts can hold.
   claim if result is some(sum) {
     sum.low >= 0 and every silo in silos {
-      if silo.verdict is :agreed(range) { sum.low >= range.low and sum.high >= range.high }
+      if silo.verdict is :agreed(range) and range.low <= silo.capacity {
+        sum.low >= range.low and sum.high >= min(range.high, silo.capacity)
+      }
     }
   }
 
@@ -118,7 +136,7 @@ pub proof fn total_holds_the_truth(silos: [Standing], weights: [Tonnes]) {
   require weights.size == silos.size
   require every at, silo in silos {
     if is_counted(silo) and silo.verdict is :agreed(range) {
-      range.has(weights[at]) and weights[at] >= 0
+      range.has(weights[at]) and 0 <= weights[at] <= silo.capacity
     } else {
       weights[at] == 0
     }

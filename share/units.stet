@@ -24,6 +24,9 @@ pub type Weight = Tonnes
 // How far the weights that were moved may be from the truth, either way.
 pub type Allowance = Tonnes where it >= 0
 
+// The most that a fill can weigh.
+pub type Capacity = Tonnes where it >= 0
+
 // A line can't break at this space, so the figure keeps its unit.
 pub fn with_unit(figure: Str, unit: Str) -> Text { "{figure}\u{a0}{unit}" }
 

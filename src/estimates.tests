@@ -86,7 +86,6 @@ test "an estimate counts from zero, and a range that's wholly below zero has non
   })
 }
 
-// This is the first open question in NOTES.md.
 test "conflicting readings aren't averaged into an estimate" with scenarios, test_tabs {
   play(() => {
     miller = signed_in("admin")
@@ -226,7 +225,8 @@ test "the estimate that's offered is the one that's saved, however the reader wr
   play(() => {
     miller = signed_in("admin")
     north = add_silo(miller, "North", opening_book: 0)
-    _ = measure(miller, north, 10)
+    mill.set_gauge(miller, north, Gauge { ..mill.usual_gauge, height: 40 })
+    _ = measure(miller, north, 30)
     set_reading_aside(miller, measure(miller, north, 0, moved_in: 834.5))
     _ = miller.open_tab("/", browser: "office")  // This signs the browser in.
     tab = open_blank_tab("office")
@@ -241,14 +241,20 @@ test "the estimate that's offered is the one that's saved, however the reader wr
   })
 }
 
-// This is the second open question in NOTES.md.
 test "an estimate that's more than may be typed is refused like any such figure"
     with scenarios, test_tabs {
   play(() => {
     miller = signed_in("admin")
     north = add_silo(miller, "North", opening_book: 0)
-    _ = measure(miller, north, 10)
-    set_reading_aside(miller, measure(miller, north, 0, moved_in: 1_000_000))
+    mill.set_gauge(miller, north, Gauge {
+      height: 100,
+      weight_per_meter: 10_000,
+      measuring_error: 0.01,
+    })
+
+    set_tolerances(miller, north, 10, 0, 0)
+    _ = measure(miller, north, 99.96)  // 270 to 550
+    set_reading_aside(miller, measure(miller, north, 0, moved_in: 999_990))
     tab = miller.open_tab("/silos/{north}")
     open_correction(tab)
     tab.click(css(offer))

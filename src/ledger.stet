@@ -28,6 +28,7 @@ pub spec fn Ledger.is_from(self, db: State, silo_id: Str) -> Bool {
 pub fn Ledger.standing(self) -> Standing {
   claim result.verdict == overlap.judge(@readings())
   claim result.book.units == meaning.book(@fill, @sheets)
+  claim result.capacity == @fill.gauge.capacity()
   claim if fill_sheets.are_in_order(@sheets) {
     meaning.is_verdict_of(result.verdict, @fill.gauge, @sheets)
   }
@@ -35,7 +36,8 @@ pub fn Ledger.standing(self) -> Standing {
   readings = @readings()
   verdict = overlap.judge(readings)
   proof if fill_sheets.are_in_order(@sheets) { readings_mean_the_same(self, readings) }
-  Standing { verdict, book: @fill.opening_book + @moved_in() - @moved_out() + @fill.corrections }
+  book = @fill.opening_book + @moved_in() - @moved_out() + @fill.corrections
+  Standing { verdict, book, capacity: @fill.gauge.capacity() }
 }
 
 spec fn counted(sheets: [(Int, Sheet)]) -> [(Int, Sheet)] {
@@ -150,6 +152,10 @@ pub proof fn honest_sheets_hold_the_truth(ledger: Ledger, truths: [Truth], grams
   claim if ledger.standing().verdict is :agreed(range) {
     overlap.holds(range, truths[truths.size - 1].level.units * grams_per_meter)
   }
+
+  // Nor does the capacity rule it out, so the silo is never left out of the mill's total for that.
+  claim truths[truths.size - 1].level.units * grams_per_meter
+    <= ledger.standing().capacity.units * 1_000_000
 
   readings = ledger.readings()
   held = truths.map(truth => truth.level.units * grams_per_meter)

@@ -203,6 +203,7 @@ fn ends_of(standing: Standing) -> (Int, Int)? {
 fn view_of(report: Report) -> PlainView {
   PlainView {
     ends: ends_of(report.silo.standing),
+    capacity: report.silo.standing.capacity.units,
     estimate: report.silo.standing.estimate()?.units,
     book: report.silo.standing.book.units,
     drift: report.drift?.units,

@@ -10,7 +10,9 @@ pub spec fn is_standing_of(standing: Standing, db: State, silo_id: Str, fill_num
   silo = db.silos.row(silo_id) else return false
   if not (1 <= fill_number <= silo.fill_count()) { return false }
   (fill, sheets) = (silo.numbered_fill(fill_number), sheets_of(db, silo_id, silo, fill_number))
-  is_verdict_of(standing.verdict, fill.gauge, sheets) and standing.book.units == book(fill, sheets)
+  is_verdict_of(standing.verdict, fill.gauge, sheets)
+    and standing.book.units == book(fill, sheets)
+    and standing.capacity == fill.gauge.capacity()
 }
 
 pub spec fn sheets_of(db: State, silo_id: Str, silo: Silo, fill_number: Int) -> [(Int, Sheet)] {

@@ -169,6 +169,7 @@ pub data PlainReading { number: Int, allowance: Int, low: Int, high: Int, is_set
 // there's a conflict. The lists are in the order that their sheets were measured.
 pub data PlainView {
   ends: (Int, Int)?,
+  capacity: Int,
   estimate: Int?,
   book: Int,
   drift: Int?,
@@ -213,7 +214,10 @@ pub fn PlainMill.view(self, silo: Int, fill: Int) -> PlainView {
   }
 
   var estimate: Int? = none
-  if ends is some((low, high)) and low <= high and high >= 0 { estimate = (max(low, 0) + high) / 2 }
+  capacity = (gauge.height * gauge.per_meter * (10_000 + packing) + 999_999) / 1_000_000
+  if ends is some((low, high)) and low <= high and high >= 0 and low <= capacity {
+    estimate = (max(low, 0) + min(high, capacity)) / 2
+  }
 
   open = sheets.filter(it => it.status is :waiting | :returned).map(it => it.number)
   withdrawn = sheets
@@ -221,6 +225,7 @@ pub fn PlainMill.view(self, silo: Int, fill: Int) -> PlainView {
     .map(it => it.number)
   PlainView {
     ends,
+    capacity,
     estimate,
     book,
     drift: if weighing_in + weighing_out > 0 { drift } else { none },

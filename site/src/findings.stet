@@ -18,6 +18,11 @@ pub view Findings(report: Report) {
       "More has gone out than the readings say was there. Check the weights on the sheets whose readings are set aside."
     </p>
   }
+  if standing.is_overfull() {
+    <p class="alert danger finding">
+      "More has gone in than the silo's {words.tonnes(standing.capacity)} has room for. Check the weights on the sheets whose readings are set aside."
+    </p>
+  }
   match standing.check_book() {
     :too_high(by) => <WrongBook report={report} wrong_by={by}>
       "It's at least {words.tonnes(by)} more than the silo can be holding."

@@ -9,6 +9,7 @@ pub proof fn standing_is_true(ledger: Ledger, standing: Standing, db: State, sil
 
   require ledger.is_from(db, silo_id)
   require standing.book.units == meaning.book(ledger.fill, ledger.sheets)
+  require standing.capacity == ledger.fill.gauge.capacity()
   require meaning.is_verdict_of(standing.verdict, ledger.fill.gauge, ledger.sheets)
 
   claim meaning.is_standing_of(standing, db, silo_id, ledger.fill_number)
