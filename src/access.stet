@@ -58,8 +58,8 @@ pub fn sheets_for(db: State, _user: User, silo_id: Str) -> List<(Int, Sheet)> {
   db.sheets.all_by(it => it.measured).under(silo_id).to_list()
 }
 
-// The silo's next sheet that isn't withdrawn, if sheet `number` were measured at `moment`. It may be
-// in a later fill, since a sheet that spans an emptying has loads from before that.
+// The silo's next sheet that isn't withdrawn, if sheet `number` were measured at `moment`. It may
+// be in a later fill, since a sheet that spans an emptying has loads from before that.
 pub fn sheet_after(
   db: State,
   _user: User,

@@ -2,7 +2,6 @@ import tasks
 import test_tabs { css }
 import server/scenarios { TestClient, kill, start, wait }
 import ./account { joined, signed_in }
-import ./fills
 import ./inbox
 import ./main { play }
 import ./mill { add_silo, hand_in_sheet }

@@ -203,8 +203,7 @@ test "a refusal's figures keep their units" with scenarios {
     expect mill.set_gauge(miller, north, mill.usual_gauge) fails e and is_kept_whole(e.message)
     expect mill.empty_silo(miller, north, at: Clock.now() - 1h, changes_for: :new_wheat) fails e
       and is_kept_whole(e.message)
-    expect mill.take_back_emptying(miller, north) fails e
-      and is_kept_whole(e.message)
+    expect mill.take_back_emptying(miller, north) fails e and is_kept_whole(e.message)
   })
 }
 

@@ -4,8 +4,7 @@
 // and signing in again is a save. So screens use this in its place.
 import calls { Seen }
 
-const usual_message =
-  "That wasn't saved, because this has changed while you were signed out. Please check it and try again."
+const usual_message = "That wasn't saved, because this has changed while you were signed out. Please check it and try again."
 
 type Watch<T> = idle | signed_out_on(shown: T, revision: Int) | changed | stopped
 
@@ -45,6 +44,7 @@ pub helper deciding_on<T: Owned + Copy + Equal>(
     }
 
     // The library may have noticed the same change, and one stop is enough.
+    // allow(unchecked-edit): `compare` ends this state at the next change.
     if @watch is :stopped { return Seen.of(shown) }
     @watch = :idle
     @while_signed_in.seen

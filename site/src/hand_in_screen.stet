@@ -10,7 +10,8 @@ import ./layout { Shell }
 
 view HandInScreen(id: Text) at "/silos/{id}/hand-in" in Shell {
   live blank = await Server.sheets.blank(id)
-  live decision = decisions.deciding_on(@blank.starting, @blank.revision, message: check_the_weights)
+  live decision =
+    decisions.deciding_on(@blank.starting, @blank.revision, message: check_the_weights)
   var draft = Draft<Entry>.blank()
 
   // A sheet that's handed in late has other neighbors, and may be in an earlier fill.
