@@ -216,3 +216,32 @@ test "tolerances go with the wheat that's chosen, even if the emptying is taken 
     expect shown_fill(tab, north, 1)[1] == taken_back
   })
 }
+
+// ## What the dialog says of the new fill's book
+
+// What it says before the choice, and then of each wheat.
+fn promises(tab: BrowserTab) -> List<Text> {
+  tab.texts(css("dialog form > p.muted, dialog fieldset .field small"))
+}
+
+test "the dialog says what would move to the new fill's book, and promises it no zero"
+    with scenarios, test_tabs {
+  play(() => {
+    (wheat, books): (Str, List<Text>) =
+      each(("The new wheat", ["8.00 t", "192.00 t"]), ("The old wheat", ["0.00 t", "200.00 t"]))
+    miller = signed_in("admin")
+    north = add_silo(miller, "North")
+    _ = measure(miller, north, 19.9, moved_out: 392, at: mill.today(6h))
+    _ = measure(miller, north, 15, moved_in: 200, at: mill.today(8h))
+    miller.send(Server.fills.correct_book(mill.silo_as_seen(miller, north), 200, "Left over."))
+    tab = begin_emptying(miller, north, "2027-03-01T07:00")
+    expect promises(tab) == [
+      "This starts a new fill, with no readings. The present one is kept, for looking back.",
+      "They stay with the fill that ends. The new one has the present settings too.",
+      "The fill that ends gets back the settings that it had then, and the corrections move to the new fill. That takes 8.00 t off the new fill's book.",
+    ]
+
+    empty_for(tab, wheat)
+    expect [1, 2].map(fill => copy shown_fill(tab, north, fill)[2]) == books
+  })
+}
