@@ -245,3 +245,48 @@ test "the dialog says what would move to the new fill's book, and promises it no
     expect [1, 2].map(fill => copy shown_fill(tab, north, fill)[2]) == books
   })
 }
+
+type Change = up | down | settings
+
+// There are no sheets, so the new fill's book is just what it starts at.
+test "whatever was changed since then, the new fill's book starts at what the dialog said"
+    with scenarios, test_tabs {
+  set_time_limit(3m)
+  changes = [each(Change.all), each(Change.all)]
+  hours_before = each(0..=2)
+  play(() => {
+    (miller, north) = add_north_on_monday()
+    for at, change in changes {
+      wait_until(monday + 8h + 1h * at + 30m)
+      seen = mill.silo_as_seen(miller, north)
+      match change {
+        :up => miller.send(Server.fills.correct_book(seen, seen.value.standing.book + 3, "Why"))
+        :down => miller.send(Server.fills.correct_book(seen, seen.value.standing.book - 3, "Why"))
+        :settings => set_gauge(miller, north, Gauge { ..usual_gauge, height: Meters(21 + at) })
+      }
+    }
+
+    wait_until(monday + 11h)
+    tab = begin_emptying(miller, north, "2027-03-08T{(10 - hours_before).zero_pad(2)}:00")
+    said = promises(tab).join(" ")
+    if hours_before > 0 { tab.click("The new wheat") }
+    tab.click("Declare empty")
+    book = miller.send(Server.stock.report(north, 2)).silo.standing.book
+    is_moved = changes[2 - hours_before..].any(change => change is not :settings)
+    expect said.contains("zero") == not is_moved and (is_moved or book == 0)
+    expect said.contains("adds {book} t to the new fill's book") == (book > 0)
+    expect said.contains("takes {-book} t off the new fill's book") == (book < 0)
+    expect said.contains("They add up to 0.00 t") == (is_moved and book == 0)
+  })
+}
+
+test "the dialog promises no zero until it has heard what would move" with scenarios, test_tabs {
+  play(() => {
+    (miller, north) = new_wheat_comes_overnight()
+    tab = begin_emptying(miller, north, "")
+    expect promises(tab)[0].contains("zero")
+    tab.set_network(:offline)
+    tab.type("Empty at", monday_evening)
+    expect not promises(tab)[0].contains("zero")
+  })
+}
