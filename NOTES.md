@@ -86,6 +86,7 @@ None.
 - If the fill's height, weight per meter, error, tolerances or book was changed after that time, those changes are shown, and the silo isn't emptied until the head miller has chosen one wheat for all of them. The logbook says which.
   - *The old wheat:* they stay with the fill that ends. The new fill has the present settings.
   - *The new wheat:* the fill that ends gets back the settings that it had at that time, or its first if it had none yet. The new fill has the present settings, and the amounts of the corrections move to its book. That's refused, naming the sheet, if a depth would then be below its fill's floor. The changes are then the new fill's own, so another emptying from before they were made asks about them again.
+  - If corrections are among the changes, the dialog says what they'd add to the new fill's book or take off it, and doesn't say that it starts at zero.
   - Either way, both fills have the wheat's present name. Changing only that name asks for no choice.
 - If the new fill's first sheet that isn't withdrawn has a weight out, it's named before the emptying, with a warning that this may be old wheat.
 - The head miller can take back the latest emptying. The earlier fill then goes on with its own settings and book, and later changes to those are dropped, along with any that the emptying moved. Dropped changes are never shown or moved by another emptying.

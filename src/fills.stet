@@ -17,7 +17,8 @@ import ./stock { Snapshot }
 
 // What the head miller has to know before an emptying: the changes to the fill since its time,
 // oldest first, and the new fill's first sheet if that has a weight out, which may be old wheat.
-pub data Preview { changes: List<LogLine>, spanning: ShownSheet? }
+// `corrections` is the sum of those among the changes, if there are any.
+pub data Preview { changes: List<LogLine>, corrections: Tonnes?, spanning: ShownSheet? }
 
 export query preview_emptying(
   user: User,
@@ -33,6 +34,11 @@ export query preview_emptying(
   first = ledger.sheets.first_where(((_, sheet)) => sheet.figures.measured_at > moment)
   Preview {
     changes: changes.entries.map(entry => logbook.shown(db, entry)),
+    corrections: if changes.entries.any(entry => entry.decision is :corrected_book(_, _, _)) {
+      changes.corrections()
+    } else {
+      none
+    },
     spanning: if first is some((number, sheet)) and sheet.figures.moved_out > 0 {
       sheet_list.shown(db, user, number, sheet)
     } else {

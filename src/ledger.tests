@@ -271,8 +271,8 @@ fn RealMill.expect_logbooks_like(self, model: PlainMill) {
   }
 }
 
-// Before an emptying, the head miller is shown each later change, and any weight out on what would
-// be the new fill's first sheet.
+// Before an emptying, the head miller is shown each later change, what would move to the new
+// fill's book, and any weight out on what would be the new fill's first sheet.
 fn RealMill.expect_preview_like(self, model: PlainMill, silo: Int, hour: Int) {
   emptied = model.after(:marta, :declare_empty(silo, hour, :old_wheat)) else return
   at = @midnight + 1h * hour
@@ -283,6 +283,11 @@ fn RealMill.expect_preview_like(self, model: PlainMill, silo: Int, hour: Int) {
       if line.decision is :corrected_book(was, now, _) { now.units - was.units } else { 0 },
     )
   ) == model.changes_after(silo, hour).map(it => (@midnight + 1h * it.hour, it.correction))
+
+  if model.after(:marta, :declare_empty(silo, hour, :new_wheat)) is some(moved) {
+    expect (preview.corrections?.units else 0)
+      == moved.silos[silo].fills[moved.present(silo)].corrections
+  }
 
   first =
     emptied.sheets_of(silo, emptied.present(silo)).first_where(it => it.status is not :withdrawn)

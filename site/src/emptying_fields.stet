@@ -1,4 +1,5 @@
 // Asks the head miller when a silo was empty, and which wheat any changes since then were for.
+import ../../share/units { Tonnes }
 import ../../src/fills
 import ../../src/logbook { LogLine }
 import ../../src/stock { Report }
@@ -12,7 +13,9 @@ pub view EmptyingFields(report: Report, on.cancel) {
 
   <h2>"Declare {report.silo.name} empty"</h2>
   <p class="muted">
-    "This starts a new fill, with no readings and a book figure of zero. The present one is kept, for looking back."
+    "This starts a new fill, with no readings"
+    if @preview is some(preview) and preview.corrections is none { " and a book figure of zero" }
+    ". The present one is kept, for looking back."
   </p>
   if report.silo.standing.stated_range() is some(range) and range.low > 0 {
     <p class="alert warning">"At its last accepted sheet, it still held {words.range(range)}."</p>
@@ -30,7 +33,7 @@ pub view EmptyingFields(report: Report, on.cancel) {
     </p>
   }
   if @preview is some(preview) and not preview.changes.is_empty() {
-    <WheatChoice changes={preview.changes}/>
+    <WheatChoice changes={preview.changes} corrections={preview.corrections}/>
   }
   <footer>
     // It waits for the preview, so that a quick press can't skip a warning.
@@ -39,7 +42,7 @@ pub view EmptyingFields(report: Report, on.cancel) {
   </footer>
 }
 
-view WheatChoice(changes: [LogLine]) {
+view WheatChoice(changes: [LogLine], corrections: Tonnes?) {
   <fieldset name="changes_for">
     <legend>"Which wheat were these later changes for?"</legend>
     <ol class="list">
@@ -49,9 +52,21 @@ view WheatChoice(changes: [LogLine]) {
       "They stay with the fill that ends. The new one has the present settings too."
     </Option>
     <Option wheat="new_wheat" label="The new wheat">
-      "The fill that ends gets back the settings that it had then, and the corrections move to the new fill's book."
+      "The fill that ends gets back the settings that it had then"
+      if corrections is some(sum) {
+        ", and the corrections move to the new fill. {effect_of(sum)}"
+      } else {
+        "."
+      }
     </Option>
   </fieldset>
+}
+
+fn effect_of(corrections: Tonnes) -> Text {
+  amount = words.tonnes(corrections.abs())
+  if corrections > 0 { return "That adds {amount} to the new fill's book." }
+  if corrections < 0 { return "That takes {amount} off the new fill's book." }
+  "They add up to {amount}."
 }
 
 view Option(wheat: Str, label: Str, children: view()) {
