@@ -23,7 +23,7 @@ const cases: List<Case> = [
     card: ["850.00 – 870.00 t", "Book 860.00 t", "Too high by at least 60.00 t"],
     total: ["Not known", "Not counting North", "1"],
     findings: [
-      "More has gone in than the silo's 800.00 t has room for. Check the weights on the sheets whose readings are set aside.",
+      "More has gone in than the readings say there was room for. The silo holds at most 800.00 t. Check the weights on the sheets whose readings are set aside.",
       "The book can't be right. It's at least 60.00 t more than the silo can be holding.",
     ],
   },

@@ -20,7 +20,7 @@ pub view Findings(report: Report) {
   }
   if standing.is_overfull() {
     <p class="alert danger finding">
-      "More has gone in than the silo's {words.tonnes(standing.capacity)} has room for. Check the weights on the sheets whose readings are set aside."
+      "More has gone in than the readings say there was room for. The silo holds at most {words.tonnes(standing.capacity)}. Check the weights on the sheets whose readings are set aside."
     </p>
   }
   match standing.check_book() {
