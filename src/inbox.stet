@@ -11,8 +11,7 @@ import ./state { Sheet, State }
 // Where a sheet's fill stands now, and where it would with the sheet accepted. `skipped` has the
 // open sheets that were measured before it, whose weights would be missing from that.
 // `why_set_aside` is for a sheet whose reading was set aside before it was returned.
-// `may_repeat` is the silo's next sheet, if that came in first and so may have this one's loads
-// too.
+// `may_repeat` is the silo's next sheet, if that came in first and so may have the same loads.
 pub data Outlook {
   now: Standing,
   then: Standing,

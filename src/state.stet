@@ -83,17 +83,11 @@ pub State is saved_state.Stored {
     )
     tx.guard_rule("no silo takes a name that looks like another's", silo_names_differ)
 
-    are_readable = names.all_new_values(
-      before.names,
-      name => name,
-      name => naming.refusal(name) is none,
+    tx.guard_rule(
+      "no new name is unseen, or changes the direction of writing",
+      names.all_new_values(before.names, it => it, name => naming.refusal(name) is none)
+        and silos.all_new_values(before.silos, it => it.name, name => naming.refusal(name) is none),
     )
-      and silos.all_new_values(
-        before.silos,
-        silo => silo.name,
-        name => naming.refusal(name) is none,
-      )
-    tx.guard_rule("no new name is unseen, or changes the direction of writing", are_readable)
 
     kept_silos = tx.keeps_rule(
       "only the head miller changes a silo, and nobody deletes one",
