@@ -54,7 +54,7 @@ None.
 - A correction that would move a sheet past a later one is refused, naming the first that it would pass. The hand is told to keep the time, ask for the depth to be set aside, and put the new depth on a new sheet. A sheet may move earlier past any others.
 - Sheets count in the order that they were measured, whenever they were handed in or accepted. Two from the same moment count in the order of their numbers.
 - A time that's typed, for a sheet or an emptying, means the same moment as the last sheet from that minute, since no screen shows seconds.
-- If a silo gets another sheet, has the weights on one changed or withdrawn, or is declared empty while a hand is filling one in, they're asked to check their weights first, so that no load is counted twice. If they left the form or reloaded it meanwhile, what they had typed is shown, and they enter it again.
+- If a silo gets another sheet, has the weights on one changed or withdrawn, or is declared empty while a hand is filling in a new one, they're asked to check their weights first, so that no load is counted twice. If they left the form or reloaded it meanwhile, what they had typed is shown, and they enter it again.
 - Someone who signs in again at the dialog keeps what they had typed, and their first press is stopped if what it rests on changed meanwhile. A new sheet, a correction to the book, an emptying or a take-back is also stopped once by any two changes to the silo's sheets, since the second may have undone the first.
 - The head miller is told what a sheet would do to the range before accepting it, including how much wider it would make it. A hand isn't, so that they aren't nudged to make a depth fit.
 - If a waiting sheet has a weight in or out, and its silo's next sheet that isn't withdrawn has a lower number, whichever fill that's in, they're also warned that it may hold the same load, and told its weights, even if it has none. They may still accept the sheet.
