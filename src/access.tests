@@ -3,9 +3,12 @@ import server/access_test { Customer }
 import server/scenarios { TestClient, anonymous }
 import server/two_worlds
 import ./account { joined, signed_in }
-import ./fills
 import ./main { play }
-import ./mill
+import ./mill {
+  accept_sheet, add_silo, ago, as_seen, correct_depth, count_reading_again, empty_silo,
+  hand_in_sheet, measure, return_sheet, set_book, set_reading_aside, take_back_emptying,
+  usual_settings,
+}
 import ./people { invited }
 import ./review
 import ./silos
@@ -30,7 +33,7 @@ test "only the head miller can tell what a hand's email address is" with scenari
       () => admin.post_call(Server.people.invite("Ann", "amy@example.com", :hand)),
     )
 
-    try_changing_a_silo([bo, anonymous()], mill.add_silo(admin, "North"))
+    try_changing_a_silo([bo, anonymous()], add_silo(admin, "North"))
   })
 }
 
@@ -38,8 +41,8 @@ test "only its author and the head miller can tell why a sheet was returned" wit
   set_time_limit(5m)
   two_worlds.run(play, worlds => {
     (miller, ann, bo) = (signed_in("admin"), joined("ann"), joined("bo"))
-    north = mill.add_silo(miller, "North")
-    seen = mill.as_seen(miller, mill.hand_in_sheet(ann, north, 10))
+    north = add_silo(miller, "North")
+    seen = as_seen(miller, hand_in_sheet(ann, north, 10))
     _ = worlds.secretly_either(
       owner: miller,
       outsiders: [bo, anonymous()],
@@ -53,7 +56,7 @@ test "only its author and the head miller can tell why a sheet was returned" wit
 
 // two_worlds makes every other call by itself, but can't find arguments for this one.
 fn try_changing_a_silo(outsiders: [TestClient], silo_id: Str) {
-  renaming = Edit.of(mill.usual_settings("North"), mill.usual_settings("South"))
+  renaming = Edit.of(usual_settings("North"), usual_settings("South"))
   for outsider in outsiders {
     _ = outsider.post_call(Server.silos.change(silo_id, renaming))
   }
@@ -74,16 +77,16 @@ fn set_up_users(name: Str) -> Customer {
   expect signed_out.post("/_calls/sign_out", "").status() == 204
   (leaver, leaver_id) = invited("left-{name}")
   miller.send(Server.people.set_disabled(leaver_id, true))
-  silo_id = mill.add_silo(miller, name)
-  mill.accept_sheet(miller, mill.hand_in_sheet(hand, silo_id, 10))
-  doubted = mill.measure(miller, silo_id, 10)
-  mill.set_reading_aside(miller, doubted)
-  miller.send(Server.review.count_again(mill.as_seen(miller, doubted)))
-  mill.return_sheet(miller, mill.hand_in_sheet(hand, silo_id, 10))
-  mill.correct_depth(hand, mill.hand_in_sheet(hand, silo_id, 10), 11)
-  miller.send(Server.fills.correct_book(mill.silo_as_seen(miller, silo_id), 395, "Shrinkage"))
-  mill.empty_silo(miller, silo_id, at: Clock.now() - 1h, changes_for: :old_wheat)
-  mill.take_back_emptying(miller, silo_id)
+  silo_id = add_silo(miller, name)
+  accept_sheet(miller, hand_in_sheet(hand, silo_id, 10))
+  doubted = measure(miller, silo_id, 10)
+  set_reading_aside(miller, doubted)
+  count_reading_again(miller, doubted)
+  return_sheet(miller, hand_in_sheet(hand, silo_id, 10))
+  correct_depth(hand, hand_in_sheet(hand, silo_id, 10), 11)
+  set_book(miller, silo_id, 395, reason: "Shrinkage")
+  empty_silo(miller, silo_id, at: ago(1h), changes_for: :old_wheat)
+  take_back_emptying(miller, silo_id)
   Customer {
     people: [copy hand],
     staff: [miller],

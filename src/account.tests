@@ -4,7 +4,7 @@ import server/scenarios {
   Checkpoint, Reply, TestClient, anonymous, as_user, becomes_true, checkpoint, last_as_reply,
 }
 import ./main { play }
-import ./mill
+import ./mill { add_silo, hand_in_sheet, shown_sheet }
 import ./people { invited }
 
 // `Server.FILE.NAME(…)` makes the call that the page would. A client's `send` sends it and returns
@@ -97,8 +97,8 @@ test "a hand can't hand in a sheet under someone else's name" with scenarios, te
     tab = bo.open_tab("/account")
     tab.type("Your name", "ann")
     tab.click("Change name")
-    number = mill.hand_in_sheet(bo, mill.add_silo(miller, "North"), 10)
-    expect mill.shown_sheet(miller, number).author == "bo"
+    number = hand_in_sheet(bo, add_silo(miller, "North"), 10)
+    expect shown_sheet(miller, number).author == "bo"
     expect tab.is_visible("Someone else has that name.")
   })
 }

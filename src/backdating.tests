@@ -7,8 +7,10 @@ import ../share/units { Meters }
 import ./account { signed_in }
 import ./fills
 import ./main { play }
-import ./mill { add_silo, hand_in_sheet, measure, set_gauge, usual_gauge }
-import ./stock
+import ./mill {
+  add_silo, ago, book_of, fill_count, hand_in_sheet, measure, report_of, set_book, set_gauge,
+  set_tolerances, silo_as_seen, take_back_emptying, today, usual_gauge,
+}
 
 const monday = time.parse("2027-03-08T00:00:00Z") else panic("that's a time")
 const tuesday = monday + 24h
@@ -36,7 +38,7 @@ fn new_wheat_comes_overnight() -> (TestClient, Text) {
   _ = measure(miller, north, 15, moved_in: 180)
   wait_until(tuesday + 9h)
   set_gauge(miller, north, Gauge { ..usual_gauge, weight_per_meter: 36 })
-  miller.send(Server.fills.correct_book(mill.silo_as_seen(miller, north), 185, "A missed load."))
+  set_book(miller, north, 185, reason: "A missed load.")
   (miller, north)
 }
 
@@ -58,10 +60,6 @@ fn shown_fill(tab: BrowserTab, silo_id: Str, fill: Int) -> List<Text> {
   tab.visit("/silos/{silo_id}?fill={fill}")
   per_meter = tab.texts(css("hgroup p"))[0].split_text(" · ").list()[2]
   [per_meter, tab.texts(css(".stats dd"))[0], tab.texts(css(".stats .book"))[0]]
-}
-
-fn fill_count(miller: TestClient, silo_id: Str) -> Int {
-  mill.silo_as_seen(miller, silo_id).value.fill
 }
 
 test "a backdated emptying shows the later changes, and saves nothing without a choice"
@@ -140,8 +138,8 @@ test "a sheet that may span the emptying is named, and no depth is put below the
     (miller, north) = add_north_on_monday()
     wait_until(tuesday + 9h)
     set_gauge(miller, north, Gauge { ..usual_gauge, height: 24 })
-    _ = hand_in_sheet(miller, north, 22, ago: 21h)
-    _ = hand_in_sheet(miller, north, 20, moved_in: 180, moved_out: 20, ago: 3h)
+    _ = hand_in_sheet(miller, north, 22, at: ago(21h))
+    _ = hand_in_sheet(miller, north, 20, moved_in: 180, moved_out: 20, at: ago(3h))
     tab = begin_emptying(miller, north, monday_evening)
     expect tab.texts(css(".spanning")) == [
       "Sheet 2 would be the new fill's first, and has 20.00 t out, which may be old wheat. The whole sheet goes in the new fill.",
@@ -159,7 +157,7 @@ test "a choice doesn't stand for changes that its screen never showed, even if t
     with scenarios {
   play(() => {
     (miller, north) = add_north_on_monday()
-    seen = mill.silo_as_seen(miller, north)
+    seen = silo_as_seen(miller, north)
     wait(1h)
     for height in [24, 20] {
       set_gauge(miller, north, Gauge { ..usual_gauge, height: Meters(height) })
@@ -173,7 +171,7 @@ test "a choice doesn't stand for changes that its screen never showed, even if t
 test "a correction that's made while the silo is emptied is never lost or doubled" with scenarios {
   play(() => {
     (miller, north) = new_wheat_comes_overnight()
-    (screens, seen) = ([miller, signed_in("admin")], mill.silo_as_seen(miller, north))
+    (screens, seen) = ([miller, signed_in("admin")], silo_as_seen(miller, north))
     moves = [
       Server.fills.declare_empty(seen, monday + 18h, :new_wheat),
       Server.fills.correct_book(seen, 187, "Another load."),
@@ -181,7 +179,7 @@ test "a correction that's made while the silo is emptied is never lost or double
 
     replies = simulate(only: [], () => tasks.map_index(2, i => screens[i].post_call(moves[i])))
     expect replies.count(reply => reply.contains("changed since you saw them")) == 1
-    present = mill.silo_as_seen(screens[0], north).value
+    present = silo_as_seen(screens[0], north).value
     expect (present.fill, present.standing.book)
       == if replies[0].status() == 200 { (2, 185) } else { (1, 187) }
   })
@@ -198,7 +196,7 @@ test "tolerances go with the wheat that's chosen, even if the emptying is taken 
     wait_until(tuesday + 6h)
     _ = measure(miller, north, 15, moved_in: 200)
     wait_until(tuesday + 9h)
-    mill.set_tolerances(miller, north, 2, 0.5, 1)
+    set_tolerances(miller, north, 2, 0.5, 1)
     (wheat, old_fill, taken_back): (Str, Str, Str) = each(
       ("The new wheat", "10.00 – 10.00 t", "210.00 – 210.00 t"),
       ("The old wheat", "0.00 – 10.20 t", "199.00 – 211.20 t"),
@@ -208,10 +206,9 @@ test "tolerances go with the wheat that's chosen, even if the emptying is taken 
     empty_for(tab, wheat)
     expect shown_fill(tab, north, 2)[1] == "186.20 – 214.20 t"
     expect shown_fill(tab, north, 1)[1] == old_fill
-    expect (miller.send(Server.stock.report(north, 1)).silo.gauge == usual_gauge)
-      == (wheat == "The new wheat")
+    expect (report_of(miller, north, 1).silo.gauge == usual_gauge) == (wheat == "The new wheat")
 
-    mill.take_back_emptying(miller, north)
+    take_back_emptying(miller, north)
     tab.reload()
     expect shown_fill(tab, north, 1)[1] == taken_back
   })
@@ -231,9 +228,9 @@ test "the dialog says what would move to the new fill's book, and promises it no
       each(("The new wheat", ["8.00 t", "192.00 t"]), ("The old wheat", ["0.00 t", "200.00 t"]))
     miller = signed_in("admin")
     north = add_silo(miller, "North")
-    _ = measure(miller, north, 19.9, moved_out: 392, at: mill.today(6h))
-    _ = measure(miller, north, 15, moved_in: 200, at: mill.today(8h))
-    miller.send(Server.fills.correct_book(mill.silo_as_seen(miller, north), 200, "Left over."))
+    _ = measure(miller, north, 19.9, moved_out: 392, at: today(6h))
+    _ = measure(miller, north, 15, moved_in: 200, at: today(8h))
+    set_book(miller, north, 200, reason: "Left over.")
     tab = begin_emptying(miller, north, "2027-03-01T07:00")
     expect promises(tab) == [
       "This starts a new fill, with no readings. The present one is kept, for looking back.",
@@ -258,10 +255,9 @@ test "whatever was changed since then, the new fill's book starts at what the di
     (miller, north) = add_north_on_monday()
     for at, change in changes {
       wait_until(monday + 8h + 1h * at + 30m)
-      seen = mill.silo_as_seen(miller, north)
       match change {
-        :up => miller.send(Server.fills.correct_book(seen, seen.value.standing.book + 3, "Why"))
-        :down => miller.send(Server.fills.correct_book(seen, seen.value.standing.book - 3, "Why"))
+        :up => set_book(miller, north, book_of(miller, north) + 3)
+        :down => set_book(miller, north, book_of(miller, north) - 3)
         :settings => set_gauge(miller, north, Gauge { ..usual_gauge, height: Meters(21 + at) })
       }
     }
@@ -271,7 +267,7 @@ test "whatever was changed since then, the new fill's book starts at what the di
     said = promises(tab).join(" ")
     if hours_before > 0 { tab.click("The new wheat") }
     tab.click("Declare empty")
-    book = miller.send(Server.stock.report(north, 2)).silo.standing.book
+    book = report_of(miller, north, 2).silo.standing.book
     is_moved = changes[2 - hours_before..].any(change => change is not :settings)
     expect said.contains("zero") == not is_moved and (is_moved or book == 0)
     expect said.contains("adds {book} t to the new fill's book") == (book > 0)

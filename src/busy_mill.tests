@@ -5,7 +5,7 @@ import ../share/gauge { Gauge }
 import ../share/units { Depth, Meters, Tonnes, Weight }
 import ./account { joined, signed_in }
 import ./main { play }
-import ./mill { accept_sheet, hand_in_sheet, renamed, return_sheet }
+import ./mill { accept_sheet, ago, hand_in_sheet, renamed, return_sheet }
 import ./silos { Settings }
 
 // `silo_ids` are those of a sound silo, one with a wrong book, one with a conflict, and a new one.
@@ -29,16 +29,16 @@ pub fn open_mill() -> BusyMill {
   busy.add_silo("Old yard", "", holding: 0, book: 95, days: 0)
   accept_sheet(
     busy.miller,
-    hand_in_sheet(busy.hands[0], busy.silo_ids[2], 5.9, moved_out: 31, ago: 5h),
+    hand_in_sheet(busy.hands[0], busy.silo_ids[2], 5.9, moved_out: 31, at: ago(5h)),
   )
   return_sheet(
     busy.miller,
-    hand_in_sheet(busy.hands[0], busy.silo_ids[1], 14.6, moved_out: 280, ago: 3h),
+    hand_in_sheet(busy.hands[0], busy.silo_ids[1], 14.6, moved_out: 280, at: ago(3h)),
     reason: "The mill log has 28 t, and not 280.",
   )
 
-  _ = hand_in_sheet(busy.hands[1], busy.silo_ids[0], 9.85, moved_out: 27.4, ago: 2h)
-  _ = hand_in_sheet(busy.hands[1], busy.silo_ids[3], 21.4, ago: 1h)
+  _ = hand_in_sheet(busy.hands[1], busy.silo_ids[0], 9.85, moved_out: 27.4, at: ago(2h))
+  _ = hand_in_sheet(busy.hands[1], busy.silo_ids[3], 21.4, at: ago(1h))
   busy
 }
 
@@ -55,7 +55,7 @@ fn BusyMill.add_silo(edit self, name: Str, wheat: Str, holding: Tonnes, book: We
     hand = @hands[day % 2]
     accept_sheet(
       @miller,
-      hand_in_sheet(hand, id, depth, moved_in, moved_out, ago: 23h * (days - day)),
+      hand_in_sheet(hand, id, depth, moved_in, moved_out, at: ago(23h * (days - day))),
     )
   }
 

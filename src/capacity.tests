@@ -4,7 +4,7 @@ import server/scenarios
 import ../share/units { Tolerance, Weight }
 import ./account { signed_in }
 import ./main { play }
-import ./mill { add_silo, measure, set_reading_aside }
+import ./mill { add_silo, measure, on_the_board, set_reading_aside, set_tolerances }
 
 // `total` has the figures at the top of the board, and `findings` those on the silo's screen.
 data Case {
@@ -52,10 +52,10 @@ test "a range is stated as it is, but nothing above the capacity is counted or c
   play(() => {
     miller = signed_in("admin")
     north = add_silo(miller, "North", opening_book: 760)
-    mill.set_tolerances(miller, north, wanted.per_meter, 0, 0)
+    set_tolerances(miller, north, wanted.per_meter, 0, 0)
     _ = measure(miller, north, 1)
     set_reading_aside(miller, measure(miller, north, 0, moved_in: wanted.moved_in))
-    expect mill.on_the_board(miller) == wanted.card
+    expect on_the_board(miller) == wanted.card
 
     tab = miller.open_tab("/")
     expect tab.texts(css(".stats dd"))[..wanted.total.size] == wanted.total

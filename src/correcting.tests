@@ -5,9 +5,11 @@ import test_tabs { BrowserTab, css }
 import server/scenarios { TestClient }
 import ./account { joined, signed_in }
 import ./main { play }
-import ./mill { accept_sheet, add_silo, hand_in_sheet, measure, return_sheet, shown_sheet, today }
+import ./mill {
+  accept_sheet, accepted_in, add_silo, discard_sheet, empty_silo, hand_in_sheet, measure,
+  on_the_board, return_sheet, set_reading_aside, shown_sheet, today,
+}
 import ./sheets { Entry }
-import ./stock
 
 // Ann's sheet 2 has a misread depth and has been returned. Bo's sheet 3 counts from it, and is
 // waiting. The silo holds 380 t. Returns the head miller, Ann and the silo's id.
@@ -48,9 +50,9 @@ test "a sheet that's measured again can't pass a later one, so the new depth goe
     hand_in_again_at(tab, "2027-03-01T07:00")
     expect shown_sheet(ann, 2).figures == was.figures
     accept_sheet(miller, 2)
-    mill.set_reading_aside(miller, 2)
+    set_reading_aside(miller, 2)
     accept_sheet(miller, hand_in_sheet(ann, north, 10.5))
-    expect mill.on_the_board(ann)
+    expect on_the_board(ann)
       == ["370.00 – 390.00 t", "About 380.00 t", "Book 380.00 t", "The book can be right"]
   })
 }
@@ -86,7 +88,7 @@ test "a sheet may move earlier, or up to the time of a later one that has a high
     hand_in_again_at(ann.open_tab("/sheets/2/correct"), "2027-03-01T{typed}")
     accept_sheet(miller, 2)
     expect shown_sheet(ann, 2).figures.measured_at == today(time)
-    expect ann.send(Server.stock.report(north, none)).readings.map(it => it.sheet.number) == order
+    expect accepted_in(ann, north, 1) == order
   })
 }
 
@@ -97,8 +99,8 @@ test "any later sheet is in the way, unless it has been withdrawn" with scenario
     (later, typed) = (each(Later.all), each("2027-03-01T08:01", ""))
     (miller, ann, north) = return_a_misread_depth()
     if later is :accepted | :in_a_later_fill { accept_sheet(miller, 3) }
-    if later is :in_a_later_fill { mill.empty_silo(miller, north, at: today(450m)) }
-    if later is :withdrawn { mill.discard_sheet(miller, 3) }
+    if later is :in_a_later_fill { empty_silo(miller, north, at: today(450m)) }
+    if later is :withdrawn { discard_sheet(miller, 3) }
     tab = ann.open_tab("/sheets/2/correct")
     hand_in_again_at(tab, typed)
     sheet = shown_sheet(ann, 2)

@@ -1,12 +1,14 @@
 // The one figure that the screens give for a stocktake.
-import calls { Edit }
 import test_tabs { BrowserTab, css, open_blank_tab }
 import server/scenarios { TestClient, wait }
 import ../share/gauge { Gauge }
 import ../share/units { Tonnes, Weight }
 import ./account { joined, signed_in }
 import ./main { play }
-import ./mill { add_silo, hand_in_sheet, measure, set_reading_aside, set_tolerances }
+import ./mill {
+  accept_sheet, add_silo, book_of, change_settings, empty_silo, hand_in_sheet, largest_gauge,
+  measure, set_gauge, set_reading_aside, set_tolerances, usual_gauge,
+}
 import ./silos { Settings }
 
 // Each card's range, and then its estimate if it has one.
@@ -35,7 +37,7 @@ test "a hand sees the estimate on the board and the silo's screen, from accepted
     tab.reload()
     expect on_cards(tab) == ["390.00 – 410.00 t", "About 400.00 t"]
 
-    mill.accept_sheet(miller, number)
+    accept_sheet(miller, number)
     wait(15s)
     expect tab.texts(css(".silo-card :is(.stated, .estimate, .book, .status)"))
       == ["390.00 – 394.00 t", "About 392.00 t", "Book 400.00 t", "Too high by at least 6.00 t"]
@@ -128,15 +130,14 @@ test "a silo that's out of use and an earlier fill keep their estimates, but not
     (north, _, river) =
       (add_silo(miller, "North"), add_silo(miller, "South"), add_silo(miller, "River"))
     _ = (measure(miller, north, 10), measure(miller, north, 10.4), measure(miller, river, 5))
-    was = miller.send(Server.silos.settings_of(river))
-    _ = miller.send(Server.silos.change(river, Edit.of(was, Settings { ..was, is_in_use: false })))
+    change_settings(miller, river, was => Settings { ..was, is_in_use: false })
     tab = joined("ann").open_tab("/")
     expect tab.texts(css(".stats dd"))[..3]
       == ["390.00 – 394.00 t", "About 392.00 t", "Not counting South"]
     tab.click("River")
     expect on_top(tab) == ["590.00 – 610.00 t", "About 600.00 t"]
 
-    mill.empty_silo(miller, north)
+    empty_silo(miller, north)
     tab.visit("/")
     expect on_cards(tab) == ["No reading yet", "No reading yet"] and on_top(tab) == ["Not known"]
     tab.visit("/silos/{north}?fill=1")
@@ -148,10 +149,6 @@ test "a silo that's out of use and an earlier fill keep their estimates, but not
 
 const figure_field = "New book figure (t)"
 const offer = `dialog button:not(footer *)`
-
-fn saved_book(viewer: TestClient, silo_id: Str) -> Tonnes {
-  mill.silo_as_seen(viewer, silo_id).value.standing.book
-}
 
 test "one press fills in the estimate, and the book only changes when that's sent with a reason"
     with scenarios, test_tabs {
@@ -166,9 +163,9 @@ test "one press fills in the estimate, and the book only changes when that's sen
     expect tab.value(figure_field) == ""
     expect tab.texts(css(offer)) == ["Use the estimate, 383.50 t"]
     tab.click(css(offer))
-    expect tab.value(figure_field) == "383.50" and saved_book(miller, north) == 400
+    expect tab.value(figure_field) == "383.50" and book_of(miller, north) == 400
     tab.click("Correct it")
-    expect tab.count(css(".field-error")) == 1 and saved_book(miller, north) == 400
+    expect tab.count(css(".field-error")) == 1 and book_of(miller, north) == 400
 
     tab.type("Reason", "Stocktake")
     tab.click("Correct it")
@@ -194,7 +191,7 @@ test "the estimate replaces a typed figure without sending the form, and is gone
     expect tab.value(figure_field) == "392.00" and tab.value("Reason") == "Stocktake"
     tab.click("Cancel")
     open_correction(tab)
-    expect tab.value(figure_field) == "" and saved_book(miller, north) == 400
+    expect tab.value(figure_field) == "" and book_of(miller, north) == 400
   })
 }
 
@@ -211,12 +208,12 @@ test "an estimate that has moved since it was filled in isn't saved unnoticed"
     _ = measure(miller, north, 10.45)
     wait(each(0s, 15s))
     tab.click("Correct it")
-    expect tab.count(css(".form-error")) == 1 and saved_book(miller, north) == 400
+    expect tab.count(css(".form-error")) == 1 and book_of(miller, north) == 400
     expect tab.texts(css(offer)) == ["Use the estimate, 391.00 t"]
 
     tab.click(css(offer))
     tab.click("Correct it")
-    expect saved_book(miller, north) == 391
+    expect book_of(miller, north) == 391
   })
 }
 
@@ -225,7 +222,7 @@ test "the estimate that's offered is the one that's saved, however the reader wr
   play(() => {
     miller = signed_in("admin")
     north = add_silo(miller, "North", opening_book: 0)
-    mill.set_gauge(miller, north, Gauge { ..mill.usual_gauge, height: 40 })
+    set_gauge(miller, north, Gauge { ..usual_gauge, height: 40 })
     _ = measure(miller, north, 30)
     set_reading_aside(miller, measure(miller, north, 0, moved_in: 834.5))
     _ = miller.open_tab("/", browser: "office")  // This signs the browser in.
@@ -237,7 +234,7 @@ test "the estimate that's offered is the one that's saved, however the reader wr
     tab.click("Use the estimate, {written}\u{a0}t")
     tab.type("Reason", "Stocktake")
     tab.click("Correct it")
-    expect saved_book(miller, north) == 1_234.5
+    expect book_of(miller, north) == 1_234.5
   })
 }
 
@@ -246,11 +243,7 @@ test "an estimate that's more than may be typed is refused like any such figure"
   play(() => {
     miller = signed_in("admin")
     north = add_silo(miller, "North", opening_book: 0)
-    mill.set_gauge(miller, north, Gauge {
-      height: 100,
-      weight_per_meter: 10_000,
-      measuring_error: 0.01,
-    })
+    set_gauge(miller, north, Gauge { height: 100, weight_per_meter: 10_000, measuring_error: 0.01 })
 
     set_tolerances(miller, north, 10, 0, 0)
     _ = measure(miller, north, 99.96)  // 270 to 550
@@ -273,13 +266,7 @@ test "the largest silo's estimate fits a phone, below its range and smaller"
   play(() => {
     miller = signed_in("admin")
     north = add_silo(miller, "North")
-    mill.set_gauge(miller, north, Gauge {
-      height: 100,
-      weight_per_meter: 10_000,
-      measuring_error: 5,
-    })
-
-    set_tolerances(miller, north, 10, 10, 10)
+    set_gauge(miller, north, largest_gauge)
     _ = measure(miller, north, 0)
     shown: List<Text> = ["855,000.00 – 1,100,000.00 t", "About 977,500.00 t"]
     tab = miller.open_tab("/")

@@ -5,22 +5,19 @@ import server/scenarios { TestClient, wait }
 import ../share/gauge { Gauge }
 import ./account { joined, signed_in }
 import ./main { play }
-import ./mill { add_silo, empty_silo, hand_in_sheet, measure, shown_sheet }
-import ./sheets { Entry }
-import ./silos { Settings }
-import ./review
-
-// The numbers of the sheets that a fill's range rests on.
-fn counted(viewer: TestClient, silo_id: Str, fill: Int) -> List<Int> {
-  viewer.send(Server.stock.report(silo_id, fill)).readings.map(reading => reading.sheet.number)
+import ./mill {
+  accepted_in, add_silo, ago, as_seen, book_of, discard_sheet, empty_silo, fill_count,
+  hand_in_sheet, measure, set_book, set_gauge, shown_sheet, usual_gauge,
 }
+import ./sheets { Entry }
+import ./review
 
 test "an emptying starts the range and the book afresh, and keeps the earlier fill"
     with scenarios, test_tabs {
   play(() => {
     miller = signed_in("admin")
     north = add_silo(miller, "North")
-    _ = measure(miller, north, 10, ago: 5h)
+    _ = measure(miller, north, 10, at: ago(5h))
     tab = miller.open_tab("/silos/{north}")
     tab.click("Manage")
     tab.click("Declare it empty…")
@@ -48,17 +45,18 @@ test "a sheet belongs to the fill that it was measured in, whenever it's handed 
   play(() => {
     miller = signed_in("admin")
     (north, south) = (add_silo(miller, "North"), add_silo(miller, "South"))
-    at_the_floor = measure(miller, north, 20, moved_out: 400, ago: 3h)
-    refilled = measure(miller, north, 17, moved_in: 125, ago: 1h)
-    elsewhere = measure(miller, south, 10, ago: 4h)
+    at_the_floor = measure(miller, north, 20, moved_out: 400, at: ago(3h))
+    refilled = measure(miller, north, 17, moved_in: 125, at: ago(1h))
+    elsewhere = measure(miller, south, 10, at: ago(4h))
     empty_silo(miller, north, at: shown_sheet(miller, at_the_floor).figures.measured_at)
-    late = measure(miller, north, 10, ago: 4h)
-    expect counted(miller, north, 1) == [late, at_the_floor]
-    expect counted(miller, north, 2) == [refilled] and counted(miller, south, 1) == [elsewhere]
+    late = measure(miller, north, 10, at: ago(4h))
+    expect accepted_in(miller, north, 1) == [late, at_the_floor]
+    expect accepted_in(miller, north, 2) == [refilled]
+      and accepted_in(miller, south, 1) == [elsewhere]
 
     empty_silo(miller, north)
-    expect counted(miller, north, 2) == [refilled] and counted(miller, north, 3).is_empty()
-    expect counted(miller, north, each(-1, 0, 4)) fails e and e.kind is :not_found
+    expect accepted_in(miller, north, 2) == [refilled] and accepted_in(miller, north, 3).is_empty()
+    expect accepted_in(miller, north, each(-1, 0, 4)) fails e and e.kind is :not_found
   })
 }
 
@@ -72,8 +70,8 @@ test "a silo isn't emptied by a hand, in the future, or before it was last empty
       and e.message == "Only the head miller can declare a silo empty."
     expect empty_silo(miller, north, at: Clock.now() + 1m) fails e
       and e.message == "That time hasn't come yet."
-    empty_silo(miller, north, at: Clock.now() - 1h)
-    expect empty_silo(miller, north, at: Clock.now() - 2h) fails e
+    empty_silo(miller, north, at: ago(1h))
+    expect empty_silo(miller, north, at: ago(2h)) fails e
       and e.message == "That isn't after the last time that it was empty."
   })
 }
@@ -85,7 +83,7 @@ test "two screens that declare a silo empty at once start just one fill" with sc
     call = Server.fills.declare_empty(mill.silo_as_seen(screens[0], north), none, none)
     replies = simulate(only: [], () => tasks.map_index(2, i => screens[i].post_call(call)))
     expect replies.count(reply => reply.contains("changed since you saw them")) == 1
-    expect screens[0].send(Server.stock.report(north, none)).fills.size == 2
+    expect fill_count(screens[0], north) == 2
   })
 }
 
@@ -93,13 +91,13 @@ test "a load that's accepted while the book is corrected is never lost from it" 
   play(() => {
     screens = [signed_in("admin"), signed_in("admin")]
     north = add_silo(screens[0], "North", opening_book: 400)
-    sheet = mill.as_seen(screens[0], hand_in_sheet(screens[0], north, 12.5, moved_out: 100))
+    sheet = as_seen(screens[0], hand_in_sheet(screens[0], north, 12.5, moved_out: 100))
     seen = mill.silo_as_seen(screens[0], north)
     moves = [Server.review.accept(sheet), Server.fills.correct_book(seen, 380, "Shrinkage")]
     replies = simulate(only: [], () => tasks.map_index(2, i => screens[i].post_call(moves[i])))
     is_refused = replies[1].contains("changed since you saw them")
     expect replies[0].status() == 200 and (is_refused or replies[1].status() == 200)
-    book = mill.silo_as_seen(screens[0], north).value.standing.book
+    book = book_of(screens[0], north)
     expect book == if is_refused { 300 } else { 280 }
   })
 }
@@ -137,11 +135,10 @@ test "a mistaken emptying is taken back, and the sheets on both sides of it coun
 test "an emptying isn't taken back while a later depth would be below the earlier fill's floor"
     with scenarios {
   play(() => {
-    (miller, was) = (signed_in("admin"), mill.usual_settings("North"))
+    miller = signed_in("admin")
     north = add_silo(miller, "North")
     empty_silo(miller, north)
-    taller = Settings { ..was, gauge: Gauge { ..was.gauge, height: 30 } }
-    _ = miller.send(Server.silos.change(north, Edit.of(was, taller)))
+    set_gauge(miller, north, Gauge { ..usual_gauge, height: 30 })
     _ = measure(miller, north, 20)
     too_deep = measure(miller, north, 20.01)
     expect mill.take_back_emptying(miller, north) fails e
@@ -149,10 +146,9 @@ test "an emptying isn't taken back while a later depth would be below the earlie
         "Sheet 2 has a depth of 20.01\u{a0}m, and the earlier fill's height"
       )
 
-    mill.return_sheet(miller, too_deep)
-    miller.send(Server.sheets.withdraw(mill.as_seen(miller, too_deep)))
+    discard_sheet(miller, too_deep)
     mill.take_back_emptying(miller, north)
-    expect counted(miller, north, 1) == [1]
+    expect accepted_in(miller, north, 1) == [1]
   })
 }
 
@@ -177,7 +173,7 @@ test "however the present fill was reached, its screen stays on the present one"
   play(() => {
     miller = signed_in("admin")
     north = add_silo(miller, "North")
-    for ago in [2h, 1h] { empty_silo(miller, north, at: Clock.now() - ago) }
+    for time in [2h, 1h] { empty_silo(miller, north, at: ago(time)) }
     tab = miller.open_tab("/silos/{north}?fill=1")
     way = each(
       ["Go to the present fill"].list(),
@@ -199,10 +195,10 @@ test "a screen that's out of date doesn't take back an emptying that it never sh
   play(() => {
     miller = signed_in("admin")
     north = add_silo(miller, "North")
-    empty_silo(miller, north, at: Clock.now() - 5h)
+    empty_silo(miller, north, at: ago(5h))
     taking_back = Server.fills.take_back_emptying(mill.silo_as_seen(miller, north), none)
     miller.send(taking_back)
-    empty_silo(miller, north, at: Clock.now() - 1h)
+    empty_silo(miller, north, at: ago(1h))
     expect miller.send(taking_back) fails e and e.code == "changed_elsewhere"
   })
 }
@@ -224,7 +220,7 @@ test "the head miller corrects a book that can't be right, and the range stays w
     expect tab.texts(css(".logbook p"))[0]
       == "Corrected the book from 430.00 t to 405.00 t: Dried out over the summer."
 
-    miller.send(Server.fills.correct_book(mill.silo_as_seen(miller, north), 408, "Too much."))
+    set_book(miller, north, 408, reason: "Too much.")
     _ = measure(miller, north, 12.5, moved_out: 100)
     tab.reload()
     expect tab.texts(css(".stats dd")) == [
@@ -235,7 +231,7 @@ test "the head miller corrects a book that can't be right, and the range stays w
       "430.00 t at the start, 0.00 t in, 100.00 t out, 22.00 t written off",
     ]
     empty_silo(miller, north)
-    expect mill.silo_as_seen(miller, north).value.standing.book == 0
+    expect book_of(miller, north) == 0
   })
 }
 
@@ -266,7 +262,7 @@ test "a silo that's declared empty as of the time on its last sheet keeps that s
     tab.type("Empty at", "2027-03-01T09:00")
     tab.click("Declare empty")
     expect tab.texts(css(".stats dd"))[..2] == ["No reading yet", "0.00 t"]
-    expect counted(miller, north, 1) == [1]
+    expect accepted_in(miller, north, 1) == [1]
   })
 }
 
@@ -291,7 +287,7 @@ test "within a minute, it makes no difference whether a time is typed or left bl
       // Once it's empty, a blank time means after that, and the typed minute still means up to it.
       refilled = measure_soon(miller, silo_id, none)
       expected.push(measure_soon(miller, silo_id, minute))
-      expect (choices, counted(miller, silo_id, 1), counted(miller, silo_id, 2))
+      expect (choices, accepted_in(miller, silo_id, 1), accepted_in(miller, silo_id, 2))
         == (choices, expected, [refilled])
     }
   })
@@ -299,8 +295,5 @@ test "within a minute, it makes no difference whether a time is typed or left bl
 
 fn measure_soon(miller: TestClient, silo_id: Str, measured_at: Moment?) -> Int {
   wait(5s)
-  starting = Seen.of(miller.send(Server.sheets.blank(silo_id)).starting)
-  number = miller.send(Server.sheets.hand_in(starting, Entry { depth: 10, measured_at }))
-  mill.accept_sheet(miller, number)
-  number
+  measure(miller, silo_id, 10, at: measured_at)
 }

@@ -1,14 +1,14 @@
-import calls { Seen }
 import random
 import test_tabs { BrowserTab, css }
-import time
 import server/scenarios { wait }
 import ../share/figures { Status }
 import ../share/units { Weight }
 import ./account { joined, signed_in }
 import ./main { play }
-import ./mill { add_silo, empty_silo, hand_in_sheet, measure, return_sheet }
-import ./sheets { Entry }
+import ./mill {
+  accept_sheet, add_silo, ago, discard_sheet, empty_silo, hand_in_sheet, measure, return_sheet,
+  shown_sheet, today,
+}
 
 fn outlook_of(tab: BrowserTab, number: Int) -> List<Text> {
   tab.texts(css("article:has([href='/sheets/{number}']) .outlook p"))
@@ -19,9 +19,9 @@ test "the head miller is told what each sheet would do, and then it does"
   play(() => {
     (miller, ann) = (signed_in("admin"), joined("ann"))
     north = add_silo(miller, "North", opening_book: 392)
-    _ = measure(miller, north, 10, ago: 5h)                       // 390 to 410
-    _ = hand_in_sheet(ann, north, 13.5, moved_out: 50, ago: 1h)   // 250 to 270
-    _ = hand_in_sheet(ann, north, 12.3, moved_out: 100, ago: 2h)  // 298 to 318
+    _ = measure(miller, north, 10, at: ago(5h))                       // 390 to 410
+    _ = hand_in_sheet(ann, north, 13.5, moved_out: 50, at: ago(1h))   // 250 to 270
+    _ = hand_in_sheet(ann, north, 12.3, moved_out: 100, at: ago(2h))  // 298 to 318
     tab = miller.open_tab("/inbox")
     expect tab.texts(css(".yours h3 a")) == ["Sheet 3 for North", "Sheet 2 for North"]
     expect tab.texts(css(".figures"))[0] == "12.30 m empty, 100.00 t out"
@@ -51,8 +51,10 @@ test "a late sheet with the missing load settles a conflict, and one from an old
   play(() => {
     miller = signed_in("admin")
     north = add_silo(miller, "North")
-    _ = (measure(miller, north, 10, ago: 5h), measure(miller, north, 12.5, ago: 1h))
-    tab = miller.open_tab("/sheets/{hand_in_sheet(miller, north, 12.4, moved_out: 100, ago: 3h)}")
+    _ = (measure(miller, north, 10, at: ago(5h)), measure(miller, north, 12.5, at: ago(1h)))
+    tab = miller.open_tab(
+      "/sheets/{hand_in_sheet(miller, north, 12.4, moved_out: 100, at: ago(3h))}"
+    )
     settled = "It would settle the conflict, with a range of 294.00 – 310.00 t."
     expect tab.texts(css(".outlook p")) == [
       settled,
@@ -90,8 +92,11 @@ test "the head miller is warned that a late sheet's load may be on the next shee
   play(() => {
     (miller, ann) = (signed_in("admin"), joined("ann"))
     north = add_silo(miller, "North")
-    _ = (measure(miller, north, 10, ago: 5h), measure(miller, north, 10.4, moved_out: 16, ago: 1h))
-    _ = hand_in_sheet(ann, north, 10.2, moved_out: 8, ago: 3h)
+    _ = (
+      measure(miller, north, 10, at: ago(5h)),
+      measure(miller, north, 10.4, moved_out: 16, at: ago(1h)),
+    )
+    _ = hand_in_sheet(ann, north, 10.2, moved_out: 8, at: ago(3h))
     tab = miller.open_tab(each("/inbox", "/sheets/3"))
     expect tab.texts(css(".outlook.warning p")) == [
       "It fits. The range would be 374.00 – 386.00 t, 8.00 t narrower.",
@@ -108,8 +113,11 @@ test "a late sheet with no weights gets no such warning" with scenarios, test_ta
   play(() => {
     miller = signed_in("admin")
     north = add_silo(miller, "North")
-    _ = (measure(miller, north, 10, ago: 5h), measure(miller, north, 10.4, moved_out: 16, ago: 1h))
-    _ = hand_in_sheet(miller, north, 10.2, ago: 3h)
+    _ = (
+      measure(miller, north, 10, at: ago(5h)),
+      measure(miller, north, 10.4, moved_out: 16, at: ago(1h)),
+    )
+    _ = hand_in_sheet(miller, north, 10.2, at: ago(3h))
     expect miller.open_tab(each("/inbox", "/sheets/3")).texts(css(".outlook.success p"))
       == ["It fits. The range would be 374.00 – 386.00 t, 8.00 t narrower."]
   })
@@ -120,11 +128,11 @@ test "a late sheet's hand and the head miller are warned of the next one, across
   play(() => {
     (miller, ann) = (signed_in("admin"), joined("ann"))
     north = add_silo(miller, "North")
-    _ = measure(miller, north, 10, at: mill.today(6h))
-    _ = measure(miller, north, 15, moved_in: 200, moved_out: 400, at: mill.today(8h))
-    empty_silo(miller, north, at: mill.today(7h + 40m))
+    _ = measure(miller, north, 10, at: today(6h))
+    _ = measure(miller, north, 15, moved_in: 200, moved_out: 400, at: today(8h))
+    empty_silo(miller, north, at: today(7h + 40m))
     is_withdrawn = each(false, true)
-    if is_withdrawn { mill.discard_sheet(miller, 2) }
+    if is_withdrawn { discard_sheet(miller, 2) }
 
     phone = ann.open_tab("/silos/{north}/hand-in")
     phone.type("Empty depth (m)", "20")
@@ -143,7 +151,7 @@ test "a late sheet's hand and the head miller are warned of the next one, across
 
     expect to_ann + to_miller == if is_withdrawn { [] } else { expected }
     office.click("Accept sheet 3")
-    expect mill.shown_sheet(ann, 3).status is :accepted
+    expect shown_sheet(ann, 3).status is :accepted
   })
 }
 
@@ -156,24 +164,17 @@ test "just the waiting sheets with weights that came in after their next one are
   seed = each(0..8)
   play(() => {
     var dice = random.new(u64(seed)), drawn = List<Drawn>()
-    (miller, midnight) = (signed_in("admin"), time.date(Clock.now()).start_of_day())
+    miller = signed_in("admin")
     north = add_silo(miller, "North")
-    empty_silo(miller, north, at: midnight + 2h)
+    empty_silo(miller, north, at: today(2h))
     for _ in 0..10 {
       (hour, moved_in, moved_out) = (dice.below(6), dice.below(2), dice.below(2))
-      entry = Entry {
-        depth: 10,
-        moved_in: Weight(moved_in),
-        moved_out: Weight(moved_out),
-        measured_at: midnight + 1h * hour,
-      }
-
-      starting = Seen.of(miller.send(Server.sheets.blank(north)).starting)
-      number = miller.send(Server.sheets.hand_in(starting, entry))
+      at = today(1h * hour)
+      number = hand_in_sheet(miller, north, 10, Weight(moved_in), Weight(moved_out), at)
       status = [Status.waiting, :waiting, :waiting, :accepted, :returned, :withdrawn][dice.below(6)]
-      if status is :accepted { mill.accept_sheet(miller, number) }
+      if status is :accepted { accept_sheet(miller, number) }
       if status is :returned { return_sheet(miller, number) }
-      if status is :withdrawn { mill.discard_sheet(miller, number) }
+      if status is :withdrawn { discard_sheet(miller, number) }
       drawn.push(Drawn { number, hour, has_weights: moved_in + moved_out > 0, status })
     }
 

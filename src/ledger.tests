@@ -11,12 +11,14 @@ import ./account { joined, signed_in }
 import ./fills
 import ./logbook
 import ./main { play }
-import ./mill
+import ./mill {
+  accept_sheet, ago, correct_sheet, count_reading_again, empty_silo, report_of, return_sheet,
+  set_book, set_reading_aside, silo_as_seen, take_back_emptying, withdraw_sheet,
+}
 import ./plain_mill {
   Move, Person, PlainChoice, PlainFigures, PlainFill, PlainGauge, PlainMill, PlainReading,
   PlainSheet, PlainSilo, PlainView,
 }
-import ./review
 import ./sheets { Entry }
 import ./silos { Settings }
 import ./state { WhichWheat }
@@ -156,27 +158,21 @@ fn RealMill.make(self, person: Person, move: Move) {
       starting = client.send(Server.sheets.blank(@silo_ids[silo])).starting
       _ = client.send(Server.sheets.hand_in(Seen.of(starting), @entry(figures)))
     }
-    :correct(number, figures) => {
-      was = client.send(Server.sheets.details(number)).entry
-      _ = client.send(Server.sheets.correct(number, Edit.of(was, @entry(figures))))
-    }
-    :withdraw(number) => client.send(Server.sheets.withdraw(mill.as_seen(client, number)))
-    :accept(number) => mill.accept_sheet(client, number)
-    :send_back(number) => mill.return_sheet(client, number)
-    :set_aside(number) => mill.set_reading_aside(client, number)
-    :count_again(number) => client.send(Server.review.count_again(mill.as_seen(client, number)))
+    :correct(number, figures) => correct_sheet(client, number, _ => @entry(figures))
+    :withdraw(number) => withdraw_sheet(client, number)
+    :accept(number) => accept_sheet(client, number)
+    :send_back(number) => return_sheet(client, number)
+    :set_aside(number) => set_reading_aside(client, number)
+    :count_again(number) => count_reading_again(client, number)
     :change_settings(silo, gauge, is_in_use) => {
       was = @people[0].send(Server.silos.settings_of(@silo_ids[silo]))
       changed = Settings { ..was, gauge: real_gauge(gauge), is_in_use }
       _ = client.send(Server.silos.change(@silo_ids[silo], Edit.of(was, changed)))
     }
-    :correct_book(silo, figure) => {
-      seen = mill.silo_as_seen(client, @silo_ids[silo])
-      client.send(Server.fills.correct_book(seen, Tonnes.units(figure), "Why not"))
-    }
+    :correct_book(silo, figure) => set_book(client, @silo_ids[silo], Tonnes.units(figure))
     :declare_empty(silo, hour, choice) =>
-      mill.empty_silo(client, @silo_ids[silo], @midnight + 1h * hour, real_choice(choice))
-    :take_back_emptying(silo) => mill.take_back_emptying(client, @silo_ids[silo])
+      empty_silo(client, @silo_ids[silo], @midnight + 1h * hour, real_choice(choice))
+    :take_back_emptying(silo) => take_back_emptying(client, @silo_ids[silo])
   }
 }
 
@@ -223,11 +219,11 @@ fn RealMill.expect_silos_like(self, model: PlainMill, viewer: Person) {
   client = @people[Int(viewer)]
   board = client.send(Server.stock.board())
   for silo, id in @silo_ids {
-    present = client.send(Server.stock.report(id, none))
+    present = report_of(client, id)
     expect present.silo == board[silo] and present.fills.size == model.silos[silo].fills.size
     expect view_of(present) == model.view(silo, model.present(silo))
     for fill in 0..model.present(silo) {
-      expect view_of(client.send(Server.stock.report(id, fill + 1))) == model.view(silo, fill)
+      expect view_of(report_of(client, id, fill + 1)) == model.view(silo, fill)
     }
   }
 }
@@ -327,7 +323,7 @@ fn RealMill.expect_a_telling_snapshot(
   silo: Int,
   edit shown: List<(Snapshot, PlainFill)>,
 ) {
-  snapshot = mill.silo_as_seen(@people[0], @silo_ids[silo]).value
+  snapshot = silo_as_seen(@people[0], @silo_ids[silo]).value
   fill = model.silos[silo].fills[model.present(silo)]
   for (earlier, its_fill) in shown {
     if earlier == snapshot {
@@ -347,7 +343,7 @@ test "the server agrees with a plain model after every move of a random day" wit
     var real = RealMill {
       people: [signed_in("admin"), joined("ann"), joined("bo")],
       silo_ids: [],
-      midnight: time.date(Clock.now() - 24h).start_of_day(),
+      midnight: time.date(ago(24h)).start_of_day(),
     }
 
     for name in silo_names { real.add_silo(name, edit model, edit dice) }

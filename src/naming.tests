@@ -4,7 +4,7 @@ import server/scenarios { TestClient }
 import ../share/texts { SiloName }
 import ./account { UserName, joined, signed_in }
 import ./main { play }
-import ./mill { add_silo, renamed }
+import ./mill { add_silo, change_settings, renamed }
 import ./people
 import ./silos { Settings }
 
@@ -79,8 +79,7 @@ fn give_name(way: Way, miller: TestClient, silo_id: Str, name: Str) {
   typed = SiloName.of(name) else fail calls.invalid("The form refuses it.")
   if way is :new_silo { _ = add_silo(miller, typed) }
   if way is :renamed_silo {
-    was = miller.send(Server.silos.settings_of(silo_id))
-    _ = miller.send(Server.silos.change(silo_id, Edit.of(was, Settings { ..was, name: typed })))
+    change_settings(miller, silo_id, was => Settings { ..was, name: typed })
   }
 }
 

@@ -5,8 +5,8 @@ import ./access { SheetAction }
 import ./account { joined, signed_in }
 import ./main { play }
 import ./mill {
-  accept_sheet, add_silo, as_seen, correct_depth, hand_in_sheet, measure, return_sheet,
-  set_reading_aside, shown_sheet,
+  accept_sheet, add_silo, ago, as_seen, correct_depth, count_reading_again, hand_in_sheet, measure,
+  return_sheet, set_reading_aside, shown_sheet, withdraw_sheet,
 }
 import ./sheets
 
@@ -63,11 +63,11 @@ test "a sheet is accepted once, even if the server crashes or its disk fails" wi
 fn act(person: TestClient, action: SheetAction, number: Int) {
   match action {
     :correct => correct_depth(person, number, 12)
-    :withdraw => person.send(Server.sheets.withdraw(as_seen(person, number)))
+    :withdraw => withdraw_sheet(person, number)
     :accept => accept_sheet(person, number)
     :send_back => return_sheet(person, number)
     :set_aside => set_reading_aside(person, number)
-    :count_again => person.send(Server.review.count_again(as_seen(person, number)))
+    :count_again => count_reading_again(person, number)
   }
 }
 
@@ -108,7 +108,7 @@ test "a sheet is returned, corrected and accepted, and its history tells the sto
     with scenarios, test_tabs {
   play(() => {
     (miller, ann) = (signed_in("admin"), joined("ann"))
-    _ = hand_in_sheet(ann, add_silo(miller, "North"), 10, moved_in: 250, moved_out: 3, ago: 1h)
+    _ = hand_in_sheet(ann, add_silo(miller, "North"), 10, moved_in: 250, moved_out: 3, at: ago(1h))
     office = miller.open_tab("/sheets/1")
     expect office.texts(css(".stats dd"))
       == ["10.00 m", "Means 390.00 – 410.00 t", "250.00 t", "3.00 t"]
@@ -237,7 +237,7 @@ test "a returned sheet is handed in again with its true time, though that's now 
     with scenarios, test_tabs {
   play(() => {
     miller = signed_in("admin")
-    _ = measure(miller, add_silo(miller, "North"), 10, moved_in: 250, ago: 24h * 365)
+    _ = measure(miller, add_silo(miller, "North"), 10, moved_in: 250, at: ago(24h * 365))
     wait(48h)
     return_sheet(miller, 1, reason: "That was 25, surely.")
     tab = miller.open_tab("/sheets/1/correct")

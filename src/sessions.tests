@@ -4,7 +4,11 @@ import test_tabs { BrowserTab, css, open_tab }
 import server/scenarios { TestClient, wait }
 import ./account { joined, sign_in_by_form, signed_in }
 import ./main { play }
-import ./mill { add_silo, hand_in_sheet, measure, shown_sheet }
+import ./mill {
+  accept_sheet, add_silo, correct_depth, correct_sheet, empty_silo, hand_in_sheet, measure, renamed,
+  report_of, return_sheet, set_reading_aside, set_tolerances, shown_sheet, take_back_emptying,
+  today, withdraw_sheet,
+}
 import ./sheets { Entry }
 import ./stock { Report }
 
@@ -34,7 +38,7 @@ test "a hand who signs in again is stopped just if a sheet arrived meanwhile"
     if has_arrived { _ = hand_in_sheet(bo, north, 10.3, moved_out: 12) }
     sign_in_again(tab, "ann")
     tab.click("Hand in")
-    expect miller.send(Server.stock.report(north, none)).open.map(sheet => copy sheet.author)
+    expect report_of(miller, north).open.map(sheet => copy sheet.author)
       == [if has_arrived { "bo" } else { "ann" }]
     if has_arrived {
       expect tab.has_text(css(".form-error"), "Check that no load is counted twice")
@@ -50,7 +54,7 @@ test "a head miller who signs in again doesn't accept a depth that changed meanw
     _ = hand_in_sheet(ann, add_silo(miller, "North"), 10.3)
     tab = miller.open_tab("/inbox")
     end_sessions("admin")
-    mill.correct_depth(ann, 1, 10.4)
+    correct_depth(ann, 1, 10.4)
     sign_in_again(tab, "admin")
     tab.click("Accept sheet 1")
     expect shown_sheet(ann, 1).status is :waiting
@@ -80,9 +84,9 @@ type Press =
 // Its present fill has the head miller's sheets 1, 2 and 3: accepted, set aside and waiting.
 fn add_busy_silo(miller: TestClient) -> Text {
   north = add_silo(miller, "North")
-  mill.empty_silo(miller, north, at: mill.today(1h))
+  empty_silo(miller, north, at: today(1h))
   _ = measure(miller, north, 10)
-  mill.set_reading_aside(miller, measure(miller, north, 10))
+  set_reading_aside(miller, measure(miller, north, 10))
   _ = hand_in_sheet(miller, north, 10.3, moved_out: 12)
   north
 }
@@ -116,23 +120,23 @@ fn undermine(press: Press, miller: TestClient, silo_id: Str) {
   match press {
     :hand_in => _ = hand_in_sheet(miller, silo_id, 10)
     :correct | :withdraw | :ask_and_withdraw | :accept | :send_back =>
-      mill.correct_depth(miller, 3, 10.4)
+      correct_depth(miller, 3, 10.4)
     :set_aside | :count_again => {
       number = if press is :set_aside { 1 } else { 2 }
-      mill.return_sheet(miller, number)
-      mill.correct_depth(miller, number, 10.1)
-      mill.accept_sheet(miller, number)
-      if press is :count_again { mill.set_reading_aside(miller, number) }
+      return_sheet(miller, number)
+      correct_depth(miller, number, 10.1)
+      accept_sheet(miller, number)
+      if press is :count_again { set_reading_aside(miller, number) }
     }
-    :correct_book | :declare_empty | :take_back | :ask_and_take_back => mill.accept_sheet(miller, 3)
-    :save_settings => mill.set_tolerances(miller, silo_id, 1, 0, 0)
-    :rename => _ = mill.renamed(copy miller, "Marta Lind")
+    :correct_book | :declare_empty | :take_back | :ask_and_take_back => accept_sheet(miller, 3)
+    :save_settings => set_tolerances(miller, silo_id, 1, 0, 0)
+    :rename => _ = renamed(copy miller, "Marta Lind")
   }
 }
 
 // Each of the presses changes this when it's saved.
 fn saved_state(miller: TestClient, silo_id: Str) -> (Report, Text) {
-  (miller.send(Server.stock.report(silo_id, none)), miller.send(Server.account.me()).name)
+  (report_of(miller, silo_id), miller.send(Server.account.me()).name)
 }
 
 // Whether the press was saved. A question that isn't open is asked first.
@@ -222,17 +226,14 @@ type Undone = sheet | weight | emptying | acceptance
 fn do_and_undo(change: Undone, miller: TestClient, silo_id: Str) {
   for is_undoing in [false, true] {
     match change {
-      :sheet if is_undoing => miller.send(Server.sheets.withdraw(mill.as_seen(miller, 4)))
+      :sheet if is_undoing => withdraw_sheet(miller, 4)
       :sheet => _ = hand_in_sheet(miller, silo_id, 10, moved_in: 5)
-      :weight => {
-        was = miller.send(Server.sheets.details(3)).entry
-        now = Entry { ..was, moved_in: if is_undoing { 0 } else { 5 } }
-        _ = miller.send(Server.sheets.correct(3, Edit.of(was, now)))
-      }
-      :emptying if is_undoing => mill.take_back_emptying(miller, silo_id)
-      :emptying => mill.empty_silo(miller, silo_id)
-      :acceptance if is_undoing => mill.return_sheet(miller, 3)
-      :acceptance => mill.accept_sheet(miller, 3)
+      :weight if is_undoing => correct_sheet(miller, 3, was => Entry { ..was, moved_in: 0 })
+      :weight => correct_sheet(miller, 3, was => Entry { ..was, moved_in: 5 })
+      :emptying if is_undoing => take_back_emptying(miller, silo_id)
+      :emptying => empty_silo(miller, silo_id)
+      :acceptance if is_undoing => return_sheet(miller, 3)
+      :acceptance => accept_sheet(miller, 3)
     }
 
     wait(15s)
@@ -266,7 +267,7 @@ test "a hand who signs in again isn't stopped by an acceptance, which stops no o
   play(() => {
     (tab, north) = lead_up_to(:hand_in)
     end_sessions("admin")
-    mill.accept_sheet(signed_in("admin"), 3)
+    accept_sheet(signed_in("admin"), 3)
     sign_in_again(tab, "admin")
     expect goes_through(tab, :hand_in, north)
   })

@@ -2,7 +2,7 @@ import test_tabs { BrowserTab, css }
 import server/scenarios
 import ./account { joined, signed_in }
 import ./main { play }
-import ./mill { accept_sheet, add_silo, hand_in_sheet }
+import ./mill { accept_sheet, add_silo, ago, hand_in_sheet }
 
 fn listed(tab: BrowserTab) -> List<Text> { tab.texts(css("tbody .row-link")) }
 
@@ -14,9 +14,9 @@ test "the list has every sheet's figures, and can be sorted and filtered"
     expect tab.is_visible("No sheet has been handed in yet.")
 
     (north, south) = (add_silo(miller, "North"), add_silo(miller, "South"))
-    accept_sheet(miller, hand_in_sheet(ann, north, 10, ago: 2h))
-    _ = hand_in_sheet(bo, south, 11, ago: 1h)
-    _ = hand_in_sheet(bo, north, 12.5, moved_out: 30, ago: 3h)
+    accept_sheet(miller, hand_in_sheet(ann, north, 10, at: ago(2h)))
+    _ = hand_in_sheet(bo, south, 11, at: ago(1h))
+    _ = hand_in_sheet(bo, north, 12.5, moved_out: 30, at: ago(3h))
     tab.reload()
     expect listed(tab) == ["Sheet 3", "Sheet 2", "Sheet 1"]
     expect tab.texts(css("tbody tr:first-child td"))

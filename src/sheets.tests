@@ -4,8 +4,10 @@ import server/scenarios { TestClient, kill, start, wait }
 import ./account { joined, signed_in }
 import ./inbox
 import ./main { play }
-import ./mill { add_silo, hand_in_sheet }
-import ./silos { Settings }
+import ./mill {
+  accept_sheet, add_silo, ago, correct_depth, correct_sheet, empty_silo, hand_in_sheet, report_of,
+  set_gauge, take_back_emptying, today, usual_gauge, withdraw_sheet,
+}
 import ./stock
 
 fn last_sheet(hand: TestClient, silo_id: Str) -> ShownSheet {
@@ -42,9 +44,9 @@ test "a sheet can't be from the future, from long ago, or for a silo that isn't 
     with scenarios {
   play(() => {
     (ann, north) = (joined("ann"), add_silo(signed_in("admin"), "North"))
-    expect hand_in_sheet(ann, north, 10, ago: -1m) fails e
+    expect hand_in_sheet(ann, north, 10, at: ago(-1m)) fails e
       and e.message == "That time hasn't come yet."
-    expect hand_in_sheet(ann, north, 10, ago: 24h * 367) fails e
+    expect hand_in_sheet(ann, north, 10, at: ago(24h * 367)) fails e
       and e.message.contains("over a year ago")
     nowhere = Seen.of(Starting { silo_id: "nowhere" })
     expect ann.send(Server.sheets.hand_in(nowhere, Entry { depth: 10 })) fails e
@@ -98,12 +100,12 @@ test "a sheet is saved once whatever the network does, and outlasts a crash"
 test "a hand is stopped if a late sheet arrives while they type" with scenarios, test_tabs {
   play(() => {
     (ann, bo, north) = (joined("ann"), joined("bo"), add_silo(signed_in("admin"), "North"))
-    _ = hand_in_sheet(bo, north, 10, ago: 1h)
+    _ = hand_in_sheet(bo, north, 10, at: ago(1h))
     tab = ann.open_tab("/silos/{north}/hand-in")
     tab.type("Empty depth (m)", "10")
     tab.type("Moved in (t)", "25")
     tab.type("Measured at", "2027-03-01T06:00")
-    _ = hand_in_sheet(bo, north, 10, moved_in: 25, ago: 3h)
+    _ = hand_in_sheet(bo, north, 10, moved_in: 25, at: ago(3h))
     wait(15s)
     tab.click("Hand in")
     expect ann.send(Server.stock.board())[0].open_sheets == 2
@@ -129,8 +131,8 @@ test "a hand whose sheet is late is told to count from the one before it, and of
     with scenarios, test_tabs {
   play(() => {
     (ann, bo, north) = (joined("ann"), joined("bo"), add_silo(signed_in("admin"), "North"))
-    _ = hand_in_sheet(bo, north, 10, ago: 5h)
-    _ = hand_in_sheet(bo, north, 9.8, moved_in: 8, ago: 1h)
+    _ = hand_in_sheet(bo, north, 10, at: ago(5h))
+    _ = hand_in_sheet(bo, north, 9.8, moved_in: 8, at: ago(1h))
     tab = ann.open_tab("/silos/{north}/hand-in")
     tab.type("Measured at", "2027-03-01T06:00")
     expect tab.texts(css(".previous"))
@@ -159,21 +161,16 @@ type Meanwhile =
 fn bring_about(miller: TestClient, silo_id: Str, event: Meanwhile) {
   match event {
     :new_sheet => _ = hand_in_sheet(miller, silo_id, 10)
-    :late_sheet => _ = hand_in_sheet(miller, silo_id, 10, ago: 3h)
-    :sheet_in_an_earlier_fill => _ = hand_in_sheet(miller, silo_id, 10, ago: 6h)
-    :weight_corrected => amend(miller, 1, entry => Entry { ..entry, moved_out: 5 })
-    :time_corrected => amend(miller, 2, entry => Entry { ..entry, measured_at: none })
-    :withdrawn => miller.send(Server.sheets.withdraw(mill.as_seen(miller, 1)))
-    :emptied => mill.empty_silo(miller, silo_id, at: Clock.now() - 3h)
-    :emptying_taken_back => mill.take_back_emptying(miller, silo_id)
-    :depth_corrected => mill.correct_depth(miller, 2, 11)
-    :accepted => mill.accept_sheet(miller, 2)
+    :late_sheet => _ = hand_in_sheet(miller, silo_id, 10, at: ago(3h))
+    :sheet_in_an_earlier_fill => _ = hand_in_sheet(miller, silo_id, 10, at: ago(6h))
+    :weight_corrected => correct_sheet(miller, 1, entry => Entry { ..entry, moved_out: 5 })
+    :time_corrected => correct_sheet(miller, 2, entry => Entry { ..entry, measured_at: none })
+    :withdrawn => withdraw_sheet(miller, 1)
+    :emptied => empty_silo(miller, silo_id, at: ago(3h))
+    :emptying_taken_back => take_back_emptying(miller, silo_id)
+    :depth_corrected => correct_depth(miller, 2, 11)
+    :accepted => accept_sheet(miller, 2)
   }
-}
-
-fn amend(hand: TestClient, number: Int, change: fn(Entry) -> Entry) {
-  entry = hand.send(Server.sheets.details(number)).entry
-  _ = hand.send(Server.sheets.correct(number, Edit.of(entry, change(entry))))
 }
 
 type Absence = stays | reloads | goes_back | follows_links | reopens
@@ -185,8 +182,11 @@ test "a half-typed sheet goes through exactly if nothing has changed which loads
   play(() => {
     (miller, ann) = (signed_in("admin"), joined("ann"))
     north = add_silo(miller, "North")
-    mill.empty_silo(miller, north, at: Clock.now() - 5h)
-    for ago in [4h, 2h] { _ = hand_in_sheet(miller, north, 10, moved_in: 10, ago: ago) }
+    empty_silo(miller, north, at: ago(5h))
+    for time in [4h, 2h] {
+      _ = hand_in_sheet(miller, north, 10, moved_in: 10, at: ago(time))
+    }
+
     var tab = ann.open_tab("/silos/{north}/hand-in")
     tab.type("Empty depth (m)", "9")
     tab.type("Moved in (t)", "25")
@@ -216,16 +216,12 @@ test "the form tells of the sheets and the settings that its sheet then really h
   set_time_limit(5m)
   hour = each(0..=8)
   play(() => {
-    (miller, midnight) = (signed_in("admin"), Clock.now().round_down(24h))
+    miller = signed_in("admin")
     north = add_silo(miller, "North")
-    for at in [1, 3, 6, 7] {
-      _ = hand_in_sheet(miller, north, 10, ago: Clock.now() - (midnight + 1h * at + 30s))
-    }
+    for hours in [1h, 3h, 6h, 7h] { _ = hand_in_sheet(miller, north, 10, at: today(hours + 30s)) }
 
-    mill.empty_silo(miller, north, at: midnight + 4h)
-    was = mill.usual_settings("North")
-    lighter = Settings { ..was, gauge: Gauge { ..was.gauge, weight_per_meter: 30 } }
-    _ = miller.send(Server.silos.change(north, Edit.of(was, lighter)))
+    empty_silo(miller, north, at: today(4h))
+    set_gauge(miller, north, Gauge { ..usual_gauge, weight_per_meter: 30 })
 
     tab = miller.open_tab("/silos/{north}/hand-in")
     tab.type("Empty depth (m)", "10")
@@ -234,7 +230,7 @@ test "the form tells of the sheets and the settings that its sheet then really h
     tab.click("Hand in")
 
     fill = if hour <= 4 { 1 } else { 2 }
-    order = miller.send(Server.stock.report(north, fill)).open.map(sheet => sheet.number)
+    order = report_of(miller, north, fill).open.map(sheet => sheet.number)
     at = order.find(5) else panic("it's in that fill")
     expect told[0].starts_with(
       if at > 0 {

@@ -2,7 +2,9 @@ import test_tabs { css }
 import server/scenarios { anonymous }
 import ./account { joined, signed_in }
 import ./main { play }
-import ./mill { add_silo, empty_silo, hand_in_sheet, measure, usual_gauge, usual_settings }
+import ./mill {
+  add_silo, ago, empty_silo, hand_in_sheet, measure, set_gauge, usual_gauge, usual_settings,
+}
 import ./stock
 
 test "the head miller adds a silo, once its settings make sense" with scenarios, test_tabs {
@@ -109,12 +111,11 @@ test "a silo that's out of use takes no sheets, and isn't in the total" with sce
 
 test "a late sheet's depth is checked against the height that its own fill had" with scenarios {
   play(() => {
-    (miller, was) = (signed_in("admin"), usual_settings("North"))
+    miller = signed_in("admin")
     north = add_silo(miller, "North")
     empty_silo(miller, north)
-    shorter = Settings { ..was, gauge: Gauge { ..usual_gauge, height: 15 } }
-    _ = miller.send(Server.silos.change(north, Edit.of(was, shorter)))
+    set_gauge(miller, north, Gauge { ..usual_gauge, height: 15 })
     expect hand_in_sheet(miller, north, 18) fails e and e.message.contains("below the floor")
-    expect hand_in_sheet(miller, north, 18, ago: 1h) == 1
+    expect hand_in_sheet(miller, north, 18, at: ago(1h)) == 1
   })
 }

@@ -3,7 +3,10 @@ import server/scenarios { wait }
 import ../share/units { Weight }
 import ./account { joined, signed_in }
 import ./main { play }
-import ./mill { accept_sheet, add_silo, hand_in_sheet, measure, return_sheet, set_reading_aside }
+import ./mill {
+  accept_sheet, add_silo, ago, discard_sheet, empty_silo, hand_in_sheet, measure, return_sheet,
+  set_reading_aside,
+}
 
 fn card(tab: BrowserTab, position: Int) -> List<Text> {
   tab.texts(css(".silo-card:nth-child({position}) :is(.stated, .book, .status)"))
@@ -87,8 +90,8 @@ test "sheets count in the order that they were measured, not handed in" with sce
   play(() => {
     miller = signed_in("admin")
     north = add_silo(miller, "North")
-    _ = measure(miller, north, 12.3, moved_out: 100, ago: 1h)
-    _ = measure(miller, north, 10, ago: 5h)
+    _ = measure(miller, north, 12.3, moved_out: 100, at: ago(1h))
+    _ = measure(miller, north, 10, at: ago(5h))
     tab = miller.open_tab("/")
     expect card(tab, 1)[0] == "298.00 – 310.00 t" and tab.is_visible("1 hour ago")
   })
@@ -100,8 +103,8 @@ test "a silo's screen shows the working behind its range and its book" with scen
   play(() => {
     miller = signed_in("admin")
     north = add_silo(miller, "North", opening_book: 420)
-    _ = measure(miller, north, 10, moved_in: 5, ago: 3h)
-    _ = measure(miller, north, 12.3, moved_in: 20, moved_out: 120, ago: 2h)
+    _ = measure(miller, north, 10, moved_in: 5, at: ago(3h))
+    _ = measure(miller, north, 12.3, moved_in: 20, moved_out: 120, at: ago(2h))
     _ = hand_in_sheet(miller, north, 13, moved_out: 30)
     tab = joined("ann").open_tab("/")
     tab.click("North")
@@ -181,8 +184,11 @@ test "a fill's working is downloaded as a spreadsheet" with scenarios, test_tabs
   play(() => {
     miller = signed_in("admin")
     north = add_silo(miller, "North")
-    _ = measure(miller, north, 10, ago: 2h)
-    set_reading_aside(miller, measure(miller, north, 12.3, moved_in: 20, moved_out: 120, ago: 1h))
+    _ = measure(miller, north, 10, at: ago(2h))
+    set_reading_aside(
+      miller,
+      measure(miller, north, 12.3, moved_in: 20, moved_out: 120, at: ago(1h)),
+    )
     tab = miller.open_tab("/silos/{north}")
     tab.click("Download")
     file = tab.downloads()[0]
@@ -226,8 +232,8 @@ test "a withdrawn sheet's loads are listed for everyone, and a wrong book points
       == ["338.00 – 358.00 t", "About 348.00 t", "20.00 t wide, from 3 readings", "348.00 t"]
     expect tab.count(css(".withdrawn-sheets")) == 0
 
-    mill.discard_sheet(miller, 2)
-    mill.discard_sheet(miller, hand_in_sheet(miller, north, 11.3))
+    discard_sheet(miller, 2)
+    discard_sheet(miller, hand_in_sheet(miller, north, 11.3))
     tab.reload()
     expect tab.texts(css(".stats dd"))[..4]
       == ["350.00 – 358.00 t", "About 354.00 t", "8.00 t wide, from 2 readings", "360.00 t"]
@@ -244,14 +250,11 @@ test "a conflict points to the withdrawn sheets of its own fill" with scenarios,
   play(() => {
     miller = signed_in("admin")
     north = add_silo(miller, "North")
-    _ = (measure(miller, north, 10, ago: 5h), measure(miller, north, 12.5, ago: 2h))
-    mill.discard_sheet(
-      miller,
-      hand_in_sheet(miller, north, 11, moved_in: 5, moved_out: 45, ago: 4h),
-    )
-    mill.discard_sheet(miller, hand_in_sheet(miller, north, 12, moved_out: 60, ago: 3h))
-    mill.empty_silo(miller, north, at: Clock.now() - 1h)
-    mill.discard_sheet(miller, hand_in_sheet(miller, north, 18, moved_in: 80))
+    _ = (measure(miller, north, 10, at: ago(5h)), measure(miller, north, 12.5, at: ago(2h)))
+    discard_sheet(miller, hand_in_sheet(miller, north, 11, moved_in: 5, moved_out: 45, at: ago(4h)))
+    discard_sheet(miller, hand_in_sheet(miller, north, 12, moved_out: 60, at: ago(3h)))
+    empty_silo(miller, north, at: ago(1h))
+    discard_sheet(miller, hand_in_sheet(miller, north, 18, moved_in: 80))
     tab = joined("ann").open_tab("/silos/{north}?fill=1")
     expect tab.texts(css(".withdrawn-sheets p"))
       == ["Sheet 3 had 5.00 t in and 45.00 t out.", "Sheet 4 had 60.00 t out."]

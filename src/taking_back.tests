@@ -6,7 +6,10 @@ import ../share/figures { Status }
 import ../share/units { Weight }
 import ./account { joined, signed_in }
 import ./main { play }
-import ./mill { add_silo, empty_silo, hand_in_sheet, measure, today }
+import ./mill {
+  accept_sheet, add_silo, discard_sheet, empty_silo, fill_count, hand_in_sheet, measure,
+  on_the_board, return_sheet, set_reading_aside, shown_sheet, today,
+}
 import ./sheets
 
 // Returns the head miller and the silo's id.
@@ -33,18 +36,18 @@ test "the head miller is warned that the first sheet since the emptying may lack
     with scenarios, test_tabs {
   play(() => {
     ((miller, north), ann) = (empty_by_mistake(), joined("ann"))
-    mill.accept_sheet(miller, hand_in_sheet(ann, north, 10.25, at: today(9h)))
+    accept_sheet(miller, hand_in_sheet(ann, north, 10.25, at: today(9h)))
     office = miller.open_tab("/silos/{north}")
     expect ask_to_take_back(office) == warning_of(2)
     office.click("Take it back")
-    mill.return_sheet(miller, 2, reason: "12 t went out before that.")
+    return_sheet(miller, 2, reason: "12 t went out before that.")
 
     phone = ann.open_tab("/sheets/2/correct")
     expect phone.has_text(css(".previous"), "Count from sheet 1,")
     phone.type("Moved out (t)", "12")
     phone.click("Hand in again")
-    mill.accept_sheet(miller, 2)
-    expect mill.on_the_board(ann)
+    accept_sheet(miller, 2)
+    expect on_the_board(ann)
       == ["380.00 – 398.00 t", "About 389.00 t", "Book 388.00 t", "The book can be right"]
   })
 }
@@ -53,9 +56,7 @@ test "there's no warning with no sheet since the emptying, or only a withdrawn o
     with scenarios, test_tabs {
   play(() => {
     (miller, north) = empty_by_mistake()
-    if each(false, true) {
-      mill.discard_sheet(miller, hand_in_sheet(miller, north, 10.25))
-    }
+    if each(false, true) { discard_sheet(miller, hand_in_sheet(miller, north, 10.25)) }
 
     expect ask_to_take_back(miller.open_tab("/silos/{north}")) is none
   })
@@ -68,16 +69,16 @@ fn add_any_sheet(miller: TestClient, silo_id: Str, edit dice: random.Rng) {
   (moved_out, at) = (Weight(dice.below(2)), today(450m + 30m * dice.below(4)))
   number = hand_in_sheet(miller, silo_id, 10, moved_out: moved_out, at: at)
   status = Status.all[dice.below(Status.all.size)]
-  if status is :accepted | :set_aside { mill.accept_sheet(miller, number) }
-  if status is :set_aside { mill.set_reading_aside(miller, number) }
-  if status is :returned { mill.return_sheet(miller, number) }
-  if status is :withdrawn { mill.discard_sheet(miller, number) }
+  if status is :accepted | :set_aside { accept_sheet(miller, number) }
+  if status is :set_aside { set_reading_aside(miller, number) }
+  if status is :returned { return_sheet(miller, number) }
+  if status is :withdrawn { discard_sheet(miller, number) }
 }
 
 // The sheet whose own form says to count from the emptying.
 fn counted_from_the_emptying(miller: TestClient, sheet_count: Int) -> Int? {
   for number in 1..=sheet_count {
-    sheet = mill.shown_sheet(miller, number)
+    sheet = shown_sheet(miller, number)
     place = miller.send(Server.sheets.corrected_place(number, sheet.figures.measured_at))
     if sheet.status is not :withdrawn and place.previous is none and place.emptied_at is not none {
       return number
@@ -104,12 +105,12 @@ test "no emptying is taken back without a warning of the sheet that was counted 
     due = counted_from_the_emptying(miller, 2 + earlier).map(warning_of)
     wait(15s * dice.below(2))
     tab.click("Take it back")
-    if mill.silo_as_seen(miller, north).value.fill == 1 {
+    if fill_count(miller, north) == 1 {
       expect asked == due
     } else {
       expect ask_to_take_back(tab) == due
       tab.click("Take it back")
-      expect mill.silo_as_seen(miller, north).value.fill == 1
+      expect fill_count(miller, north) == 1
     }
   })
 }

@@ -2,12 +2,14 @@
 import calls { Edit }
 import test_tabs { BrowserTab, css }
 import server/scenarios { TestClient, wait }
-import ../share/gauge { Gauge }
 import ../share/units { Depth, Tolerance, Weight }
 import ./account { joined, signed_in }
-import ./fills
 import ./main { play, play_on }
-import ./mill { add_silo, hand_in_sheet, measure, set_reading_aside, set_tolerances }
+import ./mill {
+  add_silo, ago, empty_silo, hand_in_sheet, largest_gauge, measure, report_of, return_sheet,
+  set_book, set_gauge, set_reading_aside, set_tolerances, take_back_emptying, usual_gauge,
+  usual_settings,
+}
 import ./silos
 import ./stock
 
@@ -49,7 +51,7 @@ test "an allowance counts while its reading is set aside, but not once it's retu
     tab = miller.open_tab("/silos/{north}")
     expect range_and_book(tab) == ["469.38 – 490.80 t", "480.09 t"]
 
-    mill.return_sheet(miller, 2)
+    return_sheet(miller, 2)
     tab.reload()
     expect range_and_book(tab) == ["390.00 – 410.00 t", "400.00 t"]
   })
@@ -59,13 +61,7 @@ test "the largest silo takes the largest tolerances and loads" with scenarios, t
   play(() => {
     miller = signed_in("admin")
     north = add_silo(miller, "North")
-    mill.set_gauge(miller, north, Gauge {
-      height: 100,
-      weight_per_meter: 10_000,
-      measuring_error: 5,
-    })
-
-    set_tolerances(miller, north, 10, 10, 10)
+    set_gauge(miller, north, largest_gauge)
     tab = miller.open_tab("/sheets/{measure(miller, north, 0)}")
     expect tab.is_visible("Means 855,000.00 – 1,100,000.00\u{a0}t")
     tab.click("North")
@@ -177,13 +173,13 @@ test "a tolerance that's out of range or too fine is refused at its field"
       expect tab.texts(css(".field:has(.field-error) :is(label, .field-error)")) == [label, refusal]
     }
 
-    expect miller.send(Server.stock.board())[0].gauge == mill.usual_gauge
+    expect miller.send(Server.stock.board())[0].gauge == usual_gauge
   })
 }
 
 test "a hand can't change a tolerance" with scenarios {
   play(() => {
-    (north, was) = (add_silo(signed_in("admin"), "North"), mill.usual_settings("North"))
+    (north, was) = (add_silo(signed_in("admin"), "North"), usual_settings("North"))
     var looser = copy was
     looser.gauge.tolerances.moved_out = 1
     expect joined("ann").send(Server.silos.change(north, Edit.of(was, looser))) fails e
@@ -198,8 +194,11 @@ test "the list of accepted sheets and the download give each one's allowance"
   play(() => {
     miller = signed_in("admin")
     north = add_silo(miller, "North")
-    _ = measure(miller, north, 10, ago: 2h)
-    set_reading_aside(miller, measure(miller, north, 8, moved_in: 100.3, moved_out: 20.21, ago: 1h))
+    _ = measure(miller, north, 10, at: ago(2h))
+    set_reading_aside(
+      miller,
+      measure(miller, north, 8, moved_in: 100.3, moved_out: 20.21, at: ago(1h)),
+    )
     tab = joined("ann").open_tab("/silos/{north}")
     expect not tab.has_text(css("thead"), "Allowance")
 
@@ -226,10 +225,6 @@ fn add_drifting_silo(miller: TestClient, opening_book: Weight) -> Text {
   set_tolerances(miller, north, 0, 0.5, 1)
   _ = (measure(miller, north, 10), measure(miller, north, 10.6, moved_in: 600, moved_out: 600))
   north
-}
-
-fn set_book(miller: TestClient, silo_id: Str, figure: Weight) {
-  miller.send(Server.fills.correct_book(mill.silo_as_seen(miller, silo_id), figure, "Drift."))
 }
 
 test "the weighing could account for a book that's off by no more than the allowances"
@@ -278,12 +273,12 @@ test "a correction only restarts the sum of the fill that has it" with scenarios
     _ = measure(miller, north, 15, moved_in: 200)
     set_book(miller, north, 590)
     is_new = each(true, false)
-    mill.empty_silo(miller, north, Clock.now() - 1h, if is_new { :new_wheat } else { :old_wheat })
-    expect miller.send(Server.stock.report(north, 1)).drift == some(if is_new { 9 } else { 0 })
-    expect miller.send(Server.stock.report(north, 2)).drift == some(if is_new { 0 } else { 1 })
+    empty_silo(miller, north, ago(1h), if is_new { :new_wheat } else { :old_wheat })
+    expect report_of(miller, north, 1).drift == some(if is_new { 9 } else { 0 })
+    expect report_of(miller, north, 2).drift == some(if is_new { 0 } else { 1 })
 
-    mill.take_back_emptying(miller, north)
-    expect miller.send(Server.stock.report(north, 1)).drift == some(if is_new { 10 } else { 0 })
+    take_back_emptying(miller, north)
+    expect report_of(miller, north, 1).drift == some(if is_new { 10 } else { 0 })
   })
 }
 

@@ -1,12 +1,13 @@
 // Where the page's lines break. A test that measures the page runs in Chromium.
 import test_tabs { css }
 import server/scenarios { TestClient }
-import ../share/gauge { Gauge, Tolerances }
 import ./account { joined, signed_in }
-import ./fills
 import ./main { play }
-import ./mill { add_silo, hand_in_sheet, measure }
-import ./review
+import ./mill {
+  accept_sheet, add_silo, ago, correct_depth, discard_sheet, empty_silo, hand_in_sheet,
+  largest_gauge, measure, renamed, return_sheet, set_book, set_gauge, set_reading_aside,
+  set_tolerances, take_back_emptying, usual_gauge,
+}
 import ./silos { Settings }
 
 const tickets = "WB20417,WB20418,WB20419,WB20420,WB20421,WB20422,WB20423,WB20424"
@@ -28,7 +29,7 @@ test "a note of ticket numbers and the longest names can be read on a phone"
     with scenarios, test_tabs {
   set_time_limit(3m)
   play(() => {
-    (miller, hand) = (signed_in("admin"), mill.renamed(joined("ann"), "W".repeat(100)))
+    (miller, hand) = (signed_in("admin"), renamed(joined("ann"), "W".repeat(100)))
     silo_id = add_silo(miller, "M".repeat(40))
     _ = hand_in_sheet(hand, silo_id, 10, note: tickets)
     tab = miller.open_tab("/")
@@ -57,7 +58,7 @@ test "the list of accepted sheets fits a tablet, with its allowances" with scena
   play(() => {
     miller = signed_in("admin")
     north = add_silo(miller, "North")
-    mill.set_tolerances(miller, north, 0, 0.5, 1)
+    set_tolerances(miller, north, 0, 0.5, 1)
     _ = measure(miller, north, 10, moved_in: 600, moved_out: 600)
     tab = miller.open_tab("/silos/{north}")
     tab.resize(800, 740)
@@ -69,19 +70,12 @@ test "the list of accepted sheets fits a tablet, with its allowances" with scena
 
 const longest_text = "W".repeat(500)
 
-const largest_gauge = Gauge {
-  height: 100,
-  weight_per_meter: 10_000,
-  measuring_error: 5,
-  tolerances: Tolerances { per_meter: 10, moved_in: 10, moved_out: 10 },
-}
-
 // Every name, note and reason is as long as it may be, with no spaces, and the figures are the
 // largest too. The silo has a conflict, and sheets in every status. Returns the head miller and the
 // silo's id.
 fn open_wordy_mill() -> (TestClient, Text) {
-  miller = mill.renamed(signed_in("admin"), "W".repeat(100))
-  hand = mill.renamed(joined("m".repeat(60)), "M".repeat(100))
+  miller = renamed(signed_in("admin"), "W".repeat(100))
+  hand = renamed(joined("m".repeat(60)), "M".repeat(100))
   settings = Settings { name: "W".repeat(40), wheat: "W".repeat(60), gauge: largest_gauge }
   id = miller.send(Server.silos.add(settings, 1_000_000))
   _ = miller.send(
@@ -94,20 +88,20 @@ fn open_wordy_mill() -> (TestClient, Text) {
       0,
       moved_in: 1_000_000,
       moved_out: 100_000,
-      ago: 1h * hours,
+      at: ago(1h * hours),
       note: longest_text,
     )
   }
 
-  for number in [1, 2, 3, 6] { mill.accept_sheet(miller, number) }
-  miller.send(Server.review.set_aside(mill.as_seen(miller, 3), longest_text))
-  mill.return_sheet(miller, 4, reason: longest_text)
-  mill.discard_sheet(miller, 5)
-  miller.send(Server.review.set_aside(mill.as_seen(miller, 6), longest_text))
-  mill.return_sheet(miller, 6, reason: longest_text)
-  mill.correct_depth(hand, 6, 1)
-  miller.send(Server.fills.correct_book(mill.silo_as_seen(miller, id), 5, longest_text))
-  mill.return_sheet(miller, hand_in_sheet(miller, id, 0, note: longest_text), reason: longest_text)
+  for number in [1, 2, 3, 6] { accept_sheet(miller, number) }
+  set_reading_aside(miller, 3, reason: longest_text)
+  return_sheet(miller, 4, reason: longest_text)
+  discard_sheet(miller, 5)
+  set_reading_aside(miller, 6, reason: longest_text)
+  return_sheet(miller, 6, reason: longest_text)
+  correct_depth(hand, 6, 1)
+  set_book(miller, id, 5, reason: longest_text)
+  return_sheet(miller, hand_in_sheet(miller, id, 0, note: longest_text), reason: longest_text)
   _ = measure(miller, add_silo(miller, "M".repeat(40), opening_book: 1_000_000), 10)
   (miller, id)
 }
@@ -197,13 +191,13 @@ test "a refusal's figures keep their units" with scenarios {
     north = add_silo(miller, "North")
     expect hand_in_sheet(miller, north, 21) fails e and is_kept_whole(e.message)
 
-    mill.empty_silo(miller, north, at: Clock.now() - 3h)
-    mill.set_gauge(miller, north, largest_gauge)
-    _ = hand_in_sheet(miller, north, 21, ago: 2h)
-    expect mill.set_gauge(miller, north, mill.usual_gauge) fails e and is_kept_whole(e.message)
-    expect mill.empty_silo(miller, north, at: Clock.now() - 1h, changes_for: :new_wheat) fails e
+    empty_silo(miller, north, at: ago(3h))
+    set_gauge(miller, north, largest_gauge)
+    _ = hand_in_sheet(miller, north, 21, at: ago(2h))
+    expect set_gauge(miller, north, usual_gauge) fails e and is_kept_whole(e.message)
+    expect empty_silo(miller, north, at: ago(1h), changes_for: :new_wheat) fails e
       and is_kept_whole(e.message)
-    expect mill.take_back_emptying(miller, north) fails e and is_kept_whole(e.message)
+    expect take_back_emptying(miller, north) fails e and is_kept_whole(e.message)
   })
 }
 
