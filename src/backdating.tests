@@ -11,6 +11,7 @@ import ./mill {
   add_silo, ago, book_of, fill_count, hand_in_sheet, measure, report_of, set_book, set_gauge,
   set_tolerances, silo_as_seen, take_back_emptying, today, usual_gauge,
 }
+import ./screens { fill_figures, open_emptying, open_take_back, weight_per_meter }
 
 const monday = time.parse("2027-03-08T00:00:00Z") else panic("that's a time")
 const tuesday = monday + 24h
@@ -42,31 +43,17 @@ fn new_wheat_comes_overnight() -> (TestClient, Text) {
   (miller, north)
 }
 
-fn begin_emptying(miller: TestClient, silo_id: Str, typed: Str) -> BrowserTab {
-  tab = miller.open_tab("/silos/{silo_id}")
-  tab.click("Manage")
-  tab.click("Declare it empty…")
-  tab.type("Empty at", typed)
-  tab
-}
-
 fn empty_for(tab: BrowserTab, wheat: Str) {
   tab.click(wheat)
   tab.click("Declare empty")
-}
-
-// A fill's weight per meter, its stated range and its book, as its screen has them.
-fn shown_fill(tab: BrowserTab, silo_id: Str, fill: Int) -> List<Text> {
-  tab.visit("/silos/{silo_id}?fill={fill}")
-  per_meter = tab.texts(css("hgroup p"))[0].split_text(" · ").list()[2]
-  [per_meter, tab.texts(css(".stats dd"))[0], tab.texts(css(".stats .book"))[0]]
 }
 
 test "a backdated emptying shows the later changes, and saves nothing without a choice"
     with scenarios, test_tabs {
   play(() => {
     (miller, north) = new_wheat_comes_overnight()
-    tab = begin_emptying(miller, north, monday_evening)
+    tab = miller.open_tab("/silos/{north}")
+    open_emptying(tab, monday_evening)
     shown = tab.texts(css("dialog li p"))
     tab.click("Declare empty")
     expect fill_count(miller, north) == 1
@@ -81,25 +68,35 @@ test "a backdated emptying shows the later changes, and saves nothing without a 
 test "changes that were for the new wheat move to the new fill" with scenarios, test_tabs {
   play(() => {
     (miller, north) = new_wheat_comes_overnight()
-    tab = begin_emptying(miller, north, monday_evening)
+    tab = miller.open_tab("/silos/{north}")
+    open_emptying(tab, monday_evening)
     empty_for(tab, "The new wheat")
     expect tab.texts(css(".logbook p"))[0]
       == "Declared it empty as of Mar 8, 2027, 6:00 PM. The changes since then were for the new wheat."
-    expect shown_fill(tab, north, 1) == ["40.00 t per meter", "0.00 – 10.00 t", "0.00 t"]
-    expect shown_fill(tab, north, 2) == ["36.00 t per meter", "171.00 – 189.00 t", "185.00 t"]
+    tab.visit("/silos/{north}?fill=1")
+    expect weight_per_meter(tab) == "40.00 t per meter"
+    expect fill_figures(tab) == ["0.00 – 10.00 t", "About 5.00 t", "0.00 t"]
+    tab.visit("/silos/{north}?fill=2")
+    expect weight_per_meter(tab) == "36.00 t per meter"
+    expect fill_figures(tab) == ["171.00 – 189.00 t", "About 180.00 t", "185.00 t"]
   })
 }
 
 test "changes that were for the old wheat stay with the fill that ends" with scenarios, test_tabs {
   play(() => {
     (miller, north) = new_wheat_comes_overnight()
-    tab = begin_emptying(miller, north, monday_evening)
+    tab = miller.open_tab("/silos/{north}")
+    open_emptying(tab, monday_evening)
     empty_for(tab, "The old wheat")
     expect tab.texts(css(".logbook p"))[0]
       == "Declared it empty as of Mar 8, 2027, 6:00 PM. The changes since then were for the old wheat."
-    expect shown_fill(tab, north, 1) == ["36.00 t per meter", "Readings conflict", "5.00 t"]
+    tab.visit("/silos/{north}?fill=1")
+    expect weight_per_meter(tab) == "36.00 t per meter"
+    expect fill_figures(tab) == ["Readings conflict", "5.00 t"]
     expect tab.texts(css(".conflict h2")) == ["Sheets 1 and 2 can't both be right"]
-    expect shown_fill(tab, north, 2) == ["36.00 t per meter", "171.00 – 189.00 t", "180.00 t"]
+    tab.visit("/silos/{north}?fill=2")
+    expect weight_per_meter(tab) == "36.00 t per meter"
+    expect fill_figures(tab) == ["171.00 – 189.00 t", "About 180.00 t", "180.00 t"]
   })
 }
 
@@ -108,27 +105,39 @@ test "no choice is asked for if the time is blank, or is after the changes"
   play(() => {
     (miller, north) = new_wheat_comes_overnight()
     wait(1h)
-    tab = begin_emptying(miller, north, monday_evening)
+    tab = miller.open_tab("/silos/{north}")
+    open_emptying(tab, monday_evening)
     tab.type("Empty at", each("", "2027-03-09T09:01"))
     expect not tab.is_visible("The new wheat")
     tab.click("Declare empty")
-    expect shown_fill(tab, north, 1) == ["36.00 t per meter", "Readings conflict", "185.00 t"]
-    expect shown_fill(tab, north, 2) == ["36.00 t per meter", "No reading yet", "0.00 t"]
+    tab.visit("/silos/{north}?fill=1")
+    expect weight_per_meter(tab) == "36.00 t per meter"
+    expect fill_figures(tab) == ["Readings conflict", "185.00 t"]
+    tab.visit("/silos/{north}?fill=2")
+    expect weight_per_meter(tab) == "36.00 t per meter"
+    expect fill_figures(tab) == ["No reading yet", "0.00 t"]
   })
 }
 
 test "changes that a take-back dropped are never shown or moved again" with scenarios, test_tabs {
   play(() => {
     (miller, north) = new_wheat_comes_overnight()
-    tab = begin_emptying(miller, north, monday_evening)
+    tab = miller.open_tab("/silos/{north}")
+    open_emptying(tab, monday_evening)
     empty_for(tab, "The new wheat")
-    for target in ["Manage", "Take back the last emptying…", "Take it back"] { tab.click(target) }
-    expect shown_fill(tab, north, 1) == ["40.00 t per meter", "190.00 – 190.00 t", "180.00 t"]
+    open_take_back(tab)
+    tab.click("Take it back")
+    tab.visit("/silos/{north}?fill=1")
+    expect weight_per_meter(tab) == "40.00 t per meter"
+    expect fill_figures(tab) == ["190.00 – 190.00 t", "About 190.00 t", "180.00 t"]
 
-    again = begin_emptying(miller, north, monday_evening)
+    again = miller.open_tab("/silos/{north}")
+    open_emptying(again, monday_evening)
     expect again.count(css("dialog li")) == 0 and not again.is_visible("The new wheat")
     again.click("Declare empty")
-    expect shown_fill(again, north, 2) == ["40.00 t per meter", "190.00 – 210.00 t", "180.00 t"]
+    again.visit("/silos/{north}?fill=2")
+    expect weight_per_meter(again) == "40.00 t per meter"
+    expect fill_figures(again) == ["190.00 – 210.00 t", "About 200.00 t", "180.00 t"]
   })
 }
 
@@ -140,7 +149,8 @@ test "a sheet that may span the emptying is named, and no depth is put below the
     set_gauge(miller, north, Gauge { ..usual_gauge, height: 24 })
     _ = hand_in_sheet(miller, north, 22, at: ago(21h))
     _ = hand_in_sheet(miller, north, 20, moved_in: 180, moved_out: 20, at: ago(3h))
-    tab = begin_emptying(miller, north, monday_evening)
+    tab = miller.open_tab("/silos/{north}")
+    open_emptying(tab, monday_evening)
     expect tab.texts(css(".spanning")) == [
       "Sheet 2 would be the new fill's first, and has 20.00 t out, which may be old wheat. The whole sheet goes in the new fill.",
     ]
@@ -197,20 +207,31 @@ test "tolerances go with the wheat that's chosen, even if the emptying is taken 
     _ = measure(miller, north, 15, moved_in: 200)
     wait_until(tuesday + 9h)
     set_tolerances(miller, north, 2, 0.5, 1)
-    (wheat, old_fill, taken_back): (Str, Str, Str) = each(
-      ("The new wheat", "10.00 – 10.00 t", "210.00 – 210.00 t"),
-      ("The old wheat", "0.00 – 10.20 t", "199.00 – 211.20 t"),
+    (wheat, old_fill, taken_back): (Str, List<Text>, List<Text>) = each(
+      (
+        "The new wheat",
+        ["10.00 – 10.00 t", "About 10.00 t", "20.00 t"],
+        ["210.00 – 210.00 t", "About 210.00 t", "220.00 t"],
+      ),
+      (
+        "The old wheat",
+        ["0.00 – 10.20 t", "About 5.10 t", "20.00 t"],
+        ["199.00 – 211.20 t", "About 205.10 t", "220.00 t"],
+      ),
     )
 
-    tab = begin_emptying(miller, north, monday_evening)
+    tab = miller.open_tab("/silos/{north}")
+    open_emptying(tab, monday_evening)
     empty_for(tab, wheat)
-    expect shown_fill(tab, north, 2)[1] == "186.20 – 214.20 t"
-    expect shown_fill(tab, north, 1)[1] == old_fill
+    tab.visit("/silos/{north}?fill=2")
+    expect fill_figures(tab) == ["186.20 – 214.20 t", "About 200.20 t", "200.00 t"]
+    tab.visit("/silos/{north}?fill=1")
+    expect fill_figures(tab) == old_fill
     expect (report_of(miller, north, 1).silo.gauge == usual_gauge) == (wheat == "The new wheat")
 
     take_back_emptying(miller, north)
     tab.reload()
-    expect shown_fill(tab, north, 1)[1] == taken_back
+    expect fill_figures(tab) == taken_back
   })
 }
 
@@ -224,14 +245,15 @@ fn promises(tab: BrowserTab) -> List<Text> {
 test "the dialog says what would move to the new fill's book, and promises it no zero"
     with scenarios, test_tabs {
   play(() => {
-    (wheat, books): (Str, List<Text>) =
-      each(("The new wheat", ["8.00 t", "192.00 t"]), ("The old wheat", ["0.00 t", "200.00 t"]))
+    (wheat, old_book, new_book): (Str, Str, Str) =
+      each(("The new wheat", "8.00 t", "192.00 t"), ("The old wheat", "0.00 t", "200.00 t"))
     miller = signed_in("admin")
     north = add_silo(miller, "North")
     _ = measure(miller, north, 19.9, moved_out: 392, at: today(6h))
     _ = measure(miller, north, 15, moved_in: 200, at: today(8h))
     set_book(miller, north, 200, reason: "Left over.")
-    tab = begin_emptying(miller, north, "2027-03-01T07:00")
+    tab = miller.open_tab("/silos/{north}")
+    open_emptying(tab, "2027-03-01T07:00")
     expect promises(tab) == [
       "This starts a new fill, with no readings. The present one is kept, for looking back.",
       "They stay with the fill that ends. The new one has the present settings too.",
@@ -239,7 +261,9 @@ test "the dialog says what would move to the new fill's book, and promises it no
     ]
 
     empty_for(tab, wheat)
-    expect [1, 2].map(fill => copy shown_fill(tab, north, fill)[2]) == books
+    expect fill_figures(tab) == ["190.00 – 210.00 t", "About 200.00 t", new_book]
+    tab.visit("/silos/{north}?fill=1")
+    expect fill_figures(tab) == ["0.00 – 14.00 t", "About 7.00 t", old_book]
   })
 }
 
@@ -263,7 +287,8 @@ test "whatever was changed since then, the new fill's book starts at what the di
     }
 
     wait_until(monday + 11h)
-    tab = begin_emptying(miller, north, "2027-03-08T{(10 - hours_before).zero_pad(2)}:00")
+    tab = miller.open_tab("/silos/{north}")
+    open_emptying(tab, "2027-03-08T{(10 - hours_before).zero_pad(2)}:00")
     said = promises(tab).join(" ")
     if hours_before > 0 { tab.click("The new wheat") }
     tab.click("Declare empty")
@@ -279,7 +304,8 @@ test "whatever was changed since then, the new fill's book starts at what the di
 test "the dialog promises no zero until it has heard what would move" with scenarios, test_tabs {
   play(() => {
     (miller, north) = new_wheat_comes_overnight()
-    tab = begin_emptying(miller, north, "")
+    tab = miller.open_tab("/silos/{north}")
+    open_emptying(tab, "")
     expect promises(tab)[0].contains("zero")
     tab.set_network(:offline)
     tab.type("Empty at", monday_evening)

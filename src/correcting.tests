@@ -7,8 +7,9 @@ import ./account { joined, signed_in }
 import ./main { play }
 import ./mill {
   accept_sheet, accepted_in, add_silo, discard_sheet, empty_silo, hand_in_sheet, measure,
-  on_the_board, return_sheet, set_reading_aside, shown_sheet, today,
+  return_sheet, set_reading_aside, shown_sheet, today,
 }
+import ./screens { card }
 import ./sheets { Entry }
 
 // Ann's sheet 2 has a misread depth and has been returned. Bo's sheet 3 counts from it, and is
@@ -52,7 +53,7 @@ test "a sheet that's measured again can't pass a later one, so the new depth goe
     accept_sheet(miller, 2)
     set_reading_aside(miller, 2)
     accept_sheet(miller, hand_in_sheet(ann, north, 10.5))
-    expect on_the_board(ann)
+    expect card(ann.open_tab("/"))
       == ["370.00 – 390.00 t", "About 380.00 t", "Book 380.00 t", "The book can be right"]
   })
 }

@@ -9,6 +9,9 @@ import ./mill {
   accepted_in, add_silo, ago, as_seen, book_of, discard_sheet, empty_silo, fill_count,
   hand_in_sheet, measure, set_book, set_gauge, shown_sheet, usual_gauge,
 }
+import ./screens {
+  card, fill_figures, fill_working, manage, open_book_form, open_emptying, open_take_back,
+}
 import ./sheets { Entry }
 import ./review
 
@@ -19,24 +22,24 @@ test "an emptying starts the range and the book afresh, and keeps the earlier fi
     north = add_silo(miller, "North")
     _ = measure(miller, north, 10, at: ago(5h))
     tab = miller.open_tab("/silos/{north}")
-    tab.click("Manage")
-    tab.click("Declare it empty…")
+    manage(tab, "Declare it empty…")
     expect tab.is_visible("At its last accepted sheet, it still held 390.00 – 410.00\u{a0}t.")
     tab.type("Empty at", "2027-03-01T07:00")
     tab.click("Declare empty")
-    expect tab.texts(css(".stats dd"))[..2] == ["No reading yet", "0.00 t"]
+    expect fill_figures(tab) == ["No reading yet", "0.00 t"]
     expect tab.texts(css(".logbook p"))[0] == "Declared it empty as of Mar 1, 2027, 7:00 AM"
 
     tab.click("Hand in a sheet")
     expect tab.has_text(css(".previous"), "The silo was empty on Mar 1, 2027, 7:00 AM.")
     _ = measure(miller, north, 17, moved_in: 125)
     tab.visit("/")
-    expect tab.texts(css(".stated, .book")) == ["110.00 – 130.00 t", "Book 125.00 t"]
+    expect card(tab)
+      == ["110.00 – 130.00 t", "About 120.00 t", "Book 125.00 t", "The book can be right"]
 
     tab.click("North")
     tab.click("Fills")
     tab.click("Fill 1")
-    expect tab.texts(css(".stats dd"))[0] == "390.00 – 410.00 t"
+    expect fill_figures(tab) == ["390.00 – 410.00 t", "About 400.00 t", "400.00 t"]
     expect tab.has_text(css(".ended"), "Mar 1, 2027, 7:00 AM") and not tab.is_visible("Manage")
   })
 }
@@ -122,11 +125,11 @@ test "a mistaken emptying is taken back, and the sheets on both sides of it coun
     empty_silo(miller, north)
     _ = measure(miller, north, 12.3, moved_out: 100)
     tab = miller.open_tab("/silos/{north}")
-    tab.click("Manage")
-    tab.click("Take back the last emptying…")
+    open_take_back(tab)
     tab.click("Take it back")
-    expect tab.texts(css(".stats dd"))[..4]
-      == ["298.00 – 310.00 t", "About 304.00 t", "12.00 t wide, from 2 readings", "300.00 t"]
+    expect fill_figures(tab) == ["298.00 – 310.00 t", "About 304.00 t", "300.00 t"]
+    expect fill_working(tab)
+      == ["12.00 t wide, from 2 readings", "400.00 t at the start, 0.00 t in, 100.00 t out"]
     expect mill.take_back_emptying(miller, north) fails e
       and e.message == "This silo has never been declared empty."
   })
@@ -161,8 +164,7 @@ test "an emptying is taken back from the present fill as it's chosen in the menu
     tab = miller.open_tab("/silos/{north}?fill=1")
     tab.click("Fills")
     tab.click("Fill 2, from Mar 1, 2027")
-    tab.click("Manage")
-    tab.click("Take back the last emptying…")
+    open_take_back(tab)
     tab.click("Take it back")
     expect tab.texts(css("h1")) == ["North"]
   })
@@ -211,8 +213,7 @@ test "the head miller corrects a book that can't be right, and the range stays w
     _ = measure(miller, north, 10)
     tab = miller.open_tab("/silos/{north}")
     expect tab.count(css(".finding")) == 1
-    tab.click("Manage")
-    tab.click("Correct the book…")
+    open_book_form(tab)
     tab.type("New book figure (t)", "405")
     tab.type("Reason", "Dried out over the summer.")
     tab.click("Correct it")
@@ -223,11 +224,9 @@ test "the head miller corrects a book that can't be right, and the range stays w
     set_book(miller, north, 408, reason: "Too much.")
     _ = measure(miller, north, 12.5, moved_out: 100)
     tab.reload()
-    expect tab.texts(css(".stats dd")) == [
-      "290.00 – 310.00 t",
-      "About 300.00 t",
+    expect fill_figures(tab) == ["290.00 – 310.00 t", "About 300.00 t", "308.00 t"]
+    expect fill_working(tab) == [
       "20.00 t wide, from 2 readings",
-      "308.00 t",
       "430.00 t at the start, 0.00 t in, 100.00 t out, 22.00 t written off",
     ]
     empty_silo(miller, north)
@@ -257,11 +256,9 @@ test "a silo that's declared empty as of the time on its last sheet keeps that s
     wait(1h)
     tab = miller.open_tab("/silos/{north}")
     expect tab.texts(css("tbody td"))[1] == "Mar 1, 2027, 9:00 AM"
-    tab.click("Manage")
-    tab.click("Declare it empty…")
-    tab.type("Empty at", "2027-03-01T09:00")
+    open_emptying(tab, "2027-03-01T09:00")
     tab.click("Declare empty")
-    expect tab.texts(css(".stats dd"))[..2] == ["No reading yet", "0.00 t"]
+    expect fill_figures(tab) == ["No reading yet", "0.00 t"]
     expect accepted_in(miller, north, 1) == [1]
   })
 }

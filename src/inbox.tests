@@ -9,6 +9,7 @@ import ./mill {
   accept_sheet, add_silo, ago, discard_sheet, empty_silo, hand_in_sheet, measure, return_sheet,
   shown_sheet, today,
 }
+import ./screens { card }
 
 fn outlook_of(tab: BrowserTab, number: Int) -> List<Text> {
   tab.texts(css("article:has([href='/sheets/{number}']) .outlook p"))
@@ -42,7 +43,8 @@ test "the head miller is told what each sheet would do, and then it does"
     tab.click("Accept sheet 2")
     expect tab.is_visible("No sheet is waiting for you.") and tab.count(css("nav .badge")) == 0
     tab.click("Silos")
-    expect tab.texts(css(".stated")) == ["250.00 – 260.00 t"]
+    expect card(tab)
+      == ["250.00 – 260.00 t", "About 255.00 t", "Book 242.00 t", "Too low by at least 8.00 t"]
   })
 }
 
@@ -105,7 +107,8 @@ test "the head miller is warned that a late sheet's load may be on the next shee
 
     tab.click("Accept sheet 3")
     tab.click("Silos")
-    expect tab.texts(css(".stated, .book")) == ["374.00 – 386.00 t", "Book 376.00 t"]
+    expect card(tab)
+      == ["374.00 – 386.00 t", "About 380.00 t", "Book 376.00 t", "The book can be right"]
   })
 }
 

@@ -1,6 +1,5 @@
 // What the scenes share for making calls to the server, as a screen that's up to date would.
 import calls { Edit, Seen }
-import test_tabs { css }
 import server/scenarios { TestClient }
 import ../share/gauge { Gauge, Tolerances }
 import ../share/texts { Note }
@@ -181,9 +180,4 @@ pub fn empty_silo(
 pub fn take_back_emptying(miller: TestClient, silo_id: Str) {
   report = report_of(miller, silo_id)
   miller.send(Server.fills.take_back_emptying(Seen.of(report.snapshot), report.first_sheet))
-}
-
-// What the board says of each silo.
-pub fn on_the_board(viewer: TestClient) -> List<Text> {
-  viewer.open_tab("/").texts(css(".silo-card :is(.stated, .estimate, .book, .status)"))
 }

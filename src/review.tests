@@ -8,6 +8,7 @@ import ./mill {
   accept_sheet, add_silo, ago, as_seen, correct_depth, count_reading_again, hand_in_sheet, measure,
   return_sheet, set_reading_aside, shown_sheet, withdraw_sheet,
 }
+import ./screens { fill_figures, fill_working }
 import ./sheets
 
 test "the head miller never accepts figures that they haven't seen" with scenarios {
@@ -192,8 +193,9 @@ test "the head miller settles a conflict by setting a reading aside, and can cou
     office.click("Set aside sheet 3")
     office.type("Reason", "The tape snagged.")
     office.click("Set it aside")
-    expect office.texts(css(".stats dd"))[..4]
-      == ["294.00 – 310.00 t", "About 302.00 t", "16.00 t wide, from 2 readings", "300.00 t"]
+    expect fill_figures(office) == ["294.00 – 310.00 t", "About 302.00 t", "300.00 t"]
+    expect fill_working(office)
+      == ["16.00 t wide, from 2 readings", "400.00 t at the start, 0.00 t in, 100.00 t out"]
     expect office.texts(css("tbody td:last-child"))[0] == "Set aside"
     expect office.count(css(".bar.aside")) == 1 and office.count(css("dialog")) == 0
     expect office.count(css("#notices")) == 0

@@ -9,6 +9,7 @@ import ./mill {
   report_of, return_sheet, set_reading_aside, set_tolerances, shown_sheet, take_back_emptying,
   today, withdraw_sheet,
 }
+import ./screens { follow }
 import ./sheets { Entry }
 import ./stock { Report }
 
@@ -168,10 +169,7 @@ fn lead_up_to(press: Press) -> (BrowserTab, Text) {
   (address, steps, _) = way_to(press, "/silos/{north}")
   tab = miller.open_tab(address, browser: "office")
   if press is :ask_and_withdraw | :ask_and_take_back { return (tab, north) }
-  for (target, typed) in steps {
-    if typed.is_empty() { tab.click(target) } else { tab.type(target, typed) }
-  }
-
+  follow(tab, steps)
   (tab, north)
 }
 

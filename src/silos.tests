@@ -5,6 +5,7 @@ import ./main { play }
 import ./mill {
   add_silo, ago, empty_silo, hand_in_sheet, measure, set_gauge, usual_gauge, usual_settings,
 }
+import ./screens { fill_figures, manage, mill_total }
 import ./stock
 
 test "the head miller adds a silo, once its settings make sense" with scenarios, test_tabs {
@@ -23,7 +24,7 @@ test "the head miller adds a silo, once its settings make sense" with scenarios,
     tab.type("Measuring error (± m)", "0.25")
     tab.click("Add silo")
     expect tab.texts(css("hgroup > *")) == ["North", "20.00 m high · 40.00 t per meter · ± 0.25 m"]
-    expect tab.texts(css(".book")) == ["1,250.50 t"]
+    expect fill_figures(tab) == ["No reading yet", "1,250.50 t"]
   })
 }
 
@@ -59,8 +60,7 @@ test "new settings apply to every depth of the present fill, and to no earlier o
     empty_silo(miller, north)
     _ = measure(miller, north, 15, moved_in: 200)
     tab = miller.open_tab("/silos/{north}")
-    tab.click("Manage")
-    tab.click("Settings")
+    manage(tab, "Settings")
     tab.type("Height (m)", "14")
     tab.click("Save")
     expect tab.texts(css(".field-error"))
@@ -70,11 +70,11 @@ test "new settings apply to every depth of the present fill, and to no earlier o
     tab.type("Weight per meter (t)", "38")
     tab.type("Measuring error (± m)", "0.5")
     tab.click("Save")
-    expect tab.texts(css(".stats dd"))[0] == "171.00 – 209.00 t"
+    expect fill_figures(tab) == ["171.00 – 209.00 t", "About 190.00 t", "200.00 t"]
     expect tab.texts(css(".logbook p"))[0]
       == "Changed its settings to 20.00 m high · 38.00 t per meter · ± 0.50 m"
     tab.visit("/silos/{north}?fill=1")
-    expect tab.texts(css(".stats dd"))[0] == "390.00 – 410.00 t"
+    expect fill_figures(tab) == ["390.00 – 410.00 t", "About 400.00 t", "400.00 t"]
     tab.visit("/sheets/{earlier}")
     expect tab.is_visible("Means 390.00 – 410.00\u{a0}t")
   })
@@ -104,7 +104,7 @@ test "a silo that's out of use takes no sheets, and isn't in the total" with sce
     expect not tab.is_visible("Hand in a sheet")
     expect hand_in_sheet(miller, north, 10) fails e and e.message.contains("out of use")
     tab.visit("/")
-    expect tab.texts(css(".stats dd"))[0] == "190.00 – 210.00 t"
+    expect mill_total(tab) == ["190.00 – 210.00 t", "About 200.00 t", "In every silo that's in use"]
     expect tab.texts(css(".board h2")) == ["South"] and tab.texts(css(".unused a")) == ["North"]
   })
 }

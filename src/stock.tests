@@ -7,10 +7,7 @@ import ./mill {
   accept_sheet, add_silo, ago, discard_sheet, empty_silo, hand_in_sheet, measure, return_sheet,
   set_reading_aside,
 }
-
-fn card(tab: BrowserTab, position: Int) -> List<Text> {
-  tab.texts(css(".silo-card:nth-child({position}) :is(.stated, .book, .status)"))
-}
+import ./screens { card, fill_figures, fill_working, mill_to_do, mill_total }
 
 test "the board states each silo's range, judges its book, and adds up those that it can"
     with scenarios, test_tabs {
@@ -26,20 +23,17 @@ test "the board states each silo's range, judges its book, and adds up those tha
     _ = hand_in_sheet(miller, add_silo(miller, "Yard"), 10)
 
     tab = joined("ann").open_tab("/")
-    expect card(tab, 1) == ["298.00 – 310.00 t", "Book 300.00 t", "The book can be right"]
-    expect card(tab, 2) == ["190.00 – 210.00 t", "Book 225.00 t", "Too high by at least 15.00 t"]
-    expect card(tab, 3) == ["30.00 – 50.00 t", "Book 0.00 t", "Too low by at least 30.00 t"]
+    expect card(tab, 1)
+      == ["298.00 – 310.00 t", "About 304.00 t", "Book 300.00 t", "The book can be right"]
+    expect card(tab, 2)
+      == ["190.00 – 210.00 t", "About 200.00 t", "Book 225.00 t", "Too high by at least 15.00 t"]
+    expect card(tab, 3)
+      == ["30.00 – 50.00 t", "About 40.00 t", "Book 0.00 t", "Too low by at least 30.00 t"]
     expect card(tab, 4)
       == ["Readings conflict", "Book 400.00 t", "Sheets 5 and 6 can't both be right"]
     expect card(tab, 5) == ["No reading yet", "Book 400.00 t"]
-    expect tab.texts(css(".stats dd")) == [
-      "518.00 – 570.00 t",
-      "About 544.00 t",
-      "Not counting West and Yard",
-      "3",
-      "South, East, and West",
-      "1",
-    ]
+    expect mill_total(tab) == ["518.00 – 570.00 t", "About 544.00 t", "Not counting West and Yard"]
+    expect mill_to_do(tab) == ["3", "South, East, and West", "1"]
   })
 }
 
@@ -47,7 +41,7 @@ test "the mill's total isn't known while no silo has a range" with scenarios, te
   play(() => {
     miller = signed_in("admin")
     _ = add_silo(miller, "North")
-    expect miller.open_tab("/").texts(css(".stats dd"))[..2] == ["Not known", "Not counting North"]
+    expect mill_total(miller.open_tab("/")) == ["Not known", "Not counting North"]
   })
 }
 
@@ -74,15 +68,18 @@ test "a sheet only counts while it's accepted, and an open board follows"
     _ = measure(miller, north, 10)
     number = hand_in_sheet(ann, north, 12.3, moved_out: 100)
     tab = ann.open_tab("/")
-    expect card(tab, 1)[..2] == ["390.00 – 410.00 t", "Book 400.00 t"]
+    without_it = card(tab)
+    expect without_it
+      == ["390.00 – 410.00 t", "About 400.00 t", "Book 400.00 t", "The book can be right"]
     expect tab.is_visible("1 sheet not counted yet")
 
     accept_sheet(miller, number)
     wait(15s)
-    expect card(tab, 1)[..2] == ["298.00 – 310.00 t", "Book 300.00 t"]
+    expect card(tab)
+      == ["298.00 – 310.00 t", "About 304.00 t", "Book 300.00 t", "The book can be right"]
     return_sheet(miller, number)
     wait(15s)
-    expect card(tab, 1)[..2] == ["390.00 – 410.00 t", "Book 400.00 t"]
+    expect card(tab) == without_it
   })
 }
 
@@ -93,7 +90,9 @@ test "sheets count in the order that they were measured, not handed in" with sce
     _ = measure(miller, north, 12.3, moved_out: 100, at: ago(1h))
     _ = measure(miller, north, 10, at: ago(5h))
     tab = miller.open_tab("/")
-    expect card(tab, 1)[0] == "298.00 – 310.00 t" and tab.is_visible("1 hour ago")
+    expect card(tab)
+      == ["298.00 – 310.00 t", "About 304.00 t", "Book 300.00 t", "The book can be right"]
+    expect tab.is_visible("1 hour ago")
   })
 }
 
@@ -108,13 +107,9 @@ test "a silo's screen shows the working behind its range and its book" with scen
     _ = hand_in_sheet(miller, north, 13, moved_out: 30)
     tab = joined("ann").open_tab("/")
     tab.click("North")
-    expect tab.texts(css(".stats dd")) == [
-      "298.00 – 310.00 t",
-      "About 304.00 t",
-      "12.00 t wide, from 2 readings",
-      "325.00 t",
-      "420.00 t at the start, 25.00 t in, 120.00 t out",
-    ]
+    expect fill_figures(tab) == ["298.00 – 310.00 t", "About 304.00 t", "325.00 t"]
+    expect fill_working(tab)
+      == ["12.00 t wide, from 2 readings", "420.00 t at the start, 25.00 t in, 120.00 t out"]
     expect tab.texts(css(".stats dt"))[0] == "Stated range, as of Mar 1, 2027, 7:00 AM"
     expect tab.texts(css(".finding"))
       == ["The book can't be right. It's at least 15.00 t more than the silo can be holding."]
@@ -156,7 +151,7 @@ test "a conflict names its two readings, and no range is stated" with scenarios,
     _ = (measure(miller, north, 10), measure(miller, north, 9.9))  // 390 to 410, and 394 to 414
     _ = measure(miller, north, 13.5, moved_out: 100)               // 250 to 270
     tab = miller.open_tab("/silos/{north}")
-    expect tab.texts(css(".stats dd"))[0] == "Readings conflict"
+    expect fill_figures(tab) == ["Readings conflict", "300.00 t"]
     expect tab.texts(css(".conflict h2")) == ["Sheets 2 and 3 can't both be right"]
     expect tab.has_text(css(".conflict"), "their ranges are 24.00\u{a0}t apart")
     expect tab.texts(css(".suspect strong")) == ["294.00 – 314.00 t", "250.00 – 270.00 t"]
@@ -172,7 +167,8 @@ test "a book figure below zero is never called right, even inside the range"
     _ = measure(miller, north, 10)
     set_reading_aside(miller, measure(miller, north, 20, moved_out: 403))
     tab = miller.open_tab("/")
-    expect card(tab, 1) == ["-13.00 – 7.00 t", "Book -3.00 t", "Too low by at least 3.00 t"]
+    expect card(tab)
+      == ["-13.00 – 7.00 t", "About 3.50 t", "Book -3.00 t", "Too low by at least 3.00 t"]
 
     set_reading_aside(miller, measure(miller, north, 20, moved_out: 8))
     tab.click("North")
@@ -228,15 +224,17 @@ test "a withdrawn sheet's loads are listed for everyone, and a wrong book points
     _ = measure(miller, north, 10.3, moved_out: 12)
     _ = measure(miller, north, 11.3, moved_out: 40)
     tab = joined("ann").open_tab("/silos/{north}")
-    expect tab.texts(css(".stats dd"))[..4]
-      == ["338.00 – 358.00 t", "About 348.00 t", "20.00 t wide, from 3 readings", "348.00 t"]
+    expect fill_figures(tab) == ["338.00 – 358.00 t", "About 348.00 t", "348.00 t"]
+    expect fill_working(tab)
+      == ["20.00 t wide, from 3 readings", "400.00 t at the start, 0.00 t in, 52.00 t out"]
     expect tab.count(css(".withdrawn-sheets")) == 0
 
     discard_sheet(miller, 2)
     discard_sheet(miller, hand_in_sheet(miller, north, 11.3))
     tab.reload()
-    expect tab.texts(css(".stats dd"))[..4]
-      == ["350.00 – 358.00 t", "About 354.00 t", "8.00 t wide, from 2 readings", "360.00 t"]
+    expect fill_figures(tab) == ["350.00 – 358.00 t", "About 354.00 t", "360.00 t"]
+    expect fill_working(tab)
+      == ["8.00 t wide, from 2 readings", "400.00 t at the start, 0.00 t in, 40.00 t out"]
     expect tab.texts(css(".withdrawn-sheets :is(strong, p)"))
       == ["Withdrawn, and not counted", "Sheet 2 had 12.00 t out."]
     expect tab.texts(css(".finding")) == [
@@ -282,6 +280,6 @@ test "a range that's below zero takes nothing from the mill's total" with scenar
     set_reading_aside(miller, measure(miller, south, 20, moved_out: moved_out))
     tab = miller.open_tab("/")
     expect card(tab, 2)[0] == stated
-    expect tab.texts(css(".stats dd"))[..3] == [total, "About {about} t", counting]
+    expect mill_total(tab) == [total, "About {about} t", counting]
   })
 }

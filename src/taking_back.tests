@@ -8,8 +8,9 @@ import ./account { joined, signed_in }
 import ./main { play }
 import ./mill {
   accept_sheet, add_silo, discard_sheet, empty_silo, fill_count, hand_in_sheet, measure,
-  on_the_board, return_sheet, set_reading_aside, shown_sheet, today,
+  return_sheet, set_reading_aside, shown_sheet, today,
 }
+import ./screens { card, open_take_back }
 import ./sheets
 
 // Returns the head miller and the silo's id.
@@ -23,8 +24,7 @@ fn empty_by_mistake() -> (TestClient, Text) {
 
 // Returns what the question says of any sheet, which comes last.
 fn ask_to_take_back(tab: BrowserTab) -> Text? {
-  tab.click("Manage")
-  tab.click("Take back the last emptying…")
+  open_take_back(tab)
   tab.texts(css("dialog p"))[0].cut_text("moved to this fill. ").1.map(rest => Text(rest))
 }
 
@@ -47,7 +47,7 @@ test "the head miller is warned that the first sheet since the emptying may lack
     phone.type("Moved out (t)", "12")
     phone.click("Hand in again")
     accept_sheet(miller, 2)
-    expect on_the_board(ann)
+    expect card(ann.open_tab("/"))
       == ["380.00 – 398.00 t", "About 389.00 t", "Book 388.00 t", "The book can be right"]
   })
 }

@@ -10,10 +10,9 @@ import ./mill {
   set_book, set_gauge, set_reading_aside, set_tolerances, take_back_emptying, usual_gauge,
   usual_settings,
 }
+import ./screens { card, fill_figures, mill_total }
 import ./silos
 import ./stock
-
-fn range_and_book(tab: BrowserTab) -> List<Text> { tab.texts(css(".stats dt + dd")) }
 
 test "the head miller is told that a sheet would widen the range, and a hand isn't"
     with scenarios, test_tabs {
@@ -27,7 +26,8 @@ test "the head miller is told that a sheet would widen the range, and a hand isn
     phone = ann.open_tab(address)
     expect phone.count(css(".outlook")) == 0 and not phone.received_text().contains("587.5")
     phone.click("Silos")
-    expect phone.texts(css(".stated")) == ["390.00 – 394.00 t"]
+    expect card(phone)
+      == ["390.00 – 394.00 t", "About 392.00 t", "Book 400.00 t", "Too high by at least 6.00 t"]
 
     tab = miller.open_tab(address)
     expect tab.texts(css(".outlook p"))[0]
@@ -35,8 +35,9 @@ test "the head miller is told that a sheet would widen the range, and a hand isn
     expect tab.received_text().contains("587.5")
     tab.click("Accept sheet 3")
     tab.click("Silos")
-    expect tab.texts(css(".stated")) == ["587.50 – 596.50 t"]
-    expect tab.texts(css(".stats dd"))[0] == "587.50 – 596.50 t"
+    expect card(tab)
+      == ["587.50 – 596.50 t", "About 592.00 t", "Book 600.00 t", "Too high by at least 3.50 t"]
+    expect mill_total(tab) == ["587.50 – 596.50 t", "About 592.00 t", "In every silo that's in use"]
   })
 }
 
@@ -49,11 +50,11 @@ test "an allowance counts while its reading is set aside, but not once it's retu
     _ = measure(miller, north, 10)
     set_reading_aside(miller, measure(miller, north, 8, moved_in: 100.3, moved_out: 20.21))
     tab = miller.open_tab("/silos/{north}")
-    expect range_and_book(tab) == ["469.38 – 490.80 t", "480.09 t"]
+    expect fill_figures(tab) == ["469.38 – 490.80 t", "About 480.09 t", "480.09 t"]
 
     return_sheet(miller, 2)
     tab.reload()
-    expect range_and_book(tab) == ["390.00 – 410.00 t", "400.00 t"]
+    expect fill_figures(tab) == ["390.00 – 410.00 t", "About 400.00 t", "400.00 t"]
   })
 }
 
@@ -65,11 +66,11 @@ test "the largest silo takes the largest tolerances and loads" with scenarios, t
     tab = miller.open_tab("/sheets/{measure(miller, north, 0)}")
     expect tab.is_visible("Means 855,000.00 – 1,100,000.00\u{a0}t")
     tab.click("North")
-    expect range_and_book(tab)[0] == "855,000.00 – 1,100,000.00 t"
+    expect fill_figures(tab) == ["855,000.00 – 1,100,000.00 t", "About 977,500.00 t", "400.00 t"]
 
     set_reading_aside(miller, measure(miller, north, 0, moved_in: 1_000_000, moved_out: 1_000_000))
     tab.reload()
-    expect range_and_book(tab)[0] == "655,000.00 – 1,300,000.00 t"
+    expect fill_figures(tab) == ["655,000.00 – 1,300,000.00 t", "About 877,500.00 t", "400.00 t"]
   })
 }
 
@@ -92,8 +93,11 @@ fn save_tolerances(tab: BrowserTab, silo_id: Str, typed: [Str]) {
 
 test "tolerances settle a conflict just if the allowance covers its gap" with scenarios, test_tabs {
   play(() => {
-    (depth, gap, stated): (Depth, Str, Str) =
-      each((10.6, "4.00", "381.00 – 386.00 t"), (10.73, "9.20", "Readings conflict"))
+    (depth, gap, stated): (Depth, Str, List<Text>) = each(
+      (10.6, "4.00", ["381.00 – 386.00 t", "About 383.50 t"]),
+      (10.73, "9.20", ["Readings conflict"]),
+    )
+
     miller = signed_in("admin")
     north = add_silo(miller, "North")
     _ = (measure(miller, north, 10), measure(miller, north, depth, moved_in: 600, moved_out: 600))
@@ -105,7 +109,7 @@ test "tolerances settle a conflict just if the allowance covers its gap" with sc
     expect tab.texts(css(".logbook p"))[0]
       == "Changed its settings to {usual_words} · {weighing_words}"
     expect tab.texts(css("tbody td:last-child"))[1] == "381.00 – 419.00 t"
-    expect range_and_book(tab) == [stated, "400.00 t"]
+    expect fill_figures(tab) == stated + ["400.00 t"]
     if depth == 10.73 {
       expect tab.has_text(css(".conflict"), "their ranges are 0.20\u{a0}t apart")
     }
@@ -253,7 +257,7 @@ test "only the sheets since the latest correction account for a wrong book"
     wait(1h)
     _ = measure(miller, north, 13.15, moved_out: 100)
     tab = miller.open_tab("/silos/{north}")
-    expect range_and_book(tab) == ["280.00 – 284.00 t", "286.00 t"]
+    expect fill_figures(tab) == ["280.00 – 284.00 t", "About 282.00 t", "286.00 t"]
     expect tab.texts(css(".finding")) == [
       "The book can't be right. It's at least 2.00 t more than the silo can be holding. The weighing can't account for that: the allowances since the last correction add up to 1.00 t.",
     ]
@@ -316,7 +320,7 @@ test "a silo from before tolerances opens as it was, and then shows its working 
     miller = signed_in("admin")
     north = miller.send(Server.stock.board())[0].id
     tab = miller.open_tab("/silos/{north}")
-    expect range_and_book(tab) == ["Readings conflict", "400.00 t"]
+    expect fill_figures(tab) == ["Readings conflict", "400.00 t"]
     expect tab.has_text(css(".conflict"), "their ranges are 4.00\u{a0}t apart")
     expect tab.texts(css(".logbook p")) == ["Set up as {usual_words}"]
 

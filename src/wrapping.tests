@@ -8,6 +8,7 @@ import ./mill {
   largest_gauge, measure, renamed, return_sheet, set_book, set_gauge, set_reading_aside,
   set_tolerances, take_back_emptying, usual_gauge,
 }
+import ./screens { follow }
 import ./silos { Settings }
 
 const tickets = "WB20417,WB20418,WB20419,WB20420,WB20421,WB20422,WB20423,WB20424"
@@ -141,10 +142,7 @@ test "on every screen, all that people type wraps, and every figure keeps its un
       tab.resize(width, 740)
       for at, (address, steps) in ways_in(id) {
         tab.visit(address)
-        for (target, typed) in steps {
-          if typed.is_empty() { tab.click(target) } else { tab.type(target, typed) }
-        }
-
+        follow(tab, steps)
         where_it_is = "way {at}, at {width} pixels"
         for box in boxes {
           if not tab.texts(css(box)).is_empty() and tab.overflows_horizontally(css(box)) {
