@@ -4,7 +4,6 @@ import server/scenarios {
   Checkpoint, Reply, TestClient, anonymous, as_user, becomes_true, checkpoint, last_as_reply,
 }
 import ./main { play }
-import ./mill { add_silo, hand_in_sheet, shown_sheet }
 import ./people { invited }
 
 // `Server.FILE.NAME(…)` makes the call that the page would. A client's `send` sends it and returns
@@ -88,17 +87,5 @@ test "someone changes the name that they go by" with scenarios, test_tabs {
     tab.type("Your name", "Marta Lind")
     tab.click("Change name")
     expect signed_in("admin").send(Server.account.me()).name == "Marta Lind"
-  })
-}
-
-test "a hand can't hand in a sheet under someone else's name" with scenarios, test_tabs {
-  play(() => {
-    (miller, _, bo) = (signed_in("admin"), joined("ann"), joined("bo"))
-    tab = bo.open_tab("/account")
-    tab.type("Your name", "ann")
-    tab.click("Change name")
-    number = hand_in_sheet(bo, add_silo(miller, "North"), 10)
-    expect shown_sheet(miller, number).author == "bo"
-    expect tab.is_visible("Someone else has that name.")
   })
 }

@@ -1,3 +1,4 @@
+// Which fill gets the settings and corrections from after the time of an emptying.
 import tasks
 import test_tabs { BrowserTab, css }
 import time

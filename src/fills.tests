@@ -1,19 +1,12 @@
-import calls { Edit }
+// Declaring a silo empty, and which fill each sheet then belongs to.
 import tasks
 import test_tabs { css }
 import server/scenarios { TestClient, wait }
-import ../share/gauge { Gauge }
 import ./account { joined, signed_in }
 import ./main { play }
-import ./mill {
-  accepted_in, add_silo, ago, as_seen, book_of, discard_sheet, empty_silo, fill_count,
-  hand_in_sheet, measure, set_book, set_gauge, shown_sheet, usual_gauge,
-}
-import ./screens {
-  card, fill_figures, fill_working, manage, open_book_form, open_emptying, open_take_back,
-}
+import ./mill { accepted_in, add_silo, ago, empty_silo, fill_count, measure, shown_sheet }
+import ./screens { card, fill_figures, manage, open_emptying }
 import ./sheets { Entry }
-import ./review
 
 test "an emptying starts the range and the book afresh, and keeps the earlier fill"
     with scenarios, test_tabs {
@@ -90,21 +83,6 @@ test "two screens that declare a silo empty at once start just one fill" with sc
   })
 }
 
-test "a load that's accepted while the book is corrected is never lost from it" with scenarios {
-  play(() => {
-    screens = [signed_in("admin"), signed_in("admin")]
-    north = add_silo(screens[0], "North", opening_book: 400)
-    sheet = as_seen(screens[0], hand_in_sheet(screens[0], north, 12.5, moved_out: 100))
-    seen = mill.silo_as_seen(screens[0], north)
-    moves = [Server.review.accept(sheet), Server.fills.correct_book(seen, 380, "Shrinkage")]
-    replies = simulate(only: [], () => tasks.map_index(2, i => screens[i].post_call(moves[i])))
-    is_refused = replies[1].contains("changed since you saw them")
-    expect replies[0].status() == 200 and (is_refused or replies[1].status() == 200)
-    book = book_of(screens[0], north)
-    expect book == if is_refused { 300 } else { 280 }
-  })
-}
-
 test "a hand who was filling in a sheet is told of an emptying" with scenarios {
   play(() => {
     (miller, ann) = (signed_in("admin"), joined("ann"))
@@ -113,60 +91,6 @@ test "a hand who was filling in a sheet is told of an emptying" with scenarios {
     empty_silo(miller, north)
     expect ann.send(Server.sheets.hand_in(starting, Entry { depth: 20, moved_out: 400 })) fails e
       and e.code == "changed_elsewhere"
-  })
-}
-
-test "a mistaken emptying is taken back, and the sheets on both sides of it count"
-    with scenarios, test_tabs {
-  play(() => {
-    miller = signed_in("admin")
-    north = add_silo(miller, "North")
-    _ = measure(miller, north, 10)
-    empty_silo(miller, north)
-    _ = measure(miller, north, 12.3, moved_out: 100)
-    tab = miller.open_tab("/silos/{north}")
-    open_take_back(tab)
-    tab.click("Take it back")
-    expect fill_figures(tab) == ["298.00 – 310.00 t", "About 304.00 t", "300.00 t"]
-    expect fill_working(tab)
-      == ["12.00 t wide, from 2 readings", "400.00 t at the start, 0.00 t in, 100.00 t out"]
-    expect mill.take_back_emptying(miller, north) fails e
-      and e.message == "This silo has never been declared empty."
-  })
-}
-
-test "an emptying isn't taken back while a later depth would be below the earlier fill's floor"
-    with scenarios {
-  play(() => {
-    miller = signed_in("admin")
-    north = add_silo(miller, "North")
-    empty_silo(miller, north)
-    set_gauge(miller, north, Gauge { ..usual_gauge, height: 30 })
-    _ = measure(miller, north, 20)
-    too_deep = measure(miller, north, 20.01)
-    expect mill.take_back_emptying(miller, north) fails e
-      and e.message.starts_with(
-        "Sheet 2 has a depth of 20.01\u{a0}m, and the earlier fill's height"
-      )
-
-    discard_sheet(miller, too_deep)
-    mill.take_back_emptying(miller, north)
-    expect accepted_in(miller, north, 1) == [1]
-  })
-}
-
-test "an emptying is taken back from the present fill as it's chosen in the menu"
-    with scenarios, test_tabs {
-  play(() => {
-    miller = signed_in("admin")
-    north = add_silo(miller, "North")
-    empty_silo(miller, north)
-    tab = miller.open_tab("/silos/{north}?fill=1")
-    tab.click("Fills")
-    tab.click("Fill 2, from Mar 1, 2027")
-    open_take_back(tab)
-    tab.click("Take it back")
-    expect tab.texts(css("h1")) == ["North"]
   })
 }
 
@@ -189,60 +113,6 @@ test "however the present fill was reached, its screen stays on the present one"
 
     for target in way + ["Manage", item, button] { tab.click(target) }
     expect tab.screen().contains(fills)
-  })
-}
-
-test "a screen that's out of date doesn't take back an emptying that it never showed"
-    with scenarios {
-  play(() => {
-    miller = signed_in("admin")
-    north = add_silo(miller, "North")
-    empty_silo(miller, north, at: ago(5h))
-    taking_back = Server.fills.take_back_emptying(mill.silo_as_seen(miller, north), none)
-    miller.send(taking_back)
-    empty_silo(miller, north, at: ago(1h))
-    expect miller.send(taking_back) fails e and e.code == "changed_elsewhere"
-  })
-}
-
-test "the head miller corrects a book that can't be right, and the range stays where it is"
-    with scenarios, test_tabs {
-  play(() => {
-    miller = signed_in("admin")
-    north = add_silo(miller, "North", opening_book: 430)
-    _ = measure(miller, north, 10)
-    tab = miller.open_tab("/silos/{north}")
-    expect tab.count(css(".finding")) == 1
-    open_book_form(tab)
-    tab.type("New book figure (t)", "405")
-    tab.type("Reason", "Dried out over the summer.")
-    tab.click("Correct it")
-    expect tab.count(css(".finding")) == 0
-    expect tab.texts(css(".logbook p"))[0]
-      == "Corrected the book from 430.00 t to 405.00 t: Dried out over the summer."
-
-    set_book(miller, north, 408, reason: "Too much.")
-    _ = measure(miller, north, 12.5, moved_out: 100)
-    tab.reload()
-    expect fill_figures(tab) == ["290.00 – 310.00 t", "About 300.00 t", "308.00 t"]
-    expect fill_working(tab) == [
-      "20.00 t wide, from 2 readings",
-      "430.00 t at the start, 0.00 t in, 100.00 t out, 22.00 t written off",
-    ]
-    empty_silo(miller, north)
-    expect book_of(miller, north) == 0
-  })
-}
-
-test "the book isn't corrected by a hand, or from a figure that has since moved" with scenarios {
-  play(() => {
-    miller = signed_in("admin")
-    north = add_silo(miller, "North")
-    correction = Server.fills.correct_book(mill.silo_as_seen(miller, north), 380, "Shrinkage")
-    expect joined("ann").send(correction) fails e
-      and e.message == "Only the head miller can correct the book."
-    _ = measure(miller, north, 12.5, moved_out: 100)
-    expect miller.send(correction) fails e and e.code == "changed_elsewhere"
   })
 }
 

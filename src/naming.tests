@@ -1,14 +1,41 @@
-import calls { Edit }
+// No two people, and no two silos, have names that look alike.
+import calls
 import test_tabs { css }
 import server/scenarios { TestClient }
 import ../share/texts { SiloName }
 import ./account { UserName, joined, signed_in }
 import ./main { play }
-import ./mill { add_silo, change_settings, renamed }
+import ./mill { add_silo, change_settings, hand_in_sheet, renamed, shown_sheet }
 import ./people
 import ./silos { Settings }
 
 const turned_around = "Leave out the mark that changes the direction of writing."
+
+test "a hand can't hand in a sheet under someone else's name" with scenarios, test_tabs {
+  play(() => {
+    (miller, _, bo) = (signed_in("admin"), joined("ann"), joined("bo"))
+    tab = bo.open_tab("/account")
+    tab.type("Your name", "ann")
+    tab.click("Change name")
+    number = hand_in_sheet(bo, add_silo(miller, "North"), 10)
+    expect shown_sheet(miller, number).author == "bo"
+    expect tab.is_visible("Someone else has that name.")
+  })
+}
+
+test "nobody is invited under a name that's taken, though an invitation can be sent again"
+    with scenarios {
+  play(() => {
+    miller = signed_in("admin")
+    for _ in 0..2 {
+      miller.send(Server.people.invite("Ann", "ann@example.com", :hand))
+    }
+
+    expect miller.send(Server.people.invite("ann", "other@example.com", :hand)) fails e
+      and e.message == "Someone else has that name."
+    expect miller.send(Server.people.list()).size == 2
+  })
+}
 
 test "a hand can't take a name that looks exactly like the head miller's"
     with scenarios, test_tabs {
@@ -27,6 +54,18 @@ test "a hand can't take a name that looks exactly like the head miller's"
     tab.click("Change name")
     expect ann.send(Server.account.me()).name == if refusal is none { name } else { "ann" }
     expect tab.texts(css(".form-error")).first() == refusal
+  })
+}
+
+test "two silos can't have names that look alike" with scenarios {
+  play(() => {
+    miller = signed_in("admin")
+    _ = add_silo(miller, "North")
+    expect add_silo(miller, " north") fails e and e.message == "Another silo has that name."
+
+    // A page shows two spaces as one.
+    _ = add_silo(miller, "Silo 1")
+    expect add_silo(miller, "Silo  1") fails e and e.message == "Another silo has that name."
   })
 }
 

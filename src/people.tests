@@ -61,20 +61,6 @@ test "a head miller can disable another, even the first, but not themselves" wit
   })
 }
 
-test "nobody is invited under a name that's taken, though an invitation can be sent again"
-    with scenarios {
-  play(() => {
-    miller = signed_in("admin")
-    for _ in 0..2 {
-      miller.send(Server.people.invite("Ann", "ann@example.com", :hand))
-    }
-
-    expect miller.send(Server.people.invite("ann", "other@example.com", :hand)) fails e
-      and e.message == "Someone else has that name."
-    expect miller.send(Server.people.list()).size == 2
-  })
-}
-
 test "each head miller whom the server's settings add gets a name of their own" with scenarios {
   play(() => {
     for name in ["second", "third"] { start(["ADMIN_EMAIL={name}@example.com"]) }

@@ -1,5 +1,4 @@
 // A session ends under an open screen, and its owner signs in again at the dialog.
-import calls { Edit }
 import test_tabs { BrowserTab, css, open_tab }
 import server/scenarios { TestClient, wait }
 import ./account { joined, sign_in_by_form, signed_in }

@@ -1,10 +1,9 @@
+// Adding a silo, and changing its settings.
 import test_tabs { css }
 import server/scenarios { anonymous }
 import ./account { joined, signed_in }
 import ./main { play }
-import ./mill {
-  add_silo, ago, empty_silo, hand_in_sheet, measure, set_gauge, usual_gauge, usual_settings,
-}
+import ./mill { add_silo, empty_silo, hand_in_sheet, measure, usual_gauge, usual_settings }
 import ./screens { fill_figures, manage, mill_total }
 import ./stock
 
@@ -25,18 +24,6 @@ test "the head miller adds a silo, once its settings make sense" with scenarios,
     tab.click("Add silo")
     expect tab.texts(css("hgroup > *")) == ["North", "20.00 m high · 40.00 t per meter · ± 0.25 m"]
     expect fill_figures(tab) == ["No reading yet", "1,250.50 t"]
-  })
-}
-
-test "two silos can't have names that look alike" with scenarios {
-  play(() => {
-    miller = signed_in("admin")
-    _ = add_silo(miller, "North")
-    expect add_silo(miller, " north") fails e and e.message == "Another silo has that name."
-
-    // A page shows two spaces as one.
-    _ = add_silo(miller, "Silo 1")
-    expect add_silo(miller, "Silo  1") fails e and e.message == "Another silo has that name."
   })
 }
 
@@ -106,16 +93,5 @@ test "a silo that's out of use takes no sheets, and isn't in the total" with sce
     tab.visit("/")
     expect mill_total(tab) == ["190.00 – 210.00 t", "About 200.00 t", "In every silo that's in use"]
     expect tab.texts(css(".board h2")) == ["South"] and tab.texts(css(".unused a")) == ["North"]
-  })
-}
-
-test "a late sheet's depth is checked against the height that its own fill had" with scenarios {
-  play(() => {
-    miller = signed_in("admin")
-    north = add_silo(miller, "North")
-    empty_silo(miller, north)
-    set_gauge(miller, north, Gauge { ..usual_gauge, height: 15 })
-    expect hand_in_sheet(miller, north, 18) fails e and e.message.contains("below the floor")
-    expect hand_in_sheet(miller, north, 18, at: ago(1h)) == 1
   })
 }

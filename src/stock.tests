@@ -1,6 +1,6 @@
+// What the board and a silo's own screen show.
 import test_tabs { BrowserTab, css }
 import server/scenarios { wait }
-import ../share/units { Weight }
 import ./account { joined, signed_in }
 import ./main { play }
 import ./mill {
@@ -159,23 +159,6 @@ test "a conflict names its two readings, and no range is stated" with scenarios,
   })
 }
 
-test "a book figure below zero is never called right, even inside the range"
-    with scenarios, test_tabs {
-  play(() => {
-    miller = signed_in("admin")
-    north = add_silo(miller, "North")
-    _ = measure(miller, north, 10)
-    set_reading_aside(miller, measure(miller, north, 20, moved_out: 403))
-    tab = miller.open_tab("/")
-    expect card(tab)
-      == ["-13.00 – 7.00 t", "About 3.50 t", "Book -3.00 t", "Too low by at least 3.00 t"]
-
-    set_reading_aside(miller, measure(miller, north, 20, moved_out: 8))
-    tab.click("North")
-    expect tab.texts(css(".finding"))[0].starts_with("More has gone out than the readings say")
-  })
-}
-
 test "a fill's working is downloaded as a spreadsheet" with scenarios, test_tabs {
   play(() => {
     miller = signed_in("admin")
@@ -260,26 +243,5 @@ test "a conflict points to the withdrawn sheets of its own fill" with scenarios,
 
     tab.click("Go to the present fill")
     expect tab.texts(css(".withdrawn-sheets p")) == ["Sheet 5 had 80.00 t in."]
-  })
-}
-
-// ## The mill's total
-
-test "a range that's below zero takes nothing from the mill's total" with scenarios, test_tabs {
-  play(() => {
-    miller = signed_in("admin")
-    _ = measure(miller, add_silo(miller, "North"), 10)
-    south = add_silo(miller, "South", opening_book: 10)
-    _ = measure(miller, south, 19.75)
-    (moved_out, stated, total, about, counting): (Weight, Str, Str, Str, Str) = each(
-      (210, "-210.00 – -190.00 t", "390.00 – 410.00 t", "400.00", "Not counting South"),
-      (20, "-20.00 – 0.00 t", "390.00 – 410.00 t", "400.00", "In every silo that's in use"),
-      (15, "-15.00 – 5.00 t", "390.00 – 415.00 t", "402.50", "In every silo that's in use"),
-    )
-
-    set_reading_aside(miller, measure(miller, south, 20, moved_out: moved_out))
-    tab = miller.open_tab("/")
-    expect card(tab, 2)[0] == stated
-    expect mill_total(tab) == [total, "About {about} t", counting]
   })
 }

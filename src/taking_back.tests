@@ -1,17 +1,67 @@
-// What the head miller is asked before an emptying is taken back.
+// Taking an emptying back, and what the head miller is asked before that.
 import random
 import test_tabs { BrowserTab, css }
 import server/scenarios { TestClient, wait }
 import ../share/figures { Status }
 import ../share/units { Weight }
 import ./account { joined, signed_in }
+import ./fills
 import ./main { play }
 import ./mill {
-  accept_sheet, add_silo, discard_sheet, empty_silo, fill_count, hand_in_sheet, measure,
-  return_sheet, set_reading_aside, shown_sheet, today,
+  accept_sheet, add_silo, ago, discard_sheet, empty_silo, fill_count, hand_in_sheet, measure,
+  return_sheet, set_reading_aside, shown_sheet, silo_as_seen, take_back_emptying, today,
 }
-import ./screens { card, open_take_back }
+import ./screens { card, fill_figures, fill_working, open_take_back }
 import ./sheets
+
+test "a mistaken emptying is taken back, and the sheets on both sides of it count"
+    with scenarios, test_tabs {
+  play(() => {
+    miller = signed_in("admin")
+    north = add_silo(miller, "North")
+    _ = measure(miller, north, 10)
+    empty_silo(miller, north)
+    _ = measure(miller, north, 12.3, moved_out: 100)
+    tab = miller.open_tab("/silos/{north}")
+    open_take_back(tab)
+    tab.click("Take it back")
+    expect fill_figures(tab) == ["298.00 – 310.00 t", "About 304.00 t", "300.00 t"]
+    expect fill_working(tab)
+      == ["12.00 t wide, from 2 readings", "400.00 t at the start, 0.00 t in, 100.00 t out"]
+    expect take_back_emptying(miller, north) fails e
+      and e.message == "This silo has never been declared empty."
+  })
+}
+
+test "an emptying is taken back from the present fill as it's chosen in the menu"
+    with scenarios, test_tabs {
+  play(() => {
+    miller = signed_in("admin")
+    north = add_silo(miller, "North")
+    empty_silo(miller, north)
+    tab = miller.open_tab("/silos/{north}?fill=1")
+    tab.click("Fills")
+    tab.click("Fill 2, from Mar 1, 2027")
+    open_take_back(tab)
+    tab.click("Take it back")
+    expect tab.texts(css("h1")) == ["North"]
+  })
+}
+
+test "a screen that's out of date doesn't take back an emptying that it never showed"
+    with scenarios {
+  play(() => {
+    miller = signed_in("admin")
+    north = add_silo(miller, "North")
+    empty_silo(miller, north, at: ago(5h))
+    taking_back = Server.fills.take_back_emptying(silo_as_seen(miller, north), none)
+    miller.send(taking_back)
+    empty_silo(miller, north, at: ago(1h))
+    expect miller.send(taking_back) fails e and e.code == "changed_elsewhere"
+  })
+}
+
+// ## The warning of the first sheet
 
 // Returns the head miller and the silo's id.
 fn empty_by_mistake() -> (TestClient, Text) {

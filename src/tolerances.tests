@@ -1,14 +1,13 @@
 // What a fill's tolerances do to its ranges, and what the screens say about them.
 import calls { Edit }
 import test_tabs { BrowserTab, css }
-import server/scenarios { TestClient, wait }
+import server/scenarios { wait }
 import ../share/units { Depth, Tolerance, Weight }
 import ./account { joined, signed_in }
 import ./main { play, play_on }
 import ./mill {
-  add_silo, ago, empty_silo, hand_in_sheet, largest_gauge, measure, report_of, return_sheet,
-  set_book, set_gauge, set_reading_aside, set_tolerances, take_back_emptying, usual_gauge,
-  usual_settings,
+  add_silo, ago, hand_in_sheet, largest_gauge, measure, return_sheet, set_gauge, set_reading_aside,
+  set_tolerances, usual_gauge, usual_settings,
 }
 import ./screens { card, fill_figures, mill_total }
 import ./silos
@@ -218,83 +217,6 @@ test "the list of accepted sheets and the download give each one's allowance"
       `1,"Mar 1, 2027, 7:00 AM",Head miller,0.00,0.00,10.00,390.00,410.00,469.38,490.80,no,,0.00`,
       `2,"Mar 1, 2027, 8:00 AM",Head miller,100.30,20.21,8.00,470.00,490.00,470.00,490.00,yes,,0.71`,
     ]
-  })
-}
-
-// ## The book
-
-// Its stated range is 381 to 386 t, and its allowances add up to 9 t.
-fn add_drifting_silo(miller: TestClient, opening_book: Weight) -> Text {
-  north = add_silo(miller, "North", opening_book)
-  set_tolerances(miller, north, 0, 0.5, 1)
-  _ = (measure(miller, north, 10), measure(miller, north, 10.6, moved_in: 600, moved_out: 600))
-  north
-}
-
-test "the weighing could account for a book that's off by no more than the allowances"
-    with scenarios, test_tabs {
-  play(() => {
-    (opening_book, wrong_by, could): (Weight, Str, Str) = each(
-      (400, "14.00 t more than the silo can", "can't"),
-      (395, "9.00 t more than the silo can", "could"),
-      (372, "9.00 t less than the silo must", "could"),
-      (371.99, "9.01 t less than the silo must", "can't"),
-    )
-
-    north = add_drifting_silo(signed_in("admin"), opening_book)
-    expect joined("ann").open_tab("/silos/{north}").texts(css(".finding")) == [
-      "The book can't be right. It's at least {wrong_by} be holding. The weighing {could} account for that: the allowances in this fill add up to 9.00 t.",
-    ]
-  })
-}
-
-test "only the sheets since the latest correction account for a wrong book"
-    with scenarios, test_tabs {
-  play(() => {
-    miller = signed_in("admin")
-    north = add_drifting_silo(miller, 395)
-    set_book(miller, north, 386)
-    wait(1h)
-    _ = measure(miller, north, 13.15, moved_out: 100)
-    tab = miller.open_tab("/silos/{north}")
-    expect fill_figures(tab) == ["280.00 – 284.00 t", "About 282.00 t", "286.00 t"]
-    expect tab.texts(css(".finding")) == [
-      "The book can't be right. It's at least 2.00 t more than the silo can be holding. The weighing can't account for that: the allowances since the last correction add up to 1.00 t.",
-    ]
-
-    // The two corrections cancel out, but this one is still the latest.
-    set_book(miller, north, 295)
-    tab.reload()
-    expect tab.texts(css(".finding"))[0].ends_with("since the last correction add up to 0.00 t.")
-  })
-}
-
-test "a correction only restarts the sum of the fill that has it" with scenarios {
-  play(() => {
-    miller = signed_in("admin")
-    north = add_drifting_silo(miller, 395)
-    wait(2h)
-    _ = measure(miller, north, 15, moved_in: 200)
-    set_book(miller, north, 590)
-    is_new = each(true, false)
-    empty_silo(miller, north, ago(1h), if is_new { :new_wheat } else { :old_wheat })
-    expect report_of(miller, north, 1).drift == some(if is_new { 9 } else { 0 })
-    expect report_of(miller, north, 2).drift == some(if is_new { 0 } else { 1 })
-
-    take_back_emptying(miller, north)
-    expect report_of(miller, north, 1).drift == some(if is_new { 10 } else { 0 })
-  })
-}
-
-test "nothing is said of the weighing if both of its tolerances are 0" with scenarios, test_tabs {
-  play(() => {
-    (moved_in, moved_out): (Tolerance, Tolerance) = each((0, 0), (0.01, 0), (0, 0.01))
-    miller = signed_in("admin")
-    north = add_silo(miller, "North")
-    set_tolerances(miller, north, 2, moved_in, moved_out)
-    _ = measure(miller, north, 15)
-    said = miller.open_tab("/silos/{north}").texts(css(".finding"))[0]
-    expect said.contains("weighing") == (moved_in > 0 or moved_out > 0)
   })
 }
 

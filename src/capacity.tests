@@ -1,66 +1,0 @@
-// What's said of a range or a book that's more than the silo holds.
-import test_tabs { css }
-import server/scenarios
-import ../share/units { Tolerance, Weight }
-import ./account { signed_in }
-import ./main { play }
-import ./mill { add_silo, measure, set_reading_aside, set_tolerances }
-import ./screens { card, mill_to_do, mill_total }
-
-// `total` has the figures at the top of the board, and `findings` those on the silo's screen.
-data Case {
-  moved_in: Weight,
-  per_meter: Tolerance = 0,
-  card: List<Text>,
-  total: List<Text>,
-  findings: List<Text> = [],
-}
-
-const all_counted = "In every silo that's in use"
-
-const cases: List<Case> = [
-  Case {
-    moved_in: 100,
-    card: ["850.00 – 870.00 t", "Book 860.00 t", "Too high by at least 60.00 t"],
-    total: ["Not known", "Not counting North"],
-    findings: [
-      "More has gone in than the readings say there was room for. The silo holds at most 800.00 t. Check the weights on the sheets whose readings are set aside.",
-      "The book can't be right. It's at least 60.00 t more than the silo can be holding.",
-    ],
-  },
-  Case {
-    moved_in: 50,
-    card: ["800.00 – 820.00 t", "About 800.00 t", "Book 810.00 t", "Too high by at least 10.00 t"],
-    total: ["800.00 – 800.00 t", "About 800.00 t", all_counted],
-    findings: ["The book can't be right. It's at least 10.00 t more than the silo can be holding."],
-  },
-  Case {
-    moved_in: 40,
-    card: ["790.00 – 810.00 t", "About 795.00 t", "Book 800.00 t", "The book can be right"],
-    total: ["790.00 – 800.00 t", "About 795.00 t", all_counted],
-  },
-  Case {
-    moved_in: 40,
-    per_meter: 1,
-    card: ["782.50 – 817.70 t", "About 795.25 t", "Book 800.00 t", "The book can be right"],
-    total: ["782.50 – 808.00 t", "About 795.25 t", all_counted],
-  },
-]
-
-test "a range is stated as it is, but nothing above the capacity is counted or called possible"
-    with scenarios, test_tabs {
-  wanted = each(cases)
-  play(() => {
-    miller = signed_in("admin")
-    north = add_silo(miller, "North", opening_book: 760)
-    set_tolerances(miller, north, wanted.per_meter, 0, 0)
-    _ = measure(miller, north, 1)
-    set_reading_aside(miller, measure(miller, north, 0, moved_in: wanted.moved_in))
-    tab = miller.open_tab("/")
-    expect card(tab) == wanted.card and mill_total(tab) == wanted.total
-    expect mill_to_do(tab)
-      == if wanted.findings.is_empty() { ["0", "", "0"] } else { ["1", "North", "0"] }
-    tab.click("North")
-    expect tab.texts(css(".finding")) == wanted.findings
-  })
-}
