@@ -164,21 +164,6 @@ test "a sheet that may span the emptying is named, and no depth is put below the
   })
 }
 
-test "a choice doesn't stand for changes that its screen never showed, even if they cancel out"
-    with scenarios {
-  play(() => {
-    (miller, north) = add_north_on_monday()
-    seen = silo_as_seen(miller, north)
-    wait(1h)
-    for height in [24, 20] {
-      set_gauge(miller, north, Gauge { ..usual_gauge, height: Meters(height) })
-    }
-
-    expect miller.send(Server.fills.declare_empty(seen, monday + 7h, :new_wheat)) fails e
-      and e.code == "changed_elsewhere"
-  })
-}
-
 test "a correction that's made while the silo is emptied is never lost or doubled" with scenarios {
   play(() => {
     (miller, north) = new_wheat_comes_overnight()

@@ -1,16 +1,108 @@
-// Where a correction may put a sheet among its silo's others, and what its form says of them.
+// Correcting a sheet, and the times that a correction may give it.
 import calls { Edit, Seen }
 import tasks
 import test_tabs { BrowserTab, css }
-import server/scenarios { TestClient }
+import server/scenarios { TestClient, wait }
 import ./account { joined, signed_in }
 import ./main { play }
 import ./mill {
-  accept_sheet, accepted_in, add_silo, discard_sheet, empty_silo, hand_in_sheet, measure,
-  return_sheet, set_reading_aside, shown_sheet, today,
+  accept_sheet, accepted_in, add_silo, ago, correct_depth, discard_sheet, empty_silo, hand_in_sheet,
+  measure, return_sheet, set_reading_aside, shown_sheet, today,
 }
 import ./screens { card }
 import ./sheets { Entry }
+
+test "an accepted sheet has to be returned before it's corrected" with scenarios {
+  play(() => {
+    (miller, ann) = (signed_in("admin"), joined("ann"))
+    number = hand_in_sheet(ann, add_silo(miller, "North"), 10)
+    accept_sheet(miller, number)
+    expect correct_depth(ann, number, 11) fails e
+      and e.message == "This sheet has been accepted. Ask the head miller to return it."
+    return_sheet(miller, number)
+    correct_depth(ann, number, 11)
+    expect shown_sheet(ann, number).status is :waiting
+    expect shown_sheet(ann, number).figures.depth == 11
+  })
+}
+
+test "a sheet is returned, corrected and accepted, and its history tells the story"
+    with scenarios, test_tabs {
+  play(() => {
+    (miller, ann) = (signed_in("admin"), joined("ann"))
+    _ = hand_in_sheet(ann, add_silo(miller, "North"), 10, moved_in: 250, moved_out: 3, at: ago(1h))
+    office = miller.open_tab("/sheets/1")
+    expect office.texts(css(".stats dd"))
+      == ["10.00 m", "Means 390.00 – 410.00 t", "250.00 t", "3.00 t"]
+    office.click("Return sheet 1")
+    office.type("Reason", "That was 25, surely.")
+    office.click("Return it")
+    expect office.is_visible("Returned") and not office.is_visible("Return it")
+
+    phone = ann.open_tab("/sheets/1")
+    expect not phone.is_visible("Accept sheet 1")
+    phone.click("Correct sheet 1")
+    expect phone.is_visible("Head miller returned it: That was 25, surely.")
+    phone.type("Moved in (t)", "25")
+    phone.click("Hand in again")
+
+    office.reload()
+    office.click("Accept sheet 1")
+    expect office.texts(css(".history p")) == [
+      "Handed in with a depth of 10.00 m on Mar 1, 2027, 8:00 AM, and 250.00 t in and 3.00 t out",
+      "Returned: That was 25, surely.",
+      "Handed in again with a depth of 10.00 m on Mar 1, 2027, 8:00 AM, and 25.00 t in and 3.00 t out",
+      "Accepted",
+    ]
+    expect joined("bo").open_tab("/sheets/1").count(css(".history")) == 0
+  })
+}
+
+test "a note that was corrected can still be read in the sheet's history"
+    with scenarios, test_tabs {
+  play(() => {
+    miller = signed_in("admin")
+    tab = miller.open_tab("/silos/{add_silo(miller, "North")}/hand-in")
+    tab.type("Empty depth (m)", "10")
+    tab.type("Note", "Ticket 441")
+    tab.click("Hand in")
+    tab.visit("/sheets/1/correct")
+    tab.type("Note", "Ticket 999")
+    tab.click("Hand in again")
+    expect tab.texts(css(".history blockquote")) == ["Ticket 441", "Ticket 999"]
+  })
+}
+
+test "whichever field is corrected, the history shows a difference" with scenarios, test_tabs {
+  play(() => {
+    miller = signed_in("admin")
+    _ = hand_in_sheet(miller, add_silo(miller, "North"), 10)
+    tab = miller.open_tab("/sheets/1/correct")
+    changes = [
+      ("Empty depth (m)", "11"),
+      ("Moved in (t)", "1"),
+      ("Moved out (t)", "1"),
+      ("Measured at", "2027-03-01T08:00"),
+      ("Note", "Ticket 441"),
+    ]
+
+    expect tab.count(css("form input, form textarea")) == changes.size  // so that none is missed
+    tab.type("Empty depth (m)", "10.5")
+    tab.click("Hand in again")
+    for (field, text) in changes {
+      tab.click("Correct sheet 1")
+      tab.type(field, text)
+      tab.click("Hand in again")
+      lines = tab.texts(css(".history li > div > :not(small)"))
+        .join(" ")
+        .split_text("Handed in again")
+        .list()
+      expect (field, lines[lines.size - 1].trim()) != (field, lines[lines.size - 2].trim())
+    }
+  })
+}
+
+// ## Moving a sheet
 
 // Ann's sheet 2 has a misread depth and has been returned. Bo's sheet 3 counts from it, and is
 // waiting. The silo holds 380 t. Returns the head miller, Ann and the silo's id.
@@ -113,6 +205,38 @@ test "any later sheet is in the way, unless it has been withdrawn" with scenario
   })
 }
 
+test "if a sheet is handed in while an earlier one is moved past its time, they never change places"
+    with scenarios {
+  play(() => {
+    (ann, bo, north) = (joined("ann"), joined("bo"), add_silo(signed_in("admin"), "North"))
+    was = ann.send(Server.sheets.details(hand_in_sheet(ann, north, 12, at: today(7h)))).entry
+    correction = Server.sheets.correct(1, Edit.of(was, Entry { depth: 10 }))
+    starting = Seen.of(bo.send(Server.sheets.blank(north)).starting)
+    handing_in = Server.sheets.hand_in(starting, Entry { depth: 10, measured_at: today(8h) })
+    worked = simulate(only: [], () => tasks.map_index(2, i => {
+      (if i == 0 { ann.post_call(correction) } else { bo.post_call(handing_in) }).status() == 200
+    }))
+
+    expect worked[0] != worked[1]
+  })
+}
+
+// ## A time that's left alone
+
+test "a correction that leaves the time alone keeps it exactly" with scenarios, test_tabs {
+  play(() => {
+    miller = signed_in("admin")
+    north = add_silo(miller, "North")
+    wait(31_234ms)
+    measured_at = shown_sheet(miller, hand_in_sheet(miller, north, 10)).figures.measured_at
+    tab = miller.open_tab("/sheets/1/correct")
+    tab.type("Empty depth (m)", "11")
+    tab.click("Hand in again")
+    expect tab.address() == "/sheets/1"
+    expect shown_sheet(miller, 1).figures.measured_at == measured_at
+  })
+}
+
 test "a time that's left alone keeps its place, even before another sheet from that minute"
     with scenarios, test_tabs {
   play(() => {
@@ -130,18 +254,21 @@ test "a time that's left alone keeps its place, even before another sheet from t
   })
 }
 
-test "if a sheet is handed in while an earlier one is moved past its time, they never change places"
-    with scenarios {
+test "a returned sheet is handed in again with its true time, though that's now over a year ago"
+    with scenarios, test_tabs {
   play(() => {
-    (ann, bo, north) = (joined("ann"), joined("bo"), add_silo(signed_in("admin"), "North"))
-    was = ann.send(Server.sheets.details(hand_in_sheet(ann, north, 12, at: today(7h)))).entry
-    correction = Server.sheets.correct(1, Edit.of(was, Entry { depth: 10 }))
-    starting = Seen.of(bo.send(Server.sheets.blank(north)).starting)
-    handing_in = Server.sheets.hand_in(starting, Entry { depth: 10, measured_at: today(8h) })
-    worked = simulate(only: [], () => tasks.map_index(2, i => {
-      (if i == 0 { ann.post_call(correction) } else { bo.post_call(handing_in) }).status() == 200
-    }))
+    miller = signed_in("admin")
+    _ = measure(miller, add_silo(miller, "North"), 10, moved_in: 250, at: ago(24h * 365))
+    wait(48h)
+    return_sheet(miller, 1, reason: "That was 25, surely.")
+    tab = miller.open_tab("/sheets/1/correct")
+    tab.type("Moved in (t)", "25")
+    tab.click("Hand in again")
+    expect tab.texts(css("h1")) == ["Sheet 1 Waiting"]
 
-    expect worked[0] != worked[1]
+    tab.click("Correct sheet 1")
+    tab.type("Measured at", "2026-02-01T09:00")
+    tab.click("Hand in again")
+    expect tab.is_visible("That's over a year ago. Check the date.")
   })
 }

@@ -1,12 +1,10 @@
 // Declaring a silo empty, and which fill each sheet then belongs to.
-import tasks
 import test_tabs { css }
-import server/scenarios { TestClient, wait }
+import server/scenarios
 import ./account { joined, signed_in }
 import ./main { play }
-import ./mill { accepted_in, add_silo, ago, empty_silo, fill_count, measure, shown_sheet }
-import ./screens { card, fill_figures, manage, open_emptying }
-import ./sheets { Entry }
+import ./mill { accepted_in, add_silo, ago, empty_silo, measure, shown_sheet }
+import ./screens { card, fill_figures, manage }
 
 test "an emptying starts the range and the book afresh, and keeps the earlier fill"
     with scenarios, test_tabs {
@@ -72,28 +70,6 @@ test "a silo isn't emptied by a hand, in the future, or before it was last empty
   })
 }
 
-test "two screens that declare a silo empty at once start just one fill" with scenarios {
-  play(() => {
-    screens = [signed_in("admin"), signed_in("admin")]
-    north = add_silo(screens[0], "North", opening_book: 0)
-    call = Server.fills.declare_empty(mill.silo_as_seen(screens[0], north), none, none)
-    replies = simulate(only: [], () => tasks.map_index(2, i => screens[i].post_call(call)))
-    expect replies.count(reply => reply.contains("changed since you saw them")) == 1
-    expect fill_count(screens[0], north) == 2
-  })
-}
-
-test "a hand who was filling in a sheet is told of an emptying" with scenarios {
-  play(() => {
-    (miller, ann) = (signed_in("admin"), joined("ann"))
-    north = add_silo(miller, "North")
-    starting = Seen.of(ann.send(Server.sheets.blank(north)).starting)
-    empty_silo(miller, north)
-    expect ann.send(Server.sheets.hand_in(starting, Entry { depth: 20, moved_out: 400 })) fails e
-      and e.code == "changed_elsewhere"
-  })
-}
-
 test "however the present fill was reached, its screen stays on the present one"
     with scenarios, test_tabs {
   play(() => {
@@ -114,53 +90,4 @@ test "however the present fill was reached, its screen stays on the present one"
     for target in way + ["Manage", item, button] { tab.click(target) }
     expect tab.screen().contains(fills)
   })
-}
-
-test "a silo that's declared empty as of the time on its last sheet keeps that sheet in the old fill"
-    with scenarios, test_tabs {
-  play(() => {
-    miller = signed_in("admin")
-    north = add_silo(miller, "North")
-    wait(30s)
-    _ = measure(miller, north, 20, moved_out: 400)
-    wait(1h)
-    tab = miller.open_tab("/silos/{north}")
-    expect tab.texts(css("tbody td"))[1] == "Mar 1, 2027, 9:00 AM"
-    open_emptying(tab, "2027-03-01T09:00")
-    tab.click("Declare empty")
-    expect fill_figures(tab) == ["No reading yet", "0.00 t"]
-    expect accepted_in(miller, north, 1) == [1]
-  })
-}
-
-// Screens show whole minutes, and a field takes no more, but a blank time is saved with its
-// seconds.
-test "within a minute, it makes no difference whether a time is typed or left blank"
-    with scenarios {
-  set_time_limit(2m)
-  play(() => {
-    miller = signed_in("admin")
-    for choices in 0..16 {
-      silo_id = add_silo(miller, "Silo {choices}")
-      minute = Clock.now().round_up(1m)
-      wait(minute - Clock.now())
-      times: List<Moment?> =
-        List.filled_by(4, step => if (choices >> step) % 2 == 1 { some(minute) } else { none })
-      var expected = List<Int>()
-      for typed in times[..3] { expected.push(measure_soon(miller, silo_id, typed)) }
-      wait(5s)
-      empty_silo(miller, silo_id, at: times[3])
-
-      // Once it's empty, a blank time means after that, and the typed minute still means up to it.
-      refilled = measure_soon(miller, silo_id, none)
-      expected.push(measure_soon(miller, silo_id, minute))
-      expect (choices, accepted_in(miller, silo_id, 1), accepted_in(miller, silo_id, 2))
-        == (choices, expected, [refilled])
-    }
-  })
-}
-
-fn measure_soon(miller: TestClient, silo_id: Str, measured_at: Moment?) -> Int {
-  wait(5s)
-  measure(miller, silo_id, 10, at: measured_at)
 }

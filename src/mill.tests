@@ -103,6 +103,11 @@ pub fn shown_sheet(viewer: TestClient, number: Int) -> ShownSheet {
   viewer.send(Server.sheets.details(number)).sheet
 }
 
+// The one that a new sheet would count from.
+pub fn last_sheet(hand: TestClient, silo_id: Str) -> ShownSheet {
+  hand.send(Server.sheets.blank(silo_id)).place.previous else panic("there's no sheet")
+}
+
 pub fn as_seen(viewer: TestClient, number: Int) -> Seen<Version> {
   Seen.of(shown_sheet(viewer, number).version)
 }

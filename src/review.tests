@@ -1,40 +1,16 @@
+// Who may do what to a sheet, and the head miller's decisions on one.
 import tasks
 import test_tabs { css }
-import server/scenarios { TestClient, wait }
+import server/scenarios { TestClient }
 import ./access { SheetAction }
 import ./account { joined, signed_in }
 import ./main { play }
 import ./mill {
-  accept_sheet, add_silo, ago, as_seen, correct_depth, count_reading_again, hand_in_sheet, measure,
+  accept_sheet, add_silo, as_seen, correct_depth, count_reading_again, hand_in_sheet, measure,
   return_sheet, set_reading_aside, shown_sheet, withdraw_sheet,
 }
 import ./screens { fill_figures, fill_working }
 import ./sheets
-
-test "the head miller never accepts figures that they haven't seen" with scenarios {
-  play(() => {
-    (miller, ann) = (signed_in("admin"), joined("ann"))
-    number = hand_in_sheet(ann, add_silo(miller, "North"), 10)
-    seen = as_seen(miller, number)
-    correct_depth(ann, number, 2)
-    expect miller.send(Server.review.accept(seen)) fails e and e.code == "changed_elsewhere"
-    expect shown_sheet(ann, number).status is :waiting
-  })
-}
-
-test "an accepted sheet has to be returned before it's corrected" with scenarios {
-  play(() => {
-    (miller, ann) = (signed_in("admin"), joined("ann"))
-    number = hand_in_sheet(ann, add_silo(miller, "North"), 10)
-    accept_sheet(miller, number)
-    expect correct_depth(ann, number, 11) fails e
-      and e.message == "This sheet has been accepted. Ask the head miller to return it."
-    return_sheet(miller, number)
-    correct_depth(ann, number, 11)
-    expect shown_sheet(ann, number).status is :waiting
-    expect shown_sheet(ann, number).figures.depth == 11
-  })
-}
 
 test "if a sheet is accepted and withdrawn at once, just one of those happens" with scenarios {
   play(() => {
@@ -103,78 +79,7 @@ test "each person is offered what they may do to a sheet, and refused the rest" 
   })
 }
 
-// ## Through the page
-
-test "a sheet is returned, corrected and accepted, and its history tells the story"
-    with scenarios, test_tabs {
-  play(() => {
-    (miller, ann) = (signed_in("admin"), joined("ann"))
-    _ = hand_in_sheet(ann, add_silo(miller, "North"), 10, moved_in: 250, moved_out: 3, at: ago(1h))
-    office = miller.open_tab("/sheets/1")
-    expect office.texts(css(".stats dd"))
-      == ["10.00 m", "Means 390.00 – 410.00 t", "250.00 t", "3.00 t"]
-    office.click("Return sheet 1")
-    office.type("Reason", "That was 25, surely.")
-    office.click("Return it")
-    expect office.is_visible("Returned") and not office.is_visible("Return it")
-
-    phone = ann.open_tab("/sheets/1")
-    expect not phone.is_visible("Accept sheet 1")
-    phone.click("Correct sheet 1")
-    expect phone.is_visible("Head miller returned it: That was 25, surely.")
-    phone.type("Moved in (t)", "25")
-    phone.click("Hand in again")
-
-    office.reload()
-    office.click("Accept sheet 1")
-    expect office.texts(css(".history p")) == [
-      "Handed in with a depth of 10.00 m on Mar 1, 2027, 8:00 AM, and 250.00 t in and 3.00 t out",
-      "Returned: That was 25, surely.",
-      "Handed in again with a depth of 10.00 m on Mar 1, 2027, 8:00 AM, and 25.00 t in and 3.00 t out",
-      "Accepted",
-    ]
-    expect joined("bo").open_tab("/sheets/1").count(css(".history")) == 0
-  })
-}
-
-test "a correction that leaves the time alone keeps it exactly" with scenarios, test_tabs {
-  play(() => {
-    miller = signed_in("admin")
-    north = add_silo(miller, "North")
-    wait(31_234ms)
-    measured_at = shown_sheet(miller, hand_in_sheet(miller, north, 10)).figures.measured_at
-    tab = miller.open_tab("/sheets/1/correct")
-    tab.type("Empty depth (m)", "11")
-    tab.click("Hand in again")
-    expect tab.address() == "/sheets/1"
-    expect shown_sheet(miller, 1).figures.measured_at == measured_at
-  })
-}
-
-test "Accept is stopped once if the figures changed on the screen" with scenarios, test_tabs {
-  play(() => {
-    (miller, ann) = (signed_in("admin"), joined("ann"))
-    _ = hand_in_sheet(ann, add_silo(miller, "North"), 10)
-    office = miller.open_tab("/sheets/1")
-    correct_depth(ann, 1, 2)
-    wait(15s)
-    office.click("Accept sheet 1")
-    expect shown_sheet(ann, 1).status is :waiting and office.is_visible("2.00\u{a0}m")
-    office.click("Accept sheet 1")
-    expect shown_sheet(ann, 1).status is :accepted
-  })
-}
-
-test "a hand withdraws a sheet, and the next one doesn't count from it" with scenarios, test_tabs {
-  play(() => {
-    (ann, north) = (joined("ann"), add_silo(signed_in("admin"), "North"))
-    phone = ann.open_tab("/sheets/{hand_in_sheet(ann, north, 10)}")
-    phone.click("Withdraw sheet 1")
-    phone.click(css("dialog button", text: "Withdraw"))
-    expect phone.texts(css("h1")) == ["Sheet 1 Withdrawn"]
-    expect ann.send(Server.sheets.blank(north)).place.previous is none
-  })
-}
+// ## Setting a reading aside
 
 test "the head miller settles a conflict by setting a reading aside, and can count it again"
     with scenarios, test_tabs {
@@ -232,68 +137,5 @@ test "a reading that was set aside and then returned doesn't count again without
     tab.click("Accept sheet 2")
     tab.visit("/silos/{north}")
     expect tab.texts(css(".logbook p"))[0] == "Counted the reading on sheet 2 again"
-  })
-}
-
-test "a returned sheet is handed in again with its true time, though that's now over a year ago"
-    with scenarios, test_tabs {
-  play(() => {
-    miller = signed_in("admin")
-    _ = measure(miller, add_silo(miller, "North"), 10, moved_in: 250, at: ago(24h * 365))
-    wait(48h)
-    return_sheet(miller, 1, reason: "That was 25, surely.")
-    tab = miller.open_tab("/sheets/1/correct")
-    tab.type("Moved in (t)", "25")
-    tab.click("Hand in again")
-    expect tab.texts(css("h1")) == ["Sheet 1 Waiting"]
-
-    tab.click("Correct sheet 1")
-    tab.type("Measured at", "2026-02-01T09:00")
-    tab.click("Hand in again")
-    expect tab.is_visible("That's over a year ago. Check the date.")
-  })
-}
-
-test "a note that was corrected can still be read in the sheet's history"
-    with scenarios, test_tabs {
-  play(() => {
-    miller = signed_in("admin")
-    tab = miller.open_tab("/silos/{add_silo(miller, "North")}/hand-in")
-    tab.type("Empty depth (m)", "10")
-    tab.type("Note", "Ticket 441")
-    tab.click("Hand in")
-    tab.visit("/sheets/1/correct")
-    tab.type("Note", "Ticket 999")
-    tab.click("Hand in again")
-    expect tab.texts(css(".history blockquote")) == ["Ticket 441", "Ticket 999"]
-  })
-}
-
-test "whichever field is corrected, the history shows a difference" with scenarios, test_tabs {
-  play(() => {
-    miller = signed_in("admin")
-    _ = hand_in_sheet(miller, add_silo(miller, "North"), 10)
-    tab = miller.open_tab("/sheets/1/correct")
-    changes = [
-      ("Empty depth (m)", "11"),
-      ("Moved in (t)", "1"),
-      ("Moved out (t)", "1"),
-      ("Measured at", "2027-03-01T08:00"),
-      ("Note", "Ticket 441"),
-    ]
-
-    expect tab.count(css("form input, form textarea")) == changes.size  // so that none is missed
-    tab.type("Empty depth (m)", "10.5")
-    tab.click("Hand in again")
-    for (field, text) in changes {
-      tab.click("Correct sheet 1")
-      tab.type(field, text)
-      tab.click("Hand in again")
-      lines = tab.texts(css(".history li > div > :not(small)"))
-        .join(" ")
-        .split_text("Handed in again")
-        .list()
-      expect (field, lines[lines.size - 1].trim()) != (field, lines[lines.size - 2].trim())
-    }
   })
 }

@@ -44,6 +44,13 @@ pub fn manage(tab: BrowserTab, item: Str) {
   tab.click(item)
 }
 
+// ## The inbox
+
+// What accepting the sheet would do.
+pub fn outlook_of(tab: BrowserTab, number: Int) -> List<Text> {
+  tab.texts(css("article:has([href='/sheets/{number}']) .outlook p"))
+}
+
 // ## Any screen
 
 // Each step presses its target, or types its value there if it has one.

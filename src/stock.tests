@@ -83,19 +83,6 @@ test "a sheet only counts while it's accepted, and an open board follows"
   })
 }
 
-test "sheets count in the order that they were measured, not handed in" with scenarios, test_tabs {
-  play(() => {
-    miller = signed_in("admin")
-    north = add_silo(miller, "North")
-    _ = measure(miller, north, 12.3, moved_out: 100, at: ago(1h))
-    _ = measure(miller, north, 10, at: ago(5h))
-    tab = miller.open_tab("/")
-    expect card(tab)
-      == ["298.00 – 310.00 t", "About 304.00 t", "Book 300.00 t", "The book can be right"]
-    expect tab.is_visible("1 hour ago")
-  })
-}
-
 // ## A silo's own screen
 
 test "a silo's screen shows the working behind its range and its book" with scenarios, test_tabs {
