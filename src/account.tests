@@ -1,10 +1,11 @@
 // Scenes get their users from `joined`, `signed_in` and `join_by_form`, and from people.tests.
-import test_tabs { BrowserTab, open_tab }
+import test_tabs { BrowserTab, css, open_tab }
 import server/scenarios {
-  Checkpoint, Reply, TestClient, anonymous, as_user, becomes_true, checkpoint, last_as_reply,
+  Checkpoint, Reply, TestClient, anonymous, as_user, becomes_true, checkpoint, last_as_reply, wait,
 }
 import ./main { play }
 import ./people { invited }
+import ./reset
 
 // `Server.FILE.NAME(…)` makes the call that the page would. A client's `send` sends it and returns
 // the result, or fails as it would on the page. `post_call` returns the whole reply.
@@ -77,6 +78,31 @@ test "nobody joins without the code that was mailed to their address" with scena
     code = if anyone_may_join { mailed_code("ann", since) } else { "" }
     refusal = if anyone_may_join { "That code is wrong" } else { "You need an invitation" }
     expect post_join("bo", code).contains(refusal)
+    expect anonymous().send(Server.account.sign_in("bo@example.com", "a-password")) fails _
+  })
+}
+
+test "a stranger is told to ask for an invitation, and can't join without one"
+    with scenarios, test_tabs {
+  play(() => {
+    (tab, since) = (open_tab("/"), checkpoint())
+    expect tab.texts(css(".sign-in :is(button, a, small.muted:not([hidden]))"))
+      == ["Sign in", "Forgot your password?", "New here? Ask the head miller to invite you."]
+
+    request = `{"name": "Bo", "email": "bo@example.com", "password": "a-password", "code": null}`
+    reply =
+      anonymous().with_header("idempotency-key", "joining").post("/_calls/account/join", request)
+    expect reply.status() == 403
+
+    // Nor do the calls that an invitation uses let them in.
+    expect anonymous().send(Server.people.invite("Bo", "bo@example.com", :hand)) fails e
+      and e.kind is :signed_out
+    anonymous().send(Server.reset.send_link("bo@example.com"))
+    expect anonymous().send(Server.reset.set_password("a-guess", "a-password")) fails _
+    wait(1m)
+    expect since.outgoing_calls("MAIL bo@example.com").is_empty()
+    expect signed_in("admin").send(Server.people.list()).map(person => copy person.email)
+      == ["admin@example.com"]
     expect anonymous().send(Server.account.sign_in("bo@example.com", "a-password")) fails _
   })
 }

@@ -10,12 +10,15 @@ import ./fills
 import ./inbox
 import ./main { play }
 import ./mill {
-  accept_sheet, add_silo, ago, as_seen, correct_depth, correct_sheet, empty_silo, fill_count,
-  hand_in_sheet, last_sheet, set_gauge, shown_sheet, silo_as_seen, take_back_emptying, today,
-  usual_gauge, withdraw_sheet,
+  accept_sheet, add_silo, ago, as_seen, book_of, change_settings, correct_depth, correct_sheet,
+  empty_silo, fill_count, hand_in_sheet, last_sheet, measure, set_gauge, shown_sheet, silo_as_seen,
+  take_back_emptying, today, usual_gauge, withdraw_sheet,
 }
 import ./review
+import ./screens { follow, open_book_form, open_take_back }
+import ./sessions { end_sessions, sign_in_again }
 import ./sheets { Entry, Starting }
+import ./silos { Settings }
 import ./stock
 
 // ## A decision on a sheet
@@ -205,5 +208,73 @@ test "a choice doesn't stand for changes that its screen never showed, even if t
 
     expect miller.send(Server.fills.declare_empty(seen, today(9h), :new_wheat)) fails e
       and e.code == "changed_elsewhere"
+  })
+}
+
+type Elsewhere = harmless | undone | one_sheet_while_signed_out | two_sheets_while_signed_out
+
+test "a correction to the book is only stopped by what may have changed its fill"
+    with scenarios, test_tabs {
+  play(() => {
+    (miller, ann) = (signed_in("admin"), joined("ann"))
+    north = add_silo(miller, "North")
+    _ = measure(miller, north, 10)
+    tab = miller.open_tab("/silos/{north}")
+    open_book_form(tab)
+    follow(tab, [("New book figure (t)", "395"), ("Reason", "Stocktake")])
+
+    (event, is_stopped): (Elsewhere, Bool) = each(
+      (:harmless, false),
+      (:undone, true),
+      (:one_sheet_while_signed_out, false),
+      (:two_sheets_while_signed_out, true),
+    )
+
+    match event {
+      :harmless => {
+        for _ in 0..2 { _ = hand_in_sheet(ann, north, 10) }
+        change_settings(signed_in("admin"), north, was => Settings { ..was, name: "Big" })
+      }
+      :undone => {
+        set_gauge(signed_in("admin"), north, Gauge { ..usual_gauge, height: 24 })
+        set_gauge(signed_in("admin"), north, usual_gauge)
+      }
+      :one_sheet_while_signed_out | :two_sheets_while_signed_out => {
+        end_sessions("admin")
+        _ = hand_in_sheet(ann, north, 10)
+        if event is :two_sheets_while_signed_out { _ = hand_in_sheet(ann, north, 10) }
+        sign_in_again(tab, "admin")
+      }
+    }
+
+    wait(each(0s, 15s))
+    tab.click("Correct it")
+    if is_stopped {
+      expect book_of(ann, north) == 400
+      tab.click("Correct it")
+    }
+
+    expect book_of(ann, north) == 395
+  })
+}
+
+test "a fill's first sheet stops no press if it came before any question about it"
+    with scenarios, test_tabs {
+  play(() => {
+    miller = signed_in("admin")
+    north = add_silo(miller, "North")
+    empty_silo(miller, north, at: today(8h))
+    tab = miller.open_tab("/silos/{north}")
+    _ = hand_in_sheet(joined("ann"), north, 10)
+    wait(15s)
+    if each(true, false) {
+      open_take_back(tab)
+      tab.click("Take it back")
+      expect fill_count(miller, north) == 1
+    } else {
+      open_book_form(tab)
+      follow(tab, [("New book figure (t)", "5"), ("Reason", "Stocktake"), ("Correct it", "")])
+      expect book_of(miller, north) == 5
+    }
   })
 }

@@ -3,13 +3,15 @@ import calls { Edit, Seen }
 import tasks
 import test_tabs { BrowserTab, css }
 import server/scenarios { TestClient, wait }
+import ../share/gauge { Gauge }
 import ./account { joined, signed_in }
 import ./main { play }
 import ./mill {
-  accept_sheet, accepted_in, add_silo, ago, correct_depth, discard_sheet, empty_silo, hand_in_sheet,
-  measure, return_sheet, set_reading_aside, shown_sheet, today,
+  accept_sheet, accepted_in, add_silo, ago, correct_depth, correct_sheet, discard_sheet, empty_silo,
+  hand_in_sheet, measure, return_sheet, set_gauge, set_reading_aside, shown_sheet, today,
+  usual_gauge,
 }
-import ./screens { card }
+import ./screens { card, fill_figures }
 import ./sheets { Entry }
 
 test "an accepted sheet has to be returned before it's corrected" with scenarios {
@@ -115,7 +117,9 @@ fn return_a_misread_depth() -> (TestClient, TestClient, Text) {
   (miller, ann, north)
 }
 
-const past_sheet_3 = "That time would move it past sheet 3. Keep the time as it was, ask the head miller to set your depth aside, and put the new depth on a new sheet."
+fn past_sheet(number: Int) -> Text {
+  "That time would move it past sheet {number}. Keep the time as it was, ask the head miller to set your depth aside, and put the new depth on a new sheet."
+}
 
 fn hand_in_again_at(tab: BrowserTab, typed: Str) {
   tab.type("Measured at", typed)
@@ -136,7 +140,7 @@ test "a sheet that's measured again can't pass a later one, so the new depth goe
     tab.type("Moved out (t)", each("15", ""))
     hand_in_again_at(tab, "")
     expect shown_sheet(ann, 2) == was
-    expect tab.texts(css(".field-error")) == [past_sheet_3]
+    expect tab.texts(css(".field-error")) == [past_sheet(3)]
 
     tab.type("Empty depth (m)", "12")
     tab.type("Moved out (t)", "15")
@@ -200,8 +204,61 @@ test "any later sheet is in the way, unless it has been withdrawn" with scenario
     if later is :withdrawn {
       expect sheet.status is :waiting and sheet.figures.measured_at > today(8h)
     } else {
-      expect sheet.status is :returned and tab.texts(css(".field-error")) == [past_sheet_3]
+      expect sheet.status is :returned and tab.texts(css(".field-error")) == [past_sheet(3)]
     }
+  })
+}
+
+test "a sheet stops short of the first one that it would pass, even at that one's very time"
+    with scenarios, test_tabs {
+  play(() => {
+    (miller, ann) = (signed_in("admin"), joined("ann"))
+    north = add_silo(miller, "North")
+    for time in [6h, 8h] { _ = measure(miller, north, 10, at: today(time)) }
+    _ = hand_in_sheet(ann, north, 10, at: today(7h))
+    discard_sheet(miller, hand_in_sheet(miller, north, 10, at: today(7h + 30m)))
+    _ = measure(miller, north, 10, at: today(8h + 30m))
+
+    typed = each("07:59", "08:00", "08:45")
+    tab = ann.open_tab("/sheets/3/correct")
+    tab.type("Measured at", "2027-03-01T{typed}")
+    named = neighbors(tab)
+    tab.click("Hand in again")
+    if typed == "07:59" {
+      expect named[0].starts_with("Count from sheet 1,")
+      expect named[1].starts_with("Sheet 2 was measured after this")
+      expect shown_sheet(ann, 3).figures.measured_at == today(7h + 59m)
+    } else {
+      expect tab.texts(css(".field-error")) == [past_sheet(2)]
+      expect shown_sheet(ann, 3).figures.measured_at == today(7h)
+    }
+  })
+}
+
+test "a sheet that's moved past an emptying goes in the new fill, and has its settings"
+    with scenarios, test_tabs {
+  play(() => {
+    (miller, ann) = (signed_in("admin"), joined("ann"))
+    north = add_silo(miller, "North")
+    _ = measure(miller, north, 10, at: today(6h))
+    _ = hand_in_sheet(ann, north, 15, moved_in: 180, at: today(7h))
+    empty_silo(miller, north, at: today(7h + 30m))
+    set_gauge(miller, north, Gauge { ..usual_gauge, weight_per_meter: 36 })
+
+    tab = ann.open_tab("/sheets/2/correct")
+    tab.type("Measured at", "2027-03-01T07:30")
+    expect tab.texts(css("output strong")) == ["190.00 – 210.00 t"]
+    expect neighbors(tab)[0].starts_with("Count from sheet 1,")
+    tab.type("Measured at", "2027-03-01T07:31")
+    expect tab.texts(css("output strong")) == ["171.00 – 189.00 t"]
+    expect neighbors(tab)[0].starts_with("The silo was empty on Mar 1, 2027, 7:30 AM.")
+    tab.click("Hand in again")
+
+    accept_sheet(miller, 2)
+    tab.visit("/silos/{north}")
+    expect fill_figures(tab) == ["171.00 – 189.00 t", "About 180.00 t", "180.00 t"]
+    tab.visit("/silos/{north}?fill=1")
+    expect fill_figures(tab) == ["390.00 – 410.00 t", "About 400.00 t", "400.00 t"]
   })
 }
 
@@ -270,5 +327,16 @@ test "a returned sheet is handed in again with its true time, though that's now 
     tab.type("Measured at", "2026-02-01T09:00")
     tab.click("Hand in again")
     expect tab.is_visible("That's over a year ago. Check the date.")
+  })
+}
+
+test "a time that's typed again isn't left alone, even if it means the same moment" with scenarios {
+  play(() => {
+    miller = signed_in("admin")
+    minute = ago(24h * 365).round_down(1m)
+    _ = hand_in_sheet(miller, add_silo(miller, "North"), 10, at: minute + 30s)
+    wait(48h)
+    expect correct_sheet(miller, 1, was => Entry { ..was, measured_at: minute }) fails e
+      and e.message == "That's over a year ago. Check the date."
   })
 }

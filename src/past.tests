@@ -3,7 +3,7 @@ import test_tabs { css }
 import server/scenarios { TestClient, wait }
 import ./account { signed_in }
 import ./main { play }
-import ./mill { accepted_in, add_silo, empty_silo, measure }
+import ./mill { accepted_in, add_silo, empty_silo, measure, today }
 import ./screens { fill_figures, open_emptying }
 
 test "a silo that's declared empty as of the time on its last sheet keeps that sheet in the old fill"
@@ -16,10 +16,33 @@ test "a silo that's declared empty as of the time on its last sheet keeps that s
     wait(1h)
     tab = miller.open_tab("/silos/{north}")
     expect tab.texts(css("tbody td"))[1] == "Mar 1, 2027, 9:00 AM"
-    open_emptying(tab, "2027-03-01T09:00")
+    open_emptying(tab, "2027-03-01T08:59")
+    expect tab.texts(css(".spanning")) == [
+      "Sheet 1 would be the new fill's first, and has 400.00 t out, which may be old wheat. The whole sheet goes in the new fill.",
+    ]
+
+    tab.type("Empty at", "2027-03-01T09:00")
+    expect tab.count(css(".spanning")) == 0
     tab.click("Declare empty")
     expect fill_figures(tab) == ["No reading yet", "0.00 t"]
     expect accepted_in(miller, north, 1) == [1]
+    tab.visit("/silos/{north}?fill=1")
+    expect fill_figures(tab) == ["0.00 – 10.00 t", "About 5.00 t", "0.00 t"]
+  })
+}
+
+test "the minute of the last emptying is refused for another, and gets no warning of its own sheet"
+    with scenarios, test_tabs {
+  play(() => {
+    miller = signed_in("admin")
+    north = add_silo(miller, "North")
+    empty_silo(miller, north, at: today(8h + 10s))
+    _ = measure(miller, north, 10, moved_out: 5, at: today(8h + 20s))
+    tab = miller.open_tab("/silos/{north}")
+    open_emptying(tab, "2027-03-01T08:00")
+    expect tab.count(css(".spanning")) == 0
+    tab.click("Declare empty")
+    expect tab.is_visible("That isn't after the last time that it was empty.")
   })
 }
 

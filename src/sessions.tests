@@ -13,12 +13,12 @@ import ./sheets { Entry }
 import ./stock { Report }
 
 // Changes their password on another device, to what it was. That ends their other sessions.
-fn end_sessions(name: Str) {
+pub fn end_sessions(name: Str) {
   signed_in(name).send(Server.account.change_password("a-password", "a-password"))
   wait(15s)
 }
 
-fn sign_in_again(tab: BrowserTab, name: Str) {
+pub fn sign_in_again(tab: BrowserTab, name: Str) {
   expect tab.is_visible("Your session has ended.")
   sign_in_by_form(tab, name, "a-password")
   expect not tab.is_visible("Your session has ended.")

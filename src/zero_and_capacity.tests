@@ -127,3 +127,25 @@ test "a range is stated as it is, but nothing above the capacity is counted or c
     expect tab.texts(css(".finding")) == wanted.findings
   })
 }
+
+test "a silo is left out of the mill's total once all of its range is above the capacity"
+    with scenarios, test_tabs {
+  play(() => {
+    miller = signed_in("admin")
+    _ = measure(miller, add_silo(miller, "North"), 10)
+    south = add_silo(miller, "South", opening_book: 760)
+    _ = measure(miller, south, 1)
+    moved_in: Weight = each(50, 50.01)
+    set_reading_aside(miller, measure(miller, south, 0, moved_in))
+    tab = miller.open_tab("/")
+    if moved_in == 50 {
+      expect mill_total(tab) == ["1,190.00 – 1,210.00 t", "About 1,200.00 t", all_counted]
+      return
+    }
+
+    expect mill_total(tab) == ["390.00 – 410.00 t", "About 400.00 t", "Not counting South"]
+    expect card(tab, 2) == ["800.01 – 820.01 t", "Book 810.01 t", "Too high by at least 10.01 t"]
+    tab.click("South")
+    expect tab.texts(css(".finding"))[0].starts_with("More has gone in than the readings say")
+  })
+}
