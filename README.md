@@ -103,7 +103,7 @@ The reviews also found these, which remain. [REVIEWS.md](REVIEWS.md) has an inpu
 - share/ has the arithmetic, which the server and the page both use. Start at share/overlap.stet.
 - src/ is the server. src/records.stet has what's saved, and src/state.stet and src/changes.stet have its rules. src/access.stet says who may do what. src/fill_sheets.stet finds a fill's sheets, src/ledger.stet turns them into readings, and both are proved against src/meaning.stet. src/backdating.stet finds a fill's changes in the logbook.
 - proofs/found/ has the proofs that took a long search. `stet prove` writes it.
-- site/src/ is the page, with a file for each screen. site/src/decisions.stet stops a press that rests on something that has changed.
+- site/src/ is the page, with a file for each screen. site/src/basis_watch.stet stops a press that rests on something that has changed.
 
 The page uses Stet's look, data table, dialogs, menus, toasts, tooltips, avatars and icons. Stet has no part for charts, so the chart and the silos are drawn by hand. It leaves out extra/zoomable, since the chart has at most 30 bars and fits a phone, and tabs and the combobox, since a silo's screen reads from top to bottom and a hand picks a silo from the board.
 

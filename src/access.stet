@@ -1,13 +1,12 @@
 // Who may see and do what. Queries and mutations get their rows from these functions, and don't
 // test the user themselves.
-import calls { Seen }
+import calls
 import server/backend { Tx, User }
 import server/private_rows { Private }
 import ../share/figures { Status }
 import ./fill_sheets
 import ./ledger { Ledger }
 import ./roles
-import ./sheet_list { Version }
 import ./state { Event, LogEntry, Sheet, Silo, State }
 
 // What only the head miller may do.
@@ -91,17 +90,6 @@ pub fn withdrawn_sheets(db: State, _user: User, silo_id: Str) -> List<(Int, Shee
   db.sheets.all_by(it => it.withdrawn).under(silo_id).to_list()
 }
 
-// Counts the changes to a silo's sheets, its emptyings and their take-backs, and so only goes up.
-pub fn revision(db: State, user: User, silo_id: Str) -> Int {
-  var count = logbook(db, user, silo_id).count(entry => {
-    entry.decision is :declared_empty(_) | :emptied_with_changes(_, _) | :took_back_emptying(_)
-  })
-
-  for row in db.sheets.all_by(it => it.measured).under(silo_id) { count += row.value().revision }
-  for row in db.sheets.all_by(it => it.withdrawn).under(silo_id) { count += row.value().revision }
-  count
-}
-
 pub fn ledger(db: State, user: User, silo_id: Str, fill_number: Int) -> Ledger {
   claim succeeds
     == (db.silos.row(silo_id) is some(saved) and 1 <= fill_number <= saved.fill_count())
@@ -156,20 +144,6 @@ pub fn sheet_to_change(db: State, tx: Tx, number: Int, action: SheetAction) -> S
   if sheet_refusal(saved, action, tx.user_id, tx.role) is some(reason) {
     fail calls.forbidden(reason)
   }
-
-  saved
-}
-
-// The same, for a decision, which only stands for the version that was on the screen.
-pub fn sheet_as_seen(db: State, tx: Tx, seen: Seen<Version>, action: SheetAction) -> Sheet {
-  claim if succeeds { result.revision == seen.value.revision }
-
-  number = seen.value.number
-  saved = sheet_to_change(db, tx, number, action)
-  seen.check_unchanged(
-    Version { number, revision: saved.revision },
-    message: "This sheet has changed since you saw it. Look it over again.",
-  )
 
   saved
 }

@@ -5,8 +5,8 @@ import server/two_worlds
 import ./account { joined, signed_in }
 import ./main { play }
 import ./mill {
-  accept_sheet, add_silo, ago, as_seen, correct_depth, count_reading_again, empty_silo,
-  hand_in_sheet, measure, return_sheet, set_book, set_reading_aside, take_back_emptying,
+  accept_sheet, add_silo, ago, correct_depth, count_reading_again, empty_silo, hand_in_sheet,
+  measure, return_sheet, seen_sheet, set_book, set_reading_aside, take_back_emptying,
   usual_settings,
 }
 import ./people { invited }
@@ -42,7 +42,7 @@ test "only its author and the head miller can tell why a sheet was returned" wit
   two_worlds.run(play, worlds => {
     (miller, ann, bo) = (signed_in("admin"), joined("ann"), joined("bo"))
     north = add_silo(miller, "North")
-    seen = as_seen(miller, hand_in_sheet(ann, north, 10))
+    seen = seen_sheet(miller, hand_in_sheet(ann, north, 10))
     _ = worlds.secretly_either(
       owner: miller,
       outsiders: [bo, anonymous()],

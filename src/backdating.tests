@@ -9,8 +9,8 @@ import ./account { signed_in }
 import ./fills
 import ./main { play }
 import ./mill {
-  add_silo, ago, book_of, fill_count, hand_in_sheet, measure, report_of, set_book, set_gauge,
-  set_tolerances, silo_as_seen, take_back_emptying, today, usual_gauge,
+  add_silo, ago, book_of, fill_count, hand_in_sheet, measure, report_of, seen_fill, set_book,
+  set_gauge, set_tolerances, take_back_emptying, today, usual_gauge,
 }
 import ./screens { fill_figures, open_emptying, open_take_back, weight_per_meter }
 
@@ -167,7 +167,7 @@ test "a sheet that may span the emptying is named, and no depth is put below the
 test "a correction that's made while the silo is emptied is never lost or doubled" with scenarios {
   play(() => {
     (miller, north) = new_wheat_comes_overnight()
-    (screens, seen) = ([miller, signed_in("admin")], silo_as_seen(miller, north))
+    (screens, seen) = ([miller, signed_in("admin")], seen_fill(miller, north))
     moves = [
       Server.fills.declare_empty(seen, monday + 18h, :new_wheat),
       Server.fills.correct_book(seen, 187, "Another load."),
@@ -175,8 +175,8 @@ test "a correction that's made while the silo is emptied is never lost or double
 
     replies = simulate(only: [], () => tasks.map_index(2, i => screens[i].post_call(moves[i])))
     expect replies.count(reply => reply.contains("changed since you saw them")) == 1
-    present = silo_as_seen(screens[0], north).value
-    expect (present.fill, present.standing.book)
+    present = seen_fill(screens[0], north).value
+    expect (present.fill_number, present.standing.book)
       == if replies[0].status() == 200 { (2, 185) } else { (1, 187) }
   })
 }

@@ -10,14 +10,14 @@ import ./fills
 import ./inbox
 import ./main { play }
 import ./mill {
-  accept_sheet, add_silo, ago, as_seen, book_of, change_settings, correct_depth, correct_sheet,
-  empty_silo, fill_count, hand_in_sheet, last_sheet, measure, set_gauge, shown_sheet, silo_as_seen,
-  take_back_emptying, today, usual_gauge, withdraw_sheet,
+  accept_sheet, add_silo, ago, book_of, change_settings, correct_depth, correct_sheet, empty_silo,
+  fill_count, hand_in_sheet, last_sheet, measure, seen_fill, seen_loads, seen_sheet, set_gauge,
+  shown_sheet, take_back_emptying, today, usual_gauge, withdraw_sheet,
 }
 import ./review
 import ./screens { follow, open_book_form, open_take_back }
 import ./sessions { end_sessions, sign_in_again }
-import ./sheets { Entry, Starting }
+import ./sheets { Entry }
 import ./silos { Settings }
 import ./stock
 
@@ -27,7 +27,7 @@ test "the head miller never accepts figures that they haven't seen" with scenari
   play(() => {
     (miller, ann) = (signed_in("admin"), joined("ann"))
     number = hand_in_sheet(ann, add_silo(miller, "North"), 10)
-    seen = as_seen(miller, number)
+    seen = seen_sheet(miller, number)
     correct_depth(ann, number, 2)
     expect miller.send(Server.review.accept(seen)) fails e and e.code == "changed_elsewhere"
     expect shown_sheet(ann, number).status is :waiting
@@ -54,8 +54,8 @@ test "of three hands who hand in the same load at once, two are asked to check" 
   play(() => {
     north = add_silo(signed_in("admin"), "North")
     hands = ["ann", "bo", "cy"].map(name => joined(name))
-    starting = Seen.of(Starting { silo_id: north })
-    call = Server.sheets.hand_in(starting, Entry { depth: 10, moved_in: 25 })
+    loads = Seen.of(LoadsBasis { silo_id: north })
+    call = Server.sheets.hand_in(loads, Entry { depth: 10, moved_in: 25 })
     replies = simulate(only: [], () => tasks.map_index(hands.size, i => hands[i].post_call(call)))
     expect replies.count(reply => reply.status() == 200) == 1
     expect replies.count(reply => reply.contains("no load is counted twice")) == 2
@@ -96,9 +96,9 @@ test "a hand who was filling in a sheet is told of an emptying" with scenarios {
   play(() => {
     (miller, ann) = (signed_in("admin"), joined("ann"))
     north = add_silo(miller, "North")
-    starting = Seen.of(ann.send(Server.sheets.blank(north)).starting)
+    loads = seen_loads(ann, north)
     empty_silo(miller, north)
-    expect ann.send(Server.sheets.hand_in(starting, Entry { depth: 20, moved_out: 400 })) fails e
+    expect ann.send(Server.sheets.hand_in(loads, Entry { depth: 20, moved_out: 400 })) fails e
       and e.code == "changed_elsewhere"
   })
 }
@@ -188,7 +188,7 @@ test "two screens that declare a silo empty at once start just one fill" with sc
   play(() => {
     screens = [signed_in("admin"), signed_in("admin")]
     north = add_silo(screens[0], "North", opening_book: 0)
-    call = Server.fills.declare_empty(silo_as_seen(screens[0], north), none, none)
+    call = Server.fills.declare_empty(seen_fill(screens[0], north), none, none)
     replies = simulate(only: [], () => tasks.map_index(2, i => screens[i].post_call(call)))
     expect replies.count(reply => reply.contains("changed since you saw them")) == 1
     expect fill_count(screens[0], north) == 2
@@ -200,7 +200,7 @@ test "a choice doesn't stand for changes that its screen never showed, even if t
   play(() => {
     miller = signed_in("admin")
     north = add_silo(miller, "North")
-    seen = silo_as_seen(miller, north)
+    seen = seen_fill(miller, north)
     wait(1h)
     for height in [24, 20] {
       set_gauge(miller, north, Gauge { ..usual_gauge, height: Meters(height) })

@@ -8,8 +8,8 @@ import ./account { joined, signed_in }
 import ./fills
 import ./main { play }
 import ./mill {
-  add_silo, ago, as_seen, book_of, empty_silo, hand_in_sheet, measure, report_of, set_book,
-  set_gauge, set_reading_aside, set_tolerances, silo_as_seen, take_back_emptying, usual_gauge,
+  add_silo, ago, book_of, empty_silo, hand_in_sheet, measure, report_of, seen_fill, seen_sheet,
+  set_book, set_gauge, set_reading_aside, set_tolerances, take_back_emptying, usual_gauge,
 }
 import ./review
 import ./screens { card, fill_figures, fill_working, open_book_form }
@@ -47,7 +47,7 @@ test "the book isn't corrected by a hand, or from a figure that has since moved"
   play(() => {
     miller = signed_in("admin")
     north = add_silo(miller, "North")
-    correction = Server.fills.correct_book(silo_as_seen(miller, north), 380, "Shrinkage")
+    correction = Server.fills.correct_book(seen_fill(miller, north), 380, "Shrinkage")
     expect joined("ann").send(correction) fails e
       and e.message == "Only the head miller can correct the book."
     _ = measure(miller, north, 12.5, moved_out: 100)
@@ -59,8 +59,8 @@ test "a load that's accepted while the book is corrected is never lost from it" 
   play(() => {
     screens = [signed_in("admin"), signed_in("admin")]
     north = add_silo(screens[0], "North", opening_book: 400)
-    sheet = as_seen(screens[0], hand_in_sheet(screens[0], north, 12.5, moved_out: 100))
-    seen = silo_as_seen(screens[0], north)
+    sheet = seen_sheet(screens[0], hand_in_sheet(screens[0], north, 12.5, moved_out: 100))
+    seen = seen_fill(screens[0], north)
     moves = [Server.review.accept(sheet), Server.fills.correct_book(seen, 380, "Shrinkage")]
     replies = simulate(only: [], () => tasks.map_index(2, i => screens[i].post_call(moves[i])))
     is_refused = replies[1].contains("changed since you saw them")

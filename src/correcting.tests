@@ -1,5 +1,5 @@
 // Correcting a sheet, and the times that a correction may give it.
-import calls { Edit, Seen }
+import calls { Edit }
 import tasks
 import test_tabs { BrowserTab, css }
 import server/scenarios { TestClient, wait }
@@ -8,8 +8,8 @@ import ./account { joined, signed_in }
 import ./main { play }
 import ./mill {
   accept_sheet, accepted_in, add_silo, ago, correct_depth, correct_sheet, discard_sheet, empty_silo,
-  hand_in_sheet, measure, return_sheet, set_gauge, set_reading_aside, shown_sheet, today,
-  usual_gauge,
+  hand_in_sheet, measure, return_sheet, seen_loads, set_gauge, set_reading_aside, shown_sheet,
+  today, usual_gauge,
 }
 import ./screens { card, fill_figures }
 import ./sheets { Entry }
@@ -268,8 +268,8 @@ test "if a sheet is handed in while an earlier one is moved past its time, they 
     (ann, bo, north) = (joined("ann"), joined("bo"), add_silo(signed_in("admin"), "North"))
     was = ann.send(Server.sheets.details(hand_in_sheet(ann, north, 12, at: today(7h)))).entry
     correction = Server.sheets.correct(1, Edit.of(was, Entry { depth: 10 }))
-    starting = Seen.of(bo.send(Server.sheets.blank(north)).starting)
-    handing_in = Server.sheets.hand_in(starting, Entry { depth: 10, measured_at: today(8h) })
+    loads = seen_loads(bo, north)
+    handing_in = Server.sheets.hand_in(loads, Entry { depth: 10, measured_at: today(8h) })
     worked = simulate(only: [], () => tasks.map_index(2, i => {
       (if i == 0 { ann.post_call(correction) } else { bo.post_call(handing_in) }).status() == 200
     }))

@@ -7,13 +7,13 @@ import ../share/texts { Reason }
 import ../share/units { Tonnes, Weight, in_meters }
 import ./access
 import ./backdating
+import ./basis { FillBasis, WarningBasis }
 import ./ledger { Ledger }
 import ./logbook { LogLine }
 import ./meaning { is_standing_of }
 import ./past
 import ./sheet_list { ShownSheet }
 import ./state { Decision, Fill, Silo, State, WhichWheat }
-import ./stock { Snapshot }
 
 // What the head miller has to know before an emptying: the changes to the fill since its time,
 // oldest first, and the new fill's first sheet if that has a weight out, which may be old wheat.
@@ -53,13 +53,13 @@ export mutation declare_empty(
   user: User,
   edit db: State,
   edit tx: Tx,
-  seen: Seen<Snapshot>,
+  seen: Seen<FillBasis>,
   emptied_at: Moment?,
   changes_for: WhichWheat?,
 ) {
   // No load or correction is lost or doubled: the two fills' books add up to the one before.
   claim if succeeds {
-    (id, number) = (seen.value.silo_id, seen.value.fill)
+    (id, number) = (seen.value.silo_id, seen.value.fill_number)
     db.silos.row(id)?.fill_count() == number + 1
       and meaning.book_of(db, id, number) + meaning.book_of(db, id, number + 1)
         == meaning.book_of(old db, id, number)
@@ -67,7 +67,7 @@ export mutation declare_empty(
 
   access.permit(tx.role, :declare_empty)
   silo_id = seen.value.silo_id
-  silo = silo_as_seen(db, user, seen)
+  silo = basis.silo_as_seen(db, user, seen)
   moment = past.checked(db, user, silo_id, emptied_at, tx.now, field: "emptied_at")
   if silo.fill.began is some(began) and moment <= began {
     fail calls.invalid("That isn't after the last time that it was empty.", field: "emptied_at")
@@ -117,25 +117,21 @@ fn check_depths_fit(ledger: Ledger, gauge: Gauge, until: Moment) {
 }
 
 // For a silo that was declared empty by mistake. The sheets since then join the earlier fill.
-// The first of them was counted from the emptying, so the head miller has to be `warned_of` it.
+// The first of them was counted from the emptying, so the head miller has to be warned of it.
 export mutation take_back_emptying(
   user: User,
   edit db: State,
   edit tx: Tx,
-  seen: Seen<Snapshot>,
-  warned_of: Int?,
+  seen: Seen<FillBasis>,
+  warning: Seen<WarningBasis>,
 ) {
   access.permit(tx.role, :take_back_emptying)
-  var silo = silo_as_seen(db, user, seen)
+  var silo = basis.silo_as_seen(db, user, seen)
   (some(began), some(earlier)) = (copy silo.fill.began, silo.earlier_fills.pop())
     else fail calls.invalid("This silo has never been declared empty.")
 
   ledger = access.present_ledger(db, user, seen.value.silo_id)
-  Seen.of(warned_of).check_unchanged(
-    ledger.first_sheet(),
-    message: "The sheets since the emptying have changed meanwhile. Look them over again.",
-  )
-
+  basis.check_warning(ledger, warning)
   if ledger.too_deep_for(earlier.gauge) is some((number, sheet)) {
     fail calls.invalid(
       "Sheet {number} has a depth of {in_meters(sheet.figures.depth)}, and the earlier fill's height is {in_meters(earlier.gauge.height)}. Have that sheet corrected or withdrawn first."
@@ -152,7 +148,7 @@ export mutation correct_book(
   user: User,
   edit db: State,
   edit tx: Tx,
-  seen: Seen<Snapshot>,
+  seen: Seen<FillBasis>,
   figure: Weight,
   reason: Reason,
 ) {
@@ -161,7 +157,7 @@ export mutation correct_book(
     every id: Text {
       every fill: Int {
         every was: Standing {
-          is_corrected = id == seen.value.silo_id and fill == seen.value.fill
+          is_corrected = id == seen.value.silo_id and fill == seen.value.fill_number
           now = if is_corrected { Standing { ..was, book: figure } } else { was }
           if is_standing_of(was, old db, id, fill) { is_standing_of(now, db, id, fill) }
         }
@@ -170,7 +166,7 @@ export mutation correct_book(
   }
 
   access.permit(tx.role, :correct_book)
-  var silo = silo_as_seen(db, user, seen)
+  var silo = basis.silo_as_seen(db, user, seen)
   book = seen.value.standing.book  // That has just been checked against the ledger.
   if figure == book {
     fail calls.invalid("The book already says that.", field: "figure")
@@ -179,23 +175,4 @@ export mutation correct_book(
   silo.fill.corrections += figure - book
   db.silos.put(seen.value.silo_id, silo)
   logbook.write(edit db, edit tx, seen.value.silo_id, :corrected_book(book, figure, reason))
-}
-
-fn silo_as_seen(db: State, user: User, seen: Seen<Snapshot>) -> Silo {
-  claim if succeeds {
-    identical(db.silos.row(seen.value.silo_id), some(result))
-      and seen.value.fill == result.fill_count()
-      and seen.value.standing.book.units == meaning.book(
-        result.fill,
-        meaning.sheets_of(db, seen.value.silo_id, result, result.fill_count()),
-      )
-  }
-
-  id = seen.value.silo_id
-  seen.check_unchanged(
-    stock.snapshot(db, user, id, access.present_ledger(db, user, id)),
-    message: "This silo's figures have changed since you saw them. Look them over again.",
-  )
-
-  access.silo(db, user, id)
 }

@@ -55,8 +55,6 @@ pub fn Ledger.open(self) -> List<(Int, Sheet)> {
   @sheets.filter(((_, sheet)) => sheet.status.is_open())
 }
 
-pub fn Ledger.first_sheet(self) -> Int? { @sheets.first().map(((number, _)) => number) }
-
 // A sheet that would be below the floor if the fill had this gauge.
 pub fn Ledger.too_deep_for(self, gauge: Gauge) -> (Int, Sheet)? {
   @sheets.first_where(((_, sheet)) => sheet.figures.depth > gauge.height)

@@ -1,6 +1,6 @@
 // Three people make random moves at two silos, some of which they may not. After each move, the
 // whole server has to agree with src/plain_mill.tests on whether it was allowed, and on every fill.
-import calls { Edit, Seen }
+import calls { Edit }
 import random
 import time
 import server/scenarios { TestClient, kill, start, wait }
@@ -8,12 +8,13 @@ import ../share/figures { Status }
 import ../share/gauge { Gauge, Tolerances }
 import ../share/units { Meters, Percent, Tonnes }
 import ./account { joined, signed_in }
+import ./basis { FillBasis }
 import ./fills
 import ./logbook
 import ./main { play }
 import ./mill {
   accept_sheet, ago, correct_sheet, count_reading_again, empty_silo, report_of, return_sheet,
-  set_book, set_reading_aside, silo_as_seen, take_back_emptying, withdraw_sheet,
+  seen_fill, seen_loads, set_book, set_reading_aside, take_back_emptying, withdraw_sheet,
 }
 import ./plain_mill {
   Move, Person, PlainChoice, PlainFigures, PlainFill, PlainGauge, PlainMill, PlainReading,
@@ -22,7 +23,7 @@ import ./plain_mill {
 import ./sheets { Entry }
 import ./silos { Settings }
 import ./state { WhichWheat }
-import ./stock { Report, Snapshot }
+import ./stock { Report }
 
 // ## Choosing a move
 
@@ -154,10 +155,8 @@ fn RealMill.entry(self, plain: PlainFigures) -> Entry {
 fn RealMill.make(self, person: Person, move: Move) {
   client = @people[Int(person)]
   match move {
-    :hand_in(silo, figures) => {
-      starting = client.send(Server.sheets.blank(@silo_ids[silo])).starting
-      _ = client.send(Server.sheets.hand_in(Seen.of(starting), @entry(figures)))
-    }
+    :hand_in(silo, figures) =>
+      _ = client.send(Server.sheets.hand_in(seen_loads(client, @silo_ids[silo]), @entry(figures)))
     :correct(number, figures) => correct_sheet(client, number, _ => @entry(figures))
     :withdraw(number) => withdraw_sheet(client, number)
     :accept(number) => accept_sheet(client, number)
@@ -315,24 +314,24 @@ fn RealMill.expect_place_like(self, model: PlainMill, move: Move) {
   expect place.next?.number == later.first()
 }
 
-// An earlier screen's snapshot passes for the present one only if it showed the same emptying,
+// An earlier screen's basis passes for the present one only if it showed the same emptying,
 // settings and changes. `shown` has each one so far, with the fill that it was of.
-fn RealMill.expect_a_telling_snapshot(
+fn RealMill.expect_a_telling_basis(
   self,
   model: PlainMill,
   silo: Int,
-  edit shown: List<(Snapshot, PlainFill)>,
+  edit shown: List<(FillBasis, PlainFill)>,
 ) {
-  snapshot = silo_as_seen(@people[0], @silo_ids[silo]).value
+  basis = seen_fill(@people[0], @silo_ids[silo]).value
   fill = model.silos[silo].fills[model.present(silo)]
   for (earlier, its_fill) in shown {
-    if earlier == snapshot {
+    if earlier == basis {
       expect (its_fill.began, its_fill.gauge, its_fill.changes)
         == (fill.began, fill.gauge, fill.changes)
     }
   }
 
-  shown.push((snapshot, fill))
+  shown.push((basis, fill))
 }
 
 test "the server agrees with a plain model after every move of a random day" with scenarios {
@@ -347,7 +346,7 @@ test "the server agrees with a plain model after every move of a random day" wit
     }
 
     for name in silo_names { real.add_silo(name, edit model, edit dice) }
-    var shown = List<(Snapshot, PlainFill)>()
+    var shown = List<(FillBasis, PlainFill)>()
     for step in 1..=150 {
       (person, move) = any_move(model, edit dice)
       if move is :declare_empty(silo, hour, _) { real.expect_preview_like(model, silo, hour) }
@@ -365,7 +364,7 @@ test "the server agrees with a plain model after every move of a random day" wit
       if move is :change_settings(silo, _, _)
           | :declare_empty(silo, _, _)
           | :take_back_emptying(silo) {
-        real.expect_a_telling_snapshot(model, silo, edit shown)
+        real.expect_a_telling_basis(model, silo, edit shown)
       }
 
       if not model.sheets.is_empty() {
@@ -391,7 +390,7 @@ test "the server agrees with the model on which fill has each change, as the hou
 
     real.add_silo("North", edit model, edit dice)
     wait(30m)
-    var shown = List<(Snapshot, PlainFill)>()
+    var shown = List<(FillBasis, PlainFill)>()
     for _ in 0..80 {
       move = any_recent_move(model, edit dice)
       if move is :declare_empty(silo, hour, _) { real.expect_preview_like(model, silo, hour) }
@@ -399,7 +398,7 @@ test "the server agrees with the model on which fill has each change, as the hou
       expect (move, real.allows(:marta, move)) == (move, expected is not none)
       if expected is some(changed) { model = changed }
       real.expect_silos_like(model, viewer: :marta)
-      real.expect_a_telling_snapshot(model, 0, edit shown)
+      real.expect_a_telling_basis(model, 0, edit shown)
       if dice.below(2) == 0 {
         wait(1h)
         model.hour += 1

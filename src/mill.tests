@@ -5,13 +5,14 @@ import ../share/gauge { Gauge, Tolerances }
 import ../share/texts { Note }
 import ../share/units { Depth, Tolerance, Tonnes, Weight }
 import ./account { UserName }
+import ./basis { FillBasis, LoadsBasis, SheetBasis }
 import ./fills
 import ./review
-import ./sheet_list { ShownSheet, Version }
+import ./sheet_list { ShownSheet }
 import ./sheets { Entry }
 import ./silos { Settings }
 import ./state { WhichWheat }
-import ./stock { Report, Snapshot }
+import ./stock { Report }
 
 // A scene starts just after 9:00, so `today(7h)` is two hours before that.
 pub fn today(time_of_day: Duration) -> Moment { Clock.now().round_down(24h) + time_of_day }
@@ -70,6 +71,10 @@ pub fn set_tolerances(
 
 // ## Sheets
 
+pub fn seen_loads(hand: TestClient, silo_id: Str) -> Seen<LoadsBasis> {
+  Seen.of(hand.send(Server.sheets.blank(silo_id)).basis)
+}
+
 // Returns the sheet's number. With no time, it was measured just now.
 pub fn hand_in_sheet(
   hand: TestClient,
@@ -80,9 +85,8 @@ pub fn hand_in_sheet(
   at: Moment? = none,
   note: Note = "",
 ) -> Int {
-  starting = hand.send(Server.sheets.blank(silo_id)).starting
   entry = Entry { depth, moved_in, moved_out, measured_at: at, note }
-  hand.send(Server.sheets.hand_in(Seen.of(starting), entry))
+  hand.send(Server.sheets.hand_in(seen_loads(hand, silo_id), entry))
 }
 
 // Has the head miller hand in a sheet and accept it. Returns its number.
@@ -108,8 +112,8 @@ pub fn last_sheet(hand: TestClient, silo_id: Str) -> ShownSheet {
   hand.send(Server.sheets.blank(silo_id)).place.previous else panic("there's no sheet")
 }
 
-pub fn as_seen(viewer: TestClient, number: Int) -> Seen<Version> {
-  Seen.of(shown_sheet(viewer, number).version)
+pub fn seen_sheet(viewer: TestClient, number: Int) -> Seen<SheetBasis> {
+  Seen.of(shown_sheet(viewer, number).basis)
 }
 
 pub fn correct_sheet(hand: TestClient, number: Int, change: fn(Entry) -> Entry) {
@@ -122,15 +126,15 @@ pub fn correct_depth(hand: TestClient, number: Int, depth: Depth) {
 }
 
 pub fn withdraw_sheet(person: TestClient, number: Int) {
-  person.send(Server.sheets.withdraw(as_seen(person, number)))
+  person.send(Server.sheets.withdraw(seen_sheet(person, number)))
 }
 
 pub fn accept_sheet(miller: TestClient, number: Int) {
-  miller.send(Server.review.accept(as_seen(miller, number)))
+  miller.send(Server.review.accept(seen_sheet(miller, number)))
 }
 
 pub fn return_sheet(miller: TestClient, number: Int, reason: Str = "Measure it again.") {
-  miller.send(Server.review.send_back(as_seen(miller, number), reason))
+  miller.send(Server.review.send_back(seen_sheet(miller, number), reason))
 }
 
 // Has the head miller return a sheet and then withdraw it.
@@ -140,11 +144,11 @@ pub fn discard_sheet(miller: TestClient, number: Int) {
 }
 
 pub fn set_reading_aside(miller: TestClient, number: Int, reason: Str = "The tape snagged.") {
-  miller.send(Server.review.set_aside(as_seen(miller, number), reason))
+  miller.send(Server.review.set_aside(seen_sheet(miller, number), reason))
 }
 
 pub fn count_reading_again(miller: TestClient, number: Int) {
-  miller.send(Server.review.count_again(as_seen(miller, number)))
+  miller.send(Server.review.count_again(seen_sheet(miller, number)))
 }
 
 // ## Fills
@@ -165,12 +169,12 @@ pub fn accepted_in(viewer: TestClient, silo_id: Str, fill: Int) -> List<Int> {
   report_of(viewer, silo_id, fill).readings.map(reading => reading.sheet.number)
 }
 
-pub fn silo_as_seen(viewer: TestClient, silo_id: Str) -> Seen<Snapshot> {
-  Seen.of(report_of(viewer, silo_id).snapshot)
+pub fn seen_fill(viewer: TestClient, silo_id: Str) -> Seen<FillBasis> {
+  Seen.of(report_of(viewer, silo_id).basis)
 }
 
 pub fn set_book(miller: TestClient, silo_id: Str, figure: Weight, reason: Str = "Stocktake") {
-  miller.send(Server.fills.correct_book(silo_as_seen(miller, silo_id), figure, reason))
+  miller.send(Server.fills.correct_book(seen_fill(miller, silo_id), figure, reason))
 }
 
 pub fn empty_silo(
@@ -179,10 +183,10 @@ pub fn empty_silo(
   at: Moment? = none,
   changes_for: WhichWheat? = none,
 ) {
-  miller.send(Server.fills.declare_empty(silo_as_seen(miller, silo_id), at, changes_for))
+  miller.send(Server.fills.declare_empty(seen_fill(miller, silo_id), at, changes_for))
 }
 
 pub fn take_back_emptying(miller: TestClient, silo_id: Str) {
   report = report_of(miller, silo_id)
-  miller.send(Server.fills.take_back_emptying(Seen.of(report.snapshot), report.first_sheet))
+  miller.send(Server.fills.take_back_emptying(Seen.of(report.basis), Seen.of(report.warning_basis)))
 }

@@ -6,8 +6,8 @@ import ./access { SheetAction }
 import ./account { joined, signed_in }
 import ./main { play }
 import ./mill {
-  accept_sheet, add_silo, as_seen, correct_depth, count_reading_again, hand_in_sheet, measure,
-  return_sheet, set_reading_aside, shown_sheet, withdraw_sheet,
+  accept_sheet, add_silo, correct_depth, count_reading_again, hand_in_sheet, measure, return_sheet,
+  seen_sheet, set_reading_aside, shown_sheet, withdraw_sheet,
 }
 import ./screens { fill_figures, fill_working }
 import ./sheets
@@ -15,7 +15,7 @@ import ./sheets
 test "if a sheet is accepted and withdrawn at once, just one of those happens" with scenarios {
   play(() => {
     (miller, ann) = (signed_in("admin"), joined("ann"))
-    seen = as_seen(miller, hand_in_sheet(ann, add_silo(miller, "North"), 10))
+    seen = seen_sheet(miller, hand_in_sheet(ann, add_silo(miller, "North"), 10))
     moves = [(miller, Server.review.accept(seen)), (copy ann, Server.sheets.withdraw(seen))]
     worked = simulate(only: [], () => {
       tasks.map_index(2, i => moves[i].0.post_call(moves[i].1).status() < 300)
@@ -29,7 +29,7 @@ test "if a sheet is accepted and withdrawn at once, just one of those happens" w
 test "a sheet is accepted once, even if the server crashes or its disk fails" with scenarios {
   play(() => {
     miller = signed_in("admin")
-    seen = as_seen(miller, hand_in_sheet(miller, add_silo(miller, "North"), 10))
+    seen = seen_sheet(miller, hand_in_sheet(miller, add_silo(miller, "North"), 10))
     same_call = miller.with_header("idempotency-key", "accepting")
     _ = simulate(() => same_call.post_call(Server.review.accept(seen)))
     same_call.send(Server.review.accept(seen))

@@ -5,10 +5,8 @@ import server/backend { User }
 import ../share/figures { Figures, Status }
 import ./access { SheetAction }
 import ./account
+import ./basis { SheetBasis }
 import ./state { Sheet, State }
-
-// What a decision on a sheet is about. Any change to the sheet makes a new version.
-pub data Version { number: Int, revision: Int }
 
 pub data ShownSheet {
   key number: Int,
@@ -17,7 +15,7 @@ pub data ShownSheet {
   author: Text,
   figures: Figures,
   status: Status,
-  version: Version,
+  basis: SheetBasis,
   actions: List<SheetAction>,
 }
 
@@ -31,7 +29,7 @@ pub fn shown(db: State, user: User, number: Int, sheet: Sheet) -> ShownSheet {
     author: account.name_of(db, sheet.author_id),
     figures: sheet.figures,
     status: sheet.status,
-    version: Version { number, revision: sheet.revision },
+    basis: basis.of_sheet(number, sheet),
     actions: access.actions_on(sheet, user),
   }
 }

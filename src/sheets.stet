@@ -3,15 +3,16 @@ import calls { Edit, Seen }
 import server/backend { Now, Tx, User }
 import ../share/figures { Figures }
 import ../share/gauge { Gauge }
-import ../share/texts { Note, check_the_weights }
-import ../share/units { Depth, Tonnes, Weight, in_meters }
+import ../share/texts { Note }
+import ../share/units { Depth, Weight, in_meters }
 import ./access
 import ./account
+import ./basis { LoadsBasis, SheetBasis }
 import ./history
 import ./inbox { Outlook }
 import ./past
 import ./roles
-import ./sheet_list { ShownSheet, Version }
+import ./sheet_list { ShownSheet }
 import ./state { Sheet, Silo, State, Step }
 
 // A sheet as it's typed. With no time, it was measured just now.
@@ -26,29 +27,6 @@ pub data Entry {
 fn Entry.new(figures: Figures) -> Entry {
   Figures { depth, moved_in, moved_out, measured_at, note } = figures
   Entry { depth, moved_in, moved_out, measured_at, note }
-}
-
-// What a hand's weights rest on, which is the loads that are already on the silo's sheets. That's
-// in any fill, since a sheet may be handed in late. It doesn't change when a sheet is accepted.
-pub data Starting {
-  silo_id: Text,
-  emptied_at: Moment? = none,
-  newest_sheet: Int? = none,
-  last_measured: Moment? = none,
-  moved_in: Tonnes = 0,
-  moved_out: Tonnes = 0,
-}
-
-fn starting_for(db: State, user: User, silo_id: Str) -> Starting {
-  written = access.sheets_for(db, user, silo_id)
-  Starting {
-    silo_id,
-    emptied_at: access.silo(db, user, silo_id).fill.began,
-    newest_sheet: written.map(((number, _)) => number).max(),
-    last_measured: written.last().map(((_, sheet)) => sheet.figures.measured_at),
-    moved_in: written.sum(((_, sheet)) => Tonnes(sheet.figures.moved_in)),
-    moved_out: written.sum(((_, sheet)) => Tonnes(sheet.figures.moved_out)),
-  }
 }
 
 // Where a sheet from some time would go: in a fill that has this gauge and began at `emptied_at`,
@@ -100,13 +78,13 @@ fn place_at(db: State, user: User, silo_id: Str, moment: Moment, number: Int) ->
 }
 
 // What's printed on a sheet before it's filled in. `place` is for one that's measured just now.
-pub data Blank { silo: Text, starting: Starting, revision: Int, place: Place }
+pub data Blank { silo: Text, basis: LoadsBasis, activity: Int, place: Place }
 
 export query blank(user: User, db: State, now: Now, silo_id: Text) -> Blank {
   Blank {
     silo: access.silo(db, user, silo_id).name,
-    starting: starting_for(db, user, silo_id),
-    revision: access.revision(db, user, silo_id),
+    basis: basis.of_loads(db, user, silo_id),
+    activity: basis.activity(db, user, silo_id),
     place: place_at(db, user, silo_id, now, next_number(db)),
   }
 }
@@ -116,7 +94,7 @@ export mutation hand_in(
   user: User,
   edit db: State,
   edit tx: Tx,
-  seen: Seen<Starting>,
+  seen: Seen<LoadsBasis>,
   entry: Entry,
 ) -> Int {
   claim if succeeds {
@@ -132,8 +110,7 @@ export mutation hand_in(
     fail calls.forbidden("{silo.name} is out of use, so it takes no sheets.")
   }
 
-  seen.check_unchanged(starting_for(db, user, silo_id), message: check_the_weights)
-
+  basis.check_loads(db, user, seen)
   measured_at = past.checked(db, user, silo_id, entry.measured_at, tx.now, field: "measured_at")
   figures = checked_figures(entry, silo, measured_at)
   number = next_number(db)
@@ -204,8 +181,8 @@ fn check_passes_no_sheet(db: State, user: User, number: Int, sheet: Sheet, new_t
   }
 }
 
-export mutation withdraw(edit db: State, edit tx: Tx, seen: Seen<Version>) {
-  sheet = access.sheet_as_seen(db, tx, seen, :withdraw)
+export mutation withdraw(edit db: State, edit tx: Tx, seen: Seen<SheetBasis>) {
+  sheet = basis.sheet_as_seen(db, tx, seen, :withdraw)
   history.save(edit db, tx, seen.value.number, Sheet { ..sheet, status: :withdrawn }, :withdrawn)
 }
 

@@ -39,7 +39,7 @@ test "a sheet can't be from the future, from long ago, or for a silo that isn't 
       and e.message == "That time hasn't come yet."
     expect hand_in_sheet(ann, north, 10, at: ago(24h * 367)) fails e
       and e.message.contains("over a year ago")
-    nowhere = Seen.of(Starting { silo_id: "nowhere" })
+    nowhere = Seen.of(LoadsBasis { silo_id: "nowhere" })
     expect ann.send(Server.sheets.hand_in(nowhere, Entry { depth: 10 })) fails e
       and e.kind is :not_found
   })

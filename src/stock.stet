@@ -8,6 +8,7 @@ import ../share/standing { Standing }
 import ../share/units { Allowance, Tonnes }
 import ./access
 import ./backdating
+import ./basis { FillBasis, WarningBasis }
 import ./ledger { Ledger }
 import ./meaning
 import ./sheet_list { ShownSheet }
@@ -62,41 +63,15 @@ pub data AcceptedSheet { sheet: ShownSheet, allowance: Allowance, range: Range, 
 
 pub AcceptedSheet is fields.Fields
 
-// What a decision on a silo rests on. `fill` is the fill's number, which another fill gets if its
-// emptying is taken back. `changes` counts the logbook's lines that can move or change a fill's
-// settings or book, since those can cancel out and still matter to a backdated emptying.
-pub data Snapshot {
-  silo_id: Text,
-  fill: Int,
-  began: Moment?,
-  gauge: Gauge,
-  standing: Standing,
-  changes: Int,
-}
-
-pub fn snapshot(db: State, user: User, silo_id: Str, ledger: Ledger) -> Snapshot {
-  Snapshot {
-    silo_id,
-    fill: ledger.fill_number,
-    began: ledger.fill.began,
-    gauge: ledger.fill.gauge,
-    standing: ledger.standing(),
-    changes: access.logbook(db, user, silo_id).count(entry => {
-      entry.decision is not :put_in_use(_) | :set_aside(_, _) | :counted_again(_)
-    }),
-  }
-}
-
 // One fill of a silo, whose sheets are in the order that they were measured. `fills` says when each
 // of the silo's fills began. `withdrawn` only has the sheets with a weight in or out. `drift` adds
 // up the allowances since the book was last corrected, unless both weighing tolerances are 0.
-// `first_sheet` is the number of the earliest that isn't withdrawn.
 pub data Report {
   silo: SiloSummary,
-  snapshot: Snapshot,
-  revision: Int,
+  basis: FillBasis,
+  warning_basis: WarningBasis,
+  activity: Int,
   fills: List<Moment?>,
-  first_sheet: Int?,
   readings: List<AcceptedSheet>,
   open: List<ShownSheet>,
   withdrawn: List<ShownSheet>,
@@ -124,7 +99,7 @@ export query report(user: User, db: State, id: Text, fill: Int?) -> Report {
     number = fill else saved.fill_count()
     succeeds == (1 <= number <= saved.fill_count())
       and if succeeds {
-        result.snapshot.fill == number and is_summary_of(result.silo, db, id, number)
+        result.basis.fill_number == number and is_summary_of(result.silo, db, id, number)
       }
   } else {
     fails
@@ -134,7 +109,7 @@ export query report(user: User, db: State, id: Text, fill: Int?) -> Report {
   claim if succeeds and db.is_valid() and db.silos.row(id) is some(saved) {
     every number: Int {
       if db.sheets.row(number) is some(sheet)
-          and has_loads_in(sheet, id, saved, result.snapshot.fill) {
+          and has_loads_in(sheet, id, saved, result.basis.fill_number) {
         sheet.status is :accepted | :set_aside
           or is_listed(number, sheet, result.open)
           or is_listed(number, sheet, result.withdrawn)
@@ -153,8 +128,8 @@ export query report(user: User, db: State, id: Text, fill: Int?) -> Report {
 
   // The drift has the allowance of each sheet since the correction whose time is sent with it.
   claim if succeeds and db.silos.row(id) is some(saved) {
-    settings = saved.numbered_fill(result.snapshot.fill).gauge
-    sheets = meaning.sheets_of(db, id, saved, result.snapshot.fill)
+    settings = saved.numbered_fill(result.basis.fill_number).gauge
+    sheets = meaning.sheets_of(db, id, saved, result.basis.fill_number)
     if settings.tolerances.moved_in == 0 and settings.tolerances.moved_out == 0 {
       result.drift is none
     } else {
@@ -168,10 +143,10 @@ export query report(user: User, db: State, id: Text, fill: Int?) -> Report {
   corrected_at = backdating.last_corrected(access.logbook(db, user, id), ledger.fill_number)
   Report {
     silo: summary(id, silo, ledger),
-    snapshot: snapshot(db, user, id, ledger),
-    revision: access.revision(db, user, id),
+    basis: basis.of_fill(db, user, id, ledger),
+    warning_basis: basis.of_warning(ledger),
+    activity: basis.activity(db, user, id),
     fills: silo.fills().map(it => it.began),
-    first_sheet: ledger.first_sheet(),
     readings: accepted_sheets(db, user, ledger),
     open: ledger.open().map(((number, sheet)) => sheet_list.shown(db, user, number, sheet)),
     withdrawn: withdrawn_loads(db, user, id, silo, ledger.fill_number),

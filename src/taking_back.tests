@@ -1,15 +1,17 @@
 // Taking an emptying back, and what the head miller is asked before that.
+import calls { Seen }
 import random
 import test_tabs { BrowserTab, css }
 import server/scenarios { TestClient, wait }
 import ../share/figures { Status }
 import ../share/units { Weight }
 import ./account { joined, signed_in }
+import ./basis { WarningBasis }
 import ./fills
 import ./main { play }
 import ./mill {
   accept_sheet, add_silo, ago, discard_sheet, empty_silo, fill_count, hand_in_sheet, measure,
-  return_sheet, set_reading_aside, shown_sheet, silo_as_seen, take_back_emptying, today,
+  return_sheet, seen_fill, set_reading_aside, shown_sheet, take_back_emptying, today,
 }
 import ./screens { card, fill_figures, fill_working, open_take_back }
 import ./sheets
@@ -54,7 +56,8 @@ test "a screen that's out of date doesn't take back an emptying that it never sh
     miller = signed_in("admin")
     north = add_silo(miller, "North")
     empty_silo(miller, north, at: ago(5h))
-    taking_back = Server.fills.take_back_emptying(silo_as_seen(miller, north), none)
+    no_warning = Seen.of(WarningBasis { first_sheet: none })
+    taking_back = Server.fills.take_back_emptying(seen_fill(miller, north), no_warning)
     miller.send(taking_back)
     empty_silo(miller, north, at: ago(1h))
     expect miller.send(taking_back) fails e and e.code == "changed_elsewhere"

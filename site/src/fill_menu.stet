@@ -7,7 +7,7 @@ import ../../src/stock { Report }
 pub view FillMenu(report: Report) {
   <Menu aria-label="Fills" class="ghost">
     view label() {
-      <Icon name={icons.history}/> "Fill {report.snapshot.fill} of {report.fills.size}"
+      <Icon name={icons.history}/> "Fill {report.basis.fill_number} of {report.fills.size}"
     }
     for i, began in reverse report.fills key i {
       // The present fill has no number in its address, since an emptying or a take-back changes

@@ -4,33 +4,31 @@ import router
 import widgets/toasts
 import ../../share/texts { check_the_weights }
 import ../../src/sheets { Entry, Place }
-import ./decisions
+import ./basis_watch
 import ./entry_fields { EntryFields, Neighbors }
 import ./layout { Shell }
 
 view HandInScreen(id: Text) at "/silos/{id}/hand-in" in Shell {
   live blank = await Server.sheets.blank(id)
-  live decision =
-    decisions.deciding_on(@blank.starting, @blank.revision, message: check_the_weights)
+  live watch = basis_watch.watch(@blank.basis, @blank.activity, message: check_the_weights)
   var draft = Draft<Entry>.blank()
 
   // A sheet that's handed in late has other neighbors, and may be in an earlier fill.
   live typed_place = Server.sheets.place(id, @draft.measured_at.value())
   live place: Place? = if @draft.measured_at.value() is none { @blank.place } else { @typed_place }
 
-  // `decision` starts afresh after a reload, so it couldn't stop weights that were typed before.
-  // With this as the form's key, they're quoted instead of put back if the silo's sheets have
-  // changed.
-  var opened_on = @blank.starting
+  // `watch` starts afresh after a reload, so it couldn't stop weights that were typed before. With
+  // this as the form's key, they're quoted instead of put back if the basis has changed.
+  var basis_at_opening = @blank.basis
 
   <title>"A sheet for {@blank.silo}"</title>
   <main class="flow narrow">
     <h1>"A sheet for {@blank.silo}"</h1>
     <form
       edits={edit @draft}
-      key={@opened_on}
+      key={@basis_at_opening}
       on.submit={
-        number = await Server.sheets.hand_in(@decision.seen(), form)
+        number = await Server.sheets.hand_in(@watch.seen(), form)
         form.reset()
         toasts.show("Sheet {number} is with the head miller.", kind: :success)
         router.push("/")

@@ -6,7 +6,7 @@ import ../../share/figures { Status }
 import ../../src/review
 import ../../src/sheet_list { ShownSheet }
 import ../../src/sheets
-import ./decisions
+import ./basis_watch
 import ./reason_dialog { ReasonDialog }
 import ./words
 
@@ -23,14 +23,14 @@ pub view StatusBadge(status: Status) {
 
 // A button for each thing that the viewer may do to the sheet.
 pub view SheetButtons(sheet: ShownSheet) {
-  live decision = decisions.deciding_on(sheet.version)
+  live watch = basis_watch.watch(sheet.basis)
   live number = sheet.number
   var is_returning = false
   var is_setting_aside = false
 
   fn accept() {
     accepted = @number
-    await Server.review.accept(@decision.seen())
+    await Server.review.accept(@watch.seen())
     toasts.show("Sheet {accepted} is accepted.", kind: :success)
   }
 
@@ -42,7 +42,7 @@ pub view SheetButtons(sheet: ShownSheet) {
       accept: "Withdraw",
       is_destructive: true,
     ) {
-      await Server.sheets.withdraw(@decision.seen())
+      await Server.sheets.withdraw(@watch.seen())
     }
   }
 
@@ -61,7 +61,7 @@ pub view SheetButtons(sheet: ShownSheet) {
     if sheet.actions.has(:count_again) {
       <button
         aria-label="Count sheet {@number} again"
-        on.click={await Server.review.count_again(@decision.seen())}
+        on.click={await Server.review.count_again(@watch.seen())}
       >
         "Count it again"
       </button>
@@ -84,7 +84,7 @@ pub view SheetButtons(sheet: ShownSheet) {
     <ReasonDialog
       title="Set aside the reading on sheet {@number}"
       button="Set it aside"
-      on.give={await Server.review.set_aside(@decision.seen(), value)}
+      on.give={await Server.review.set_aside(@watch.seen(), value)}
       on.close={@is_setting_aside = false}
     >
       "Its depth will be left out of the stated range, and its weights will still count. The reason goes in the silo's logbook, which everyone can read."
@@ -94,7 +94,7 @@ pub view SheetButtons(sheet: ShownSheet) {
     <ReasonDialog
       title="Return sheet {@number} to {sheet.author}"
       button="Return it"
-      on.give={await Server.review.send_back(@decision.seen(), value)}
+      on.give={await Server.review.send_back(@watch.seen(), value)}
       on.close={@is_returning = false}
     >
       "Its depth and its weights won't count until it's handed in again and accepted. Only {sheet.author} and the head miller see the reason."

@@ -1,4 +1,5 @@
 // What the head miller can do to a silo.
+import calls { Seen }
 import form_state
 import icons { Icon }
 import widgets/dialog
@@ -6,27 +7,28 @@ import widgets/menus { Menu, MenuItem, MenuLink }
 import ../../share/standing { Standing }
 import ../../src/fills
 import ../../src/stock { Report }
-import ./decisions
+import ./basis_watch
 import ./emptying_fields { EmptyingFields }
 import ./layout { Field }
 import ./words
 
 pub view SiloMenu(report: Report) {
-  live decision = decisions.deciding_on(report.snapshot, report.revision)
+  live watch = basis_watch.watch(report.basis, report.activity)
   var is_emptying = false
   var is_correcting = false
 
   action take_back_emptying() {
     skip if running
 
-    warned_of = report.first_sheet
+    // allow(unchecked-edit): the server checks the sheet that this question names.
+    warning = Seen.of(report.warning_basis)
     var detail = "The earlier fill goes on, with its own readings, book figure and settings, and the sheets since then join it. Any later change to the book or the settings is dropped, and so is any that was moved to this fill."
-    if warned_of is some(number) {
+    if warning.value.first_sheet is some(number) {
       detail += " Sheet {number} is the first since the emptying, so it may lack loads from before that. If it does, return it afterwards, so that they can be added."
     }
 
     if await dialog.confirm("Wasn't {report.silo.name} empty?", detail, accept: "Take it back") {
-      await Server.fills.take_back_emptying(@decision.seen(), warned_of)
+      await Server.fills.take_back_emptying(@watch.seen(), warning)
     }
   }
 
@@ -44,7 +46,7 @@ pub view SiloMenu(report: Report) {
       <form
         id="correction"
         on.submit={
-          await Server.fills.correct_book(@decision.seen(), form)
+          await Server.fills.correct_book(@watch.seen(), form)
           @is_correcting = false
         }
       >
@@ -60,7 +62,7 @@ pub view SiloMenu(report: Report) {
     <dialog.Dialog aria-label="Declare it empty" on.close={@is_emptying = false}>
       <form
         on.submit={
-          await Server.fills.declare_empty(@decision.seen(), form)
+          await Server.fills.declare_empty(@watch.seen(), form)
           @is_emptying = false
         }
       >

@@ -19,7 +19,7 @@ view SiloScreen(id: Text, fill: Int? = none) at "/silos/{id}" in Shell {
   live report = await Server.stock.report(id, fill)
   live logbook = await Server.logbook.lines(id)
   live silo = @report.silo
-  live ended: Moment? = @report.fills.get(@report.snapshot.fill) else none
+  live ended: Moment? = @report.fills.get(@report.basis.fill_number) else none
 
   <title>{@silo.name}</title>
   <main class="flow">
