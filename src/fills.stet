@@ -29,7 +29,10 @@ export query preview_emptying(
 ) -> Preview {
   access.permit(user.role, :declare_empty)
   ledger = access.present_ledger(db, user, silo_id)
-  moment = past.meant_by(emptied_at else now, ledger, now)
+
+  // Only the present fill can be ended, so only its sheets matter here. `past.meant` would pick
+  // that fill too, for any time but one from before it began, which `declare_empty` refuses.
+  moment = past.meant_in(ledger, emptied_at else now, now)
   changes = backdating.changes_after(access.logbook(db, user, silo_id), moment)
   first = ledger.sheets.first_where(((_, sheet)) => sheet.figures.measured_at > moment)
   Preview {
@@ -68,7 +71,7 @@ export mutation declare_empty(
   access.permit(tx.role, :declare_empty)
   silo_id = seen.value.silo_id
   silo = basis.silo_as_seen(db, user, seen)
-  moment = past.checked(db, user, silo_id, emptied_at, tx.now, field: "emptied_at")
+  moment = past.meant(db, user, silo_id, emptied_at, tx.now).checked("emptied_at")
   if silo.fill.began is some(began) and moment <= began {
     fail calls.invalid("That isn't after the last time that it was empty.", field: "emptied_at")
   }

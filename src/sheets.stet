@@ -35,7 +35,13 @@ pub data Place { gauge: Gauge, emptied_at: Moment?, previous: ShownSheet?, next:
 
 // For a new sheet. With no time, it's measured just now.
 export query place(user: User, db: State, now: Now, silo_id: Text, measured_at: Moment?) -> Place {
-  place_at(db, user, silo_id, meant(db, user, silo_id, measured_at, now), next_number(db))
+  place_at(
+    db,
+    user,
+    silo_id,
+    past.meant(db, user, silo_id, measured_at, now).moment,
+    next_number(db),
+  )
 }
 
 // The same for a sheet that's being corrected, which is never its own neighbor.
@@ -47,18 +53,8 @@ export query corrected_place(
   measured_at: Moment?,
 ) -> Place {
   sheet = access.sheet(db, user, number)
-  moment = if measured_at == sheet.figures.measured_at {
-    sheet.figures.measured_at
-  } else {
-    meant(db, user, sheet.silo_id, measured_at, now)
-  }
-
-  place_at(db, user, sheet.silo_id, moment, number)
-}
-
-fn meant(db: State, user: User, silo_id: Str, typed: Moment?, now: Moment) -> Moment {
-  moment = typed else return now
-  past.meant_by(moment, access.ledger_at(db, user, silo_id, moment), now)
+  time = past.meant(db, user, sheet.silo_id, measured_at, now, saved: sheet.figures.measured_at)
+  place_at(db, user, sheet.silo_id, time.moment, number)
 }
 
 fn next_number(db: State) -> Int { db.sheets.size() + 1 }
@@ -111,7 +107,7 @@ export mutation hand_in(
   }
 
   basis.check_loads(db, user, seen)
-  measured_at = past.checked(db, user, silo_id, entry.measured_at, tx.now, field: "measured_at")
+  measured_at = past.meant(db, user, silo_id, entry.measured_at, tx.now).checked("measured_at")
   figures = checked_figures(entry, silo, measured_at)
   number = next_number(db)
   if db.sheets.has(number) { panic("sheets are numbered from 1, and never deleted") }
@@ -150,14 +146,9 @@ export mutation correct(
   sheet = access.sheet_to_change(db, tx, number, :correct)
   silo = access.silo(db, user, sheet.silo_id)
   entry = change.over(Entry(sheet.figures))
-
-  // A time that's left alone was checked when it was typed, and may since have grown old.
-  measured_at = if entry.measured_at == sheet.figures.measured_at {
-    sheet.figures.measured_at
-  } else {
-    past.checked(db, user, sheet.silo_id, entry.measured_at, tx.now, field: "measured_at")
-  }
-
+  time =
+    past.meant(db, user, sheet.silo_id, entry.measured_at, tx.now, saved: sheet.figures.measured_at)
+  measured_at = time.checked("measured_at")
   check_passes_no_sheet(db, user, number, sheet, measured_at)
   figures = checked_figures(entry, silo, measured_at)
   corrected = Sheet { ..sheet, figures, status: :waiting }
