@@ -57,23 +57,33 @@ pub fn sheets_for(db: State, _user: User, silo_id: Str) -> List<(Int, Sheet)> {
   db.sheets.all_by(it => it.measured).under(silo_id).to_list()
 }
 
-// The silo's next sheet that isn't withdrawn, if sheet `number` were measured at `moment`. It may
-// be in a later fill, since a sheet that spans an emptying has loads from before that.
-pub fn sheet_after(
+// The first of those that passes the test, and was measured at `from` or later.
+pub fn first_sheet_where(
   db: State,
   _user: User,
   silo_id: Str,
-  moment: Moment,
-  number: Int,
+  from: Moment,
+  is_wanted: fn(Int, Sheet) -> Bool,
 ) -> (Int, Sheet)? {
-  for row in db.sheets.all_by(it => it.measured).under(silo_id).from((silo_id, moment)) {
-    (other, sheet) = (row.key(), row.value())
-    if other != number and (sheet.figures.measured_at, other) > (moment, number) {
-      return (other, sheet)
+  claim if result is none {
+    every number: Int {
+      if db.sheets.row(number) is some(sheet) and is_since(sheet, silo_id, from) {
+        not is_wanted(number, sheet)
+      }
     }
   }
 
+  // The proof only follows these two narrowings in this order.
+  for row in db.sheets.all_by(it => it.measured).from((silo_id, from)).under(silo_id) {
+    (number, sheet) = (row.key(), row.value())
+    if is_wanted(number, sheet) { return (number, sheet) }
+  }
+
   none
+}
+
+spec fn is_since(sheet: Sheet, silo_id: Str, from: Moment) -> Bool {
+  sheet.silo_id == silo_id and sheet.status is not :withdrawn and sheet.figures.measured_at >= from
 }
 
 // In the order that they were measured.

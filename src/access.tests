@@ -25,32 +25,34 @@ test "each route refuses those that it isn't for" with scenarios {
 test "only the head miller can tell what a hand's email address is" with scenarios {
   set_time_limit(5m)
   two_worlds.run(play, worlds => {
-    (admin, (bo, _)) = (signed_in("admin"), invited("bo"))
+    (admin, bo, cy) = (signed_in("admin"), joined("bo"), joined("cy"))
     _ = worlds.secretly_either(
       owner: admin,
-      outsiders: [bo, anonymous()],
+      outsiders: [bo, cy, anonymous()],
       () => admin.post_call(Server.people.invite("Ann", "ann@example.com", :hand)),
       () => admin.post_call(Server.people.invite("Ann", "amy@example.com", :hand)),
     )
 
-    try_changing_a_silo([bo, anonymous()], add_silo(admin, "North"))
+    try_changing_a_silo([bo, copy cy, anonymous()], add_silo(admin, "North"))
+    change_password(cy)
   })
 }
 
 test "only its author and the head miller can tell why a sheet was returned" with scenarios {
   set_time_limit(5m)
   two_worlds.run(play, worlds => {
-    (miller, ann, bo) = (signed_in("admin"), joined("ann"), joined("bo"))
+    (miller, ann, bo, cy) = (signed_in("admin"), joined("ann"), joined("bo"), joined("cy"))
     north = add_silo(miller, "North")
     seen = seen_sheet(miller, hand_in_sheet(ann, north, 10))
     _ = worlds.secretly_either(
       owner: miller,
-      outsiders: [bo, anonymous()],
+      outsiders: [bo, cy, anonymous()],
       () => miller.post_call(Server.review.send_back(seen, "You guessed this one.")),
       () => miller.post_call(Server.review.send_back(seen, "The tape was twisted.")),
     )
 
-    try_changing_a_silo([bo, anonymous()], north)
+    try_changing_a_silo([bo, copy cy, anonymous()], north)
+    change_password(cy)
   })
 }
 
@@ -62,10 +64,16 @@ fn try_changing_a_silo(outsiders: [TestClient], silo_id: Str) {
   }
 }
 
+// Nor for this. It signs that client out, so it's for a second outsider, and the first goes on.
+fn change_password(outsider: TestClient) {
+  outsider.send(Server.account.change_password("a-password", "another-password"))
+}
+
 // What a hand may use follows `except`, so that a route that's added later has to be refused.
 const only_for_the_head_miller = """
   /_calls/* except /_calls/account/* /_calls/reset/* /_calls/session /_calls/sign_out
   /_calls/inbox/* /_calls/logbook/lines /_calls/stock/* /_calls/sheets/* /_calls/sheet_list/*
+  /_calls/placing/* /_calls/sheet_details/*
   """
 
 const mill_routes =

@@ -12,6 +12,7 @@ import ./mill {
   today, usual_gauge,
 }
 import ./screens { card, fill_figures }
+import ./sheet_details
 import ./sheets { Entry }
 
 test "an accepted sheet has to be returned before it's corrected" with scenarios {
@@ -266,7 +267,9 @@ test "if a sheet is handed in while an earlier one is moved past its time, they 
     with scenarios {
   play(() => {
     (ann, bo, north) = (joined("ann"), joined("bo"), add_silo(signed_in("admin"), "North"))
-    was = ann.send(Server.sheets.details(hand_in_sheet(ann, north, 12, at: today(7h)))).entry
+    was = ann.send(
+      Server.sheet_details.of_sheet(hand_in_sheet(ann, north, 12, at: today(7h)))
+    ).entry
     correction = Server.sheets.correct(1, Edit.of(was, Entry { depth: 10 }))
     loads = seen_loads(bo, north)
     handing_in = Server.sheets.hand_in(loads, Entry { depth: 10, measured_at: today(8h) })

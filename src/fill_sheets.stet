@@ -3,7 +3,7 @@
 import ./meaning { counts_before }
 import ./state { Sheet, Silo, State }
 
-const end_of_time = Moment.checked_from_micros(1 << 59) else panic("that's the last Moment")
+pub const end_of_time = Moment.checked_from_micros(1 << 59) else panic("that's the last Moment")
 
 pub spec fn are_in_order(sheets: [(Int, Sheet)]) -> Bool {
   every later in 0..sheets.size {

@@ -4,6 +4,7 @@ import ../share/standing { Standing }
 import ../share/texts { Reason }
 import ./access
 import ./meaning
+import ./placing
 import ./roles
 import ./sheet_list { ShownSheet }
 import ./state { Sheet, State }
@@ -75,7 +76,7 @@ pub fn outlook(db: State, user: User, number: Int, sheet: Sheet) -> Outlook? {
   ledger = access.ledger(db, user, sheet.silo_id, fill_number)
   open_numbers = ledger.open().map(((other, _)) => other)
   position = open_numbers.find(number) else panic("a waiting sheet is open in its own fill")
-  next = access.sheet_after(db, user, sheet.silo_id, sheet.figures.measured_at, number)
+  next = placing.sheet_after(db, user, sheet.silo_id, number, sheet.figures.measured_at)
   Outlook {
     now: ledger.standing(),
     then: ledger.accepting(number).standing(),

@@ -16,10 +16,12 @@ import ./mill {
   accept_sheet, ago, correct_sheet, count_reading_again, empty_silo, report_of, return_sheet,
   seen_fill, seen_loads, set_book, set_reading_aside, take_back_emptying, withdraw_sheet,
 }
+import ./placing
 import ./plain_mill {
   Move, Person, PlainChoice, PlainFigures, PlainFill, PlainGauge, PlainMill, PlainReading,
   PlainSheet, PlainSilo, PlainView,
 }
+import ./sheet_details
 import ./sheets { Entry }
 import ./silos { Settings }
 import ./state { WhichWheat }
@@ -230,7 +232,8 @@ fn RealMill.expect_silos_like(self, model: PlainMill, viewer: Person) {
 // A sheet's own screen has its fill's settings, and what the fill would be with it accepted. It
 // warns of a next sheet that was handed in first.
 fn RealMill.expect_sheet_like(self, model: PlainMill, number: Int) {
-  (plain, details) = (model.sheets[number - 1], @people[0].send(Server.sheets.details(number)))
+  (plain, details) =
+    (model.sheets[number - 1], @people[0].send(Server.sheet_details.of_sheet(number)))
   fill = model.fill_of(plain)
   expect details.sheet.status == plain.status and details.entry == @entry(plain.figures)
   expect details.gauge == real_gauge(model.silos[plain.silo].fills[fill].gauge)
@@ -298,11 +301,11 @@ fn RealMill.expect_place_like(self, model: PlainMill, move: Move) {
     :hand_in(silo, figures) => {
       moved.sheets.push(PlainSheet { number: model.sheets.size + 1, silo, author: :marta, figures })
       at = @entry(figures).measured_at
-      (moved.sheets.size, @people[0].send(Server.sheets.place(@silo_ids[silo], at)))
+      (moved.sheets.size, @people[0].send(Server.placing.of_new_sheet(@silo_ids[silo], at)))
     }
     :correct(which, figures) => {
       moved.sheets[which - 1].figures = figures
-      (which, @people[0].send(Server.sheets.corrected_place(which, @entry(figures).measured_at)))
+      (which, @people[0].send(Server.placing.of_correction(which, @entry(figures).measured_at)))
     }
     else => return
   }

@@ -8,6 +8,7 @@ import ./account { UserName }
 import ./basis { FillBasis, LoadsBasis, SheetBasis }
 import ./fills
 import ./review
+import ./sheet_details
 import ./sheet_list { ShownSheet }
 import ./sheets { Entry }
 import ./silos { Settings }
@@ -104,7 +105,7 @@ pub fn measure(
 }
 
 pub fn shown_sheet(viewer: TestClient, number: Int) -> ShownSheet {
-  viewer.send(Server.sheets.details(number)).sheet
+  viewer.send(Server.sheet_details.of_sheet(number)).sheet
 }
 
 // The one that a new sheet would count from.
@@ -117,7 +118,7 @@ pub fn seen_sheet(viewer: TestClient, number: Int) -> Seen<SheetBasis> {
 }
 
 pub fn correct_sheet(hand: TestClient, number: Int, change: fn(Entry) -> Entry) {
-  was = hand.send(Server.sheets.details(number)).entry
+  was = hand.send(Server.sheet_details.of_sheet(number)).entry
   _ = hand.send(Server.sheets.correct(number, Edit.of(was, change(was))))
 }
 

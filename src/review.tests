@@ -10,6 +10,7 @@ import ./mill {
   seen_sheet, set_reading_aside, shown_sheet, withdraw_sheet,
 }
 import ./screens { fill_figures, fill_working }
+import ./sheet_details
 import ./sheets
 
 test "if a sheet is accepted and withdrawn at once, just one of those happens" with scenarios {
@@ -33,7 +34,7 @@ test "a sheet is accepted once, even if the server crashes or its disk fails" wi
     same_call = miller.with_header("idempotency-key", "accepting")
     _ = simulate(() => same_call.post_call(Server.review.accept(seen)))
     same_call.send(Server.review.accept(seen))
-    expect miller.send(Server.sheets.details(1)).history.size == 2
+    expect miller.send(Server.sheet_details.of_sheet(1)).history.size == 2
   })
 }
 

@@ -7,8 +7,10 @@ import ./fills
 import ./inbox
 import ./logbook
 import ./people
+import ./placing
 import ./reset
 import ./review
+import ./sheet_details
 import ./sheet_list
 import ./sheets
 import ./silos
@@ -29,8 +31,10 @@ pub fn add(edit router: backend.Router) {
   inbox.add_routes(edit router)
   logbook.add_routes(edit router)
   people.add_routes(edit router)
+  placing.add_routes(edit router)
   reset.add_routes(edit router)
   review.add_routes(edit router)
+  sheet_details.add_routes(edit router)
   sheet_list.add_routes(edit router)
   sheets.add_routes(edit router)
   silos.add_routes(edit router)

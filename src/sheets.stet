@@ -1,19 +1,15 @@
-// What a hand does with a sheet.
+// What a hand does with a sheet: hands it in, corrects it or withdraws it.
 import calls { Edit, Seen }
 import server/backend { Now, Tx, User }
 import ../share/figures { Figures }
-import ../share/gauge { Gauge }
 import ../share/texts { Note }
 import ../share/units { Depth, Weight, in_meters }
 import ./access
-import ./account
 import ./basis { LoadsBasis, SheetBasis }
 import ./history
-import ./inbox { Outlook }
 import ./past
-import ./roles
-import ./sheet_list { ShownSheet }
-import ./state { Sheet, Silo, State, Step }
+import ./placing { Place }
+import ./state { Sheet, Silo, State }
 
 // A sheet as it's typed. With no time, it was measured just now.
 pub data Entry {
@@ -24,53 +20,9 @@ pub data Entry {
   note: Note = "",
 }
 
-fn Entry.new(figures: Figures) -> Entry {
+pub fn Entry.new(figures: Figures) -> Entry {
   Figures { depth, moved_in, moved_out, measured_at, note } = figures
   Entry { depth, moved_in, moved_out, measured_at, note }
-}
-
-// Where a sheet from some time would go: in a fill that has this gauge and began at `emptied_at`,
-// and between these sheets, which may not have been accepted yet. `next` may be in a later fill.
-pub data Place { gauge: Gauge, emptied_at: Moment?, previous: ShownSheet?, next: ShownSheet? }
-
-// For a new sheet. With no time, it's measured just now.
-export query place(user: User, db: State, now: Now, silo_id: Text, measured_at: Moment?) -> Place {
-  place_at(
-    db,
-    user,
-    silo_id,
-    past.meant(db, user, silo_id, measured_at, now).moment,
-    next_number(db),
-  )
-}
-
-// The same for a sheet that's being corrected, which is never its own neighbor.
-export query corrected_place(
-  user: User,
-  db: State,
-  now: Now,
-  number: Int,
-  measured_at: Moment?,
-) -> Place {
-  sheet = access.sheet(db, user, number)
-  time = past.meant(db, user, sheet.silo_id, measured_at, now, saved: sheet.figures.measured_at)
-  place_at(db, user, sheet.silo_id, time.moment, number)
-}
-
-fn next_number(db: State) -> Int { db.sheets.size() + 1 }
-
-fn place_at(db: State, user: User, silo_id: Str, moment: Moment, number: Int) -> Place {
-  ledger = access.ledger_at(db, user, silo_id, moment)
-  previous = ledger.sheets.last_where(
-    ((other, sheet)) => other != number and (sheet.figures.measured_at, other) < (moment, number)
-  )
-  next = access.sheet_after(db, user, silo_id, moment, number)
-  Place {
-    gauge: ledger.fill.gauge,
-    emptied_at: ledger.fill.began,
-    previous: previous.map(((other, sheet)) => sheet_list.shown(db, user, other, sheet)),
-    next: next.map(((other, sheet)) => sheet_list.shown(db, user, other, sheet)),
-  }
 }
 
 // What's printed on a sheet before it's filled in. `place` is for one that's measured just now.
@@ -81,7 +33,7 @@ export query blank(user: User, db: State, now: Now, silo_id: Text) -> Blank {
     silo: access.silo(db, user, silo_id).name,
     basis: basis.of_loads(db, user, silo_id),
     activity: basis.activity(db, user, silo_id),
-    place: place_at(db, user, silo_id, now, next_number(db)),
+    place: placing.place_at(db, user, silo_id, db.next_sheet_number(), now),
   }
 }
 
@@ -109,7 +61,7 @@ export mutation hand_in(
   basis.check_loads(db, user, seen)
   measured_at = past.meant(db, user, silo_id, entry.measured_at, tx.now).checked("measured_at")
   figures = checked_figures(entry, silo, measured_at)
-  number = next_number(db)
+  number = db.next_sheet_number()
   if db.sheets.has(number) { panic("sheets are numbered from 1, and never deleted") }
   sheet = Sheet { silo_id, author_id: tx.user_id, figures, status: :waiting }
   history.save(edit db, tx, number, sheet, :handed_in(figures))
@@ -149,7 +101,7 @@ export mutation correct(
   time =
     past.meant(db, user, sheet.silo_id, entry.measured_at, tx.now, saved: sheet.figures.measured_at)
   measured_at = time.checked("measured_at")
-  check_passes_no_sheet(db, user, number, sheet, measured_at)
+  placing.check_passes_no_sheet(db, user, number, sheet, measured_at)
   figures = checked_figures(entry, silo, measured_at)
   corrected = Sheet { ..sheet, figures, status: :waiting }
   if corrected != sheet {
@@ -159,50 +111,9 @@ export mutation correct(
   Entry(figures)
 }
 
-fn check_passes_no_sheet(db: State, user: User, number: Int, sheet: Sheet, new_time: Moment) {
-  if new_time <= sheet.figures.measured_at { return }
-  for (other_number, other) in access.sheets_for(db, user, sheet.silo_id) {
-    its_place = (other.figures.measured_at, other_number)
-    if (sheet.figures.measured_at, number) < its_place and its_place < (new_time, number) {
-      fail calls.invalid(
-        "That time would move it past sheet {other_number}. Keep the time as it was, ask the head miller to set your depth aside, and put the new depth on a new sheet.",
-        field: "measured_at",
-      )
-    }
-  }
-}
-
 export mutation withdraw(edit db: State, edit tx: Tx, seen: Seen<SheetBasis>) {
   sheet = basis.sheet_as_seen(db, tx, seen, :withdraw)
   history.save(edit db, tx, seen.value.number, Sheet { ..sheet, status: :withdrawn }, :withdrawn)
-}
-
-pub data Line { at: Moment, by: Text, step: Step }
-
-// `history` is empty for all but the sheet's author and the head miller.
-pub data SheetDetails {
-  sheet: ShownSheet,
-  entry: Entry,
-  gauge: Gauge,
-  outlook: Outlook?,
-  history: List<Line>,
-}
-
-export query details(user: User, db: State, number: Int) -> SheetDetails {
-  claim if succeeds and db.is_valid() and not roles.is_head_miller(user.role) {
-    result.outlook is none
-      and (result.history.is_empty() or db.sheets.row(number)?.author_id == user.id)
-  }
-
-  sheet = access.sheet(db, user, number)
-  events = access.history_of(db, user, number)
-  SheetDetails {
-    sheet: sheet_list.shown(db, user, number, sheet),
-    entry: Entry(sheet.figures),
-    gauge: access.silo(db, user, sheet.silo_id).gauge_at(sheet.figures.measured_at),
-    outlook: inbox.outlook(db, user, number, sheet),
-    history: events.map(it => Line { at: it.at, by: account.name_of(db, it.by_id), step: it.step }),
-  }
 }
 
 spec fn are_as_typed(figures: Figures, entry: Entry, now: Moment) -> Bool {

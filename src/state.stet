@@ -30,6 +30,8 @@ pub type State {
 
 pub State is store.Tables
 
+pub fn State.next_sheet_number(self) -> Int { @sheets.size() + 1 }
+
 // The reason, if the logbook's last word on this sheet's reading is that it was set aside. The
 // sheet's status can't say, since it may have been returned since then.
 pub fn State.why_set_aside(self, silo_id: Str, number: Int) -> Reason? {

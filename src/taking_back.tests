@@ -13,8 +13,8 @@ import ./mill {
   accept_sheet, add_silo, ago, discard_sheet, empty_silo, fill_count, hand_in_sheet, measure,
   return_sheet, seen_fill, set_reading_aside, shown_sheet, take_back_emptying, today,
 }
+import ./placing
 import ./screens { card, fill_figures, fill_working, open_take_back }
-import ./sheets
 
 test "a mistaken emptying is taken back, and the sheets on both sides of it count"
     with scenarios, test_tabs {
@@ -132,7 +132,7 @@ fn add_any_sheet(miller: TestClient, silo_id: Str, edit dice: random.Rng) {
 fn counted_from_the_emptying(miller: TestClient, sheet_count: Int) -> Int? {
   for number in 1..=sheet_count {
     sheet = shown_sheet(miller, number)
-    place = miller.send(Server.sheets.corrected_place(number, sheet.figures.measured_at))
+    place = miller.send(Server.placing.of_correction(number, sheet.figures.measured_at))
     if sheet.status is not :withdrawn and place.previous is none and place.emptied_at is not none {
       return number
     }

@@ -2,7 +2,8 @@
 import editing { Draft }
 import ../../share/gauge { Gauge }
 import ../../share/range { Range }
-import ../../src/sheets { Entry, Place }
+import ../../src/placing { Place }
+import ../../src/sheets { Entry }
 import ./layout { Field }
 import ./silo_drawing { SiloDrawing }
 import ./words

@@ -3,7 +3,8 @@ import editing { Draft }
 import router
 import widgets/toasts
 import ../../share/texts { check_the_weights }
-import ../../src/sheets { Entry, Place }
+import ../../src/placing { Place }
+import ../../src/sheets { Entry }
 import ./basis_watch
 import ./entry_fields { EntryFields, Neighbors }
 import ./layout { Shell }
@@ -14,7 +15,7 @@ view HandInScreen(id: Text) at "/silos/{id}/hand-in" in Shell {
   var draft = Draft<Entry>.blank()
 
   // A sheet that's handed in late has other neighbors, and may be in an earlier fill.
-  live typed_place = Server.sheets.place(id, @draft.measured_at.value())
+  live typed_place = Server.placing.of_new_sheet(id, @draft.measured_at.value())
   live place: Place? = if @draft.measured_at.value() is none { @blank.place } else { @typed_place }
 
   // `watch` starts afresh after a reload, so it couldn't stop weights that were typed before. With

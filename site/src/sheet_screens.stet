@@ -2,7 +2,9 @@
 import editing { Draft }
 import router
 import ../../share/figures { Figures }
-import ../../src/sheets { Line, SheetDetails }
+import ../../src/placing
+import ../../src/sheet_details { Line }
+import ../../src/sheets
 import ./entry_fields { EntryFields, Neighbors }
 import ./layout { Shell }
 import ./outlook_note { OutlookNote }
@@ -10,7 +12,7 @@ import ./sheet_parts { SheetButtons, StatusBadge }
 import ./words
 
 view SheetScreen(number: Int) at "/sheets/{number}" in Shell {
-  live details = await Server.sheets.details(number)
+  live details = await Server.sheet_details.of_sheet(number)
   live sheet = @details.sheet
   live written = @sheet.figures
 
@@ -75,9 +77,9 @@ fn summary(written: Figures) -> Text {
 }
 
 view CorrectionScreen(number: Int) at "/sheets/{number}/correct" in Shell {
-  live details = await Server.sheets.details(number)
+  live details = await Server.sheet_details.of_sheet(number)
   var draft = Draft.of(@details.entry)
-  live place = Server.sheets.corrected_place(number, @draft.measured_at.value())
+  live place = Server.placing.of_correction(number, @draft.measured_at.value())
 
   <title>"Correct sheet {number}"</title>
   <main class="flow narrow">
