@@ -4,11 +4,11 @@ import server/backend { Now, Tx, User }
 import ../share/gauge { Gauge }
 import ../share/standing { Standing }
 import ../share/texts { Reason }
-import ../share/units { Tonnes, Weight, in_meters }
+import ../share/units { Tonnes, Weight }
 import ./access
 import ./backdating
 import ./basis { FillBasis, WarningBasis }
-import ./ledger { Ledger }
+import ./floor
 import ./logbook { LogLine }
 import ./meaning { is_standing_of }
 import ./past
@@ -88,7 +88,11 @@ export mutation declare_empty(
   var gauge = silo.fill.gauge, moved: Tonnes = 0
   if decision is :emptied_with_changes(_, :new_wheat) {
     (gauge, moved) = (changes.gauge_before, changes.corrections())
-    check_depths_fit(access.present_ledger(db, user, silo_id), gauge, until: moment)
+    floor.check_depths_fit(
+      access.present_ledger(db, user, silo_id),
+      gauge.height,
+      :emptying(moment),
+    )
   }
 
   db.silos.put(silo_id, emptied(silo, moment, gauge, moved))
@@ -102,21 +106,6 @@ fn emptied(silo: Silo, at: Moment, gauge: Gauge, moved: Tonnes) -> Silo {
   ended = Fill { ..silo.fill, gauge, corrections: silo.fill.corrections - moved }
   next = Fill { ..silo.fill, began: at, opening_book: 0, corrections: moved }
   Silo { ..silo, fill: next, earlier_fills: silo.earlier_fills + [ended] }
-}
-
-fn check_depths_fit(ledger: Ledger, gauge: Gauge, until: Moment) {
-  claim succeeds == every (_, sheet) in ledger.sheets {
-    sheet.figures.measured_at > until or sheet.figures.depth <= gauge.height
-  }
-
-  for (number, sheet) in ledger.sheets {
-    if sheet.figures.measured_at <= until and sheet.figures.depth > gauge.height {
-      fail calls.invalid(
-        "Sheet {number} has a depth of {in_meters(sheet.figures.depth)}, and the old wheat's height would be {in_meters(gauge.height)}. Have that sheet corrected or withdrawn first.",
-        field: "changes_for",
-      )
-    }
-  }
 }
 
 // For a silo that was declared empty by mistake. The sheets since then join the earlier fill.
@@ -135,12 +124,7 @@ export mutation take_back_emptying(
 
   ledger = access.present_ledger(db, user, seen.value.silo_id)
   basis.check_warning(ledger, warning)
-  if ledger.too_deep_for(earlier.gauge) is some((number, sheet)) {
-    fail calls.invalid(
-      "Sheet {number} has a depth of {in_meters(sheet.figures.depth)}, and the earlier fill's height is {in_meters(earlier.gauge.height)}. Have that sheet corrected or withdrawn first."
-    )
-  }
-
+  floor.check_depths_fit(ledger, earlier.gauge.height, :take_back)
   silo.fill = earlier
   db.silos.put(seen.value.silo_id, silo)
   logbook.write(edit db, edit tx, seen.value.silo_id, :took_back_emptying(began))

@@ -55,11 +55,6 @@ pub fn Ledger.open(self) -> List<(Int, Sheet)> {
   @sheets.filter(((_, sheet)) => sheet.status.is_open())
 }
 
-// A sheet that would be below the floor if the fill had this gauge.
-pub fn Ledger.too_deep_for(self, gauge: Gauge) -> (Int, Sheet)? {
-  @sheets.first_where(((_, sheet)) => sheet.figures.depth > gauge.height)
-}
-
 spec fn are_readings_of(readings: [Reading], gauge: Gauge, sheets: [(Int, Sheet)]) -> Bool {
   readings.size == sheets.size and every at, (number, sheet) in sheets {
     readings[at].sheet == number

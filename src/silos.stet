@@ -3,9 +3,9 @@ import calls { Edit }
 import server/backend { Tx, User }
 import ../share/gauge { Gauge }
 import ../share/texts { SiloName, Wheat }
-import ../share/units { Weight, in_meters }
+import ../share/units { Weight }
 import ./access
-import ./ledger { Ledger }
+import ./floor
 import ./logbook
 import ./naming
 import ./state { Fill, Silo, State }
@@ -49,7 +49,7 @@ export mutation change(
   Settings { name, wheat, gauge, is_in_use } = edited.over(Settings(saved))
   if name != saved.name { check_new_name(db, id, name) }
   if gauge != saved.fill.gauge {
-    check_depths_fit(access.present_ledger(db, user, id), gauge)
+    floor.check_depths_fit(access.present_ledger(db, user, id), gauge.height, :new_settings)
     logbook.write(edit db, edit tx, id, :changed_gauge(gauge))
   }
 
@@ -57,15 +57,6 @@ export mutation change(
   changed = Silo { ..saved, name, is_in_use, fill: Fill { ..saved.fill, wheat, gauge } }
   db.silos.put(id, changed)
   Settings(changed)
-}
-
-fn check_depths_fit(ledger: Ledger, gauge: Gauge) {
-  if ledger.too_deep_for(gauge) is some((number, sheet)) {
-    fail calls.invalid(
-      "Sheet {number} has a depth of {in_meters(sheet.figures.depth)}, which would be below the floor.",
-      field: "gauge.height",
-    )
-  }
 }
 
 // A hand picks a silo by its name, so two mustn't look alike.
