@@ -16,13 +16,7 @@ pub fn find(db: State, silo_id: Str, silo: Silo, fill_number: Int) -> List<(Int,
   claim is_permutation(result, meaning.sheets_of(db, silo_id, silo, fill_number))
   claim are_in_order(result)
 
-  next = if fill_number < silo.fill_count() {
-    some(silo.numbered_fill(fill_number + 1))
-  } else {
-    none
-  }
-
-  ended = next?.began else end_of_time
+  ended = silo.end_of_fill(fill_number) else end_of_time
   sheets = match silo.numbered_fill(fill_number).began {
     none => measured_until(db, silo_id, ended)
     some(began) => measured_between(db, silo_id, began, ended)

@@ -221,7 +221,7 @@ fn RealMill.expect_silos_like(self, model: PlainMill, viewer: Person) {
   board = client.send(Server.stock.board())
   for silo, id in @silo_ids {
     present = report_of(client, id)
-    expect present.silo == board[silo] and present.fills.size == model.silos[silo].fills.size
+    expect present.silo == board[silo] and present.all_fills.size == model.silos[silo].fills.size
     expect view_of(present) == model.view(silo, model.present(silo))
     for fill in 0..model.present(silo) {
       expect view_of(report_of(client, id, fill + 1)) == model.view(silo, fill)

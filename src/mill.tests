@@ -159,7 +159,9 @@ pub fn report_of(viewer: TestClient, silo_id: Str, fill: Int? = none) -> Report 
   viewer.send(Server.stock.report(silo_id, fill))
 }
 
-pub fn fill_count(viewer: TestClient, silo_id: Str) -> Int { report_of(viewer, silo_id).fills.size }
+pub fn fill_count(viewer: TestClient, silo_id: Str) -> Int {
+  report_of(viewer, silo_id).all_fills.size
+}
 
 pub fn book_of(viewer: TestClient, silo_id: Str) -> Tonnes {
   report_of(viewer, silo_id).silo.standing.book

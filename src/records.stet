@@ -37,6 +37,13 @@ pub proof fn fills_are_numbered_from_the_oldest(silo: Silo) {
   claim every at, earlier in silo.earlier_fills { identical(silo.numbered_fill(at + 1), earlier) }
 }
 
+// A fill ended when the next one began, so the present one has no end.
+pub fn Silo.end_of_fill(self, fill_number: Int) -> Moment? {
+  require 1 <= fill_number <= @fill_count()
+
+  if fill_number < @fill_count() { @numbered_fill(fill_number + 1).began } else { none }
+}
+
 // Every fill but the first began with an emptying, which was later than the one before.
 pub fn Silo.has_fills_in_order(self) -> Bool {
   @numbered_fill(1).began is none and every number in 1..@fill_count() {

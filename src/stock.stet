@@ -63,15 +63,18 @@ pub data AcceptedSheet { sheet: ShownSheet, allowance: Allowance, range: Range, 
 
 pub AcceptedSheet is fields.Fields
 
-// One fill of a silo, whose sheets are in the order that they were measured. `fills` says when each
-// of the silo's fills began. `withdrawn` only has the sheets with a weight in or out. `drift` adds
-// up the allowances since the book was last corrected, unless both weighing tolerances are 0.
+// The first fill has no time that it began.
+pub data ListedFill { key number: Int, began: Moment? }
+
+// One fill of a silo, whose sheets are in the order that they were measured. `ended_at` is none for
+// the present fill. `all_fills` has the oldest first. `withdrawn` only has the sheets with a weight
+// in or out. `drift` adds up the allowances since the book was last corrected, unless both weighing
+// tolerances are 0.
 pub data Report {
   silo: SiloSummary,
-  basis: FillBasis,
-  warning_basis: WarningBasis,
-  activity: Int,
-  fills: List<Moment?>,
+  fill_number: Int,
+  ended_at: Moment?,
+  all_fills: List<ListedFill>,
   readings: List<AcceptedSheet>,
   open: List<ShownSheet>,
   withdrawn: List<ShownSheet>,
@@ -81,6 +84,11 @@ pub data Report {
   corrections: Tonnes,
   corrected_at: Moment?,
   drift: Tonnes?,
+
+  // src/basis.stet explains these.
+  basis: FillBasis,
+  warning_basis: WarningBasis,
+  activity: Int,
 }
 
 spec fn has_loads_in(sheet: Sheet, id: Str, silo: Silo, fill_number: Int) -> Bool {
@@ -99,7 +107,9 @@ export query report(user: User, db: State, id: Text, fill: Int?) -> Report {
     number = fill else saved.fill_count()
     succeeds == (1 <= number <= saved.fill_count())
       and if succeeds {
-        result.basis.fill_number == number and is_summary_of(result.silo, db, id, number)
+        result.fill_number == number
+          and result.basis.fill_number == number
+          and is_summary_of(result.silo, db, id, number)
       }
   } else {
     fails
@@ -109,7 +119,7 @@ export query report(user: User, db: State, id: Text, fill: Int?) -> Report {
   claim if succeeds and db.is_valid() and db.silos.row(id) is some(saved) {
     every number: Int {
       if db.sheets.row(number) is some(sheet)
-          and has_loads_in(sheet, id, saved, result.basis.fill_number) {
+          and has_loads_in(sheet, id, saved, result.fill_number) {
         sheet.status is :accepted | :set_aside
           or is_listed(number, sheet, result.open)
           or is_listed(number, sheet, result.withdrawn)
@@ -128,8 +138,8 @@ export query report(user: User, db: State, id: Text, fill: Int?) -> Report {
 
   // The drift has the allowance of each sheet since the correction whose time is sent with it.
   claim if succeeds and db.silos.row(id) is some(saved) {
-    settings = saved.numbered_fill(result.basis.fill_number).gauge
-    sheets = meaning.sheets_of(db, id, saved, result.basis.fill_number)
+    settings = saved.numbered_fill(result.fill_number).gauge
+    sheets = meaning.sheets_of(db, id, saved, result.fill_number)
     if settings.tolerances.moved_in == 0 and settings.tolerances.moved_out == 0 {
       result.drift is none
     } else {
@@ -143,10 +153,9 @@ export query report(user: User, db: State, id: Text, fill: Int?) -> Report {
   corrected_at = backdating.last_corrected(access.logbook(db, user, id), ledger.fill_number)
   Report {
     silo: summary(id, silo, ledger),
-    basis: basis.of_fill(db, user, id, ledger),
-    warning_basis: basis.of_warning(ledger),
-    activity: basis.activity(db, user, id),
-    fills: silo.fills().map(it => it.began),
+    fill_number: ledger.fill_number,
+    ended_at: silo.end_of_fill(ledger.fill_number),
+    all_fills: all_fills(silo),
     readings: accepted_sheets(db, user, ledger),
     open: ledger.open().map(((number, sheet)) => sheet_list.shown(db, user, number, sheet)),
     withdrawn: withdrawn_loads(db, user, id, silo, ledger.fill_number),
@@ -156,7 +165,17 @@ export query report(user: User, db: State, id: Text, fill: Int?) -> Report {
     corrections: ledger.fill.corrections,
     corrected_at,
     drift: ledger.drift(corrected_at),
+    basis: basis.of_fill(db, user, id, ledger),
+    warning_basis: basis.of_warning(ledger),
+    activity: basis.activity(db, user, id),
   }
+}
+
+fn all_fills(silo: Silo) -> List<ListedFill> {
+  List.filled_by(silo.fill_count(), at => ListedFill {
+    number: at + 1,
+    began: silo.numbered_fill(at + 1).began,
+  })
 }
 
 fn accepted_sheets(db: State, user: User, ledger: Ledger) -> List<AcceptedSheet> {

@@ -7,22 +7,22 @@ import ../../src/stock { Report }
 pub view FillMenu(report: Report) {
   <Menu aria-label="Fills" class="ghost">
     view label() {
-      <Icon name={icons.history}/> "Fill {report.basis.fill_number} of {report.fills.size}"
+      <Icon name={icons.history}/> "Fill {report.fill_number} of {report.all_fills.size}"
     }
-    for i, began in reverse report.fills key i {
+    for fill in reverse report.all_fills {
       // The present fill has no number in its address, since an emptying or a take-back changes
       // that.
       <MenuLink
         href={
-          if i + 1 == report.fills.size {
+          if fill.number == report.all_fills.size {
             "/silos/{report.silo.id}"
           } else {
-            "/silos/{report.silo.id}?fill={i + 1}"
+            "/silos/{report.silo.id}?fill={fill.number}"
           }
         }
       >
-        if began is some(moment) {
-          "Fill {i + 1}, from {locale.moment_date(moment)}"
+        if fill.began is some(moment) {
+          "Fill {fill.number}, from {locale.moment_date(moment)}"
         } else {
           "Fill 1"
         }

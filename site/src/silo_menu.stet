@@ -36,7 +36,7 @@ pub view SiloMenu(report: Report) {
     view label() { <Icon name={icons.settings_2}/> "Manage" }
     <MenuItem on.click={@is_correcting = true}>"Correct the book…"</MenuItem>
     <MenuItem on.click={@is_emptying = true}>"Declare it empty…"</MenuItem>
-    if report.fills.size > 1 {
+    if report.all_fills.size > 1 {
       <MenuItem on.click={take_back_emptying()}>"Take back the last emptying…"</MenuItem>
     }
     <MenuLink href="/silos/{report.silo.id}/settings">"Settings"</MenuLink>

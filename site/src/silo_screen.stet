@@ -19,7 +19,6 @@ view SiloScreen(id: Text, fill: Int? = none) at "/silos/{id}" in Shell {
   live report = await Server.stock.report(id, fill)
   live logbook = await Server.logbook.lines(id)
   live silo = @report.silo
-  live ended: Moment? = @report.fills.get(@report.basis.fill_number) else none
 
   <title>{@silo.name}</title>
   <main class="flow">
@@ -34,8 +33,8 @@ view SiloScreen(id: Text, fill: Int? = none) at "/silos/{id}" in Shell {
         </p>
       </hgroup>
       <div class="row">
-        if @report.fills.size > 1 { <FillMenu report={@report}/> }
-        if @ended is none {
+        if @report.all_fills.size > 1 { <FillMenu report={@report}/> }
+        if @report.ended_at is none {
           if @me.is_head_miller { <SiloMenu report={@report}/> }
           if @silo.is_in_use {
             <a class="button primary" href="/silos/{id}/hand-in">
@@ -45,7 +44,7 @@ view SiloScreen(id: Text, fill: Int? = none) at "/silos/{id}" in Shell {
         }
       </div>
     </header>
-    if @ended is some(moment) {
+    if @report.ended_at is some(moment) {
       <p class="alert ended">
         <span>
           "This is how an earlier fill stood when the silo was emptied, on {words.when(moment)}. "

@@ -16,7 +16,7 @@ pub fn download(report: Report) {
   var rows = csv.Writer.for_people(',')
   rows.write_row(headings)
   for reading in report.readings { rows.write_row(cells(reading)) }
-  name = "{report.silo.name} fill {report.basis.fill_number}.csv"
+  name = "{report.silo.name} fill {report.fill_number}.csv"
   Files.download(File([byte_order_mark + rows.take_text()], name))
 }
 
