@@ -93,9 +93,9 @@ pub fn carry_forward(readings: [Reading]) -> List<Carried> {
 
 // Ranges all overlap unless the one that starts highest is clear of the one that ends lowest.
 pub fn overlap(carried: [Carried]) -> Verdict {
-  counted = carried.filter(reading => not reading.is_set_aside)
-  higher = counted.max_by(reading => reading.range.low) else return :unmeasured
-  lower = counted.min_by(reading => reading.range.high) else return :unmeasured
+  not_set_aside = carried.filter(reading => not reading.is_set_aside)
+  higher = not_set_aside.max_by(reading => reading.range.low) else return :unmeasured
+  lower = not_set_aside.min_by(reading => reading.range.high) else return :unmeasured
   if higher.range.low > lower.range.high { return :conflict(Conflict { higher, lower }) }
   :agreed(Range { low: higher.range.low, high: lower.range.high })
 }

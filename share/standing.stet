@@ -35,6 +35,9 @@ pub fn Standing.check_book(self) -> BookCheck {
 
   range = @stated_range() else return :unchecked
   (least, most) = (max(range.low, 0), min(range.high, @capacity))
+
+  // If the whole range is above the capacity, a book can be below the range and still more than the
+  // silo holds. That's too high, and not too low.
   if @book < least and @book <= @capacity { return :too_low(least - @book) }
   if @book > most { return :too_high(@book - most) }
   :possible
@@ -51,26 +54,26 @@ pub fn Standing.needs_a_look(self) -> Bool {
   @verdict is :conflict(_) or @check_book() is :too_high(_) | :too_low(_)
 }
 
-// What the silo adds to the mill's total, if it's counted. It can't hold less than nothing, or more
+// What the silo adds to the mill's total, if it's in that. It can't hold less than nothing, or more
 // than its capacity.
 pub fn Standing.part_of_total(self) -> Range? {
-  claim (result is not none) == is_counted(self)
+  claim (result is not none) == is_in_total(self)
 
   if @is_overdrawn() or @is_overfull() { return none }
   @stated_range().map(range => Range { low: max(range.low, 0), high: min(range.high, @capacity) })
 }
 
-spec fn is_counted(silo: Standing) -> Bool {
+spec fn is_in_total(silo: Standing) -> Bool {
   silo.verdict is :agreed(range) and range.high >= 0 and range.low <= silo.capacity
 }
 
 // The ends that a silo adds to the total.
-spec fn counted_low(silo: Standing) -> Int {
-  if is_counted(silo) and silo.verdict is :agreed(range) { max(range.low.units, 0) } else { 0 }
+spec fn low_in_total(silo: Standing) -> Int {
+  if is_in_total(silo) and silo.verdict is :agreed(range) { max(range.low.units, 0) } else { 0 }
 }
 
-spec fn counted_high(silo: Standing) -> Int {
-  if is_counted(silo) and silo.verdict is :agreed(range) {
+spec fn high_in_total(silo: Standing) -> Int {
+  if is_in_total(silo) and silo.verdict is :agreed(range) {
     min(range.high.units, silo.capacity.units)
   } else {
     0
@@ -80,7 +83,7 @@ spec fn counted_high(silo: Standing) -> Int {
 // One figure for the stocktake. A conflict has none, since it would be an average of two readings
 // that can't both be right.
 pub fn Standing.estimate(self) -> Tonnes? {
-  claim (result is not none) == is_counted(self)
+  claim (result is not none) == is_in_total(self)
   claim if result is some(weight) and @verdict is :agreed(range) {
     weight.units == (max(range.low.units, 0) + min(range.high.units, @capacity.units)) / 2
   }
@@ -97,12 +100,12 @@ pub fn Standing.estimate(self) -> Tonnes? {
 // What several silos hold between them, leaving out those that have no stated range, or one that's
 // wholly below zero or above the capacity.
 pub fn total(silos: [Standing]) -> Range? {
-  claim (result is none) == every silo in silos { not is_counted(silo) }
+  claim (result is none) == every silo in silos { not is_in_total(silo) }
   claim if result is some(sum) {
-    sum.low.units == silos.sum(counted_low) and sum.high.units == silos.sum(counted_high)
+    sum.low.units == silos.sum(low_in_total) and sum.high.units == silos.sum(high_in_total)
   }
 
-  // It's never below zero, and never less than any one silo that it counts can hold.
+  // It's never below zero, and never less than any one silo that's in it can hold.
   claim if result is some(sum) {
     sum.low >= 0 and every silo in silos {
       if silo.verdict is :agreed(range) and range.low <= silo.capacity {
@@ -130,12 +133,12 @@ pub fn total_estimate(silos: [Standing]) -> Tonnes? {
   silos.sum(silo => silo.estimate() else 0)
 }
 
-// Whatever each silo that's counted really holds within its range, the total never rules out their
+// Whatever each silo in the total really holds within its range, the total never rules out their
 // sum.
 pub proof fn total_holds_the_truth(silos: [Standing], weights: [Tonnes]) {
   require weights.size == silos.size
   require every at, silo in silos {
-    if is_counted(silo) and silo.verdict is :agreed(range) {
+    if is_in_total(silo) and silo.verdict is :agreed(range) {
       range.has(weights[at]) and 0 <= weights[at] <= silo.capacity
     } else {
       weights[at] == 0

@@ -40,13 +40,14 @@ pub fn Ledger.standing(self) -> Standing {
   Standing { verdict, book, capacity: @fill.gauge.capacity() }
 }
 
-spec fn counted(sheets: [(Int, Sheet)]) -> [(Int, Sheet)] {
+// A sheet whose reading is set aside is still accepted.
+spec fn accepted_among(sheets: [(Int, Sheet)]) -> [(Int, Sheet)] {
   sheets.filter(((_, sheet)) => sheet.status is :accepted | :set_aside)
 }
 
-// The sheets whose weights count.
+// The sheets whose weights count, even if their readings are set aside.
 pub fn Ledger.accepted(self) -> List<(Int, Sheet)> {
-  claim identical(result, counted(@sheets))
+  claim identical(result, accepted_among(@sheets))
 
   @sheets.filter(((_, sheet)) => not sheet.status.is_open() and sheet.status is not :withdrawn)
 }
@@ -66,7 +67,7 @@ spec fn are_readings_of(readings: [Reading], gauge: Gauge, sheets: [(Int, Sheet)
 }
 
 pub fn Ledger.readings(self) -> List<Reading> {
-  claim are_readings_of(result, @fill.gauge, counted(@sheets))
+  claim are_readings_of(result, @fill.gauge, accepted_among(@sheets))
 
   @accepted().map(((number, sheet)) => Reading {
     sheet: number,
@@ -127,11 +128,11 @@ spec fn is_honest(written: Figures, truth: Truth, settings: Gauge) -> Bool {
 
 // Figures that are within the error and the tolerances never conflict, or rule out the true weight.
 pub proof fn honest_sheets_hold_the_truth(ledger: Ledger, truths: [Truth], grams_per_meter: Int) {
-  require truths.size == counted(ledger.sheets).size, truths.size > 0
+  require truths.size == accepted_among(ledger.sheets).size, truths.size > 0
   require is_within(
     grams_per_meter, ledger.fill.gauge.weight_per_meter, ledger.fill.gauge.tolerances.per_meter,
   )
-  require every at, (_, sheet) in counted(ledger.sheets) {
+  require every at, (_, sheet) in accepted_among(ledger.sheets) {
     is_honest(sheet.figures, truths[at], ledger.fill.gauge)
   }
 
@@ -152,7 +153,7 @@ pub proof fn honest_sheets_hold_the_truth(ledger: Ledger, truths: [Truth], grams
 
   readings = ledger.readings()
   held = truths.map(truth => truth.level.units * grams_per_meter)
-  prove every at, (_, sheet) in counted(ledger.sheets) {
+  prove every at, (_, sheet) in accepted_among(ledger.sheets) {
     overlap.holds(readings[at].range, held[at])
   } by {
     range_holds_the_truth(ledger.fill.gauge, sheet.figures.depth, truths[at].level, grams_per_meter)
@@ -175,7 +176,7 @@ pub proof fn raising_a_tolerance_rules_nothing_out(ledger: Ledger, looser: Gauge
   }
 
   (readings, loosened) = (ledger.readings(), raised.readings())
-  prove every at, (_, sheet) in counted(ledger.sheets) {
+  prove every at, (_, sheet) in accepted_among(ledger.sheets) {
     overlap.is_no_tighter(loosened[at], readings[at])
   } by {
     looser_range_is_no_narrower(looser, ledger.fill.gauge, sheet.figures.depth)

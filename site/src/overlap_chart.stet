@@ -15,9 +15,11 @@ const most_bars = 30
 pub view OverlapChart(readings: [AcceptedSheet], standing: Standing) {
   carried = readings.map(reading => reading.carried)
   first = max(0, readings.size - most_bars)
-  counted = carried[first..].filter(reading => not reading.is_set_aside)
+  not_set_aside = carried[first..].filter(reading => not reading.is_set_aside)
   axis = Scale(
-    (if counted.is_empty() { carried[first..] } else { counted[..] }).map(it => it.range),
+    (if not_set_aside.is_empty() { carried[first..] } else { not_set_aside[..] }).map(
+      it => it.range
+    ),
     standing.book,
   )
 
@@ -43,7 +45,7 @@ pub view OverlapChart(readings: [AcceptedSheet], standing: Standing) {
     <figcaption>
       <span class="key reading">"A sheet's range, carried forward"</span>
       <span class="key overlap">"The overlap so far"</span>
-      if counted.size < readings.size - first {
+      if not_set_aside.size < readings.size - first {
         <span class="key left-out">"Set aside, and at the edge if it's off the chart"</span>
       }
       <span class="key book">

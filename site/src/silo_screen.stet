@@ -79,7 +79,7 @@ view SiloScreen(id: Text, fill: Int? = none) at "/silos/{id}" in Shell {
 
 view Stats(report: Report) {
   standing = report.silo.standing
-  counted = report.readings.count(reading => not reading.carried.is_set_aside)
+  not_set_aside = report.readings.count(reading => not reading.carried.is_set_aside)
 
   <dl class="stats">
     <div class="double">
@@ -90,7 +90,7 @@ view Stats(report: Report) {
       if standing.estimate() is some(weight) { <dd class="estimate">{words.estimate(weight)}</dd> }
       if standing.stated_range() is some(range) {
         <dd>
-          "{words.tonnes(range.width())} wide, from {counted.with_noun("reading", "readings")}"
+          "{words.tonnes(range.width())} wide, from {not_set_aside.with_noun("reading", "readings")}"
         </dd>
       }
     </div>

@@ -26,8 +26,8 @@ pub proof fn standing_is_true(ledger: Ledger, standing: Standing, db: State, sil
 // Carrying a reading through the later readings is carrying it through the later sheets.
 proof fn readings_mean_the_same(ledger: Ledger, readings: [Reading]) {
   require fill_sheets.are_in_order(ledger.sheets)
-  require are_readings_of(readings, ledger.fill.gauge, counted(ledger.sheets))
-  claim every at, one in counted(ledger.sheets) {
+  require are_readings_of(readings, ledger.fill.gauge, accepted_among(ledger.sheets))
+  claim every at, one in accepted_among(ledger.sheets) {
     overlap.moved_after(readings, at) == meaning.moved_after(one, ledger.sheets)
       and overlap.allowance_after(readings, at)
         == meaning.allowance_after(one, ledger.fill.gauge, ledger.sheets)
@@ -38,7 +38,7 @@ proof fn readings_mean_the_same(ledger: Ledger, readings: [Reading]) {
       == meaning.all_allow(ledger.fill.gauge, ledger.sheets, weight)
   }
 
-  sheets = counted(ledger.sheets)
+  sheets = accepted_among(ledger.sheets)
   prove every at, one in sheets {
     overlap.moved_after(readings, at) == meaning.moved_after(one, ledger.sheets)
   } by {
