@@ -5,7 +5,7 @@ import ./busy_mill { open_mill }  // so that stet eval has it
 // Starts the server and runs a scene. stet eval uses this too, so it takes nothing else.
 pub fn play(scene: fn()) { play_on([], scene) }
 
-// The disk starts with `files`. Put any settings that the server needs here, as in "LIMIT=5".
+// The disk starts with `files`.
 pub fn play_on(files: [(Str, [u8])], scene: fn()) {
   settings: [Str] = [
     "ADMIN_EMAIL=admin@example.com",

@@ -62,7 +62,7 @@ pub State is saved_state.Stored {
   keeps_jobs = true
   staff_role = Role.head_miller.rank()
 
-  // This runs after every change, whichever mutation, job or sign-up made it. If a rule is broken,
+  // This runs after every change, whichever mutation or job made it. If a rule is broken,
   // nothing is saved. Each `proved require` shows that no mutation can break its rule.
   fn rules(before: State, after: State, edit tx: saved_state.Tx) {
     State { names, silos, sheets, history, logbook } = after

@@ -1,7 +1,5 @@
-// The page. Each screen is a view with an address. To add one, write it in a file of its own and
-// import that file here.
+// The page, which has the screens that are imported here.
 import calls { CallError }
-import site
 import ./account_screen
 import ./all_sheets_screen
 import ./board_screen
@@ -14,9 +12,6 @@ import ./settings_screens
 import ./sheet_screens
 import ./sign_in { Welcome }
 import ./silo_screen
-
-// The page's settings, which an ordinary app leaves as they are.
-const config = site.Config {}
 
 // This takes a screen's place if there's no such address, or if a query that the screen awaits is
 // refused.
