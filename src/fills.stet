@@ -88,11 +88,8 @@ export mutation declare_empty(
   var gauge = silo.fill.gauge, moved: Tonnes = 0
   if decision is :emptied_with_changes(_, :new_wheat) {
     (gauge, moved) = (changes.gauge_before, changes.corrections())
-    floor.check_depths_fit(
-      access.present_ledger(db, user, silo_id),
-      gauge.height,
-      :emptying(moment),
-    )
+    ledger = access.present_ledger(db, user, silo_id)
+    floor.check_depths_fit(ledger, gauge.height, :emptying(moment))
   }
 
   db.silos.put(silo_id, emptied(silo, moment, gauge, moved))

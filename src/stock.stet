@@ -157,7 +157,7 @@ export query report(user: User, db: State, id: Text, fill: Int?) -> Report {
     ended_at: silo.end_of_fill(ledger.fill_number),
     all_fills: all_fills(silo),
     readings: accepted_sheets(db, user, ledger),
-    open: ledger.open().map(((number, sheet)) => sheet_list.shown(db, user, number, sheet)),
+    open: open_sheets(db, user, ledger),
     withdrawn: withdrawn_loads(db, user, id, silo, ledger.fill_number),
     opening_book: ledger.fill.opening_book,
     moved_in: ledger.moved_in(),
@@ -187,6 +187,16 @@ fn accepted_sheets(db: State, user: User, ledger: Ledger) -> List<AcceptedSheet>
     range: readings[at].range,
     carried: carried[at],
   })
+}
+
+fn open_sheets(db: State, user: User, ledger: Ledger) -> List<ShownSheet> {
+  claim if succeeds {
+    every (number, sheet) in ledger.sheets {
+      if sheet.status.is_open() { is_listed(number, sheet, result) }
+    }
+  }
+
+  ledger.open().map(((number, sheet)) => sheet_list.shown(db, user, number, sheet))
 }
 
 fn withdrawn_loads(
