@@ -58,11 +58,11 @@
 - If a waiting sheet has a weight in or out, and its silo's next sheet that isn't withdrawn has a lower number, whichever fill that's in, the head miller is also warned that it may hold the same load, and told its weights, even if it has none.
 - Any number of sheets may be waiting. The head miller may accept one of their own, or one that comes after an open sheet. The open sheet's weights aren't counted, and the screens say so.
 - A reading that was set aside counts again if its sheet is returned and accepted again. The head miller is told so before accepting, with the reason that they gave.
-- Returning a sheet, setting a reading aside and correcting the book each need a reason.
+- Returning a sheet, setting a reading aside and correcting the book each need a reason. The last two go in the silo's logbook, which everyone can read.
 - The head miller can withdraw a sheet that has been returned, in case its hand is away.
 
 ### Emptyings
-- Declaring a silo empty starts a new fill, with no readings. It isn't a reading of zero. The book starts again at zero, apart from any corrections that the emptying moves.
+- Declaring a silo empty isn't a reading of zero. The new fill's book starts at zero, apart from any corrections that the emptying moves.
 - A silo can be declared empty as of an earlier time, but not before it was last empty. A sheet that was measured at or before that time belongs to the earlier fill, even if it's handed in later.
 - If the fill's height, weight per meter, error, tolerances or book was changed after that time, those changes are shown, and the silo isn't emptied until the head miller has chosen one wheat for all of them. The logbook says which. Either way, the new fill has the present settings, and both have the wheat's present name. Changing only that name asks for no choice.
   - *The old wheat:* the changes stay with the fill that ends.
