@@ -11,7 +11,7 @@ import ./mill {
   hand_in_sheet, measure, return_sheet, seen_loads, set_gauge, set_reading_aside, shown_sheet,
   today, usual_gauge,
 }
-import ./screens { card, fill_figures }
+import ./screens { card, fill_figures, neighbors }
 import ./sheet_details
 import ./sheets { Entry }
 
@@ -126,9 +126,6 @@ fn hand_in_again_at(tab: BrowserTab, typed: Str) {
   tab.type("Measured at", typed)
   tab.click("Hand in again")
 }
-
-// The sheets that the form names.
-fn neighbors(tab: BrowserTab) -> List<Text> { tab.texts(css(".previous, .next")) }
 
 test "a sheet that's measured again can't pass a later one, so the new depth goes on a new sheet"
     with scenarios, test_tabs {

@@ -12,7 +12,7 @@ import ./mill {
   accept_sheet, add_silo, ago, discard_sheet, empty_silo, hand_in_sheet, measure, report_of,
   return_sheet, set_gauge, shown_sheet, today, usual_gauge,
 }
-import ./screens { card, outlook_of }
+import ./screens { card, neighbors, outlook_of }
 
 test "sheets count in the order that they were measured, not handed in" with scenarios, test_tabs {
   play(() => {
@@ -60,7 +60,7 @@ test "the form tells of the sheets and the settings that its sheet then really h
     tab = miller.open_tab("/silos/{north}/hand-in")
     tab.type("Empty depth (m)", "10")
     tab.type("Measured at", "2027-03-01T0{hour}:00")
-    (told, meant) = (tab.texts(css(".previous, .next")), tab.texts(css("output strong"))[0])
+    (told, meant) = (neighbors(tab), tab.texts(css("output strong"))[0])
     tab.click("Hand in")
 
     fill = if hour <= 4 { 1 } else { 2 }

@@ -44,6 +44,11 @@ pub fn manage(tab: BrowserTab, item: Str) {
   tab.click(item)
 }
 
+// ## A sheet's form
+
+// What it says of the sheet before, and of any after.
+pub fn neighbors(tab: BrowserTab) -> List<Text> { tab.texts(css(".previous, .next")) }
+
 // ## The inbox
 
 // What accepting the sheet would do.
